@@ -1,0 +1,24 @@
+# Notes
+
+## Open questions about the spec
+- **When has paging "overwhelmed" the workers?** The spec gives no line. Here it's when the server
+  does over 25% less work per tick than the same workers would with unlimited frames, so first reads
+  and pauses aren't mistaken for thrashing. `--loss` moves the line.
+- **What makes a tick idle?** Nothing in the spec would, so a trace may hold pauses, as when a worker
+  waits for a customer.
+- **Is a worker that pauses, or waits for the disk, "running"?** Here it is, since it still needs its
+  pages. "Nothing else is running" means that every other worker is suspended or finished.
+- **Who is suspended?** The running worker that started or resumed last, so that those who already
+  have their pages keep them. A suspended worker may therefore wait until others finish.
+- **Whose time is the window in?** The worker's own: it's a number of that worker's accesses. So a
+  working set doesn't shrink while its worker waits or is suspended.
+
+## Rules that must always hold
+1. A worker's working set is exactly the pages in its last window of accesses, and keeping it up to
+   date takes constant time per access.
+2. A page that several workers share counts once toward the total.
+3. While the running workers' sets don't fit, workers are suspended whole, down to the last one.
+4. A worker resumes only when its measured working set fits, or when nothing else is running.
+5. Suspended workers return in the order they left.
+6. Every tick is counted once, as useful work, paging wait or idleness.
+7. Every access is replayed once and in order, on a page that's in a frame, and every run ends.
