@@ -1,0 +1,2 @@
+# thrash
+Replays workers' memory traces, to find how many of them a server can bear before paging overwhelms it.

@@ -1,0 +1,44 @@
+// These tests run the real main on a simulated machine.
+import server/scenarios { CommandResult, run_command, start_command }
+
+const two_workers = "ann: 1 2 s1 1 2 s1 ~4 1 2\nbob: s1 1 2 s1 1 2\n"
+
+fn with_tool(scene: fn()) {
+  scenarios.run(main, autostart: false, files: [("two", two_workers)], scene)
+}
+
+fn printed(lines: Str) -> CommandResult { CommandResult { stdout: "{lines}\n" } }
+
+fn refused(exit_code: u8, message: Str) -> CommandResult {
+  CommandResult { exit_code, stderr: "thrash: {message}\n" }
+}
+
+test "measure reads a file or standard input" with scenarios {
+  expected = printed("""
+    worker  accesses  pages  shared
+    ann            8      3       1
+    bob            6      3       1
+    """)
+
+  with_tool(() => {
+    expect run_command("measure two") == expected
+    expect run_command("measure -", input: two_workers) == expected
+  })
+}
+
+test "bad traces exit with 1, and a missing file with 2" with scenarios {
+  with_tool(() => {
+    expect run_command("measure -", input: "a: 1\n2\n")
+      == refused(1, "line 2: expected a worker's name and a colon")
+    expect run_command("measure -", input: "") == refused(1, "there are no workers")
+    expect run_command("measure x") == refused(2, "\"x\": no such file or folder")
+  })
+}
+
+test "a reader that goes away ends the tool with 141" with scenarios {
+  with_tool(() => {
+    process = start_command("measure two")
+    process.close_output()
+    expect process.wait_for_exit(1m) == 141
+  })
+}

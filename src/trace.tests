@@ -1,0 +1,48 @@
+import ./fixtures { workload_of }
+
+test "a shared page has one number, and each worker's own pages have theirs" {
+  workload = workload_of("a: 7 s7 7\nb: s7 7 s8")
+  expect workload.page_count == 4
+  expect workload.traces == [
+    Trace { name: "a", accesses: [0, 1, 0], pages: [0, 1], shared_count: 1 },
+    Trace { name: "b", accesses: [0, 1, 2], pages: [1, 2, 3], shared_count: 2 },
+  ]
+}
+
+test "a worker's lines are joined, and comments and blank lines are skipped" {
+  traces = workload_of("# on sale\nb: 1  # first\n\n a :\t1\nb:2 01").traces
+  expect traces.map(trace => trace.name) == ["b", "a"]
+  expect traces[0].accesses == [0, 1, 0]
+}
+
+test "pauses in a row add up, and one of no ticks is nothing" {
+  expect workload_of("a: ~5 1 ~0 2 ~1\na: ~2 3").traces[0].pauses
+    == [Pause { position: 0, ticks: 5 }, Pause { position: 2, ticks: 3 }]
+}
+
+test "a step is a number below 2^63, with at most one prefix" {
+  step = each("x", "s", "~", "-1", "+1", "ss1", "s~1", "1s", "0x10", "9223372036854775808")
+  expect workload_of("a: 1\na: {step}") fails :line(2, :bad_step)
+  expect workload_of("a: 9223372036854775807").page_count == 1
+}
+
+test "other mistakes are refused" {
+  expect workload_of("1 2 3") fails :line(1, :no_name)
+  expect workload_of(" : 1") fails :line(1, :no_name)
+  expect workload_of("a b: 1") fails :line(1, :bad_name)
+  expect workload_of("a\u{1b}: 1") fails :line(1, :bad_name)
+  expect workload_of("a: ~9223372036854775807 ~1 1") fails :line(1, :pause_too_long)
+  expect workload_of("# nothing") fails :no_workers
+  expect workload_of("a: 1\nb: ~3") fails :no_accesses("b")
+}
+
+test "a damaged line is read or refused, without a panic" (position: u8, byte: u8) {
+  var line = copy "web: 12 s3 ~40 12 # note".bytes
+  line[Int(position) % line.size] = byte
+  var parser = Parser.new()
+  parser.add_line(line) catch _ { return }
+  workload = parser.finish() catch _ { return }
+  for trace in workload.traces {
+    expect trace.accesses.all(local_page => trace.pages[local_page] < workload.page_count)
+  }
+}
