@@ -4,11 +4,18 @@ import io
 import system
 import ./report
 import ./trace { Parser, Workload }
+import ./working_set { Window }
+
+const default_window = 2000
 
 // Replays workers' memory traces, to find how many a server can bear.
 // A line of TRACES is like "web-1: 4 5 s9 ~200 4", where s9 is a shared page and ~200 is a pause.
 type Command =
-  | measure(traces: cli.FileOrDash)  // measure each worker's working set
+  | measure(traces: cli.FileOrDash, MeasureOptions)  // measure each worker's working set
+
+data MeasureOptions {
+  window: Window = default_window,  // a working set covers a worker's last N accesses
+}
 
 Command is cli.Cli
 
@@ -20,7 +27,7 @@ fn load(file: cli.FileOrDash) -> Workload {
 
 fn execute(command: Command) {
   match command {
-    :measure(traces) => print(report.working_sets(load(traces)))
+    :measure(traces, options) => print(report.working_sets(load(traces), options.window))
   }
 }
 

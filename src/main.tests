@@ -15,14 +15,14 @@ fn refused(exit_code: u8, message: Str) -> CommandResult {
 
 test "measure reads a file or standard input" with scenarios {
   expected = printed("""
-    worker  accesses  pages  shared
-    ann            8      3       1
-    bob            6      3       1
+    worker  accesses  pages  shared  peak set  mean set
+    ann            8      3       1         2       1.9
+    bob            6      3       1         2       1.8
     """)
 
   with_tool(() => {
-    expect run_command("measure two") == expected
-    expect run_command("measure -", input: two_workers) == expected
+    expect run_command("measure two --window 2") == expected
+    expect run_command("measure - --window 2", input: two_workers) == expected
   })
 }
 

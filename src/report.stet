@@ -1,12 +1,20 @@
 // Lays out results as text.
 import unicode
 import ./trace { Workload }
+import ./working_set { Window }
 
-pub fn working_sets(workload: Workload) -> Text {
-  var rows: List<List<Text>> = [["worker", "accesses", "pages", "shared"]]
+pub fn working_sets(workload: Workload, window: Window) -> Text {
+  var rows: List<List<Text>> = [["worker", "accesses", "pages", "shared", "peak set", "mean set"]]
   for trace in workload.traces {
-    counts = [trace.accesses.size, trace.pages.size, trace.shared_count]
-    rows.push([trace.name] + counts.map(count => count.with_commas()))
+    sizes = working_set.measure(trace, window)
+    rows.push([
+      trace.name,
+      trace.accesses.size.with_commas(),
+      trace.pages.size.with_commas(),
+      trace.shared_count.with_commas(),
+      sizes.peak.with_commas(),
+      sizes.mean.to_fixed(1),
+    ])
   }
 
   labeled_table(rows)
