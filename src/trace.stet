@@ -3,6 +3,9 @@
 //
 // Pages are renumbered from 0 as they're read, so that a replay indexes lists and hashes nothing.
 
+// A worker's position in the file, from 0.
+pub type WorkerId = Size
+
 // A page's number among all the pages of all the workers.
 pub type Page = u32
 
@@ -20,14 +23,14 @@ pub data Trace {
   shared_count: Size = 0,
 }
 
-pub data Workload { traces: List<Trace>, page_count: Size }
+pub data Workload { traces: List<Trace>, page_count: u32 }
 
 pub table Problem | message: Str {
   no_name         | "expected a worker's name and a colon"
   bad_name        | "a worker's name must be one word of printable UTF-8"
   bad_step        | "expected a page (7), a shared page (s7) or a pause (~7), below 2^63"
   pause_too_long  | "these pauses add up to 2^63 ticks or more"
-  too_many_pages  | "there are more than 2^32 different pages"
+  too_many_pages  | "there are 2^32 different pages or more"
 }
 
 pub type Invalid = line(number: Int, problem: Problem) | no_workers | no_accesses(name: Text)
@@ -47,7 +50,7 @@ data PageName { number: Int, is_shared: Bool }
 data Draft { trace: Trace, local_pages: Map<PageName, LocalPage> = Map() }
 
 // Gives out the numbers that all the workers have in common.
-data Numbering { count: Size = 0, shared_pages: Map<Int, Page> = Map() }
+data Numbering { count: u32 = 0, shared_pages: Map<Int, Page> = Map() }
 
 pub type Parser { drafts: Map<Text, Draft>, numbering: Numbering, line_number: Int }
 
@@ -115,8 +118,8 @@ fn Draft.add_page(edit self, name: PageName, page: Page) -> LocalPage {
 // Numbers a page that a worker is using for the first time.
 fn Numbering.page_for(edit self, name: PageName) -> Page {
   if name.is_shared and @shared_pages.get(name.number) is some(known) { return known }
-  page = Page.of(@count) else fail Problem.too_many_pages
-  @count += 1
+  page = @count
+  @count = page.checked_add(1) else fail Problem.too_many_pages
   if name.is_shared { @shared_pages[name.number] = page }
   page
 }
