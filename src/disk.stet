@@ -14,6 +14,7 @@ pub type Disk {
   pub readonly read_count: Int,  // Of those that have finished.
   tickets: List<Int>,            // For each page, how many reads came before its latest, or -1.
   next_waiter: List<WorkerId?>,
+  to_wake: WorkerId? = none,
 }
 
 pub fn Disk.new(read_ticks: ReadTicks, page_count: u32, worker_count: Size) -> Disk {
@@ -40,10 +41,11 @@ pub fn Disk.request(edit self, page: Page, worker: WorkerId) {
   }
 }
 
-// Lets time pass, at most until the current read ends. If it does end, this calls `wake` with each
-// worker that asked for the page, in order, and returns the page.
-pub fn Disk.work(edit self, ticks: Int, wake: fn(WorkerId)) -> Page? {
+// Lets time pass, at most until the current read ends. If it does end, this returns its page, and
+// `take_waiter` then gives the workers that asked for it.
+pub fn Disk.work(edit self, ticks: Int) -> Page? {
   require not @is_busy() or ticks <= @ticks_left
+  require @to_wake is none
 
   if not @is_busy() { return none }
   @ticks_left -= ticks
@@ -52,11 +54,13 @@ pub fn Disk.work(edit self, ticks: Int, wake: fn(WorkerId)) -> Page? {
   read = @queue.remove(0)
   @ticks_left = @read_ticks
   @read_count += 1
-  var waiter: WorkerId? = read.first_waiter
-  while waiter is some(worker) {
-    wake(worker)
-    waiter = @next_waiter[worker].take()
-  }
-
+  @to_wake = read.first_waiter
   read.page
+}
+
+// Returns the next worker whose page has come, in the order that they asked.
+pub fn Disk.take_waiter(edit self) -> WorkerId? {
+  worker = try @to_wake
+  @to_wake = @next_waiter[worker].take()
+  worker
 }

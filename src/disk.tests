@@ -2,9 +2,10 @@
 fn arrivals(edit disk: Disk) -> List<Text> {
   var seen = List<Text>(), now = 0
   while disk.is_busy() {
-    var woken = List<WorkerId>()
     now += 1
-    if disk.work(1, worker => woken.push(worker)) is some(page) {
+    if disk.work(1) is some(page) {
+      var woken = List<WorkerId>()
+      while disk.take_waiter() is some(worker) { woken.push(worker) }
       seen.push("page {page} at {now} for {woken}")
     }
   }
@@ -24,7 +25,7 @@ test "reads take turns, and workers that want the same page share one" {
 
 test "a quiet disk can't save up time for a later read" {
   var disk = Disk.new(3, 1, 1)
-  expect disk.work(100, _ => panic("nobody is waiting")) is none
+  expect disk.work(100) is none
   disk.request(0, 0)
   expect arrivals(edit disk) == ["page 0 at 3 for [0]"]
 }

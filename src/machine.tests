@@ -1,0 +1,50 @@
+import ./fixtures { workload_of }
+
+fn server_with(frames: FrameCount, read_ticks: ReadTicks = 10, window: Window = 100) -> Server {
+  Server { frames, read_ticks, quantum: 2, window }
+}
+
+fn outcome_of(text: Str, server: Server, mode: Mode = :uncontrolled) -> Outcome {
+  workload = workload_of(text)
+  replay(workload, workload.traces.size, server, mode, _ => {})
+}
+
+// Returns the ticks of work, paging wait and idleness.
+fn Outcome.split(self) -> (Int, Int, Int) { (@ticks.work, @ticks.paging, @ticks.idle) }
+
+test "a lone worker waits for each first read, and idles through each pause but a last one" {
+  expect outcome_of("a: ~3 1 1 ~4 2 1 ~50", server_with(2)).split() == (4, 20, 7)
+}
+
+test "one worker's read overlaps another's work" {
+  // a's page comes at tick 10 and b's at 20, and a works for 4 of the ticks between.
+  expect outcome_of("a: 1 1 1 1\nb: 1", server_with(2)).split() == (5, 16, 0)
+}
+
+test "a shared page is read once" {
+  outcome = outcome_of("a: s1\nb: s1\nc: s1", server_with(1))
+  expect outcome.split() == (3, 10, 0) and outcome.reads == 1
+}
+
+test "workers that keep taking each other's only frame still finish" {
+  mode = each(Mode.all)
+  expect outcome_of("a: 1 2 1\nb: 1 2 1\nc: 1 2 1", server_with(1, 1), mode).ticks.work == 9
+}
+
+test "the controller saves two workers that only fit one at a time" {
+  loops = " 1 2 3".repeat(50)
+  text = "a:{loops}\nb:{loops}"
+  expect outcome_of(text, server_with(4)).reads == 300
+  expect outcome_of(text, server_with(4), :unlimited).reads == 6
+
+  // Each worker reads its first two pages again, once.
+  expect outcome_of(text, server_with(4), :controlled).reads == 10
+}
+
+test "a long wait takes no time to simulate, and one that overflows the clock is refused" {
+  last = Int.max_value()
+  expect outcome_of("a: ~{last - 11} 1", server_with(1)).ticks.now == last
+  expect outcome_of("a: ~{last - 10} 1", server_with(1)) fails ledger.ClockOverflow {}
+  expect outcome_of("a: 1 ~{last} 1", server_with(1)) fails ledger.ClockOverflow {}
+  expect outcome_of("a: 1", server_with(1, last)) fails ledger.ClockOverflow {}
+}
