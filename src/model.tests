@@ -1,0 +1,228 @@
+// A slow, plain server to compare the real one with. It steps a tick at a time, works out each
+// working set afresh whenever it's needed, and calls none of the program's code.
+import random
+import ./fixtures { workload_of }
+import ./machine { Mode, Server }
+
+// A page is named by text, with its owner's number in it unless it's shared.
+type Step = use(Text) | pause(Int)
+
+data Process {
+  steps: List<Step>,
+  used: List<Text> = [],
+  turn: Int = 0,
+  awaited: Text? = none,
+  sleep: Int = 0,
+  left_at: Int = 0,
+}
+
+data Totals {
+  work: Int = 0,
+  paging: Int = 0,
+  idle: Int = 0,
+  reads: Int = 0,
+  peak_total: Int = 0,
+  suspensions: Int = 0,
+  longest_suspension: Int = 0,
+  log: List<Text> = [],
+}
+
+data Model {
+  server: Server,
+  mode: Mode,
+  processes: List<Process>,
+  running: List<Int>,
+  ready: List<Int>,
+  suspended: List<Int> = [],
+  memory: List<Text> = [],  // The least recently used page is first.
+  disk_queue: List<Text> = [],
+  disk_progress: Int = 0,
+  faulted: List<Int> = [],
+  now: Int = 0,
+  totals: Totals = Totals {},
+}
+
+fn Model.pages_needed(self, ids: [Int]) -> Int {
+  var pages = Set<Text>()
+  for id in ids { pages.extend(@processes[id].used.last_items(@server.window)) }
+  pages.size
+}
+
+// Returns the process that gets this tick, after those ahead of it have faulted or paused.
+fn Model.dispatch(edit self) -> Int? {
+  while not @ready.is_empty() {
+    id = @ready[0]
+    match copy @processes[id].steps[0] {
+      :use(page) if @memory.has(page) => return id
+      :use(page) => {
+        @processes[id].awaited = page
+        @faulted.push(id)
+        if not @disk_queue.has(page) { @disk_queue.push(page) }
+      }
+      :pause(ticks) => {
+        @processes[id].sleep = ticks
+        _ = @processes[id].steps.remove(0)
+      }
+    }
+
+    _ = @ready.remove(0)
+  }
+
+  none
+}
+
+fn Model.offer(edit self, id: Int) {
+  if @running.has(id) and @processes[id].awaited is none and @processes[id].sleep == 0 {
+    @processes[id].turn = 0
+    @ready.push(id)
+  }
+}
+
+fn Model.tick(edit self) {
+  chosen = @dispatch()
+  if chosen is some(id) {
+    :use(page) = @processes[id].steps.remove(0) else panic("dispatch takes the pauses")
+    @memory = @memory.filter(other => other != page) + [page]
+    @processes[id].used.push(page)
+    @processes[id].turn += 1
+    @totals.work += 1
+  } else if @disk_queue.is_empty() {
+    @totals.idle += 1
+  } else {
+    @totals.paging += 1
+  }
+
+  @now += 1
+  @turn_disk()
+  for id in 0..@processes.size {
+    if @processes[id].sleep == 0 { continue }
+    @processes[id].sleep -= 1
+    @offer(id)
+  }
+
+  if chosen is some(id) {
+    if @processes[id].steps.all(step => step is :pause(_)) { @running.retain(other => other != id) }
+    if not @running.has(id) or @processes[id].turn == @server.quantum {
+      _ = @ready.remove(0)
+      @offer(id)
+    }
+  }
+
+  if @mode is :controlled { @control() }
+  @totals.peak_total = max(@totals.peak_total, @pages_needed(@running))
+}
+
+fn Model.turn_disk(edit self) {
+  if @disk_queue.is_empty() { return }
+  @disk_progress += 1
+  if @disk_progress < @server.read_ticks { return }
+
+  @disk_progress = 0
+  @totals.reads += 1
+  page = @disk_queue.remove(0)
+  @memory.push(page)
+  if @mode is not :unlimited and @memory.size > @server.frames { _ = @memory.remove(0) }
+  for id in @faulted.filter(id => @processes[id].awaited == page) {
+    @processes[id].awaited = none
+    @faulted.retain(other => other != id)
+    @offer(id)
+  }
+}
+
+fn Model.control(edit self) {
+  while @running.size > 1 and @pages_needed(@running) > @server.frames {
+    id = @running.remove(@running.size - 1)
+    @suspended.push(id)
+    @ready.retain(other => other != id)
+    @processes[id].left_at = @now
+    @totals.suspensions += 1
+    @note("suspended", id)
+  }
+
+  while not @suspended.is_empty()
+      and (@running.is_empty() or @pages_needed(@running + [@suspended[0]]) <= @server.frames) {
+    id = @suspended.remove(0)
+    @running.push(id)
+    @offer(id)
+    @totals.longest_suspension = max(@totals.longest_suspension, @now - @processes[id].left_at)
+    @note("resumed", id)
+  }
+}
+
+fn Model.note(edit self, verb: Str, id: Int) {
+  @totals.log.push("{@now} {verb} {id} {@pages_needed([id])} {@pages_needed(@running)}")
+}
+
+fn real_totals(text: Str, server: Server, mode: Mode) -> Totals {
+  workload = workload_of(text)
+  var log = List<Text>()
+  outcome = machine.replay(workload, workload.traces.size, server, mode, event => {
+    move = match event.move {
+      :suspended(id) => "suspended {id}"
+      :resumed(id) => "resumed {id}"
+    }
+
+    log.push("{event.tick} {move} {event.set_size} {event.total}")
+  })
+
+  Totals {
+    work: outcome.ticks.work,
+    paging: outcome.ticks.paging,
+    idle: outcome.ticks.idle,
+    reads: outcome.reads,
+    peak_total: outcome.peak_total,
+    suspensions: outcome.suspensions,
+    longest_suspension: outcome.longest_suspension,
+    log,
+  }
+}
+
+// Makes up a few workers and a server from the seed, and returns how many suspensions they had.
+fn compare(seed: Int, mode: Mode) -> Int {
+  var rng = random.new(seed), text = "", processes = List<Process>()
+  for id in 0..rng.between(1, 6) {
+    var steps = List<Step>()
+    page_count = rng.between(1, 6)
+    text.add("\nw{id}:")
+    for _ in 0..rng.between(1, 30) {
+      if rng.below(6) == 0 { add_pause(rng.between(1, 12), edit text, edit steps) }
+      page = "{if rng.below(3) == 0 { "s" } else { "" }}{rng.below(page_count)}"
+      text.add(" {page}")
+      steps.push(:use(if page.starts_with("s") { page } else { "{page} of {id}" }))
+    }
+
+    if rng.below(6) == 0 { add_pause(5, edit text, edit steps) }
+    processes.push(Process { steps })
+  }
+
+  server = Server {
+    frames: rng.between(1, 12),
+    read_ticks: rng.between(1, 5),
+    quantum: rng.between(1, 5),
+    window: rng.between(1, 10),
+  }
+
+  ids = List.filled_by(processes.size, id => Int(id))
+  var model = Model { server, mode, processes, running: ids, ready: ids }
+  while not model.running.is_empty() { model.tick() }
+
+  expect real_totals(text, server, mode) == model.totals
+  expect model.suspended.is_empty()
+  expect model.totals.work == text.words().list().count(word => word[0] is not 'w' | '~')
+  model.totals.suspensions
+}
+
+fn add_pause(ticks: Int, edit text: Text, edit steps: List<Step>) {
+  text.add(" ~{ticks}")
+  steps.push(:pause(ticks))
+}
+
+test "the server agrees with the plain one on every count and every move" (seed: Int, mode: Mode) {
+  _ = compare(seed, mode)
+}
+
+test "the made-up cases keep the controller busy" {
+  var suspensions = 0
+  for seed in 0..1000 { suspensions += compare(seed, :controlled) }
+  expect suspensions > 1000
+}
