@@ -3,6 +3,7 @@ import cli
 import io
 import system
 import ./report
+import ./sample
 import ./trace { Parser, Workload }
 import ./working_set { Window }
 
@@ -12,9 +13,18 @@ const default_window = 2000
 // A line of TRACES is like "web-1: 4 5 s9 ~200 4", where s9 is a shared page and ~200 is a pause.
 type Command =
   | measure(traces: cli.FileOrDash, MeasureOptions)  // measure each worker's working set
+  | sample(SampleOptions)  // print made-up traces of a ticket seller's workers
+
+type Count = Int where it >= 1
 
 data MeasureOptions {
   window: Window = default_window,  // a working set covers a worker's last N accesses
+}
+
+data SampleOptions {
+  workers: Count = 24,        // how many workers to make up
+  accesses: Count = 100_000,  // how many accesses each makes
+  seed: Int = 1,              // the same seed gives the same traces
 }
 
 Command is cli.Cli
@@ -28,7 +38,16 @@ fn load(file: cli.FileOrDash) -> Workload {
 fn execute(command: Command) {
   match command {
     :measure(traces, options) => print(report.working_sets(load(traces), options.window))
+    :sample(options) => print_sample(options)
   }
+}
+
+fn print_sample(options: SampleOptions) {
+  io.with_stdout(add => {
+    for number in 1..=options.workers {
+      sample.write_worker(number, options.accesses, options.seed, add)
+    }
+  })
 }
 
 fn print(text: Str) { io.with_stdout(add => add(text)) }

@@ -26,6 +26,15 @@ test "measure reads a file or standard input" with scenarios {
   })
 }
 
+test "sample prints traces that measure can read" with scenarios {
+  with_tool(() => {
+    traces = run_command("sample --workers 2 --accesses 700").stdout
+    rows = run_command("measure -", input: traces).stdout
+    expect rows.lines().map(row => row.words().list()[..2].join(" "))
+      == ["worker accesses", "web-1 700", "web-2 700"]
+  })
+}
+
 test "bad traces exit with 1, and a missing file with 2" with scenarios {
   with_tool(() => {
     expect run_command("measure -", input: "a: 1\n2\n")
