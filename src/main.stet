@@ -2,6 +2,10 @@
 import cli
 import io
 import system
+import ./disk { ReadTicks }
+import ./frames { FrameCount }
+import ./ledger
+import ./machine { Event, Quantum, Server }
 import ./report
 import ./sample
 import ./trace { Parser, Workload }
@@ -13,12 +17,25 @@ const default_window = 2000
 // A line of TRACES is like "web-1: 4 5 s9 ~200 4", where s9 is a shared page and ~200 is a pause.
 type Command =
   | measure(traces: cli.FileOrDash, MeasureOptions)  // measure each worker's working set
+  // replay all the workers, without control and with it
+  | run(traces: cli.FileOrDash, ServerOptions, RunOptions)
   | sample(SampleOptions)  // print made-up traces of a ticket seller's workers
 
 type Count = Int where it >= 1
 
 data MeasureOptions {
   window: Window = default_window,  // a working set covers a worker's last N accesses
+}
+
+data ServerOptions {
+  frames: FrameCount,  // how many pages the server's memory holds
+  read_ticks: ReadTicks = 100,  // how long the disk takes to read a page, where an access takes 1
+  quantum: Quantum = 100,  // the most accesses that a worker makes in one turn
+  window: Window = default_window,  // a working set covers a worker's last N accesses
+}
+
+data RunOptions {
+  events: Bool,  // list each suspension and resumption first
 }
 
 data SampleOptions {
@@ -29,6 +46,10 @@ data SampleOptions {
 
 Command is cli.Cli
 
+fn ServerOptions.server(self) -> Server {
+  Server { frames: @frames, read_ticks: @read_ticks, quantum: @quantum, window: @window }
+}
+
 fn load(file: cli.FileOrDash) -> Workload {
   var parser = Parser.new()
   io.reader_or_stdin(file.path()).each_line(line => parser.add_line(line))
@@ -38,8 +59,21 @@ fn load(file: cli.FileOrDash) -> Workload {
 fn execute(command: Command) {
   match command {
     :measure(traces, options) => print(report.working_sets(load(traces), options.window))
+    :run(traces, server, options) => print_run(load(traces), server.server(), options)
     :sample(options) => print_sample(options)
   }
+}
+
+fn print_run(workload: Workload, server: Server, options: RunOptions) {
+  count = workload.traces.size
+  var events = List<Event>()
+  uncontrolled = machine.replay(workload, count, server, :uncontrolled, _ => {})
+  controlled = machine.replay(workload, count, server, :controlled, event => {
+    if options.events { events.push(event) }
+  })
+
+  if options.events { print("{report.events(workload, events)}\n") }
+  print(report.comparison(uncontrolled, controlled))
 }
 
 fn print_sample(options: SampleOptions) {
@@ -61,6 +95,7 @@ fn main() -> u8 {
   execute(command) catch failure {
     return match failure {
       trace.Invalid(invalid) => complain(1, invalid.message())
+      ledger.ClockOverflow(_) => complain(1, "the replay would take 2^63 ticks or more")
       io.Error(e) => complain(2, "{e}")
     }
   }

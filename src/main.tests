@@ -35,6 +35,45 @@ test "sample prints traces that measure can read" with scenarios {
   })
 }
 
+// ann's page comes at tick 10, and bob's at 20 takes the only frame while ann is pausing.
+test "run compares the two servers, and lists the moves if it's asked to" with scenarios {
+  (command, input) = ("run - --frames 1 --read-ticks 10", "ann: 1 ~15 1\nbob: 1 1\n")
+  moves = """
+    tick  event    worker  its set  total after
+      21  suspend  bob           1            1
+      37  resume   bob           1            1
+    """
+  figures = """
+                          no control  control
+    ticks                         37       48
+      useful work                  4        4
+      paging wait                 29       39
+      idle                         4        5
+    work per 1,000 ticks       108.1     83.3
+    pages read                     3        4
+    peak total of sets             2        1
+    suspensions                    0        1
+    longest suspension             0       16
+    """
+
+  with_tool(() => {
+    expect run_command("{command} --events", input: input).stdout.starts_with("{moves}\n\n")
+    expect run_command(command, input: input) == printed(figures)
+    expect run_command("run two --frames 9 --events").stdout.starts_with("Nobody was suspended.")
+  })
+}
+
+test "numbers out of range are refused" with scenarios {
+  option =
+    each("--frames", "--frames 1 --read-ticks", "--frames 1 --quantum", "--frames 1 --window")
+  name = option.words().last() else panic("an option has a name")
+  with_tool(() => {
+    expect run_command("run two {option} 0") == refused(2, "{name} must be at least 1 (see --help)")
+    expect run_command("run two --frames 1 --read-ticks {Int.max_value()}")
+      == refused(1, "the replay would take 2^63 ticks or more")
+  })
+}
+
 test "bad traces exit with 1, and a missing file with 2" with scenarios {
   with_tool(() => {
     expect run_command("measure -", input: "a: 1\n2\n")

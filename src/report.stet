@@ -1,5 +1,7 @@
 // Lays out results as text.
 import unicode
+import ./ledger { Ledger }
+import ./machine { Event, Outcome }
 import ./trace { Workload }
 import ./working_set { Window }
 
@@ -19,6 +21,53 @@ pub fn working_sets(workload: Workload, window: Window) -> Text {
 
   labeled_table(rows)
 }
+
+pub fn events(workload: Workload, log: [Event]) -> Text {
+  if log.is_empty() { return "Nobody was suspended.\n" }
+  var rows: List<List<Text>> = [["tick", "event", "worker", "its set", "total after"]]
+  for event in log {
+    (verb, worker) = match event.move {
+      :suspended(id) => ("suspend", id)
+      :resumed(id) => ("resume", id)
+    }
+
+    name = workload.traces[worker].name
+    rows.push([
+      event.tick.with_commas(),
+      verb,
+      name,
+      event.set_size.with_commas(),
+      event.total.with_commas(),
+    ])
+  }
+
+  unicode.format_table(rows, [:right, :left, :left, :right, :right])
+}
+
+pub fn comparison(uncontrolled: Outcome, controlled: Outcome) -> Text {
+  var rows: List<List<Text>> = [["", "no control", "control"]]
+  right = figures(controlled)
+  for at, (label, left) in figures(uncontrolled) { rows.push([label, left, right[at].1]) }
+  labeled_table(rows)
+}
+
+fn figures(outcome: Outcome) -> List<(Text, Text)> {
+  ticks = outcome.ticks
+  [
+    ("ticks", ticks.now.with_commas()),
+    ("  useful work", ticks.work.with_commas()),
+    ("  paging wait", ticks.paging.with_commas()),
+    ("  idle", ticks.idle.with_commas()),
+    ("work per 1,000 ticks", work_rate(ticks)),
+    ("pages read", outcome.reads.with_commas()),
+    ("peak total of sets", outcome.peak_total.with_commas()),
+    ("suspensions", outcome.suspensions.with_commas()),
+    ("longest suspension", outcome.longest_suspension.with_commas()),
+  ]
+}
+
+// Returns the accesses that were completed in an average 1,000 ticks.
+pub fn work_rate(ticks: Ledger) -> Text { (1000.0 * F64(ticks.work) / F64(ticks.now)).to_fixed(1) }
 
 // The first column has labels, and the others have numbers.
 fn labeled_table(rows: [List<Text>]) -> Text {
