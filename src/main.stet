@@ -8,6 +8,7 @@ import ./ledger
 import ./machine { Event, Quantum, Server }
 import ./report
 import ./sample
+import ./sweep { Percent }
 import ./trace { Parser, Workload }
 import ./working_set { Window }
 
@@ -19,6 +20,8 @@ type Command =
   | measure(traces: cli.FileOrDash, MeasureOptions)  // measure each worker's working set
   // replay all the workers, without control and with it
   | run(traces: cli.FileOrDash, ServerOptions, RunOptions)
+  // find how many workers fit before paging overwhelms them
+  | find(traces: cli.FileOrDash, ServerOptions, FindOptions)
   | sample(SampleOptions)  // print made-up traces of a ticket seller's workers
 
 type Count = Int where it >= 1
@@ -36,6 +39,10 @@ data ServerOptions {
 
 data RunOptions {
   events: Bool,  // list each suspension and resumption first
+}
+
+data FindOptions {
+  loss: Percent = 25,  // it's thrashing if paging costs over N% of the work
 }
 
 data SampleOptions {
@@ -60,6 +67,7 @@ fn execute(command: Command) {
   match command {
     :measure(traces, options) => print(report.working_sets(load(traces), options.window))
     :run(traces, server, options) => print_run(load(traces), server.server(), options)
+    :find(traces, server, options) => print_sweep(load(traces), server.server(), options)
     :sample(options) => print_sample(options)
   }
 }
@@ -74,6 +82,11 @@ fn print_run(workload: Workload, server: Server, options: RunOptions) {
 
   if options.events { print("{report.events(workload, events)}\n") }
   print(report.comparison(uncontrolled, controlled))
+}
+
+fn print_sweep(workload: Workload, server: Server, options: FindOptions) {
+  trials = sweep.trials(workload, server)
+  print(report.verdict(trials, sweep.workers_that_fit(trials, options.loss)))
 }
 
 fn print_sample(options: SampleOptions) {

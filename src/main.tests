@@ -1,5 +1,5 @@
 // These tests run the real main on a simulated machine.
-import server/scenarios { CommandResult, run_command, start_command }
+import server/scenarios { CommandResult, run_command, start_command, write_file }
 
 const two_workers = "ann: 1 2 s1 1 2 s1 ~4 1 2\nbob: s1 1 2 s1 1 2\n"
 
@@ -62,6 +62,20 @@ test "run compares the two servers, and lists the moves if it's asked to" with s
     expect run_command("run two --frames 9 --events").stdout.starts_with("Nobody was suspended.")
   })
 }
+
+test "find says how many workers fit" with scenarios {
+  loops = " 1 2 3 ~30".repeat(40)
+  with_tool(() => {
+    write_file("loops", "a:{loops}\nb:{loops}\nc:{loops}")
+    expect verdict("find loops --read-ticks 10 --frames 2").starts_with("No worker fits. With 1, ")
+    expect verdict("find loops --read-ticks 10 --frames 6")
+      .starts_with("The server bears 2 workers. With 3, ")
+    expect verdict("find loops --read-ticks 10 --frames 6 --loss 99")
+      == "No thrashing, up to the 3 workers in the traces."
+  })
+}
+
+fn verdict(command: Str) -> Text { run_command(command).stdout.lines().last_items(2)[0] }
 
 test "numbers out of range are refused" with scenarios {
   option =

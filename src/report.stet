@@ -2,6 +2,7 @@
 import unicode
 import ./ledger { Ledger }
 import ./machine { Event, Outcome }
+import ./sweep { Trial }
 import ./trace { Workload }
 import ./working_set { Window }
 
@@ -65,6 +66,22 @@ fn figures(outcome: Outcome) -> List<(Text, Text)> {
     ("longest suspension", outcome.longest_suspension.with_commas()),
   ]
 }
+
+pub fn verdict(trials: [Trial], fit: Size) -> Text {
+  var text = "No thrashing, up to the {workers(fit)} in the traces.\n"
+  if trials.get(fit) is some(first) {
+    text = if fit == 0 { "No worker fits." } else { "The server bears {workers(fit)}." }
+    text.add(" With {first.workers}, paging costs {first.loss().to_fixed(1)}% of the work.\n")
+  }
+
+  last = trials[trials.size - 1]
+  text.add("Work per 1,000 ticks with {workers(last.workers)}: ")
+  text.add("{work_rate(last.uncontrolled.ticks)} without control, ")
+  text.add("{work_rate(last.controlled.ticks)} with it.\n")
+  text
+}
+
+fn workers(count: Int) -> Text { count.with_noun("worker", "workers") }
 
 // Returns the accesses that were completed in an average 1,000 ticks.
 pub fn work_rate(ticks: Ledger) -> Text { (1000.0 * F64(ticks.work) / F64(ticks.now)).to_fixed(1) }
