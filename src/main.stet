@@ -2,6 +2,7 @@
 import cli
 import io
 import system
+import ./chart
 import ./disk { ReadTicks }
 import ./frames { FrameCount }
 import ./ledger
@@ -20,7 +21,7 @@ type Command =
   | measure(traces: cli.FileOrDash, MeasureOptions)  // measure each worker's working set
   // replay all the workers, without control and with it
   | run(traces: cli.FileOrDash, ServerOptions, RunOptions)
-  // find how many workers fit before paging overwhelms them
+  // chart completed work, and find how many workers fit before thrashing
   | find(traces: cli.FileOrDash, ServerOptions, FindOptions)
   | sample(SampleOptions)  // print made-up traces of a ticket seller's workers
 
@@ -86,7 +87,8 @@ fn print_run(workload: Workload, server: Server, options: RunOptions) {
 
 fn print_sweep(workload: Workload, server: Server, options: FindOptions) {
   trials = sweep.trials(workload, server)
-  print(report.verdict(trials, sweep.workers_that_fit(trials, options.loss)))
+  fit = sweep.workers_that_fit(trials, options.loss)
+  print("{chart.draw(trials, fit)}\n{report.verdict(trials, fit)}")
 }
 
 fn print_sample(options: SampleOptions) {

@@ -1,0 +1,51 @@
+// Charts completed work against the number of workers, without control and with it.
+import unicode
+import ./ledger { Ledger }
+import ./report { work_rate }
+import ./sweep { Trial }
+
+const bar_width = 20
+const divider = "── thrashing begins "
+const legend = "█ useful work  ░ paging wait  · idle   Rates are accesses per 1,000 ticks."
+
+// Draws a row for each trial, and a line below the first `fit` of them if there are more.
+pub fn draw(trials: [Trial], fit: Size) -> Text {
+  var rows: List<List<Text>> = [
+    ["workers", "sets", "ideal", "no control", "rate", "control", "rate"],
+  ]
+  for trial in trials {
+    rows.push([
+      trial.workers.with_commas(),
+      trial.uncontrolled.peak_total.with_commas(),
+      work_rate(trial.unlimited.ticks),
+      bar(trial.uncontrolled.ticks),
+      work_rate(trial.uncontrolled.ticks),
+      bar(trial.controlled.ticks),
+      work_rate(trial.controlled.ticks),
+    ])
+  }
+
+  table = unicode.format_table(rows, [:right, :right, :right, :left, :right, :left, :right])
+  var text = ""
+  for at, line in table.lines() {
+    if at == fit + 1 {
+      text.add("{divider}{"─".repeat(line.char_count() - divider.char_count())}\n")
+    }
+
+    text.add("{line}\n")
+  }
+
+  "{text}{legend}\n"
+}
+
+// Divides a bar as the ticks were divided. The boundaries are rounded and not the parts, so that
+// every bar has the same width.
+fn bar(ticks: Ledger) -> Text {
+  work_end = cells(ticks.work, ticks.now)
+  paging_end = cells(ticks.work + ticks.paging, ticks.now)
+  "█".repeat(work_end) + "░".repeat(paging_end - work_end) + "·".repeat(bar_width - paging_end)
+}
+
+fn cells(part: Int, whole: Int) -> Int {
+  part.mul_div(bar_width, whole, :half_even) else panic("a replay takes at least a tick")
+}
