@@ -1,9 +1,10 @@
 # Notes
 
 ## Open questions about the spec
-- **When has paging "overwhelmed" the workers?** The spec gives no line. Here it's when the server
-  does over 25% less work per tick than the same workers would with unlimited frames, so first reads
-  and pauses aren't mistaken for thrashing. `--loss` moves the line.
+- **When has paging "overwhelmed" the workers?** The spec gives no line. Here it's when over
+  10% of their work is still undone at the tick when they'd have finished with unlimited frames, so
+  first reads and pauses aren't mistaken for thrashing. `--loss` moves the line. One trace that's far
+  longer than the rest gives the rest time to catch up, and can hide their thrashing.
 - **What makes a tick idle?** Nothing in the spec would, so a trace may hold pauses, as when a worker
   waits for a customer.
 - **Is a worker that pauses, or waits for the disk, "running"?** Here it is, since it still needs its

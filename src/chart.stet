@@ -6,7 +6,11 @@ import ./sweep { Trial }
 
 const bar_width = 20
 const divider = "── thrashing begins "
-const legend = "█ useful work  ░ paging wait  · idle   Rates are accesses per 1,000 ticks."
+const legend = """
+  Bars: █ useful work  ░ paging wait  · idle
+  rate: the accesses completed per 1,000 ticks  ideal: that with unlimited frames
+  sets: the peak total of the working sets, in pages
+  """
 
 // Draws a row for each trial, and a line below the first `fit` of them if there are more.
 pub fn draw(trials: [Trial], fit: Size) -> Text {
@@ -16,7 +20,7 @@ pub fn draw(trials: [Trial], fit: Size) -> Text {
   for trial in trials {
     rows.push([
       trial.workers.with_commas(),
-      trial.uncontrolled.peak_total.with_commas(),
+      trial.unlimited.peak_total.with_commas(),
       work_rate(trial.unlimited.ticks),
       bar(trial.uncontrolled.ticks),
       work_rate(trial.uncontrolled.ticks),

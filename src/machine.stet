@@ -25,20 +25,29 @@ pub data Outcome {
   reads: Int,
   peak_total: Int,  // The most pages that the running workers' sets held, once they were adjusted.
   suspensions: Int,
-  longest_suspension: Int,
+  longest_suspension: Int,  // Of those that ended.
 }
 
-// Replays the first `worker_count` traces to their ends, and calls `observe` for each move.
+// Replays the first `worker_count` traces until they end or the deadline comes, and calls `observe`
+// for each move.
 pub fn replay(
   workload: Workload,
   worker_count: Size,
   server: Server,
   mode: Mode,
+  deadline: Int?,
   observe: fn(Event),
 ) -> Outcome {
   var machine = Machine.new(workload.traces[..worker_count], workload.page_count, server, mode)
   while machine.unfinished > 0 {
-    if machine.ready.first() is some(worker) { machine.run(worker) } else { machine.wait() }
+    time_left = deadline.map(tick => tick - machine.ticks.now) else Int.max_value()
+    if time_left <= 0 { break }
+    if machine.ready.first() is some(worker) {
+      machine.run(worker, time_left)
+    } else {
+      machine.wait(time_left)
+    }
+
     machine.obey_controller(observe)
   }
 
@@ -101,7 +110,7 @@ fn Machine.new(traces: [Trace], page_count: u32, server: Server, mode: Mode) -> 
 }
 
 // Runs the worker that has the processor, until something happens.
-fn Machine.run(edit self, worker: WorkerId) {
+fn Machine.run(edit self, worker: WorkerId, time_left: Int) {
   trace = @traces[worker]
   position = @controller.position(worker)
   pause: Pause? = trace.pauses.get(@workers[worker].pauses_taken)
@@ -117,8 +126,9 @@ fn Machine.run(edit self, worker: WorkerId) {
     return @block(worker)
   }
 
-  var limit = min((pause?.position else trace.accesses.size) - position, @workers[worker].turn_left)
-  if @ticks_to_wake_up() is some(ticks) { limit = min(limit, ticks) }
+  accesses_left = (pause?.position else trace.accesses.size) - position
+  quiet_ticks = min(time_left, @ticks_to_wake_up() else time_left)
+  limit = min(min(accesses_left, @workers[worker].turn_left), quiet_ticks)
   done = @access(worker, trace.accesses[position..position + limit], trace.pages)
   @pass(done, :work)
   @workers[worker].turn_left -= done
@@ -146,9 +156,9 @@ fn Machine.access(edit self, worker: WorkerId, accesses: [u32], pages: [u32]) ->
 }
 
 // Nobody is ready, so the processor waits for the disk or for a pause to end.
-fn Machine.wait(edit self) {
+fn Machine.wait(edit self, time_left: Int) {
   ticks = @ticks_to_wake_up() else panic("a running worker that isn't ready is waiting")
-  @pass(ticks, if @disk.is_busy() { :paging } else { :idle })
+  @pass(min(ticks, time_left), if @disk.is_busy() { :paging } else { :idle })
 }
 
 // Returns how long it is until a read or a pause ends.

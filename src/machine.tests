@@ -6,7 +6,7 @@ fn server_with(frames: FrameCount, read_ticks: ReadTicks = 10, window: Window = 
 
 fn outcome_of(text: Str, server: Server, mode: Mode = :uncontrolled) -> Outcome {
   workload = workload_of(text)
-  replay(workload, workload.traces.size, server, mode, _ => {})
+  replay(workload, workload.traces.size, server, mode, none, _ => {})
 }
 
 // Returns the ticks of work, paging wait and idleness.

@@ -43,7 +43,7 @@ data RunOptions {
 }
 
 data FindOptions {
-  loss: Percent = 25,  // it's thrashing if paging costs over N% of the work
+  loss: Percent = 10,  // it's thrashing if paging costs over N% of the work
 }
 
 data SampleOptions {
@@ -76,8 +76,8 @@ fn execute(command: Command) {
 fn print_run(workload: Workload, server: Server, options: RunOptions) {
   count = workload.traces.size
   var events = List<Event>()
-  uncontrolled = machine.replay(workload, count, server, :uncontrolled, _ => {})
-  controlled = machine.replay(workload, count, server, :controlled, event => {
+  uncontrolled = machine.replay(workload, count, server, :uncontrolled, none, _ => {})
+  controlled = machine.replay(workload, count, server, :controlled, none, event => {
     if options.events { events.push(event) }
   })
 

@@ -75,6 +75,30 @@ test "find says how many workers fit" with scenarios {
   })
 }
 
+test "find charts the trials, and marks where thrashing begins" with scenarios {
+  loops = " 1 2 3 ~30".repeat(40)
+  with_tool(() => {
+    expect run_command(
+      "find - --read-ticks 10 --frames 6",
+      input: "a:{loops}\nb:{loops}\nc:{loops}",
+    )
+      == printed("""
+        workers  sets  ideal  no control             rate  control                rate
+              1     3   90.9  ██··················   90.9  ██··················   90.9
+              2     6  178.0  ████················  178.0  ████················  178.0
+        ── thrashing begins ──────────────────────────────────────────────────────────
+              3     9  261.2  ███░░░░░░░░░░░░░░░··  141.5  ███░░···············  172.7
+        Bars: █ useful work  ░ paging wait  · idle
+        rate: the accesses completed per 1,000 ticks  ideal: that with unlimited frames
+        sets: the peak total of the working sets, in pages
+
+        The server bears 2 workers. With 3, paging costs 45.8% of the work.
+        Work per 1,000 ticks with 3 workers: 141.5 without control, 172.7 with it.
+        """)
+    expect not run_command("find two --frames 9").stdout.contains("thrashing begins")
+  })
+}
+
 fn verdict(command: Str) -> Text { run_command(command).stdout.lines().last_items(2)[0] }
 
 test "numbers out of range are refused" with scenarios {

@@ -153,10 +153,10 @@ fn Model.note(edit self, verb: Str, id: Int) {
   @totals.log.push("{@now} {verb} {id} {@pages_needed([id])} {@pages_needed(@running)}")
 }
 
-fn real_totals(text: Str, server: Server, mode: Mode) -> Totals {
+fn real_totals(text: Str, server: Server, mode: Mode, deadline: Int?) -> Totals {
   workload = workload_of(text)
   var log = List<Text>()
-  outcome = machine.replay(workload, workload.traces.size, server, mode, event => {
+  outcome = machine.replay(workload, workload.traces.size, server, mode, deadline, event => {
     move = match event.move {
       :suspended(id) => "suspended {id}"
       :resumed(id) => "resumed {id}"
@@ -204,9 +204,12 @@ fn compare(seed: Int, mode: Mode) -> Int {
 
   ids = List.filled_by(processes.size, id => Int(id))
   var model = Model { server, mode, processes, running: ids, ready: ids }
-  while not model.running.is_empty() { model.tick() }
+  deadline = rng.between(1, 200)
+  while not model.running.is_empty() and model.now < deadline { model.tick() }
+  expect real_totals(text, server, mode, deadline) == model.totals
 
-  expect real_totals(text, server, mode) == model.totals
+  while not model.running.is_empty() { model.tick() }
+  expect real_totals(text, server, mode, none) == model.totals
   expect model.suspended.is_empty()
   expect model.totals.work == text.words().list().count(word => word[0] is not 'w' | '~')
   model.totals.suspensions

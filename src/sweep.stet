@@ -5,6 +5,8 @@ import ./trace { Workload }
 
 pub type Percent = Int where 0 <= it <= 99
 
+// The real server gets as long as one with unlimited frames takes to finish. Left to finish too, it
+// would be charged for the idle time around its last straggler, which a busy server never has.
 pub data Trial { workers: Int, uncontrolled: Outcome, controlled: Outcome, unlimited: Outcome }
 
 // Every number of workers is tried, since unlike workers may thrash at one number and not at the
@@ -12,24 +14,24 @@ pub data Trial { workers: Int, uncontrolled: Outcome, controlled: Outcome, unlim
 pub fn trials(workload: Workload, server: Server) -> List<Trial> {
   parallel.filled_by(workload.traces.size, at => {
     workers = at + 1
+    unlimited = machine.replay(workload, workers, server, :unlimited, none, _ => {})
+    deadline = unlimited.ticks.now
     Trial {
       workers,
-      uncontrolled: machine.replay(workload, workers, server, :uncontrolled, _ => {}),
-      controlled: machine.replay(workload, workers, server, :controlled, _ => {}),
-      unlimited: machine.replay(workload, workers, server, :unlimited, _ => {}),
+      uncontrolled: machine.replay(workload, workers, server, :uncontrolled, deadline, _ => {}),
+      controlled: machine.replay(workload, workers, server, :controlled, deadline, _ => {}),
+      unlimited,
     }
   })
 }
 
-// Whether the lack of frames costs more than this share of the work per tick. Both replays do the
-// same work, so their rates compare as their lengths do.
 fn Trial.is_overwhelmed(self, allowed_loss: Percent) -> Bool {
-  100 * i128(@unlimited.ticks.now) < (100 - i128(allowed_loss)) * i128(@uncontrolled.ticks.now)
+  100 * i128(@uncontrolled.ticks.work) < (100 - i128(allowed_loss)) * i128(@unlimited.ticks.work)
 }
 
-// Returns the share of the work per tick that the lack of frames costs, as a percentage.
+// Returns the percentage of the work that's left undone for lack of frames.
 pub fn Trial.loss(self) -> F64 {
-  100.0 * (1.0 - F64(@unlimited.ticks.now) / F64(@uncontrolled.ticks.now))
+  100.0 * (1.0 - F64(@uncontrolled.ticks.work) / F64(@unlimited.ticks.work))
 }
 
 // Returns how many trials come before the first that paging overwhelms.
@@ -41,8 +43,8 @@ pub fn workers_that_fit(all: [Trial], allowed_loss: Percent) -> Size {
   all.find_where(trial => trial.is_overwhelmed(allowed_loss)) else all.size
 }
 
-// The ticks that are added by paging are at most the allowed share of the replay.
+// The work that's left undone is at most the allowed share of it all.
 spec fn keeps_up(trial: Trial, allowed_loss: Int) -> Bool {
-  ticks = trial.uncontrolled.ticks.now
-  100 * (ticks - trial.unlimited.ticks.now) <= allowed_loss * ticks
+  work = trial.unlimited.ticks.work
+  100 * (work - trial.uncontrolled.ticks.work) <= allowed_loss * work
 }

@@ -22,9 +22,9 @@ test "first reads and pauses aren't thrashing, however little work gets done" {
 }
 
 test "a loss of exactly the allowed share still fits" {
-  // This takes 40 ticks, and 30 with a second frame.
-  expect fit("a: 1 2 ~7 1", 1, 25) == 1
-  expect fit("a: 1 2 ~7 1", 1, 24) == 0
+  // With one frame, the last of the four accesses is late.
+  expect fit("a: 1 2 2 ~7 1", 1, 25) == 1
+  expect fit("a: 1 2 2 ~7 1", 1, 24) == 0
 }
 
 test "the first number that thrashes decides, even if a later worker hides it" {
