@@ -20,6 +20,8 @@ pub fn Ledger.after(self, ticks: Int) -> Int { @now.checked_add(ticks) else fail
 
 pub fn Ledger.charge(edit self, ticks: Int, use: Use) {
   require ticks >= 0
+  claim fails == (old @now + ticks > Int.max_value())
+  claim if succeeds { @now == old @now + ticks }
 
   @now = @after(ticks)
   match use {

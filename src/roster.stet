@@ -17,6 +17,31 @@ pub fn Roster.new(worker_count: Size) -> Roster {
 
 // Suspends or resumes one worker, or returns none if the roster is as it should be.
 pub fn Roster.adjust(edit self, need: Need, frames: Int) -> Move? {
+  spec line = old @suspended.into_list()
+  spec was_running = old @running
+
+  // A worker is suspended exactly when the sets don't fit and there's another to save. It joins the
+  // back of the line.
+  claim (result is some(:suspended(_))) == (need.now > frames and was_running.size > 1)
+  claim if result is some(:suspended(worker)) {
+    @running + [worker] == was_running and @suspended.into_list() == line + [worker]
+  }
+
+  // A worker resumes only from the front of the line, and only if it fits or nothing else is
+  // running.
+  claim if result is some(:resumed(worker)) {
+    (need.with_next <= frames or was_running.is_empty())
+      and [worker] + @suspended.into_list() == line
+      and @running == was_running + [worker]
+  }
+
+  // Nobody is left waiting who could run, and a move never leaves the server with nobody running.
+  claim if result is none {
+    identical(self, old self) and (line.is_empty() or need.with_next > frames)
+  }
+
+  claim line.is_empty() or not @running.is_empty()
+
   // The last worker is never suspended, since that would save nobody.
   if need.now > frames and @running.size > 1 {
     worker = @running.remove(@running.size - 1)
@@ -30,4 +55,9 @@ pub fn Roster.adjust(edit self, need: Need, frames: Int) -> Move? {
   :resumed(worker)
 }
 
-pub fn Roster.finish(edit self, worker: WorkerId) { @running.retain(other => other != worker) }
+pub fn Roster.finish(edit self, worker: WorkerId) {
+  claim @running == (old @running).filter(other => other != worker)
+  claim @suspended == old @suspended
+
+  @running.retain(other => other != worker)
+}
