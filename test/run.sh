@@ -1,11 +1,31 @@
 #!/bin/sh
-# Tests the output and exit codes of the built program, $PROGRAM. It runs in an empty folder.
+# Runs README.md's examples through the built program, $PROGRAM. It runs in an empty folder.
 set -eu
 
-echo 'ann: 1 2 s1 1' | "$PROGRAM" measure - > out
-grep -Eq '^ann +4 +3 +1' out
+expect_line() {
+  grep -Eq -- "$1" out || { echo "expected a line like '$1', but got:"; cat out; exit 1; }
+}
+
+"$PROGRAM" sample --workers 12 > tour.txt
+
+"$PROGRAM" find tour.txt --frames 300 > out
+expect_line '^The server bears 4 workers\.'
+expect_line '12 workers: 24\.1 without control, 414\.5 with it'
+
+"$PROGRAM" measure - < tour.txt > out
+expect_line '^web-1 +100,000 +208 +88 +135 +119\.8$'
+
+# Check the printed events against the rules: workers return in the order they left, and only when
+# they fit or are alone.
+"$PROGRAM" run tour.txt --frames 300 --events > out
+awk '
+  $2 == "suspend" { line[left++] = $3 }
+  $2 == "resume" && line[back++] != $3 { print "out of turn: " $0; failed = 1 }
+  $2 == "resume" && $5 > 300 && $5 != $4 { print "does not fit: " $0; failed = 1 }
+  END { exit failed || left == 0 || left != back }
+' out
 
 code=0
-"$PROGRAM" measure missing 2> err || code=$?
+"$PROGRAM" measure missing 2> out || code=$?
 [ "$code" = 2 ]
-grep -q 'no such file or folder' err
+expect_line 'no such file or folder'

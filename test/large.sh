@@ -1,0 +1,21 @@
+#!/bin/sh
+# Runs large inputs through the built program, $PROGRAM. It runs in an empty folder.
+set -eu
+
+# Checks that both replays made this many accesses, and that their ticks add up.
+expect_work() {
+  tr -d , | awk -v work="$1" '
+    $1 == "ticks" { plain += $2; controlled += $3 }
+    /^  (useful work|paging wait|idle)/ { plain -= $(NF - 1); controlled -= $NF }
+    /^  useful work/ { is_complete = $3 == work && $4 == work }
+    END { exit !is_complete || plain != 0 || controlled != 0 }
+  '
+}
+
+"$PROGRAM" sample --workers 100 --accesses 200000 | "$PROGRAM" run - --frames 1500 | expect_work 20000000
+"$PROGRAM" sample --workers 10000 --accesses 100 | "$PROGRAM" run - --frames 5000 | expect_work 1000000
+
+# Searching a window of a million pages at each access would take hours.
+awk 'BEGIN { for (i = 0; i < 3000000; i++) print "a:", i % 1500000 }' > wide.txt
+"$PROGRAM" run wide.txt --frames 1000000 --window 1000000 | expect_work 3000000
+"$PROGRAM" measure wide.txt --window 1000000 | grep -Eq '^a +3,000,000 +1,500,000 +0 +1,000,000 '
