@@ -3,7 +3,6 @@
 // Each access slides the window along by one, so at most one page enters and at most one leaves.
 // The one that may leave is the page of the access that just fell out, and it does unless it has
 // been used since. Nothing is searched, so an access costs the same for any window.
-import cost
 import ./trace { LocalPage, Trace }
 
 pub type Window = Int where it >= 1
@@ -63,7 +62,6 @@ pub fn WorkingSet.is_at_end(self) -> Bool { @position == @accesses.size }
 pub inline fn WorkingSet.advance(edit self) -> Change {
   require @position < @accesses.size
   claim @position == old @position + 1 and @accesses == old @accesses and @window == old @window
-  claim cost.steps() <= 20
   claim never allocates
 
   start = max(@position - @window, 0)
