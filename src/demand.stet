@@ -20,10 +20,14 @@ pub fn Demand.new(page_count: u32) -> Demand {
 }
 
 pub fn Demand.hold(edit self, page: Page) {
+  claim changes_holders(old @pages, @pages, page, 1)
+
   @set(page, Usage { ..@pages[page], holders: @pages[page].holders + 1 })
 }
 
 pub fn Demand.release(edit self, page: Page) {
+  claim changes_holders(old @pages, @pages, page, -1)
+
   @set(page, Usage { ..@pages[page], holders: @pages[page].holders - 1 })
 }
 
@@ -36,4 +40,11 @@ fn Demand.set(edit self, page: Page, usage: Usage) {
   @total += Int(usage.holders > 0) - Int(before.holders > 0)
   @total_with_wanted += Int(usage.holders > 0 or usage.is_wanted)
     - Int(before.holders > 0 or before.is_wanted)
+}
+
+spec fn changes_holders(before: [Usage], after: [Usage], page: Int, change: Int) -> Bool {
+  after.size == before.size and every at, usage in before {
+    after[at].holders == usage.holders + (if at == page { change } else { 0 })
+      and after[at].is_wanted == usage.is_wanted
+  }
 }

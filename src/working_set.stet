@@ -28,6 +28,8 @@ pub type WorkingSet {
   }
 
 pub fn WorkingSet.new(trace: Trace, window: Window) -> WorkingSet {
+  claim result.accesses == trace.accesses and result.window == window and result.position == 0
+
   WorkingSet {
     accesses: trace.accesses,
     window,
