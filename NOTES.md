@@ -23,3 +23,19 @@
 5. Suspended workers return in the order they left.
 6. Every tick is counted once, as useful work, paging wait or idleness.
 7. Every access is replayed once and in order, on a page that's in a frame, and every run ends.
+
+## Other rules
+- Every worker starts at tick 0 with an empty set, and every frame starts empty. A pause at the start
+  of a trace makes a worker arrive late.
+- A worker finishes with its last access, so a pause after that is ignored. One with no accesses is
+  refused.
+- A pause begins when its worker next has the processor. Faults, pauses, switches and the controller
+  take none of the processor's time.
+- Traces don't tell reads from writes, so evicting a page is free.
+- Workers that fault on the same shared page wait for one read.
+- The pages of a suspended or finished worker aren't thrown out, but age like any others. So the only
+  difference that control makes is who may run.
+- A suspension doesn't cancel a read or stop a pause. Such a read can count as paging wait.
+- When a tick ends, workers whose page has come become ready first, in the order they asked. Next come
+  those whose pauses ended, in the file's order, and then one whose turn is up. Then the controller acts.
+- A replay that would reach tick 2^63 is refused.

@@ -1,2 +1,80 @@
 # thrash
-Replays workers' memory traces, to find how many of them a server can bear before paging overwhelms it.
+Replays workers' memory traces against simulated frames and one queued paging disk. It measures their
+working sets, finds how many workers fit before paging overwhelms them, and tests a controller that
+suspends some to save the rest.
+
+Build it with `stet build`, which writes tmp/main. Then try it on made-up traces:
+
+    tmp/main sample --workers 12 > tmp/tour.txt
+    tmp/main find tmp/tour.txt --frames 300
+
+```text
+workers  sets  ideal  no control             rate  control                rate
+      1   135  133.5  ███·················  133.5  ███·················  133.5
+      2   204  261.9  █████░··············  261.9  █████░··············  261.9
+      3   259  381.9  ████████░···········  381.9  ████████░···········  381.9
+      4   321  493.6  ██████████░░░·······  475.9  ████████░···········  376.7
+── thrashing begins ──────────────────────────────────────────────────────────
+      5   394  591.0  ██████░░░░░░░░░░░░░░  284.0  ███████░░···········  372.0
+      6   472  675.2  ████░░░░░░░░░░░░░░░░  221.2  ███████░░░··········  374.6
+      7   516  753.6  ████░░░░░░░░░░░░░░░░  208.5  ████████░░··········  380.9
+      8   581  820.1  ████░░░░░░░░░░░░░░░░  175.5  ████████░░··········  383.2
+      9   653  856.7  ██░░░░░░░░░░░░░░░░░░  101.6  ████████░░··········  380.8
+     10   702  887.9  ██░░░░░░░░░░░░░░░░░░   86.9  ███████░░░░·········  374.6
+     11   764  911.5  █░░░░░░░░░░░░░░░░░░░   64.0  ███████░░░··········  373.6
+     12   811  924.2  ░░░░░░░░░░░░░░░░░░░░   24.1  ████████░░░·········  414.5
+Bars: █ useful work  ░ paging wait  · idle
+rate: the accesses completed per 1,000 ticks  ideal: that with unlimited frames
+sets: the peak total of the working sets, in pages
+
+The server bears 4 workers. With 5, paging costs 51.9% of the work.
+Work per 1,000 ticks with 12 workers: 24.1 without control, 414.5 with it.
+```
+
+Row n replays the file's first n workers, for as long as they'd take with unlimited frames. Thrashing
+begins at the first row that leaves over 10% of their work undone without control (`--loss`). Control
+can cost work too, as in row 4, where the sets overflow by a little and a whole worker is suspended.
+
+    tmp/main measure tmp/tour.txt --window 5000       # each worker's peak and mean working set
+    tmp/main run tmp/tour.txt --frames 300 --events   # every worker to its end, and each suspension
+
+Each command has `--help`, and `-` reads the traces from standard input. The exit code is 1 for traces
+that can't be replayed, and 2 for a wrong option or a file that can't be read.
+
+## Traces
+    # 4 and 5 are web-1's own pages, s9 is shared, and ~200 is a pause of 200 ticks.
+    web-1: 4 5 s9 ~200 4
+    web-2: s9 4 4
+    web-1: 5 6    # A worker's later lines carry on its trace.
+
+## The server
+- One processor takes the ready workers in turn, for up to `--quantum` accesses of one tick each.
+- A page that isn't in one of the `--frames` joins the disk's queue, takes `--read-ticks` to read, and
+  replaces the least recently used page.
+- A working set is the pages in a worker's last `--window` accesses. While the running workers' sets
+  total more than the frames, the controller suspends the newest worker, unless it's the only one.
+  The first one suspended resumes as soon as its set fits, or nothing else is running.
+- A tick is useful work if an access is made, else paging wait if the disk is busy, and else idle.
+
+NOTES.md has the finer points, and the choices that the spec left open.
+
+## What's proved
+- A working set is exactly the different pages in its window. Updating it allocates nothing.
+- The total counts a page once, however many workers hold it.
+- Given the totals, a worker is suspended exactly when they don't fit and it isn't alone. One resumes
+  only if it fits or nothing else is running, and only from the front of the line that it joined at
+  the back.
+- Useful work, paging wait and idleness add up to the clock.
+- Given the trials, the number that fit stops just before the first that loses too much work.
+
+The rest is only tested. That includes feeding the sets to the totals, stopping a suspended worker,
+choosing what a tick counts as, the frames, the disk, and that a replay makes every access and ends.
+Those are compared with a plain server that steps a tick at a time, on generated traces. Reading the
+traces and printing the results are tested by example. That an access finds its page in a frame is
+checked on every access. Constant time per access isn't proved: the update has no loop, and a script
+runs it with a window of a million pages.
+
+## Speed
+On one 4-core machine, `run` took 3 s and 400 MB for 100 workers with a million accesses each. `find`
+took 31 s, since it replays every number of workers, and so grows with their square. Random accesses
+to millions of pages miss the cache, and are up to 100 times slower.
