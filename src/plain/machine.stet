@@ -1,0 +1,210 @@
+// This folder is the program as it was before it was tuned. Only tests use it.
+//
+// Replays traces on a server with one processor, which takes the ready workers in turn.
+//
+// An access takes one tick. Nothing else takes the processor's time: a worker that faults or pauses
+// gives way at once. Time isn't stepped a tick at a time, but jumps to the next thing that happens.
+import ./controller { Controller }
+import ./disk { Disk }
+import ./frames { Frames }
+import ../ledger { Ledger, Use }
+import ./trace { Pause, Trace, WorkerId, Workload }
+import ../machine as fast { Event, Mode, Outcome, Quantum, Server }
+
+// Replays the first `worker_count` traces until they end or the deadline comes, and calls `observe`
+// for each move.
+pub fn replay(
+  workload: Workload,
+  worker_count: Size,
+  server: Server,
+  mode: Mode,
+  deadline: Int?,
+  observe: fn(Event),
+) -> Outcome {
+  var machine = Machine.new(workload.traces[..worker_count], workload.page_count, server, mode)
+  while machine.unfinished > 0 {
+    time_left = deadline.map(tick => tick - machine.ticks.now) else Int.max_value()
+    if time_left <= 0 { break }
+    if machine.ready.first() is some(worker) {
+      machine.run(worker, time_left)
+    } else {
+      machine.wait(time_left)
+    }
+
+    machine.obey_controller(observe)
+  }
+
+  Outcome {
+    ticks: machine.ticks,
+    reads: machine.disk.read_count,
+    peak_total: machine.peak_total,
+    suspensions: machine.suspensions,
+    longest_suspension: machine.longest_suspension,
+  }
+}
+
+// A worker can be waiting and suspended at once, since a suspension doesn't stop a read or a pause.
+data Worker {
+  turn_left: Int,
+  pauses_taken: Size = 0,
+  is_waiting: Bool = false,
+  suspended_at: Int? = none,
+}
+
+data Alarm { tick: Int, worker: WorkerId }
+
+fn is_sooner(a: Alarm, b: Alarm) -> Bool { (a.tick, a.worker) < (b.tick, b.worker) }
+
+type Machine {
+  traces: [Trace],
+  quantum: Quantum,
+  controller: Controller,
+  frames: Frames,
+  disk: Disk,
+  workers: List<Worker>,
+  ready: Deque<WorkerId>,  // The one at the front has the processor.
+  alarms: Heap<Alarm> = Heap(),
+  unfinished: Size,
+  ticks: Ledger = Ledger.new(),
+  peak_total: Int = 0,
+  suspensions: Int = 0,
+  longest_suspension: Int = 0,
+}
+
+fn Machine.new(traces: [Trace], page_count: u32, server: Server, mode: Mode) -> Machine {
+  // A controller that believes in endless frames measures the sets, but never suspends anyone.
+  endless = Int.max_value()
+  (frames, frames_believed) = match mode {
+    :uncontrolled => (server.frames, endless)
+    :controlled => (server.frames, server.frames)
+    :unlimited => (endless, endless)
+  }
+
+  Machine {
+    traces,
+    quantum: server.quantum,
+    controller: Controller.new(traces, page_count, server.window, frames_believed),
+    frames: Frames.new(frames, page_count),
+    disk: Disk.new(server.read_ticks, page_count, traces.size),
+    workers: List.filled(traces.size, Worker { turn_left: server.quantum }),
+    ready: Deque.of(List.filled_by(traces.size, worker => worker)),
+    unfinished: traces.size,
+  }
+}
+
+// Runs the worker that has the processor, until something happens.
+fn Machine.run(edit self, worker: WorkerId, time_left: Int) {
+  trace = @traces[worker]
+  position = @controller.position(worker)
+  pause: Pause? = trace.pauses.get(@workers[worker].pauses_taken)
+  if pause is some(due) and due.position == position {
+    @alarms.push(Alarm { tick: @ticks.after(due.ticks), worker }, is_sooner)
+    @workers[worker].pauses_taken += 1
+    return @block(worker)
+  }
+
+  page = trace.pages[trace.accesses[position]]
+  if not @frames.has(page) {
+    @disk.request(page, worker)
+    return @block(worker)
+  }
+
+  accesses_left = (pause?.position else trace.accesses.size) - position
+  quiet_ticks = min(time_left, @ticks_to_wake_up() else time_left)
+  limit = min(min(accesses_left, @workers[worker].turn_left), quiet_ticks)
+  done = @access(worker, trace.accesses[position..position + limit], trace.pages)
+  @pass(done, :work)
+  @workers[worker].turn_left -= done
+  if position + done == trace.accesses.size {
+    @ready.pop_front()
+    @controller.finish(worker)
+    @unfinished -= 1
+  } else if @workers[worker].turn_left == 0 {
+    @ready.pop_front()
+    @enqueue(worker)
+  }
+}
+
+// This is the hot loop. It stops before a fault, or after an access that changes the working set,
+// and returns how many accesses it made.
+fn Machine.access(edit self, worker: WorkerId, accesses: [u32], pages: [u32]) -> Int {
+  for done, local_page in accesses {
+    page = pages[local_page]
+    if not @frames.has(page) { return done }
+    @frames.touch(page)
+    if @controller.track(worker) { return done + 1 }
+  }
+
+  accesses.size
+}
+
+// Nobody is ready, so the processor waits for the disk or for a pause to end.
+fn Machine.wait(edit self, time_left: Int) {
+  ticks = @ticks_to_wake_up() else panic("a running worker that isn't ready is waiting")
+  @pass(min(ticks, time_left), if @disk.is_busy() { :paging } else { :idle })
+}
+
+// Returns how long it is until a read or a pause ends.
+fn Machine.ticks_to_wake_up(self) -> Int? {
+  to_alarm = @alarms.peek().map(alarm => alarm.tick - @ticks.now)
+  if not @disk.is_busy() { return to_alarm }
+  min(@disk.ticks_left, to_alarm else @disk.ticks_left)
+}
+
+// Lets time pass, at most until the next read or pause ends.
+fn Machine.pass(edit self, ticks: Int, use: Use) {
+  @ticks.charge(ticks, use)
+  if @disk.work(ticks) is some(page) { @frames.load(page) }
+  while @disk.take_waiter() is some(worker) { @wake(worker) }
+  while @alarms.peek() is some(alarm) and alarm.tick == @ticks.now {
+    @alarms.pop(is_sooner)
+    @wake(alarm.worker)
+  }
+}
+
+fn Machine.obey_controller(edit self, observe: fn(Event)) {
+  while @controller.adjust() is some(move) {
+    worker = match move {
+      :suspended(worker) => {
+        @suspend(worker)
+        worker
+      }
+      :resumed(worker) => {
+        @resume(worker)
+        worker
+      }
+    }
+
+    set_size = @controller.set_size(worker)
+    observe(Event { tick: @ticks.now, move, set_size, total: @controller.total() })
+  }
+
+  @peak_total = max(@peak_total, @controller.total())
+}
+
+fn Machine.suspend(edit self, worker: WorkerId) {
+  @workers[worker].suspended_at = @ticks.now
+  @suspensions += 1
+  @ready.retain(other => other != worker)
+}
+
+fn Machine.resume(edit self, worker: WorkerId) {
+  since = @workers[worker].suspended_at.take() else panic("only a suspended worker resumes")
+  @longest_suspension = max(@longest_suspension, @ticks.now - since)
+  if not @workers[worker].is_waiting { @enqueue(worker) }
+}
+
+fn Machine.block(edit self, worker: WorkerId) {
+  @ready.pop_front()
+  @workers[worker].is_waiting = true
+}
+
+fn Machine.wake(edit self, worker: WorkerId) {
+  @workers[worker].is_waiting = false
+  if @workers[worker].suspended_at is none { @enqueue(worker) }
+}
+
+fn Machine.enqueue(edit self, worker: WorkerId) {
+  @workers[worker].turn_left = @quantum
+  @ready.push_back(worker)
+}
