@@ -1,16 +1,17 @@
-// The command line, input and output of thrash. No other module uses a port.
+// The command line and output of thrash. Only this module and input use a port.
 import cli
 import io
 import system
 import ./chart
 import ./disk { ReadTicks }
 import ./frames { FrameCount }
+import ./input { load }
 import ./ledger
 import ./machine { Event, Quantum, Server }
 import ./report
 import ./sample
 import ./sweep { Percent }
-import ./trace { Parser, Workload }
+import ./trace { Workload }
 import ./working_set { Window }
 
 const default_window = 2000
@@ -56,12 +57,6 @@ Command is cli.Cli
 
 fn ServerOptions.server(self) -> Server {
   Server { frames: @frames, read_ticks: @read_ticks, quantum: @quantum, window: @window }
-}
-
-fn load(file: cli.FileOrDash) -> Workload {
-  var parser = Parser.new()
-  io.reader_or_stdin(file.path()).each_line(line => parser.add_line(line))
-  parser.finish()
 }
 
 fn execute(command: Command) {

@@ -2,6 +2,8 @@
 // which uses its own pages 4 and 5 and the shared page 9, pauses for 200 ticks, and uses 4 again.
 //
 // Pages are renumbered from 0 as they're read, so that a replay indexes lists and hashes nothing.
+import ./piece { PageName, Piece, Problem }
+import ./steps { unknown }
 
 // A worker's position in the file, from 0.
 pub type WorkerId = Size
@@ -25,14 +27,6 @@ pub data Trace {
 
 pub data Workload { traces: List<Trace>, page_count: u32 }
 
-pub table Problem | message: Str {
-  no_name         | "expected a worker's name and a colon"
-  bad_name        | "a worker's name must be one word of printable UTF-8"
-  bad_step        | "expected a page (7), a shared page (s7) or a pause (~7), below 2^63"
-  pause_too_long  | "these pauses add up to 2^63 ticks or more"
-  too_many_pages  | "there are 2^32 different pages or more"
-}
-
 pub type Invalid = line(number: Int, problem: Problem) | no_workers | no_accesses(name: Text)
 
 pub fn Invalid.message(self) -> Text {
@@ -43,14 +37,11 @@ pub fn Invalid.message(self) -> Text {
   }
 }
 
-// A page as the file names it.
-data PageName { number: Int, is_shared: Bool }
-
 // A trace that's still being read.
 data Draft { trace: Trace, local_pages: Map<PageName, LocalPage> = Map() }
 
 // Gives out the numbers that all the workers have in common.
-data Numbering { count: u32 = 0, shared_pages: Map<Int, Page> = Map() }
+data Numbering { count: u32 = 0, shared_pages: Map<PageName, Page> = Map() }
 
 pub type Parser { drafts: Map<Text, Draft>, numbering: Numbering, line_number: Int }
 
@@ -58,11 +49,32 @@ pub fn Parser.new() -> Parser {
   Parser { drafts: Map(), numbering: Numbering {}, line_number: 0 }
 }
 
-pub fn Parser.add_line(edit self, line: [u8]) {
-  @line_number += 1
-  (content, _comment) = line.cut('#')
-  if content.trim().is_empty() { return }
-  @add_steps(content) catch problem { fail Invalid.line(@line_number, problem) }
+// Adds the next piece of the input.
+pub fn Parser.add(edit self, piece: Piece) {
+  var slot_at: Size = 0, long_at: Size = 0, pause_at: Size = 0
+  for passage in piece.passages {
+    name = passage.name
+    edit draft = @drafts.get_or_insert_by(name, () => Draft { trace: Trace { name } })
+    for pause in piece.pauses[pause_at..passage.pauses_end] {
+      position = draft.trace.accesses.size + pause.position - slot_at
+      draft.trace.add_pause(position, pause.ticks) catch problem {
+        fail Invalid.line(@line_number + pause.line, problem)
+      }
+    }
+
+    for slot in piece.slots[slot_at..passage.slots_end] {
+      page = if slot == unknown { piece.long_names[long_at] } else { u64(slot) }
+      long_at += Int(slot == unknown)
+      draft.add_access(page, edit @numbering) catch problem {
+        fail Invalid.line(@line_number + piece.line_count, problem)
+      }
+    }
+
+    (slot_at, pause_at) = (passage.slots_end, passage.pauses_end)
+  }
+
+  @line_number += piece.line_count
+  if piece.problem is some(problem) { fail Invalid.line(@line_number, problem) }
 }
 
 pub fn Parser.finish(take self) -> Workload {
@@ -76,29 +88,11 @@ pub fn Parser.finish(take self) -> Workload {
   Workload { traces, page_count: @numbering.count }
 }
 
-fn Parser.add_steps(edit self, content: [u8]) {
-  (label, some(steps)) = content.cut(':') else fail Problem.no_name
-  name = label.trim().utf8() else fail Problem.bad_name
-  if name.is_empty() { fail Problem.no_name }
-  if name.chars.any(c => c.is_space() or c.is_unsafe_to_print()) { fail Problem.bad_name }
-
-  edit draft = @drafts.get_or_insert_by(name, () => Draft { trace: Trace { name } })
-  for step in steps.words() {
-    has_prefix = step[0] is 's' | '~'
-    number = step[Int(has_prefix)..].parse_digits(10) else fail Problem.bad_step
-    if step[0] == '~' {
-      draft.trace.add_pause(number)
-    } else {
-      draft.add_access(PageName { number, is_shared: has_prefix }, edit @numbering)
-    }
-  }
-}
-
-fn Trace.add_pause(edit self, ticks: Int) {
-  if edit @pauses.last() is some(pause) and pause.position == @accesses.size {
+fn Trace.add_pause(edit self, position: Size, ticks: Int) {
+  if edit @pauses.last() is some(pause) and pause.position == position {
     pause.ticks = pause.ticks.checked_add(ticks) else fail Problem.pause_too_long
   } else if ticks > 0 {
-    @pauses.push(Pause { position: @accesses.size, ticks })
+    @pauses.push(Pause { position, ticks })
   }
 }
 
@@ -111,15 +105,15 @@ fn Draft.add_page(edit self, name: PageName, page: Page) -> LocalPage {
   local_page = LocalPage(@trace.pages.size)
   @local_pages[name] = local_page
   @trace.pages.push(page)
-  @trace.shared_count += Int(name.is_shared)
+  @trace.shared_count += Int(name % 2 == 1)
   local_page
 }
 
 // Numbers a page that a worker is using for the first time.
 fn Numbering.page_for(edit self, name: PageName) -> Page {
-  if name.is_shared and @shared_pages.get(name.number) is some(known) { return known }
+  if name % 2 == 1 and @shared_pages.get(name) is some(known) { return known }
   page = @count
   @count = page.checked_add(1) else fail Problem.too_many_pages
-  if name.is_shared { @shared_pages[name.number] = page }
+  if name % 2 == 1 { @shared_pages[name] = page }
   page
 }

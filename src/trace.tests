@@ -40,7 +40,7 @@ test "a damaged line is read or refused, without a panic" (position: u8, byte: u
   var line = copy "web: 12 s3 ~40 12 # note".bytes
   line[Int(position) % line.size] = byte
   var parser = Parser.new()
-  parser.add_line(line) catch _ { return }
+  parser.add(Piece.new(line)) catch _ { return }
   workload = parser.finish() catch _ { return }
   for trace in workload.traces {
     expect trace.accesses.all(local_page => trace.pages[local_page] < workload.page_count)

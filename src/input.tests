@@ -1,0 +1,83 @@
+// Compares reading in pieces with the plain version, which reads a line and a word at a time.
+import random
+import system { FakeDisk, FakeStdin }
+import ./plain/trace as plain_trace
+import ./trace
+
+with Fs, Disk, FileInfo, FileControl = FakeDisk.new()
+
+fn plain_reading(text: [u8]) -> Text {
+  Fs.files["traces"] = text
+  {
+    var parser = plain_trace.Parser.new()
+    io.reader("traces").each_line(line => parser.add_line(line))
+    "{parser.finish()}"
+  } catch plain_trace.Invalid(invalid) {
+    invalid.message()
+  }
+}
+
+fn reading(path: Path?, piece_size: Size) -> Text {
+  "{read(path, piece_size).finish() catch trace.Invalid(invalid) { return invalid.message() }}"
+}
+
+fn expect_same_reading(text: [u8], piece_size: Size) {
+  with Stdin = FakeStdin.new(text) {
+    expected = plain_reading(text)
+    expect reading("traces", piece_size) == expected
+    expect reading(none, piece_size) == expected
+  }
+}
+
+fn one_of(edit rng: random.Rng, choices: [Str]) -> Text { choices[rng.below(choices.size)] }
+
+fn any_number(edit rng: random.Rng) -> Text {
+  match rng.below(12) {
+    0 => "{28_670 + rng.below(4)}"
+    1 => rng.below(30).zero_pad(rng.below(12))
+    2 => "{Int(10).pow(rng.below(19)) - rng.below(2)}"
+    3 => "{rng.below(100_000)}"
+    else => "{rng.below(30)}"
+  }
+}
+
+fn any_traces(edit rng: random.Rng) -> List<u8> {
+  var text = one_of(edit rng, ["", "", "\u{feff}"])
+  for _ in 0..rng.between(1, 8) {
+    text.add(one_of(edit rng, ["a:", "a: ", "web-1 :", " s1: "]))
+    for _ in 0..rng.below(if rng.below(10) == 0 { 900 } else { 40 }) {
+      text.add(one_of(edit rng, ["", "", "", "s", "s", "~"]))
+      text.add(any_number(edit rng))
+      text.add(one_of(edit rng, [" ", " ", " ", " ", " ", " ", "  ", "\t", "\r", "\u{c}"]))
+    }
+
+    text.add(one_of(edit rng, ["\n", "7\n", "7\r\n", "7# 8 x\n", "\n\n", "\n # a: 1\n"]))
+  }
+
+  text.truncate(text.size - rng.below(2))
+  text.into_bytes()
+}
+
+test "traces are read as the plain version does, wherever they're cut" (seed: Int) {
+  var rng = random.new(seed)
+  expect_same_reading(any_traces(edit rng), 4 << rng.below(12))
+}
+
+test "damaged traces are too" (seed: Int) {
+  var rng = random.new(seed), text = any_traces(edit rng)
+  damage = "s~:#\n\u{b}/9 ".bytes
+  text[rng.below(text.size)] = damage.get(rng.below(12)) else u8(rng.below(256))
+  expect_same_reading(text, 64 << rng.below(8))
+}
+
+test "every byte is judged alike at each place in a long line's word" {
+  var text = copy "a:{" 1".repeat(20)} s12345{" 1".repeat(90)}".bytes
+  text[each(42, 43, 44, 48)] = u8(each(0..256))
+  expect_same_reading(text, 1000)
+}
+
+test "the first mistake is reported, even one that spans pieces" {
+  text = "a: 1 ~{Int.max_value()}\nb: 1\n# a comment\na: ~1 x\nc\n"
+  expect plain_reading(text).starts_with("line 4: these pauses")
+  expect_same_reading(text, each(4..60))
+}
