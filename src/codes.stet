@@ -1,0 +1,143 @@
+// A worker's accesses, in two bytes each. A replay never needs to know which of a worker's own
+// pages it's using, but only when the worker uses that page again. So a code holds the distance to
+// the next use of an own page, or the number of a shared one.
+import masks
+import ./slots { Slots, block_size, shared_page_of }
+
+// A shared page's number among all the workers' shared pages.
+pub type SharedPage = Size
+
+// A lower code is a SharedPage, and this one's page is in the list of wide values.
+pub const wide_shared = u16(0x3fff)
+
+// A distance of up to `near` is added to this. The codes that follow are unused, so that
+// `last_uses` can't mistake any for `far`, whose distance is in the list of wide values.
+pub const own = u16(0x4000)
+const near = 49_000
+pub const far = u16(0xfffe)
+pub const never_again = u16(0xffff)
+
+// A position that no trace reaches.
+pub const nowhere = 1 << 55
+
+const section_size = 4 * block_size
+
+pub type Codes {
+  pub readonly size: Size,
+  pub readonly items: List<u16>,  // At least a block of padding follows the accesses.
+  pub readonly longest_distance: Int,
+  highest: List<u16>,     // The highest code in each block.
+  wide: List<Int>,        // From the last access to the first.
+  wide_from: List<Size>,  // How many of those are in each section and the ones after it.
+}
+
+// Space that one trace after another can use while it's encoded.
+pub data Scratch { next_use: List<Int> = [], used: List<Int> = [] }
+
+// Encodes a trace in place, from its end. It calls `on_gap(after, until, is_shared)` with the uses
+// on each side of every long gap in a page's use: before its first, after its last, and between two
+// that are over `window` apart.
+pub simd fn Codes.new(
+  take slots: Slots,
+  short_shared_end: Size,
+  window: Size,
+  edit scratch: Scratch,
+  on_gap: fn(Size?, Size?, Bool),
+) -> Codes {
+  size = slots.items.size
+  block_count = size.ceil_div(block_size)
+  slots.items.reserve_exact((block_count + 1) * block_size - size)
+  slots.items.grow_to((block_count + 1) * block_size, 0)
+  var highest = List.filled(block_count, u16(0)), wide = List<Int>(), wide_from = List<Size>()
+  var row = [0; block_size], distances = [1; block_size], longest = min(window, near)
+  usual = longest
+
+  for block in reverse 0..block_count {
+    start = block * block_size
+    count = min(block_size, size - start)
+    scratch.next_use.grow_to(slots.take_block(start, edit row) + 1, nowhere)
+    measure_distances(row, count, start, edit scratch.next_use, edit distances)
+
+    edit codes = slots.items[start..start + block_size]
+    for k in 0..block_size {
+      page = min(shared_page_of(row[k], short_shared_end), Int(wide_shared))
+      codes[k] = u16.wrap(if (row[k] & 1) == 1 { page } else { Int(own) +% distances[k] })
+    }
+
+    var unusual =
+      masks.bitmask_x64(k => distances[k] > usual) | masks.bitmask_x64(k => codes[k] == wide_shared)
+    while unusual != 0 {
+      k = unusual.bit_width() - 1
+      unusual ^= u64(1) << k
+      (distance, is_shared) = (distances[k], (row[k] & 1) == 1)
+      is_last = distance > size
+      if is_last { scratch.used.push(row[k]) }
+      if distance > window {
+        on_gap(start + k, if is_last { none } else { start + k + distance }, is_shared)
+      }
+
+      if is_shared {
+        if codes[k] == wide_shared { wide.push(shared_page_of(row[k], short_shared_end)) }
+      } else if is_last {
+        codes[k] = never_again
+      } else {
+        longest = max(longest, distance)
+        if distance > near {
+          codes[k] = far
+          wide.push(distance)
+        }
+      }
+    }
+
+    var top: u16 = 0
+    for k in 0..block_size { top = max(top, codes[k]) }
+    highest[block] = top
+    if not wide.is_empty() {
+      wide_from.grow_to(size.ceil_div(section_size), 0)
+      wide_from[start / section_size] = wide.size
+    }
+  }
+
+  while scratch.used.pop() is some(slot) {
+    on_gap(none, replace(edit scratch.next_use[slot], nowhere), (slot & 1) == 1)
+  }
+
+  Codes { size, items: take slots.items, longest_distance: longest, highest, wide, wide_from }
+}
+
+inline fn measure_distances(
+  row: [Int; block_size],
+  count: Size,
+  start: Size,
+  edit next_use: [Int],
+  edit distances: [Int; block_size],
+) {
+  require count <= block_size
+
+  for k in reverse 0..count {
+    distances[k] = replace(edit next_use[row[k]], start + k) - (start + k)
+  }
+}
+
+// Returns the page of an access whose code is below `own`.
+pub inline fn Codes.shared_page(self, position: Size) -> SharedPage {
+  code = @items[position]
+  if code == wide_shared { @wide_value(position) } else { code }
+}
+
+// Returns where the own page of this access is next used, or `nowhere`.
+pub fn Codes.next_use(self, position: Size) -> Int {
+  code = @items[position]
+  if code == never_again { return nowhere }
+  position + if code == far { @wide_value(position) } else { Int(code - own) }
+}
+
+simd fn Codes.wide_value(self, position: Size) -> Int {
+  section = position / section_size
+  var earlier = 0
+  for code in @items[section * section_size..position] {
+    earlier += Int((code == wide_shared) | (code == far))
+  }
+
+  @wide[@wide_from[section] - 1 - earlier]
+}

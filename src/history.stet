@@ -1,0 +1,97 @@
+// All that a replay needs to know of one worker's accesses, worked out once for every replay.
+//
+// A working set is the pages among a worker's last `window` accesses, so it depends on nothing but
+// how far the worker has got. A page leaves it `window` accesses after a use that has no other
+// within that distance, and enters at the next use. Nothing is searched, so an access costs the
+// same for any window.
+import ./codes { Codes, Scratch, nowhere }
+import ./marks { Mark }
+import ./slots { Slots }
+
+pub type Window = Int where it >= 1
+
+// How many times one of a worker's own pages has entered its set, and how many times one has left.
+pub data Turnover { entered: Size = 0, left: Size = 0 }
+
+pub inline fn Turnover.size(self) -> Int { @entered - @left }
+
+// The 64 accesses from `start`, with a bit for each at which an own page enters or leaves.
+pub data Block { start: Size, enters: u64, leaves: u64, before: Turnover }
+
+pub data History {
+  accesses: Codes,
+  window: Size,  // This is at most the number of accesses, since a longer one acts the same.
+  first_uses: List<Mark>,
+  own_count: Size,
+  shared_count: Size,
+  own_changes: List<Block>,  // The first block, those with changes, and one that's never reached.
+  shared_enters: List<Mark>,
+  shared_leaves: List<Mark>,  // The uses that a page leaves `window` accesses after.
+}
+
+pub fn History.new(
+  take slots: Slots,
+  short_shared_end: Size,
+  full_window: Window,
+  edit scratch: Scratch,
+) -> History {
+  size = slots.items.size
+  window = min(full_window, size)
+  var firsts = no_bits(size), own_enters = no_bits(size), own_leaves = no_bits(size)
+  var shared_enters = no_bits(size), shared_leaves = no_bits(size)
+  var page_count: Size = 0, shared_count: Size = 0
+
+  accesses = Codes.new(slots, short_shared_end, window, edit scratch, (after, until, is_shared) => {
+    if until is some(position) {
+      if is_shared {
+        set_bit(edit shared_enters, position)
+      } else {
+        set_bit(edit own_enters, position)
+      }
+
+      if after is none {
+        set_bit(edit firsts, position)
+        page_count += 1
+        shared_count += Int(is_shared)
+      }
+    }
+
+    if after is some(position) {
+      if is_shared {
+        set_bit(edit shared_leaves, position)
+      } else if position + window < size {
+        set_bit(edit own_leaves, position + window)
+      }
+    }
+  })
+
+  History {
+    window,
+    first_uses: marks.of_bits(firsts, accesses),
+    own_count: page_count - shared_count,
+    shared_count,
+    own_changes: blocks_of(own_enters, own_leaves),
+    shared_enters: marks.of_bits(shared_enters, accesses),
+    shared_leaves: marks.of_bits(shared_leaves, accesses),
+    accesses,
+  }
+}
+
+fn no_bits(size: Size) -> List<u64> { List.filled(size.ceil_div(64), u64(0)) }
+
+inline fn set_bit(edit bits: [u64], at: Size) { bits[at / 64] |= u64(1) << (at % 64) }
+
+fn blocks_of(enters: [u64], leaves: [u64]) -> List<Block> {
+  var blocks = List<Block>(), before = Turnover {}, count = 2
+  for at, word in enters { count += Int((word | leaves[at]) != 0) }
+  blocks.reserve_exact(count)
+  for at, word in enters {
+    if at > 0 and (word | leaves[at]) == 0 { continue }
+    blocks.push(Block { start: 64 * at, enters: word, leaves: leaves[at], before })
+    before.entered += word.count_ones()
+    before.left += leaves[at].count_ones()
+  }
+
+  blocks.push(Block { start: nowhere, enters: 0, leaves: 0, before })
+  blocks
+}

@@ -1,0 +1,87 @@
+// Follows one worker's working set through its history. The own pages are only counted. The shared
+// ones are named, since other workers may hold them too.
+import masks
+import ./codes { SharedPage }
+import ./history { Block, History, Turnover }
+import ./marks { Cursor }
+
+// The turnover of own pages as of some position, and the block that the position is in or after.
+pub data Tally { block: Size = 0, turnover: Turnover = Turnover {} }
+
+pub type Tracker {
+  history: read History,
+  blocks: [Block],
+  pub readonly position: Size = 0,  // How many of the accesses have been made.
+  pub readonly tally: Tally = Tally {},
+  enters: Cursor,
+  leaves: Cursor,
+}
+
+pub fn Tracker.new(history: History) -> Tracker {
+  Tracker {
+    history,
+    blocks: history.own_changes,
+    enters: Cursor.new(history.shared_enters),
+    leaves: Cursor.new(history.shared_leaves),
+  }
+}
+
+pub inline fn Tracker.own_size(self) -> Int { @tally.turnover.size() }
+
+pub fn Tracker.is_at_end(self) -> Bool { @position == @history.accesses.size }
+
+// Returns what the tally will be once the accesses before `end` have been made.
+pub inline fn Tracker.tally_at(self, end: Size) -> Tally {
+  // The first step is the one that's hard to predict, so it takes no branch.
+  var at = @tally.block + Int(@blocks[@tally.block + 1].start <= end)
+  while @blocks[at + 1].start <= end { at += 1 }
+  block = @blocks[at]
+  made = bits_below(end - block.start)
+  Tally {
+    block: at,
+    turnover: Turnover {
+      entered: block.before.entered + (block.enters & made).count_ones(),
+      left: block.before.left + (block.leaves & made).count_ones(),
+    },
+  }
+}
+
+inline fn bits_below(count: Int) -> u64 { ((u64(1) << (count & 63)) - 1) | (0 -% u64(count >= 64)) }
+
+inline fn Tracker.next_own_change(self) -> Int {
+  block = @blocks[@tally.block]
+  rest = (block.enters | block.leaves) & ~bits_below(@position - block.start)
+  if rest != 0 { return block.start + masks.first_set_bit(rest) }
+  next = @blocks[@tally.block + 1]
+  next.start + masks.first_set_bit(next.enters | next.leaves)
+}
+
+inline fn Tracker.next_shared_change(self) -> Int {
+  min(@enters.position, @leaves.position + @history.window)
+}
+
+// Makes accesses up to `end`, but stops after one that may change the set. It calls `change` with
+// 1 for a shared page that enters, and -1 for one that leaves.
+pub inline fn Tracker.step(edit self, end: Size, change: fn(SharedPage, Int)) {
+  @position = min(min(@next_own_change(), @next_shared_change()) + 1, end)
+  @tally = @tally_at(@position)
+  @enters.advance_to(@position, @history.accesses, page => change(page, 1))
+  @leaves.advance_to(@position - @history.window, @history.accesses, page => change(page, -1))
+}
+
+// The mean is over the set's sizes after each access.
+pub data Sizes { mean: F64, peak: Size }
+
+pub simd fn measure(history: History) -> Sizes {
+  var set = Tracker.new(history), shared_size = 0, size = 0, sum = 0, peak = 0
+  while not set.is_at_end() {
+    start = set.position
+    set.step(history.accesses.size, (_, change) => { shared_size += change })
+    sum += size * (set.position - 1 - start)
+    size = set.own_size() + shared_size
+    sum += size
+    peak = max(peak, size)
+  }
+
+  Sizes { mean: F64(sum) / F64(history.accesses.size), peak }
+}
