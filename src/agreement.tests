@@ -7,10 +7,10 @@ import ./plain/machine as plain_machine
 import ./plain/working_set as plain_working_set
 import ./sample
 import ./sweep
-import ./working_set
+import ./tracker
 
 fn expect_same_replays(text: Str, server: Server) {
-  (workload, plain) = (workload_of(text), plain_fixtures.workload_of(text))
+  (workload, plain) = (workload_of(text, server.window), plain_fixtures.workload_of(text))
   count = plain.traces.size
   for mode in Mode.all {
     var events = List<Event>(), expected = List<Event>()
@@ -20,16 +20,16 @@ fn expect_same_replays(text: Str, server: Server) {
   }
 
   for at, trace in workload.traces {
-    expect working_set.measure(trace, server.window).mean
+    expect tracker.measure(trace.history).mean
       == plain_working_set.measure(plain.traces[at], server.window).mean
-    expect working_set.measure(trace, server.window).peak
+    expect tracker.measure(trace.history).peak
       == plain_working_set.measure(plain.traces[at], server.window).peak
   }
 }
 
 fn expect_same_trials(text: Str, server: Server) {
   plain = plain_fixtures.workload_of(text)
-  trials = sweep.trials(workload_of(text), server)
+  trials = sweep.trials(workload_of(text, server.window), server)
   expect trials.size == plain.traces.size
   for at, trial in trials {
     unlimited = plain_machine.replay(plain, at + 1, server, :unlimited, none, _ => {})

@@ -2,6 +2,7 @@
 import cli
 import cores
 import io
+import ./history { Window }
 import ./piece { Piece }
 import ./trace { Parser, Workload }
 
@@ -10,7 +11,9 @@ const piece_bytes = 256 << 10
 
 const byte_order_mark = "\u{feff}"
 
-pub fn load(file: cli.FileOrDash) -> Workload { read(file.path(), piece_bytes).finish() }
+pub fn load(file: cli.FileOrDash, window: Window) -> Workload {
+  read(file.path(), piece_bytes).finish(window)
+}
 
 fn read(path: Path?, piece_size: Size) -> Parser {
   var reader = io.reader_or_stdin(path)

@@ -1,6 +1,7 @@
 // Compares reading in pieces with the plain version, which reads a line and a word at a time.
 import random
 import system { FakeDisk, FakeStdin }
+import ./fixtures { accesses_of }
 import ./plain/trace as plain_trace
 import ./trace
 
@@ -8,17 +9,42 @@ with Fs, Disk, FileInfo, FileControl = FakeDisk.new()
 
 fn plain_reading(text: [u8]) -> Text {
   Fs.files["traces"] = text
-  {
+  workload = {
     var parser = plain_trace.Parser.new()
     io.reader("traces").each_line(line => parser.add_line(line))
-    "{parser.finish()}"
+    parser.finish()
   } catch plain_trace.Invalid(invalid) {
-    invalid.message()
+    return invalid.message()
   }
+
+  var summary = "{workload.page_count} pages", numbers = Map<u32, Int>()
+  for worker in workload.traces {
+    summary.add("\n{worker.name} {worker.pages.size} {worker.shared_count} {worker.pauses}")
+    for page in worker.accesses {
+      summary.add(" {numbers.get_or_insert(worker.pages[page], numbers.size)}")
+    }
+  }
+
+  summary
 }
 
 fn reading(path: Path?, piece_size: Size) -> Text {
-  "{read(path, piece_size).finish() catch trace.Invalid(invalid) { return invalid.message() }}"
+  workload = read(path, piece_size).finish(1) catch trace.Invalid(invalid) {
+    return invalid.message()
+  }
+
+  var summary = "{workload.page_count} pages", numbers = Map<Text, Int>()
+  for at, pages in accesses_of(workload) {
+    worker = workload.traces[at]
+    (own, shared) = (worker.history.own_count, worker.history.shared_count)
+    summary.add("\n{worker.name} {own + shared} {shared} {worker.pauses}")
+    for page in pages.words() {
+      name = if page[0] == 's' { "{page}" } else { "{page} of {at}" }
+      summary.add(" {numbers.get_or_insert(name, numbers.size)}")
+    }
+  }
+
+  summary
 }
 
 fn expect_same_reading(text: [u8], piece_size: Size) {

@@ -5,7 +5,7 @@ fn server_with(frames: FrameCount, read_ticks: ReadTicks = 10, window: Window = 
 }
 
 fn outcome_of(text: Str, server: Server, mode: Mode = :uncontrolled) -> Outcome {
-  workload = workload_of(text)
+  workload = workload_of(text, server.window)
   replay(workload, workload.traces.size, server, mode, none, _ => {})
 }
 

@@ -5,6 +5,7 @@ import system
 import ./chart
 import ./disk { ReadTicks }
 import ./frames { FrameCount }
+import ./history { Window }
 import ./input { load }
 import ./ledger
 import ./machine { Event, Quantum, Server }
@@ -12,7 +13,6 @@ import ./report
 import ./sample
 import ./sweep { Percent }
 import ./trace { Workload }
-import ./working_set { Window }
 
 const default_window = 2000
 
@@ -61,9 +61,11 @@ fn ServerOptions.server(self) -> Server {
 
 fn execute(command: Command) {
   match command {
-    :measure(traces, options) => print(report.working_sets(load(traces), options.window))
-    :run(traces, server, options) => print_run(load(traces), server.server(), options)
-    :find(traces, server, options) => print_sweep(load(traces), server.server(), options)
+    :measure(traces, options) => print(report.working_sets(load(traces, options.window)))
+    :run(traces, server, options) =>
+      print_run(load(traces, server.window), server.server(), options)
+    :find(traces, server, options) =>
+      print_sweep(load(traces, server.window), server.server(), options)
     :sample(options) => print_sample(options)
   }
 }

@@ -154,7 +154,7 @@ fn Model.note(edit self, verb: Str, id: Int) {
 }
 
 fn real_totals(text: Str, server: Server, mode: Mode, deadline: Int?) -> Totals {
-  workload = workload_of(text)
+  workload = workload_of(text, server.window)
   var log = List<Text>()
   outcome = machine.replay(workload, workload.traces.size, server, mode, deadline, event => {
     move = match event.move {

@@ -1,20 +1,22 @@
 // Lays out results as text.
+import parallel
 import unicode
 import ./ledger { Ledger }
 import ./machine { Event, Outcome }
 import ./sweep { Trial }
 import ./trace { Workload }
-import ./working_set { Window }
+import ./tracker
 
-pub fn working_sets(workload: Workload, window: Window) -> Text {
+pub fn working_sets(workload: Workload) -> Text {
   var rows: List<List<Text>> = [["worker", "accesses", "pages", "shared", "peak set", "mean set"]]
-  for trace in workload.traces {
-    sizes = working_set.measure(trace, window)
+  measured = parallel.map(workload.traces, trace => tracker.measure(trace.history))
+  for at, trace in workload.traces {
+    sizes = measured[at]
     rows.push([
       trace.name,
-      trace.accesses.size.with_commas(),
-      trace.pages.size.with_commas(),
-      trace.shared_count.with_commas(),
+      trace.history.accesses.size.with_commas(),
+      (trace.history.own_count + trace.history.shared_count).with_commas(),
+      trace.history.shared_count.with_commas(),
       sizes.peak.with_commas(),
       sizes.mean.to_fixed(1),
     ])

@@ -10,7 +10,8 @@ fn text_of(number: Int, accesses: Int, seed: Int) -> Text {
 
 test "a sample can be read, and has the accesses asked for" (accesses: FewAccesses, seed: Int) {
   traces = workload_of(text_of(7, accesses, seed)).traces
-  expect traces.map(trace => (trace.name, Int(trace.accesses.size))) == [("web-7", Int(accesses))]
+  expect traces.map(trace => (trace.name, Int(trace.history.accesses.size)))
+    == [("web-7", Int(accesses))]
 }
 
 test "a seed repeats its sample, and another seed doesn't" {

@@ -2,7 +2,7 @@ import ./fixtures { workload_of }
 
 fn fit(text: Str, frames: Int, allowed_loss: Percent = 25) -> Int {
   server = Server { frames, read_ticks: 10, quantum: 2, window: 20 }
-  workers_that_fit(trials(workload_of(text), server), allowed_loss)
+  workers_that_fit(trials(workload_of(text, server.window), server), allowed_loss)
 }
 
 // Returns five workers that each loop over these pages.

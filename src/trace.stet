@@ -2,7 +2,10 @@
 // which uses its own pages 4 and 5 and the shared page 9, pauses for 200 ticks, and uses 4 again.
 //
 // Pages are renumbered from 0 as they're read, so that a replay indexes lists and hashes nothing.
+import ./codes { Scratch }
+import ./history { History, Window }
 import ./piece { PageName, Piece, Problem }
+import ./slots { Slots }
 import ./steps { unknown }
 
 // A worker's position in the file, from 0.
@@ -19,13 +22,18 @@ pub data Pause { position: Size, ticks: Int }
 
 pub data Trace {
   name: Text,
-  accesses: List<LocalPage> = [],
-  pages: List<Page> = [],    // This is indexed by LocalPage.
-  pauses: List<Pause> = [],  // These are in order, with at most one for a position.
-  shared_count: Size = 0,
+  history: History,
+  pauses: List<Pause>,  // These are in order, with at most one for a position.
+  accesses: List<LocalPage>,
+  pages: List<Page>,  // This is indexed by LocalPage.
 }
 
-pub data Workload { traces: List<Trace>, page_count: u32 }
+pub data Workload {
+  traces: List<Trace>,
+  window: Window,
+  shared_end: Size,  // Every SharedPage is below this.
+  page_count: u32,
+}
 
 pub type Invalid = line(number: Int, problem: Problem) | no_workers | no_accesses(name: Text)
 
@@ -37,58 +45,105 @@ pub fn Invalid.message(self) -> Text {
   }
 }
 
+// Each long name's place among those that have been seen.
+type Places = Map<PageName, u32>
+
 // A trace that's still being read.
-data Draft { trace: Trace, local_pages: Map<PageName, LocalPage> = Map() }
+data Draft {
+  slots: Slots = Slots {},
+  pauses: List<Pause> = [],
+  places: Places = Map(),
+  accesses: List<LocalPage> = [],
+  pages: List<Page> = [],
+  local_pages: Map<PageName, LocalPage> = Map(),
+}
 
 // Gives out the numbers that all the workers have in common.
 data Numbering { count: u32 = 0, shared_pages: Map<PageName, Page> = Map() }
 
-pub type Parser { drafts: Map<Text, Draft>, numbering: Numbering, line_number: Int }
-
-pub fn Parser.new() -> Parser {
-  Parser { drafts: Map(), numbering: Numbering {}, line_number: 0 }
+pub type Parser {
+  drafts: Map<Text, Draft> = Map(),
+  shared_places: Places = Map(),
+  short_shared_end: Size = 0,
+  line_count: Int = 0,
+  numbering: Numbering = Numbering {},
 }
+
+pub fn Parser.new() -> Parser { Parser {} }
 
 // Adds the next piece of the input.
 pub fn Parser.add(edit self, piece: Piece) {
   var slot_at: Size = 0, long_at: Size = 0, pause_at: Size = 0
   for passage in piece.passages {
-    name = passage.name
-    edit draft = @drafts.get_or_insert_by(name, () => Draft { trace: Trace { name } })
+    edit draft = @drafts.get_or_insert_by(passage.name, () => Draft {})
     for pause in piece.pauses[pause_at..passage.pauses_end] {
-      position = draft.trace.accesses.size + pause.position - slot_at
-      draft.trace.add_pause(position, pause.ticks) catch problem {
-        fail Invalid.line(@line_number + pause.line, problem)
+      position = draft.slots.items.size + pause.position - slot_at
+      draft.add_pause(position, pause.ticks) catch problem {
+        fail Invalid.line(@line_count + pause.line, problem)
       }
     }
 
-    for slot in piece.slots[slot_at..passage.slots_end] {
+    items = piece.slots[slot_at..passage.slots_end]
+    long_names = piece.long_names[long_at..passage.long_names_end]
+    draft.add_slots(items, long_names, edit @shared_places) catch problem {
+      fail Invalid.line(@line_count + piece.line_count, problem)
+    }
+
+    for slot in items {
       page = if slot == unknown { piece.long_names[long_at] } else { u64(slot) }
       long_at += Int(slot == unknown)
       draft.add_access(page, edit @numbering) catch problem {
-        fail Invalid.line(@line_number + piece.line_count, problem)
+        fail Invalid.line(@line_count + piece.line_count, problem)
       }
     }
 
-    (slot_at, pause_at) = (passage.slots_end, passage.pauses_end)
+    (slot_at, long_at, pause_at) = (passage.slots_end, passage.long_names_end, passage.pauses_end)
   }
 
-  @line_number += piece.line_count
-  if piece.problem is some(problem) { fail Invalid.line(@line_number, problem) }
+  @short_shared_end = max(@short_shared_end, piece.short_shared_end)
+  @line_count += piece.line_count
+  if piece.problem is some(problem) { fail Invalid.line(@line_count, problem) }
 }
 
-pub fn Parser.finish(take self) -> Workload {
+// Traces are finished in at most this many batches, each of which sets up its scratch space once.
+const batch_count = 64
+
+data Job { name: Text, draft: Draft, history: History? = none }
+
+pub fn Parser.finish(take self, window: Window) -> Workload {
   if @drafts.is_empty() { fail Invalid.no_workers }
-  var traces = List<Trace>()
+  var jobs = List<Job>()
   for name, edit draft in @drafts {
-    if draft.trace.accesses.is_empty() { fail Invalid.no_accesses(name) }
-    traces.push(replace(edit draft.trace, Trace { name }))
+    if draft.slots.items.is_empty() { fail Invalid.no_accesses(name) }
+    draft.places = Map()
+    jobs.push(Job { name, draft: replace(edit draft, Draft {}) })
   }
 
-  Workload { traces, page_count: @numbering.count }
+  jobs.parallel_chunks(jobs.size.ceil_div(batch_count), (_, edit batch) => {
+    var scratch = Scratch {}
+    for edit job in batch {
+      accesses = replace(edit job.draft.slots, Slots {})
+      job.history = History.new(accesses, @short_shared_end, window, edit scratch)
+    }
+  })
+
+  var traces = List<Trace>()
+  for job in take jobs {
+    Job { name, draft, history } = take job
+    traces.push(Trace {
+      name,
+      history: history else panic("every job has run"),
+      pauses: draft.pauses,
+      accesses: draft.accesses,
+      pages: draft.pages,
+    })
+  }
+
+  shared_end = @short_shared_end + @shared_places.size
+  Workload { traces, window, shared_end, page_count: @numbering.count }
 }
 
-fn Trace.add_pause(edit self, position: Size, ticks: Int) {
+fn Draft.add_pause(edit self, position: Size, ticks: Int) {
   if edit @pauses.last() is some(pause) and pause.position == position {
     pause.ticks = pause.ticks.checked_add(ticks) else fail Problem.pause_too_long
   } else if ticks > 0 {
@@ -96,16 +151,39 @@ fn Trace.add_pause(edit self, position: Size, ticks: Int) {
   }
 }
 
+fn Draft.add_slots(edit self, items: [u16], long_names: [PageName], edit shared_places: Places) {
+  var at = @slots.items.size
+  @slots.items.extend(items)
+  for name in long_names {
+    while @slots.items[at] != unknown { at += 1 }
+    is_shared = name % 2 == 1
+    place = if is_shared {
+      place_of(name, edit shared_places)
+    } else {
+      place_of(name, edit @places)
+    }
+
+    @slots.set_long(at, place, is_shared)
+    at += 1
+  }
+}
+
+fn place_of(name: PageName, edit places: Places) -> u32 {
+  if places.get(name) is some(known) { return known }
+  place = u32.of(places.size) else fail Problem.too_many_pages
+  places[name] = place
+  place
+}
+
 fn Draft.add_access(edit self, name: PageName, edit numbering: Numbering) {
   local_page = @local_pages.get(name) else { @add_page(name, numbering.page_for(name)) }
-  @trace.accesses.push(local_page)
+  @accesses.push(local_page)
 }
 
 fn Draft.add_page(edit self, name: PageName, page: Page) -> LocalPage {
-  local_page = LocalPage(@trace.pages.size)
+  local_page = LocalPage(@pages.size)
   @local_pages[name] = local_page
-  @trace.pages.push(page)
-  @trace.shared_count += Int(name % 2 == 1)
+  @pages.push(page)
   local_page
 }
 

@@ -1,18 +1,17 @@
-import ./fixtures { workload_of }
+import ./fixtures { accesses_of, workload_of }
 
 test "a shared page has one number, and each worker's own pages have theirs" {
   workload = workload_of("a: 7 s7 7\nb: s7 7 s8")
   expect workload.page_count == 4
-  expect workload.traces == [
-    Trace { name: "a", accesses: [0, 1, 0], pages: [0, 1], shared_count: 1 },
-    Trace { name: "b", accesses: [0, 1, 2], pages: [1, 2, 3], shared_count: 2 },
-  ]
+  expect workload.traces.map(trace => trace.name) == ["a", "b"]
+  expect workload.traces.map(trace => Int(trace.history.shared_count)) == [1, 2]
+  expect accesses_of(workload) == ["0 s0 0", "s0 0 s1"]
 }
 
 test "a worker's lines are joined, and comments and blank lines are skipped" {
-  traces = workload_of("# on sale\nb: 1  # first\n\n a :\t1\nb:2 01").traces
-  expect traces.map(trace => trace.name) == ["b", "a"]
-  expect traces[0].accesses == [0, 1, 0]
+  workload = workload_of("# on sale\nb: 1  # first\n\n a :\t1\nb:2 01")
+  expect workload.traces.map(trace => trace.name) == ["b", "a"]
+  expect accesses_of(workload)[0] == "0 1 0"
 }
 
 test "pauses in a row add up, and one of no ticks is nothing" {
@@ -41,8 +40,11 @@ test "a damaged line is read or refused, without a panic" (position: u8, byte: u
   line[Int(position) % line.size] = byte
   var parser = Parser.new()
   parser.add(Piece.new(line)) catch _ { return }
-  workload = parser.finish() catch _ { return }
+  workload = parser.finish(1) catch _ { return }
   for trace in workload.traces {
-    expect trace.accesses.all(local_page => trace.pages[local_page] < workload.page_count)
+    accesses = trace.history.accesses
+    for at, code in accesses.items[..accesses.size] {
+      expect code >= codes.own or accesses.shared_page(at) < workload.shared_end
+    }
   }
 }

@@ -82,20 +82,6 @@ pub inline fn WorkingSet.advance(edit self) -> Change {
   }
 }
 
-// The mean is over the set's sizes after each access.
-pub data Sizes { mean: F64, peak: Size }
-
-pub fn measure(trace: Trace, window: Window) -> Sizes {
-  var set = WorkingSet.new(trace, window), sum = 0, peak: Size = 0
-  while not set.is_at_end() {
-    _ = set.advance()
-    sum += set.size()
-    peak = max(peak, set.size())
-  }
-
-  Sizes { mean: F64(sum) / F64(trace.accesses.size), peak }
-}
-
 // A set that's changed in constant time, and listed without looking at the pages that it lacks. Its
 // members are the first `size` of `pages`, and `slots` says where each of them is.
 type PageSet { pages: List<LocalPage>, slots: List<Size>, size: Size }
