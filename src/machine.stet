@@ -5,10 +5,10 @@
 import ./controller { Controller }
 import ./disk { Disk, ReadTicks }
 import ./frames { FrameCount, Frames }
+import ./history { Window }
 import ./ledger { Ledger, Use }
 import ./roster { Move }
 import ./trace { Pause, Trace, WorkerId, Workload }
-import ./working_set { Window }
 
 pub type Quantum = Int where it >= 1
 
@@ -38,7 +38,7 @@ pub fn replay(
   deadline: Int?,
   observe: fn(Event),
 ) -> Outcome {
-  var machine = Machine.new(workload.traces[..worker_count], workload.page_count, server, mode)
+  var machine = Machine.new(workload.traces[..worker_count], workload, server, mode)
   while machine.unfinished > 0 {
     time_left = deadline.map(tick => tick - machine.ticks.now) else Int.max_value()
     if time_left <= 0 { break }
@@ -48,13 +48,13 @@ pub fn replay(
       machine.wait(time_left)
     }
 
-    machine.obey_controller(observe)
+    if machine.controller.must_adjust { machine.obey_controller(observe) }
   }
 
   Outcome {
     ticks: machine.ticks,
     reads: machine.disk.read_count,
-    peak_total: machine.peak_total,
+    peak_total: machine.controller.peak_total,
     suspensions: machine.suspensions,
     longest_suspension: machine.longest_suspension,
   }
@@ -63,6 +63,7 @@ pub fn replay(
 // A worker can be waiting and suspended at once, since a suspension doesn't stop a read or a pause.
 data Worker {
   turn_left: Int,
+  position: Size = 0,
   pauses_taken: Size = 0,
   is_waiting: Bool = false,
   suspended_at: Int? = none,
@@ -83,12 +84,11 @@ type Machine {
   alarms: Heap<Alarm> = Heap(),
   unfinished: Size,
   ticks: Ledger = Ledger.new(),
-  peak_total: Int = 0,
   suspensions: Int = 0,
   longest_suspension: Int = 0,
 }
 
-fn Machine.new(traces: [Trace], page_count: u32, server: Server, mode: Mode) -> Machine {
+fn Machine.new(traces: [Trace], workload: Workload, server: Server, mode: Mode) -> Machine {
   // A controller that believes in endless frames measures the sets, but never suspends anyone.
   endless = Int.max_value()
   (frames, frames_believed) = match mode {
@@ -100,9 +100,9 @@ fn Machine.new(traces: [Trace], page_count: u32, server: Server, mode: Mode) -> 
   Machine {
     traces,
     quantum: server.quantum,
-    controller: Controller.new(traces, page_count, server.window, frames_believed),
-    frames: Frames.new(frames, page_count),
-    disk: Disk.new(server.read_ticks, page_count, traces.size),
+    controller: Controller.new(traces, workload.shared_end, frames_believed, 0),
+    frames: Frames.new(frames, workload.page_count),
+    disk: Disk.new(server.read_ticks, workload.page_count, traces.size),
     workers: List.filled(traces.size, Worker { turn_left: server.quantum }),
     ready: Deque.of(List.filled_by(traces.size, worker => worker)),
     unfinished: traces.size,
@@ -112,7 +112,7 @@ fn Machine.new(traces: [Trace], page_count: u32, server: Server, mode: Mode) -> 
 // Runs the worker that has the processor, until something happens.
 fn Machine.run(edit self, worker: WorkerId, time_left: Int) {
   trace = @traces[worker]
-  position = @controller.position(worker)
+  position = @workers[worker].position
   pause: Pause? = trace.pauses.get(@workers[worker].pauses_taken)
   if pause is some(due) and due.position == position {
     @alarms.push(Alarm { tick: @ticks.after(due.ticks), worker }, is_sooner)
@@ -142,17 +142,14 @@ fn Machine.run(edit self, worker: WorkerId, time_left: Int) {
   }
 }
 
-// This is the hot loop. It stops before a fault, or after an access that changes the working set,
-// and returns how many accesses it made.
+// Stops before a fault, or after an access that calls for a move, and returns how many it made.
 fn Machine.access(edit self, worker: WorkerId, accesses: [u32], pages: [u32]) -> Int {
-  for done, local_page in accesses {
-    page = pages[local_page]
-    if not @frames.has(page) { return done }
-    @frames.touch(page)
-    if @controller.track(worker) { return done + 1 }
-  }
-
-  accesses.size
+  start = @workers[worker].position
+  hits = accesses.find_where(page => not @frames.has(pages[page])) else accesses.size
+  end = @controller.track(worker, start + hits)
+  for page in accesses[..end - start] { @frames.touch(pages[page]) }
+  @workers[worker].position = end
+  end - start
 }
 
 // Nobody is ready, so the processor waits for the disk or for a pause to end.
@@ -195,8 +192,6 @@ fn Machine.obey_controller(edit self, observe: fn(Event)) {
     set_size = @controller.set_size(worker)
     observe(Event { tick: @ticks.now, move, set_size, total: @controller.total() })
   }
-
-  @peak_total = max(@peak_total, @controller.total())
 }
 
 fn Machine.suspend(edit self, worker: WorkerId) {

@@ -44,6 +44,11 @@ pub fn Cursor.new(marks: [Mark]) -> Cursor { Cursor { marks, at: 0, position: ma
 
 pub inline fn Cursor.code(self) -> u16 { @marks[@at].code }
 
+// Returns the page of a mark whose code is below `own`.
+pub inline fn Cursor.shared_page(self, accesses: Codes) -> SharedPage {
+  if @code() < wide_shared { @code() } else { accesses.shared_page(@position) }
+}
+
 pub inline fn Cursor.advance(edit self) {
   @at += 1
   @position += @marks[@at].gap
@@ -53,6 +58,26 @@ pub inline fn Cursor.advance(edit self) {
 pub inline fn Cursor.advance_to(edit self, end: Int, accesses: Codes, visit: fn(SharedPage)) {
   var cursor = self
   while cursor.position < end {
+    cursor.visit_page(accesses, visit)
+    cursor.advance()
+  }
+
+  self = cursor
+}
+
+// Goes back over the marks at `end` or after it.
+pub inline fn Cursor.retreat_to(edit self, end: Int, accesses: Codes, visit: fn(SharedPage)) {
+  while @at > 0 and @position - @marks[@at].gap >= end {
+    @position -= @marks[@at].gap
+    @at -= 1
+    @visit_page(accesses, visit)
+  }
+}
+
+// Passes this many marks, or all that are left.
+pub inline fn Cursor.advance_by(edit self, count: Int, accesses: Codes, visit: fn(SharedPage)) {
+  var cursor = self
+  for _ in 0..min(count, @marks.size - 1 - @at) {
     cursor.visit_page(accesses, visit)
     cursor.advance()
   }

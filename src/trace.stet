@@ -4,6 +4,7 @@
 // Pages are renumbered from 0 as they're read, so that a replay indexes lists and hashes nothing.
 import ./codes { Scratch }
 import ./history { History, Window }
+import ./marks { Cursor }
 import ./piece { PageName, Piece, Problem }
 import ./slots { Slots }
 import ./steps { unknown }
@@ -23,7 +24,8 @@ pub data Pause { position: Size, ticks: Int }
 pub data Trace {
   name: Text,
   history: History,
-  pauses: List<Pause>,  // These are in order, with at most one for a position.
+  new_shared_count: Size,  // How many of its shared pages no earlier worker uses.
+  pauses: List<Pause>,     // These are in order, with at most one for a position.
   accesses: List<LocalPage>,
   pages: List<Page>,  // This is indexed by LocalPage.
 }
@@ -127,20 +129,36 @@ pub fn Parser.finish(take self, window: Window) -> Workload {
     }
   })
 
-  var traces = List<Trace>()
+  shared_end = @short_shared_end + @shared_places.size
+  var traces = List<Trace>(), is_seen = List.filled(shared_end, false)
   for job in take jobs {
-    Job { name, draft, history } = take job
+    Job { name, draft, history: made } = take job
+    history = made else panic("every job has run")
     traces.push(Trace {
       name,
-      history: history else panic("every job has run"),
+      new_shared_count: see_shared_pages(history, edit is_seen),
+      history,
       pauses: draft.pauses,
       accesses: draft.accesses,
       pages: draft.pages,
     })
   }
 
-  shared_end = @short_shared_end + @shared_places.size
   Workload { traces, window, shared_end, page_count: @numbering.count }
+}
+
+// Returns how many of them hadn't been seen.
+fn see_shared_pages(history: History, edit is_seen: [Bool]) -> Size {
+  var count: Size = 0, first = Cursor.new(history.first_uses)
+  while first.position < history.accesses.size {
+    if first.code() < codes.own {
+      count += Int(not replace(edit is_seen[first.shared_page(history.accesses)], true))
+    }
+
+    first.advance()
+  }
+
+  count
 }
 
 fn Draft.add_pause(edit self, position: Size, ticks: Int) {

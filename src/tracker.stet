@@ -8,6 +8,9 @@ import ./marks { Cursor }
 // The turnover of own pages as of some position, and the block that the position is in or after.
 pub data Tally { block: Size = 0, turnover: Turnover = Turnover {} }
 
+// The set's shared pages when they were last listed, and the marks that had been passed by then.
+data Listing { pages: List<SharedPage>, enters: Cursor, leaves: Cursor }
+
 pub type Tracker {
   history: read History,
   blocks: [Block],
@@ -15,15 +18,13 @@ pub type Tracker {
   pub readonly tally: Tally = Tally {},
   enters: Cursor,
   leaves: Cursor,
+  listing: Listing,
 }
 
 pub fn Tracker.new(history: History) -> Tracker {
-  Tracker {
-    history,
-    blocks: history.own_changes,
-    enters: Cursor.new(history.shared_enters),
-    leaves: Cursor.new(history.shared_leaves),
-  }
+  (enters, leaves) = (Cursor.new(history.shared_enters), Cursor.new(history.shared_leaves))
+  listing = Listing { pages: [], enters, leaves }
+  Tracker { history, blocks: history.own_changes, enters, leaves, listing }
 }
 
 pub inline fn Tracker.own_size(self) -> Int { @tally.turnover.size() }
@@ -48,7 +49,7 @@ pub inline fn Tracker.tally_at(self, end: Size) -> Tally {
 
 inline fn bits_below(count: Int) -> u64 { ((u64(1) << (count & 63)) - 1) | (0 -% u64(count >= 64)) }
 
-inline fn Tracker.next_own_change(self) -> Int {
+pub inline fn Tracker.next_own_change(self) -> Int {
   block = @blocks[@tally.block]
   rest = (block.enters | block.leaves) & ~bits_below(@position - block.start)
   if rest != 0 { return block.start + masks.first_set_bit(rest) }
@@ -56,7 +57,7 @@ inline fn Tracker.next_own_change(self) -> Int {
   next.start + masks.first_set_bit(next.enters | next.leaves)
 }
 
-inline fn Tracker.next_shared_change(self) -> Int {
+pub inline fn Tracker.next_shared_change(self) -> Int {
   min(@enters.position, @leaves.position + @history.window)
 }
 
@@ -65,8 +66,65 @@ inline fn Tracker.next_shared_change(self) -> Int {
 pub inline fn Tracker.step(edit self, end: Size, change: fn(SharedPage, Int)) {
   @position = min(min(@next_own_change(), @next_shared_change()) + 1, end)
   @tally = @tally_at(@position)
+  @catch_up(change)
+}
+
+// Makes accesses at which no own page enters or leaves. Shared changes aren't reported.
+pub inline fn Tracker.skip_to(edit self, end: Size) { @position = end }
+
+// Makes any accesses, given what `tally_at` says of them. Shared changes aren't reported.
+pub inline fn Tracker.jump_to(edit self, end: Size, tally: Tally) {
+  (@position, @tally) = (end, tally)
+}
+
+// More would make for fewer calls of `leave_early`, and a worse bound.
+const early_leaves = 8
+
+// Reports the shared pages that have entered, and those that will leave until `end` or somewhat
+// later. Returns how far the worker can now go before another leaves.
+pub inline fn Tracker.leave_early(edit self, end: Size, change: fn(SharedPage, Int)) -> Int {
+  @enters.advance_to(@position, @history.accesses, page => change(page, 1))
+  while @leaves.position + @history.window < end {
+    @leaves.advance_by(early_leaves, @history.accesses, page => change(page, -1))
+  }
+
+  @leaves.position + @history.window
+}
+
+// Reports the shared changes that are overdue, and takes back those that were reported early.
+pub inline fn Tracker.settle(edit self, change: fn(SharedPage, Int)) {
+  @leaves.retreat_to(@position - @history.window, @history.accesses, page => change(page, 1))
+  @catch_up(change)
+}
+
+inline fn Tracker.catch_up(edit self, change: fn(SharedPage, Int)) {
   @enters.advance_to(@position, @history.accesses, page => change(page, 1))
   @leaves.advance_to(@position - @history.window, @history.accesses, page => change(page, -1))
+}
+
+// Lists the set's shared pages, from the last listing and the changes since. `counts` has a zero
+// for each SharedPage, before and after.
+pub fn Tracker.list_shared(edit self, edit counts: [Int]) -> List<SharedPage> {
+  edit listing = @listing
+  for page in listing.pages { counts[page] = 1 }
+  listing.enters.advance_to(@position, @history.accesses, page => {
+    if counts[page] == 0 { listing.pages.push(page) }
+    counts[page] += 1
+  })
+
+  listing.leaves.advance_to(@position - @history.window, @history.accesses, page => {
+    counts[page] -= 1
+  })
+
+  listing.pages.retain(page => replace(edit counts[page], 0) == 1)
+  listing.pages
+}
+
+// Reports that each shared page leaves, once the last access has been made.
+pub inline fn Tracker.leave_all(edit self, change: fn(SharedPage, Int)) {
+  require @is_at_end()
+
+  @leaves.advance_to(@position, @history.accesses, page => change(page, -1))
 }
 
 // The mean is over the set's sizes after each access.

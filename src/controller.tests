@@ -1,0 +1,69 @@
+import ./fixtures { workload_of }
+import ./trace { Workload }
+
+fn controller_for(workload: Workload, frames: FrameCount) -> Controller {
+  Controller.new(workload.traces, workload.shared_end, frames, 0)
+}
+
+fn Controller.obey(edit self) -> List<Move> {
+  var moves = List<Move>()
+  while @must_adjust and @adjust() is some(move) { moves.push(move) }
+  moves
+}
+
+// Makes an access for each of these workers in turn, and returns the moves that they caused.
+fn Controller.play(edit self, workers: [WorkerId]) -> List<Move> {
+  var moves = List<Move>()
+  for worker in workers {
+    _ = @track(worker, @workers[worker].set.position + 1)
+    moves.append(@obey())
+  }
+
+  moves
+}
+
+// Makes a worker's only access.
+fn Controller.end(edit self, worker: WorkerId) {
+  _ = @track(worker, 1)
+  @finish(worker)
+}
+
+test "sets that fill the frames exactly still fit, and a shared page takes one frame" {
+  workload = workload_of("a: s1 1 2\nb: s1 1", 9)
+  var controller = controller_for(workload, 3)
+  expect controller.play([0, 0, 1, 1]).is_empty() and controller.total() == 3
+  expect controller.play([0]) == [:suspended(1)] and controller.total() == 3
+}
+
+test "a worker resumes as soon as the others' sets have shrunk enough" {
+  workload = workload_of("a: 1 2 2\nb: 1 2", 2)
+  var controller = controller_for(workload, 3)
+  expect controller.play([1, 1, 0, 0]) == [:suspended(1)]
+  expect controller.play([0]) == [:resumed(1)] and controller.total() == 3
+}
+
+test "a worker resumes when the others come to share its pages" {
+  workload = workload_of("a: 1 s1\nb: s1", 1)
+  var controller = controller_for(workload, 1)
+  expect controller.play([1, 0]) == [:suspended(1)]
+  expect controller.play([0]) == [:resumed(1)] and controller.total() == 1
+}
+
+test "a small worker doesn't pass a large one that left before it" {
+  workload = workload_of("a: 1 2 3 4 4 4\nb: 1\nc: 1 2 3", 4)
+  var controller = controller_for(workload, 4)
+  expect controller.play([2, 2, 2, 1, 0, 0, 0, 0]) == [:suspended(2), :suspended(1)]
+  expect controller.play([0, 0]).is_empty() and controller.total() == 2
+  controller.finish(0)
+  expect controller.obey() == [:resumed(2), :resumed(1)]
+}
+
+test "a worker that's too large for the frames runs, but only alone" {
+  workload = workload_of("a: 1\nb: 1 2 3 \nc: 1", 9)
+  var controller = controller_for(workload, 2)
+  expect controller.play([1, 1, 1]) == [:suspended(2), :suspended(1), :resumed(2)]
+  controller.end(0)
+  expect controller.obey().is_empty()
+  controller.end(2)
+  expect controller.obey() == [:resumed(1)] and controller.total() == 3
+}
