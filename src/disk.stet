@@ -1,66 +1,41 @@
-// The one paging disk, which reads a page at a time, in the order that they were asked for.
-import ./trace { Page, WorkerId }
+// The one paging disk, which reads a page at a time, in the order that they were asked for. Every
+// read takes as long, so its end is known as it's asked for, and there's no queue to keep.
 
 pub type ReadTicks = Int where it >= 1
 
-data Read { page: Page, first_waiter: WorkerId, last_waiter: WorkerId }
+// No replay goes on after this tick.
+pub const end_of_time = Int.max_value()
 
-// A worker waits for one page at most, so the waiters of each read are chained through
-// `next_waiter`.
+// A read that would end too late for the clock is left out of `read_count` and `last_end`.
 pub type Disk {
   read_ticks: ReadTicks,
-  queue: Deque<Read>,
-  pub readonly ticks_left: Int,  // Of the read at the front of the queue.
-  pub readonly read_count: Int,  // Of those that have finished.
-  tickets: List<Int>,            // For each page, how many reads came before its latest, or -1.
-  next_waiter: List<WorkerId?>,
-  to_wake: WorkerId? = none,
+  pub readonly read_count: Int = 0,  // Of those that have been asked for.
+  last_end: Int = 0,
+  pub readonly busy_until: Int = 0,
 }
 
-pub fn Disk.new(read_ticks: ReadTicks, page_count: u32, worker_count: Size) -> Disk {
-  Disk {
-    read_ticks,
-    queue: Deque(),
-    ticks_left: read_ticks,
-    read_count: 0,
-    tickets: List.filled(page_count, -1),
-    next_waiter: List.filled(worker_count, none),
+pub fn Disk.new(read_ticks: ReadTicks) -> Disk { Disk { read_ticks } }
+
+// Asks for a page, and returns the tick that it'll arrive.
+pub inline fn Disk.request(edit self, now: Int) -> Int {
+  @busy_until = max(now, @busy_until).checked_add(@read_ticks) else {
+    @busy_until = end_of_time
+    return end_of_time
   }
-}
 
-pub fn Disk.is_busy(self) -> Bool { not @queue.is_empty() }
-
-// A shared page that's already on its way is read only once.
-pub fn Disk.request(edit self, page: Page, worker: WorkerId) {
-  if edit @queue.get(@tickets[page] - @read_count) is some(read) {
-    @next_waiter[read.last_waiter] = worker
-    read.last_waiter = worker
-  } else {
-    @tickets[page] = @read_count + @queue.size
-    @queue.push_back(Read { page, first_waiter: worker, last_waiter: worker })
-  }
-}
-
-// Lets time pass, at most until the current read ends. If it does end, this returns its page, and
-// `take_waiter` then gives the workers that asked for it.
-pub fn Disk.work(edit self, ticks: Int) -> Page? {
-  require not @is_busy() or ticks <= @ticks_left
-  require @to_wake is none
-
-  if not @is_busy() { return none }
-  @ticks_left -= ticks
-  if @ticks_left > 0 { return none }
-
-  read = @queue.remove(0)
-  @ticks_left = @read_ticks
   @read_count += 1
-  @to_wake = read.first_waiter
-  read.page
+  @last_end = @busy_until
+  @last_end
 }
 
-// Returns the next worker whose page has come, in the order that they asked.
-pub fn Disk.take_waiter(edit self) -> WorkerId? {
-  worker = try @to_wake
-  @to_wake = @next_waiter[worker].take()
-  worker
+// Returns how many reads have finished.
+pub fn Disk.reads_done(self, now: Int) -> Int {
+  @read_count - max(@last_end - now, 0).ceil_div(@read_ticks)
+}
+
+// Returns when more than `count` reads will have finished, going by those asked for so far. That
+// mustn't have happened yet.
+pub fn Disk.tick_exceeding(self, count: Int) -> Int {
+  if count >= @read_count { return end_of_time }
+  @last_end - (@read_count - count - 1) * @read_ticks
 }

@@ -33,7 +33,7 @@ fn reading(path: Path?, piece_size: Size) -> Text {
     return invalid.message()
   }
 
-  var summary = "{workload.page_count} pages", numbers = Map<Text, Int>()
+  var summary = "{trace.page_count(workload.traces)} pages", numbers = Map<Text, Int>()
   for at, pages in accesses_of(workload) {
     worker = workload.traces[at]
     (own, shared) = (worker.history.own_count, worker.history.shared_count)

@@ -18,7 +18,7 @@ pub fn Ledger.new() -> Ledger { Ledger {} }
 // Returns the tick that comes this long after now.
 pub fn Ledger.after(self, ticks: Int) -> Int { @now.checked_add(ticks) else fail ClockOverflow {} }
 
-pub fn Ledger.charge(edit self, ticks: Int, use: Use) {
+pub inline fn Ledger.charge(edit self, ticks: Int, use: Use) {
   require ticks >= 0
   claim fails == (old @now + ticks > Int.max_value())
   claim if succeeds { @now == old @now + ticks }

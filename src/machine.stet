@@ -2,11 +2,13 @@
 //
 // An access takes one tick. Nothing else takes the processor's time: a worker that faults or pauses
 // gives way at once. Time isn't stepped a tick at a time, but jumps to the next thing that happens.
+import ./codes { nowhere }
 import ./controller { Controller }
-import ./disk { Disk, ReadTicks }
+import ./disk { Disk, ReadTicks, end_of_time }
 import ./frames { FrameCount, Frames }
 import ./history { Window }
-import ./ledger { Ledger, Use }
+import ./ledger { ClockOverflow, Ledger }
+import ./lineup { Lineup }
 import ./roster { Move }
 import ./trace { Pause, Trace, WorkerId, Workload }
 
@@ -38,57 +40,54 @@ pub fn replay(
   deadline: Int?,
   observe: fn(Event),
 ) -> Outcome {
-  var machine = Machine.new(workload.traces[..worker_count], workload, server, mode)
-  while machine.unfinished > 0 {
-    time_left = deadline.map(tick => tick - machine.ticks.now) else Int.max_value()
-    if time_left <= 0 { break }
-    if machine.ready.first() is some(worker) {
-      machine.run(worker, time_left)
-    } else {
-      machine.wait(time_left)
-    }
+  require workload.window == server.window
 
-    if machine.controller.must_adjust { machine.obey_controller(observe) }
+  var machine = Machine.new(workload.traces[..worker_count], workload.shared_end, server, mode)
+  end = deadline else end_of_time
+  while machine.unfinished > 0 and machine.ticks.now < end {
+    machine.run(end)
+    machine.obey_controller(observe)
   }
 
+  if machine.unfinished > 0 and deadline is none { fail ClockOverflow {} }
   Outcome {
     ticks: machine.ticks,
-    reads: machine.disk.read_count,
+    reads: machine.disk.reads_done(machine.ticks.now),
     peak_total: machine.controller.peak_total,
     suspensions: machine.suspensions,
     longest_suspension: machine.longest_suspension,
   }
 }
 
-// A worker can be waiting and suspended at once, since a suspension doesn't stop a read or a pause.
+// A suspended worker stays in line until it reaches the front, since a suspension doesn't stop a
+// read or a pause.
 data Worker {
-  turn_left: Int,
   position: Size = 0,
-  pauses_taken: Size = 0,
-  is_waiting: Bool = false,
+  next_stop: Size,  // The position of its next pause, or else of its end.
+  size: Size,
+  pauses: [Pause],    // Those that it has yet to take.
+  wait_end: Int = 0,  // When its latest read or pause ends.
   suspended_at: Int? = none,
 }
 
-data Alarm { tick: Int, worker: WorkerId }
-
-fn is_sooner(a: Alarm, b: Alarm) -> Bool { (a.tick, a.worker) < (b.tick, b.worker) }
+// A turn that the controller interrupted, and the position at which it's up.
+data Turn { worker: WorkerId, end: Size }
 
 type Machine {
-  traces: [Trace],
-  quantum: Quantum,
+  quantum: Size,
   controller: Controller,
   frames: Frames,
   disk: Disk,
   workers: List<Worker>,
-  ready: Deque<WorkerId>,  // The one at the front has the processor.
-  alarms: Heap<Alarm> = Heap(),
+  lineup: Lineup,
+  interrupted: Turn? = none,
   unfinished: Size,
   ticks: Ledger = Ledger.new(),
   suspensions: Int = 0,
   longest_suspension: Int = 0,
 }
 
-fn Machine.new(traces: [Trace], workload: Workload, server: Server, mode: Mode) -> Machine {
+fn Machine.new(traces: [Trace], shared_end: Size, server: Server, mode: Mode) -> Machine {
   // A controller that believes in endless frames measures the sets, but never suspends anyone.
   endless = Int.max_value()
   (frames, frames_believed) = match mode {
@@ -97,87 +96,113 @@ fn Machine.new(traces: [Trace], workload: Workload, server: Server, mode: Mode) 
     :unlimited => (endless, endless)
   }
 
+  var workers = List<Worker>()
+  for trace in traces {
+    size = trace.history.accesses.size
+    workers.push(Worker {
+      next_stop: trace.pauses.first()?.position else size,
+      size,
+      pauses: trace.pauses,
+    })
+  }
+
   Machine {
-    traces,
-    quantum: server.quantum,
-    controller: Controller.new(traces, workload.shared_end, frames_believed, 0),
-    frames: Frames.new(frames, workload.page_count),
-    disk: Disk.new(server.read_ticks, workload.page_count, traces.size),
-    workers: List.filled(traces.size, Worker { turn_left: server.quantum }),
-    ready: Deque.of(List.filled_by(traces.size, worker => worker)),
+    quantum: min(server.quantum, nowhere),  // No trace is long enough to tell the difference.
+    controller: Controller.new(traces, shared_end, frames_believed, 0),
+    frames: Frames.new(traces, shared_end, frames),
+    disk: Disk.new(server.read_ticks),
+    workers,
+    lineup: Lineup.new(traces.size),
     unfinished: traces.size,
   }
 }
 
-// Runs the worker that has the processor, until something happens.
-fn Machine.run(edit self, worker: WorkerId, time_left: Int) {
-  trace = @traces[worker]
-  position = @workers[worker].position
-  pause: Pause? = trace.pauses.get(@workers[worker].pauses_taken)
-  if pause is some(due) and due.position == position {
-    @alarms.push(Alarm { tick: @ticks.after(due.ticks), worker }, is_sooner)
-    @workers[worker].pauses_taken += 1
-    return @block(worker)
-  }
+// This is the hot loop. It runs until the deadline, or until the controller has to act.
+simd fn Machine.run(edit self, deadline: Int) {
+  var turn = @interrupted.take() else @next_turn(deadline)
+  while @ticks.now < deadline {
+    if @ticks.now >= @frames.full_at { @frames.make_room(@ticks.now, @disk) }
+    keeps_processor = @continue_turn(turn, deadline)
+    if @controller.must_adjust {
+      if keeps_processor { @interrupted = turn }
+      return
+    }
 
-  page = trace.pages[trace.accesses[position]]
-  if not @frames.has(page) {
-    @disk.request(page, worker)
-    return @block(worker)
-  }
-
-  accesses_left = (pause?.position else trace.accesses.size) - position
-  quiet_ticks = min(time_left, @ticks_to_wake_up() else time_left)
-  limit = min(min(accesses_left, @workers[worker].turn_left), quiet_ticks)
-  done = @access(worker, trace.accesses[position..position + limit], trace.pages)
-  @pass(done, :work)
-  @workers[worker].turn_left -= done
-  if position + done == trace.accesses.size {
-    @ready.pop_front()
-    @controller.finish(worker)
-    @unfinished -= 1
-  } else if @workers[worker].turn_left == 0 {
-    @ready.pop_front()
-    @enqueue(worker)
+    if not keeps_processor { turn = @next_turn(deadline) }
   }
 }
 
-// Stops before a fault, or after an access that calls for a move, and returns how many it made.
-fn Machine.access(edit self, worker: WorkerId, accesses: [u32], pages: [u32]) -> Int {
-  start = @workers[worker].position
-  hits = accesses.find_where(page => not @frames.has(pages[page])) else accesses.size
-  end = @controller.track(worker, start + hits)
-  for page in accesses[..end - start] { @frames.touch(pages[page]) }
-  @workers[worker].position = end
-  end - start
-}
+// Waits for the next worker that isn't suspended, at most until the deadline.
+inline fn Machine.next_turn(edit self, deadline: Int) -> Turn {
+  loop {
+    entry = @lineup.pop()
+    now = @ticks.now
+    if Int(entry.tick) > now {
+      wait = min(Int(entry.tick), deadline) - now
+      paging = min(wait, max(@disk.busy_until - now, 0))
+      @ticks.charge(paging, :paging)
+      @ticks.charge(wait - paging, :idle)
+    }
 
-// Nobody is ready, so the processor waits for the disk or for a pause to end.
-fn Machine.wait(edit self, time_left: Int) {
-  ticks = @ticks_to_wake_up() else panic("a running worker that isn't ready is waiting")
-  @pass(min(ticks, time_left), if @disk.is_busy() { :paging } else { :idle })
-}
-
-// Returns how long it is until a read or a pause ends.
-fn Machine.ticks_to_wake_up(self) -> Int? {
-  to_alarm = @alarms.peek().map(alarm => alarm.tick - @ticks.now)
-  if not @disk.is_busy() { return to_alarm }
-  min(@disk.ticks_left, to_alarm else @disk.ticks_left)
-}
-
-// Lets time pass, at most until the next read or pause ends.
-fn Machine.pass(edit self, ticks: Int, use: Use) {
-  @ticks.charge(ticks, use)
-  if @disk.work(ticks) is some(page) { @frames.load(page) }
-  while @disk.take_waiter() is some(worker) { @wake(worker) }
-  while @alarms.peek() is some(alarm) and alarm.tick == @ticks.now {
-    @alarms.pop(is_sooner)
-    @wake(alarm.worker)
+    worker = @workers[entry.worker]
+    if worker.suspended_at is none {
+      return Turn { worker: entry.worker, end: worker.position + @quantum }
+    }
   }
+}
+
+// Makes accesses until something happens, and returns whether the worker still has the processor.
+inline fn Machine.continue_turn(edit self, turn: Turn, deadline: Int) -> Bool {
+  id = turn.worker
+  edit worker = @workers[id]
+  start = worker.position
+  horizon = min(deadline, @frames.full_at)
+  limit = start + min(min(turn.end, worker.next_stop) - start, horizon - @ticks.now)
+  hits_end = @frames.hits_until(id, start, limit)
+  if hits_end > start {
+    end = @controller.track(id, hits_end)
+    @frames.touch(id, end, @ticks.now)
+    @ticks.charge(end - start, :work)
+    worker.position = end
+    if end == worker.size {
+      @controller.finish(id)
+      @unfinished -= 1
+      return false
+    }
+
+    if end == turn.end {
+      @lineup.add_ready(id, @ticks.now)
+      return false
+    }
+
+    if @controller.must_adjust or @ticks.now == horizon { return true }
+  }
+
+  if worker.position == worker.next_stop {
+    worker.wait_end = @ticks.after(worker.pauses[0].ticks)
+    worker.pauses = worker.pauses[1..]
+    worker.next_stop = worker.pauses.first()?.position else worker.size
+    @lineup.add_pauser(id, worker.wait_end)
+    return false
+  }
+
+  match @frames.look_up(id, worker.position, @ticks.now, edit @disk) {
+    :present => return true
+    :requested(arrival) => {
+      worker.wait_end = arrival
+      @lineup.add_reader(id, arrival)
+    }
+    :coming(arrival) => {
+      worker.wait_end = arrival
+      @lineup.add_rider(id, arrival)
+    }
+  }
+
+  false
 }
 
 fn Machine.obey_controller(edit self, observe: fn(Event)) {
-  while @controller.adjust() is some(move) {
+  while @controller.must_adjust and @controller.adjust() is some(move) {
     worker = match move {
       :suspended(worker) => {
         @suspend(worker)
@@ -197,26 +222,14 @@ fn Machine.obey_controller(edit self, observe: fn(Event)) {
 fn Machine.suspend(edit self, worker: WorkerId) {
   @workers[worker].suspended_at = @ticks.now
   @suspensions += 1
-  @ready.retain(other => other != worker)
+  if @interrupted?.worker == worker { @interrupted = none }
 }
 
 fn Machine.resume(edit self, worker: WorkerId) {
   since = @workers[worker].suspended_at.take() else panic("only a suspended worker resumes")
   @longest_suspension = max(@longest_suspension, @ticks.now - since)
-  if not @workers[worker].is_waiting { @enqueue(worker) }
-}
-
-fn Machine.block(edit self, worker: WorkerId) {
-  @ready.pop_front()
-  @workers[worker].is_waiting = true
-}
-
-fn Machine.wake(edit self, worker: WorkerId) {
-  @workers[worker].is_waiting = false
-  if @workers[worker].suspended_at is none { @enqueue(worker) }
-}
-
-fn Machine.enqueue(edit self, worker: WorkerId) {
-  @workers[worker].turn_left = @quantum
-  @ready.push_back(worker)
+  if @workers[worker].wait_end <= @ticks.now {
+    @lineup.remove(worker)
+    @lineup.add_ready(worker, @ticks.now)
+  }
 }

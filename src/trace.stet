@@ -1,7 +1,5 @@
 // Reads workers' memory traces. A line such as "web-1: 4 5 s9 ~200 4" adds to the trace of web-1,
 // which uses its own pages 4 and 5 and the shared page 9, pauses for 200 ticks, and uses 4 again.
-//
-// Pages are renumbered from 0 as they're read, so that a replay indexes lists and hashes nothing.
 import ./codes { Scratch }
 import ./history { History, Window }
 import ./marks { Cursor }
@@ -12,12 +10,6 @@ import ./steps { unknown }
 // A worker's position in the file, from 0.
 pub type WorkerId = Size
 
-// A page's number among all the pages of all the workers.
-pub type Page = u32
-
-// A page's number among those that one worker uses.
-pub type LocalPage = u32
-
 // A wait for something other than the disk, which comes before the access at this position.
 pub data Pause { position: Size, ticks: Int }
 
@@ -26,15 +18,17 @@ pub data Trace {
   history: History,
   new_shared_count: Size,  // How many of its shared pages no earlier worker uses.
   pauses: List<Pause>,     // These are in order, with at most one for a position.
-  accesses: List<LocalPage>,
-  pages: List<Page>,  // This is indexed by LocalPage.
 }
 
 pub data Workload {
   traces: List<Trace>,
   window: Window,
   shared_end: Size,  // Every SharedPage is below this.
-  page_count: u32,
+}
+
+// Returns how many different pages the first of a workload's traces use.
+pub fn page_count(traces: [Trace]) -> Int {
+  traces.sum(trace => trace.history.own_count + trace.new_shared_count)
 }
 
 pub type Invalid = line(number: Int, problem: Problem) | no_workers | no_accesses(name: Text)
@@ -51,24 +45,13 @@ pub fn Invalid.message(self) -> Text {
 type Places = Map<PageName, u32>
 
 // A trace that's still being read.
-data Draft {
-  slots: Slots = Slots {},
-  pauses: List<Pause> = [],
-  places: Places = Map(),
-  accesses: List<LocalPage> = [],
-  pages: List<Page> = [],
-  local_pages: Map<PageName, LocalPage> = Map(),
-}
-
-// Gives out the numbers that all the workers have in common.
-data Numbering { count: u32 = 0, shared_pages: Map<PageName, Page> = Map() }
+data Draft { slots: Slots = Slots {}, pauses: List<Pause> = [], places: Places = Map() }
 
 pub type Parser {
   drafts: Map<Text, Draft> = Map(),
   shared_places: Places = Map(),
   short_shared_end: Size = 0,
   line_count: Int = 0,
-  numbering: Numbering = Numbering {},
 }
 
 pub fn Parser.new() -> Parser { Parser {} }
@@ -89,14 +72,6 @@ pub fn Parser.add(edit self, piece: Piece) {
     long_names = piece.long_names[long_at..passage.long_names_end]
     draft.add_slots(items, long_names, edit @shared_places) catch problem {
       fail Invalid.line(@line_count + piece.line_count, problem)
-    }
-
-    for slot in items {
-      page = if slot == unknown { piece.long_names[long_at] } else { u64(slot) }
-      long_at += Int(slot == unknown)
-      draft.add_access(page, edit @numbering) catch problem {
-        fail Invalid.line(@line_count + piece.line_count, problem)
-      }
     }
 
     (slot_at, long_at, pause_at) = (passage.slots_end, passage.long_names_end, passage.pauses_end)
@@ -139,12 +114,11 @@ pub fn Parser.finish(take self, window: Window) -> Workload {
       new_shared_count: see_shared_pages(history, edit is_seen),
       history,
       pauses: draft.pauses,
-      accesses: draft.accesses,
-      pages: draft.pages,
     })
   }
 
-  Workload { traces, window, shared_end, page_count: @numbering.count }
+  if page_count(traces) > u32.max_value() { fail Invalid.line(@line_count, :too_many_pages) }
+  Workload { traces, window, shared_end }
 }
 
 // Returns how many of them hadn't been seen.
@@ -191,25 +165,4 @@ fn place_of(name: PageName, edit places: Places) -> u32 {
   place = u32.of(places.size) else fail Problem.too_many_pages
   places[name] = place
   place
-}
-
-fn Draft.add_access(edit self, name: PageName, edit numbering: Numbering) {
-  local_page = @local_pages.get(name) else { @add_page(name, numbering.page_for(name)) }
-  @accesses.push(local_page)
-}
-
-fn Draft.add_page(edit self, name: PageName, page: Page) -> LocalPage {
-  local_page = LocalPage(@pages.size)
-  @local_pages[name] = local_page
-  @pages.push(page)
-  local_page
-}
-
-// Numbers a page that a worker is using for the first time.
-fn Numbering.page_for(edit self, name: PageName) -> Page {
-  if name % 2 == 1 and @shared_pages.get(name) is some(known) { return known }
-  page = @count
-  @count = page.checked_add(1) else fail Problem.too_many_pages
-  if name % 2 == 1 { @shared_pages[name] = page }
-  page
 }

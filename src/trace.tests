@@ -2,7 +2,7 @@ import ./fixtures { accesses_of, workload_of }
 
 test "a shared page has one number, and each worker's own pages have theirs" {
   workload = workload_of("a: 7 s7 7\nb: s7 7 s8")
-  expect workload.page_count == 4
+  expect page_count(workload.traces) == 4
   expect workload.traces.map(trace => trace.name) == ["a", "b"]
   expect workload.traces.map(trace => Int(trace.history.shared_count)) == [1, 2]
   expect accesses_of(workload) == ["0 s0 0", "s0 0 s1"]
@@ -22,7 +22,7 @@ test "pauses in a row add up, and one of no ticks is nothing" {
 test "a step is a number below 2^63, with at most one prefix" {
   step = each("x", "s", "~", "-1", "+1", "ss1", "s~1", "1s", "0x10", "9223372036854775808")
   expect workload_of("a: 1\na: {step}") fails :line(2, :bad_step)
-  expect workload_of("a: 9223372036854775807").page_count == 1
+  expect page_count(workload_of("a: 9223372036854775807").traces) == 1
 }
 
 test "other mistakes are refused" {
