@@ -35,9 +35,9 @@ fn expect_same_trials(text: Str, server: Server) {
     unlimited = plain_machine.replay(plain, at + 1, server, :unlimited, none, _ => {})
     deadline = unlimited.ticks.now
     expect trial.workers == at + 1 and trial.unlimited == unlimited
-    expect trial.uncontrolled.ticks
+    expect trial.uncontrolled
       == plain_machine.replay(plain, at + 1, server, :uncontrolled, deadline, _ => {}).ticks
-    expect trial.controlled.ticks
+    expect trial.controlled
       == plain_machine.replay(plain, at + 1, server, :controlled, deadline, _ => {}).ticks
   }
 }

@@ -22,10 +22,10 @@ pub fn draw(trials: [Trial], fit: Size) -> Text {
       trial.workers.with_commas(),
       trial.unlimited.peak_total.with_commas(),
       work_rate(trial.unlimited.ticks),
-      bar(trial.uncontrolled.ticks),
-      work_rate(trial.uncontrolled.ticks),
-      bar(trial.controlled.ticks),
-      work_rate(trial.controlled.ticks),
+      bar(trial.uncontrolled),
+      work_rate(trial.uncontrolled),
+      bar(trial.controlled),
+      work_rate(trial.controlled),
     ])
   }
 

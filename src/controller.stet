@@ -9,7 +9,7 @@ import ./codes { SharedPage, nowhere }
 import ./demand { Demand }
 import ./frames { FrameCount }
 import ./roster { Move, Need, Roster }
-import ./trace { Trace, WorkerId }
+import ./trace { Trace, WorkerId, page_count }
 import ./tracker { Tracker }
 
 data Worker {
@@ -23,6 +23,7 @@ data Worker {
 // suspended one.
 pub type Controller {
   frames: FrameCount,
+  is_needed: Bool,
   shared_count: Int,
   workers: List<Worker>,
   loose: List<WorkerId> = [],
@@ -50,9 +51,17 @@ pub fn Controller.new(
   known_peak: Int,
 ) -> Controller {
   var workers = List<Worker>()
-  for trace in traces { workers.push(Worker { set: Tracker.new(trace.history) }) }
+
+  // If even all the pages are too few to matter, no access ever needs attention.
+  is_needed = page_count(traces) > min(frames, known_peak)
+  quiet_end = if is_needed { 0 } else { nowhere }
+  for trace in traces {
+    workers.push(Worker { quiet_end, set: Tracker.new(trace.history) })
+  }
+
   var controller = Controller {
     frames,
+    is_needed,
     shared_count: traces.sum(trace => Int(trace.new_shared_count)),
     workers,
     demand: Demand.new(shared_end),
@@ -156,11 +165,12 @@ fn Controller.set_bounds(edit self) {
 
 // Stops counting a running worker that has made its last access.
 pub fn Controller.finish(edit self, id: WorkerId) {
+  @must_adjust = true
+  if not @is_needed { return }
   @settle()
   @roster.finish(id)
   @own_total -= @workers[id].set.own_size()
   @workers[id].set.leave_all((page, change) => @demand.change(page, change))
-  @must_adjust = true
 }
 
 // Suspends or resumes one worker. Call this until it returns none. A move takes time in proportion

@@ -40,16 +40,8 @@ pub fn replay(
   deadline: Int?,
   observe: fn(Event),
 ) -> Outcome {
-  require workload.window == server.window
-
-  var machine = Machine.new(workload.traces[..worker_count], workload.shared_end, server, mode)
-  end = deadline else end_of_time
-  while machine.unfinished > 0 and machine.ticks.now < end {
-    machine.run(end)
-    machine.obey_controller(observe)
-  }
-
-  if machine.unfinished > 0 and deadline is none { fail ClockOverflow {} }
+  var machine = Machine.new(workload, worker_count, server, mode, known_peak: 0)
+  machine.run_to(deadline, observe)
   Outcome {
     ticks: machine.ticks,
     reads: machine.disk.reads_done(machine.ticks.now),
@@ -58,6 +50,21 @@ pub fn replay(
     longest_suspension: machine.longest_suspension,
   }
 }
+
+// Returns the ticks and the suspensions of the same replay. It's quicker, since it seeks no peak.
+pub fn replay_ticks(
+  workload: Workload,
+  worker_count: Size,
+  server: Server,
+  mode: Mode,
+  deadline: Int,
+) -> (Ledger, Int) {
+  var machine = Machine.new(workload, worker_count, server, mode, known_peak: endless)
+  machine.run_to(deadline, _ => {})
+  (machine.ticks, machine.suspensions)
+}
+
+const endless = Int.max_value()
 
 // A suspended worker stays in line until it reaches the front, since a suspension doesn't stop a
 // read or a pause.
@@ -87,9 +94,18 @@ type Machine {
   longest_suspension: Int = 0,
 }
 
-fn Machine.new(traces: [Trace], shared_end: Size, server: Server, mode: Mode) -> Machine {
+fn Machine.new(
+  workload: Workload,
+  worker_count: Size,
+  server: Server,
+  mode: Mode,
+  known_peak: Int,
+) -> Machine {
+  require workload.window == server.window
+
+  (traces, shared_end) = (workload.traces[..worker_count], workload.shared_end)
+
   // A controller that believes in endless frames measures the sets, but never suspends anyone.
-  endless = Int.max_value()
   (frames, frames_believed) = match mode {
     :uncontrolled => (server.frames, endless)
     :controlled => (server.frames, server.frames)
@@ -108,13 +124,23 @@ fn Machine.new(traces: [Trace], shared_end: Size, server: Server, mode: Mode) ->
 
   Machine {
     quantum: min(server.quantum, nowhere),  // No trace is long enough to tell the difference.
-    controller: Controller.new(traces, shared_end, frames_believed, 0),
+    controller: Controller.new(traces, shared_end, frames_believed, known_peak),
     frames: Frames.new(traces, shared_end, frames),
     disk: Disk.new(server.read_ticks),
     workers,
     lineup: Lineup.new(traces.size),
     unfinished: traces.size,
   }
+}
+
+fn Machine.run_to(edit self, deadline: Int?, observe: fn(Event)) {
+  end = deadline else end_of_time
+  while @unfinished > 0 and @ticks.now < end {
+    @run(end)
+    @obey_controller(observe)
+  }
+
+  if @unfinished > 0 and deadline is none { fail ClockOverflow {} }
 }
 
 // This is the hot loop. It runs until the deadline, or until the controller has to act.

@@ -1,6 +1,7 @@
 // The command line and output of thrash. Only this module and input use a port.
 import cli
 import io
+import parallel
 import system
 import ./chart
 import ./disk { ReadTicks }
@@ -73,10 +74,12 @@ fn execute(command: Command) {
 fn print_run(workload: Workload, server: Server, options: RunOptions) {
   count = workload.traces.size
   var events = List<Event>()
-  uncontrolled = machine.replay(workload, count, server, :uncontrolled, none, _ => {})
-  controlled = machine.replay(workload, count, server, :controlled, none, event => {
-    if options.events { events.push(event) }
-  })
+  (uncontrolled, controlled) = parallel.both_complete(
+    () => machine.replay(workload, count, server, :uncontrolled, none, _ => {}),
+    () => machine.replay(workload, count, server, :controlled, none, event => {
+      if options.events { events.push(event) }
+    }),
+  )
 
   if options.events { print("{report.events(workload, events)}\n") }
   print(report.comparison(uncontrolled, controlled))

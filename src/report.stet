@@ -78,8 +78,8 @@ pub fn verdict(trials: [Trial], fit: Size) -> Text {
 
   last = trials[trials.size - 1]
   text.add("Work per 1,000 ticks with {workers(last.workers)}: ")
-  text.add("{work_rate(last.uncontrolled.ticks)} without control, ")
-  text.add("{work_rate(last.controlled.ticks)} with it.\n")
+  text.add("{work_rate(last.uncontrolled)} without control, ")
+  text.add("{work_rate(last.controlled)} with it.\n")
   text
 }
 

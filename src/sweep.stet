@@ -1,37 +1,48 @@
 // Replays the first worker, then the first two, and so on, to find where thrashing begins.
 import parallel
+import ./ledger { Ledger }
 import ./machine { Outcome, Server }
-import ./trace { Workload }
+import ./trace { Workload, page_count }
 
 pub type Percent = Int where 0 <= it <= 99
 
 // The real server gets as long as one with unlimited frames takes to finish. Left to finish too, it
 // would be charged for the idle time around its last straggler, which a busy server never has.
-pub data Trial { workers: Int, uncontrolled: Outcome, controlled: Outcome, unlimited: Outcome }
+pub data Trial { workers: Int, uncontrolled: Ledger, controlled: Ledger, unlimited: Outcome }
 
 // Every number of workers is tried, since unlike workers may thrash at one number and not at the
 // next.
 pub fn trials(workload: Workload, server: Server) -> List<Trial> {
-  parallel.filled_by(workload.traces.size, at => {
-    workers = at + 1
-    unlimited = machine.replay(workload, workers, server, :unlimited, none, _ => {})
-    deadline = unlimited.ticks.now
-    Trial {
-      workers,
-      uncontrolled: machine.replay(workload, workers, server, :uncontrolled, deadline, _ => {}),
-      controlled: machine.replay(workload, workers, server, :controlled, deadline, _ => {}),
-      unlimited,
-    }
-  })
+  // The longest go first, so that the cores finish together.
+  count = workload.traces.size
+  parallel.filled_by(count, at => Trial.new(workload, count - at, server)).reversed()
+}
+
+fn Trial.new(workload: Workload, workers: Size, server: Server) -> Trial {
+  unlimited = machine.replay(workload, workers, server, :unlimited, none, _ => {})
+  if page_count(workload.traces[..workers]) <= server.frames {
+    return Trial { workers, uncontrolled: unlimited.ticks, controlled: unlimited.ticks, unlimited }
+  }
+
+  // A controller that suspends nobody makes no difference.
+  deadline = unlimited.ticks.now
+  (controlled, suspensions) = machine.replay_ticks(workload, workers, server, :controlled, deadline)
+  uncontrolled = if suspensions == 0 {
+    controlled
+  } else {
+    machine.replay_ticks(workload, workers, server, :uncontrolled, deadline).0
+  }
+
+  Trial { workers, uncontrolled, controlled, unlimited }
 }
 
 fn Trial.is_overwhelmed(self, allowed_loss: Percent) -> Bool {
-  100 * i128(@uncontrolled.ticks.work) < (100 - i128(allowed_loss)) * i128(@unlimited.ticks.work)
+  100 * i128(@uncontrolled.work) < (100 - i128(allowed_loss)) * i128(@unlimited.ticks.work)
 }
 
 // Returns the percentage of the work that's left undone for lack of frames.
 pub fn Trial.loss(self) -> F64 {
-  100.0 * (1.0 - F64(@uncontrolled.ticks.work) / F64(@unlimited.ticks.work))
+  100.0 * (1.0 - F64(@uncontrolled.work) / F64(@unlimited.ticks.work))
 }
 
 // Returns how many trials come before the first that paging overwhelms.
@@ -46,5 +57,5 @@ pub fn workers_that_fit(all: [Trial], allowed_loss: Percent) -> Size {
 // The work that's left undone is at most the allowed share of it all.
 spec fn keeps_up(trial: Trial, allowed_loss: Int) -> Bool {
   work = trial.unlimited.ticks.work
-  100 * (work - trial.uncontrolled.ticks.work) <= allowed_loss * work
+  100 * (work - trial.uncontrolled.work) <= allowed_loss * work
 }
