@@ -1,20 +1,25 @@
 // Tracks every worker's working set, and suspends and resumes workers to keep the total in memory.
 //
-// The total only matters when it's close to the frames or to its peak, so most runs of accesses are
-// passed on bounds alone. Own pages are always counted exactly. The shared ones are at most all
-// that there are, and at least the demand, which learns early of pages that leave and late of those
-// that enter. A worker whose shared pages are counted like that is loose. If the bounds can't
-// decide, the loose workers are settled, and the run is followed one change at a time.
+// The total only matters when it's close to the frames or to its peak, so most accesses are passed
+// on bounds alone, and a worker that's tracked like that is loose. Its own pages are bounded by its
+// history's stretches. The shared ones are at most all that there are, and at least the demand,
+// which learns early of pages that leave and late of those that enter. If the bounds can't decide,
+// the loose workers are settled, and the accesses are followed one change at a time.
 import ./codes { SharedPage, nowhere }
 import ./demand { Demand }
 import ./frames { FrameCount }
+import ./history { Stretch }
+import ./progress { Progress }
 import ./roster { Move, Need, Roster }
 import ./trace { Trace, WorkerId, page_count }
 import ./tracker { Tracker }
 
 data Worker {
-  quiet_end: Int = 0,  // The accesses before this position need no attention.
-  loose_end: Int = 0,  // Those before this one need none for their shared pages.
+  least: Int = 0,  // These bound its own pages, until its `quiet_end`.
+  most: Int = 0,
+  stretches: [Stretch],
+  shared_end: Int = 0,  // The demand needn't hear of the accesses before this position.
+  last_access: Int,
   is_loose: Bool = false,
   set: Tracker,
 }
@@ -23,11 +28,12 @@ data Worker {
 // suspended one.
 pub type Controller {
   frames: FrameCount,
-  is_needed: Bool,
+  is_needed: Bool,  // If even all the pages are too few to matter, nothing is tracked.
   shared_count: Int,
   workers: List<Worker>,
   loose: List<WorkerId> = [],
-  own_total: Int = 0,
+  least_own: Int = 0,  // These total the running workers' bounds, and are equal if none is loose.
+  most_own: Int = 0,
   demand: Demand,
   roster: Roster,
   scratch: List<Int>,
@@ -35,7 +41,7 @@ pub type Controller {
   // Up to this many own pages can't overflow the frames or make a new peak.
   own_ceiling: Int = 0,
 
-  // The next suspended worker fits if this covers `own_total` and the shared pages, with its own.
+  // The next suspended worker fits if this covers the own pages and the demand, with what it wants.
   room_for_next: Int = 0,
 
   pub readonly peak_total: Int,
@@ -51,17 +57,15 @@ pub fn Controller.new(
   known_peak: Int,
 ) -> Controller {
   var workers = List<Worker>()
-
-  // If even all the pages are too few to matter, no access ever needs attention.
-  is_needed = page_count(traces) > min(frames, known_peak)
-  quiet_end = if is_needed { 0 } else { nowhere }
   for trace in traces {
-    workers.push(Worker { quiet_end, set: Tracker.new(trace.history) })
+    history = trace.history
+    last_access = history.accesses.size - 1
+    workers.push(Worker { stretches: history.own_sizes, last_access, set: Tracker.new(history) })
   }
 
   var controller = Controller {
     frames,
-    is_needed,
+    is_needed: page_count(traces) > min(frames, known_peak),
     shared_count: traces.sum(trace => Int(trace.new_shared_count)),
     workers,
     demand: Demand.new(shared_end),
@@ -74,108 +78,141 @@ pub fn Controller.new(
   controller
 }
 
-// Returns how many different pages are in the running workers' sets.
-pub fn Controller.total(edit self) -> Int {
-  @settle()
-  @own_total + @demand.total
+// Returns how many different pages are in the running workers' sets, just after `adjust`.
+pub fn Controller.total(self) -> Int {
+  require @loose.is_empty()
+
+  @most_own + @demand.total
 }
 
 pub fn Controller.set_size(edit self, worker: WorkerId) -> Size {
-  @settle()
-  @workers[worker].set.own_size() + @shared_pages(worker).size
+  require @loose.is_empty()
+
+  @workers[worker].most + @shared_pages(worker).size
 }
 
 // Tracks a running worker's accesses up to `end`, and returns how far it got. It stops after one
 // that calls for a move, and then sets `must_adjust`.
-pub inline fn Controller.track(edit self, id: WorkerId, end: Size) -> Size {
+pub fn Controller.track(edit self, id: WorkerId, end: Size, edit all: [Progress]) -> Size {
+  if end <= all[id].quiet_end or @loosen(id, end, edit all[id]) or not @is_needed { return end }
+  @follow(id, end, edit all)
+}
+
+// Moves a worker's `quiet_end` to `end` or beyond, if bounds show that nothing happens until then.
+// If it returns false, call `track`. A worker's last access is never quiet.
+pub simd fn Controller.loosen(edit self, id: Int, end: Int, edit progress: Progress) -> Bool {
   edit worker = @workers[id]
-  if end <= worker.quiet_end {
-    worker.set.skip_to(end)
-    return end
+  if end > worker.last_access { return false }
+  if not @is_needed {
+    progress.quiet_end = worker.last_access
+    return true
   }
 
-  (before, tally) = (worker.set.tally.turnover, worker.set.tally_at(end))
-  (entered, left) = (tally.turnover.entered - before.entered, tally.turnover.left - before.left)
-  if @own_total + entered <= @own_ceiling {
-    if end > worker.loose_end {
-      if not replace(edit worker.is_loose, true) { @loose.push(id) }
-
-      // The lower bound is only needed while somebody is waiting to resume.
-      worker.loose_end = if @roster.suspended.is_empty() {
-        nowhere
-      } else {
-        worker.set.leave_early(end, (page, change) => @demand.change(page, change))
-      }
-    }
-
-    if @own_total - left + @demand.total_with_wanted > @room_for_next {
-      @own_total += entered - left
-      worker.set.jump_to(end, tally)
-      worker.quiet_end = min(worker.set.next_own_change(), worker.loose_end)
-      return end
-    }
+  var at = 0
+  while worker.stretches[at].end <= progress.quiet_end { at += 1 }
+  var stretch = worker.stretches[at], least = stretch.least, most = stretch.most
+  while stretch.end < end {
+    at += 1
+    stretch = worker.stretches[at]
+    (least, most) = (min(least, stretch.least), max(most, stretch.most))
   }
 
-  @follow(id, end)
+  if @most_own - worker.most + most > @own_ceiling { return false }
+  if not worker.is_loose {
+    worker.is_loose = true
+    @loose.push(id)
+  }
+
+  // The lower bound is only needed while somebody is waiting to resume.
+  if @roster.suspended.is_empty() {
+    worker.shared_end = nowhere
+  } else {
+    if end > worker.shared_end {
+      worker.shared_end = worker.set.leave_early(
+        progress.position,
+        end,
+        (page, change) => @demand.change(page, change),
+      )
+    }
+
+    fewest = @least_own + min(least - worker.least, 0) + @demand.total_with_wanted
+    if fewest <= @room_for_next { return false }
+  }
+
+  worker.stretches = worker.stretches[at..]
+  worker.stretches.prefetch(6)
+  progress.quiet_end = min(min(stretch.end, worker.shared_end), worker.last_access)
+  @bound(id, stretch.least, stretch.most)
+  true
+}
+
+inline fn Controller.bound(edit self, id: Int, least: Int, most: Int) {
+  @least_own += least - replace(edit @workers[id].least, least)
+  @most_own += most - replace(edit @workers[id].most, most)
 }
 
 // Tracks accesses one change at a time.
-simd fn Controller.follow(edit self, id: WorkerId, end: Size) -> Size {
-  @settle()
-  edit worker = @workers[id]
-  while worker.set.position < end and not @must_adjust {
-    @own_total -= worker.set.own_size()
-    worker.set.step(end, (page, change) => @demand.change(page, change))
-    @own_total += worker.set.own_size()
-    total = @own_total + @demand.total
-    @must_adjust = (total > @frames and @roster.running.size > 1)
-      or @own_total + @demand.total_with_wanted <= @room_for_next
+simd fn Controller.follow(edit self, id: WorkerId, end: Size, edit all: [Progress]) -> Size {
+  @settle(edit all)
+  others = @most_own - @workers[id].most
+  edit set = @workers[id].set
+  while set.position < end and not @must_adjust {
+    set.step(end, (page, change) => @demand.change(page, change))
+    own = others + set.own_size()
+    @must_adjust = (own + @demand.total > @frames and @roster.running.size > 1)
+      or own + @demand.total_with_wanted <= @room_for_next
 
     // A peak is taken after the moves, and without a worker that has just finished.
-    if not @must_adjust and not worker.set.is_at_end() { @peak_total = max(@peak_total, total) }
+    if not @must_adjust and not set.is_at_end() {
+      @peak_total = max(@peak_total, own + @demand.total)
+    }
   }
 
-  worker.await_next_change()
-  reached = worker.set.position
+  @make_exact(id, edit all[id])
   @set_bounds()
-  reached
+  @workers[id].set.position
 }
 
-inline fn Worker.await_next_change(edit self) {
-  @loose_end = @set.next_shared_change()
-  @quiet_end = min(@set.next_own_change(), @loose_end)
-}
-
-// Makes the demand exact.
-fn Controller.settle(edit self) {
+// Makes the totals exact.
+simd fn Controller.settle(edit self, edit all: [Progress]) {
   while @loose.pop() is some(id) {
-    edit worker = @workers[id]
-    worker.set.settle((page, change) => @demand.change(page, change))
-    worker.is_loose = false
-    worker.await_next_change()
+    @workers[id].set.settle(all[id].position, (page, change) => @demand.change(page, change))
+    @make_exact(id, edit all[id])
   }
+}
+
+// The worker's set is up to date, and stays so until its next change.
+inline fn Controller.make_exact(edit self, id: WorkerId, edit progress: Progress) {
+  edit worker = @workers[id]
+  worker.is_loose = false
+  worker.shared_end = worker.set.next_shared_change()
+  while worker.stretches[0].end <= worker.set.position { worker.stretches = worker.stretches[1..] }
+  progress.quiet_end = min(min(worker.set.next_own_change(), worker.shared_end), worker.last_access)
+  size = worker.set.own_size()
+  @bound(id, size, size)
 }
 
 fn Controller.set_bounds(edit self) {
   ceiling = if @roster.running.size > 1 { min(@frames, @peak_total) } else { @peak_total }
   @own_ceiling = ceiling - @shared_count
   @room_for_next =
-    @roster.suspended.first().map(id => @frames - @workers[id].set.own_size()) else Int.min_value()
+    @roster.suspended.first().map(id => @frames - @workers[id].most) else Int.min_value()
 }
 
 // Stops counting a running worker that has made its last access.
-pub fn Controller.finish(edit self, id: WorkerId) {
+pub fn Controller.finish(edit self, id: WorkerId, edit all: [Progress]) {
   @must_adjust = true
   if not @is_needed { return }
-  @settle()
+  @settle(edit all)
   @roster.finish(id)
-  @own_total -= @workers[id].set.own_size()
+  @bound(id, 0, 0)
   @workers[id].set.leave_all((page, change) => @demand.change(page, change))
 }
 
 // Suspends or resumes one worker. Call this until it returns none. A move takes time in proportion
 // to the shared pages that are involved.
-pub fn Controller.adjust(edit self) -> Move? {
+pub fn Controller.adjust(edit self, edit all: [Progress]) -> Move? {
+  @settle(edit all)
   need = Need { now: @total(), with_next: @total_with_next() }
   move = @roster.adjust(need, @frames) else {
     @must_adjust = false
@@ -200,12 +237,13 @@ pub fn Controller.adjust(edit self) -> Move? {
 }
 
 fn Controller.total_with_next(self) -> Int {
-  own_size = @roster.suspended.first().map(id => @workers[id].set.own_size()) else 0
-  @own_total + own_size + @demand.total_with_wanted
+  own_size = @roster.suspended.first().map(id => @workers[id].most) else 0
+  @most_own + own_size + @demand.total_with_wanted
 }
 
 fn Controller.count_set(edit self, worker: WorkerId, change: Int) {
-  @own_total += change * @workers[worker].set.own_size()
+  @most_own += change * @workers[worker].most
+  @least_own = @most_own
   for page in @shared_pages(worker) { @demand.change(page, change) }
 }
 

@@ -1,31 +1,46 @@
 import ./fixtures { workload_of }
 import ./trace { Workload }
 
-fn controller_for(workload: Workload, frames: FrameCount) -> Controller {
-  Controller.new(workload.traces, workload.shared_end, frames, 0)
+// A controller, with the list that a machine would keep for it.
+data Rig { controller: Controller, all: List<Progress> }
+
+fn controller_for(workload: Workload, frames: FrameCount) -> Rig {
+  controller = Controller.new(workload.traces, workload.shared_end, frames, 0)
+  Rig { controller, all: List.filled(workload.traces.size, Progress {}) }
 }
 
-fn Controller.obey(edit self) -> List<Move> {
+fn Rig.obey(edit self) -> List<Move> {
   var moves = List<Move>()
-  while @must_adjust and @adjust() is some(move) { moves.push(move) }
+  while @controller.must_adjust and @controller.adjust(edit @all) is some(move) { moves.push(move) }
   moves
 }
 
+fn Rig.access(edit self, worker: WorkerId) {
+  @all[worker].position = @controller.track(worker, @all[worker].position + 1, edit @all)
+}
+
 // Makes an access for each of these workers in turn, and returns the moves that they caused.
-fn Controller.play(edit self, workers: [WorkerId]) -> List<Move> {
+fn Rig.play(edit self, workers: [WorkerId]) -> List<Move> {
   var moves = List<Move>()
   for worker in workers {
-    _ = @track(worker, @workers[worker].set.position + 1)
+    @access(worker)
     moves.append(@obey())
   }
 
   moves
 }
 
+fn Rig.finish(edit self, worker: WorkerId) { @controller.finish(worker, edit @all) }
+
 // Makes a worker's only access.
-fn Controller.end(edit self, worker: WorkerId) {
-  _ = @track(worker, 1)
+fn Rig.end(edit self, worker: WorkerId) {
+  @access(worker)
   @finish(worker)
+}
+
+fn Rig.total(edit self) -> Int {
+  @controller.settle(edit @all)
+  @controller.total()
 }
 
 test "sets that fill the frames exactly still fit, and a shared page takes one frame" {

@@ -4,6 +4,7 @@
 // how far the worker has got. A page leaves it `window` accesses after a use that has no other
 // within that distance, and enters at the next use. Nothing is searched, so an access costs the
 // same for any window.
+import masks
 import ./codes { Codes, Scratch, nowhere }
 import ./marks { Mark }
 import ./slots { Slots }
@@ -18,6 +19,10 @@ pub inline fn Turnover.size(self) -> Int { @entered - @left }
 // The 64 accesses from `start`, with a bit for each at which an own page enters or leaves.
 pub data Block { start: Size, enters: u64, leaves: u64, before: Turnover }
 
+// After each access from the end of the stretch before until `end`, the set has from `least` to
+// `most` own pages.
+pub data Stretch { end: Int, least: u32, most: u32 }
+
 pub data History {
   accesses: Codes,
   window: Size,  // This is at most the number of accesses, since a longer one acts the same.
@@ -25,6 +30,7 @@ pub data History {
   own_count: Size,
   shared_count: Size,
   own_changes: List<Block>,  // The first block, those with changes, and one that's never reached.
+  own_sizes: List<Stretch>,
   shared_enters: List<Mark>,
   shared_leaves: List<Mark>,  // The uses that a page leaves `window` accesses after.
 }
@@ -65,12 +71,14 @@ pub fn History.new(
     }
   })
 
+  own_changes = blocks_of(own_enters, own_leaves)
   History {
     window,
     first_uses: marks.of_bits(firsts, accesses),
     own_count: page_count - shared_count,
     shared_count,
-    own_changes: blocks_of(own_enters, own_leaves),
+    own_sizes: stretches_of(own_changes),
+    own_changes,
     shared_enters: marks.of_bits(shared_enters, accesses),
     shared_leaves: marks.of_bits(shared_leaves, accesses),
     accesses,
@@ -94,4 +102,28 @@ fn blocks_of(enters: [u64], leaves: [u64]) -> List<Block> {
 
   blocks.push(Block { start: nowhere, enters: 0, leaves: 0, before })
   blocks
+}
+
+// A stretch begins at a change, and takes in those that come soon after. So where changes are rare,
+// it gives the exact size. A larger set can do with looser bounds.
+fn stretches_of(blocks: [Block]) -> List<Stretch> {
+  var stretches = List<Stretch>(), size = 0, least = 0, most = 0, soon = 0
+  for block in blocks {
+    var changes = block.enters | block.leaves
+    while changes != 0 {
+      k = masks.first_set_bit(changes)
+      size += Int((block.enters >> k) & 1) - Int((block.leaves >> k) & 1)
+      if block.start + k >= soon {
+        stretches.push(Stretch { end: block.start + k, least: u32(least), most: u32(most) })
+        (least, most, soon) = (size, size, block.start + k + (size / 16).clamp(64, 512))
+      }
+
+      (least, most) = (min(least, size), max(most, size))
+      changes = masks.clear_first_set_bit(changes)
+    }
+  }
+
+  stretches.push(Stretch { end: nowhere, least: u32(least), most: u32(most) })
+  stretches.shrink_to_fit()
+  stretches
 }

@@ -9,6 +9,7 @@ import ./frames { FrameCount, Frames }
 import ./history { Window }
 import ./ledger { ClockOverflow, Ledger }
 import ./lineup { Lineup }
+import ./progress { Progress }
 import ./roster { Move }
 import ./trace { Pause, Trace, WorkerId, Workload }
 
@@ -69,7 +70,6 @@ const endless = Int.max_value()
 // A suspended worker stays in line until it reaches the front, since a suspension doesn't stop a
 // read or a pause.
 data Worker {
-  position: Size = 0,
   next_stop: Size,  // The position of its next pause, or else of its end.
   size: Size,
   pauses: [Pause],    // Those that it has yet to take.
@@ -86,6 +86,7 @@ type Machine {
   frames: Frames,
   disk: Disk,
   workers: List<Worker>,
+  progress: List<Progress>,
   lineup: Lineup,
   interrupted: Turn? = none,
   unfinished: Size,
@@ -128,6 +129,7 @@ fn Machine.new(
     frames: Frames.new(traces, shared_end, frames),
     disk: Disk.new(server.read_ticks),
     workers,
+    progress: List.filled(traces.size, Progress {}),
     lineup: Lineup.new(traces.size),
     unfinished: traces.size,
   }
@@ -172,7 +174,7 @@ inline fn Machine.next_turn(edit self, deadline: Int) -> Turn {
 
     worker = @workers[entry.worker]
     if worker.suspended_at is none {
-      return Turn { worker: entry.worker, end: worker.position + @quantum }
+      return Turn { worker: entry.worker, end: @progress[entry.worker].position + @quantum }
     }
   }
 }
@@ -181,17 +183,17 @@ inline fn Machine.next_turn(edit self, deadline: Int) -> Turn {
 inline fn Machine.continue_turn(edit self, turn: Turn, deadline: Int) -> Bool {
   id = turn.worker
   edit worker = @workers[id]
-  start = worker.position
+  start = @progress[id].position
   horizon = min(deadline, @frames.full_at)
   limit = start + min(min(turn.end, worker.next_stop) - start, horizon - @ticks.now)
   hits_end = @frames.hits_until(id, start, limit)
   if hits_end > start {
-    end = @controller.track(id, hits_end)
+    end = @controller.track(id, hits_end, edit @progress)
     @frames.touch(id, end, @ticks.now)
     @ticks.charge(end - start, :work)
-    worker.position = end
+    @progress[id].position = end
     if end == worker.size {
-      @controller.finish(id)
+      @controller.finish(id, edit @progress)
       @unfinished -= 1
       return false
     }
@@ -204,7 +206,7 @@ inline fn Machine.continue_turn(edit self, turn: Turn, deadline: Int) -> Bool {
     if @controller.must_adjust or @ticks.now == horizon { return true }
   }
 
-  if worker.position == worker.next_stop {
+  if @progress[id].position == worker.next_stop {
     worker.wait_end = @ticks.after(worker.pauses[0].ticks)
     worker.pauses = worker.pauses[1..]
     worker.next_stop = worker.pauses.first()?.position else worker.size
@@ -212,7 +214,7 @@ inline fn Machine.continue_turn(edit self, turn: Turn, deadline: Int) -> Bool {
     return false
   }
 
-  match @frames.look_up(id, worker.position, @ticks.now, edit @disk) {
+  match @frames.look_up(id, @progress[id].position, @ticks.now, edit @disk) {
     :present => return true
     :requested(arrival) => {
       worker.wait_end = arrival
@@ -228,7 +230,7 @@ inline fn Machine.continue_turn(edit self, turn: Turn, deadline: Int) -> Bool {
 }
 
 fn Machine.obey_controller(edit self, observe: fn(Event)) {
-  while @controller.must_adjust and @controller.adjust() is some(move) {
+  while @controller.must_adjust and @controller.adjust(edit @progress) is some(move) {
     worker = match move {
       :suspended(worker) => {
         @suspend(worker)

@@ -38,9 +38,12 @@ inline fn add(edit marks: List<Mark>, gap: Int, code: u16) {
 }
 
 // A place in a list of marks. `position` is that of the next mark to be passed.
-pub type Cursor { marks: [Mark], at: Size, pub readonly position: Size }
+pub type Cursor { marks: [Mark], at: Int, pub readonly position: Int }
 
 pub fn Cursor.new(marks: [Mark]) -> Cursor { Cursor { marks, at: 0, position: marks[0].gap } }
+
+// Workers take turns, so the processor can't tell which marks will be needed next.
+pub inline fn Cursor.prefetch(self) { @marks.prefetch(@at + 24) }
 
 pub inline fn Cursor.code(self) -> u16 { @marks[@at].code }
 

@@ -6,7 +6,7 @@ import ./history { Block, History, Turnover }
 import ./marks { Cursor }
 
 // The turnover of own pages as of some position, and the block that the position is in or after.
-pub data Tally { block: Size = 0, turnover: Turnover = Turnover {} }
+data Tally { block: Size = 0, turnover: Turnover = Turnover {} }
 
 // The set's shared pages when they were last listed, and the marks that had been passed by then.
 data Listing { pages: List<SharedPage>, enters: Cursor, leaves: Cursor }
@@ -15,7 +15,7 @@ pub type Tracker {
   history: read History,
   blocks: [Block],
   pub readonly position: Size = 0,  // How many of the accesses have been made.
-  pub readonly tally: Tally = Tally {},
+  tally: Tally = Tally {},
   enters: Cursor,
   leaves: Cursor,
   listing: Listing,
@@ -32,9 +32,8 @@ pub inline fn Tracker.own_size(self) -> Int { @tally.turnover.size() }
 pub fn Tracker.is_at_end(self) -> Bool { @position == @history.accesses.size }
 
 // Returns what the tally will be once the accesses before `end` have been made.
-pub inline fn Tracker.tally_at(self, end: Size) -> Tally {
-  // The first step is the one that's hard to predict, so it takes no branch.
-  var at = @tally.block + Int(@blocks[@tally.block + 1].start <= end)
+inline fn Tracker.tally_at(self, end: Size) -> Tally {
+  var at = @tally.block
   while @blocks[at + 1].start <= end { at += 1 }
   block = @blocks[at]
   made = bits_below(end - block.start)
@@ -69,21 +68,21 @@ pub inline fn Tracker.step(edit self, end: Size, change: fn(SharedPage, Int)) {
   @catch_up(change)
 }
 
-// Makes accesses at which no own page enters or leaves. Shared changes aren't reported.
-pub inline fn Tracker.skip_to(edit self, end: Size) { @position = end }
-
-// Makes any accesses, given what `tally_at` says of them. Shared changes aren't reported.
-pub inline fn Tracker.jump_to(edit self, end: Size, tally: Tally) {
-  (@position, @tally) = (end, tally)
-}
-
 // More would make for fewer calls of `leave_early`, and a worse bound.
 const early_leaves = 8
 
-// Reports the shared pages that have entered, and those that will leave until `end` or somewhat
-// later. Returns how far the worker can now go before another leaves.
-pub inline fn Tracker.leave_early(edit self, end: Size, change: fn(SharedPage, Int)) -> Int {
-  @enters.advance_to(@position, @history.accesses, page => change(page, 1))
+// Reports the shared pages that enter before `start`, and those that leave before `end` or somewhat
+// later. Returns how far the worker can now go before another leaves. Call `settle` before anything
+// else but this.
+pub inline fn Tracker.leave_early(
+  edit self,
+  start: Int,
+  end: Int,
+  change: fn(SharedPage, Int),
+) -> Int {
+  @enters.prefetch()
+  @leaves.prefetch()
+  @enters.advance_to(start, @history.accesses, page => change(page, 1))
   while @leaves.position + @history.window < end {
     @leaves.advance_by(early_leaves, @history.accesses, page => change(page, -1))
   }
@@ -91,8 +90,10 @@ pub inline fn Tracker.leave_early(edit self, end: Size, change: fn(SharedPage, I
   @leaves.position + @history.window
 }
 
-// Reports the shared changes that are overdue, and takes back those that were reported early.
-pub inline fn Tracker.settle(edit self, change: fn(SharedPage, Int)) {
+// Jumps to a position. It reports the shared changes on the way that haven't been, and takes back
+// those that were reported early.
+pub inline fn Tracker.settle(edit self, position: Size, change: fn(SharedPage, Int)) {
+  (@position, @tally) = (position, @tally_at(position))
   @leaves.retreat_to(@position - @history.window, @history.accesses, page => change(page, 1))
   @catch_up(change)
 }
