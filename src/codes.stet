@@ -144,20 +144,21 @@ simd fn Codes.wide_value(self, position: Size) -> Int {
 
 // Returns a bit for each of the 64 accesses from `start` whose own page isn't used again before
 // `end`. Any with the code `far` has its bit too, and the bits from `end` on mean nothing.
-pub inline fn last_uses(items: [u16], start: Size, end: Size) -> u64 {
+pub inline fn last_uses(items: [u16], start: Int, end: Int) -> u64 {
   least = u16(min(own + (end - start), far))
   row = items[start..start + block_size]
   masks.bitmask_x64(k => row[k] >= least -% u16(k))
 }
 
 // Returns a position, from `start` on, up to which every own page is used again before `end`.
-pub fn Codes.skip_reused(self, start: Size, end: Size) -> Size {
+pub inline fn Codes.skip_reused(self, start: Size, end: Size) -> Size {
   var block = start / block_size
-  while (block + 1) * block_size <= end
-      and @highest[block] < far
-      and (block + 1) * block_size + @highest[block] - own <= end {
+  while (block + 1) * block_size <= end {
+    highest = @highest[block]
+    if highest >= far or (block + 1) * block_size + highest - own > end { break }
     block += 1
   }
 
+  @highest.prefetch(block + 32)
   max(start, block * block_size)
 }

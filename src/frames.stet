@@ -7,9 +7,10 @@
 // its turn comes is reprieved, and those behind it move up, so the evictions are still exactly
 // LRU's.
 import masks
-import ./codes { Codes, SharedPage, nowhere, own }
+import ./codes { Codes, SharedPage, nowhere, wide_shared }
 import ./disk { Disk, end_of_time }
 import ./marks { Cursor, filler }
+import ./progress { Progress }
 import ./recency { Recency, Victim, most_at_once, nobody }
 import ./trace { Trace, WorkerId, page_count }
 
@@ -19,17 +20,22 @@ pub type FrameCount = Int where it >= 1
 pub type Lookup = present | requested(Int) | coming(Int)
 
 data Worker {
-  first_use: Cursor,
-  next_loss: Size = nowhere,    // No position before this is marked in `losses`.
-  next_victim: Size = nowhere,  // No victim in the batch is next used before this.
+  own_first: Cursor,
+  next_loss: Int = nowhere,    // No position before this is marked in `losses`.
+  next_victim: Int = nowhere,  // No victim in the batch is next used before this.
 
   // A ring of bits that's longer than any distance between uses, for the next uses of lost pages.
   losses: List<u64>,
+  shared_first: Cursor,
+  items: [u16],
   accesses: read Codes,
 }
 
 // A page that was a victim is watched until it's next used, since no worker has a mark for it.
 data Shared { arrival: Int? = none, is_watched: Bool = false, batch: Int = 0 }
+
+// How many pages are watched, and bounds on their codes.
+data Watched { count: Int = 0, lowest: u16 = 0, highest: u16 = 0 }
 
 // How many words of `losses` are searched at once.
 const search_words = 64
@@ -37,7 +43,7 @@ const search_words = 64
 pub type Frames {
   workers: List<Worker>,
   shared: List<Shared>,
-  watched_count: Int = 0,
+  watched: Watched = Watched {},
   can_fill: Bool,
   recency: Recency,
   victims: List<Victim> = [],  // The latest batch, in order.
@@ -46,7 +52,7 @@ pub type Frames {
   searches: Int = 0,  // How many times the batch has been searched.
   room: Int,          // How many reads the frames and all the victims so far make room for.
 
-  // The tick at which a page arrives that there's no room for. Call `make_room` then.
+  // The tick at which a page arrives that there's no room for.
   pub readonly full_at: Int = end_of_time,
 }
 
@@ -56,68 +62,104 @@ pub fn Frames.new(traces: [Trace], shared_end: Size, count: FrameCount) -> Frame
   for trace in traces {
     accesses = trace.history.accesses
     words = if can_fill { 1 << u64(accesses.longest_distance / 64 + 2).bit_width() } else { 0 }
-    first_use = Cursor.new(trace.history.first_uses)
-    workers.push(Worker { first_use, losses: List.filled(words, u64(0)), accesses })
+    workers.push(Worker {
+      own_first: Cursor.new(trace.history.own_firsts),
+      losses: List.filled(words, u64(0)),
+      shared_first: Cursor.new(trace.history.shared_firsts),
+      items: accesses.items,
+      accesses,
+    })
   }
 
   recency = if can_fill { Recency.new(traces, shared_end, count) } else { Recency.new([], 0, 0) }
   Frames { workers, shared, can_fill, recency, room: count }
 }
 
-// Returns how far a worker is sure to find its pages, from `start` and at most to `limit`.
-pub inline fn Frames.hits_until(self, id: WorkerId, start: Size, limit: Size) -> Size {
-  worker = @workers[id]
-  end = min(limit, min(worker.first_use.position, worker.next_loss))
-  if @watched_count == 0 { end } else { @first_watched(worker.accesses, start, end) }
-}
+// Returns how far a worker is sure to find its pages, up to `limit`.
+pub inline fn Frames.hits_until(self, id: Int, progress: Progress, limit: Int) -> Int {
+  end = min(limit, progress.next_fault)
+  if @watched.count == 0 { return end }
 
-fn Frames.first_watched(self, accesses: Codes, start: Size, end: Size) -> Size {
-  for at in start..end {
-    if accesses.items[at] < own and @shared[accesses.shared_page(at)].is_watched { return at }
+  items = @workers[id].items
+  var at = progress.position
+  while at < end {
+    items.prefetch(at + 48)
+    row = items[at..at + 16]
+    var suspects =
+      masks.bitmask_x16(k => row[k] -% @watched.lowest <= @watched.highest -% @watched.lowest)
+    while suspects != 0 {
+      position = at + suspects.trailing_zeros()
+      if position >= end or @is_watched(id, position) { return min(position, end) }
+      suspects &= suspects - 1
+    }
+
+    at += 16
   }
 
   end
 }
 
-// Notes that a worker is making its accesses up to `end`, from this tick.
-pub inline fn Frames.touch(edit self, id: WorkerId, end: Size, now: Int) {
-  if @can_fill { @recency.add_run(id, end, now) }
+inline fn Frames.is_watched(self, id: Int, position: Int) -> Bool {
+  @shared[@workers[id].accesses.shared_page(position)].is_watched
+}
+
+// Notes that a worker is making these accesses, from this tick.
+pub inline fn Frames.touch(edit self, id: Int, start: Int, end: Int, now: Int) {
+  if @can_fill { @recency.add_run(id, start, end, now) }
 }
 
 // Looks for the page of an access at which `hits_until` stops, and asks the disk for it if need be.
-// If it's present, the worker has to use it at once.
+// If it's present, the worker has to go on at once.
 pub inline fn Frames.look_up(
   edit self,
-  id: WorkerId,
-  position: Size,
+  id: Int,
+  edit progress: Progress,
   now: Int,
   edit disk: Disk,
 ) -> Lookup {
   edit worker = @workers[id]
+  position = progress.position
   if position == worker.next_loss {
-    if not worker.pass_loss() { return :present }
+    is_lost = worker.pass_loss()
+    progress.next_fault = worker.next_fault()
+    if not is_lost { return :present }
     if position >= worker.next_victim
         and @reprieve(Victim { worker: id, place: position }, now, disk) {
       return :present
     }
-  } else if position == worker.first_use.position and worker.first_use.code() >= own {
-    worker.pass_first_use(@shared, now)
+  } else if position == worker.own_first.position {
+    is_first = worker.own_first.code() != filler
+    worker.own_first.prefetch()
+    worker.own_first.advance()
+    progress.next_fault = worker.next_fault()
+    if not is_first { return :present }
   } else {
-    return @look_up_shared(id, position, now, edit disk)
+    return @look_up_shared(id, edit progress, now, edit disk)
   }
 
   :requested(@request(id, position, now, edit disk))
 }
 
+inline fn Worker.next_fault(self) -> Int {
+  min(@next_loss, min(@own_first.position, @shared_first.position))
+}
+
 fn Frames.look_up_shared(
   edit self,
-  id: WorkerId,
-  position: Size,
+  id: Int,
+  edit progress: Progress,
   now: Int,
   edit disk: Disk,
 ) -> Lookup {
   edit worker = @workers[id]
-  if position == worker.first_use.position { worker.pass_first_use(@shared, now) }
+  position = progress.position
+  if position == worker.shared_first.position {
+    is_first = worker.shared_first.code() != filler
+    worker.pass_shared_first(@shared, now)
+    progress.next_fault = worker.next_fault()
+    if not is_first { return :present }
+  }
+
   page = worker.accesses.shared_page(position)
   state = copy @shared[page]
   if state.arrival is some(arrival) {
@@ -132,17 +174,11 @@ fn Frames.look_up_shared(
     if not is_reprieved { return :requested(arrival) }
   }
 
-  @watched_count -= Int(replace(edit @shared[page].is_watched, false))
+  @watched.count -= Int(replace(edit @shared[page].is_watched, false))
   :present
 }
 
-inline fn Frames.request(
-  edit self,
-  id: WorkerId,
-  position: Size,
-  now: Int,
-  edit disk: Disk,
-) -> Int {
+inline fn Frames.request(edit self, id: Int, position: Int, now: Int, edit disk: Disk) -> Int {
   is_last_room = disk.read_count == @room
   arrival = disk.request(now)
   if @can_fill {
@@ -154,28 +190,29 @@ inline fn Frames.request(
 }
 
 // Also passes the shared pages that are already here, which will be watched if they go.
-inline fn Worker.pass_first_use(edit self, shared: [Shared], now: Int) {
-  @first_use.advance()
-  while @first_use.code() <= filler and @first_use.position < @accesses.size {
-    if @first_use.code() != filler {
-      arrival = shared[@first_use.shared_page(@accesses)].arrival else return
+fn Worker.pass_shared_first(edit self, shared: [Shared], now: Int) {
+  edit first = @shared_first
+  first.advance()
+  while first.position < @accesses.size {
+    if first.code() != filler {
+      arrival = shared[first.shared_page(@accesses)].arrival else return
       if arrival > now { return }
     }
 
-    @first_use.advance()
+    first.advance()
   }
 }
 
 // Whether a page is used again can't be predicted, so this takes no branch.
-inline fn Worker.mark_loss(edit self, next_use: Size) {
-  @losses[(next_use / 64) & (@losses.size - 1)] |= u64(next_use != nowhere) << (next_use % 64)
+inline fn Worker.mark_loss(edit self, next_use: Int) {
+  @losses[(next_use >> 6) & (@losses.size - 1)] |= u64(next_use != nowhere) << (next_use & 63)
   @next_loss = min(@next_loss, next_use)
   @next_victim = min(@next_victim, next_use)
 }
 
 // Moves `next_loss` on, and returns whether it was at a mark or only where a search had stopped.
 inline fn Worker.pass_loss(edit self) -> Bool {
-  (word, bit, last) = (@next_loss / 64, @next_loss % 64, @losses.size - 1)
+  (word, bit, last) = (@next_loss >> 6, @next_loss & 63, @losses.size - 1)
   here = @losses[word & last]
   @losses[word & last] = here & ~(u64(1) << bit)
   ahead = (here >> bit >> 1) | (@losses[(word + 1) & last] <<% (63 - bit))
@@ -188,7 +225,7 @@ inline fn Worker.pass_loss(edit self) -> Bool {
   ((here >> bit) & 1) == 1
 }
 
-fn Worker.search_losses(self, first: Size) -> Size {
+inline fn Worker.search_losses(self, first: Int) -> Int {
   for word in first..first + min(@losses.size, search_words) {
     bits = @losses[word & (@losses.size - 1)]
     if bits != 0 { return 64 * word + masks.first_set_bit(bits) }
@@ -218,8 +255,14 @@ fn Frames.reprieve(edit self, page: Victim, now: Int, disk: Disk) -> Bool {
   true
 }
 
+// Call this at `full_at`, and after every few thousand runs at most.
+pub fn Frames.prepare(edit self, now: Int, disk: Disk, edit all: [Progress]) {
+  if now >= @full_at { @make_room(now, disk, edit all) }
+  if @can_fill { @recency.trim(now, all) }
+}
+
 // Chooses the next batch of victims, now that the last has all been evicted.
-pub simd fn Frames.make_room(edit self, now: Int, disk: Disk) {
+simd fn Frames.make_room(edit self, now: Int, disk: Disk, edit all: [Progress]) {
   for victim in @victims {
     if victim.worker != nobody { @workers[victim.worker].next_victim = nowhere }
   }
@@ -236,16 +279,24 @@ pub simd fn Frames.make_room(edit self, now: Int, disk: Disk) {
   @searches = 0
 
   wanted = disk.reads_done(now) - @room + @batch_size
-  @recency.take_oldest(wanted, now, edit @victims)
+  @recency.take_oldest(wanted, now, all, edit @victims)
   for victim in @victims {
     if victim.worker == nobody {
-      @watched_count += Int(not @shared[victim.place].is_watched)
+      if not @shared[victim.place].is_watched { @watched.add(victim.place) }
       @shared[victim.place] = Shared { is_watched: true, batch: @batch }
     } else {
       @workers[victim.worker].mark_loss(victim.place)
+      all[victim.worker].next_fault = min(all[victim.worker].next_fault, victim.place)
     }
   }
 
   @room += @victims.size
   @full_at = disk.tick_exceeding(@room)
+}
+
+fn Watched.add(edit self, page: SharedPage) {
+  code = u16(min(page, wide_shared))
+  if @count == 0 { (@lowest, @highest) = (code, code) }
+  (@lowest, @highest) = (min(@lowest, code), max(@highest, code))
+  @count += 1
 }

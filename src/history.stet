@@ -26,7 +26,8 @@ pub data Stretch { end: Int, least: u32, most: u32 }
 pub data History {
   accesses: Codes,
   window: Size,  // This is at most the number of accesses, since a longer one acts the same.
-  first_uses: List<Mark>,
+  own_firsts: List<Mark>,  // The first use of each page.
+  shared_firsts: List<Mark>,
   own_count: Size,
   shared_count: Size,
   own_changes: List<Block>,  // The first block, those with changes, and one that's never reached.
@@ -43,40 +44,28 @@ pub fn History.new(
 ) -> History {
   size = slots.items.size
   window = min(full_window, size)
-  var firsts = no_bits(size), own_enters = no_bits(size), own_leaves = no_bits(size)
-  var shared_enters = no_bits(size), shared_leaves = no_bits(size)
-  var page_count: Size = 0, shared_count: Size = 0
+  var own_firsts = no_bits(size), own_enters = no_bits(size), own_leaves = no_bits(size)
+  var shared_firsts = no_bits(size), shared_enters = no_bits(size), shared_leaves = no_bits(size)
 
   accesses = Codes.new(slots, short_shared_end, window, edit scratch, (after, until, is_shared) => {
-    if until is some(position) {
-      if is_shared {
-        set_bit(edit shared_enters, position)
-      } else {
-        set_bit(edit own_enters, position)
-      }
-
-      if after is none {
-        set_bit(edit firsts, position)
-        page_count += 1
-        shared_count += Int(is_shared)
-      }
-    }
-
-    if after is some(position) {
-      if is_shared {
-        set_bit(edit shared_leaves, position)
-      } else if position + window < size {
-        set_bit(edit own_leaves, position + window)
-      }
+    if is_shared {
+      if until is some(use) { set_bit(edit shared_enters, use) }
+      if until is some(use) and after is none { set_bit(edit shared_firsts, use) }
+      if after is some(use) { set_bit(edit shared_leaves, use) }
+    } else {
+      if until is some(use) { set_bit(edit own_enters, use) }
+      if until is some(use) and after is none { set_bit(edit own_firsts, use) }
+      if after is some(use) and use + window < size { set_bit(edit own_leaves, use + window) }
     }
   })
 
   own_changes = blocks_of(own_enters, own_leaves)
   History {
     window,
-    first_uses: marks.of_bits(firsts, accesses),
-    own_count: page_count - shared_count,
-    shared_count,
+    own_firsts: marks.of_bits(own_firsts, accesses),
+    shared_firsts: marks.of_bits(shared_firsts, accesses),
+    own_count: own_firsts.sum(word => word.count_ones()),
+    shared_count: shared_firsts.sum(word => word.count_ones()),
     own_sizes: stretches_of(own_changes),
     own_changes,
     shared_enters: marks.of_bits(shared_enters, accesses),

@@ -4,31 +4,33 @@
 // Reads end in the order that they're asked for, and so do turns. Only pauses need sorting.
 import ./trace { WorkerId }
 
-pub data Entry { tick: u64, worker: WorkerId }
+pub data Entry { tick: u64, worker: Int }
 
 // This comes after every real entry, since the clock stays below 2^63.
 const vacant = Entry { tick: u64.max_value(), worker: 0 }
 
-// A queue in order of time. Its unused slots are vacant, so its front can be read when it's empty.
-type Line { slots: List<Entry>, front: Size = 0, back: Size = 0 }
+// A queue in order of time, in a ring. Its unused slots are vacant, so its front can be read when
+// it's empty.
+type Line { slots: List<Entry>, front: Int = 0, back: Int = 0, next_tick: u64 = vacant.tick }
 
 fn Line.new(most: Size) -> Line {
   Line { slots: List.filled(1 << u64(most).bit_width(), vacant) }
 }
 
-inline fn Line.after(self, at: Int) -> Size { (at + 1) & (@slots.size - 1) }
-inline fn Line.before(self, at: Int) -> Size { (at - 1) & (@slots.size - 1) }
-inline fn Line.next_tick(self) -> u64 { @slots[@front].tick }
+inline fn Line.after(self, at: Int) -> Int { (at +% 1) & (@slots.size - 1) }
+inline fn Line.before(self, at: Int) -> Int { (at -% 1) & (@slots.size - 1) }
 
 inline fn Line.push(edit self, entry: Entry) {
   @slots[@back] = entry
   @back = @after(@back)
+  @next_tick = min(@next_tick, entry.tick)
 }
 
 inline fn Line.pop(edit self) -> Entry {
-  entry = @slots[@front]
+  entry = Entry { tick: @next_tick, worker: @slots[@front].worker }
   @slots[@front].tick = vacant.tick
   @front = @after(@front)
+  @next_tick = @slots[@front].tick
   entry
 }
 
@@ -40,6 +42,7 @@ inline fn Line.insert_in_order(edit self, entry: Entry) {
   }
 
   @slots[at] = entry
+  @next_tick = min(@next_tick, entry.tick)
   @back = @after(@back)
 }
 
@@ -122,7 +125,7 @@ pub inline fn Lineup.add_ready(edit self, worker: WorkerId, now: Int) {
 
 // Removes the worker that's ready first, which may not be ready yet.
 pub inline fn Lineup.pop(edit self) -> Entry {
-  (reader, pauser, other) = (@readers.next_tick(), @pausers.next_tick(), @others.next_tick())
+  (reader, pauser, other) = (@readers.next_tick, @pausers.next_tick, @others.next_tick)
   if @riders.peek() is some(rider)
       and rider.entry.tick < reader
       and rider.entry.tick <= min(pauser, other) {

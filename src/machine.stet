@@ -10,6 +10,7 @@ import ./history { Window }
 import ./ledger { ClockOverflow, Ledger }
 import ./lineup { Lineup }
 import ./progress { Progress }
+import ./recency { longest_run }
 import ./roster { Move }
 import ./trace { Pause, Trace, WorkerId, Workload }
 
@@ -149,7 +150,7 @@ fn Machine.run_to(edit self, deadline: Int?, observe: fn(Event)) {
 simd fn Machine.run(edit self, deadline: Int) {
   var turn = @interrupted.take() else @next_turn(deadline)
   while @ticks.now < deadline {
-    if @ticks.now >= @frames.full_at { @frames.make_room(@ticks.now, @disk) }
+    @frames.prepare(@ticks.now, @disk, edit @progress)
     keeps_processor = @continue_turn(turn, deadline)
     if @controller.must_adjust {
       if keeps_processor { @interrupted = turn }
@@ -184,12 +185,12 @@ inline fn Machine.continue_turn(edit self, turn: Turn, deadline: Int) -> Bool {
   id = turn.worker
   edit worker = @workers[id]
   start = @progress[id].position
-  horizon = min(deadline, @frames.full_at)
+  horizon = @ticks.now + min(min(deadline, @frames.full_at) - @ticks.now, longest_run)
   limit = start + min(min(turn.end, worker.next_stop) - start, horizon - @ticks.now)
-  hits_end = @frames.hits_until(id, start, limit)
+  hits_end = @frames.hits_until(id, @progress[id], limit)
   if hits_end > start {
     end = @controller.track(id, hits_end, edit @progress)
-    @frames.touch(id, end, @ticks.now)
+    @frames.touch(id, start, end, @ticks.now)
     @ticks.charge(end - start, :work)
     @progress[id].position = end
     if end == worker.size {
@@ -214,7 +215,7 @@ inline fn Machine.continue_turn(edit self, turn: Turn, deadline: Int) -> Bool {
     return false
   }
 
-  match @frames.look_up(id, @progress[id].position, @ticks.now, edit @disk) {
+  match @frames.look_up(id, edit @progress[id], @ticks.now, edit @disk) {
     :present => return true
     :requested(arrival) => {
       worker.wait_end = arrival

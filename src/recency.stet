@@ -10,26 +10,38 @@
 import masks
 import ./codes { Codes, SharedPage, far, never_again, nowhere, own, wide_shared }
 import ./disk { end_of_time }
+import ./progress { Progress }
 import ./trace { Trace, WorkerId }
 
 // A worker made `count` accesses from the position `start`, beginning at `tick`.
-data Run { tick: Int, start: Size, count: Size, worker: WorkerId }
+data Run { tick: Int, start: Int, count: u32, worker: u32 }
+
+pub const longest_run = Int(u32.max_value())
+
+inline fn Run.end(self) -> Int { @start + @count }
+inline fn Run.last_date(self) -> Int { @tick + @count }
+inline fn Run.first(self, count: Int) -> Run { Run { ..self, count: u32(count) } }
+
+inline fn Run.after(self, count: Int) -> Run {
+  Run { tick: @tick + count, start: @start + count, count: u32(@count - count), worker: @worker }
+}
 
 // A page arrives at `tick`, for the worker's access at `position`.
-data Arrival { tick: Int, position: Size, worker: WorkerId }
+data Arrival { tick: Int, position: Int, worker: Int }
+
+inline fn Arrival.is_used(self, all: [Progress]) -> Bool { all[@worker].position > @position }
 
 // Accesses that may be the last uses of their pages, with a bit for each from `start`.
-data Candidates { bits: u64 = 0, start: Size = 0, worker: WorkerId = 0 }
+data Candidates { bits: u64 = 0, start: Int = 0, worker: Int = 0 }
 
 data Worker {
-  position: Size = 0,
-  reused_until: Size = 0,  // In the log, no access before this is an own page's last use.
+  reused_until: Int = 0,  // In the log, no access before this is an own page's last use.
   items: [u16],
   accesses: read Codes,
 }
 
 // An own page is given by its worker and its next use, and a shared one by `nobody` and its number.
-pub data Victim { worker: Int, place: Size }
+pub data Victim { worker: Int, place: Int }
 
 pub const nobody = -1
 
@@ -37,10 +49,11 @@ pub const most_at_once = 256
 
 pub type Recency {
   workers: List<Worker>,
-  runs: Deque<Run> = Deque(),
-  arrivals: Deque<Arrival> = Deque(),
-  run_limit: Size,
-  arrival_limit: Size,
+  runs: List<Run> = [],  // The log is what follows `first_run` and `first_arrival`.
+  arrivals: List<Arrival> = [],
+  first_run: Int = 0,
+  first_arrival: Int = 0,
+  run_limit: Int,
   candidates: List<Candidates> = List.filled(most_at_once + 1, Candidates {}),
 
   // Each shared page's last use as far as the runs before `dated_until` tell, or `end_of_time` if
@@ -49,7 +62,7 @@ pub type Recency {
   dated_until: Int = 0,
   oldest_use: Int = 0,  // No shared page's last use is before this.
   credit: Int = 0,      // How many accesses have been dated since `oldest_use` was worked out.
-  span: Size = 0,       // About how many of the latest runs use every shared page.
+  span: Int = 0,        // About how many of the latest runs use every shared page.
 }
 
 pub fn Recency.new(traces: [Trace], shared_end: Size, frames: Size) -> Recency {
@@ -58,24 +71,17 @@ pub fn Recency.new(traces: [Trace], shared_end: Size, frames: Size) -> Recency {
     workers.push(Worker { items: trace.history.accesses.items, accesses: trace.history.accesses })
   }
 
-  // At most one run matters for each frame, and one arrival for each worker.
-  Recency {
-    workers,
-    run_limit: 2 * (frames + traces.size),
-    arrival_limit: 8 * traces.size + most_at_once,
-    last_use: List.filled(shared_end + 1, end_of_time),
-  }
+  // At most one run matters for each frame, but long traces can spare the memory for more.
+  run_limit = 2 * frames + traces.sum(trace => trace.history.accesses.size / 1024)
+  Recency { workers, run_limit, last_use: List.filled(shared_end + 1, end_of_time) }
 }
 
-pub inline fn Recency.add_run(edit self, worker: WorkerId, end: Size, now: Int) {
-  if @runs.size >= @run_limit { @drop_needless_runs(now) }
-  start = replace(edit @workers[worker].position, end)
-  @runs.push_back(Run { tick: now, start, count: end - start, worker })
+pub inline fn Recency.add_run(edit self, worker: Int, start: Int, end: Int, now: Int) {
+  @runs.push(Run { tick: now, start, count: u32(end - start), worker: u32(worker) })
 }
 
-pub inline fn Recency.add_arrival(edit self, worker: WorkerId, position: Size, tick: Int) {
-  if @arrivals.size >= @arrival_limit { @drop_used_arrivals() }
-  @arrivals.push_back(Arrival { tick, position, worker })
+pub inline fn Recency.add_arrival(edit self, worker: Int, position: Int, tick: Int) {
+  @arrivals.push(Arrival { tick, position, worker })
 }
 
 // Notes that a shared page is in a frame from this tick on.
@@ -83,14 +89,21 @@ pub fn Recency.add_shared(edit self, page: SharedPage, tick: Int) { @last_use[pa
 
 // Moves the least recently used pages to `victims`, oldest first, until it has at least `count` or
 // there are no more.
-pub simd fn Recency.take_oldest(edit self, count: Int, now: Int, edit victims: List<Victim>) {
+pub simd fn Recency.take_oldest(
+  edit self,
+  count: Int,
+  now: Int,
+  all: [Progress],
+  edit victims: List<Victim>,
+) {
   while victims.size < count {
-    while @arrivals.first() is some(arrival) and arrival.is_used(@workers) { @arrivals.pop_front() }
-    first_arrival = @arrivals.first()?.tick else end_of_time
-    found = @find_candidates(min(count - victims.size, most_at_once), first_arrival, now)
+    waiting = @arrivals[@first_arrival..]
+    @first_arrival += waiting.find_where(arrival => not arrival.is_used(all)) else waiting.size
+    next_arrival = @arrivals.get(@first_arrival)?.tick else end_of_time
+    found = @find_candidates(min(count - victims.size, most_at_once), next_arrival, now, all)
     if found > 0 {
-      @take_candidates(found, edit victims)
-    } else if first_arrival <= now {
+      @take_candidates(found, all, edit victims)
+    } else if next_arrival <= now {
       @take_arrival(now, edit victims)
     } else {
       return
@@ -98,10 +111,102 @@ pub simd fn Recency.take_oldest(edit self, count: Int, now: Int, edit victims: L
   }
 }
 
+// Removes accesses from the front of the log, at most until the tick `until`, and stops once they
+// include `count` candidates. Returns how many they do.
+simd fn Recency.find_candidates(
+  edit self,
+  count: Int,
+  until: Int,
+  now: Int,
+  all: [Progress],
+) -> Int {
+  var found = 0, size = 0
+  while found < count and @first_run < @runs.size {
+    run = @runs[@first_run]
+    worker = @workers[run.worker]
+    var next = Candidates { start: run.start, worker: run.worker }
+    is_plain = run.last_date() < min(until, @oldest_use)
+    if is_plain and run.end() <= worker.reused_until {
+      @first_run += 1
+      continue
+    } else if is_plain and run.count <= 64 {
+      worker.items.prefetch(run.start + 96)
+      worker.items.prefetch(run.end() + 96)
+      next.bits = worker.last_uses(run, all[run.worker].position)
+      @first_run += 1
+    } else if run.tick < until {
+      next = @take_part(until, now, all[run.worker].position)
+    } else {
+      break
+    }
+
+    @candidates[size] = next
+    size += Int(next.bits != 0)
+    found += next.bits.count_ones()
+  }
+
+  found
+}
+
+// Removes the start of the first run, whose worker is now at `position`.
+simd fn Recency.take_part(edit self, until: Int, now: Int, position: Int) -> Candidates {
+  whole = copy @runs[@first_run]
+  allowed = whole.first(min(Int(whole.count), until - whole.tick))
+  if allowed.last_date() >= @oldest_use { @date_shared_pages(now) }
+
+  edit worker = @workers[whole.worker]
+  needless = min(worker.reused_until - whole.start, @oldest_use - 1 - whole.tick)
+  rest = allowed.after(needless.clamp(0, allowed.count - 1))
+  part = rest.first(min(Int(rest.count), 64))
+  bits = worker.candidates_in(part, position, @last_use, @oldest_use)
+
+  @runs[@first_run] = whole.after(part.end() - whole.start)
+  @first_run += Int(part.end() == whole.end())
+  if part.end() > worker.reused_until {
+    worker.reused_until = worker.accesses.skip_reused(part.end(), position)
+    for line in 0..5 { worker.items.prefetch(worker.reused_until + 32 * line) }
+  }
+
+  Candidates { bits, start: part.start, worker: part.worker }
+}
+
+// For these two, the run has from 1 to 64 accesses, and the worker is now at `position`.
+inline fn Worker.last_uses(self, run: Run, position: Int) -> u64 {
+  codes.last_uses(@items, run.start, position) & first_bits(run.count)
+}
+
+inline fn Worker.candidates_in(
+  self,
+  run: Run,
+  position: Int,
+  last_use: [Int],
+  oldest_use: Int,
+) -> u64 {
+  var bits = @last_uses(run, position)
+  if run.last_date() < oldest_use { return bits }
+
+  row = @items[run.start..run.start + 64]
+  var shared = masks.bitmask_x64(k => row[k] < own) & first_bits(run.count)
+  while shared != 0 {
+    k = masks.first_set_bit(shared)
+    bits |= u64(last_use[@accesses.shared_page(run.start + k)] == run.tick + k + 1) << k
+    shared = masks.clear_first_set_bit(shared)
+  }
+
+  bits
+}
+
+inline fn first_bits(count: Int) -> u64 { u64.max_value() >> (64 - count) }
+
 // Neither how many bits each item has nor which pages are used again can be predicted, so neither
 // takes a branch.
-inline fn Recency.take_candidates(edit self, count: Int, edit victims: List<Victim>) {
-  var at: Size = 0
+simd fn Recency.take_candidates(
+  edit self,
+  count: Int,
+  all: [Progress],
+  edit victims: List<Victim>,
+) {
+  var at = 0
   for _ in 0..count {
     edit next = @candidates[at]
     (worker, position) = (next.worker, next.start + masks.first_set_bit(next.bits))
@@ -113,7 +218,7 @@ inline fn Recency.take_candidates(edit self, count: Int, edit victims: List<Vict
       @take_shared(@workers[worker].accesses.shared_page(position), edit victims)
     } else if code == far {
       place = @workers[worker].accesses.next_use(position)
-      if place >= @workers[worker].position { victims.push(Victim { worker, place }) }
+      if place >= all[worker].position { victims.push(Victim { worker, place }) }
     } else {
       place = max(position + Int(code - own), nowhere * Int(code == never_again))
       victims.push(Victim { worker, place })
@@ -123,7 +228,8 @@ inline fn Recency.take_candidates(edit self, count: Int, edit victims: List<Vict
 
 // The oldest page is one that its worker never got to use, unless it's shared and another has.
 fn Recency.take_arrival(edit self, now: Int, edit victims: List<Victim>) {
-  Arrival { tick, position, worker } = @arrivals.remove(0)
+  Arrival { tick, position, worker } = copy @arrivals[@first_arrival]
+  @first_arrival += 1
   if @workers[worker].items[position] >= own {
     return victims.push(Victim { worker, place: position })
   }
@@ -138,143 +244,98 @@ fn Recency.take_shared(edit self, page: SharedPage, edit victims: List<Victim>) 
   victims.push(Victim { worker: nobody, place: page })
 }
 
-inline fn Arrival.is_used(self, workers: [Worker]) -> Bool { workers[@worker].position > @position }
-
-// Removes accesses from the front of the log, at most until the tick `until`, and stops once they
-// include `count` candidates. Returns how many they do.
-simd fn Recency.find_candidates(edit self, count: Int, until: Int, now: Int) -> Int {
-  var found = 0, size: Size = 0
-  while found < count and @runs.first() is some(first) {
-    run = copy first
-    edit worker = @workers[run.worker]
-    var bits: u64 = 0
-    is_plain = run.tick + run.count < min(until, @oldest_use)
-    if is_plain and run.start + run.count <= worker.reused_until {
-      @runs.pop_front()
-      continue
-    } else if is_plain and run.count <= 64 {
-      bits = worker.last_uses(run.start, run.count)
-      worker.items.prefetch(run.start + 128)
-      @runs.pop_front()
-    } else if run.tick < until {
-      bits = @take_part(min(64, min(run.count, until - run.tick)), now)
-    } else {
-      break
-    }
-
-    @candidates[size] = Candidates { bits, start: run.start, worker: run.worker }
-    size += Int(bits != 0)
-    found += bits.count_ones()
-  }
-
-  found
-}
-
-inline fn Worker.last_uses(self, start: Size, count: Int) -> u64 {
-  codes.last_uses(@items, start, @position) & (u64.max_value() >> (64 - count))
-}
-
-// Removes up to 64 accesses from the first run, and returns a bit for each that's a candidate.
-simd fn Recency.take_part(edit self, count: Int, now: Int) -> u64 {
-  run = Run { ..@runs[0], count }
-  if run.tick + count >= @oldest_use { @date_shared_pages(now) }
-  bits = @workers[run.worker].candidates_in(run, @last_use, @oldest_use)
-
-  edit rest = @runs[0]
-  rest = rest.after(count)
-  if rest.count == 0 { @runs.pop_front() }
-
-  edit worker = @workers[run.worker]
-  if run.start + count > worker.reused_until {
-    worker.reused_until = worker.accesses.skip_reused(run.start + count, worker.position)
-    worker.items.prefetch(worker.reused_until)
-    worker.items.prefetch(worker.reused_until + 32)
-  }
-
-  bits
-}
-
-inline fn Run.after(self, count: Int) -> Run {
-  Run { tick: @tick + count, start: @start + count, count: @count - count, worker: @worker }
-}
-
-// The run has at most 64 accesses.
-inline fn Worker.candidates_in(self, run: Run, last_use: [Int], oldest_use: Int) -> u64 {
-  var bits: u64 = 0
-  if run.start + run.count > @reused_until { bits = @last_uses(run.start, run.count) }
-  if run.tick + run.count < oldest_use { return bits }
-
-  row = @items[run.start..run.start + 64]
-  var shared = masks.bitmask_x64(k => row[k] < own) & (u64.max_value() >> (64 - run.count))
-  while shared != 0 {
-    k = masks.first_set_bit(shared)
-    bits |= u64(last_use[@accesses.shared_page(run.start + k)] == run.tick + k + 1) << k
-    shared = masks.clear_first_set_bit(shared)
-  }
-
-  bits
-}
-
 // Brings `last_use` up to date. If the latest runs use every shared page, earlier ones don't
 // matter.
 simd fn Recency.date_shared_pages(edit self, now: Int) {
   if @dated_until == now { return }
-  @span = max(@span - @span / 16, @last_use.size / 8 + 1)
+  log = @runs[@first_run..]
+  undated = log[log.partition_point(run => run.tick < @dated_until)..]
+  @span = max(@span - @span / 64, @last_use.size / 8 + 1)
   loop {
-    var first = @runs.size
-    lowest = max(first - @span, 0)
-    while first > lowest and @runs[first - 1].tick >= @dated_until { first -= 1 }
-    for at in first..@runs.size {
-      run = @runs[at]
-      @workers[run.worker].date(run, edit @last_use)
-      @credit += run.count
-    }
-
+    latest = undated.last_items(@span)
+    @credit += date_runs(latest, @workers, edit @last_use)
     if 8 * @credit >= @last_use.size {
       var oldest = now
       for tick in @last_use[..@last_use.size - 1] { oldest = min(oldest, tick) }
       (@oldest_use, @credit) = (oldest, 0)
     }
 
-    if first == 0 or first > lowest or @oldest_use > @runs[first].tick { break }
+    if latest.size == undated.size or @oldest_use > latest[0].tick { break }
     @span *= 2
   }
 
   @dated_until = now
 }
 
-inline fn Worker.date(self, run: Run, edit last_use: [Int]) {
+const short_run = 8
+
+// Returns how many accesses the runs have.
+simd fn date_runs(runs: [Run], workers: [Worker], edit last_use: [Int]) -> Int {
   spare = last_use.size - 1
-  if spare > wide_shared {
-    for k, code in @items[run.start..run.start + run.count] {
-      if code < own {
-        last_use[@accesses.shared_page(run.start + k)] = run.tick + k + 1
+  var total = 0
+  for at, run in runs {
+    worker = workers[run.worker]
+    total += run.count
+    if run.count <= short_run and spare <= wide_shared {
+      // Own pages and the accesses after the run are dated in the spare item, which takes no
+      // branch. Only dates that go there can wrap.
+      worker.items.prefetch(run.start + 48)
+      row = worker.items[run.start..run.start + short_run]
+      var pages = [u16(0); short_run]
+      for k in 0..short_run {
+        pages[k] = if u16(k) < u16(run.count) { min(row[k], u16(spare)) } else { u16(spare) }
+      }
+
+      for k in 0..short_run { last_use[pages[k]] = run.tick +% (k + 1) }
+      continue
+    }
+
+    if runs.get(at + 6) is some(later) {
+      items = workers[later.worker].items
+      for line in 0..4 { items.prefetch(later.start + 32 * line) }
+    }
+
+    for done in 0..Int(run.count) by 64 {
+      (start, date) = (run.start + done, run.tick + done + 1)
+      row = worker.items[start..start + 64]
+      var shared = masks.bitmask_x64(k => row[k] < own) & first_bits(min(64, run.count - done))
+      while shared != 0 {
+        k = masks.first_set_bit(shared)
+        page = if row[k] == wide_shared { worker.accesses.shared_page(start + k) } else { row[k] }
+        last_use[page] = date + k
+        shared = masks.clear_first_set_bit(shared)
       }
     }
-  } else {
-    for k, code in @items[run.start..run.start + run.count] {
-      last_use[min(Int(code), spare)] = run.tick + k + 1
-    }
   }
+
+  total
 }
 
-// Keeps the log from growing while nothing is evicted.
-simd fn Recency.drop_needless_runs(edit self, now: Int) {
+// Frees what's been removed from the log, and keeps it from growing while nothing is evicted.
+pub fn Recency.trim(edit self, now: Int, all: [Progress]) {
+  if @arrivals.size > 4 * @workers.size + most_at_once {
+    @arrivals.remove_range(0, replace(edit @first_arrival, 0))
+    if @arrivals.size > 2 * @workers.size { @arrivals.retain(arrival => not arrival.is_used(all)) }
+  }
+
+  is_long = @runs.size - @first_run > @run_limit
+  if is_long or 2 * @first_run > @runs.size { @runs.remove_range(0, replace(edit @first_run, 0)) }
+  if is_long { @drop_needless_runs(now, all) }
+}
+
+simd fn Recency.drop_needless_runs(edit self, now: Int, all: [Progress]) {
   @date_shared_pages(now)
   @runs.retain(run => {
-    edit worker = @workers[run.worker]
-    var is_needed = false
-    for done in 0..run.count by 64 {
-      part = Run { ..run.after(done), count: min(64, run.count - done) }
-      is_needed = is_needed or worker.candidates_in(part, @last_use, @oldest_use) != 0
+    for done in 0..Int(run.count) by 64 {
+      part = run.after(done).first(min(64, run.count - done))
+      position = all[run.worker].position
+      if @workers[run.worker].candidates_in(part, position, @last_use, @oldest_use) != 0 {
+        return true
+      }
     }
 
-    is_needed
+    false
   })
 
   @run_limit = max(@run_limit, 2 * @runs.size)
-}
-
-fn Recency.drop_used_arrivals(edit self) {
-  @arrivals.retain(arrival => not arrival.is_used(@workers))
 }

@@ -123,14 +123,10 @@ pub fn Parser.finish(take self, window: Window) -> Workload {
 
 // Returns how many of them hadn't been seen.
 fn see_shared_pages(history: History, edit is_seen: [Bool]) -> Size {
-  var count: Size = 0, first = Cursor.new(history.first_uses)
-  while first.position < history.accesses.size {
-    if first.code() < codes.own {
-      count += Int(not replace(edit is_seen[first.shared_page(history.accesses)], true))
-    }
-
-    first.advance()
-  }
+  var count: Size = 0, first = Cursor.new(history.shared_firsts)
+  first.advance_to(history.accesses.size, history.accesses, page => {
+    count += Int(not replace(edit is_seen[page], true))
+  })
 
   count
 }
