@@ -223,11 +223,13 @@ pub fn Controller.adjust(edit self, edit all: [Progress]) -> Move? {
 
   match move {
     :suspended(worker) => {
+      all[worker].quiet_end = -1  // Not even a turn without accesses is quiet.
       @count_set(worker, -1)
       if @roster.suspended.size == 1 { @want_set(worker, true) }
     }
     :resumed(worker) => {
       @count_set(worker, 1)
+      @make_exact(worker, edit all[worker])
       @want_set(worker, false)
       if @roster.suspended.first() is some(next) { @want_set(next, true) }
     }

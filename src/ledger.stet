@@ -16,7 +16,9 @@ pub data ClockOverflow {}
 pub fn Ledger.new() -> Ledger { Ledger {} }
 
 // Returns the tick that comes this long after now.
-pub fn Ledger.after(self, ticks: Int) -> Int { @now.checked_add(ticks) else fail ClockOverflow {} }
+pub inline fn Ledger.after(self, ticks: Int) -> Int {
+  @now.checked_add(ticks) else fail ClockOverflow {}
+}
 
 pub inline fn Ledger.charge(edit self, ticks: Int, use: Use) {
   require ticks >= 0

@@ -93,11 +93,11 @@ pub fn Lineup.new(worker_count: Size) -> Lineup {
   Lineup { readers: Line.new(worker_count), pausers: Line.new(sorted_pauses), others }
 }
 
-pub inline fn Lineup.add_reader(edit self, worker: WorkerId, arrival: Int) {
+pub inline fn Lineup.add_reader(edit self, worker: Int, arrival: Int) {
   @readers.push(Entry { tick: u64(arrival), worker })
 }
 
-pub fn Lineup.add_rider(edit self, worker: WorkerId, arrival: Int) {
+pub fn Lineup.add_rider(edit self, worker: Int, arrival: Int) {
   @riders.push(
     Rider { entry: Entry { tick: u64(arrival), worker }, ticket: @tickets },
     is_earlier_rider,
@@ -105,7 +105,7 @@ pub fn Lineup.add_rider(edit self, worker: WorkerId, arrival: Int) {
   @tickets += 1
 }
 
-pub inline fn Lineup.add_pauser(edit self, worker: WorkerId, end: Int) {
+pub inline fn Lineup.add_pauser(edit self, worker: Int, end: Int) {
   entry = Entry { tick: u64(end), worker }
   if @pausers.after(@pausers.back) == @pausers.front { return @add_to_full_pausers(entry) }
   @pausers.insert_in_order(entry)
@@ -119,7 +119,7 @@ fn Lineup.add_to_full_pausers(edit self, entry: Entry) {
 }
 
 // Adds a worker whose turn is up, or that has resumed.
-pub inline fn Lineup.add_ready(edit self, worker: WorkerId, now: Int) {
+pub inline fn Lineup.add_ready(edit self, worker: Int, now: Int) {
   @others.push(Entry { tick: u64(now), worker })
 }
 
@@ -158,4 +158,16 @@ pub fn Lineup.remove(edit self, worker: WorkerId) {
   @pausers.remove(worker)
   if @pausers.after(@pausers.back) != @pausers.front { @refill_pausers() }
   @others.remove(worker)
+}
+
+// Returns whether the worker is in line for a later tick.
+pub fn Lineup.is_waiting(self, worker: WorkerId, now: Int) -> Bool {
+  @riders.unordered().any(rider => rider.entry.is_wait_of(worker, now))
+    or [@readers.slots[..], @pausers.slots[..], @later_pausers.unordered()].any(
+      entries => entries.any(entry => entry.is_wait_of(worker, now))
+    )
+}
+
+fn Entry.is_wait_of(self, worker: WorkerId, now: Int) -> Bool {
+  @worker == worker and u64(now) < @tick < vacant.tick
 }

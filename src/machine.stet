@@ -71,15 +71,13 @@ const endless = Int.max_value()
 // A suspended worker stays in line until it reaches the front, since a suspension doesn't stop a
 // read or a pause.
 data Worker {
-  next_stop: Size,  // The position of its next pause, or else of its end.
+  pauses: [Pause],  // Those that it has yet to take.
   size: Size,
-  pauses: [Pause],    // Those that it has yet to take.
-  wait_end: Int = 0,  // When its latest read or pause ends.
   suspended_at: Int? = none,
 }
 
-// A turn that the controller interrupted, and the position at which it's up.
-data Turn { worker: WorkerId, end: Size }
+// A turn that has begun, and the position at which it's up.
+data Turn { worker: Int, end: Int }
 
 type Machine {
   quantum: Size,
@@ -89,7 +87,7 @@ type Machine {
   workers: List<Worker>,
   progress: List<Progress>,
   lineup: Lineup,
-  interrupted: Turn? = none,
+  turn: Turn? = none,
   unfinished: Size,
   ticks: Ledger = Ledger.new(),
   suspensions: Int = 0,
@@ -116,12 +114,7 @@ fn Machine.new(
 
   var workers = List<Worker>()
   for trace in traces {
-    size = trace.history.accesses.size
-    workers.push(Worker {
-      next_stop: trace.pauses.first()?.position else size,
-      size,
-      pauses: trace.pauses,
-    })
+    workers.push(Worker { pauses: trace.pauses, size: trace.history.accesses.size })
   }
 
   Machine {
@@ -130,7 +123,9 @@ fn Machine.new(
     frames: Frames.new(traces, shared_end, frames),
     disk: Disk.new(server.read_ticks),
     workers,
-    progress: List.filled(traces.size, Progress {}),
+    progress: traces.map(trace => Progress {
+      next_pause: trace.pauses.first()?.position else nowhere,
+    }),
     lineup: Lineup.new(traces.size),
     unfinished: traces.size,
   }
@@ -139,95 +134,108 @@ fn Machine.new(
 fn Machine.run_to(edit self, deadline: Int?, observe: fn(Event)) {
   end = deadline else end_of_time
   while @unfinished > 0 and @ticks.now < end {
-    @run(end)
+    @frames.prepare(@ticks.now, @disk, edit @progress)
+    @turn = if @turn is some(turn) { @continue_turn(turn, end) } else { @run_plain_turns(end) }
     @obey_controller(observe)
   }
 
   if @unfinished > 0 and deadline is none { fail ClockOverflow {} }
 }
 
-// This is the hot loop. It runs until the deadline, or until the controller has to act.
-simd fn Machine.run(edit self, deadline: Int) {
-  var turn = @interrupted.take() else @next_turn(deadline)
-  while @ticks.now < deadline {
-    @frames.prepare(@ticks.now, @disk, edit @progress)
-    keeps_processor = @continue_turn(turn, deadline)
-    if @controller.must_adjust {
-      if keeps_processor { @interrupted = turn }
-      return
-    }
+// The frames' log is trimmed after at most this many turns.
+const turns_at_once = 1024
 
-    if not keeps_processor { turn = @next_turn(deadline) }
-  }
-}
-
-// Waits for the next worker that isn't suspended, at most until the deadline.
-inline fn Machine.next_turn(edit self, deadline: Int) -> Turn {
-  loop {
+// This is the hot loop. It runs turns that end in a fault, a pause or the quantum, and returns any
+// other as soon as it finds it.
+simd fn Machine.run_plain_turns(edit self, deadline: Int) -> Turn? {
+  for _ in 0..turns_at_once {
     entry = @lineup.pop()
-    now = @ticks.now
-    if Int(entry.tick) > now {
-      wait = min(Int(entry.tick), deadline) - now
-      paging = min(wait, max(@disk.busy_until - now, 0))
-      @ticks.charge(paging, :paging)
-      @ticks.charge(wait - paging, :idle)
+    if entry.tick > u64(@ticks.now) { @wait_until(min(Int(entry.tick), deadline)) }
+
+    id = entry.worker
+    progress = @progress[id]
+    start = progress.position
+    turn = Turn { worker: id, end: start + @quantum }
+    end = @frames.hits_until(id, progress, min(turn.end, progress.next_pause))
+    if end - start >= @free_ticks(deadline) { return turn }
+    if end > progress.quiet_end {
+      if @is_suspended(id) or not @controller.loosen(id, end, edit @progress[id]) { return turn }
     }
 
-    worker = @workers[entry.worker]
-    if worker.suspended_at is none {
-      return Turn { worker: entry.worker, end: @progress[entry.worker].position + @quantum }
-    }
+    if end > start { @work(id, end) }
+    if not @give_way(turn) { return turn }
   }
+
+  none
 }
 
-// Makes accesses until something happens, and returns whether the worker still has the processor.
-inline fn Machine.continue_turn(edit self, turn: Turn, deadline: Int) -> Bool {
+// Takes any turn as far as the next thing that happens, and returns it unless it's over.
+simd fn Machine.continue_turn(edit self, turn: Turn, deadline: Int) -> Turn? {
   id = turn.worker
-  edit worker = @workers[id]
+  if @is_suspended(id) { return none }
+
   start = @progress[id].position
-  horizon = @ticks.now + min(min(deadline, @frames.full_at) - @ticks.now, longest_run)
-  limit = start + min(min(turn.end, worker.next_stop) - start, horizon - @ticks.now)
-  hits_end = @frames.hits_until(id, @progress[id], limit)
+  last = start + @free_ticks(deadline)
+  hits_end =
+    @frames.hits_until(id, @progress[id], min(min(turn.end, @progress[id].next_pause), last))
   if hits_end > start {
     end = @controller.track(id, hits_end, edit @progress)
-    @frames.touch(id, start, end, @ticks.now)
-    @ticks.charge(end - start, :work)
-    @progress[id].position = end
-    if end == worker.size {
+    @work(id, end)
+    if end == @workers[id].size {
       @controller.finish(id, edit @progress)
       @unfinished -= 1
-      return false
+      return none
     }
 
-    if end == turn.end {
-      @lineup.add_ready(id, @ticks.now)
-      return false
-    }
-
-    if @controller.must_adjust or @ticks.now == horizon { return true }
+    // The controller and the frames act before the worker's next access is looked at.
+    if end < turn.end and (@controller.must_adjust or end == last) { return turn }
   }
 
-  if @progress[id].position == worker.next_stop {
-    worker.wait_end = @ticks.after(worker.pauses[0].ticks)
-    worker.pauses = worker.pauses[1..]
-    worker.next_stop = worker.pauses.first()?.position else worker.size
-    @lineup.add_pauser(id, worker.wait_end)
-    return false
+  if @give_way(turn) { none } else { turn }
+}
+
+// Returns how many accesses can be made in one run.
+inline fn Machine.free_ticks(self, deadline: Int) -> Int {
+  min(min(deadline, @frames.full_at) - @ticks.now, longest_run)
+}
+
+inline fn Machine.is_suspended(self, worker: Int) -> Bool {
+  @workers[worker].suspended_at is not none
+}
+
+inline fn Machine.wait_until(edit self, tick: Int) {
+  if tick <= @disk.busy_until { return @ticks.charge(tick - @ticks.now, :paging) }
+  @ticks.charge(max(@disk.busy_until - @ticks.now, 0), :paging)
+  @ticks.charge(tick - @ticks.now, :idle)
+}
+
+inline fn Machine.work(edit self, worker: Int, end: Int) {
+  start = replace(edit @progress[worker].position, end)
+  @frames.touch(worker, start, end, @ticks.now)
+  @ticks.charge(end - start, :work)
+}
+
+// Puts a worker that has stopped back in line. Returns false if it can go on after all.
+inline fn Machine.give_way(edit self, turn: Turn) -> Bool {
+  id = turn.worker
+  edit progress = @progress[id]
+  if progress.position == turn.end {
+    @lineup.add_ready(id, @ticks.now)
+  } else if progress.position == progress.next_pause {
+    edit pauses = @workers[id].pauses
+    @lineup.add_pauser(id, @ticks.after(pauses[0].ticks))
+    pauses.prefetch(6)
+    pauses = pauses[1..]
+    progress.next_pause = pauses.first()?.position else nowhere
+  } else {
+    match @frames.look_up(id, edit progress, @ticks.now, edit @disk) {
+      :present => return false
+      :requested(arrival) => @lineup.add_reader(id, arrival)
+      :coming(arrival) => @lineup.add_rider(id, arrival)
+    }
   }
 
-  match @frames.look_up(id, edit @progress[id], @ticks.now, edit @disk) {
-    :present => return true
-    :requested(arrival) => {
-      worker.wait_end = arrival
-      @lineup.add_reader(id, arrival)
-    }
-    :coming(arrival) => {
-      worker.wait_end = arrival
-      @lineup.add_rider(id, arrival)
-    }
-  }
-
-  false
+  true
 }
 
 fn Machine.obey_controller(edit self, observe: fn(Event)) {
@@ -251,13 +259,13 @@ fn Machine.obey_controller(edit self, observe: fn(Event)) {
 fn Machine.suspend(edit self, worker: WorkerId) {
   @workers[worker].suspended_at = @ticks.now
   @suspensions += 1
-  if @interrupted?.worker == worker { @interrupted = none }
+  if @turn?.worker == worker { @turn = none }
 }
 
 fn Machine.resume(edit self, worker: WorkerId) {
   since = @workers[worker].suspended_at.take() else panic("only a suspended worker resumes")
   @longest_suspension = max(@longest_suspension, @ticks.now - since)
-  if @workers[worker].wait_end <= @ticks.now {
+  if not @lineup.is_waiting(worker, @ticks.now) {
     @lineup.remove(worker)
     @lineup.add_ready(worker, @ticks.now)
   }
