@@ -31,6 +31,24 @@ pub type Codes {
   wide_from: List<Size>,  // How many of those are in each section and the ones after it.
 }
 
+// The codes of some shared pages, and of any that are numbered between them.
+pub type CodeRange { lowest: u16, width: u16 }
+
+pub fn CodeRange.all_shared() -> CodeRange { CodeRange { lowest: 0, width: wide_shared } }
+
+pub fn CodeRange.of(page: SharedPage) -> CodeRange {
+  CodeRange { lowest: u16(min(page, wide_shared)), width: 0 }
+}
+
+pub fn CodeRange.including(self, page: SharedPage) -> CodeRange {
+  code = CodeRange.of(page).lowest
+  lowest = min(@lowest, code)
+  CodeRange { lowest, width: max(@lowest + @width, code) - lowest }
+}
+
+// A code below the range wraps around to above it.
+pub inline fn CodeRange.has(self, code: u16) -> Bool { code -% @lowest <= @width }
+
 // Space that one trace after another can use while it's encoded.
 pub data Scratch { next_use: List<Int> = [], used: List<Int> = [] }
 

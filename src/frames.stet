@@ -7,7 +7,7 @@
 // its turn comes is reprieved, and those behind it move up, so the evictions are still exactly
 // LRU's.
 import masks
-import ./codes { Codes, SharedPage, nowhere, wide_shared }
+import ./codes { CodeRange, Codes, SharedPage, nowhere, wide_shared }
 import ./disk { Disk, end_of_time }
 import ./marks { Cursor, filler }
 import ./progress { Progress }
@@ -34,16 +34,14 @@ data Worker {
 // A page that was a victim is watched until it's next used, since no worker has a mark for it.
 data Shared { arrival: Int? = none, is_watched: Bool = false, batch: Int = 0 }
 
-// How many pages are watched, and bounds on their codes.
-data Watched { count: Int = 0, lowest: u16 = 0, highest: u16 = 0 }
-
 // How many words of `losses` are searched at once.
 const search_words = 64
 
 pub type Frames {
   workers: List<Worker>,
   shared: List<Shared>,
-  watched: Watched = Watched {},
+  watched_count: Int = 0,
+  watched_codes: CodeRange = CodeRange.all_shared(),
   can_fill: Bool,
   recency: Recency,
   victims: List<Victim> = [],  // The latest batch, in order.
@@ -78,15 +76,14 @@ pub fn Frames.new(traces: [Trace], shared_end: Size, count: FrameCount) -> Frame
 // Returns how far a worker is sure to find its pages, up to `limit`.
 pub inline fn Frames.hits_until(self, id: Int, progress: Progress, limit: Int) -> Int {
   end = min(limit, progress.next_fault)
-  if @watched.count == 0 { return end }
+  if @watched_count == 0 { return end }
 
   items = @workers[id].items
   var at = progress.position
   while at < end {
     items.prefetch(at + 48)
     row = items[at..at + 16]
-    var suspects =
-      masks.bitmask_x16(k => row[k] -% @watched.lowest <= @watched.highest -% @watched.lowest)
+    var suspects = masks.bitmask_x16(k => @watched_codes.has(row[k]))
     while suspects != 0 {
       position = at + suspects.trailing_zeros()
       if position >= end or @is_watched(id, position) { return min(position, end) }
@@ -174,7 +171,7 @@ fn Frames.look_up_shared(
     if not is_reprieved { return :requested(arrival) }
   }
 
-  @watched.count -= Int(replace(edit @shared[page].is_watched, false))
+  @watched_count -= Int(replace(edit @shared[page].is_watched, false))
   :present
 }
 
@@ -282,8 +279,15 @@ simd fn Frames.make_room(edit self, now: Int, disk: Disk, edit all: [Progress]) 
   @recency.take_oldest(wanted, now, all, edit @victims)
   for victim in @victims {
     if victim.worker == nobody {
-      if not @shared[victim.place].is_watched { @watched.add(victim.place) }
-      @shared[victim.place] = Shared { is_watched: true, batch: @batch }
+      page = victim.place
+      @watched_codes = if @watched_count == 0 {
+        CodeRange.of(page)
+      } else {
+        @watched_codes.including(page)
+      }
+
+      @watched_count += Int(not @shared[page].is_watched)
+      @shared[page] = Shared { is_watched: true, batch: @batch }
     } else {
       @workers[victim.worker].mark_loss(victim.place)
       all[victim.worker].next_fault = min(all[victim.worker].next_fault, victim.place)
@@ -292,11 +296,4 @@ simd fn Frames.make_room(edit self, now: Int, disk: Disk, edit all: [Progress]) 
 
   @room += @victims.size
   @full_at = disk.tick_exceeding(@room)
-}
-
-fn Watched.add(edit self, page: SharedPage) {
-  code = u16(min(page, wide_shared))
-  if @count == 0 { (@lowest, @highest) = (code, code) }
-  (@lowest, @highest) = (min(@lowest, code), max(@highest, code))
-  @count += 1
 }

@@ -8,7 +8,7 @@
 //
 // An access is dated by the end of its tick, and is older than a page that arrives then.
 import masks
-import ./codes { Codes, SharedPage, far, never_again, nowhere, own, wide_shared }
+import ./codes { CodeRange, Codes, SharedPage, far, never_again, nowhere, own, wide_shared }
 import ./disk { end_of_time }
 import ./progress { Progress }
 import ./trace { Trace, WorkerId }
@@ -57,12 +57,11 @@ pub type Recency {
   candidates: List<Candidates> = List.filled(most_at_once + 1, Candidates {}),
 
   // Each shared page's last use as far as the runs before `dated_until` tell, or `end_of_time` if
-  // it has no frame and isn't on its way. One more item takes what's written for own pages.
+  // it has no frame and isn't on its way.
   last_use: List<Int>,
   dated_until: Int = 0,
   oldest_use: Int = 0,  // No shared page's last use is before this.
   credit: Int = 0,      // How many accesses have been dated since `oldest_use` was worked out.
-  span: Int = 0,        // About how many of the latest runs use every shared page.
 }
 
 pub fn Recency.new(traces: [Trace], shared_end: Size, frames: Size) -> Recency {
@@ -73,7 +72,7 @@ pub fn Recency.new(traces: [Trace], shared_end: Size, frames: Size) -> Recency {
 
   // At most one run matters for each frame, but long traces can spare the memory for more.
   run_limit = 2 * frames + traces.sum(trace => trace.history.accesses.size / 1024)
-  Recency { workers, run_limit, last_use: List.filled(shared_end + 1, end_of_time) }
+  Recency { workers, run_limit, last_use: List.filled(shared_end, end_of_time) }
 }
 
 pub inline fn Recency.add_run(edit self, worker: Int, start: Int, end: Int, now: Int) {
@@ -244,71 +243,83 @@ fn Recency.take_shared(edit self, page: SharedPage, edit victims: List<Victim>) 
   victims.push(Victim { worker: nobody, place: page })
 }
 
-// Brings `last_use` up to date. If the latest runs use every shared page, earlier ones don't
-// matter.
+// Brings `last_use` up to date. It works back from the latest run, a few runs at a time, and looks
+// for fewer pages as it finds them.
 simd fn Recency.date_shared_pages(edit self, now: Int) {
   if @dated_until == now { return }
   log = @runs[@first_run..]
-  undated = log[log.partition_point(run => run.tick < @dated_until)..]
-  @span = max(@span - @span / 64, @last_use.size / 8 + 1)
-  loop {
-    latest = undated.last_items(@span)
-    @credit += date_runs(latest, @workers, edit @last_use)
-    if 8 * @credit >= @last_use.size {
-      var oldest = now
-      for tick in @last_use[..@last_use.size - 1] { oldest = min(oldest, tick) }
-      (@oldest_use, @credit) = (oldest, 0)
+  var undated = log[log.partition_point(run => run.tick < @dated_until)..]
+  var sought = CodeRange.all_shared()
+  @dated_until = now
+  prefetch_runs(undated.last_items(2 * runs_per_look), @workers)
+  while not undated.is_empty() {
+    older = undated[..max(undated.size - runs_per_look, 0)]
+    latest = undated[older.size..]
+    count = date_runs(latest, @workers, sought, edit @last_use)
+    if count > 16 * runs_per_look {
+      prefetch_runs(older.last_items(2 * runs_per_look).first_items(runs_per_look), @workers)
     }
 
-    if latest.size == undated.size or @oldest_use > latest[0].tick { break }
-    @span *= 2
-  }
+    undated = older
 
-  @dated_until = now
+    @credit += count
+    if @credit < @last_use.size * (if undated.is_empty() { 1 } else { 32 }) / 8 { continue }
+    @credit = 0
+    var oldest = now
+    for date in @last_use { oldest = min(oldest, date) }
+    @oldest_use = oldest
+    lowest = @last_use.find_where(date => date <= latest[0].tick) else return
+    sought = CodeRange.of(lowest)
+      .including(@last_use.find_last_where(date => date <= latest[0].tick) else lowest)
+  }
 }
 
-const short_run = 8
+const runs_per_look = 16
+
+inline fn prefetch_runs(runs: [Run], workers: [Worker]) {
+  for run in runs {
+    items = workers[run.worker].items[run.start..]
+    for line in 0..4 { items.prefetch(32 * line) }
+  }
+}
+
+const short_run = 16
 
 // Returns how many accesses the runs have.
-simd fn date_runs(runs: [Run], workers: [Worker], edit last_use: [Int]) -> Int {
-  spare = last_use.size - 1
-  var total = 0
+simd fn date_runs(runs: [Run], workers: [Worker], sought: CodeRange, edit last_use: [Int]) -> Int {
+  require runs.size <= 64
+
+  // Most short runs have nothing to date, and are weeded out without a branch.
+  var total = 0, to_date: u64 = 0
   for at, run in runs {
-    worker = workers[run.worker]
+    row = workers[run.worker].items[run.start..][..short_run]
+    row.prefetch(short_run + 48)
+    first_found = masks.bitmask_x16(k => sought.has(row[k])).trailing_zeros()
+    to_date |= u64(first_found < run.count) << at
     total += run.count
-    if run.count <= short_run and spare <= wide_shared {
-      // Own pages and the accesses after the run are dated in the spare item, which takes no
-      // branch. Only dates that go there can wrap.
-      worker.items.prefetch(run.start + 48)
-      row = worker.items[run.start..run.start + short_run]
-      var pages = [u16(0); short_run]
-      for k in 0..short_run {
-        pages[k] = if u16(k) < u16(run.count) { min(row[k], u16(spare)) } else { u16(spare) }
-      }
+  }
 
-      for k in 0..short_run { last_use[pages[k]] = run.tick +% (k + 1) }
-      continue
-    }
-
-    if runs.get(at + 6) is some(later) {
-      items = workers[later.worker].items
-      for line in 0..4 { items.prefetch(later.start + 32 * line) }
-    }
-
-    for done in 0..Int(run.count) by 64 {
-      (start, date) = (run.start + done, run.tick + done + 1)
-      row = worker.items[start..start + 64]
-      var shared = masks.bitmask_x64(k => row[k] < own) & first_bits(min(64, run.count - done))
-      while shared != 0 {
-        k = masks.first_set_bit(shared)
-        page = if row[k] == wide_shared { worker.accesses.shared_page(start + k) } else { row[k] }
-        last_use[page] = date + k
-        shared = masks.clear_first_set_bit(shared)
-      }
-    }
+  while to_date != 0 {
+    run = runs[masks.first_set_bit(to_date)]
+    workers[run.worker].date(run, sought, edit last_use)
+    to_date = masks.clear_first_set_bit(to_date)
   }
 
   total
+}
+
+inline fn Worker.date(self, run: Run, sought: CodeRange, edit last_use: [Int]) {
+  for done in 0..Int(run.count) by 64 {
+    (start, date) = (run.start + done, run.tick + done + 1)
+    row = @items[start..start + 64]
+    var found = masks.bitmask_x64(k => sought.has(row[k])) & first_bits(min(64, run.count - done))
+    while found != 0 {
+      k = masks.first_set_bit(found)
+      page = if row[k] == wide_shared { @accesses.shared_page(start + k) } else { row[k] }
+      last_use[page] = max(last_use[page], date + k)
+      found = masks.clear_first_set_bit(found)
+    }
+  }
 }
 
 // Frees what's been removed from the log, and keeps it from growing while nothing is evicted.
