@@ -150,7 +150,7 @@ pub fn Codes.next_use(self, position: Size) -> Int {
   position + if code == far { @wide_value(position) } else { Int(code - own) }
 }
 
-simd fn Codes.wide_value(self, position: Size) -> Int {
+fn Codes.wide_value(self, position: Size) -> Int {
   section = position / section_size
   var earlier = 0
   for code in @items[section * section_size..position] {

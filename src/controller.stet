@@ -14,6 +14,9 @@ import ./roster { Move, Need, Roster }
 import ./trace { Trace, WorkerId, page_count }
 import ./tracker { Tracker }
 
+// A suspended worker's `quiet_end`, which even a turn without accesses is past.
+const never_quiet = -1
+
 data Worker {
   least: Int = 0,  // These bound its own pages, until its `quiet_end`.
   most: Int = 0,
@@ -102,7 +105,7 @@ pub fn Controller.track(edit self, id: WorkerId, end: Size, edit all: [Progress]
 // If it returns false, call `track`. A worker's last access is never quiet.
 pub simd fn Controller.loosen(edit self, id: Int, end: Int, edit progress: Progress) -> Bool {
   edit worker = @workers[id]
-  if end > worker.last_access { return false }
+  if end > worker.last_access or progress.quiet_end == never_quiet { return false }
   if not @is_needed {
     progress.quiet_end = worker.last_access
     return true
@@ -223,7 +226,7 @@ pub fn Controller.adjust(edit self, edit all: [Progress]) -> Move? {
 
   match move {
     :suspended(worker) => {
-      all[worker].quiet_end = -1  // Not even a turn without accesses is quiet.
+      all[worker].quiet_end = never_quiet
       @count_set(worker, -1)
       if @roster.suspended.size == 1 { @want_set(worker, true) }
     }

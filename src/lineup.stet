@@ -2,12 +2,8 @@
 //
 // A worker joins as soon as it's known when it'll be ready, so nothing happens when its wait ends.
 // Reads end in the order that they're asked for, and so do turns. Only pauses need sorting.
+import ./alarms { Alarms, Entry, vacant }
 import ./trace { WorkerId }
-
-pub data Entry { tick: u64, worker: Int }
-
-// This comes after every real entry, since the clock stays below 2^63.
-const vacant = Entry { tick: u64.max_value(), worker: 0 }
 
 // A queue in order of time, in a ring. Its unused slots are vacant, so its front can be read when
 // it's empty.
@@ -34,27 +30,14 @@ inline fn Line.pop(edit self) -> Entry {
   entry
 }
 
-inline fn Line.insert_in_order(edit self, entry: Entry) {
-  var at = @back
-  while at != @front and is_sooner(entry, @slots[@before(at)]) {
-    @slots[at] = @slots[@before(at)]
-    at = @before(at)
-  }
-
-  @slots[at] = entry
-  @next_tick = min(@next_tick, entry.tick)
-  @back = @after(@back)
-}
-
-fn Line.pop_last(edit self) -> Entry {
-  @back = @before(@back)
-  replace(edit @slots[@back], vacant)
+fn Line.find(self, worker: WorkerId) -> Int? {
+  var at = @front
+  while at != @back and @slots[at].worker != worker { at = @after(at) }
+  if at == @back { none } else { at }
 }
 
 fn Line.remove(edit self, worker: WorkerId) {
-  var at = @front
-  while at != @back and @slots[at].worker != worker { at = @after(at) }
-  if at == @back { return }
+  var at = @find(worker) else return
   while at != @front {
     @slots[at] = @slots[@before(at)]
     at = @before(at)
@@ -62,11 +45,6 @@ fn Line.remove(edit self, worker: WorkerId) {
 
   _ = @pop()
 }
-
-inline fn is_sooner(a: Entry, b: Entry) -> Bool { a.tick < b.tick + u64(a.worker < b.worker) }
-
-// Only this many pauses are kept sorted, and the rest wait in a heap.
-const sorted_pauses = 31
 
 // A worker that waits for a read that another asked for. `ticket` is the order that they asked in.
 data Rider { entry: Entry, ticket: Int }
@@ -79,18 +57,17 @@ fn is_earlier_rider(a: Rider, b: Rider) -> Bool {
 pub type Lineup {
   readers: Line,
   riders: Heap<Rider> = Heap(),
-  pausers: Line,
-  // These come after `pausers`, which is full if there are any.
-  later_pausers: Heap<Entry> = Heap(),
+  pausers: Alarms,
   others: Line,
   tickets: Int = 0,
+  next_rider: u64 = vacant.tick,
 }
 
 // Every worker is ready at tick 0.
 pub fn Lineup.new(worker_count: Size) -> Lineup {
   var others = Line.new(worker_count)
   for worker in 0..worker_count { others.push(Entry { tick: 0, worker }) }
-  Lineup { readers: Line.new(worker_count), pausers: Line.new(sorted_pauses), others }
+  Lineup { readers: Line.new(worker_count), pausers: Alarms.new(), others }
 }
 
 pub inline fn Lineup.add_reader(edit self, worker: Int, arrival: Int) {
@@ -103,19 +80,11 @@ pub fn Lineup.add_rider(edit self, worker: Int, arrival: Int) {
     is_earlier_rider,
   )
   @tickets += 1
+  @next_rider = min(@next_rider, u64(arrival))
 }
 
 pub inline fn Lineup.add_pauser(edit self, worker: Int, end: Int) {
-  entry = Entry { tick: u64(end), worker }
-  if @pausers.after(@pausers.back) == @pausers.front { return @add_to_full_pausers(entry) }
-  @pausers.insert_in_order(entry)
-}
-
-fn Lineup.add_to_full_pausers(edit self, entry: Entry) {
-  last = @pausers.pop_last()
-  (sooner, later) = if is_sooner(entry, last) { (entry, last) } else { (last, entry) }
-  @pausers.insert_in_order(sooner)
-  @later_pausers.push(later, is_sooner)
+  @pausers.add(Entry { tick: u64(end), worker })
 }
 
 // Adds a worker whose turn is up, or that has resumed.
@@ -125,49 +94,51 @@ pub inline fn Lineup.add_ready(edit self, worker: Int, now: Int) {
 
 // Removes the worker that's ready first, which may not be ready yet.
 pub inline fn Lineup.pop(edit self) -> Entry {
-  (reader, pauser, other) = (@readers.next_tick, @pausers.next_tick, @others.next_tick)
-  if @riders.peek() is some(rider)
-      and rider.entry.tick < reader
-      and rider.entry.tick <= min(pauser, other) {
-    return @pop_rider()
+  read_end = min(@readers.next_tick, @next_rider)
+  if @others.next_tick < min(read_end, @pausers.next_tick) { return @others.pop() }
+  if @pausers.next_tick < read_end { return @pausers.pop() }
+  if @readers.next_tick < @next_rider { return @readers.pop() }
+  @pop_with_riders()
+}
+
+fn Lineup.pop_with_riders(edit self) -> Entry {
+  if @readers.next_tick == @next_rider and not @riders.is_empty() { return @readers.pop() }
+  rider = @riders.pop(is_earlier_rider) else panic("an unfinished worker is in line")
+  @next_rider = @riders.peek()?.entry.tick else vacant.tick
+  rider.entry
+}
+
+// While the next worker is one whose last turn was up too, this offers it to `take_turn`. That
+// returns the tick at which it's ready again, or none to leave it at the front.
+pub inline fn Lineup.rotate(edit self, take_turn: fn(Int) -> Int?) {
+  wake = min(min(@readers.next_tick, @next_rider), @pausers.next_tick)
+  edit line = @others
+  var front = line.front, back = line.back
+  while line.slots[front].tick < wake {
+    worker = line.slots[front].worker
+    end = take_turn(worker) else break
+    line.slots[front].tick = vacant.tick
+    line.slots[back] = Entry { tick: u64(end), worker }
+    (front, back) = (line.after(front), line.after(back))
   }
 
-  if other < min(reader, pauser) { return @others.pop() }
-  if pauser < reader {
-    entry = @pausers.pop()
-    if not @later_pausers.is_empty() { @refill_pausers() }
-    return entry
-  }
-
-  if reader == vacant.tick { panic("an unfinished worker is in line") }
-  @readers.pop()
+  (line.front, line.back, line.next_tick) = (front, back, line.slots[front].tick)
 }
 
-fn Lineup.pop_rider(edit self) -> Entry {
-  (@riders.pop(is_earlier_rider) else panic("there's a rider")).entry
+// Sends a worker to the back, unless it's still waiting. It needn't be in line.
+pub fn Lineup.requeue(edit self, worker: WorkerId, now: Int) {
+  wait_end = @readers.find(worker).map(at => @readers.slots[at].tick)
+    else @riders.unordered().first_where(rider => rider.entry.worker == worker)?.entry.tick
+    else @pausers.tick_of(worker)
+  if wait_end is some(tick) and tick > u64(now) { return }
+  if wait_end is none { @others.remove(worker) } else { @remove(worker) }
+  @add_ready(worker, now)
 }
 
-fn Lineup.refill_pausers(edit self) {
-  if @later_pausers.pop(is_sooner) is some(entry) { @pausers.push(entry) }
-}
-
-pub fn Lineup.remove(edit self, worker: WorkerId) {
+fn Lineup.remove(edit self, worker: WorkerId) {
   @readers.remove(worker)
   @riders.retain(rider => rider.entry.worker != worker, is_earlier_rider)
-  @later_pausers.retain(entry => entry.worker != worker, is_sooner)
+  @next_rider = @riders.peek()?.entry.tick else vacant.tick
   @pausers.remove(worker)
-  if @pausers.after(@pausers.back) != @pausers.front { @refill_pausers() }
   @others.remove(worker)
-}
-
-// Returns whether the worker is in line for a later tick.
-pub fn Lineup.is_waiting(self, worker: WorkerId, now: Int) -> Bool {
-  @riders.unordered().any(rider => rider.entry.is_wait_of(worker, now))
-    or [@readers.slots[..], @pausers.slots[..], @later_pausers.unordered()].any(
-      entries => entries.any(entry => entry.is_wait_of(worker, now))
-    )
-}
-
-fn Entry.is_wait_of(self, worker: WorkerId, now: Int) -> Bool {
-  @worker == worker and u64(now) < @tick < vacant.tick
 }

@@ -10,7 +10,6 @@ import ./history { Window }
 import ./ledger { ClockOverflow, Ledger }
 import ./lineup { Lineup }
 import ./progress { Progress }
-import ./recency { longest_run }
 import ./roster { Move }
 import ./trace { Pause, Trace, WorkerId, Workload }
 
@@ -71,7 +70,8 @@ const endless = Int.max_value()
 // A suspended worker stays in line until it reaches the front, since a suspension doesn't stop a
 // read or a pause.
 data Worker {
-  pauses: [Pause],  // Those that it has yet to take.
+  pause_ticks: Int = 0,  // The length of its next pause.
+  pauses: [Pause],       // Those after that one.
   size: Size,
   suspended_at: Int? = none,
 }
@@ -117,15 +117,14 @@ fn Machine.new(
     workers.push(Worker { pauses: trace.pauses, size: trace.history.accesses.size })
   }
 
+  progress = List.filled_by(traces.size, id => Progress { next_pause: workers[id].take_pause() })
   Machine {
     quantum: min(server.quantum, nowhere),  // No trace is long enough to tell the difference.
     controller: Controller.new(traces, shared_end, frames_believed, known_peak),
     frames: Frames.new(traces, shared_end, frames),
     disk: Disk.new(server.read_ticks),
     workers,
-    progress: traces.map(trace => Progress {
-      next_pause: trace.pauses.first()?.position else nowhere,
-    }),
+    progress,
     lineup: Lineup.new(traces.size),
     unfinished: traces.size,
   }
@@ -142,45 +141,67 @@ fn Machine.run_to(edit self, deadline: Int?, observe: fn(Event)) {
   if @unfinished > 0 and deadline is none { fail ClockOverflow {} }
 }
 
-// The frames' log is trimmed after at most this many turns.
-const turns_at_once = 1024
+// The frames' log is trimmed after at most this many ticks, and so at most this many runs.
+const ticks_at_once = 1 << 16
 
 // This is the hot loop. It runs turns that end in a fault, a pause or the quantum, and returns any
 // other as soon as it finds it.
 simd fn Machine.run_plain_turns(edit self, deadline: Int) -> Turn? {
-  for _ in 0..turns_at_once {
+  last_tick = @ticks.now + min(deadline - @ticks.now, ticks_at_once)
+  loop {
     entry = @lineup.pop()
     if entry.tick > u64(@ticks.now) { @wait_until(min(Int(entry.tick), deadline)) }
 
     id = entry.worker
-    progress = @progress[id]
-    start = progress.position
+    Progress { position: start, next_pause, quiet_end, .. } = copy @progress[id]
     turn = Turn { worker: id, end: start + @quantum }
-    end = @frames.hits_until(id, progress, min(turn.end, progress.next_pause))
-    if end - start >= @free_ticks(deadline) { return turn }
-    if end > progress.quiet_end {
-      if @is_suspended(id) or not @controller.loosen(id, end, edit @progress[id]) { return turn }
+    end = @frames.hits_until(id, @progress[id], min(turn.end, next_pause))
+    horizon = min(last_tick, @frames.full_at)
+    if end - start >= horizon - @ticks.now { return turn }
+    if end > quiet_end and not @controller.loosen(id, end, edit @progress[id]) { return turn }
+
+    @work(id, start, end)
+    if end == turn.end {
+      @lineup.add_ready(id, @ticks.now)
+      @run_whole_turns(horizon)
+    } else if end == next_pause {
+      @pause(id)
+    } else if not @fault(id) {
+      return turn
     }
-
-    if end > start { @work(id, end) }
-    if not @give_way(turn) { return turn }
   }
+}
 
-  none
+// Runs turns that need nothing but the processor, for as long as they come one after another.
+inline fn Machine.run_whole_turns(edit self, horizon: Int) {
+  var now = @ticks.now
+  (quantum, last_start) = (@quantum, horizon - @quantum)
+  @lineup.rotate(id => {
+    edit progress = @progress[id]
+    (start, end) = (progress.position, progress.position + quantum)
+    if end > progress.next_pause or end > progress.quiet_end or now >= last_start { return none }
+    if @frames.hits_until(id, progress, end) < end { return none }
+    progress.position = end
+    @frames.touch(id, start, end, now)
+    now += quantum
+    now
+  })
+
+  @ticks.charge(now - @ticks.now, :work)
 }
 
 // Takes any turn as far as the next thing that happens, and returns it unless it's over.
 simd fn Machine.continue_turn(edit self, turn: Turn, deadline: Int) -> Turn? {
   id = turn.worker
-  if @is_suspended(id) { return none }
+  if @workers[id].suspended_at is not none { return none }
 
   start = @progress[id].position
-  last = start + @free_ticks(deadline)
+  last = start + min(min(deadline, @frames.full_at) - @ticks.now, ticks_at_once)
   hits_end =
     @frames.hits_until(id, @progress[id], min(min(turn.end, @progress[id].next_pause), last))
   if hits_end > start {
     end = @controller.track(id, hits_end, edit @progress)
-    @work(id, end)
+    @work(id, start, end)
     if end == @workers[id].size {
       @controller.finish(id, edit @progress)
       @unfinished -= 1
@@ -191,16 +212,15 @@ simd fn Machine.continue_turn(edit self, turn: Turn, deadline: Int) -> Turn? {
     if end < turn.end and (@controller.must_adjust or end == last) { return turn }
   }
 
-  if @give_way(turn) { none } else { turn }
-}
+  if @progress[id].position == turn.end {
+    @lineup.add_ready(id, @ticks.now)
+  } else if @progress[id].position == @progress[id].next_pause {
+    @pause(id)
+  } else if not @fault(id) {
+    return turn
+  }
 
-// Returns how many accesses can be made in one run.
-inline fn Machine.free_ticks(self, deadline: Int) -> Int {
-  min(min(deadline, @frames.full_at) - @ticks.now, longest_run)
-}
-
-inline fn Machine.is_suspended(self, worker: Int) -> Bool {
-  @workers[worker].suspended_at is not none
+  none
 }
 
 inline fn Machine.wait_until(edit self, tick: Int) {
@@ -209,30 +229,33 @@ inline fn Machine.wait_until(edit self, tick: Int) {
   @ticks.charge(tick - @ticks.now, :idle)
 }
 
-inline fn Machine.work(edit self, worker: Int, end: Int) {
-  start = replace(edit @progress[worker].position, end)
-  @frames.touch(worker, start, end, @ticks.now)
+inline fn Machine.work(edit self, worker: Int, start: Int, end: Int) {
+  @progress[worker].position = end
+  if end > start { @frames.touch(worker, start, end, @ticks.now) }
   @ticks.charge(end - start, :work)
 }
 
-// Puts a worker that has stopped back in line. Returns false if it can go on after all.
-inline fn Machine.give_way(edit self, turn: Turn) -> Bool {
-  id = turn.worker
-  edit progress = @progress[id]
-  if progress.position == turn.end {
-    @lineup.add_ready(id, @ticks.now)
-  } else if progress.position == progress.next_pause {
-    edit pauses = @workers[id].pauses
-    @lineup.add_pauser(id, @ticks.after(pauses[0].ticks))
-    pauses.prefetch(6)
-    pauses = pauses[1..]
-    progress.next_pause = pauses.first()?.position else nowhere
-  } else {
-    match @frames.look_up(id, edit progress, @ticks.now, edit @disk) {
-      :present => return false
-      :requested(arrival) => @lineup.add_reader(id, arrival)
-      :coming(arrival) => @lineup.add_rider(id, arrival)
-    }
+inline fn Machine.pause(edit self, id: Int) {
+  @lineup.add_pauser(id, @ticks.after(@workers[id].pause_ticks))
+  @progress[id].next_pause = @workers[id].take_pause()
+}
+
+// Makes its next pause the current one, and returns its position.
+inline fn Worker.take_pause(edit self) -> Int {
+  [pause, ..] = @pauses else return nowhere
+  @pause_ticks = pause.ticks
+  @pauses = @pauses[1..]
+  @pauses.prefetch(0)
+  @pauses.prefetch(8)
+  pause.position
+}
+
+// Returns false if the worker's page is there after all.
+inline fn Machine.fault(edit self, id: Int) -> Bool {
+  match @frames.look_up(id, edit @progress[id], @ticks.now, edit @disk) {
+    :present => return false
+    :requested(arrival) => @lineup.add_reader(id, arrival)
+    :coming(arrival) => @lineup.add_rider(id, arrival)
   }
 
   true
@@ -265,8 +288,5 @@ fn Machine.suspend(edit self, worker: WorkerId) {
 fn Machine.resume(edit self, worker: WorkerId) {
   since = @workers[worker].suspended_at.take() else panic("only a suspended worker resumes")
   @longest_suspension = max(@longest_suspension, @ticks.now - since)
-  if not @lineup.is_waiting(worker, @ticks.now) {
-    @lineup.remove(worker)
-    @lineup.add_ready(worker, @ticks.now)
-  }
+  @lineup.requeue(worker, @ticks.now)
 }

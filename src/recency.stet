@@ -16,8 +16,6 @@ import ./trace { Trace, WorkerId }
 // A worker made `count` accesses from the position `start`, beginning at `tick`.
 data Run { tick: Int, start: Int, count: u32, worker: u32 }
 
-pub const longest_run = Int(u32.max_value())
-
 inline fn Run.end(self) -> Int { @start + @count }
 inline fn Run.last_date(self) -> Int { @tick + @count }
 inline fn Run.first(self, count: Int) -> Run { Run { ..self, count: u32(count) } }
