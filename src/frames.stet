@@ -76,28 +76,34 @@ pub fn Frames.new(traces: [Trace], shared_end: Size, count: FrameCount) -> Frame
 // Returns how far a worker is sure to find its pages, up to `limit`.
 pub inline fn Frames.hits_until(self, id: Int, progress: Progress, limit: Int) -> Int {
   end = min(limit, progress.next_fault)
+  suspect = @first_suspect(id, progress.position, end)
+  if suspect == end { end } else { @first_watched(@workers[id].accesses, suspect, end) }
+}
+
+// Returns the first of these accesses whose page may be watched, or `end`.
+pub inline fn Frames.first_suspect(self, id: Int, start: Int, end: Int) -> Int {
   if @watched_count == 0 { return end }
 
   items = @workers[id].items
-  var at = progress.position
-  while at < end {
-    items.prefetch(at + 48)
+  var at = start
+  loop {
     row = items[at..at + 16]
-    var suspects = masks.bitmask_x16(k => @watched_codes.has(row[k]))
-    while suspects != 0 {
-      position = at + suspects.trailing_zeros()
-      if position >= end or @is_watched(id, position) { return min(position, end) }
-      suspects &= suspects - 1
-    }
-
+    row.prefetch(64)
+    clear = masks.bitmask_x16(k => @watched_codes.has(row[k])).trailing_zeros()
+    if at + clear >= end { return end }
+    if clear < 16 { return at + clear }
     at += 16
+  }
+}
+
+fn Frames.first_watched(self, accesses: Codes, start: Int, end: Int) -> Int {
+  for at in start..end {
+    if @watched_codes.has(accesses.items[at]) and @shared[accesses.shared_page(at)].is_watched {
+      return at
+    }
   }
 
   end
-}
-
-inline fn Frames.is_watched(self, id: Int, position: Int) -> Bool {
-  @shared[@workers[id].accesses.shared_page(position)].is_watched
 }
 
 // Notes that a worker is making these accesses, from this tick.
@@ -117,7 +123,8 @@ pub inline fn Frames.look_up(
   edit worker = @workers[id]
   position = progress.position
   if position == worker.next_loss {
-    is_lost = worker.pass_loss()
+    is_lost = worker.is_marked()
+    worker.pass_loss()
     progress.next_fault = worker.next_fault()
     if not is_lost { return :present }
     if position >= worker.next_victim
@@ -135,6 +142,24 @@ pub inline fn Frames.look_up(
   }
 
   :requested(@request(id, position, now, edit disk))
+}
+
+// Moves a worker's `next_fault` on, if it's certainly at an own page that's missing. The caller
+// then makes the accesses before it, and requests the page.
+pub inline fn Frames.pass_sure_fault(edit self, id: Int, edit progress: Progress) -> Bool {
+  edit worker = @workers[id]
+  if progress.next_fault == worker.next_loss {
+    if worker.next_loss >= worker.next_victim or not worker.is_marked() { return false }
+    worker.pass_loss()
+  } else if progress.next_fault == worker.own_first.position and worker.own_first.code() != filler {
+    worker.own_first.prefetch()
+    worker.own_first.advance()
+  } else {
+    return false
+  }
+
+  progress.next_fault = worker.next_fault()
+  true
 }
 
 inline fn Worker.next_fault(self) -> Int {
@@ -175,7 +200,8 @@ fn Frames.look_up_shared(
   :present
 }
 
-inline fn Frames.request(edit self, id: Int, position: Int, now: Int, edit disk: Disk) -> Int {
+// Asks the disk for the page of a worker's access, and returns its arrival.
+pub inline fn Frames.request(edit self, id: Int, position: Int, now: Int, edit disk: Disk) -> Int {
   is_last_room = disk.read_count == @room
   arrival = disk.request(now)
   if @can_fill {
@@ -207,8 +233,12 @@ inline fn Worker.mark_loss(edit self, next_use: Int) {
   @next_victim = min(@next_victim, next_use)
 }
 
-// Moves `next_loss` on, and returns whether it was at a mark or only where a search had stopped.
-inline fn Worker.pass_loss(edit self) -> Bool {
+// Returns whether `next_loss` is at a mark, and not just where a search stopped.
+inline fn Worker.is_marked(self) -> Bool {
+  ((@losses[(@next_loss >> 6) & (@losses.size - 1)] >> (@next_loss & 63)) & 1) == 1
+}
+
+inline fn Worker.pass_loss(edit self) {
   (word, bit, last) = (@next_loss >> 6, @next_loss & 63, @losses.size - 1)
   here = @losses[word & last]
   @losses[word & last] = here & ~(u64(1) << bit)
@@ -218,8 +248,6 @@ inline fn Worker.pass_loss(edit self) -> Bool {
   } else {
     @next_loss = @search_losses(word + 1)
   }
-
-  ((here >> bit) & 1) == 1
 }
 
 inline fn Worker.search_losses(self, first: Int) -> Int {

@@ -30,6 +30,19 @@ inline fn Line.pop(edit self) -> Entry {
   entry
 }
 
+inline fn Line.rotate(edit self, until: u64, take_turn: fn(Entry) -> Int?) {
+  var front = @front, back = @back
+  while @slots[front].tick < until {
+    entry = copy @slots[front]
+    tick = take_turn(entry) else break
+    @slots[front].tick = vacant.tick
+    @slots[back] = Entry { tick: u64(tick), worker: entry.worker }
+    (front, back) = (@after(front), @after(back))
+  }
+
+  (@front, @back, @next_tick) = (front, back, @slots[front].tick)
+}
+
 fn Line.find(self, worker: WorkerId) -> Int? {
   var at = @front
   while at != @back and @slots[at].worker != worker { at = @after(at) }
@@ -108,21 +121,15 @@ fn Lineup.pop_with_riders(edit self) -> Entry {
   rider.entry
 }
 
-// While the next worker is one whose last turn was up too, this offers it to `take_turn`. That
-// returns the tick at which it's ready again, or none to leave it at the front.
-pub inline fn Lineup.rotate(edit self, take_turn: fn(Int) -> Int?) {
-  wake = min(min(@readers.next_tick, @next_rider), @pausers.next_tick)
-  edit line = @others
-  var front = line.front, back = line.back
-  while line.slots[front].tick < wake {
-    worker = line.slots[front].worker
-    end = take_turn(worker) else break
-    line.slots[front].tick = vacant.tick
-    line.slots[back] = Entry { tick: u64(end), worker }
-    (front, back) = (line.after(front), line.after(back))
-  }
+// These two offer the next worker and its tick to `take_turn`, for as long as it comes from the
+// same line. That returns the tick at which it joins that line again, or none to leave it at the
+// front.
+pub inline fn Lineup.rotate_others(edit self, take_turn: fn(Entry) -> Int?) {
+  @others.rotate(min(min(@readers.next_tick, @next_rider), @pausers.next_tick), take_turn)
+}
 
-  (line.front, line.back, line.next_tick) = (front, back, line.slots[front].tick)
+pub inline fn Lineup.rotate_readers(edit self, take_turn: fn(Entry) -> Int?) {
+  @readers.rotate(min(min(@others.next_tick, @next_rider), @pausers.next_tick), take_turn)
 }
 
 // Sends a worker to the back, unless it's still waiting. It needn't be in line.

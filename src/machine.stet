@@ -144,6 +144,9 @@ fn Machine.run_to(edit self, deadline: Int?, observe: fn(Event)) {
 // The frames' log is trimmed after at most this many ticks, and so at most this many runs.
 const ticks_at_once = 1 << 16
 
+// After a fault that comes this soon, the next turn probably ends in one too.
+const short_run = 16
+
 // This is the hot loop. It runs turns that end in a fault, a pause or the quantum, and returns any
 // other as soon as it finds it.
 simd fn Machine.run_plain_turns(edit self, deadline: Int) -> Turn? {
@@ -166,7 +169,9 @@ simd fn Machine.run_plain_turns(edit self, deadline: Int) -> Turn? {
       @run_whole_turns(horizon)
     } else if end == next_pause {
       @pause(id)
-    } else if not @fault(id) {
+    } else if @fault(id) {
+      if end - start < short_run { @run_faulting_turns(last_tick) }
+    } else {
       return turn
     }
   }
@@ -176,11 +181,12 @@ simd fn Machine.run_plain_turns(edit self, deadline: Int) -> Turn? {
 inline fn Machine.run_whole_turns(edit self, horizon: Int) {
   var now = @ticks.now
   (quantum, last_start) = (@quantum, horizon - @quantum)
-  @lineup.rotate(id => {
+  @lineup.rotate_others(entry => {
+    id = entry.worker
     edit progress = @progress[id]
     (start, end) = (progress.position, progress.position + quantum)
     if end > progress.next_pause or end > progress.quiet_end or now >= last_start { return none }
-    if @frames.hits_until(id, progress, end) < end { return none }
+    if end > progress.next_fault or @frames.first_suspect(id, start, end) < end { return none }
     progress.position = end
     @frames.touch(id, start, end, now)
     now += quantum
@@ -188,6 +194,34 @@ inline fn Machine.run_whole_turns(edit self, horizon: Int) {
   })
 
   @ticks.charge(now - @ticks.now, :work)
+}
+
+// The same for turns that begin with a read and end with a fault on an own page.
+simd fn Machine.run_faulting_turns(edit self, last_tick: Int) {
+  var now = @ticks.now, work = 0
+  @lineup.rotate_readers(entry => {
+    id = entry.worker
+    edit progress = @progress[id]
+    (start, end, begin) = (progress.position, progress.next_fault, max(now, Int(entry.tick)))
+    count = end - start
+    if count <= 0 or count >= @quantum or count >= min(last_tick, @frames.full_at) - begin {
+      return none
+    }
+
+    if end >= progress.next_pause or end > progress.quiet_end { return none }
+    if @frames.first_suspect(id, start, end) < end
+        or not @frames.pass_sure_fault(id, edit progress) {
+      return none
+    }
+
+    progress.position = end
+    @frames.touch(id, start, end, begin)
+    (now, work) = (begin + count, work + count)
+    @frames.request(id, end, now, edit @disk)
+  })
+
+  @ticks.charge(work, :work)
+  @ticks.charge(now - @ticks.now, :paging)
 }
 
 // Takes any turn as far as the next thing that happens, and returns it unless it's over.

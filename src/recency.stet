@@ -55,8 +55,9 @@ pub type Recency {
   candidates: List<Candidates> = List.filled(most_at_once + 1, Candidates {}),
 
   // Each shared page's last use as far as the runs before `dated_until` tell, or `end_of_time` if
-  // it has no frame and isn't on its way.
+  // it has no frame and isn't on its way. Some spare items take what's written for own pages.
   last_use: List<Int>,
+  laid: Laid = Laid {},
   dated_until: Int = 0,
   oldest_use: Int = 0,  // No shared page's last use is before this.
   credit: Int = 0,      // How many accesses have been dated since `oldest_use` was worked out.
@@ -70,7 +71,7 @@ pub fn Recency.new(traces: [Trace], shared_end: Size, frames: Size) -> Recency {
 
   // At most one run matters for each frame, but long traces can spare the memory for more.
   run_limit = 2 * frames + traces.sum(trace => trace.history.accesses.size / 1024)
-  Recency { workers, run_limit, last_use: List.filled(shared_end, end_of_time) }
+  Recency { workers, run_limit, last_use: List.filled(shared_end + short_run, end_of_time) }
 }
 
 pub inline fn Recency.add_run(edit self, worker: Int, start: Int, end: Int, now: Int) {
@@ -118,31 +119,53 @@ simd fn Recency.find_candidates(
   all: [Progress],
 ) -> Int {
   var found = 0, size = 0
-  while found < count and @first_run < @runs.size {
-    run = @runs[@first_run]
-    worker = @workers[run.worker]
-    var next = Candidates { start: run.start, worker: run.worker }
-    is_plain = run.last_date() < min(until, @oldest_use)
-    if is_plain and run.end() <= worker.reused_until {
-      @first_run += 1
-      continue
-    } else if is_plain and run.count <= 64 {
-      worker.items.prefetch(run.start + 96)
-      worker.items.prefetch(run.end() + 96)
-      next.bits = worker.last_uses(run, all[run.worker].position)
-      @first_run += 1
-    } else if run.tick < until {
-      next = @take_part(until, now, all[run.worker].position)
-    } else {
-      break
-    }
-
+  loop {
+    @first_run += find_in_plain_runs(
+      @runs[@first_run..],
+      min(until, @oldest_use),
+      @workers,
+      all,
+      count,
+      edit found,
+      edit @candidates,
+      edit size,
+    )
+    run = @runs.get(@first_run) else return found
+    if found >= count or run.tick >= until { return found }
+    next = @take_part(until, now, all[run.worker].position)
     @candidates[size] = next
     size += Int(next.bits != 0)
     found += next.bits.count_ones()
   }
+}
 
-  found
+// Does that for the first runs that are short or needless and end before `until`, and returns how
+// many it did.
+inline fn find_in_plain_runs(
+  runs: [Run],
+  until: Int,
+  workers: [Worker],
+  all: [Progress],
+  count: Int,
+  edit found: Int,
+  edit candidates: [Candidates],
+  edit size: Int,
+) -> Int {
+  require all.size == workers.size
+
+  for at, run in runs {
+    if found >= count or run.last_date() >= until { return at }
+    worker = workers[run.worker]
+    if run.end() <= worker.reused_until { continue }
+    if run.count > 64 { return at }
+    worker.items.prefetch(run.end() + 96)
+    bits = worker.last_uses(run, all[run.worker].position)
+    candidates[size] = Candidates { bits, start: run.start, worker: run.worker }
+    size += Int(bits != 0)
+    found += bits.count_ones()
+  }
+
+  runs.size
 }
 
 // Removes the start of the first run, whose worker is now at `position`.
@@ -161,7 +184,7 @@ simd fn Recency.take_part(edit self, until: Int, now: Int, position: Int) -> Can
   @first_run += Int(part.end() == whole.end())
   if part.end() > worker.reused_until {
     worker.reused_until = worker.accesses.skip_reused(part.end(), position)
-    for line in 0..5 { worker.items.prefetch(worker.reused_until + 32 * line) }
+    worker.prefetch(worker.reused_until)
   }
 
   Candidates { bits, start: part.start, worker: part.worker }
@@ -249,62 +272,72 @@ simd fn Recency.date_shared_pages(edit self, now: Int) {
   var undated = log[log.partition_point(run => run.tick < @dated_until)..]
   var sought = CodeRange.all_shared()
   @dated_until = now
-  prefetch_runs(undated.last_items(2 * runs_per_look), @workers)
+  shared_end = @last_use.size - short_run
   while not undated.is_empty() {
     older = undated[..max(undated.size - runs_per_look, 0)]
     latest = undated[older.size..]
-    count = date_runs(latest, @workers, sought, edit @last_use)
-    if count > 16 * runs_per_look {
-      prefetch_runs(older.last_items(2 * runs_per_look).first_items(runs_per_look), @workers)
+    count = latest.sum(run => Int(run.count))
+    if count <= short_run * runs_per_look and shared_end <= wide_shared {
+      date_short_runs(latest, @workers, edit @laid, edit @last_use)
+    } else {
+      for at in reverse older.size..undated.size {
+        if undated.get(at - 8) is some(run) { @workers[run.worker].prefetch(run.start) }
+        @workers[undated[at].worker].date(undated[at], sought, edit @last_use)
+      }
     }
 
     undated = older
-
     @credit += count
     if @credit < @last_use.size * (if undated.is_empty() { 1 } else { 32 }) / 8 { continue }
     @credit = 0
     var oldest = now
-    for date in @last_use { oldest = min(oldest, date) }
+    for date in @last_use[..shared_end] { oldest = min(oldest, date) }
     @oldest_use = oldest
-    lowest = @last_use.find_where(date => date <= latest[0].tick) else return
-    sought = CodeRange.of(lowest)
-      .including(@last_use.find_last_where(date => date <= latest[0].tick) else lowest)
+    lowest = @last_use[..shared_end].find_where(date => date <= latest[0].tick) else return
+    sought = CodeRange.of(lowest).including(
+      @last_use[..shared_end].find_last_where(date => date <= latest[0].tick) else lowest
+    )
   }
 }
 
-const runs_per_look = 16
+const runs_per_look = 32
 
-inline fn prefetch_runs(runs: [Run], workers: [Worker]) {
+inline fn Worker.prefetch(self, position: Int) {
+  for line in 0..4 { @items.prefetch(position + 32 * line) }
+}
+
+// Runs that are this short on average are laid end to end, and dated without a branch.
+const short_run = 8
+
+simd fn date_short_runs(runs: [Run], workers: [Worker], edit laid: Laid, edit last_use: [Int]) {
+  spare = u16(last_use.size - short_run)
+  var size = 0
   for run in runs {
-    items = workers[run.worker].items[run.start..]
-    for line in 0..4 { items.prefetch(32 * line) }
+    var rest = run
+    loop {
+      row = workers[run.worker].items[rest.start..rest.start + short_run]
+      row.prefetch(64)
+      var pages = [u16(0); short_run]
+      for k in 0..short_run { pages[k] = row[k] }
+      for k in 0..short_run { pages[k] = min(pages[k], spare +% u16(k)) }
+      edit pages_out = laid.pages[size..size + short_run]
+      edit dates_out = laid.dates[size..size + short_run]
+      for k in 0..short_run { pages_out[k] = pages[k] }
+
+      // Only lanes past the run's end can wrap, and they aren't used.
+      for k in 0..short_run { dates_out[k] = rest.tick +% (k + 1) }
+      size += min(Int(rest.count), short_run)
+      if rest.count <= short_run { break }
+      rest = rest.after(short_run)
+    }
   }
+
+  for at, page in laid.pages[..size] { last_use[page] = max(last_use[page], laid.dates[at]) }
 }
 
-const short_run = 16
+const laid_room = short_run * (runs_per_look + 1)
 
-// Returns how many accesses the runs have.
-simd fn date_runs(runs: [Run], workers: [Worker], sought: CodeRange, edit last_use: [Int]) -> Int {
-  require runs.size <= 64
-
-  // Most short runs have nothing to date, and are weeded out without a branch.
-  var total = 0, to_date: u64 = 0
-  for at, run in runs {
-    row = workers[run.worker].items[run.start..][..short_run]
-    row.prefetch(short_run + 48)
-    first_found = masks.bitmask_x16(k => sought.has(row[k])).trailing_zeros()
-    to_date |= u64(first_found < run.count) << at
-    total += run.count
-  }
-
-  while to_date != 0 {
-    run = runs[masks.first_set_bit(to_date)]
-    workers[run.worker].date(run, sought, edit last_use)
-    to_date = masks.clear_first_set_bit(to_date)
-  }
-
-  total
-}
+data Laid { pages: [u16; laid_room] = [0; laid_room], dates: [Int; laid_room] = [0; laid_room] }
 
 inline fn Worker.date(self, run: Run, sought: CodeRange, edit last_use: [Int]) {
   for done in 0..Int(run.count) by 64 {
