@@ -23,6 +23,7 @@ data Worker {
   stretches: [Stretch],
   shared_end: Int = 0,  // The demand needn't hear of the accesses before this position.
   last_access: Int,
+  window: Int,
   is_loose: Bool = false,
   set: Tracker,
 }
@@ -47,7 +48,10 @@ pub type Controller {
   // The next suspended worker fits if this covers the own pages and the demand, with what it wants.
   room_for_next: Int = 0,
 
-  pub readonly peak_total: Int,
+  // Until a page leaves a set or a worker stops, the total only grows, so its peak can wait.
+  is_growing: Bool = true,
+
+  peak_total: Int,
   pub readonly must_adjust: Bool = false,
 }
 
@@ -63,7 +67,12 @@ pub fn Controller.new(
   for trace in traces {
     history = trace.history
     last_access = history.accesses.size - 1
-    workers.push(Worker { stretches: history.own_sizes, last_access, set: Tracker.new(history) })
+    workers.push(Worker {
+      stretches: history.own_sizes,
+      last_access,
+      window: history.window,
+      set: Tracker.new(history),
+    })
   }
 
   var controller = Controller {
@@ -88,10 +97,17 @@ pub fn Controller.total(self) -> Int {
   @most_own + @demand.total
 }
 
-pub fn Controller.set_size(edit self, worker: WorkerId) -> Size {
+// Returns the highest total so far, or else the known peak. It settles the loose workers.
+pub inline fn Controller.peak(edit self, edit all: [Progress]) -> Int {
+  @settle(edit all)
+  if @is_growing { max(@peak_total, @total()) } else { @peak_total }
+}
+
+// Returns the size of the set of a worker that has just been moved.
+pub fn Controller.set_size(self, worker: WorkerId) -> Size {
   require @loose.is_empty()
 
-  @workers[worker].most + @shared_pages(worker).size
+  @workers[worker].most + @workers[worker].set.shared_pages().size
 }
 
 // Tracks a running worker's accesses up to `end`, and returns how far it got. It stops after one
@@ -111,6 +127,8 @@ pub simd fn Controller.loosen(edit self, id: Int, end: Int, edit progress: Progr
     return true
   }
 
+  if @is_growing and end > worker.window { return false }
+
   var at = 0
   while worker.stretches[at].end <= progress.quiet_end { at += 1 }
   var stretch = worker.stretches[at], least = stretch.least, most = stretch.most
@@ -128,7 +146,7 @@ pub simd fn Controller.loosen(edit self, id: Int, end: Int, edit progress: Progr
 
   // The lower bound is only needed while somebody is waiting to resume.
   if @roster.suspended.is_empty() {
-    worker.shared_end = nowhere
+    worker.shared_end = if @is_growing { worker.window } else { nowhere }
   } else {
     if end > worker.shared_end {
       worker.shared_end = worker.set.leave_early(
@@ -156,7 +174,8 @@ inline fn Controller.bound(edit self, id: Int, least: Int, most: Int) {
 
 // Tracks accesses one change at a time.
 simd fn Controller.follow(edit self, id: WorkerId, end: Size, edit all: [Progress]) -> Size {
-  @settle(edit all)
+  @peak_total = @peak(edit all)
+  @is_growing = false
   others = @most_own - @workers[id].most
   edit set = @workers[id].set
   while set.position < end and not @must_adjust {
@@ -196,7 +215,8 @@ inline fn Controller.make_exact(edit self, id: WorkerId, edit progress: Progress
 }
 
 fn Controller.set_bounds(edit self) {
-  ceiling = if @roster.running.size > 1 { min(@frames, @peak_total) } else { @peak_total }
+  peak = if @is_growing { Int.max_value() } else { @peak_total }
+  ceiling = if @roster.running.size > 1 { min(@frames, peak) } else { peak }
   @own_ceiling = ceiling - @shared_count
   @room_for_next =
     @roster.suspended.first().map(id => @frames - @workers[id].most) else Int.min_value()
@@ -227,6 +247,7 @@ pub fn Controller.adjust(edit self, edit all: [Progress]) -> Move? {
   match move {
     :suspended(worker) => {
       all[worker].quiet_end = never_quiet
+      @workers[worker].set.list_shared(edit @scratch)
       @count_set(worker, -1)
       if @roster.suspended.size == 1 { @want_set(worker, true) }
     }
@@ -249,13 +270,9 @@ fn Controller.total_with_next(self) -> Int {
 fn Controller.count_set(edit self, worker: WorkerId, change: Int) {
   @most_own += change * @workers[worker].most
   @least_own = @most_own
-  for page in @shared_pages(worker) { @demand.change(page, change) }
+  for page in @workers[worker].set.shared_pages() { @demand.change(page, change) }
 }
 
 fn Controller.want_set(edit self, worker: WorkerId, is_wanted: Bool) {
-  for page in @shared_pages(worker) { @demand.set_wanted(page, is_wanted) }
-}
-
-fn Controller.shared_pages(edit self, worker: WorkerId) -> List<SharedPage> {
-  @workers[worker].set.list_shared(edit @scratch)
+  for page in @workers[worker].set.shared_pages() { @demand.set_wanted(page, is_wanted) }
 }

@@ -46,7 +46,7 @@ pub fn replay(
   Outcome {
     ticks: machine.ticks,
     reads: machine.disk.reads_done(machine.ticks.now),
-    peak_total: machine.controller.peak_total,
+    peak_total: machine.controller.peak(edit machine.progress),
     suspensions: machine.suspensions,
     longest_suspension: machine.longest_suspension,
   }

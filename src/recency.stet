@@ -11,18 +11,8 @@ import masks
 import ./codes { CodeRange, Codes, SharedPage, far, never_again, nowhere, own, wide_shared }
 import ./disk { end_of_time }
 import ./progress { Progress }
+import ./run_log { Run, RunLog }
 import ./trace { Trace, WorkerId }
-
-// A worker made `count` accesses from the position `start`, beginning at `tick`.
-data Run { tick: Int, start: Int, count: u32, worker: u32 }
-
-inline fn Run.end(self) -> Int { @start + @count }
-inline fn Run.last_date(self) -> Int { @tick + @count }
-inline fn Run.first(self, count: Int) -> Run { Run { ..self, count: u32(count) } }
-
-inline fn Run.after(self, count: Int) -> Run {
-  Run { tick: @tick + count, start: @start + count, count: u32(@count - count), worker: @worker }
-}
 
 // A page arrives at `tick`, for the worker's access at `position`.
 data Arrival { tick: Int, position: Int, worker: Int }
@@ -47,9 +37,8 @@ pub const most_at_once = 256
 
 pub type Recency {
   workers: List<Worker>,
-  runs: List<Run> = [],  // The log is what follows `first_run` and `first_arrival`.
-  arrivals: List<Arrival> = [],
-  first_run: Int = 0,
+  runs: RunLog = RunLog.new(),
+  arrivals: List<Arrival> = [],  // Those before `first_arrival` have been removed.
   first_arrival: Int = 0,
   run_limit: Int,
   candidates: List<Candidates> = List.filled(most_at_once + 1, Candidates {}),
@@ -94,6 +83,7 @@ pub simd fn Recency.take_oldest(
   all: [Progress],
   edit victims: List<Victim>,
 ) {
+  @runs.remove(0)
   while victims.size < count {
     waiting = @arrivals[@first_arrival..]
     @first_arrival += waiting.find_where(arrival => not arrival.is_used(all)) else waiting.size
@@ -120,8 +110,9 @@ simd fn Recency.find_candidates(
 ) -> Int {
   var found = 0, size = 0
   loop {
-    @first_run += find_in_plain_runs(
-      @runs[@first_run..],
+    front = @runs.front()
+    plain = find_in_plain_runs(
+      front,
       min(until, @oldest_use),
       @workers,
       all,
@@ -130,8 +121,12 @@ simd fn Recency.find_candidates(
       edit @candidates,
       edit size,
     )
-    run = @runs.get(@first_run) else return found
+    is_all_plain = plain == front.size
+    @runs.remove(plain)
+    run: Run = @runs.front().first() else return found
     if found >= count or run.tick >= until { return found }
+    if is_all_plain { continue }
+
     next = @take_part(until, now, all[run.worker].position)
     @candidates[size] = next
     size += Int(next.bits != 0)
@@ -170,7 +165,7 @@ inline fn find_in_plain_runs(
 
 // Removes the start of the first run, whose worker is now at `position`.
 simd fn Recency.take_part(edit self, until: Int, now: Int, position: Int) -> Candidates {
-  whole = copy @runs[@first_run]
+  whole = copy @runs.front()[0]
   allowed = whole.first(min(Int(whole.count), until - whole.tick))
   if allowed.last_date() >= @oldest_use { @date_shared_pages(now) }
 
@@ -180,8 +175,7 @@ simd fn Recency.take_part(edit self, until: Int, now: Int, position: Int) -> Can
   part = rest.first(min(Int(rest.count), 64))
   bits = worker.candidates_in(part, position, @last_use, @oldest_use)
 
-  @runs[@first_run] = whole.after(part.end() - whole.start)
-  @first_run += Int(part.end() == whole.end())
+  @runs.remove_accesses(part.end() - whole.start)
   if part.end() > worker.reused_until {
     worker.reused_until = worker.accesses.skip_reused(part.end(), position)
     worker.prefetch(worker.reused_until)
@@ -268,12 +262,17 @@ fn Recency.take_shared(edit self, page: SharedPage, edit victims: List<Victim>) 
 // for fewer pages as it finds them.
 simd fn Recency.date_shared_pages(edit self, now: Int) {
   if @dated_until == now { return }
-  log = @runs[@first_run..]
-  var undated = log[log.partition_point(run => run.tick < @dated_until)..]
-  var sought = CodeRange.all_shared()
-  @dated_until = now
+  since = replace(edit @dated_until, now)
   shared_end = @last_use.size - short_run
-  while not undated.is_empty() {
+  var undated: [Run] = [], age: Size = 0, is_last_chunk = false, sought = CodeRange.all_shared()
+  while not (is_last_chunk and undated.is_empty()) {
+    if undated.is_empty() {
+      chunk = @runs.chunk_from_back(age) else break
+      undated = chunk[chunk.partition_point(run => run.tick < since)..]
+      (age, is_last_chunk) = (age + 1, undated.size < chunk.size)
+      continue
+    }
+
     older = undated[..max(undated.size - runs_per_look, 0)]
     latest = undated[older.size..]
     count = latest.sum(run => Int(run.count))
@@ -288,16 +287,23 @@ simd fn Recency.date_shared_pages(edit self, now: Int) {
 
     undated = older
     @credit += count
-    if @credit < @last_use.size * (if undated.is_empty() { 1 } else { 32 }) / 8 { continue }
-    @credit = 0
-    var oldest = now
-    for date in @last_use[..shared_end] { oldest = min(oldest, date) }
-    @oldest_use = oldest
+    if @credit < 4 * shared_end { continue }
+    (@oldest_use, @credit) = (earliest(@last_use[..shared_end], now), 0)
     lowest = @last_use[..shared_end].find_where(date => date <= latest[0].tick) else return
     sought = CodeRange.of(lowest).including(
       @last_use[..shared_end].find_last_where(date => date <= latest[0].tick) else lowest
     )
   }
+
+  if 8 * @credit >= shared_end {
+    (@oldest_use, @credit) = (earliest(@last_use[..shared_end], now), 0)
+  }
+}
+
+inline fn earliest(dates: [Int], now: Int) -> Int {
+  var oldest = now
+  for date in dates { oldest = min(oldest, date) }
+  oldest
 }
 
 const runs_per_look = 32
@@ -360,9 +366,7 @@ pub fn Recency.trim(edit self, now: Int, all: [Progress]) {
     if @arrivals.size > 2 * @workers.size { @arrivals.retain(arrival => not arrival.is_used(all)) }
   }
 
-  is_long = @runs.size - @first_run > @run_limit
-  if is_long or 2 * @first_run > @runs.size { @runs.remove_range(0, replace(edit @first_run, 0)) }
-  if is_long { @drop_needless_runs(now, all) }
+  if @runs.size() > @run_limit { @drop_needless_runs(now, all) }
 }
 
 simd fn Recency.drop_needless_runs(edit self, now: Int, all: [Progress]) {
@@ -379,5 +383,5 @@ simd fn Recency.drop_needless_runs(edit self, now: Int, all: [Progress]) {
     false
   })
 
-  @run_limit = max(@run_limit, 2 * @runs.size)
+  @run_limit = max(@run_limit, 2 * @runs.size())
 }

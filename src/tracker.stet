@@ -9,7 +9,7 @@ import ./marks { Cursor }
 data Tally { block: Size = 0, turnover: Turnover = Turnover {} }
 
 // The set's shared pages when they were last listed, and the marks that had been passed by then.
-data Listing { pages: List<SharedPage>, enters: Cursor, leaves: Cursor }
+data Listing { position: Size = 0, pages: List<SharedPage>, enters: Cursor, leaves: Cursor }
 
 pub type Tracker {
   history: read History,
@@ -105,8 +105,9 @@ inline fn Tracker.catch_up(edit self, change: fn(SharedPage, Int)) {
 
 // Lists the set's shared pages, from the last listing and the changes since. `counts` has a zero
 // for each SharedPage, before and after.
-pub fn Tracker.list_shared(edit self, edit counts: [Int]) -> List<SharedPage> {
+pub fn Tracker.list_shared(edit self, edit counts: [Int]) {
   edit listing = @listing
+  if replace(edit listing.position, @position) == @position { return }
   for page in listing.pages { counts[page] = 1 }
   listing.enters.advance_to(@position, @history.accesses, page => {
     if counts[page] == 0 { listing.pages.push(page) }
@@ -118,7 +119,13 @@ pub fn Tracker.list_shared(edit self, edit counts: [Int]) -> List<SharedPage> {
   })
 
   listing.pages.retain(page => replace(edit counts[page], 0) == 1)
-  listing.pages
+}
+
+// Returns what `list_shared` found.
+pub fn Tracker.shared_pages(self) -> [SharedPage] {
+  require @listing.position == @position
+
+  @listing.pages
 }
 
 // Reports that each shared page leaves, once the last access has been made.
