@@ -3,6 +3,7 @@
 // the next use of an own page, or the number of a shared one.
 import masks
 import ./slots { Slots, block_size, shared_page_of }
+import ./steps { short_numbers }
 
 // A shared page's number among all the workers' shared pages.
 pub type SharedPage = Size
@@ -73,15 +74,25 @@ pub simd fn Codes.new(
   for block in reverse 0..block_count {
     start = block * block_size
     count = min(block_size, size - start)
-    scratch.next_use.grow_to(slots.take_block(start, edit row) + 1, nowhere)
+    highest_slot = slots.take_block(start, edit row)
+    scratch.next_use.grow_to(highest_slot + 1, nowhere)
     measure_distances(row, count, start, edit scratch.next_use, edit distances)
 
     edit codes = slots.items[start..start + block_size]
-    for k in 0..block_size {
-      page = min(shared_page_of(row[k], short_shared_end), Int(wide_shared))
-      codes[k] = u16.wrap(if (row[k] & 1) == 1 { page } else { Int(own) +% distances[k] })
+    if highest_slot < 2 * short_numbers {
+      var own_codes = [u16(0); block_size]
+      for k in 0..block_size { own_codes[k] = own +% u16.wrap(distances[k]) }
+      for k in 0..block_size {
+        codes[k] = if (codes[k] & 1) == 1 { min(codes[k] >> 1, wide_shared) } else { own_codes[k] }
+      }
+    } else {
+      for k in 0..block_size {
+        page = min(shared_page_of(row[k], short_shared_end), Int(wide_shared))
+        codes[k] = u16.wrap(if (row[k] & 1) == 1 { page } else { Int(own) +% distances[k] })
+      }
     }
 
+    // These include every distance that has just wrapped.
     var unusual =
       masks.bitmask_x64(k => distances[k] > usual) | masks.bitmask_x64(k => codes[k] == wide_shared)
     while unusual != 0 {

@@ -19,6 +19,7 @@ pub type Scanner {
   ends: [u16; room] = [0; room],   // Where each word ends, from the start of the stride.
   tails: [u64; room] = [0; room],  // The eight bytes before each end.
   slots: [u16; room] = [0; room],
+  unknowns: [u64; room / 64] = [0; room / 64],  // A bit for each slot that's unknown.
 }
 
 pub fn Scanner.new() -> Scanner { Scanner {} }
@@ -45,10 +46,14 @@ pub inline fn Scanner.scan<E>(
     count = @find_words(text[at - 8..at + size + 127], size)
     @read_slots(count)
     var done: Size = 0
-    while @slots[done..count].find_unit(unknown) is some(known) {
-      slots.extend(@slots[done..done + known])
-      add_word(last_word(text[start..at + @ends[done + known]]), edit slots)
-      done += known + 1
+    for row, bits in @unknowns[..count.ceil_div(64)] {
+      var rest = bits
+      while rest != 0 and 64 * row + masks.first_set_bit(rest) < count {
+        word = 64 * row + masks.first_set_bit(rest)
+        slots.extend(@slots[done..word])
+        add_word(last_word(text[start..at + @ends[word]]), edit slots)
+        (done, rest) = (word + 1, masks.clear_first_set_bit(rest))
+      }
     }
 
     slots.extend(@slots[done..count])
@@ -98,36 +103,48 @@ simd fn Scanner.find_words(edit self, text: [u8], size: Size) -> Size {
 simd fn Scanner.read_slots(edit self, count: Size) {
   require count <= stride / 2
 
-  for at in 0..count by 8 {
-    var row = [u64(0); 8]
-    for k in 0..8 { row[k] = @tails[at + k] }
-    for k in 0..8 { row[k] = slot_of(row[k]) }
-    for k in 0..8 { @slots[at + k] = u16.wrap(row[k]) }
+  for at in 0..count by 16 {
+    var row = [u64(0); 16], firsts = [u32(0); 16], lasts = [u32(0); 16]
+    for k in 0..16 { row[k] = @tails[at + k] }
+    for k in 0..16 { firsts[k] = u32.wrap(row[k]) }
+    for k in 0..16 { lasts[k] = u32(row[k] >> 32) }
+    for k in 0..16 { lasts[k] = slot_of(firsts[k], lasts[k]) }
+    for k in 0..16 { @slots[at + k] = u16.wrap(lasts[k]) }
+  }
+
+  for at in 0..count by 64 {
+    @unknowns[at / 64] = masks.bitmask_x64(k => @slots[at + k] == unknown)
   }
 }
 
-const each_byte = u64(0x0101_0101_0101_0101)
+const each_byte = u32(0x0101_0101)
 
-// Reads bytes that end with a space, perhaps an s, and one to five digits. The last is the highest.
-// The bytes are lanes of one number, whose carries are masked off, so its arithmetic wraps.
-inline fn slot_of(tail: u64) -> u64 {
-  values = tail ^ (each_byte * '0')
+// Reads eight bytes that end with a space, perhaps an s, and one to five digits. They come as two
+// little-endian halves. The bytes of a half are lanes whose carries are masked off, so its
+// arithmetic wraps.
+inline fn slot_of(first: u32, last: u32) -> u32 {
+  values = last ^ (each_byte * '0')
   not_digits = (((values & (each_byte * 0x7f)) +% each_byte * 0x76) | values) & (each_byte * 0x80)
 
   // This covers the last byte that isn't a digit, and all those before it.
   var before = (not_digits <<% 1) -% (not_digits >> 7)
   before |= before >> 8
   before |= before >> 16
-  before |= before >> 32
-  prefix = before ^ (before >> 8)
 
+  fifth = (first >> 24) ^ '0'
+  has_fifth = (not_digits == 0) & (fifth < 10)
   digits = values & ~before
-  pairs = (digits *% 10 +% (digits >> 8)) & 0x00ff_00ff_00ff_00ff
-  number = ((pairs >> 16) & 0xff) * 10_000 + ((pairs >> 32) & 0xff) * 100 + (pairs >> 48)
+  pairs = ((digits <<% 3) +% (digits <<% 1) +% (digits >> 8)) & 0x00ff_00ff
+  number = (pairs & 0xff) * 100 + (pairs >> 16) + if has_fifth { fifth * 10_000 } else { 0 }
 
-  not_spaces = tail ^ (each_byte * ' ')
-  is_own = (not_spaces & prefix) == 0
-  is_shared = (((tail ^ (each_byte * 's')) & prefix) | (not_spaces & (prefix >> 8))) == 0
-  is_short = ((prefix & 0x00ff_ffff_ffff_0000) != 0) & (number < short_numbers)
-  if is_short & (is_own | is_shared) { 2 * number + u64(is_shared) } else { u64(unknown) }
+  // These are the two bytes before the digits.
+  var prefix = if has_fifth { first >> 8 } else { first >> 16 }
+  prefix = if not_digits >= 1 << 7 { (first >> 24) | (last <<% 8) } else { prefix }
+  prefix = if not_digits >= 1 << 15 { last } else { prefix }
+  prefix = if not_digits >= 1 << 23 { last >> 8 } else { prefix }
+
+  is_own = (prefix & 0xff00) == u32(' ') << 8
+  is_shared = (prefix & 0xffff) == ((u32('s') << 8) | ' ')
+  is_short = (not_digits < 1 << 31) & (number < short_numbers)
+  if is_short & (is_own | is_shared) { 2 * number + u32(is_shared) } else { u32(unknown) }
 }
