@@ -107,14 +107,10 @@ fn Alarms.refill(edit self) {
   if @later.pop(is_sooner) is some(entry) { @add_anywhere(entry) }
 }
 
-pub fn Alarms.tick_of(self, worker: Int) -> u64? {
-  if @workers[@front..@back].find(worker) is some(at) { return @ticks[@front + at] }
-  @later.unordered().first_where(entry => entry.worker == worker)?.tick
-}
-
 pub fn Alarms.remove(edit self, worker: Int) {
-  @later.retain(entry => entry.worker != worker, is_sooner)
-  ahead = @workers[@front..@back].find(worker) else return
+  ahead = @workers[@front..@back].find(worker)
+    else return @later.retain(entry => entry.worker != worker, is_sooner)
+
   @ticks.copy_items(@front, @front + 1, ahead)
   @workers.copy_items(@front, @front + 1, ahead)
   _ = @pop()

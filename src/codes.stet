@@ -21,15 +21,19 @@ pub const never_again = u16(0xffff)
 // A position that no trace reaches.
 pub const nowhere = 1 << 55
 
-const section_size = 4 * block_size
+const section_blocks = 4
+
+// `wide_from` counts the wide values in some blocks and all later ones, and `skips` those that come
+// before each of the blocks.
+data Section { wide_from: Size = 0, skips: [u8; section_blocks] = [0; section_blocks] }
 
 pub type Codes {
   pub readonly size: Size,
   pub readonly items: List<u16>,  // At least a block of padding follows the accesses.
   pub readonly longest_distance: Int,
-  highest: List<u16>,     // The highest code in each block.
-  wide: List<Int>,        // From the last access to the first.
-  wide_from: List<Size>,  // How many of those are in each section and the ones after it.
+  highest: List<u16>,       // The highest code in each block.
+  wide: List<Int>,          // From the last access to the first.
+  sections: List<Section>,  // This is empty if `wide` is.
 }
 
 // The codes of some shared pages, and of any that are numbered between them.
@@ -67,7 +71,7 @@ pub simd fn Codes.new(
   block_count = size.ceil_div(block_size)
   slots.items.reserve_exact((block_count + 1) * block_size - size)
   slots.items.grow_to((block_count + 1) * block_size, 0)
-  var highest = List.filled(block_count, u16(0)), wide = List<Int>(), wide_from = List<Size>()
+  var highest = List.filled(block_count, u16(0)), wide = List<Int>(), sections = List<Section>()
   var row = [0; block_size], distances = [1; block_size], longest = min(window, near)
   usual = longest
 
@@ -95,6 +99,7 @@ pub simd fn Codes.new(
     // These include every distance that has just wrapped.
     var unusual =
       masks.bitmask_x64(k => distances[k] > usual) | masks.bitmask_x64(k => codes[k] == wide_shared)
+    later_wide = wide.size
     while unusual != 0 {
       k = unusual.bit_width() - 1
       unusual ^= u64(1) << k
@@ -122,8 +127,12 @@ pub simd fn Codes.new(
     for k in 0..block_size { top = max(top, codes[k]) }
     highest[block] = top
     if not wide.is_empty() {
-      wide_from.grow_to(size.ceil_div(section_size), 0)
-      wide_from[start / section_size] = wide.size
+      sections.grow_to(block_count.ceil_div(section_blocks), Section {})
+      edit section = sections[block / section_blocks]
+      section.wide_from = wide.size
+      for edit skip in section.skips[block % section_blocks + 1..] {
+        skip += u8(wide.size - later_wide)
+      }
     }
   }
 
@@ -131,7 +140,7 @@ pub simd fn Codes.new(
     on_gap(none, replace(edit scratch.next_use[slot], nowhere), (slot & 1) == 1)
   }
 
-  Codes { size, items: take slots.items, longest_distance: longest, highest, wide, wide_from }
+  Codes { size, items: take slots.items, longest_distance: longest, highest, wide, sections }
 }
 
 inline fn measure_distances(
@@ -162,13 +171,12 @@ pub fn Codes.next_use(self, position: Size) -> Int {
 }
 
 fn Codes.wide_value(self, position: Size) -> Int {
-  section = position / section_size
-  var earlier = 0
-  for code in @items[section * section_size..position] {
-    earlier += Int((code == wide_shared) | (code == far))
-  }
-
-  @wide[@wide_from[section] - 1 - earlier]
+  block = position / block_size
+  row = @items[block * block_size..][..block_size]
+  is_wide = masks.bitmask_x64(k => (row[k] == wide_shared) | (row[k] == far))
+  earlier = (is_wide & ((u64(1) << (position % block_size)) - 1)).count_ones()
+  section = @sections[block / section_blocks]
+  @wide[section.wide_from - 1 - section.skips[block % section_blocks] - earlier]
 }
 
 // Returns a bit for each of the 64 accesses from `start` whose own page isn't used again before

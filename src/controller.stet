@@ -180,7 +180,7 @@ simd fn Controller.follow(edit self, id: WorkerId, end: Size, edit all: [Progres
   edit set = @workers[id].set
   while set.position < end and not @must_adjust {
     set.step(end, (page, change) => @demand.change(page, change))
-    own = others + set.own_size()
+    own = others + set.own_size
     @must_adjust = (own + @demand.total > @frames and @roster.running.size > 1)
       or own + @demand.total_with_wanted <= @room_for_next
 
@@ -210,7 +210,7 @@ inline fn Controller.make_exact(edit self, id: WorkerId, edit progress: Progress
   worker.shared_end = worker.set.next_shared_change()
   while worker.stretches[0].end <= worker.set.position { worker.stretches = worker.stretches[1..] }
   progress.quiet_end = min(min(worker.set.next_own_change(), worker.shared_end), worker.last_access)
-  size = worker.set.own_size()
+  size = worker.set.own_size
   @bound(id, size, size)
 }
 

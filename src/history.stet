@@ -11,13 +11,8 @@ import ./slots { Slots }
 
 pub type Window = Int where it >= 1
 
-// How many times one of a worker's own pages has entered its set, and how many times one has left.
-pub data Turnover { entered: Size = 0, left: Size = 0 }
-
-pub inline fn Turnover.size(self) -> Int { @entered - @left }
-
 // The 64 accesses from `start`, with a bit for each at which an own page enters or leaves.
-pub data Block { start: Size, enters: u64, leaves: u64, before: Turnover }
+pub data Block { start: Size, enters: u64, leaves: u64, size_before: u32 }
 
 // After each access from the end of the stretch before until `end`, the set has from `least` to
 // `most` own pages.
@@ -79,17 +74,16 @@ fn no_bits(size: Size) -> List<u64> { List.filled(size.ceil_div(64), u64(0)) }
 inline fn set_bit(edit bits: [u64], at: Size) { bits[at / 64] |= u64(1) << (at % 64) }
 
 fn blocks_of(enters: [u64], leaves: [u64]) -> List<Block> {
-  var blocks = List<Block>(), before = Turnover {}, count = 2
+  var blocks = List<Block>(), size = 0, count = 2
   for at, word in enters { count += Int((word | leaves[at]) != 0) }
   blocks.reserve_exact(count)
   for at, word in enters {
     if at > 0 and (word | leaves[at]) == 0 { continue }
-    blocks.push(Block { start: 64 * at, enters: word, leaves: leaves[at], before })
-    before.entered += word.count_ones()
-    before.left += leaves[at].count_ones()
+    blocks.push(Block { start: 64 * at, enters: word, leaves: leaves[at], size_before: u32(size) })
+    size += word.count_ones() - leaves[at].count_ones()
   }
 
-  blocks.push(Block { start: nowhere, enters: 0, leaves: 0, before })
+  blocks.push(Block { start: nowhere, enters: 0, leaves: 0, size_before: u32(size) })
   blocks
 }
 

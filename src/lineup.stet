@@ -132,17 +132,13 @@ pub inline fn Lineup.rotate_readers(edit self, take_turn: fn(Entry) -> Int?) {
   @readers.rotate(min(min(@others.next_tick, @next_rider), @pausers.next_tick), take_turn)
 }
 
-// Sends a worker to the back, unless it's still waiting. It needn't be in line.
-pub fn Lineup.requeue(edit self, worker: WorkerId, now: Int) {
-  wait_end = @readers.find(worker).map(at => @readers.slots[at].tick)
+// Returns when the read that a worker is in line for ends, or ended.
+pub fn Lineup.read_end(self, worker: WorkerId) -> u64? {
+  @readers.find(worker).map(at => @readers.slots[at].tick)
     else @riders.unordered().first_where(rider => rider.entry.worker == worker)?.entry.tick
-    else @pausers.tick_of(worker)
-  if wait_end is some(tick) and tick > u64(now) { return }
-  if wait_end is none { @others.remove(worker) } else { @remove(worker) }
-  @add_ready(worker, now)
 }
 
-fn Lineup.remove(edit self, worker: WorkerId) {
+pub fn Lineup.remove(edit self, worker: WorkerId) {
   @readers.remove(worker)
   @riders.retain(rider => rider.entry.worker != worker, is_earlier_rider)
   @next_rider = @riders.peek()?.entry.tick else vacant.tick

@@ -72,7 +72,9 @@ const endless = Int.max_value()
 data Worker {
   pause_ticks: Int = 0,  // The length of its next pause.
   pauses: [Pause],       // Those after that one.
+  pause_end: Int = 0,    // Of its latest pause.
   size: Size,
+  is_parked: Bool = false,  // It's suspended, and has left the line.
   suspended_at: Int? = none,
 }
 
@@ -227,7 +229,10 @@ simd fn Machine.run_faulting_turns(edit self, last_tick: Int) {
 // Takes any turn as far as the next thing that happens, and returns it unless it's over.
 simd fn Machine.continue_turn(edit self, turn: Turn, deadline: Int) -> Turn? {
   id = turn.worker
-  if @workers[id].suspended_at is not none { return none }
+  if @workers[id].suspended_at is not none {
+    @workers[id].is_parked = true
+    return none
+  }
 
   start = @progress[id].position
   last = start + min(min(deadline, @frames.full_at) - @ticks.now, ticks_at_once)
@@ -270,7 +275,8 @@ inline fn Machine.work(edit self, worker: Int, start: Int, end: Int) {
 }
 
 inline fn Machine.pause(edit self, id: Int) {
-  @lineup.add_pauser(id, @ticks.after(@workers[id].pause_ticks))
+  @workers[id].pause_end = @ticks.after(@workers[id].pause_ticks)
+  @lineup.add_pauser(id, @workers[id].pause_end)
   @progress[id].next_pause = @workers[id].take_pause()
 }
 
@@ -316,11 +322,19 @@ fn Machine.obey_controller(edit self, observe: fn(Event)) {
 fn Machine.suspend(edit self, worker: WorkerId) {
   @workers[worker].suspended_at = @ticks.now
   @suspensions += 1
-  if @turn?.worker == worker { @turn = none }
+  if @turn?.worker == worker { (@turn, @workers[worker].is_parked) = (none, true) }
 }
 
 fn Machine.resume(edit self, worker: WorkerId) {
   since = @workers[worker].suspended_at.take() else panic("only a suspended worker resumes")
   @longest_suspension = max(@longest_suspension, @ticks.now - since)
-  @lineup.requeue(worker, @ticks.now)
+
+  // It goes to the back, unless it's still waiting.
+  if not replace(edit @workers[worker].is_parked, false) {
+    if @workers[worker].pause_end > @ticks.now { return }
+    if @lineup.read_end(worker) is some(tick) and tick > u64(@ticks.now) { return }
+    @lineup.remove(worker)
+  }
+
+  @lineup.add_ready(worker, @ticks.now)
 }

@@ -2,11 +2,8 @@
 // ones are named, since other workers may hold them too.
 import masks
 import ./codes { SharedPage }
-import ./history { Block, History, Turnover }
+import ./history { Block, History }
 import ./marks { Cursor }
-
-// The turnover of own pages as of some position, and the block that the position is in or after.
-data Tally { block: Size = 0, turnover: Turnover = Turnover {} }
 
 // The set's shared pages when they were last listed, and the marks that had been passed by then.
 data Listing { position: Size = 0, pages: List<SharedPage>, enters: Cursor, leaves: Cursor }
@@ -15,7 +12,8 @@ pub type Tracker {
   history: read History,
   blocks: [Block],
   pub readonly position: Size = 0,  // How many of the accesses have been made.
-  tally: Tally = Tally {},
+  pub readonly own_size: Int = 0,
+  block: Size = 0,  // The one that the position is in or after.
   enters: Cursor,
   leaves: Cursor,
   listing: Listing,
@@ -27,32 +25,24 @@ pub fn Tracker.new(history: History) -> Tracker {
   Tracker { history, blocks: history.own_changes, enters, leaves, listing }
 }
 
-pub inline fn Tracker.own_size(self) -> Int { @tally.turnover.size() }
-
 pub fn Tracker.is_at_end(self) -> Bool { @position == @history.accesses.size }
 
-// Returns what the tally will be once the accesses before `end` have been made.
-inline fn Tracker.tally_at(self, end: Size) -> Tally {
-  var at = @tally.block
-  while @blocks[at + 1].start <= end { at += 1 }
-  block = @blocks[at]
-  made = bits_below(end - block.start)
-  Tally {
-    block: at,
-    turnover: Turnover {
-      entered: block.before.entered + (block.enters & made).count_ones(),
-      left: block.before.left + (block.leaves & made).count_ones(),
-    },
-  }
+inline fn Tracker.move_to(edit self, position: Size) {
+  while @blocks[@block + 1].start <= position { @block += 1 }
+  block = @blocks[@block]
+  made = bits_below(position - block.start)
+  @position = position
+  @own_size =
+    block.size_before + (block.enters & made).count_ones() - (block.leaves & made).count_ones()
 }
 
 inline fn bits_below(count: Int) -> u64 { ((u64(1) << (count & 63)) - 1) | (0 -% u64(count >= 64)) }
 
 pub inline fn Tracker.next_own_change(self) -> Int {
-  block = @blocks[@tally.block]
+  block = @blocks[@block]
   rest = (block.enters | block.leaves) & ~bits_below(@position - block.start)
   if rest != 0 { return block.start + masks.first_set_bit(rest) }
-  next = @blocks[@tally.block + 1]
+  next = @blocks[@block + 1]
   next.start + masks.first_set_bit(next.enters | next.leaves)
 }
 
@@ -63,8 +53,7 @@ pub inline fn Tracker.next_shared_change(self) -> Int {
 // Makes accesses up to `end`, but stops after one that may change the set. It calls `change` with
 // 1 for a shared page that enters, and -1 for one that leaves.
 pub inline fn Tracker.step(edit self, end: Size, change: fn(SharedPage, Int)) {
-  @position = min(min(@next_own_change(), @next_shared_change()) + 1, end)
-  @tally = @tally_at(@position)
+  @move_to(min(min(@next_own_change(), @next_shared_change()) + 1, end))
   @catch_up(change)
 }
 
@@ -93,7 +82,7 @@ pub inline fn Tracker.leave_early(
 // Jumps to a position. It reports the shared changes on the way that haven't been, and takes back
 // those that were reported early.
 pub inline fn Tracker.settle(edit self, position: Size, change: fn(SharedPage, Int)) {
-  (@position, @tally) = (position, @tally_at(position))
+  @move_to(position)
   @leaves.retreat_to(@position - @history.window, @history.accesses, page => change(page, 1))
   @catch_up(change)
 }
@@ -144,7 +133,7 @@ pub simd fn measure(history: History) -> Sizes {
     start = set.position
     set.step(history.accesses.size, (_, change) => { shared_size += change })
     sum += size * (set.position - 1 - start)
-    size = set.own_size() + shared_size
+    size = set.own_size + shared_size
     sum += size
     peak = max(peak, size)
   }

@@ -14,7 +14,7 @@ test "the set is the pages in the window, and each shared change is reported" (
   for done in 1..=slots.size {
     set.step(done, (page, change) => { holders[page] += change })
     expected = Set.of(slots[..done].last_items(window))
-    expect set.own_size() == expected.count(slot => slot % 2 == 0)
+    expect set.own_size == expected.count(slot => slot % 2 == 0)
     for page in 0..4 { expect holders[page] == Int(expected.has(u16(2 * page + 1))) }
   }
 
