@@ -101,3 +101,37 @@ test "a sale is replayed as the plain version does" {
   expect_same_replays(text, server)
   expect_same_trials(text, server)
 }
+
+test "pages that are used again after more accesses than a code or a mark can count" {
+  text = "a: 1 s1 2 3{" 4 5 s2".repeat(16_400)} 3 6{" 4".repeat(70_000)} 7 s3 2 s1 1 3\n"
+    + "b: 1 ~30000 2 ~30000 3 s1 ~30000 4 ~30000 1"
+  window = each(40_000, 100_000)
+  expect_same_replays(text, Server { frames: each(7, 10), read_ticks: 3, quantum: 1 << 40, window })
+}
+
+test "more shared pages than codes can number, and own pages with long names" {
+  var rng = random.new(1), text = ""
+  for worker in 0..2 {
+    text.add("\nw{worker}:")
+    for _ in 0..5000 {
+      text.add(" s{16_300 + rng.below(200)} s{1_000_000 + rng.below(9000)} {rng.below(1 << 20)}")
+    }
+  }
+
+  expect_same_replays(text, Server {
+    frames: each(40, 3000),
+    read_ticks: 2,
+    quantum: 9,
+    window: 2500,
+  })
+}
+
+test "reads and pauses that bring the clock close to its end" {
+  late = Int.max_value() - 400
+  server = Server { frames: 2, read_ticks: 10, quantum: Int.max_value(), window: Int.max_value() }
+  expect_same_replays("a: ~{late} 1 s1 2 s2 1 s1\nb: s1 1 ~{late} s1 s2 1", server)
+
+  // With one frame, the third read would end after the deadline and the clock too.
+  slow = Server { ..server, frames: 1, read_ticks: Int.max_value() / 2 - 9 }
+  expect_same_trials("a: s1 s2 s1\nb: s2 s1 s2", slow)
+}

@@ -19,3 +19,9 @@ expect_work() {
 awk 'BEGIN { for (i = 0; i < 3000000; i++) print "a:", i % 1500000 }' > wide.txt
 "$PROGRAM" run wide.txt --frames 1000000 --window 1000000 | expect_work 3000000
 "$PROGRAM" measure wide.txt --window 1000000 | grep -Eq '^a +3,000,000 +1,500,000 +0 +1,000,000 '
+
+# A file is read in pieces on every core, and a pipe in order. Both give the chart that the plain
+# version printed.
+"$PROGRAM" sample --workers 100 --accesses 100000 > sale.txt
+[ "$("$PROGRAM" find sale.txt --frames 1500 | cksum)" = "997628957 16445" ]
+[ "$(cat sale.txt | "$PROGRAM" find - --frames 1500 | cksum)" = "997628957 16445" ]
