@@ -16,7 +16,7 @@
 
 ## Rules that must always hold
 1. A worker's working set is exactly the pages in its last window of accesses, and keeping it up to
-   date takes constant time per access.
+   date takes constant time per access, averaged over its trace.
 2. A page that several workers share counts once toward the total.
 3. While the running workers' sets don't fit, workers are suspended whole, down to the last one.
 4. A worker resumes only when its measured working set fits, or when nothing else is running.
@@ -39,3 +39,5 @@
 - When a tick ends, workers whose page has come become ready first, in the order they asked. Next come
   those whose pauses ended, in the file's order, and then one whose turn is up. Then the controller acts.
 - A replay that would reach tick 2^63 is refused.
+- Traces with 2^32 different pages or more are refused. The line that's named may come after the one
+  that reached that number.

@@ -59,22 +59,36 @@ that can't be replayed, and 2 for a wrong option or a file that can't be read.
 NOTES.md has the finer points, and the choices that the spec left open.
 
 ## What's proved
-- A working set is exactly the different pages in its window. Updating it allocates nothing.
-- The total counts a page once, however many workers hold it.
+- The count of shared pages has each once, however many workers hold it.
 - Given the totals, a worker is suspended exactly when they don't fit and it isn't alone. One resumes
   only if it fits or nothing else is running, and only from the front of the line that it joined at
   the back.
 - Useful work, paging wait and idleness add up to the clock.
 - Given the trials, the number that fit stops just before the first that loses too much work.
+- Stepping a working set to its next change allocates nothing.
 
-The rest is only tested. That includes feeding the sets to the totals, stopping a suspended worker,
-choosing what a tick counts as, the frames, the disk, and that a replay makes every access and ends.
-Those are compared with a plain server that steps a tick at a time, on generated traces. Reading the
-traces and printing the results are tested by example. That an access finds its page in a frame is
-checked on every access. Constant time per access isn't proved: the update has no loop, and a script
-runs it with a window of a million pages.
+The rest is only tested. That includes that a working set is exactly its window's pages, feeding the
+sets to the totals, asking for a move whenever one is due, stopping a suspended worker, choosing what
+a tick counts as, the frames, the disk, and that a replay makes every access and ends. Those are
+compared on generated traces with a model that steps a tick at a time, and with src/plain/, which is
+the program as it was before it was tuned. Only tests use that, and its working set is proved exact.
+Reading the traces is compared with it too, and printing the results is tested by example. Constant
+time per access isn't proved: a script runs it with a window of a million pages.
 
 ## Speed
-On one 4-core machine, `run` took 3 s and 400 MB for 100 workers with a million accesses each. `find`
-took 31 s, since it replays every number of workers, and so grows with their square. Random accesses
-to millions of pages miss the cache, and are up to 100 times slower.
+These are for one shared 4-core machine, whose times vary by a quarter or more.
+
+| Traces | `find` | `run` |
+|-|-|-|
+| `sample --workers 100 --accesses 1000000`, at 1,500 frames | 4.0 s, 225 MB | 4.3 s, 222 MB |
+| 48 workers with 500,000 accesses and sets of 9,400 pages, at 131,072 frames, a window of 50,000 and 20 ticks a read | 1.8 s, 96 MB | 0.75 s, 86 MB |
+
+Reading works out once when each page is next used (src/codes.stet) and how each working set changes
+(src/history.stet). A replay then costs time for each turn and each fault, and seldom for an access
+(src/frames.stet, src/controller.stet). `find` replays every number of workers, on all the cores, and
+so grows with their square. Nearly all of the first `run` is 43 million faults without control, on one
+core.
+
+Memory is a little over two bytes an access. It's more with a window of only a few accesses, a pause
+at every access, or hundreds of thousands of pages in use at once. A server with a single frame is the
+slowest kind, at about half a microsecond an access.

@@ -2,8 +2,8 @@
 import masks
 import ./codes { Codes, SharedPage, own, wide_shared }
 
-// `gap` is the distance from the mark before. One that's too long is split by fillers, and a last
-// filler stands just past the trace's end.
+// `gap` is the distance from the mark before, and `code` is the access's. One that's too long is
+// split by fillers, and a last filler stands just past the trace's end.
 pub data Mark { gap: u16, code: u16 }
 
 // No access has this code, since no distance is 0.

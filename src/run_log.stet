@@ -39,10 +39,10 @@ fn RunLog.start_chunk(edit self) {
   @latest.reserve_exact(chunk_size)
 }
 
-// Returns some of the first runs, and none only if the log is empty.
+// Returns some of the first runs. There are none only if the log was empty at the last `remove`.
 pub inline fn RunLog.front(self) -> [Run] { @oldest[@removed..] }
 
-// Removes this many of the runs that `front` gave. Call it before `front` if runs have been pushed.
+// Removes this many of the runs that `front` gave, which may be 0.
 pub inline fn RunLog.remove(edit self, count: Int) {
   @removed += count
   if @removed == @oldest.size { @finish_chunk() }

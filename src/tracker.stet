@@ -53,6 +53,8 @@ pub inline fn Tracker.next_shared_change(self) -> Int {
 // Makes accesses up to `end`, but stops after one that may change the set. It calls `change` with
 // 1 for a shared page that enters, and -1 for one that leaves.
 pub inline fn Tracker.step(edit self, end: Size, change: fn(SharedPage, Int)) {
+  claim never allocates
+
   @move_to(min(min(@next_own_change(), @next_shared_change()) + 1, end))
   @catch_up(change)
 }

@@ -64,7 +64,6 @@ pub fn WorkingSet.is_at_end(self) -> Bool { @position == @accesses.size }
 pub inline fn WorkingSet.advance(edit self) -> Change {
   require @position < @accesses.size
   claim @position == old @position + 1 and @accesses == old @accesses and @window == old @window
-  claim never allocates
 
   start = max(@position - @window, 0)
   page = @accesses[@position]
