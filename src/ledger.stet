@@ -24,6 +24,14 @@ pub inline fn Ledger.charge(edit self, ticks: Int, use: Use) {
   require ticks >= 0
   claim fails == (old @now + ticks > Int.max_value())
   claim if succeeds { @now == old @now + ticks }
+  claim if fails { identical(self, old self) }
+
+  // The ticks go to the use that's named, and to no other.
+  claim if succeeds {
+    @work == old @work + (if use is :work { ticks } else { 0 })
+      and @paging == old @paging + (if use is :paging { ticks } else { 0 })
+      and @idle == old @idle + (if use is :idle { ticks } else { 0 })
+  }
 
   @now = @after(ticks)
   match use {

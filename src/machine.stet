@@ -263,12 +263,23 @@ simd fn Machine.continue_turn(edit self, turn: Turn, deadline: Int) -> Turn? {
 }
 
 inline fn Machine.wait_until(edit self, tick: Int) {
+  // A tick without an access is paging wait while the disk is busy, and idle after that.
+  spec before = old @ticks
+  spec free_at = min(max(old @disk.busy_until, before.now), tick)
+  claim succeeds and @ticks.now == tick and @ticks.work == before.work
+  claim @ticks.paging == before.paging + (free_at - before.now)
+  claim @ticks.idle == before.idle + (tick - free_at)
+
   if tick <= @disk.busy_until { return @ticks.charge(tick - @ticks.now, :paging) }
   @ticks.charge(max(@disk.busy_until - @ticks.now, 0), :paging)
   @ticks.charge(tick - @ticks.now, :idle)
 }
 
 inline fn Machine.work(edit self, worker: Int, start: Int, end: Int) {
+  // Each access is one tick of useful work.
+  claim if succeeds { @ticks.work == old @ticks.work + (end - start) }
+  claim @ticks.paging == old @ticks.paging and @ticks.idle == old @ticks.idle
+
   @progress[worker].position = end
   if end > start { @frames.touch(worker, start, end, @ticks.now) }
   @ticks.charge(end - start, :work)
