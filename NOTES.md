@@ -16,7 +16,7 @@
 
 ## Rules that must always hold
 1. A worker's working set is exactly the pages in its last window of accesses, and keeping it up to
-   date takes constant time per access, averaged over its trace.
+   date takes constant time per access.
 2. A page that several workers share counts once toward the total.
 3. While the running workers' sets don't fit, workers are suspended whole, down to the last one.
 4. A worker resumes only when its measured working set fits, or when nothing else is running.

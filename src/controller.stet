@@ -17,6 +17,10 @@ import ./tracker { Tracker }
 // A suspended worker's `quiet_end`, which even a turn without accesses is past.
 const never_quiet = -1
 
+// The most accesses that are tracked at once. The bounds look this far ahead, and that work is lost
+// if the very next access calls for a move. So it mustn't grow with the quantum or the trace.
+pub const reach = 512
+
 data Worker {
   least: Int = 0,  // These bound its own pages, until its `quiet_end`.
   most: Int = 0,
@@ -113,6 +117,8 @@ pub fn Controller.set_size(self, worker: WorkerId) -> Size {
 // Tracks a running worker's accesses up to `end`, and returns how far it got. It stops after one
 // that calls for a move, and then sets `must_adjust`.
 pub fn Controller.track(edit self, id: WorkerId, end: Size, edit all: [Progress]) -> Size {
+  require 0 <= end - all[id].position <= reach
+
   if end <= all[id].quiet_end or @loosen(id, end, edit all[id]) or not @is_needed { return end }
   @follow(id, end, edit all)
 }

@@ -3,7 +3,7 @@
 // An access takes one tick. Nothing else takes the processor's time: a worker that faults or pauses
 // gives way at once. Time isn't stepped a tick at a time, but jumps to the next thing that happens.
 import ./codes { nowhere }
-import ./controller { Controller }
+import ./controller { Controller, reach }
 import ./disk { Disk, ReadTicks, end_of_time }
 import ./frames { FrameCount, Frames }
 import ./history { Window }
@@ -153,6 +153,7 @@ const short_run = 16
 // other as soon as it finds it.
 simd fn Machine.run_plain_turns(edit self, deadline: Int) -> Turn? {
   last_tick = @ticks.now + min(deadline - @ticks.now, ticks_at_once)
+  longest = min(@quantum, reach)
   loop {
     entry = @lineup.pop()
     if entry.tick > u64(@ticks.now) { @wait_until(min(Int(entry.tick), deadline)) }
@@ -160,9 +161,9 @@ simd fn Machine.run_plain_turns(edit self, deadline: Int) -> Turn? {
     id = entry.worker
     Progress { position: start, next_pause, quiet_end, .. } = copy @progress[id]
     turn = Turn { worker: id, end: start + @quantum }
-    end = @frames.hits_until(id, @progress[id], min(turn.end, next_pause))
+    end = @frames.hits_until(id, @progress[id], min(start + longest, next_pause))
     horizon = min(last_tick, @frames.full_at)
-    if end - start >= horizon - @ticks.now { return turn }
+    if end - start >= min(horizon - @ticks.now, reach) { return turn }
     if end > quiet_end and not @controller.loosen(id, end, edit @progress[id]) { return turn }
 
     @work(id, start, end)
@@ -235,7 +236,7 @@ simd fn Machine.continue_turn(edit self, turn: Turn, deadline: Int) -> Turn? {
   }
 
   start = @progress[id].position
-  last = start + min(min(deadline, @frames.full_at) - @ticks.now, ticks_at_once)
+  last = start + min(min(deadline, @frames.full_at) - @ticks.now, reach)
   hits_end =
     @frames.hits_until(id, @progress[id], min(min(turn.end, @progress[id].next_pause), last))
   if hits_end > start {
