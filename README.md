@@ -41,6 +41,9 @@ can cost work too, as in row 4, where the sets overflow by a little and a whole 
 Each command has `--help`, and `-` reads the traces from standard input. The exit code is 1 for traces
 that can't be replayed, and 2 for a wrong option or a file that can't be read.
 
+With `--check`, `run` and `find` check at each access that it's its worker's next, and that its page is
+in a frame. A breach would be a bug in this program, and stops it with the exit code 101.
+
 ## Traces
     # 4 and 5 are web-1's own pages, s9 is shared, and ~200 is a pause of 200 ticks.
     web-1: 4 5 s9 ~200 4

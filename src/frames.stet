@@ -7,6 +7,7 @@
 // its turn comes is reprieved, and those behind it move up, so the evictions are still exactly
 // LRU's.
 import masks
+import ./audit { Audit }
 import ./codes { CodeRange, Codes, SharedPage, nowhere, wide_shared }
 import ./disk { Disk, end_of_time }
 import ./marks { Cursor, filler }
@@ -52,9 +53,15 @@ pub type Frames {
 
   // The tick at which a page arrives that there's no room for.
   pub readonly full_at: Int = end_of_time,
+  audit: Box<Audit>?,
 }
 
-pub fn Frames.new(traces: [Trace], shared_end: Size, count: FrameCount) -> Frames {
+pub fn Frames.new(
+  traces: [Trace],
+  shared_end: Size,
+  count: FrameCount,
+  is_checked: Bool,
+) -> Frames {
   can_fill = page_count(traces) > count
   var workers = List<Worker>(), shared = List.filled(shared_end, Shared {})
   for trace in traces {
@@ -70,7 +77,8 @@ pub fn Frames.new(traces: [Trace], shared_end: Size, count: FrameCount) -> Frame
   }
 
   recency = if can_fill { Recency.new(traces, shared_end, count) } else { Recency.new([], 0, 0) }
-  Frames { workers, shared, can_fill, recency, room: count }
+  audit = if is_checked { Box.of(Audit.new(traces, shared_end, count)) } else { none }
+  Frames { workers, shared, can_fill, recency, room: count, audit }
 }
 
 // Returns how far a worker is sure to find its pages, up to `limit`.
@@ -108,6 +116,10 @@ fn Frames.first_watched(self, accesses: Codes, start: Int, end: Int) -> Int {
 
 // Notes that a worker is making these accesses, from this tick.
 pub inline fn Frames.touch(edit self, id: Int, start: Int, end: Int, now: Int) {
+  if edit @audit is some(audit) {
+    audit.touch(id, start, end, now) catch breach { panic("{breach.message}") }
+  }
+
   if @can_fill { @recency.add_run(id, start, end, now) }
 }
 
@@ -204,6 +216,10 @@ fn Frames.look_up_shared(
 pub inline fn Frames.request(edit self, id: Int, position: Int, now: Int, edit disk: Disk) -> Int {
   is_last_room = disk.read_count == @room
   arrival = disk.request(now)
+  if edit @audit is some(audit) {
+    audit.request(id, position, now, arrival) catch breach { panic("{breach.message}") }
+  }
+
   if @can_fill {
     if is_last_room { @full_at = arrival }
     @recency.add_arrival(id, position, arrival)

@@ -9,7 +9,7 @@ test "a page has to be read exactly when it isn't among the most recently used" 
 ) {
   names = ["0"].map(name => "{name}") + pages.map(page => "{if page < 3 { "" } else { "s" }}{page}")
   workload = workload_of("a: {names.join(" ")}")
-  var frames = Frames.new(workload.traces, workload.shared_end, count), disk = Disk.new(1)
+  var frames = Frames.new(workload.traces, workload.shared_end, count, true), disk = Disk.new(1)
   var by_age = List<Text>(), now = 0, all = [Progress {}]
   for at, name in names {
     reads = disk.read_count

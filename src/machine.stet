@@ -15,7 +15,13 @@ import ./trace { Pause, Trace, WorkerId, Workload }
 
 pub type Quantum = Int where it >= 1
 
-pub data Server { frames: FrameCount, read_ticks: ReadTicks, quantum: Quantum, window: Window }
+pub data Server {
+  frames: FrameCount,
+  read_ticks: ReadTicks,
+  quantum: Quantum,
+  window: Window,
+  is_checked: Bool = true,  // Whether an Audit looks at each access.
+}
 
 // `unlimited` has all the frames that it can use, so it shows what the others lose to paging.
 pub type Mode = uncontrolled | controlled | unlimited
@@ -123,7 +129,7 @@ fn Machine.new(
   Machine {
     quantum: min(server.quantum, nowhere),  // No trace is long enough to tell the difference.
     controller: Controller.new(traces, shared_end, frames_believed, known_peak),
-    frames: Frames.new(traces, shared_end, frames),
+    frames: Frames.new(traces, shared_end, frames, server.is_checked),
     disk: Disk.new(server.read_ticks),
     workers,
     progress,

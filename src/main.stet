@@ -38,6 +38,7 @@ data ServerOptions {
   read_ticks: ReadTicks = 100,  // how long the disk takes to read a page, where an access takes 1
   quantum: Quantum = 100,  // the most accesses that a worker makes in one turn
   window: Window = default_window,  // a working set covers a worker's last N accesses
+  check: Bool,  // check at each access that its page is in a frame, which is slower
 }
 
 data RunOptions {
@@ -57,7 +58,13 @@ data SampleOptions {
 Command is cli.Cli
 
 fn ServerOptions.server(self) -> Server {
-  Server { frames: @frames, read_ticks: @read_ticks, quantum: @quantum, window: @window }
+  Server {
+    frames: @frames,
+    read_ticks: @read_ticks,
+    quantum: @quantum,
+    window: @window,
+    is_checked: @check,
+  }
 }
 
 fn execute(command: Command) {

@@ -12,12 +12,12 @@ expect_work() {
   '
 }
 
-"$PROGRAM" sample --workers 100 --accesses 200000 | "$PROGRAM" run - --frames 1500 | expect_work 20000000
-"$PROGRAM" sample --workers 10000 --accesses 100 | "$PROGRAM" run - --frames 5000 | expect_work 1000000
+"$PROGRAM" sample --workers 100 --accesses 200000 | "$PROGRAM" run - --frames 1500 --check | expect_work 20000000
+"$PROGRAM" sample --workers 10000 --accesses 100 | "$PROGRAM" run - --frames 5000 --check | expect_work 1000000
 
 # Searching a window of a million pages at each access would take hours.
 awk 'BEGIN { for (i = 0; i < 3000000; i++) print "a:", i % 1500000 }' > wide.txt
-"$PROGRAM" run wide.txt --frames 1000000 --window 1000000 | expect_work 3000000
+"$PROGRAM" run wide.txt --frames 1000000 --window 1000000 --check | expect_work 3000000
 "$PROGRAM" measure wide.txt --window 1000000 | grep -Eq '^a +3,000,000 +1,500,000 +0 +1,000,000 '
 
 # A file is read in pieces on every core, and a pipe in order. Both give the chart that the plain

@@ -1,4 +1,5 @@
-// This folder is the program as it was before it was tuned. Only tests use it.
+// This folder is the program as it was before it was tuned. Only tests use it, apart from its
+// frames.
 //
 // Replays traces on a server with one processor, which takes the ready workers in turn.
 //
