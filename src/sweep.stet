@@ -19,6 +19,9 @@ pub fn trials(workload: Workload, server: Server) -> List<Trial> {
 }
 
 fn Trial.new(workload: Workload, workers: Size, server: Server) -> Trial {
+  tested claim same as Trial.in_full
+
+  // Frames that hold every page are as good as unlimited ones.
   unlimited = machine.replay(workload, workers, server, :unlimited, none, _ => {})
   if page_count(workload.traces[..workers]) <= server.frames {
     return Trial { workers, uncontrolled: unlimited.ticks, controlled: unlimited.ticks, unlimited }
@@ -33,6 +36,15 @@ fn Trial.new(workload: Workload, workers: Size, server: Server) -> Trial {
     machine.replay_ticks(workload, workers, server, :uncontrolled, deadline).0
   }
 
+  Trial { workers, uncontrolled, controlled, unlimited }
+}
+
+// Makes all three replays, with nothing skipped. Only the claim above uses it.
+fn Trial.in_full(workload: Workload, workers: Size, server: Server) -> Trial {
+  unlimited = machine.replay(workload, workers, server, :unlimited, none, _ => {})
+  deadline = unlimited.ticks.now
+  uncontrolled = machine.replay(workload, workers, server, :uncontrolled, deadline, _ => {}).ticks
+  controlled = machine.replay(workload, workers, server, :controlled, deadline, _ => {}).ticks
   Trial { workers, uncontrolled, controlled, unlimited }
 }
 

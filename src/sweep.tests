@@ -1,3 +1,4 @@
+import random
 import ./fixtures { workload_of }
 
 fn fit(text: Str, frames: Int, allowed_loss: Percent = 25) -> Int {
@@ -29,4 +30,32 @@ test "a loss of exactly the allowed share still fits" {
 
 test "the first number that thrashes decides, even if a later worker hides it" {
   expect fit("a:{" 1 2".repeat(20)}\nb: ~90000 1", 1) == 0
+}
+
+// Every number of frames is tried, so each skip is tried on both sides of where it begins.
+test "a replay that's skipped would have come out the same" {
+  var rng = random.new(each(0..4)), roomy = 0, unsuspended = 0, unskipped = 0
+  for _ in 0..40 {
+    var text = ""
+    for worker in 0..rng.between(1, 4) {
+      text.add("\nw{worker}: 0")
+      for _ in 0..rng.below(25) {
+        text.add(" {["", "", "s", "~"][rng.below(4)]}{rng.below(4)}")
+      }
+    }
+
+    (read_ticks, quantum, window) = (rng.between(1, 5), rng.between(1, 5), rng.between(1, 10))
+    workload = workload_of(text, window)
+    (workers, pages) = (workload.traces.size, page_count(workload.traces))
+    for frames in 1..=pages + 1 {
+      server = Server { frames, read_ticks, quantum, window }
+      trial = Trial.in_full(workload, workers, server)
+      expect Trial.new(workload, workers, server) == trial
+      roomy += Int(frames >= pages)
+      unsuspended += Int(trial.unlimited.peak_total <= frames < pages)
+      unskipped += Int(trial.controlled != trial.uncontrolled)
+    }
+  }
+
+  expect roomy > 20 and unsuspended > 20 and unskipped > 20
 }
