@@ -14,6 +14,6 @@ test "shared pages with long names follow the short ones, however many there are
   var slots = Slots { items: List.filled(40 * places.size, u16(0)) }
   for at, place in places { slots.set_long(40 * at, place, true) }
   var scratch = Scratch {}
-  accesses = Codes.new(slots, 5, 1, edit scratch, (_, _, _) => {})
+  accesses = Codes.new(slots, 5, 1, edit scratch).0
   for at, place in places { expect accesses.shared_page(40 * at) == 5 + place }
 }

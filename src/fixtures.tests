@@ -1,9 +1,11 @@
 // Helpers that several modules' tests share.
-import ./codes { Scratch }
+import ./gaps { Scratch }
 import ./history { History, Window }
 import ./piece { Piece }
 import ./slots { Slots }
+import ./steps { short_numbers }
 import ./trace { Parser, Workload }
+import ./codes
 
 pub fn workload_of(text: Str, window: Window = 1) -> Workload {
   var parser = Parser.new()
@@ -14,7 +16,7 @@ pub fn workload_of(text: Str, window: Window = 1) -> Workload {
 // An even slot is an own page, and an odd one is the shared page with half that number.
 pub fn history_of(items: [u16], window: Window) -> History {
   var scratch = Scratch {}
-  History.new(Slots { items }, 0, window, edit scratch)
+  History.new(Slots { items }, short_numbers, window, edit scratch)
 }
 
 // Decodes each worker's accesses. Its own pages are numbered in order of first use, and so are the

@@ -5,7 +5,8 @@
 // within that distance, and enters at the next use. Nothing is searched, so an access costs the
 // same for any window.
 import masks
-import ./codes { Codes, Scratch, nowhere }
+import ./codes { Codes, nowhere }
+import ./gaps { Scratch }
 import ./marks { Mark }
 import ./slots { Slots }
 
@@ -37,41 +38,26 @@ pub fn History.new(
   full_window: Window,
   edit scratch: Scratch,
 ) -> History {
+  proved require scratch.is_clean()
+  claim scratch.is_clean()
+
   size = slots.items.size
   window = min(full_window, size)
-  var own_firsts = no_bits(size), own_enters = no_bits(size), own_leaves = no_bits(size)
-  var shared_firsts = no_bits(size), shared_enters = no_bits(size), shared_leaves = no_bits(size)
-
-  accesses = Codes.new(slots, short_shared_end, window, edit scratch, (after, until, is_shared) => {
-    if is_shared {
-      if until is some(use) { set_bit(edit shared_enters, use) }
-      if until is some(use) and after is none { set_bit(edit shared_firsts, use) }
-      if after is some(use) { set_bit(edit shared_leaves, use) }
-    } else {
-      if until is some(use) { set_bit(edit own_enters, use) }
-      if until is some(use) and after is none { set_bit(edit own_firsts, use) }
-      if after is some(use) and use + window < size { set_bit(edit own_leaves, use + window) }
-    }
-  })
-
-  own_changes = blocks_of(own_enters, own_leaves)
+  (accesses, gaps, firsts) = Codes.new(slots, short_shared_end, window, edit scratch)
+  own_changes = blocks_of(gaps.own_enters.words, gaps.own_leaves.words)
   History {
     window,
-    own_firsts: marks.of_bits(own_firsts, accesses),
-    shared_firsts: marks.of_bits(shared_firsts, accesses),
-    own_count: own_firsts.sum(word => word.count_ones()),
-    shared_count: shared_firsts.sum(word => word.count_ones()),
+    own_firsts: marks.of_bits(firsts.own.words, accesses),
+    shared_firsts: marks.of_bits(firsts.shared.words, accesses),
+    own_count: firsts.own.words.sum(word => word.count_ones()),
+    shared_count: firsts.shared.words.sum(word => word.count_ones()),
     own_sizes: stretches_of(own_changes),
     own_changes,
-    shared_enters: marks.of_bits(shared_enters, accesses),
-    shared_leaves: marks.of_bits(shared_leaves, accesses),
+    shared_enters: marks.of_bits(gaps.shared_enters.words, accesses),
+    shared_leaves: marks.of_bits(gaps.shared_lapses.words, accesses),
     accesses,
   }
 }
-
-fn no_bits(size: Size) -> List<u64> { List.filled(size.ceil_div(64), u64(0)) }
-
-inline fn set_bit(edit bits: [u64], at: Size) { bits[at / 64] |= u64(1) << (at % 64) }
 
 fn blocks_of(enters: [u64], leaves: [u64]) -> List<Block> {
   var blocks = List<Block>(), size = 0, count = 2

@@ -1,6 +1,6 @@
 // Reads workers' memory traces. A line such as "web-1: 4 5 s9 ~200 4" adds to the trace of web-1,
 // which uses its own pages 4 and 5 and the shared page 9, pauses for 200 ticks, and uses 4 again.
-import ./codes { Scratch }
+import ./gaps { Scratch }
 import ./history { History, Window }
 import ./marks { Cursor }
 import ./piece { PageName, Piece, Problem }
@@ -99,6 +99,8 @@ pub fn Parser.finish(take self, window: Window) -> Workload {
   jobs.parallel_chunks(jobs.size.ceil_div(batch_count), (_, edit batch) => {
     var scratch = Scratch {}
     for edit job in batch {
+      invariant scratch.is_clean()
+
       accesses = replace(edit job.draft.slots, Slots {})
       job.history = History.new(accesses, @short_shared_end, window, edit scratch)
     }

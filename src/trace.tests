@@ -1,4 +1,5 @@
 import ./fixtures { accesses_of, workload_of }
+import ./codes
 
 test "a shared page has one number, and each worker's own pages have theirs" {
   workload = workload_of("a: 7 s7 7\nb: s7 7 s8")

@@ -1,0 +1,55 @@
+// A bit for each of a worker's accesses.
+
+pub data Bits { words: List<u64> }
+
+pub spec fn Bits.has(self, at: Int) -> Bool {
+  0 <= at < 64 * @words.size and has_bit(@words[at / 64], at % 64)
+}
+
+pub fn Bits.new(size: Size) -> Bits {
+  claim result.words.size == size.ceil_div(64)
+  claim every at: Int { not result.has(at) }
+
+  Bits { words: List.filled(size.ceil_div(64), u64(0)) }
+}
+
+pub inline fn Bits.add(edit self, at: Int) {
+  claim @words.size == old @words.size and 0 <= at < 64 * @words.size
+  claim every other: Int { @has(other) == (other == at or (old self).has(other)) }
+
+  place = Size(at)
+  @words[place / 64] |= u64(1) << (place % 64)
+}
+
+// Clears the highest bit that's set, and returns its place.
+pub inline fn take_last_bit(edit word: u64) -> Int {
+  require word != 0
+  claim has_bit(old word, result) and every k in result + 1..64 { not has_bit(old word, k) }
+  claim every k in 0..64 { has_bit(word, k) == (has_bit(old word, k) and k != result) }
+
+  k = word.bit_width() - 1
+  word ^= u64(1) << k
+  k
+}
+
+// How many of a word's lowest `count` bits are set.
+pub spec fn ones_below(word: u64, count: Int) -> Int {
+  if count <= 0 { 0 } else { ones_below(word, count - 1) + Int(has_bit(word, count - 1)) }
+}
+
+pub proof fn counts_low_ones(word: u64, count: Int) {
+  require 0 <= count < 64
+  decreases count
+  claim (word & ((u64(1) << count) - 1)).count_ones() == ones_below(word, count)
+
+  if count > 0 {
+    counts_low_ones(word, count - 1)
+    counts_one_more(word, count - 1)
+  }
+}
+
+proof fn counts_one_more(word: u64, k: Int) {
+  require 0 <= k < 63
+  claim (word & ((u64(1) << (k + 1)) - 1)).count_ones()
+    == (word & ((u64(1) << k) - 1)).count_ones() + Int(has_bit(word, k))
+}

@@ -1,0 +1,114 @@
+// What a working set is, for claims to refer to. Nothing here runs.
+
+// One worker's pages in order of access, and its window. An own page is an even number, and the
+// SharedPage n is 2n + 1.
+pub spec data Uses { pages: List<Int>, window: Int }
+
+// Every page's number is below this.
+pub const page_limit = 1 << 58
+
+// Whether a page is in the working set once `position` accesses have been made.
+pub spec fn Uses.holds(self, position: Int, page: Int) -> Bool {
+  opaque
+  any at in max(position - @window, 0)..min(position, @pages.size) { @pages[at] == page }
+}
+
+pub spec fn Uses.holds_shared(self, position: Int, page: Int) -> Bool {
+  @holds(position, 2 * page + 1)
+}
+
+// How many own pages are in the working set.
+pub spec fn Uses.own_size(self, position: Int) -> Int {
+  opaque
+
+  claim result >= 0
+
+  range_list(0, page_limit).count(page => page % 2 == 0 and @holds(position, page))
+}
+
+pub spec fn Uses.is_valid(self) -> Bool {
+  1 <= @window <= @pages.size and every page in @pages { 0 <= page < page_limit }
+}
+
+// The same accesses, with a window that nothing leaves.
+pub spec fn Uses.whole(self) -> Uses { Uses { pages: @pages, window: @pages.size } }
+
+// Whether an access's page had no use in the window before it.
+pub spec fn Uses.enters(self, at: Int) -> Bool {
+  opaque
+  0 <= at < @pages.size and every other in max(at - @window, 0)..at { @pages[other] != @pages[at] }
+}
+
+// Whether it has none in the window after it.
+pub spec fn Uses.lapses(self, at: Int) -> Bool {
+  opaque
+  0 <= at < @pages.size
+    and every other in at + 1..min(at + @window + 1, @pages.size) { @pages[other] != @pages[at] }
+}
+
+pub spec fn Uses.is_own(self, at: Int) -> Bool { 0 <= at < @pages.size and @pages[at] % 2 == 0 }
+
+pub spec fn Uses.own_enters(self, at: Int) -> Bool { @is_own(at) and @enters(at) }
+
+pub spec fn Uses.own_leaves(self, at: Int) -> Bool {
+  at < @pages.size and @is_own(at - @window) and @lapses(at - @window)
+}
+
+pub spec fn Uses.shared_enters(self, at: Int) -> Bool { not @is_own(at) and @enters(at) }
+
+pub spec fn Uses.shared_lapses(self, at: Int) -> Bool { not @is_own(at) and @lapses(at) }
+
+// The program cuts a window down to the trace's length, which changes no set.
+pub proof fn long_windows_agree(uses: Uses, position: Int, page: Int) {
+  require position <= uses.pages.size <= uses.window
+  claim uses.whole().holds(position, page) == uses.holds(position, page)
+}
+
+pub proof fn starts_empty(uses: Uses) { claim uses.own_size(0) == 0 }
+
+// An access changes the set only by its own page, and by that of the access a window before.
+pub proof fn slides(uses: Uses, at: Int, page: Int) {
+  require uses.is_valid(), 0 <= at < uses.pages.size
+  claim Int(uses.holds(at + 1, page))
+    == Int(uses.holds(at, page))
+      + Int(uses.pages[at] == page and uses.enters(at))
+      - Int(
+        at >= uses.window and uses.pages[at - uses.window] == page and uses.lapses(at - uses.window)
+      )
+}
+
+pub proof fn own_size_slides(uses: Uses, at: Int) {
+  require uses.is_valid(), 0 <= at < uses.pages.size
+  claim uses.own_size(at + 1)
+    == uses.own_size(at) + Int(uses.own_enters(at)) - Int(uses.own_leaves(at))
+
+  own_count_slides(uses, at, page_limit)
+}
+
+proof fn own_count_slides(uses: Uses, at: Int, limit: Int) {
+  require uses.is_valid(), 0 <= at < uses.pages.size, limit >= 0
+  decreases limit
+  claim range_list(0, limit).count(page => page % 2 == 0 and uses.holds(at + 1, page))
+    == range_list(0, limit).count(page => page % 2 == 0 and uses.holds(at, page))
+      + Int(uses.own_enters(at) and uses.pages[at] < limit)
+      - Int(uses.own_leaves(at) and uses.pages[at - uses.window] < limit)
+
+  if limit > 0 {
+    own_count_slides(uses, at, limit - 1)
+    slides(uses, at, limit - 1)
+  }
+}
+
+pub proof fn is_within_whole(uses: Uses, position: Int, page: Int) {
+  claim if uses.holds(position, page) { uses.whole().holds(uses.pages.size, page) }
+}
+
+pub proof fn own_size_is_within_whole(uses: Uses, position: Int) {
+  claim uses.own_size(position) <= uses.whole().own_size(uses.pages.size)
+
+  prove every page in 0..page_limit {
+    if uses.holds(position, page) { uses.whole().holds(uses.pages.size, page) }
+  } by {
+    is_within_whole(uses, position, page)
+  }
+}
