@@ -21,6 +21,28 @@ pub inline fn Bits.add(edit self, at: Int) {
   @words[place / 64] |= u64(1) << (place % 64)
 }
 
+pub spec fn Bits.count_before(self, end: Int) -> Int {
+  if end <= 0 { 0 } else { @count_before(end - 1) + Int(@has(end - 1)) }
+}
+
+pub fn Bits.count(self) -> Size {
+  claim result == @count_before(64 * @words.size)
+
+  var count = 0
+  for at, word in @words {
+    invariant count == @count_before(64 * at)
+
+    proof {
+      counts_word(self, at, 64)
+      counts_all_ones(word)
+    }
+
+    count += word.count_ones()
+  }
+
+  count
+}
+
 // Clears the highest bit that's set, and returns its place.
 pub inline fn take_last_bit(edit word: u64) -> Int {
   require word != 0
@@ -52,4 +74,24 @@ proof fn counts_one_more(word: u64, k: Int) {
   require 0 <= k < 63
   claim (word & ((u64(1) << (k + 1)) - 1)).count_ones()
     == (word & ((u64(1) << k) - 1)).count_ones() + Int(has_bit(word, k))
+}
+
+pub proof fn counts_all_ones(word: u64) {
+  claim word.count_ones() == ones_below(word, 64)
+
+  counts_low_ones(word, 63)
+  counts_last_one(word)
+}
+
+proof fn counts_last_one(word: u64) {
+  claim word.count_ones() == (word & ((u64(1) << 63) - 1)).count_ones() + Int(has_bit(word, 63))
+}
+
+proof fn counts_word(all: Bits, at: Int, count: Int) {
+  require 0 <= at < all.words.size, 0 <= count <= 64
+  decreases count
+  claim all.count_before(64 * at + count)
+    == all.count_before(64 * at) + ones_below(all.words[at], count)
+
+  if count > 0 { counts_word(all, at, count - 1) }
 }

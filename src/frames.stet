@@ -233,8 +233,8 @@ fn Worker.pass_shared_first(edit self, shared: [Shared], now: Int) {
   edit first = @shared_first
   first.advance()
   while first.position < @accesses.size {
-    if first.code() != filler {
-      arrival = shared[first.shared_page(@accesses)].arrival else return
+    if first.shared_page(@accesses) is some(page) {
+      arrival = shared[page].arrival else return
       if arrival > now { return }
     }
 

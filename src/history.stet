@@ -7,7 +7,7 @@
 import masks
 import ./codes { Codes, nowhere }
 import ./gaps { Scratch }
-import ./marks { Mark }
+import ./marks { Marks }
 import ./slots { Slots }
 
 pub type Window = Int where it >= 1
@@ -21,15 +21,15 @@ pub data Stretch { end: Int, least: u32, most: u32 }
 
 pub data History {
   accesses: Codes,
-  window: Size,  // This is at most the number of accesses, since a longer one acts the same.
-  own_firsts: List<Mark>,  // The first use of each page.
-  shared_firsts: List<Mark>,
+  window: Size,       // This is at most the number of accesses, since a longer one acts the same.
+  own_firsts: Marks,  // The first use of each page.
+  shared_firsts: Marks,
   own_count: Size,
   shared_count: Size,
   own_changes: List<Block>,  // The first block, those with changes, and one that's never reached.
   own_sizes: List<Stretch>,
-  shared_enters: List<Mark>,
-  shared_leaves: List<Mark>,  // The uses that a page leaves `window` accesses after.
+  shared_enters: Marks,
+  shared_leaves: Marks,  // The uses that a page leaves `window` accesses after.
 }
 
 pub fn History.new(
@@ -47,14 +47,14 @@ pub fn History.new(
   own_changes = blocks_of(gaps.own_enters.words, gaps.own_leaves.words)
   History {
     window,
-    own_firsts: marks.of_bits(firsts.own.words, accesses),
-    shared_firsts: marks.of_bits(firsts.shared.words, accesses),
-    own_count: firsts.own.words.sum(word => word.count_ones()),
-    shared_count: firsts.shared.words.sum(word => word.count_ones()),
+    own_firsts: Marks.new(firsts.own, accesses),
+    shared_firsts: Marks.new(firsts.shared, accesses),
+    own_count: firsts.own.count(),
+    shared_count: firsts.shared.count(),
     own_sizes: stretches_of(own_changes),
     own_changes,
-    shared_enters: marks.of_bits(gaps.shared_enters.words, accesses),
-    shared_leaves: marks.of_bits(gaps.shared_lapses.words, accesses),
+    shared_enters: Marks.new(gaps.shared_enters, accesses),
+    shared_leaves: Marks.new(gaps.shared_lapses, accesses),
     accesses,
   }
 }
