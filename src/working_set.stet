@@ -17,13 +17,27 @@ pub spec fn Uses.holds_shared(self, position: Int, page: Int) -> Bool {
   @holds(position, 2 * page + 1)
 }
 
-// How many own pages are in the working set.
+// How many own pages are in the working set. That stays as it is after the last access.
 pub spec fn Uses.own_size(self, position: Int) -> Int {
   opaque
 
   claim result >= 0
 
-  range_list(0, page_limit).count(page => page % 2 == 0 and @holds(position, page))
+  @count_below(page_limit, 0, min(position, @pages.size))
+}
+
+// The same for shared pages.
+pub spec fn Uses.shared_size(self, position: Int) -> Int {
+  opaque
+  @count_below(page_limit, 1, min(position, @pages.size))
+}
+
+spec fn Uses.count_below(self, limit: Int, parity: Int, position: Int) -> Int {
+  opaque
+
+  claim result >= 0
+
+  range_list(0, limit).count(page => page % 2 == parity and @holds(position, page))
 }
 
 pub spec fn Uses.is_valid(self) -> Bool {
@@ -64,37 +78,47 @@ pub proof fn long_windows_agree(uses: Uses, position: Int, page: Int) {
   claim uses.whole().holds(position, page) == uses.holds(position, page)
 }
 
-pub proof fn starts_empty(uses: Uses) { claim uses.own_size(0) == 0 }
+pub proof fn starts_empty(uses: Uses) { claim uses.own_size(0) == 0 and uses.shared_size(0) == 0 }
 
 // An access changes the set only by its own page, and by that of the access a window before.
 pub proof fn slides(uses: Uses, at: Int, page: Int) {
-  require uses.is_valid(), 0 <= at < uses.pages.size
+  require uses.is_valid(), at >= 0
   claim Int(uses.holds(at + 1, page))
     == Int(uses.holds(at, page))
-      + Int(uses.pages[at] == page and uses.enters(at))
-      - Int(
-        at >= uses.window and uses.pages[at - uses.window] == page and uses.lapses(at - uses.window)
-      )
+      + Int(uses.enters(at) and uses.pages.get(at) == page)
+      - Int(uses.lapses(at - uses.window) and uses.pages.get(at - uses.window) == page)
 }
 
-pub proof fn own_size_slides(uses: Uses, at: Int) {
-  require uses.is_valid(), 0 <= at < uses.pages.size
+pub proof fn sizes_slide(uses: Uses, at: Int) {
+  require uses.is_valid(), at >= 0
   claim uses.own_size(at + 1)
     == uses.own_size(at) + Int(uses.own_enters(at)) - Int(uses.own_leaves(at))
+  claim if at < uses.pages.size {
+    uses.shared_size(at + 1)
+      == uses.shared_size(at)
+        + Int(uses.shared_enters(at))
+        - Int(uses.shared_lapses(at - uses.window))
+  }
 
-  own_count_slides(uses, at, page_limit)
+  if at < uses.pages.size {
+    count_slides(uses, at, page_limit, 0)
+    count_slides(uses, at, page_limit, 1)
+  }
 }
 
-proof fn own_count_slides(uses: Uses, at: Int, limit: Int) {
+proof fn count_slides(uses: Uses, at: Int, limit: Int, parity: Int) {
+  spec oldest = uses.pages.get(at - uses.window) else 0
+
   require uses.is_valid(), 0 <= at < uses.pages.size, limit >= 0
   decreases limit
-  claim range_list(0, limit).count(page => page % 2 == 0 and uses.holds(at + 1, page))
-    == range_list(0, limit).count(page => page % 2 == 0 and uses.holds(at, page))
-      + Int(uses.own_enters(at) and uses.pages[at] < limit)
-      - Int(uses.own_leaves(at) and uses.pages[at - uses.window] < limit)
+
+  claim uses.count_below(limit, parity, at + 1)
+    == uses.count_below(limit, parity, at)
+      + Int(uses.enters(at) and uses.pages[at] < limit and uses.pages[at] % 2 == parity)
+      - Int(uses.lapses(at - uses.window) and oldest < limit and oldest % 2 == parity)
 
   if limit > 0 {
-    own_count_slides(uses, at, limit - 1)
+    count_slides(uses, at, limit - 1, parity)
     slides(uses, at, limit - 1)
   }
 }
@@ -107,8 +131,10 @@ pub proof fn own_size_is_within_whole(uses: Uses, position: Int) {
   claim uses.own_size(position) <= uses.whole().own_size(uses.pages.size)
 
   prove every page in 0..page_limit {
-    if uses.holds(position, page) { uses.whole().holds(uses.pages.size, page) }
+    if uses.holds(min(position, uses.pages.size), page) {
+      uses.whole().holds(uses.pages.size, page)
+    }
   } by {
-    is_within_whole(uses, position, page)
+    is_within_whole(uses, min(position, uses.pages.size), page)
   }
 }
