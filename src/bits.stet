@@ -59,7 +59,27 @@ pub spec fn ones_below(word: u64, count: Int) -> Int {
   if count <= 0 { 0 } else { ones_below(word, count - 1) + Int(has_bit(word, count - 1)) }
 }
 
-pub proof fn counts_low_ones(word: u64, count: Int) {
+// Returns a word whose lowest `count` bits are set. The count may be over 64.
+pub inline fn bits_below(count: Int) -> u64 {
+  claim if count >= 0 {
+    result == if count >= 64 { u64.max_value() } else { (u64(1) << count) - 1 }
+  }
+
+  claim if count >= 0 {
+    every k in 0..64 { has_bit(result, k) == (k < count) }
+  }
+
+  ((u64(1) << (count & 63)) - 1) | (0 -% u64(count >= 64))
+}
+
+pub inline fn count_below(word: u64, count: Int) -> Int {
+  claim if count >= 0 { result == ones_below(word, min(count, 64)) }
+
+  proof if 0 <= count < 64 { counts_low_ones(word, count) } else { counts_all_ones(word) }
+  (word & bits_below(count)).count_ones()
+}
+
+proof fn counts_low_ones(word: u64, count: Int) {
   require 0 <= count < 64
   decreases count
   claim (word & ((u64(1) << count) - 1)).count_ones() == ones_below(word, count)

@@ -155,11 +155,7 @@ pub simd fn Controller.loosen(edit self, id: Int, end: Int, edit progress: Progr
     worker.shared_end = if @is_growing { worker.window } else { nowhere }
   } else {
     if end > worker.shared_end {
-      worker.shared_end = worker.set.leave_early(
-        progress.position,
-        end,
-        (page, change) => @demand.change(page, change),
-      )
+      worker.shared_end = worker.set.leave_early(progress.position, end, edit @demand)
     }
 
     fewest = @least_own + min(least - worker.least, 0) + @demand.total_with_wanted
@@ -185,7 +181,9 @@ simd fn Controller.follow(edit self, id: WorkerId, end: Size, edit all: [Progres
   others = @most_own - @workers[id].most
   edit set = @workers[id].set
   while set.position < end and not @must_adjust {
-    set.step(end, (page, change) => @demand.change(page, change))
+    change = set.step(end)
+    if change.entered is some(page) { @demand.change(page, 1) }
+    if change.left is some(page) { @demand.change(page, -1) }
     own = others + set.own_size
     @must_adjust = (own + @demand.total > @frames and @roster.running.size > 1)
       or own + @demand.total_with_wanted <= @room_for_next
@@ -204,7 +202,7 @@ simd fn Controller.follow(edit self, id: WorkerId, end: Size, edit all: [Progres
 // Makes the totals exact.
 simd fn Controller.settle(edit self, edit all: [Progress]) {
   while @loose.pop() is some(id) {
-    @workers[id].set.settle(all[id].position, (page, change) => @demand.change(page, change))
+    @workers[id].set.settle(all[id].position, edit @demand)
     @make_exact(id, edit all[id])
   }
 }
@@ -235,7 +233,7 @@ pub fn Controller.finish(edit self, id: WorkerId, edit all: [Progress]) {
   @settle(edit all)
   @roster.finish(id)
   @bound(id, 0, 0)
-  @workers[id].set.leave_all((page, change) => @demand.change(page, change))
+  @workers[id].set.leave_all(edit @demand)
 }
 
 // Suspends or resumes one worker. Call this until it returns none. A move takes time in proportion

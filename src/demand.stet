@@ -16,13 +16,27 @@ pub type Demand {
   claim @total == @pages.count(usage => usage.holders > 0)
   claim @total_with_wanted == @pages.count(usage => usage.holders > 0 or usage.is_wanted)
 
+pub spec fn Demand.holders(self, page: Int) -> Int { @pages.get(page)?.holders else 0 }
+
+pub spec fn Demand.wants(self, page: Int) -> Bool { @pages.get(page)?.is_wanted else false }
+
+// Whether only the holders may differ.
+pub spec fn Demand.wants_as(self, other: Demand) -> Bool {
+  @pages.size == other.pages.size and every page: SharedPage { @wants(page) == other.wants(page) }
+}
+
 pub fn Demand.new(page_count: Size) -> Demand {
+  claim result.pages.size == page_count
+  claim every page: SharedPage { result.holders(page) == 0 and not result.wants(page) }
+
   Demand { pages: List.filled(page_count, Usage {}), total: 0, total_with_wanted: 0 }
 }
 
 // Adds to a page's holders: 1 for a worker that takes hold of it, or -1 for one that lets go.
 pub inline fn Demand.change(edit self, page: SharedPage, change: Int) {
-  claim changes_holders(old @pages, @pages, page, change)
+  claim @wants_as(old self) and every other: SharedPage {
+    @holders(other) == (old self).holders(other) + if other == page { change } else { 0 }
+  }
 
   before = @pages[page].holders
   @pages[page].holders = before + change
@@ -34,14 +48,12 @@ pub inline fn Demand.change(edit self, page: SharedPage, change: Int) {
 }
 
 pub fn Demand.set_wanted(edit self, page: SharedPage, is_wanted: Bool) {
+  claim @pages.size == old @pages.size and every other: SharedPage {
+    @holders(other) == (old self).holders(other)
+      and @wants(other) == if other == page { is_wanted } else { (old self).wants(other) }
+  }
+
   before = @pages[page]
   @pages[page].is_wanted = is_wanted
   if before.holders <= 0 { @total_with_wanted += Int(is_wanted) - Int(before.is_wanted) }
-}
-
-spec fn changes_holders(before: [Usage], after: [Usage], page: Int, change: Int) -> Bool {
-  after.size == before.size and every at, usage in before {
-    after[at].holders == usage.holders + (if at == page { change } else { 0 })
-      and after[at].is_wanted == usage.is_wanted
-  }
 }

@@ -219,35 +219,6 @@ pub inline fn Cursor.retreat(edit self, end: Int) -> Bool {
   true
 }
 
-// Passes the marks before `end`, which are of shared pages, and calls `visit` with each page.
-pub inline fn Cursor.advance_to(edit self, end: Int, accesses: Codes, visit: fn(SharedPage)) {
-  var cursor = self
-  while cursor.position < end {
-    if cursor.shared_page(accesses) is some(page) { visit(page) }
-    cursor.advance()
-  }
-
-  self = cursor
-}
-
-// Goes back over the marks at `end` or after it.
-pub inline fn Cursor.retreat_to(edit self, end: Int, accesses: Codes, visit: fn(SharedPage)) {
-  while @retreat(end) {
-    if @shared_page(accesses) is some(page) { visit(page) }
-  }
-}
-
-// Passes this many marks, or all that are left.
-pub inline fn Cursor.advance_by(edit self, count: Int, accesses: Codes, visit: fn(SharedPage)) {
-  var cursor = self
-  for _ in 0..min(count, @remaining()) {
-    if cursor.shared_page(accesses) is some(page) { visit(page) }
-    cursor.advance()
-  }
-
-  self = cursor
-}
-
 pub proof fn tally_grows(pages: [Int], start: Int, end: Int, page: Int) {
   require start <= end
   decreases end - start

@@ -126,9 +126,13 @@ pub fn Parser.finish(take self, window: Window) -> Workload {
 // Returns how many of them hadn't been seen.
 fn see_shared_pages(history: History, edit is_seen: [Bool]) -> Size {
   var count: Size = 0, first = Cursor.new(history.shared_firsts)
-  first.advance_to(history.accesses.size, history.accesses, page => {
-    count += Int(not replace(edit is_seen[page], true))
-  })
+  while first.position < history.accesses.size {
+    if first.shared_page(history.accesses) is some(page) {
+      count += Int(not replace(edit is_seen[page], true))
+    }
+
+    first.advance()
+  }
 
   count
 }

@@ -12,7 +12,9 @@ test "the set is the pages in the window, and each shared change is reported" (
   history = history_of(slots, window)
   var set = Tracker.new(history), holders = [0; 4]
   for done in 1..=slots.size {
-    set.step(done, (page, change) => { holders[page] += change })
+    change = set.step(done)
+    if change.entered is some(page) { holders[page] += 1 }
+    if change.left is some(page) { holders[page] -= 1 }
     expected = Set.of(slots[..done].last_items(window))
     expect set.own_size == expected.count(slot => slot % 2 == 0)
     for page in 0..4 { expect holders[page] == Int(expected.has(u16(2 * page + 1))) }

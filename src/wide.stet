@@ -1,6 +1,6 @@
 // The values that are too wide for their accesses' codes. They're added from the trace's end, a
 // block at a time, and one is found without a search.
-import ./bits { counts_low_ones, ones_below }
+import ./bits { count_below, ones_below }
 import ./slots { block_size }
 
 const section_blocks = 4
@@ -114,8 +114,7 @@ pub inline fn Wide.value(self, position: Size, wides: u64) -> Int {
   claim if is_asked_right { result == @expected[position] }
 
   block = position / block_size
-  earlier = (wides & ((u64(1) << (position % block_size)) - 1)).count_ones()
-  proof counts_low_ones(wides, position % block_size)
+  earlier = count_below(wides, position % block_size)
   proof if is_asked_right {
     counts_by_bits(@expected, start, wides, position % block_size)
   }

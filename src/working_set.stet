@@ -32,6 +32,8 @@ pub spec fn Uses.shared_size(self, position: Int) -> Int {
   @count_below(page_limit, 1, min(position, @pages.size))
 }
 
+pub spec fn Uses.size(self, position: Int) -> Int { @own_size(position) + @shared_size(position) }
+
 spec fn Uses.count_below(self, limit: Int, parity: Int, position: Int) -> Int {
   opaque
 
@@ -71,6 +73,11 @@ pub spec fn Uses.own_leaves(self, at: Int) -> Bool {
 pub spec fn Uses.shared_enters(self, at: Int) -> Bool { not @is_own(at) and @enters(at) }
 
 pub spec fn Uses.shared_lapses(self, at: Int) -> Bool { not @is_own(at) and @lapses(at) }
+
+// Whether no page enters or leaves at these accesses.
+pub spec fn Uses.is_steady(self, start: Int, end: Int) -> Bool {
+  every at in start..end { not @enters(at) and not @lapses(at - @window) }
+}
 
 // The program cuts a window down to the trace's length, which changes no set.
 pub proof fn long_windows_agree(uses: Uses, position: Int, page: Int) {
@@ -120,6 +127,25 @@ proof fn count_slides(uses: Uses, at: Int, limit: Int, parity: Int) {
   if limit > 0 {
     count_slides(uses, at, limit - 1, parity)
     slides(uses, at, limit - 1)
+  }
+}
+
+pub proof fn stays_the_same(uses: Uses, start: Int, end: Int) {
+  require uses.is_valid(), 0 <= start <= end <= uses.pages.size, uses.is_steady(start, end)
+  decreases end
+  claim every position in start..end + 1 {
+    uses.own_size(position) == uses.own_size(start)
+      and uses.shared_size(position) == uses.shared_size(start)
+  }
+
+  claim every page: Int { uses.holds(end, page) == uses.holds(start, page) }
+
+  if start < end {
+    stays_the_same(uses, start, end - 1)
+    sizes_slide(uses, end - 1)
+    prove every page: Int { uses.holds(end, page) == uses.holds(end - 1, page) } by {
+      slides(uses, end - 1, page)
+    }
   }
 }
 
