@@ -10,8 +10,14 @@ pub type Roster {
   pub readonly running: List<WorkerId>,     // In the order that they started or resumed.
   pub readonly suspended: Deque<WorkerId>,  // In the order that they left.
 }
+  // No worker is listed twice, so none is both running and suspended.
+  claim @running.all_distinct(worker => worker)
+    and @suspended.items().all_distinct(worker => worker)
+  claim every worker in @running { not @suspended.items().has(worker) }
 
 pub fn Roster.new(worker_count: Size) -> Roster {
+  claim result.running == range_list(0, worker_count) and result.suspended.is_empty()
+
   Roster { running: List.filled_by(worker_count, worker => worker), suspended: Deque() }
 }
 

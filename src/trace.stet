@@ -1,11 +1,14 @@
 // Reads workers' memory traces. A line such as "web-1: 4 5 s9 ~200 4" adds to the trace of web-1,
 // which uses its own pages 4 and 5 and the shared page 9, pauses for 200 ticks, and uses 4 again.
+import ./codes { SharedPage }
 import ./gaps { Scratch }
-import ./history { History, Window }
+import ./history { History, Window, marks_give_set }
+import ./load { count_used, ever_uses, is_used }
 import ./marks { Cursor }
 import ./piece { PageName, Piece, Problem }
 import ./slots { Slots }
 import ./steps { unknown }
+import ./working_set { Uses }
 
 // A worker's position in the file, from 0.
 pub type WorkerId = Size
@@ -20,10 +23,19 @@ pub data Trace {
   pauses: List<Pause>,     // These are in order, with at most one for a position.
 }
 
-pub data Workload {
-  traces: List<Trace>,
-  window: Window,
-  shared_end: Size,  // Every SharedPage is below this.
+pub type Workload {
+  pub readonly traces: List<Trace>,
+  pub readonly window: Window,
+  pub readonly shared_end: Size,
+}
+  // Every SharedPage is below `shared_end`, and counts as new for just one worker.
+  claim every page: SharedPage { page < @shared_end or not is_used(uses_of(@traces), page) }
+  claim every count in 0..@traces.size + 1 { counts_each_once(@traces[..count], @shared_end) }
+
+pub spec fn uses_of(traces: [Trace]) -> [Uses] { traces.map(trace => trace.history.uses) }
+
+pub spec fn counts_each_once(traces: [Trace], shared_end: Int) -> Bool {
+  traces.sum(trace => Int(trace.new_shared_count)) == count_used(uses_of(traces), shared_end)
 }
 
 // Returns how many different pages the first of a workload's traces use.
@@ -109,24 +121,74 @@ pub fn Parser.finish(take self, window: Window) -> Workload {
   shared_end = @short_shared_end + @shared_places.size
   var traces = List<Trace>(), is_seen = List.filled(shared_end, false)
   for job in take jobs {
-    Job { name, draft, history: made } = take job
-    history = made else panic("every job has run")
-    traces.push(Trace {
+    invariant is_seen.size == shared_end and have_seen(traces, is_seen)
+
+    Job { name, draft, history } = take job
+    add_trace(
       name,
-      new_shared_count: see_shared_pages(history, edit is_seen),
-      history,
-      pauses: draft.pauses,
-    })
+      history else panic("every job has run"),
+      draft.pauses,
+      edit traces,
+      edit is_seen,
+    )
   }
 
   if page_count(traces) > u32.max_value() { fail Invalid.line(@line_count, :too_many_pages) }
   Workload { traces, window, shared_end }
 }
 
+spec fn have_seen(traces: [Trace], is_seen: [Bool]) -> Bool {
+  (every page: SharedPage {
+    (is_seen.get(page) else false) == is_used(uses_of(traces), page)
+  })
+    and traces.sum(trace => Int(trace.new_shared_count)) == is_seen.count(seen => seen)
+    and every count in 0..traces.size + 1 { counts_each_once(traces[..count], is_seen.size) }
+}
+
+fn add_trace(
+  take name: Text,
+  take history: History,
+  take pauses: List<Pause>,
+  edit traces: List<Trace>,
+  edit is_seen: [Bool],
+) {
+  proved require have_seen(traces, is_seen)
+  claim have_seen(traces, is_seen)
+
+  spec uses = history.uses
+  new_shared_count = see_shared_pages(history, edit is_seen)
+  traces.push(Trace { name, history, new_shared_count, pauses })
+  prove uses_of(traces) == uses_of(old traces) + [uses]
+  prove every page: SharedPage {
+    (is_seen.get(page) else false) == is_used(uses_of(traces), page)
+  }
+
+  proof counts_seen(is_seen, uses_of(traces), is_seen.size)
+  prove counts_each_once(traces, is_seen.size)
+  prove every count in 0..traces.size { traces[..count] == (old traces)[..count] }
+}
+
 // Returns how many of them hadn't been seen.
 fn see_shared_pages(history: History, edit is_seen: [Bool]) -> Size {
+  claim result == is_seen.count(seen => seen) - (old is_seen).count(seen => seen)
+  claim every page: SharedPage {
+    (is_seen.get(page) else false)
+      == (((old is_seen).get(page) else false) or ever_uses(history.uses, page))
+  }
+
   var count: Size = 0, first = Cursor.new(history.shared_firsts)
+  prove every page: SharedPage { first.passed(page) == 0 } by {
+    marks.compares_passed(first, 0, page)
+  }
+
   while first.position < history.accesses.size {
+    invariant first.pages == history.shared_firsts.pages
+    invariant count == is_seen.count(seen => seen) - (old is_seen).count(seen => seen)
+    invariant every page: SharedPage {
+      (is_seen.get(page) else false)
+        == (((old is_seen).get(page) else false) or first.passed(page) > 0)
+    }
+
     if first.shared_page(history.accesses) is some(page) {
       count += Int(not replace(edit is_seen[page], true))
     }
@@ -134,7 +196,19 @@ fn see_shared_pages(history: History, edit is_seen: [Bool]) -> Size {
     first.advance()
   }
 
+  prove every page: SharedPage { first.passed(page) == Int(ever_uses(history.uses, page)) } by {
+    marks_give_set(first.pages, [], history.uses.whole(), history.accesses.size, page)
+  }
+
   count
+}
+
+proof fn counts_seen(is_seen: [Bool], all: [Uses], end: Int) {
+  require 0 <= end <= is_seen.size, every page, seen in is_seen { seen == is_used(all, page) }
+  decreases end
+  claim is_seen[..end].count(seen => seen) == count_used(all, end)
+
+  if end > 0 { counts_seen(is_seen, all, end - 1) }
 }
 
 fn Draft.add_pause(edit self, position: Size, ticks: Int) {
