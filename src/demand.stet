@@ -26,7 +26,7 @@ pub spec fn Demand.wants_as(self, other: Demand) -> Bool {
 }
 
 pub fn Demand.new(page_count: Size) -> Demand {
-  claim result.pages.size == page_count
+  claim result.pages.size == page_count and result.total == 0
   claim every page: SharedPage { result.holders(page) == 0 and not result.wants(page) }
 
   Demand { pages: List.filled(page_count, Usage {}), total: 0, total_with_wanted: 0 }
@@ -56,4 +56,36 @@ pub fn Demand.set_wanted(edit self, page: SharedPage, is_wanted: Bool) {
   before = @pages[page]
   @pages[page].is_wanted = is_wanted
   if before.holders <= 0 { @total_with_wanted += Int(is_wanted) - Int(before.is_wanted) }
+}
+
+// The next two do the same for each of some pages.
+pub fn Demand.change_all(edit self, pages: [SharedPage], change: Int) {
+  claim @wants_as(old self) and every page: SharedPage {
+    @holders(page) == (old self).holders(page) + change * pages.count_of(page)
+  }
+
+  for _at, page in pages {
+    invariant @wants_as(old self) and every other: SharedPage {
+      @holders(other) == (old self).holders(other) + change * pages[.._at].count_of(other)
+    }
+
+    @change(page, change)
+  }
+}
+
+pub fn Demand.set_all_wanted(edit self, pages: [SharedPage], is_wanted: Bool) {
+  claim @pages.size == old @pages.size and every page: SharedPage {
+    @holders(page) == (old self).holders(page)
+      and @wants(page) == if pages.count_of(page) > 0 { is_wanted } else { (old self).wants(page) }
+  }
+
+  for _at, page in pages {
+    invariant @pages.size == old @pages.size and every other: SharedPage {
+      @holders(other) == (old self).holders(other)
+        and @wants(other)
+          == if pages[.._at].count_of(other) > 0 { is_wanted } else { (old self).wants(other) }
+    }
+
+    @set_wanted(page, is_wanted)
+  }
 }

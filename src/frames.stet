@@ -11,7 +11,7 @@ import ./audit { Audit }
 import ./codes { CodeRange, Codes, SharedPage, nowhere, wide_shared }
 import ./disk { Disk, end_of_time }
 import ./marks { Cursor, filler }
-import ./progress { Progress }
+import ./progress { Progress, differ_in_faults }
 import ./recency { Recency, Victim, most_at_once, nobody }
 import ./trace { Trace, WorkerId, page_count }
 
@@ -185,6 +185,8 @@ fn Frames.look_up_shared(
   now: Int,
   edit disk: Disk,
 ) -> Lookup {
+  claim progress == Progress { ..old progress, next_fault: progress.next_fault }
+
   edit worker = @workers[id]
   position = progress.position
   if position == worker.shared_first.position {
@@ -298,12 +300,16 @@ fn Frames.reprieve(edit self, page: Victim, now: Int, disk: Disk) -> Bool {
 
 // Call this at `full_at`, and after every few thousand runs at most.
 pub fn Frames.prepare(edit self, now: Int, disk: Disk, edit all: [Progress]) {
+  claim differ_in_faults(all, old all)
+
   if now >= @full_at { @make_room(now, disk, edit all) }
   if @can_fill { @recency.trim(now, all) }
 }
 
 // Chooses the next batch of victims, now that the last has all been evicted.
 simd fn Frames.make_room(edit self, now: Int, disk: Disk, edit all: [Progress]) {
+  claim differ_in_faults(all, old all)
+
   for victim in @victims {
     if victim.worker != nobody { @workers[victim.worker].next_victim = nowhere }
   }
@@ -322,6 +328,8 @@ simd fn Frames.make_room(edit self, now: Int, disk: Disk, edit all: [Progress]) 
   wanted = disk.reads_done(now) - @room + @batch_size
   @recency.take_oldest(wanted, now, all, edit @victims)
   for victim in @victims {
+    invariant differ_in_faults(all, old all)
+
     if victim.worker == nobody {
       page = victim.place
       @watched_codes = if @watched_count == 0 {

@@ -5,13 +5,18 @@ import ./working_set { Uses, is_within_whole, own_size_is_within_whole }
 
 // Every worker's accesses, and the frames that they have to fit in. Each SharedPage is below
 // `shared_end`.
-pub spec data Load { uses: List<Uses>, shared_end: Int, frames: Int }
+pub spec data Load { uses: List<Uses>, shared_end: Size, frames: Int }
 
 // How many different pages are in some workers' sets, when each worker is at its position.
 pub spec fn Load.total(self, ids: [WorkerId], positions: [Int]) -> Int {
   opaque
-  @own_total(ids, positions, @uses.size)
-    + range_list(0, @shared_end).count(page => @holders(ids, positions, page, @uses.size) > 0)
+  @own_total(ids, positions, @uses.size) + @shared_total(ids, positions, @shared_end)
+}
+
+// Counts the shared pages below `end` that any of them holds, each once.
+pub spec fn Load.shared_total(self, ids: [WorkerId], positions: [Int], end: Int) -> Int {
+  opaque
+  range_list(0, end).count(page => @holders(ids, positions, page, @uses.size) > 0)
 }
 
 // Adds up the own pages of those workers that are among the first `count`.

@@ -3,15 +3,16 @@
 // An access takes one tick. Nothing else takes the processor's time: a worker that faults or pauses
 // gives way at once. Time isn't stepped a tick at a time, but jumps to the next thing that happens.
 import ./codes { nowhere }
-import ./controller { Controller, reach }
+import ./controller { Controller, quiet_accesses_are_safe, reach }
 import ./disk { Disk, ReadTicks, end_of_time }
 import ./frames { FrameCount, Frames }
 import ./history { Window }
 import ./ledger { ClockOverflow, Ledger }
 import ./lineup { Lineup }
-import ./progress { Progress }
+import ./load { Load }
+import ./progress { Progress, positions_of }
 import ./roster { Move }
-import ./trace { Pause, Trace, WorkerId, Workload }
+import ./trace { Pause, Trace, WorkerId, Workload, uses_of }
 
 pub type Quantum = Int where it >= 1
 
@@ -102,6 +103,19 @@ type Machine {
   longest_suspension: Int = 0,
 }
 
+// No worker has gone where the controller doesn't allow, and each access so far has been one tick
+// of useful work.
+spec fn Machine.is_in_order(self) -> Bool {
+  @controller.is_valid()
+    and @controller.allows(@progress)
+    and @ticks.work == accesses_made(@progress)
+}
+
+spec fn accesses_made(all: [Progress]) -> Int { all.sum(progress => progress.position) }
+
+// Accesses are only made while this holds.
+spec fn Machine.may_run(self) -> Bool { @is_in_order() and not @controller.must_adjust }
+
 fn Machine.new(
   workload: Workload,
   worker_count: Size,
@@ -110,6 +124,12 @@ fn Machine.new(
   known_peak: Int,
 ) -> Machine {
   require workload.window == server.window
+  claim result.may_run()
+  claim result.controller.load == Load {
+    uses: uses_of(workload.traces[..worker_count]),
+    shared_end: workload.shared_end,
+    frames: if mode is :controlled { server.frames } else { endless },
+  }
 
   (traces, shared_end) = (workload.traces[..worker_count], workload.shared_end)
 
@@ -120,12 +140,16 @@ fn Machine.new(
     :unlimited => (endless, endless)
   }
 
-  var workers = List<Worker>()
-  for trace in traces {
-    workers.push(Worker { pauses: trace.pauses, size: trace.history.accesses.size })
+  var workers = List<Worker>(), progress = List<Progress>()
+  for _id, trace in traces {
+    invariant progress.size == _id and accesses_made(progress) == 0
+    invariant every each in progress { each.position == 0 and each.quiet_end == 0 }
+
+    var worker = Worker { pauses: trace.pauses, size: trace.history.accesses.size }
+    progress.push(Progress { next_pause: worker.take_pause() })
+    workers.push(worker)
   }
 
-  progress = List.filled_by(traces.size, id => Progress { next_pause: workers[id].take_pause() })
   Machine {
     quantum: min(server.quantum, nowhere),  // No trace is long enough to tell the difference.
     controller: Controller.new(traces, shared_end, frames_believed, known_peak),
@@ -139,14 +163,26 @@ fn Machine.new(
 }
 
 fn Machine.run_to(edit self, deadline: Int?, observe: fn(Event)) {
+  proved require @may_run()
+
+  // Whenever it stops, no suspension or resumption is overdue.
+  claim if succeeds {
+    @may_run() and not @controller.is_move_due(positions_of(@progress))
+  }
+
+  claim if succeeds { @controller.load == old @controller.load }
+
   end = deadline else end_of_time
   while @unfinished > 0 and @ticks.now < end {
+    invariant @may_run() and @controller.load == old @controller.load
+
     @frames.prepare(@ticks.now, @disk, edit @progress)
     @turn = if @turn is some(turn) { @continue_turn(turn, end) } else { @run_plain_turns(end) }
     @obey_controller(observe)
   }
 
   if @unfinished > 0 and deadline is none { fail ClockOverflow {} }
+  proof quiet_accesses_are_safe(@controller, @progress)
 }
 
 // The frames' log is trimmed after at most this many ticks, and so at most this many runs.
@@ -158,9 +194,14 @@ const short_run = 16
 // This is the hot loop. It runs turns that end in a fault, a pause or the quantum, and returns any
 // other as soon as it finds it.
 simd fn Machine.run_plain_turns(edit self, deadline: Int) -> Turn? {
+  proved require @may_run()
+  claim if succeeds { @may_run() and @controller.load == old @controller.load }
+
   last_tick = @ticks.now + min(deadline - @ticks.now, ticks_at_once)
   longest = min(@quantum, reach)
   loop {
+    invariant @may_run() and @controller.load == old @controller.load
+
     entry = @lineup.pop()
     if entry.tick > u64(@ticks.now) { @wait_until(min(Int(entry.tick), deadline)) }
 
@@ -173,6 +214,8 @@ simd fn Machine.run_plain_turns(edit self, deadline: Int) -> Turn? {
     if end > quiet_end and not @controller.loosen(id, end, edit @progress[id]) { return turn }
 
     @work(id, start, end)
+    prove @controller.allows_one(id, @progress[id])
+    prove @may_run()
     if end == turn.end {
       @lineup.add_ready(id, @ticks.now)
       @run_whole_turns(horizon)
@@ -188,9 +231,15 @@ simd fn Machine.run_plain_turns(edit self, deadline: Int) -> Turn? {
 
 // Runs turns that need nothing but the processor, for as long as they come one after another.
 inline fn Machine.run_whole_turns(edit self, horizon: Int) {
+  proved require @may_run()
+  claim if succeeds { @may_run() }
+
   var now = @ticks.now
   (quantum, last_start) = (@quantum, horizon - @quantum)
   @lineup.rotate_others(entry => {
+    invariant @controller.allows(@progress)
+      and @ticks.work + (now - @ticks.now) == accesses_made(@progress)
+
     id = entry.worker
     edit progress = @progress[id]
     (start, end) = (progress.position, progress.position + quantum)
@@ -207,8 +256,13 @@ inline fn Machine.run_whole_turns(edit self, horizon: Int) {
 
 // The same for turns that begin with a read and end with a fault on an own page.
 simd fn Machine.run_faulting_turns(edit self, last_tick: Int) {
+  proved require @may_run()
+  claim if succeeds { @may_run() }
+
   var now = @ticks.now, work = 0
   @lineup.rotate_readers(entry => {
+    invariant @controller.allows(@progress) and @ticks.work + work == accesses_made(@progress)
+
     id = entry.worker
     edit progress = @progress[id]
     (start, end, begin) = (progress.position, progress.next_fault, max(now, Int(entry.tick)))
@@ -235,6 +289,9 @@ simd fn Machine.run_faulting_turns(edit self, last_tick: Int) {
 
 // Takes any turn as far as the next thing that happens, and returns it unless it's over.
 simd fn Machine.continue_turn(edit self, turn: Turn, deadline: Int) -> Turn? {
+  proved require @may_run()
+  claim if succeeds { @is_in_order() and @controller.load == old @controller.load }
+
   id = turn.worker
   if @workers[id].suspended_at is not none {
     @workers[id].is_parked = true
@@ -320,7 +377,12 @@ inline fn Machine.fault(edit self, id: Int) -> Bool {
 }
 
 fn Machine.obey_controller(edit self, observe: fn(Event)) {
+  proved require @is_in_order()
+  claim @may_run() and @controller.load == old @controller.load
+
   while @controller.must_adjust and @controller.adjust(edit @progress) is some(move) {
+    invariant @is_in_order() and @controller.load == old @controller.load
+
     worker = match move {
       :suspended(worker) => {
         @suspend(worker)

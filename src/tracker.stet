@@ -98,7 +98,8 @@ pub fn Tracker.new(history: History) -> Tracker {
 
 pub fn Tracker.is_at_end(self) -> Bool { @position == @history.accesses.size }
 
-inline fn Tracker.move_to(edit self, position: Size) {
+// Jumps to a position, and reports nothing.
+pub inline fn Tracker.move_to(edit self, position: Size) {
   proved require @position <= position <= @history.accesses.size
   claim @position == position and identical(@history, old @history)
   claim identical(@enters, old @enters) and identical(@leaves, old @leaves)
