@@ -7,21 +7,21 @@
 // the loose workers are settled, and the accesses are followed one change at a time.
 part proofs/controller
 
+import cost
 import ./codes { SharedPage, nowhere }
 import ./demand { Demand }
 import ./frames { FrameCount }
-import ./gauge { Gauge, Outlook, never_quiet }
+import ./gauge { Gauge, Outlook, never_quiet, reach }
 import ./load { Load, count_used, is_among, own_are_bounded, own_count_of, shared_are_bounded }
 import ./progress { Progress, positions_of }
 import ./roster { Move, Need, Roster }
 import ./stack { Stack }
 import ./trace { Trace, WorkerId, counts_each_once, page_count, uses_of }
-import ./tracker { reports_a_subset }
+import ./tracker { early_leaves, reports_a_subset, unit }
 import ./working_set { stays_the_same }
 
-// The most accesses that are tracked at once. The bounds look this far ahead, and that work is lost
-// if the very next access calls for a move. So it mustn't grow with the quantum or the trace.
-pub const reach = 512
+// The units of work that it may take to look ahead once, or to take that back.
+const look = reach + early_leaves + 2
 
 // The demand holds the shared pages of each running worker's set, and wants those of the first
 // suspended one.
@@ -80,6 +80,22 @@ pub spec fn Controller.is_move_due(self, positions: [Int]) -> Bool {
   @load.calls_for_move(@roster, positions)
 }
 
+// The steps that tracking may have taken so far: a fixed number for each access that has been
+// reported, less what's kept back for the work that has been put off.
+pub spec fn Controller.allowance(self) -> Int {
+  unit * (allowance_sum(@gauges, @gauges.size) - look * @loose.size)
+}
+
+// So the allowance never passes three units for each access that has been made.
+pub proof fn allowance_is_per_access(controller: Controller, all: [Progress]) {
+  require controller.is_needed, controller.allows(all)
+  claim controller.allowance() <= 3 * unit * all.sum(progress => progress.position)
+
+  prove every count in 0..all.size + 1 {
+    allowance_sum(controller.gauges, count) <= 3 * all[..count].sum(progress => progress.position)
+  }
+}
+
 // The accesses that the controller doesn't hear of never call for a move.
 pub proof fn quiet_accesses_are_safe(controller: Controller, all: [Progress]) {
   require controller.is_valid(), controller.allows(all), not controller.must_adjust
@@ -99,6 +115,7 @@ pub fn Controller.new(
   proved require counts_each_once(traces, shared_end)
   claim result.load == Load { uses: uses_of(traces), shared_end, frames }
   claim result.roster.running == range_list(0, traces.size) and not result.must_adjust
+  claim result.allowance() == 0
   claim result.is_valid() and result.gauges.size == traces.size
   claim every id in 0..traces.size { result.allows_one(id, Progress {}) }
 
@@ -159,6 +176,7 @@ pub fn Controller.track(edit self, id: WorkerId, end: Size, edit all: [Progress]
   require 0 < end - all[id].position <= reach, all[id].quiet_end != never_quiet
   proved require @is_valid(), @allows(all), not @must_adjust
   claim never allocates
+  claim cost.steps() <= @allowance() - (old self).allowance() + 3 * look * unit
   claim @is_valid() and @allows(all) and @has_roster_of(old self)
   claim positions_of(all) == before.with_item_at(id, result) and before[id] < result <= end
 
@@ -181,7 +199,9 @@ pub fn Controller.track(edit self, id: WorkerId, end: Size, edit all: [Progress]
 // then. If it returns false, call `track`. A worker's last access is never quiet.
 pub simd fn Controller.loosen(edit self, id: Int, end: Int, edit progress: Progress) -> Bool {
   proved require @is_valid(), @allows_one(id, progress), not @must_adjust, end > progress.quiet_end
+  proved require end <= progress.position + reach
   claim never allocates
+  claim cost.steps() <= @allowance() - (old self).allowance() + (2 * look + 3) * unit
   claim @is_valid() and @allows_one(id, progress) and not @must_adjust and @differs_at(old self, id)
   claim progress.position == if result { end } else { old progress.position }
   claim if result { end >= old progress.position or not @is_needed }
@@ -216,10 +236,11 @@ inline fn Controller.make_loose(edit self, id: Int, position: Int, end: Int) {
   spec before = (old @gauges)[id]
   proved require @is_sound(), 0 <= id < @gauges.size, before.is_running()
   proved require before.start <= position <= before.last() < end <= before.last_access
-  proved require not @is_growing or end <= before.window
+  proved require not @is_growing or end <= before.window, end <= position + reach
   claim @is_sound() and @differs_at(old self, id) and @has_limits_of(old self)
   claim is_loosened(@gauges[id], before, end) and @gauges[id].start == position
   claim @most_own == old @most_own
+  claim cost.steps() <= @allowance() - (old self).allowance() + 2 * look * unit
 
   edit gauge = @gauges[id]
   if not gauge.is_loose { @loose.push(id) }
@@ -240,6 +261,7 @@ inline fn Controller.jump(edit self, id: Int, outlook: Outlook, end: Int) -> Int
   proved require before.foresees(outlook, end), before.shared_end >= end
   claim @is_sound() and @differs_at(old self, id) and @has_limits_of(old self)
   claim has_jumped(@gauges[id], before, outlook, end) and @gauges[id].quiet_end == result
+  claim cost.steps() <= @allowance() - (old self).allowance() + 20
 
   edit gauge = @gauges[id]
   (least, most) = (@least_own - gauge.least, @most_own - gauge.most)
@@ -259,6 +281,7 @@ simd fn Controller.follow(edit self, id: WorkerId, end: Size, edit all: [Progres
   claim positions_of(all) == before.with_item_at(id, result) and before[id] < result <= end
   claim every position in before[id]..result { not @is_move_due(before.with_item_at(id, position)) }
   claim @must_adjust == @is_move_due(positions_of(all)) and (@must_adjust or result == end)
+  claim cost.steps() <= @allowance() - (old self).allowance() + 2 * unit
 
   proof quiet_accesses_are_safe(self, all)
   @settle_peak(edit all)
@@ -274,6 +297,7 @@ simd fn Controller.follow(edit self, id: WorkerId, end: Size, edit all: [Progres
     }
 
     invariant @must_adjust == @is_move_due(before.with_item_at(id, position))
+    invariant cost.steps() <= @allowance() - (old self).allowance() + unit
     invariant position > before[id] or not @must_adjust
 
     position = @step(id, end, proof_only(before))
@@ -305,6 +329,7 @@ inline fn Controller.step(
   proved require are_others_in_spans(positions, @gauges, id),
     not @is_move_due(positions.with_item_at(id, start))
   claim @is_sound() and @has_limits() and @loose.size == 0 and @differs_at(old self, id)
+  claim cost.steps() <= @allowance() - (old self).allowance() - 5
   claim start < result <= end and @gauges[id].is_at(result)
   claim every position in start..result { not @is_move_due(positions.with_item_at(id, position)) }
   claim @must_adjust == @is_move_due(positions.with_item_at(id, result))
@@ -337,6 +362,7 @@ inline fn Controller.step(
 inline fn Controller.settle_peak(edit self, edit all: [Progress]) {
   proved require @is_sound(), @allows(all)
   claim @has_settled(all, old self, old all)
+  claim cost.steps() <= @allowance() - (old self).allowance() + 20
 
   @settle(edit all)
   if replace(edit @is_growing, false) { @peak_total = max(@peak_total, @total()) }
@@ -346,8 +372,10 @@ inline fn Controller.settle_peak(edit self, edit all: [Progress]) {
 simd fn Controller.settle(edit self, edit all: [Progress]) {
   proved require @is_sound(), @allows(all)
   claim @has_settled(all, old self, old all)
+  claim cost.steps() <= @allowance() - (old self).allowance() + 10
 
   while @loose.size > 0 {
+    invariant cost.steps() <= @allowance() - (old self).allowance() + 5
     invariant @is_sound() and @allows(all) and @has_roster_of(old self) and @has_limits_of(old self)
     invariant every id, progress in all { progress.position == (old all)[id].position }
 
@@ -370,6 +398,11 @@ inline fn Controller.settle_worker(edit self, id: WorkerId, position: Size) {
   proved require @gauges[id].start <= position <= @gauges[id].last()
   claim @is_sound() and @differs_at(old self, id) and @has_limits_of(old self)
   claim @gauges[id].is_at(position)
+  claim cost.steps()
+    <= @allowance()
+      - (old self).allowance()
+      + 120
+      + if (old @gauges)[id].is_loose { (look - 2) * unit } else { 0 }
 
   edit gauge = @gauges[id]
   (least, most) = (@least_own - gauge.least, @most_own - gauge.most)
@@ -383,7 +416,7 @@ inline fn Controller.extend(edit self, id: WorkerId) -> Int {
   proved require @is_sound(), id < @gauges.size, @gauges[id].is_at(@gauges[id].start)
   claim @is_sound() and @differs_at(old self, id) and @has_limits_of(old self)
   claim @gauges[id].start == (old @gauges)[id].start and @gauges[id].quiet_end == result
-  claim not @gauges[id].is_loose
+  claim not @gauges[id].is_loose and @allowance() == (old self).allowance() and cost.steps() <= 50
 
   quiet_end = @gauges[id].extend()
   proof stays_sound(old self, self, id)
@@ -408,15 +441,19 @@ pub fn Controller.finish(edit self, id: WorkerId, edit all: [Progress]) {
     and @allows(all)
     and positions_of(all) == positions_of(old all)
     and @load == old @load
+  claim @allowance() >= (old self).allowance()
 
   if @is_needed {
     @settle(edit all)
     spec settled = self
+    prove @allowance() >= (old self).allowance()
     @roster.finish(id)
     @gauges[id].finish(edit @demand)
     @count_own_pages(id, -1)
     @must_adjust = true
     proof stays_sound_without(settled, self, id)
+    proof sums_change_at(settled.gauges, @gauges, id)
+    prove allowance_of(@gauges[id]) >= allowance_of(settled.gauges[id])
   }
 
   all[id].quiet_end = never_quiet
@@ -429,6 +466,7 @@ pub fn Controller.adjust(edit self, edit all: [Progress]) -> Move? {
   spec was_running = old @roster.running
   proved require @is_valid(), @allows(all), @must_adjust
   claim @is_valid() and @allows(all) and positions_of(all) == positions and @load == old @load
+  claim @allowance() >= (old self).allowance()
 
   // A worker is suspended exactly when the real sets don't fit and it isn't alone.
   claim (result is some(:suspended(_)))
@@ -485,7 +523,7 @@ fn Controller.suspend(edit self, id: WorkerId, edit progress: Progress, before: 
     and @loose.size == 0
     and @allows_one(id, progress)
     and differ_at(@gauges, old @gauges, id)
-  claim progress.position == old progress.position
+  claim progress.position == old progress.position and @allowance() >= (old self).allowance()
 
   prove is_among(before.running, id) and @gauges[id].is_running() and not @gauges[id].is_loose
   edit gauge = @gauges[id]
@@ -517,7 +555,7 @@ fn Controller.resume(edit self, id: WorkerId, edit progress: Progress, before: P
     and @loose.size == 0
     and @allows_one(id, progress)
     and differ_at(@gauges, old @gauges, id)
-  claim progress.position == old progress.position
+  claim progress.position == old progress.position and @allowance() >= (old self).allowance()
 
   prove before.suspended.first() == id and @gauges[id].is_suspended()
   prove every other in @roster.suspended.items() {

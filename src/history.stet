@@ -39,7 +39,7 @@ pub type History {
   claim is_trace(@uses) and @uses.pages == @accesses.pages and @uses.window == @window
   claim @own_count == @uses.whole().own_size(@accesses.size)
   claim have_all_changes(@own_changes, @uses)
-  claim are_true_bounds(@own_sizes, @uses)
+  claim are_true_bounds(@own_sizes, @uses) and not @own_sizes.is_empty()
   claim are_entering(@shared_firsts.pages, @uses.whole())
     and are_marks_of(@shared_firsts.pages, @accesses.pages)
   claim are_entering(@shared_enters.pages, @uses)
@@ -196,7 +196,7 @@ fn blocks_of(enters: Bits, leaves: Bits, uses: ProofOnly<Uses>) -> List<Block> {
 // it gives the exact size. A larger set can do with looser bounds.
 fn stretches_of(blocks: [Block], uses: ProofOnly<Uses>) -> List<Stretch> {
   proved require is_trace(uses), have_all_changes(blocks, uses)
-  claim are_true_bounds(result, uses)
+  claim are_true_bounds(result, uses) and not result.is_empty()
 
   var stretches = List<Stretch>(), size = 0, least = 0, most = 0, soon = 0
   spec var made = 0

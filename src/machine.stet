@@ -3,9 +3,10 @@
 // An access takes one tick. Nothing else takes the processor's time: a worker that faults or pauses
 // gives way at once. Time isn't stepped a tick at a time, but jumps to the next thing that happens.
 import ./codes { nowhere }
-import ./controller { Controller, quiet_accesses_are_safe, reach }
+import ./controller { Controller, quiet_accesses_are_safe }
 import ./disk { Disk, ReadTicks, end_of_time }
 import ./frames { FrameCount, Frames }
+import ./gauge { reach }
 import ./history { Window }
 import ./ledger { ClockOverflow, Ledger }
 import ./lineup { Lineup }

@@ -1,4 +1,5 @@
 // Some of a worker's accesses, in order, to step through without reading the rest.
+import cost
 import masks
 import ./bits { Bits }
 import ./codes { Codes, SharedPage, own, wide_shared }
@@ -162,6 +163,21 @@ pub spec fn Cursor.is_at(self, end: Int) -> Bool { @last() < max(end, 0) <= @pos
 // How many marks of a shared page it has passed.
 pub spec fn Cursor.passed(self, page: Int) -> Int { tally(@pages, @position, page) }
 
+// How many of the marks that it has passed are at `end` or after it.
+pub spec fn Cursor.lead(self, end: Int) -> Int {
+  opaque
+
+  claim 0 <= result <= max(@last() + 1 - max(end, 0), 0) by { lead_is_short(self, @at, end) }
+
+  count_lead(@places, @at, end)
+}
+
+spec fn count_lead(places: [Int], at: Int, end: Int) -> Int {
+  claim result >= 0
+
+  if at > 0 and place_before(places, at) >= end { count_lead(places, at - 1, end) + 1 } else { 0 }
+}
+
 pub fn Cursor.new(marks: Marks) -> Cursor {
   claim result.pages == marks.pages and result.last() == -1
 
@@ -180,10 +196,15 @@ pub inline fn Cursor.prefetch(self) { @marks.prefetch(@at + 24) }
 pub inline fn Cursor.code(self) -> u16 { @marks[@at].code }
 
 // Returns how many marks can still be passed.
-pub inline fn Cursor.remaining(self) -> Int { @marks.size - 1 - @at }
+pub inline fn Cursor.remaining(self) -> Int {
+  claim result > 0 or @position == @pages.size
+
+  @marks.size - 1 - @at
+}
 
 // Returns the next mark's page, if it's a shared one.
 pub inline fn Cursor.shared_page(self, accesses: Codes) -> SharedPage? {
+  claim cost.steps() <= 200
   claim if are_marks_of(@pages, accesses.pages) {
     (result else -1) == max(page_at(@pages, @position), -1)
   }
@@ -195,6 +216,7 @@ pub inline fn Cursor.shared_page(self, accesses: Codes) -> SharedPage? {
 
 pub inline fn Cursor.advance(edit self) {
   claim @pages == old @pages and @last() == old @position
+  claim every end: Int { @lead(end) <= (old self).lead(end) + 1 }
   claim every page: SharedPage {
     @passed(page) == (old self).passed(page) + Int(page_at(@pages, old @position) == page)
   }
@@ -207,6 +229,7 @@ pub inline fn Cursor.advance(edit self) {
 // Goes back over a mark, and returns true, if the last one that was passed is at `end` or after it.
 pub inline fn Cursor.retreat(edit self, end: Int) -> Bool {
   claim @pages == old @pages and result == ((old self).last() >= max(end, 0))
+  claim if result { @lead(end) == (old self).lead(end) - 1 }
   claim if result { @position == (old self).last() } else { identical(self, old self) }
   claim every page: SharedPage {
     @passed(page) == (old self).passed(page) - Int(result and page_at(@pages, @position) == page)
@@ -243,4 +266,22 @@ pub proof fn compares_passed(cursor: Cursor, end: Int, page: Int) {
   claim if cursor.last() < max(end, 0) { cursor.passed(page) <= tally(cursor.pages, end, page) }
 
   tally_grows(cursor.pages, min(end, cursor.position), max(end, cursor.position), page)
+}
+
+proof fn lead_is_short(cursor: Cursor, at: Int, end: Int) {
+  require 0 <= at <= cursor.at
+  decreases at
+  claim count_lead(cursor.places, at, end)
+    <= max(place_before(cursor.places, at) + 1 - max(end, 0), 0)
+
+  if at > 0 { lead_is_short(cursor, at - 1, end) }
+}
+
+pub proof fn lead_shrinks(cursor: Cursor, early: Int, late: Int) {
+  require early <= late
+  claim cursor.lead(late) <= cursor.lead(early)
+
+  prove every at in 0..cursor.at + 1 {
+    count_lead(cursor.places, at, late) <= count_lead(cursor.places, at, early)
+  }
 }
