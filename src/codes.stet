@@ -1,6 +1,7 @@
 // A worker's accesses, in two bytes each. A replay never needs to know which of a worker's own
 // pages it's using, but only when the worker uses that page again. So a code holds the distance to
 // the next use of an own page, or the number of a shared one.
+import cost
 import masks
 import ./bits { take_last_bit }
 import ./gaps {
@@ -129,6 +130,8 @@ pub simd fn Codes.new(
   spec pages = decoded(old slots.items, old slots.wide).map(slot => page_of(slot, short_shared_end))
   require 1 <= window <= slots.items.size, short_shared_end <= short_numbers
   proved require scratch.is_clean()
+  claim cost.steps()
+    <= 250 * pages.size + 2 * (scratch.next_use.size - old scratch.next_use.size) + 20_000
   claim scratch.is_clean() and result.0.pages == pages
   claim are_gaps_of(Uses { pages, window }, result.1, result.2)
 
@@ -151,6 +154,13 @@ pub simd fn Codes.new(
   for block in reverse 0..block_count {
     spec done = block * block_size
 
+    invariant cost.steps()
+      <= 10 * size
+        + 1000
+        + 9000 * (block_count - block)
+        + 2 * (scratch.next_use.size - old scratch.next_use.size)
+        + if wide.is_empty() { 0 } else { block_count * block_size }
+    invariant scratch.used.size <= (block_count - block) * block_size
     invariant slots.items.size == (block_count + 1) * block_size
     invariant decoded(slots.items[..done], slots.wide) == padded[..done]
     invariant has_next_uses(scratch.next_use, uses, min(done, size))
@@ -183,11 +193,20 @@ pub simd fn Codes.new(
       names_lane(uses.pages, named, start + k, short_shared_end)
     }
 
-    edit codes = slots.items[start..start + block_size]
-    write_usual_codes(row, distances, highest_slot, short_shared_end, edit codes)
-
-    // These include every distance that has just wrapped.
-    unusual = find_unusual(distances, usual, codes)
+    (unusual, top) = encode_block(
+      row,
+      distances,
+      highest_slot,
+      start,
+      size,
+      usual,
+      short_shared_end,
+      edit slots.items,
+      edit wide,
+      edit longest,
+      proof_only(named),
+    )
+    highest[block] = top
     gaps.add_block(
       row,
       distances,
@@ -198,31 +217,9 @@ pub simd fn Codes.new(
       edit scratch.used,
       proof_only(uses),
     )
-    write_unusual_codes(
-      row,
-      distances,
-      unusual,
-      size,
-      short_shared_end,
-      edit codes,
-      edit wide,
-      edit longest,
-      proof_only(named),
-    )
-
-    var top: u16 = 0
-    for k in 0..block_size { top = max(top, codes[k]) }
-    highest[block] = top
   }
 
-  if scratch.used.any(slot => (slot & 1) == 1 and short_shared_end <= slot >> 1 < short_numbers) {
-    panic("a shared page with a short name would have the number of one with a long name")
-  }
-
-  prove every slot in uses.pages { scratch.used.has(slot) } by {
-    has_a_last_use(scratch.used, uses, slot)
-  }
-
+  check_shared_numbers(scratch.used, short_shared_end, proof_only(uses))
   firsts = gaps.add_firsts(size, edit scratch, proof_only(uses))
   proof naming_keeps_gaps(uses, named, short_shared_end, gaps, firsts)
   items = take slots.items
@@ -236,9 +233,85 @@ pub simd fn Codes.new(
 pub spec fn are_gaps_of(uses: Uses, gaps: Gaps, firsts: Firsts) -> Bool {
   is_trace(uses)
     and gaps.has_size(uses.pages.size)
+    and firsts.has_size(uses.pages.size)
     and gaps.has_starts(uses, 0)
     and are_enters(gaps.own_enters, gaps.shared_enters, uses)
     and are_enters(firsts.own, firsts.shared, uses.whole())
+}
+
+// Whether each shared page with a short name is numbered below those with long ones.
+spec fn are_numbered_apart(all: [Int], short_shared_end: Int) -> Bool {
+  opaque
+  every slot in all {
+    slot % 2 == 0 or not (short_shared_end <= slot / 2 < short_numbers)
+  }
+}
+
+fn check_shared_numbers(used: [Int], short_shared_end: Size, uses: ProofOnly<Uses>) {
+  proved require is_trace(uses), has_last_uses(used, uses, 0)
+  claim are_numbered_apart(uses.pages, short_shared_end)
+  claim cost.steps() <= 5 * used.size + 5
+
+  prove every slot in uses.pages { used.has(slot) } by { has_a_last_use(used, uses, slot) }
+  if used.any(slot => (slot & 1) == 1 and short_shared_end <= slot >> 1 < short_numbers) {
+    panic("a shared page with a short name would have the number of one with a long name")
+  }
+}
+
+// Replaces a block's items with their codes. Returns a bit for each that's wide or whose distance
+// is over `usual`, and the highest code.
+inline fn encode_block(
+  row: [Int; block_size],
+  distances: [Int; block_size],
+  highest_slot: Int,
+  start: Size,
+  size: Size,
+  usual: Int,
+  short_shared_end: Size,
+  edit items: [u16],
+  edit wide: Wide,
+  edit longest: Int,
+  pages: ProofOnly<List<Int>>,
+) -> (u64, u16) {
+  proved require size == pages.size, usual <= min(size, near), wide.expected == wide_values(pages)
+  proved require wide.done * block_size == start + block_size,
+    wide.from == start + block_size,
+    wide.from <= items.size
+  proved require every k in 0..block_size {
+    has_lane(pages, start + k, row[k], distances[k], short_shared_end)
+  }
+
+  proved require highest_slot >= 2 * short_numbers
+    or every k in 0..block_size { items[start + k] == row[k] and row[k] <= highest_slot }
+  claim every at in start..start + block_size { items[at] == code_at(pages, at) }
+  claim items[..start] == (old items)[..start]
+    and every at in start + block_size..items.size { items[at] == (old items)[at] }
+  claim every k in 0..block_size { distances[k] <= usual or has_bit(result.0, k) }
+  claim wide.done == old wide.done - 1 and wide.from == start and wide.expected == old wide.expected
+  claim (old wide).is_empty() or not wide.is_empty()
+  claim cost.steps()
+    <= 4500 + if (old wide).is_empty() and not wide.is_empty() { wide.expected.size } else { 0 }
+
+  edit codes = items[start..start + block_size]
+  write_usual_codes(row, distances, highest_slot, short_shared_end, edit codes)
+
+  // These include every distance that has just wrapped.
+  unusual = find_unusual(distances, usual, codes)
+  write_unusual_codes(
+    row,
+    distances,
+    unusual,
+    size,
+    short_shared_end,
+    edit codes,
+    edit wide,
+    edit longest,
+    pages,
+  )
+  prove every at in start..start + block_size { codes[at - start] == code_at(pages, at) }
+  var top: u16 = 0
+  for k in 0..block_size { top = max(top, codes[k]) }
+  (unusual, top)
 }
 
 // Whether a code is right, unless it's for a distance that's too long.
@@ -262,6 +335,7 @@ inline fn write_usual_codes(
   proved require every k in 0..block_size { row[k] >= 0 and distances[k] >= 1 }
   proved require highest_slot >= 2 * short_numbers
     or every k in 0..block_size { codes[k] == row[k] and row[k] <= highest_slot }
+  claim cost.steps() <= 400
   claim every k in 0..block_size {
     is_usual_code(codes[k], row[k], distances[k], short_shared_end)
   }
@@ -292,6 +366,7 @@ inline fn write_usual_codes(
 
 inline fn find_unusual(distances: [Int; block_size], usual: Int, codes: [u16]) -> u64 {
   require codes.size == block_size
+  claim cost.steps() <= 500
   claim every k in 0..block_size {
     has_bit(result, k) == (distances[k] > usual or codes[k] == wide_shared)
   }
@@ -323,11 +398,20 @@ inline fn write_unusual_codes(
       and (has_bit(unusual, k) or (distances[k] <= min(size, near) and codes[k] != wide_shared))
   }
 
+  claim cost.steps()
+    <= 50 * block_size
+      + 200
+      + if (old wide).is_empty() and not wide.is_empty() { wide.expected.size } else { 0 }
   claim every k in 0..block_size { codes[k] == code_at(pages, start + k) }
+  claim (old wide).is_empty() or not wide.is_empty()
   claim wide.done == old wide.done - 1 and wide.from == start and wide.expected == old wide.expected
 
   var rest = unusual
+  spec var left = block_size
   while rest != 0 {
+    invariant cost.steps() <= 50 * (block_size - left) + 5
+      and wide.is_empty() == (old wide).is_empty()
+    invariant 0 <= left <= block_size and every k in left..block_size { not has_bit(rest, k) }
     invariant wide.done == old wide.done
       and wide.expected == old wide.expected
       and wide.from >= start
@@ -340,6 +424,7 @@ inline fn write_unusual_codes(
     }
 
     k = take_last_bit(edit rest)
+    spec left = k
     prove every at in start + k + 1..wide.from {
       not is_wide(codes[at - start]) and wide.expected[at] < 0
     }
@@ -419,10 +504,7 @@ proof fn naming_keeps_gaps(
 ) {
   require pages == uses.pages.map(slot => page_of(slot, short_shared_end)),
     0 <= short_shared_end <= short_numbers
-  require every slot in uses.pages {
-    slot % 2 == 0 or not (short_shared_end <= slot / 2 < short_numbers)
-  }
-
+  require are_numbered_apart(uses.pages, short_shared_end)
   require are_gaps_of(uses, gaps, firsts)
   claim are_gaps_of(Uses { pages, window: uses.window }, gaps, firsts)
 

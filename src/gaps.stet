@@ -2,6 +2,7 @@
 // are over a window apart. A page leaves the working set in such a gap, and enters it at the end.
 //
 // It works back from the trace's end, a block at a time. The pages here are slots.
+import cost
 import ./bits { Bits, take_last_bit }
 import ./codes { nowhere }
 import ./slots { block_size }
@@ -45,6 +46,7 @@ pub spec fn Scratch.is_clean(self) -> Bool {
 }
 
 pub spec fn has_next_uses(next_use: [Int], uses: Uses, from: Int) -> Bool {
+  opaque
   is_trace(uses)
     and from >= 0
     and (every at in from..uses.pages.size { uses.pages[at] < next_use.size })
@@ -52,6 +54,7 @@ pub spec fn has_next_uses(next_use: [Int], uses: Uses, from: Int) -> Bool {
 }
 
 pub spec fn has_last_uses(used: [Int], uses: Uses, from: Int) -> Bool {
+  opaque
   every at in max(from, 0)..uses.pages.size {
     if at + distance_at(uses.pages, at) == nowhere { used.has(uses.pages[at]) }
   }
@@ -70,6 +73,7 @@ pub inline fn measure_distances(
   require count <= block_size
   proved require has_next_uses(next_use, uses, start + count), start + count <= uses.pages.size
   proved require every k in 0..count { row[k] == uses.pages[start + k] }
+  claim cost.steps() <= 200 + 2 * (next_use.size - old next_use.size)
   claim has_next_uses(next_use, uses, start)
   claim every k in 0..count { distances[k] == distance_at(uses.pages, start + k) }
   claim every k in count..block_size { distances[k] == (old distances)[k] }
@@ -93,11 +97,20 @@ pub data Gaps { own_enters: Bits, own_leaves: Bits, shared_enters: Bits, shared_
 pub data Firsts { own: Bits, shared: Bits }
 
 pub spec fn Gaps.has_size(self, size: Int) -> Bool {
-  @own_enters.words.size == size.ceil_div(64) and @own_leaves.words.size == size.ceil_div(64)
+  words = size.ceil_div(64)
+  @own_enters.words.size == words
+    and @own_leaves.words.size == words
+    and @shared_enters.words.size == words
+    and @shared_lapses.words.size == words
+}
+
+pub spec fn Firsts.has_size(self, size: Int) -> Bool {
+  @own.words.size == size.ceil_div(64) and @shared.words.size == size.ceil_div(64)
 }
 
 // Whether it has the starts of the gaps that follow a use from `from` on.
 pub spec fn Gaps.has_starts(self, uses: Uses, from: Int) -> Bool {
+  opaque
   (every at: Int {
     @own_leaves.has(at) == (at - uses.window >= from and uses.own_leaves(at))
   })
@@ -108,6 +121,7 @@ pub spec fn Gaps.has_starts(self, uses: Uses, from: Int) -> Bool {
 
 // Whether it has the ends of those gaps.
 pub spec fn Gaps.has_ends(self, uses: Uses, from: Int) -> Bool {
+  opaque
   (every at: Int {
     @own_enters.has(at) == (use_before(uses, at) >= from and uses.own_enters(at))
   })
@@ -125,6 +139,7 @@ spec fn use_before(uses: Uses, at: Int) -> Int {
 }
 
 pub spec fn are_enters(own: Bits, shared: Bits, uses: Uses) -> Bool {
+  opaque
   (every at: Int { own.has(at) == uses.own_enters(at) })
     and every at: Int { shared.has(at) == uses.shared_enters(at) }
 }
@@ -160,12 +175,18 @@ pub inline fn Gaps.add_block(
   proved require every k in 0..block_size { distances[k] <= window or has_bit(unusual, k) }
   proved require @has_starts(uses, end), @has_ends(uses, end), has_last_uses(used, uses, end)
   proved require @has_size(size)
+  claim cost.steps() <= 50 * block_size + 10
+  claim used.size <= old used.size + block_size
   claim @has_starts(uses, start), @has_ends(uses, start), has_last_uses(used, uses, start)
   claim @has_size(size)
 
   var rest = unusual
   spec var from = end
+  spec var left = block_size
   while rest != 0 {
+    invariant cost.steps() <= 50 * (block_size - left) + 5
+    invariant used.size <= old used.size + block_size - left
+    invariant 0 <= left <= block_size and every k in left..block_size { not has_bit(rest, k) }
     invariant start <= from <= end and @has_size(size)
     invariant @has_starts(uses, from), @has_ends(uses, from), has_last_uses(used, uses, from)
     invariant every k in 0..block_size {
@@ -173,6 +194,7 @@ pub inline fn Gaps.add_block(
     }
 
     k = take_last_bit(edit rest)
+    spec left = k
     (at, distance) = (start + k, distances[k])
     if distance <= window { continue }
     prove every other in at + 1..from {
@@ -205,6 +227,7 @@ inline fn Gaps.add(
   proved require distance == distance_at(uses.pages, at), distance > window
   proved require is_shared != uses.is_own(at)
   proved require @has_size(size), @has_starts(uses, at + 1), @has_ends(uses, at + 1)
+  claim cost.steps() <= 20
   claim @has_size(size), @has_starts(uses, at), @has_ends(uses, at)
 
   proof gap_is_long(uses, at)
@@ -229,8 +252,12 @@ pub inline fn Gaps.add_firsts(
     @has_starts(uses, 0),
     @has_ends(uses, 0),
     has_last_uses(scratch.used, uses, 0)
+  claim cost.steps() <= 2 * size + 30 * old scratch.used.size + 100
+  claim scratch.next_use.size == old scratch.next_use.size
   claim @has_size(size), @has_starts(uses, 0), are_enters(@own_enters, @shared_enters, uses)
-  claim are_enters(result.own, result.shared, uses.whole()), scratch.is_clean()
+  claim are_enters(result.own, result.shared, uses.whole()),
+    result.has_size(size),
+    scratch.is_clean()
 
   spec pages = uses.pages
   var firsts = Firsts { own: Bits.new(size), shared: Bits.new(size) }
@@ -239,9 +266,8 @@ pub inline fn Gaps.add_firsts(
   }
 
   while scratch.used.pop() is some(slot) {
-    invariant @has_size(size)
-      and 64 * firsts.own.words.size < nowhere
-      and 64 * firsts.shared.words.size < nowhere
+    invariant cost.steps() <= 2 * size + 30 * (old scratch.used.size - scratch.used.size) + 70
+    invariant @has_size(size) and firsts.has_size(size)
     invariant every other, use in scratch.next_use {
       use == nowhere or (use == first_use(pages, 0, other) and scratch.used.has(other))
     }

@@ -4,6 +4,7 @@
 // how far the worker has got. A page leaves it `window` accesses after a use that has no other
 // within that distance, and enters at the next use. Nothing is searched, so an access costs the
 // same for any window.
+import cost
 import masks
 import ./bits { Bits, counts_all_ones, ones_below }
 import ./codes { Codes, nowhere }
@@ -113,6 +114,8 @@ pub fn History.new(
   edit scratch: Scratch,
 ) -> History {
   proved require scratch.is_clean()
+  claim cost.steps()
+    <= 500 * result.accesses.size + 2 * (scratch.next_use.size - old scratch.next_use.size) + 40_000
   claim scratch.is_clean()
   claim result.uses.pages
     == decoded(old slots.items, old slots.wide).map(slot => page_of(slot, short_shared_end))
@@ -151,6 +154,8 @@ fn blocks_of(enters: Bits, leaves: Bits, uses: ProofOnly<Uses>) -> List<Block> {
     enters.has(at) == uses.own_enters(at) and leaves.has(at) == uses.own_leaves(at)
   }
 
+  claim cost.steps() <= 40 * enters.words.size + 100
+  claim result.size <= enters.words.size + 1
   claim have_all_changes(result, uses)
 
   var blocks = List<Block>(), size = 0, count = 2
@@ -158,6 +163,7 @@ fn blocks_of(enters: Bits, leaves: Bits, uses: ProofOnly<Uses>) -> List<Block> {
   blocks.reserve_exact(count)
   proof starts_empty(uses)
   for at, word in enters.words {
+    invariant blocks.size <= at and cost.steps() <= 5 * enters.words.size + 30 * at + 50
     invariant size == uses.own_size(64 * at)
       and are_in_step(blocks, uses)
       and blocks.is_empty() == (at == 0)
@@ -196,6 +202,7 @@ fn blocks_of(enters: Bits, leaves: Bits, uses: ProofOnly<Uses>) -> List<Block> {
 // it gives the exact size. A larger set can do with looser bounds.
 fn stretches_of(blocks: [Block], uses: ProofOnly<Uses>) -> List<Stretch> {
   proved require is_trace(uses), have_all_changes(blocks, uses)
+  claim cost.steps() <= 2000 * blocks.size + 100
   claim are_true_bounds(result, uses) and not result.is_empty()
 
   var stretches = List<Stretch>(), size = 0, least = 0, most = 0, soon = 0
@@ -204,6 +211,7 @@ fn stretches_of(blocks: [Block], uses: ProofOnly<Uses>) -> List<Stretch> {
   for _at, block in blocks {
     spec seen = blocks.get(_at)?.start else nowhere + 64
 
+    invariant stretches.size <= 64 * _at and cost.steps() <= 1300 * _at + 10
     invariant are_true_bounds(stretches, uses) and size == uses.own_size(made)
     invariant -1 <= start_of(stretches, stretches.size) < made <= min(seen, uses.pages.size)
     invariant stays_within(uses, start_of(stretches, stretches.size) + 1, made, least, most)
@@ -212,6 +220,8 @@ fn stretches_of(blocks: [Block], uses: ProofOnly<Uses>) -> List<Stretch> {
     prove block.is_true_of(uses)
     var changes = block.enters | block.leaves
     while changes != 0 {
+      invariant stretches.size <= 64 * _at + max(made - block.start, 0)
+        and cost.steps() <= 1300 * _at + 20 * max(made - block.start, 0) + 15
       invariant are_true_bounds(stretches, uses) and size == uses.own_size(made)
       invariant -1
         <= start_of(stretches, stretches.size)
