@@ -56,7 +56,7 @@ pub type Controller {
 pub spec fn Controller.is_valid(self) -> Bool {
   opaque
   if not @is_needed {
-    return not @must_adjust and never_calls_for_move(@load, @roster)
+    return not @must_adjust and never_calls_for_move(@load, @roster) and @allowance() == 0
   }
 
   @is_sound() and (@must_adjust or (@has_limits() and is_calm(@load, @roster, @gauges, @gauges)))
@@ -88,11 +88,13 @@ pub spec fn Controller.allowance(self) -> Int {
 
 // So the allowance never passes three units for each access that has been made.
 pub proof fn allowance_is_per_access(controller: Controller, all: [Progress]) {
-  require controller.is_needed, controller.allows(all)
-  claim controller.allowance() <= 3 * unit * all.sum(progress => progress.position)
+  require controller.is_valid(), controller.allows(all)
+  claim controller.allowance() <= 3 * unit * max(all.sum(progress => progress.position), 0)
 
-  prove every count in 0..all.size + 1 {
-    allowance_sum(controller.gauges, count) <= 3 * all[..count].sum(progress => progress.position)
+  if controller.is_needed {
+    prove every count in 0..all.size + 1 {
+      allowance_sum(controller.gauges, count) <= 3 * all[..count].sum(progress => progress.position)
+    }
   }
 }
 
@@ -482,7 +484,7 @@ pub fn Controller.adjust(edit self, edit all: [Progress]) -> Move? {
   claim @must_adjust == (result is not none) and (@must_adjust or not @is_move_due(positions))
 
   // The total is then exact, and so is each shared page's count of holders.
-  claim @most_own + @demand.total == @load.total(@roster.running, positions)
+  claim @loose.size == 0 and @total() == @load.total(@roster.running, positions)
   claim every page: SharedPage {
     @demand.holders(page) == @load.holders(@roster.running, positions, page, positions.size)
   }

@@ -5,7 +5,8 @@
 import ./codes { SharedPage }
 
 // `holders` is the number of running workers that have the page in their sets. It's too low, and
-// may be negative, while the controller has only a lower bound.
+// may be negative, while the controller has only a lower bound. `Controller.adjust` claims that
+// it's exact whenever a move is decided.
 pub data Usage { holders: Int = 0, is_wanted: Bool = false }
 
 pub type Demand {

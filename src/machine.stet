@@ -234,6 +234,7 @@ simd fn Machine.run_plain_turns(edit self, deadline: Int) -> Turn? {
 inline fn Machine.run_whole_turns(edit self, horizon: Int) {
   proved require @may_run()
   claim if succeeds { @may_run() }
+  claim @ticks.paging == old @ticks.paging and @ticks.idle == old @ticks.idle
 
   var now = @ticks.now
   (quantum, last_start) = (@quantum, horizon - @quantum)
@@ -259,6 +260,7 @@ inline fn Machine.run_whole_turns(edit self, horizon: Int) {
 simd fn Machine.run_faulting_turns(edit self, last_tick: Int) {
   proved require @may_run()
   claim if succeeds { @may_run() }
+  claim @ticks.idle == old @ticks.idle
 
   var now = @ticks.now, work = 0
   @lineup.rotate_readers(entry => {

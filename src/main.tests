@@ -59,6 +59,7 @@ test "run compares the two servers, and lists the moves if it's asked to" with s
   with_tool(() => {
     expect run_command("{command} --events", input: input).stdout.starts_with("{moves}\n\n")
     expect run_command(command, input: input) == printed(figures)
+    expect run_command("{command} --check", input: input) == printed(figures)
     expect run_command("run two --frames 9 --events").stdout.starts_with("Nobody was suspended.")
   })
 }
