@@ -36,10 +36,7 @@ pub fn Bits.count(self) -> Size {
   for at, word in @words {
     invariant count == @count_before(64 * at)
 
-    proof {
-      counts_word(self, at, 64)
-      counts_all_ones(word)
-    }
+    proof { counts_word(self, at, 64) }
 
     count += word.count_ones()
   }
@@ -100,16 +97,7 @@ proof fn counts_one_more(word: u64, k: Int) {
     == (word & ((u64(1) << k) - 1)).count_ones() + Int(has_bit(word, k))
 }
 
-pub proof fn counts_all_ones(word: u64) {
-  claim word.count_ones() == ones_below(word, 64)
-
-  counts_low_ones(word, 63)
-  counts_last_one(word)
-}
-
-proof fn counts_last_one(word: u64) {
-  claim word.count_ones() == (word & ((u64(1) << 63) - 1)).count_ones() + Int(has_bit(word, 63))
-}
+pub proof fn counts_all_ones(word: u64) { claim word.count_ones() == ones_below(word, 64) }
 
 proof fn counts_word(all: Bits, at: Int, count: Int) {
   require 0 <= at < all.words.size, 0 <= count <= 64

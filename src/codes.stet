@@ -5,8 +5,8 @@ import cost
 import masks
 import ./bits { take_last_bit }
 import ./gaps {
-  Firsts, Gaps, Scratch, are_enters, distance_at, first_use, has_a_last_use, has_last_uses,
-  has_next_uses, is_trace, measure_distances,
+  Firsts, Gaps, Scratch, are_enters, distance_at, first_use, has_last_uses, is_trace,
+  measure_distances,
 }
 import ./slots { Slots, block_size, decoded, padding_decodes, page_of, shared_page_of }
 import ./steps { short_numbers }
@@ -161,22 +161,16 @@ pub simd fn Codes.new(
         + 2 * (scratch.next_use.size - old scratch.next_use.size)
         + if wide.is_empty() { 0 } else { block_count * block_size }
     invariant scratch.used.size <= (block_count - block) * block_size
-    invariant slots.items.size == (block_count + 1) * block_size
     invariant decoded(slots.items[..done], slots.wide) == padded[..done]
-    invariant has_next_uses(scratch.next_use, uses, min(done, size))
-    invariant has_last_uses(scratch.used, uses, min(done, size))
-    invariant gaps.has_size(size),
-      gaps.has_starts(uses, min(done, size)),
-      gaps.has_ends(uses, min(done, size))
     invariant block < block_count or every k in 0..block_size { distances[k] == 1 }
-    invariant wide.done == block and wide.from == done and wide.expected == wide_values(named)
     invariant every at in done..block_count * block_size { slots.items[at] == code_at(named, at) }
+
+    // Every gap that follows an access in the finished blocks has been found.
+    invariant gaps.has_starts(uses, min(done, size)), gaps.has_ends(uses, min(done, size))
 
     start = block * block_size
     count = min(block_size, size - start)
     highest_slot = slots.take_block(start, edit row)
-    prove every k in 0..block_size { row[k] == padded[start + k] }
-    prove every k in 0..count { row[k] == uses.pages[start + k] }
     measure_distances(
       row,
       highest_slot,
@@ -186,7 +180,6 @@ pub simd fn Codes.new(
       edit distances,
       proof_only(uses),
     )
-    prove every k in 0..block_size { distances[k] == distance_at(uses.pages, start + k) }
     prove every k in 0..block_size {
       has_lane(named, start + k, row[k], distances[k], short_shared_end)
     } by {
@@ -252,7 +245,7 @@ fn check_shared_numbers(used: [Int], short_shared_end: Size, uses: ProofOnly<Use
   claim are_numbered_apart(uses.pages, short_shared_end)
   claim cost.steps() <= 5 * used.size + 5
 
-  prove every slot in uses.pages { used.has(slot) } by { has_a_last_use(used, uses, slot) }
+  prove every slot in uses.pages { used.has(slot) }
   if used.any(slot => (slot & 1) == 1 and short_shared_end <= slot >> 1 < short_numbers) {
     panic("a shared page with a short name would have the number of one with a long name")
   }
@@ -308,7 +301,6 @@ inline fn encode_block(
     edit longest,
     pages,
   )
-  prove every at in start..start + block_size { codes[at - start] == code_at(pages, at) }
   var top: u16 = 0
   for k in 0..block_size { top = max(top, codes[k]) }
   (unusual, top)
@@ -344,20 +336,10 @@ inline fn write_usual_codes(
     var own_codes = [u16(0); block_size]
     for k in 0..block_size { own_codes[k] = own +% u16.wrap(distances[k]) }
     for k in 0..block_size {
-      invariant every j in 0..k {
-        is_usual_code(codes[j], row[j], distances[j], short_shared_end)
-      }
-
-      invariant every j in k..block_size { codes[j] == row[j] }
-
       codes[k] = if (codes[k] & 1) == 1 { min(codes[k] >> 1, wide_shared) } else { own_codes[k] }
     }
   } else {
     for k in 0..block_size {
-      invariant every j in 0..k {
-        is_usual_code(codes[j], row[j], distances[j], short_shared_end)
-      }
-
       page = min(shared_page_of(row[k], short_shared_end), Int(wide_shared))
       codes[k] = u16.wrap(if (row[k] & 1) == 1 { page } else { Int(own) +% distances[k] })
     }
@@ -412,9 +394,6 @@ inline fn write_unusual_codes(
     invariant cost.steps() <= 50 * (block_size - left) + 5
       and wide.is_empty() == (old wide).is_empty()
     invariant 0 <= left <= block_size and every k in left..block_size { not has_bit(rest, k) }
-    invariant wide.done == old wide.done
-      and wide.expected == old wide.expected
-      and wide.from >= start
     invariant every k in 0..block_size {
       if has_bit(rest, k) {
         codes[k] == (old codes)[k] and start + k < wide.from
@@ -444,7 +423,6 @@ inline fn write_unusual_codes(
     }
   }
 
-  prove every at in start..wide.from { not is_wide(codes[at - start]) and wide.expected[at] < 0 }
   wide.finish_block()
 }
 

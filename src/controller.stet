@@ -102,8 +102,6 @@ pub proof fn allowance_is_per_access(controller: Controller, all: [Progress]) {
 pub proof fn quiet_accesses_are_safe(controller: Controller, all: [Progress]) {
   require controller.is_valid(), controller.allows(all), not controller.must_adjust
   claim not controller.is_move_due(positions_of(all))
-
-  is_calm_at(controller, positions_of(all))
 }
 
 // Every worker starts out running, since nothing has been measured yet. Only totals above
@@ -124,9 +122,6 @@ pub fn Controller.new(
   var gauges = List<Gauge>()
   for _at, trace in traces {
     invariant gauges.size == _at
-    invariant every id, gauge in gauges {
-      gauge.uses() == traces[id].history.uses and is_new(gauge)
-    }
 
     gauges.push(Gauge.new(trace.history))
   }
@@ -152,6 +147,7 @@ pub fn Controller.new(
 // Returns how many different pages are in the running workers' sets, just after `adjust`.
 pub fn Controller.total(self) -> Int {
   require @loose.size == 0
+  claim result == @most_own + @demand.total
 
   @most_own + @demand.total
 }
@@ -294,13 +290,9 @@ simd fn Controller.follow(edit self, id: WorkerId, end: Size, edit all: [Progres
   while position < end and not @must_adjust {
     invariant @is_sound() and @has_limits() and @loose.size == 0 and @differs_at(settled, id)
     invariant before[id] <= position <= end and @gauges[id].is_at(position)
-    invariant every passed in before[id]..position {
-      not @is_move_due(before.with_item_at(id, passed))
-    }
 
     invariant @must_adjust == @is_move_due(before.with_item_at(id, position))
     invariant cost.steps() <= @allowance() - (old self).allowance() + unit
-    invariant position > before[id] or not @must_adjust
 
     position = @step(id, end, proof_only(before))
   }
@@ -379,7 +371,6 @@ simd fn Controller.settle(edit self, edit all: [Progress]) {
   while @loose.size > 0 {
     invariant cost.steps() <= @allowance() - (old self).allowance() + 5
     invariant @is_sound() and @allows(all) and @has_roster_of(old self) and @has_limits_of(old self)
-    invariant every id, progress in all { progress.position == (old all)[id].position }
 
     id = @loose.top()
     @settle_worker(id, all[id].position)
@@ -455,7 +446,6 @@ pub fn Controller.finish(edit self, id: WorkerId, edit all: [Progress]) {
     @must_adjust = true
     proof stays_sound_without(settled, self, id)
     proof sums_change_at(settled.gauges, @gauges, id)
-    prove allowance_of(@gauges[id]) >= allowance_of(settled.gauges[id])
   }
 
   all[id].quiet_end = never_quiet
@@ -484,7 +474,7 @@ pub fn Controller.adjust(edit self, edit all: [Progress]) -> Move? {
   claim @must_adjust == (result is not none) and (@must_adjust or not @is_move_due(positions))
 
   // The total is then exact, and so is each shared page's count of holders.
-  claim @loose.size == 0 and @total() == @load.total(@roster.running, positions)
+  claim @most_own + @demand.total == @load.total(@roster.running, positions)
   claim every page: SharedPage {
     @demand.holders(page) == @load.holders(@roster.running, positions, page, positions.size)
   }
@@ -506,7 +496,6 @@ pub fn Controller.adjust(edit self, edit all: [Progress]) -> Move? {
     :resumed(worker) => @resume(worker, edit all[worker], proof_only(settled.roster))
   }
 
-  prove @allows(all) and positions_of(all) == positions
   proof totals_are_exact(self, positions)
   move
 }
@@ -540,8 +529,6 @@ fn Controller.suspend(edit self, id: WorkerId, edit progress: Progress, before: 
   }
 
   prove @gauges[id].most == (old @gauges)[id].most and @gauges[id].is_suspended()
-  prove @roster.suspended.first()
-    == if before.suspended.is_empty() { some(id) } else { before.suspended.first() }
   prove before.suspended.first() != id
   prove are_running(@gauges, @load, @roster.running)
   prove are_waiting(@gauges, @roster, @demand)

@@ -65,13 +65,7 @@ pub fn Demand.change_all(edit self, pages: [SharedPage], change: Int) {
     @holders(page) == (old self).holders(page) + change * pages.count_of(page)
   }
 
-  for _at, page in pages {
-    invariant @wants_as(old self) and every other: SharedPage {
-      @holders(other) == (old self).holders(other) + change * pages[.._at].count_of(other)
-    }
-
-    @change(page, change)
-  }
+  for page in pages { @change(page, change) }
 }
 
 pub fn Demand.set_all_wanted(edit self, pages: [SharedPage], is_wanted: Bool) {
@@ -80,13 +74,5 @@ pub fn Demand.set_all_wanted(edit self, pages: [SharedPage], is_wanted: Bool) {
       and @wants(page) == if pages.count_of(page) > 0 { is_wanted } else { (old self).wants(page) }
   }
 
-  for _at, page in pages {
-    invariant @pages.size == old @pages.size and every other: SharedPage {
-      @holders(other) == (old self).holders(other)
-        and @wants(other)
-          == if pages[.._at].count_of(other) > 0 { is_wanted } else { (old self).wants(other) }
-    }
-
-    @set_wanted(page, is_wanted)
-  }
+  for page in pages { @set_wanted(page, is_wanted) }
 }

@@ -328,8 +328,6 @@ simd fn Frames.make_room(edit self, now: Int, disk: Disk, edit all: [Progress]) 
   wanted = disk.reads_done(now) - @room + @batch_size
   @recency.take_oldest(wanted, now, all, edit @victims)
   for victim in @victims {
-    invariant differ_in_faults(all, old all)
-
     if victim.worker == nobody {
       page = victim.place
       @watched_codes = if @watched_count == 0 {

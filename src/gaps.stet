@@ -82,8 +82,6 @@ pub inline fn measure_distances(
   edit table = next_use[..]
   for k in reverse 0..count {
     invariant has_next_uses(table, uses, start + k)
-    invariant every j in k..count { distances[j] == distance_at(uses.pages, start + j) }
-    invariant every j in count..block_size { distances[j] == (old distances)[j] }
 
     distances[k] = replace(edit table[row[k]], start + k) - (start + k)
   }
@@ -197,9 +195,6 @@ pub inline fn Gaps.add_block(
     spec left = k
     (at, distance) = (start + k, distances[k])
     if distance <= window { continue }
-    prove every other in at + 1..from {
-      distances[other - start] <= window and distance_at(uses.pages, other) <= window
-    }
 
     proof passes_short_gaps(self, used, uses, at + 1, from)
     spec from = at
@@ -210,8 +205,6 @@ pub inline fn Gaps.add_block(
   prove every other in start..from {
     distances[other - start] <= window and distance_at(uses.pages, other) <= window
   }
-
-  proof passes_short_gaps(self, used, uses, start, from)
 }
 
 inline fn Gaps.add(
@@ -339,18 +332,12 @@ proof fn passes_short_gaps(gaps: Gaps, used: [Int], uses: Uses, start: Int, end:
   decreases end - start
   claim gaps.has_starts(uses, start), gaps.has_ends(uses, start), has_last_uses(used, uses, start)
 
-  if start < end {
-    passes_short_gaps(gaps, used, uses, start + 1, end)
-    gap_is_long(uses, start)
-  }
+  if start < end { passes_short_gaps(gaps, used, uses, start + 1, end) }
 }
 
-pub proof fn has_a_last_use(used: [Int], uses: Uses, slot: Int) {
+proof fn has_a_last_use(used: [Int], uses: Uses, slot: Int) {
   require is_trace(uses), has_last_uses(used, uses, 0)
   claim first_use(uses.pages, 0, slot) == nowhere or used.has(slot)
-
-  last = last_use(uses.pages, uses.pages.size, slot)
-  prove last < 0 or last + distance_at(uses.pages, last) == nowhere
 }
 
 proof fn is_first(uses: Uses, at: Int) {

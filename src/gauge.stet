@@ -262,8 +262,6 @@ inline fn stretch_reaching(
       cost.steps() <= start_of(stretches, at) - first_end + 2
     }
 
-    invariant at >= first
-
     at += 1
   }
 

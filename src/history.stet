@@ -9,9 +9,9 @@ import masks
 import ./bits { Bits, counts_all_ones, ones_below }
 import ./codes { Codes, nowhere }
 import ./gaps { Scratch, is_trace }
-import ./marks { Marks, are_marks_of, marked_pages, page_at, tally }
+import ./marks { Marks, are_marks_of, marked_pages, tally }
 import ./slots { Slots, decoded, page_of }
-import ./working_set { Uses, sizes_slide, slides, starts_empty }
+import ./working_set { Uses, sizes_slide, starts_empty }
 
 pub type Window = Int where it >= 1
 
@@ -161,9 +161,7 @@ fn blocks_of(enters: Bits, leaves: Bits, uses: ProofOnly<Uses>) -> List<Block> {
   var blocks = List<Block>(), size = 0, count = 2
   for at, word in enters.words { count += Int((word | leaves.words[at]) != 0) }
   blocks.reserve_exact(count)
-  proof starts_empty(uses)
   for at, word in enters.words {
-    invariant blocks.size <= at and cost.steps() <= 5 * enters.words.size + 30 * at + 50
     invariant size == uses.own_size(64 * at)
       and are_in_step(blocks, uses)
       and blocks.is_empty() == (at == 0)
@@ -174,10 +172,6 @@ fn blocks_of(enters: Bits, leaves: Bits, uses: ProofOnly<Uses>) -> List<Block> {
     }
 
     block = Block { start: 64 * at, enters: word, leaves: leaves.words[at], size_before: u32(size) }
-    prove every other in 64 * at..64 * at + 64 {
-      has_bit(word, other - 64 * at) == enters.has(other)
-        and has_bit(block.leaves, other - 64 * at) == leaves.has(other)
-    }
 
     proof {
       counts_changes(block, uses, 64)
@@ -214,7 +208,6 @@ fn stretches_of(blocks: [Block], uses: ProofOnly<Uses>) -> List<Stretch> {
     invariant stretches.size <= 64 * _at and cost.steps() <= 1300 * _at + 10
     invariant are_true_bounds(stretches, uses) and size == uses.own_size(made)
     invariant -1 <= start_of(stretches, stretches.size) < made <= min(seen, uses.pages.size)
-    invariant stays_within(uses, start_of(stretches, stretches.size) + 1, made, least, most)
     invariant keeps_own_pages(uses, made, seen)
 
     prove block.is_true_of(uses)
@@ -310,9 +303,7 @@ proof fn counts_own_firsts(firsts: Bits, whole: Uses, end: Int) {
   decreases end
   claim firsts.count_before(end) == whole.own_size(end)
 
-  if end == 0 {
-    starts_empty(whole)
-  } else {
+  if end > 0 {
     counts_own_firsts(firsts, whole, end - 1)
     sizes_slide(whole, end - 1)
   }
@@ -328,8 +319,5 @@ pub proof fn marks_give_set(enters: [Int], lapses: [Int], uses: Uses, position: 
   claim Int(uses.holds_shared(position, page))
     == tally(enters, position, page) - tally(lapses, position - uses.window, page)
 
-  if position > 0 {
-    marks_give_set(enters, lapses, uses, position - 1, page)
-    slides(uses, position - 1, 2 * page + 1)
-  }
+  if position > 0 { marks_give_set(enters, lapses, uses, position - 1, page) }
 }

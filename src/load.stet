@@ -1,7 +1,7 @@
 // What the total of some workers' sets is, and when it calls for a move. Nothing here runs.
 import ./roster { Roster }
 import ./trace { WorkerId }
-import ./working_set { Uses, is_within_whole, own_size_is_within_whole }
+import ./working_set { Uses, own_size_is_within_whole }
 
 // Every worker's accesses, and the frames that they have to fit in. Each SharedPage is below
 // `shared_end`.
@@ -74,18 +74,6 @@ pub proof fn shared_are_bounded(load: Load, ids: [WorkerId], positions: [Int]) {
 
   prove every page in 0..load.shared_end {
     load.holders(ids, positions, page, load.uses.size) == 0 or is_used(load.uses, page)
-  } by {
-    holders_use_it(load, ids, positions, page, load.uses.size)
-  }
-}
-
-proof fn holders_use_it(load: Load, ids: [WorkerId], positions: [Int], page: Int, count: Int) {
-  decreases count
-  claim load.holders(ids, positions, page, count) == 0 or is_used(load.uses, page)
-
-  if 0 < count <= min(load.uses.size, positions.size) {
-    holders_use_it(load, ids, positions, page, count - 1)
-    is_within_whole(load.uses[count - 1], positions[count - 1], 2 * page + 1)
   }
 }
 

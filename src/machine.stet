@@ -144,7 +144,6 @@ fn Machine.new(
   var workers = List<Worker>(), progress = List<Progress>()
   for _id, trace in traces {
     invariant progress.size == _id and accesses_made(progress) == 0
-    invariant every each in progress { each.position == 0 and each.quiet_end == 0 }
 
     var worker = Worker { pauses: trace.pauses, size: trace.history.accesses.size }
     progress.push(Progress { next_pause: worker.take_pause() })
@@ -175,6 +174,7 @@ fn Machine.run_to(edit self, deadline: Int?, observe: fn(Event)) {
 
   end = deadline else end_of_time
   while @unfinished > 0 and @ticks.now < end {
+    // Every move that's due is made before anybody runs again.
     invariant @may_run() and @controller.load == old @controller.load
 
     @frames.prepare(@ticks.now, @disk, edit @progress)
@@ -264,8 +264,6 @@ simd fn Machine.run_faulting_turns(edit self, last_tick: Int) {
 
   var now = @ticks.now, work = 0
   @lineup.rotate_readers(entry => {
-    invariant @controller.allows(@progress) and @ticks.work + work == accesses_made(@progress)
-
     id = entry.worker
     edit progress = @progress[id]
     (start, end, begin) = (progress.position, progress.next_fault, max(now, Int(entry.tick)))
@@ -384,8 +382,6 @@ fn Machine.obey_controller(edit self, observe: fn(Event)) {
   claim @may_run() and @controller.load == old @controller.load
 
   while @controller.must_adjust and @controller.adjust(edit @progress) is some(move) {
-    invariant @is_in_order() and @controller.load == old @controller.load
-
     worker = match move {
       :suspended(worker) => {
         @suspend(worker)

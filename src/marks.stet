@@ -74,7 +74,6 @@ pub fn Marks.new(bits: Bits, accesses: Codes) -> Marks {
   for at, word in bits.words {
     invariant cost.steps()
       <= 45 * (place_before(places, places.size) + 1) + 3 * at + 2 * bits.words.size + 50
-    invariant spell(marks, places, pages) and last == max(place_before(places, places.size), 0)
     invariant -1 <= place_before(places, places.size) < min(64 * at, pages.size)
     invariant are_unmarked(pages, place_before(places, places.size) + 1, 64 * at)
 
@@ -130,8 +129,6 @@ inline fn add(
 
   var rest = gap
   while rest > 0xffff {
-    invariant rest >= 0 and cost.steps() <= gap - rest + 1
-    invariant spell(marks, places, pages) and last <= place_before(places, places.size) < place
     invariant place == max(place_before(places, places.size), 0) + rest
 
     marks.push(Mark { gap: 0xffff, code: filler })
@@ -229,7 +226,6 @@ pub inline fn Cursor.advance(edit self) {
 
   @at += 1
   @position += @marks[@at].gap
-  proof passes_one(@pages, old @position, @position)
 }
 
 // Goes back over a mark, and returns true, if the last one that was passed is at `end` or after it.
@@ -244,7 +240,6 @@ pub inline fn Cursor.retreat(edit self, end: Int) -> Bool {
   if @at == 0 or @position - @marks[@at].gap < end { return false }
   @position -= @marks[@at].gap
   @at -= 1
-  proof passes_one(@pages, @position, old @position)
   true
 }
 
@@ -257,21 +252,10 @@ pub proof fn tally_grows(pages: [Int], start: Int, end: Int, page: Int) {
   if start < end { tally_grows(pages, start, end - 1, page) }
 }
 
-proof fn passes_one(pages: [Int], last: Int, next: Int) {
-  require 0 <= last < next, are_unmarked(pages, last + 1, next)
-  claim every page: SharedPage {
-    tally(pages, next, page) == tally(pages, last, page) + Int(page_at(pages, last) == page)
-  } by {
-    tally_grows(pages, last + 1, next, page)
-  }
-}
-
 // Compares the marks that a cursor has passed with those before a position.
 pub proof fn compares_passed(cursor: Cursor, end: Int, page: Int) {
   claim if end <= cursor.position { cursor.passed(page) >= tally(cursor.pages, end, page) }
   claim if cursor.last() < max(end, 0) { cursor.passed(page) <= tally(cursor.pages, end, page) }
-
-  tally_grows(cursor.pages, min(end, cursor.position), max(end, cursor.position), page)
 }
 
 proof fn lead_is_short(cursor: Cursor, at: Int, end: Int) {

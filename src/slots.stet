@@ -61,7 +61,6 @@ pub inline fn Slots.take_block(edit self, start: Size, edit row: [Int; block_siz
   var highest = Int(top)
   if highest / 2 == wide_number {
     for k in reverse 0..block_size {
-      invariant highest >= top and every j in 0..k { row[j] == items[j] }
       invariant decoded(@items[..start + k], @wide) + row[k..]
         == decoded(@items[..start + block_size], old @wide)
 

@@ -111,8 +111,6 @@ pub fn Parser.finish(take self, window: Window) -> Workload {
   jobs.parallel_chunks(jobs.size.ceil_div(batch_count), (_, edit batch) => {
     var scratch = Scratch {}
     for edit job in batch {
-      invariant scratch.is_clean()
-
       accesses = replace(edit job.draft.slots, Slots {})
       job.history = History.new(accesses, @short_shared_end, window, edit scratch)
     }
@@ -121,8 +119,6 @@ pub fn Parser.finish(take self, window: Window) -> Workload {
   shared_end = @short_shared_end + @shared_places.size
   var traces = List<Trace>(), is_seen = List.filled(shared_end, false)
   for job in take jobs {
-    invariant is_seen.size == shared_end and have_seen(traces, is_seen)
-
     Job { name, draft, history } = take job
     add_trace(
       name,
@@ -159,13 +155,8 @@ fn add_trace(
   new_shared_count = see_shared_pages(history, edit is_seen)
   traces.push(Trace { name, history, new_shared_count, pauses })
   prove uses_of(traces) == uses_of(old traces) + [uses]
-  prove every page: SharedPage {
-    (is_seen.get(page) else false) == is_used(uses_of(traces), page)
-  }
 
   proof counts_seen(is_seen, uses_of(traces), is_seen.size)
-  prove counts_each_once(traces, is_seen.size)
-  prove every count in 0..traces.size { traces[..count] == (old traces)[..count] }
 }
 
 // Returns how many of them hadn't been seen.
@@ -177,13 +168,9 @@ fn see_shared_pages(history: History, edit is_seen: [Bool]) -> Size {
   }
 
   var count: Size = 0, first = Cursor.new(history.shared_firsts)
-  prove every page: SharedPage { first.passed(page) == 0 } by {
-    marks.compares_passed(first, 0, page)
-  }
 
   while first.position < history.accesses.size {
     invariant first.pages == history.shared_firsts.pages
-    invariant count == is_seen.count(seen => seen) - (old is_seen).count(seen => seen)
     invariant every page: SharedPage {
       (is_seen.get(page) else false)
         == (((old is_seen).get(page) else false) or first.passed(page) > 0)

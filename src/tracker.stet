@@ -6,7 +6,7 @@ import ./bits { bits_below, count_below }
 import ./codes { Codes, SharedPage }
 import ./demand { Demand }
 import ./history { Block, History, counts_changes, keeps_own_pages, keeps_own_size, marks_give_set }
-import ./marks { Cursor, are_marks_of, compares_passed, page_at, tally, tally_grows }
+import ./marks { Cursor, are_marks_of, compares_passed, page_at, tally_grows }
 import ./working_set { Uses, sizes_slide, starts_empty, stays_the_same }
 
 // The set's shared pages when they were last listed, and the marks that had been passed by then.
@@ -105,7 +105,6 @@ pub proof fn reports_a_subset(set: Tracker, position: Int, page: SharedPage) {
 
   marks_give_set(set.enters.pages, set.leaves.pages, set.history.uses, position, page)
   compares_passed(set.enters, position, page)
-  compares_passed(set.leaves, position - set.history.window, page)
 }
 
 pub fn Tracker.new(history: History) -> Tracker {
@@ -128,12 +127,7 @@ pub inline fn Tracker.move_to(edit self, position: Size) {
   claim identical(@enters, old @enters) and identical(@leaves, old @leaves)
 
   var at = @block
-  while @blocks[at + 1].start <= position {
-    invariant at < @blocks.size and @blocks[at].start <= position
-    invariant cost.steps() <= max(@blocks[at].start - @position, 0) + 1
-
-    at += 1
-  }
+  while @blocks[at + 1].start <= position { at += 1 }
 
   block = @blocks[at]
   made = position - block.start
@@ -167,7 +161,6 @@ pub inline fn Tracker.next_own_change(self) -> Int {
   if rest != 0 { return block.start + masks.first_set_bit(rest) }
   next = @blocks[@block + 1]
   prove next.is_true_of(@history.uses) and next.follows(block, @history.uses)
-  prove keeps_own_pages(@history.uses, @position, block.start + 64)
   next.start + masks.first_set_bit(changes_from(next, 0))
 }
 
@@ -283,11 +276,6 @@ inline fn report_until(
 
   var cursor = place
   while cursor.position < end {
-    invariant has_reported(cursor, place, change, demand, old demand)
-    invariant if place.last() < max(end, 0) { cursor.last() < max(end, 0) }
-    invariant cursor.position >= place.position
-      and cost.steps() <= unit * max(min(cursor.position, end) - place.position, 0) + 10
-
     if cursor.shared_page(accesses) is some(page) { demand.change(page, change) }
     cursor.advance()
   }
@@ -309,11 +297,6 @@ inline fn report_early_leaves(edit leaves: Cursor, end: Int, accesses: Codes, ed
 
   spec var count = 0
   while leaves.position < end {
-    invariant has_reported(leaves, old leaves, -1, demand, old demand)
-    invariant every from: Int {
-      leaves.lead(from) <= max((old leaves).lead(from), max(end - from, 0) + early_leaves)
-    }
-
     invariant 0 <= count <= min(most, leaves.position - old leaves.position)
       and cost.steps() <= unit * count + 1
 
@@ -334,8 +317,6 @@ inline fn report_leaves(edit leaves: Cursor, count: Int, accesses: Codes, edit d
   for _done in 0..count {
     invariant has_reported(cursor, leaves, -1, demand, old demand)
       and cursor.position >= leaves.position + _done
-    invariant every from: Int { cursor.lead(from) <= leaves.lead(from) + _done }
-    invariant cost.steps() <= (unit - 30) * _done + 10
 
     if cursor.shared_page(accesses) is some(page) { demand.change(page, -1) }
     cursor.advance()
@@ -352,9 +333,7 @@ inline fn take_back_leaves(edit leaves: Cursor, end: Int, accesses: Codes, edit 
   claim cost.steps() <= unit * (old leaves).lead(end) + 10
 
   while leaves.retreat(end) {
-    invariant leaves.position >= min(end, old leaves.position)
     invariant cost.steps() <= unit * ((old leaves).lead(end) - leaves.lead(end)) + 1
-    invariant has_reported(leaves, old leaves, -1, demand, old demand)
 
     if leaves.shared_page(accesses) is some(page) { demand.change(page, 1) }
   }
@@ -386,7 +365,6 @@ fn Listing.move_to(edit self, position: Size, history: History, edit counts: [In
   }
 
   while @enters.position < position {
-    invariant @enters.pages == old @enters.pages and @enters.last() < position
     invariant every page: SharedPage {
       count = counts.get(page) else 0
       count == @enters.passed(page) - @leaves.passed(page)
@@ -403,8 +381,6 @@ fn Listing.move_to(edit self, position: Size, history: History, edit counts: [In
   }
 
   while @leaves.position + history.window < position {
-    invariant @leaves.pages == old @leaves.pages
-      and @leaves.last() < max(position - history.window, 0)
     invariant every page: SharedPage {
       count = counts.get(page) else 0
       count == @enters.passed(page) - @leaves.passed(page)
@@ -429,7 +405,6 @@ fn keep_counted(edit pages: List<SharedPage>, edit counts: [Int]) {
   claim every count in counts { count == 0 }
 
   pages.retain(page => counts[page] == 1)
-  prove every page: SharedPage { pages.count_of(page) == (counts.get(page) else 0) }
   for _at, page in pages {
     invariant every other, count in counts { count == 0 or pages[_at..].count_of(other) > 0 }
 
@@ -522,7 +497,5 @@ proof fn cursors_give_set(enters: Cursor, leaves: Cursor, history: History, posi
     enters.passed(page) - leaves.passed(page) == Int(history.uses.holds_shared(position, page))
   } by {
     marks_give_set(enters.pages, leaves.pages, history.uses, position, page)
-    compares_passed(enters, position, page)
-    compares_passed(leaves, position - history.window, page)
   }
 }

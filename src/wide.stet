@@ -73,7 +73,6 @@ pub inline fn Wide.add(edit self, value: Int, at: ProofOnly<Int>) {
   claim @is_empty() == (old self).is_empty()
   claim @from == at and @done == old @done and @expected == old @expected
 
-  proof skips_narrow(@expected, at + 1, @from)
   @values.push(value)
   @from = at
 }
@@ -85,16 +84,9 @@ pub inline fn Wide.finish_block(edit self) {
   claim (old self).is_empty() or not @is_empty()
   claim @done == old @done - 1 and @from == @done * block_size and @expected == old @expected
 
-  proof skips_narrow(@expected, (@done - 1) * block_size, @from)
-  proof counts_fewer_later(@expected, @from, @done * block_size)
   @done -= 1
   @from = proof_only(@done * block_size)
   added = @values.size - replace(edit @done_count, @values.size)
-  prove every block in @done..@block_count {
-    count_from(@expected, block * block_size) <= @values.size
-  } by {
-    counts_fewer_later(@expected, @from, block * block_size)
-  }
 
   if @values.is_empty() { return }
 
@@ -131,16 +123,6 @@ pub inline fn Wide.value(self, position: Size, wides: u64) -> Int {
 
   section = @sections[block / section_blocks]
   @values[section.wide_from - 1 - section.skips[block % section_blocks] - earlier]
-}
-
-proof fn skips_narrow(expected: [Int], start: Int, end: Int) {
-  require 0 <= start <= end <= expected.size, every at in start..end { expected[at] < 0 }
-  claim count_from(expected, start) == count_from(expected, end)
-}
-
-proof fn counts_fewer_later(expected: [Int], start: Int, end: Int) {
-  require 0 <= start <= end
-  claim count_from(expected, start) >= count_from(expected, end)
 }
 
 proof fn counts_by_bits(expected: [Int], start: Int, wides: u64, count: Int) {

@@ -107,10 +107,7 @@ pub proof fn sizes_slide(uses: Uses, at: Int) {
         - Int(uses.shared_lapses(at - uses.window))
   }
 
-  if at < uses.pages.size {
-    count_slides(uses, at, page_limit, 0)
-    count_slides(uses, at, page_limit, 1)
-  }
+  if at < uses.pages.size { count_slides(uses, at, page_limit, 0) }
 }
 
 proof fn count_slides(uses: Uses, at: Int, limit: Int, parity: Int) {
@@ -143,24 +140,9 @@ pub proof fn stays_the_same(uses: Uses, start: Int, end: Int) {
   if start < end {
     stays_the_same(uses, start, end - 1)
     sizes_slide(uses, end - 1)
-    prove every page: Int { uses.holds(end, page) == uses.holds(end - 1, page) } by {
-      slides(uses, end - 1, page)
-    }
   }
-}
-
-pub proof fn is_within_whole(uses: Uses, position: Int, page: Int) {
-  claim if uses.holds(position, page) { uses.whole().holds(uses.pages.size, page) }
 }
 
 pub proof fn own_size_is_within_whole(uses: Uses, position: Int) {
   claim uses.own_size(position) <= uses.whole().own_size(uses.pages.size)
-
-  prove every page in 0..page_limit {
-    if uses.holds(min(position, uses.pages.size), page) {
-      uses.whole().holds(uses.pages.size, page)
-    }
-  } by {
-    is_within_whole(uses, min(position, uses.pages.size), page)
-  }
 }

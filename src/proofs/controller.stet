@@ -393,8 +393,6 @@ proof fn counts_held_pages(
 
   if end > 0 {
     counts_held_pages(demand, with_wanted, is_exact, load, ids, positions, end - 1)
-    prove demand.holders(end - 1) == demand.pages[end - 1].holders
-      and demand.wants(end - 1) == demand.pages[end - 1].is_wanted
   }
 }
 
@@ -441,7 +439,6 @@ proof fn totals_are_exact(controller: Controller, positions: [Int]) {
 
   prove every gauge in gauges { not gauge.is_loose }
   bounds_own_total(gauges, load, running, positions, -1, gauges.size)
-  exact_sums(gauges, load, running, positions, 0, gauges.size)
   prove every page: SharedPage {
     demand.holders(page) == load.holders(running, positions, page, gauges.size)
   } by {
@@ -450,7 +447,6 @@ proof fn totals_are_exact(controller: Controller, positions: [Int]) {
 
   counts_held_pages(demand, false, true, load, running, positions, load.shared_end)
   if controller.roster.suspended.first() is some(next) {
-    prove next < gauges.size and gauges[next].is_suspended()
     adds_next(controller, positions, next)
     counts_held_pages(demand, true, true, load, running + [next], positions, load.shared_end)
   }
@@ -482,9 +478,6 @@ proof fn totals_are_bounded(controller: Controller, positions: [Int], id: Int) {
   shared_are_bounded(load, running, positions)
   if controller.roster.suspended.first() is some(next) {
     prove next < gauges.size and gauges[next].is_suspended()
-    prove every other, gauge in gauges {
-      not gauge.is_running() or gauge.set.understates(positions[other], positions[other])
-    }
 
     prove every page: SharedPage {
       demand.holders(page) <= load.holders(running, positions, page, gauges.size)
@@ -494,30 +487,6 @@ proof fn totals_are_bounded(controller: Controller, positions: [Int], id: Int) {
 
     adds_next(controller, positions, next)
     counts_held_pages(demand, true, false, load, running + [next], positions, load.shared_end)
-  }
-}
-
-proof fn is_calm_between(load: Load, roster: Roster, from: [Gauge], to: [Gauge], positions: [Int]) {
-  require is_calm(load, roster, from, to), are_between(positions, from, to)
-  claim not load.calls_for_move(roster, positions)
-
-  places = Places { positions }
-  prove not load.calls_for_move(roster, places.positions)
-}
-
-proof fn is_calm_at(controller: Controller, positions: [Int]) {
-  spec gauges = controller.gauges
-
-  require controller.is_valid(), not controller.must_adjust
-  require not controller.is_needed or are_between(positions, gauges, gauges)
-
-  claim not controller.is_move_due(positions)
-
-  places = Places { positions }
-  if controller.is_needed {
-    is_calm_between(controller.load, controller.roster, gauges, gauges, positions)
-  } else {
-    prove not controller.is_move_due(places.positions)
   }
 }
 
@@ -568,12 +537,7 @@ proof fn bounds_rule_out_moves(
       not now.is_move_due(places.positions)
     }
   } by {
-    if places.positions[id] <= gauge.last() {
-      is_calm_between(now.load, now.roster, before.gauges, before.gauges, places.positions)
-    } else {
-      totals_are_bounded(loosened, places.positions, id)
-      prove outlook.least <= gauge.uses().own_size(places.positions[id]) <= outlook.most
-    }
+    if places.positions[id] > gauge.last() { totals_are_bounded(loosened, places.positions, id) }
   }
 }
 
@@ -585,18 +549,6 @@ proof fn passes_calmly(before: Controller, now: Controller, positions: [Int], id
       and end <= now.gauges[id].last())
   claim every position in positions[id]..end + 1 {
     not now.is_move_due(positions.with_item_at(id, position))
-  } by {
-    if now.is_needed {
-      is_calm_between(
-        now.load,
-        now.roster,
-        before.gauges,
-        now.gauges,
-        positions.with_item_at(id, position),
-      )
-    } else {
-      is_calm_at(now, positions.with_item_at(id, position))
-    }
   }
 }
 
@@ -656,34 +608,8 @@ proof fn keeps_total(load: Load, ids: [WorkerId], positions: [Int], id: Int, sta
   claim load.total(ids, early) == load.total(ids, late)
 
   stays_the_same(uses, start, end)
-  same_sets_add_up_alike(load, ids, early, late, 0, positions.size)
   prove every page in 0..load.shared_end {
     load.holders(ids, early, page, positions.size) == load.holders(ids, late, page, positions.size)
-  } by {
-    same_sets_add_up_alike(load, ids, early, late, page, positions.size)
-  }
-}
-
-proof fn same_sets_add_up_alike(
-  load: Load,
-  ids: [WorkerId],
-  early: [Int],
-  late: [Int],
-  page: Int,
-  count: Int,
-) {
-  require early.size == load.uses.size, late.size == load.uses.size, 0 <= count <= late.size
-  require every id, uses in load.uses {
-    uses.own_size(early[id]) == uses.own_size(late[id])
-      and uses.holds_shared(early[id], page) == uses.holds_shared(late[id], page)
-  }
-
-  decreases count
-  claim load.own_total(ids, early, count) == load.own_total(ids, late, count)
-  claim load.holders(ids, early, page, count) == load.holders(ids, late, page, count)
-
-  if count > 0 {
-    same_sets_add_up_alike(load, ids, early, late, page, count - 1)
   }
 }
 
@@ -738,15 +664,12 @@ proof fn starts_valid(controller: Controller, traces: [Trace]) {
 
   new_sums(gauges, 0, gauges.size)
   if controller.is_needed {
-    prove every page: SharedPage { part_sum(gauges, page, gauges.size) == 0 } by {
-      new_sums(gauges, page, gauges.size)
-    }
+    prove every page: SharedPage { part_sum(gauges, page, gauges.size) == 0 }
 
     prove every id in 0..gauges.size {
       controller.roster.running[id] == id and is_among(controller.roster.running, id)
     }
 
-    prove controller.is_sound()
     starts = gauges.map(_ => 0)
     totals_are_exact(controller, starts)
     is_valid_once_exact(controller, starts)
