@@ -62,21 +62,43 @@ in a frame. A breach would be a bug in this program, and stops it with the exit 
 NOTES.md has the finer points, and the choices that the spec left open.
 
 ## What's proved
-- The count of shared pages has each once, however many workers hold it.
-- Given the totals, a worker is suspended exactly when they don't fit and it isn't alone. One resumes
-  only if it fits or nothing else is running, and only from the front of the line that it joined at
-  the back.
-- Useful work, paging wait and idleness add up to the clock.
+These are proved of the code that runs. They start from each worker's pages and window as they've been
+read, and cover the calls that return. src/working_set.stet and src/load.stet define their terms.
+- **A working set is exactly its window's pages.** That covers the count of its own pages, which shared
+  pages it has, and the peak and the sum of sizes that `measure` works from.
+- **A move is decided on the real total:** the running workers' own pages, and each shared page that
+  any of them holds, once. Each page's count of holders is then exact. In between it may be too low,
+  even negative, and serves only as a lower bound.
+- **No move is missed.** The controller's bounds are true, and no worker goes past an access that calls
+  for a move until it's made. A suspended worker makes no access.
+- **A worker is suspended** exactly when the sets don't fit and it isn't alone. It resumes only if its
+  set fits or nothing else is running, and only from the front of the line that it joined at the back.
+- **Tracking takes constant time per access,** whatever the window, pages, workers or quantum, and
+  allocates nothing during a replay. The limit is 750 of Stet's steps for each access so far, and a
+  fixed amount for each look ahead, which covers at most 512 accesses. NOTES.md says when that work is
+  done. Preparing a trace takes up to 500 steps an access, besides a fixed amount and growing one table
+  of pages. Suspending, resuming or finishing a worker isn't counted, and takes time for its shared
+  pages and the workers in line.
+- **Useful work, paging wait and idleness add up to the clock,** and a tick goes to the use that's
+  named. Useful work equals the accesses made. A wait is paging while the disk is busy, and then idle,
+  except that the loop for turns that fault one after another is only proved to charge no idleness.
 - Given the trials, the number that fit stops just before the first that loses too much work.
-- Stepping a working set to its next change allocates nothing.
 
-The rest is only tested. That includes that a working set is exactly its window's pages, feeding the
-sets to the totals, asking for a move whenever one is due, stopping a suspended worker, choosing what
-a tick counts as, the frames, the disk, and that a replay makes every access and ends. Those are
-compared on generated traces with a model that steps a tick at a time, and with src/plain/, which is
-the program as it was before it was tuned. Only tests use that, and its working set is proved exact.
-Reading the traces is compared with it too, and printing the results is tested by example. Constant
-time per access isn't proved: a script runs it with a window of a million pages.
+## What's checked or tested
+That each access is its worker's next, on a page that's in a frame, isn't proved. It's checked at each
+access with `--check`, which makes the first `run` below about 2.5 times slower, and `find` far more.
+The tests' generated replays and the largest `run`s in test/ have that check. Other runs don't.
+
+The rest is only tested:
+- `find` skips the replays that would come out the same as another. That's a tested claim, which is
+  compared with making them all, at every number of frames on small traces.
+- The frames, the disk, the order of turns, the peak total, the figures in an event, and that a replay
+  makes every access and ends. Those are compared on generated traces with a model that steps a tick at
+  a time, and with src/plain/, which is the program as it was before it was tuned. Only tests use that,
+  apart from its frames, which `--check` does.
+- Reading the traces is compared with it too, and printing the results is tested by example.
+- The time of a whole replay. test/steady.sh checks that it stays within ten times, and half a second,
+  as the quantum, the window or the workers grow a thousandfold, with shared pages and suspensions.
 
 ## Speed
 These are for one shared 4-core machine, whose times vary by a quarter or more.

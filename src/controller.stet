@@ -23,6 +23,9 @@ import ./working_set { stays_the_same }
 // The units of work that it may take to look ahead once, or to take that back.
 const look = reach + early_leaves + 2
 
+// The limits on steps below are in these terms, so an edit to one mustn't quietly loosen them.
+claim 3 * unit <= 750 and 3 * look * unit <= 400_000
+
 // The demand holds the shared pages of each running worker's set, and wants those of the first
 // suspended one.
 pub type Controller {
