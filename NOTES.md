@@ -3,7 +3,7 @@
 ## Open questions about the spec
 - **May the constant work for an access be done before or after it?** Here it may. Part is done as the
   traces are read, and part is put off until a total is needed. So one call can take long, catching up
-  on many accesses, though no stretch from the start of a replay costs more than a constant for each.
+  on many accesses, but the work so far never passes a constant for each access so far.
   A trial build that put nothing off made `find` 30% to 60% slower on README.md's two loads.
 - **When has paging "overwhelmed" the workers?** The spec gives no line. Here it's when over
   10% of their work is still undone at the tick when they'd have finished with unlimited frames, so

@@ -78,7 +78,7 @@ read, and cover the calls that return. src/working_set.stet and src/load.stet de
   fixed amount for each look ahead, which covers at most 512 accesses. NOTES.md says when that work is
   done. Preparing a trace takes up to 500 steps an access, besides a fixed amount and growing one table
   of pages. Suspending, resuming or finishing a worker isn't counted, and takes time for its shared
-  pages and the workers in line.
+  pages and the number of workers.
 - **Useful work, paging wait and idleness add up to the clock,** and a tick goes to the use that's
   named. Useful work equals the accesses made. A wait is paging while the disk is busy, and then idle,
   except that the loop for turns that fault one after another is only proved to charge no idleness.

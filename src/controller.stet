@@ -150,7 +150,6 @@ pub fn Controller.new(
 // Returns how many different pages are in the running workers' sets, just after `adjust`.
 pub fn Controller.total(self) -> Int {
   require @loose.size == 0
-  claim result == @most_own + @demand.total
 
   @most_own + @demand.total
 }
