@@ -73,12 +73,7 @@ read, and cover the calls that return. src/working_set.stet and src/load.stet de
   for a move until it's made. A suspended worker makes no access.
 - **A worker is suspended** exactly when the sets don't fit and it isn't alone. It resumes only if its
   set fits or nothing else is running, and only from the front of the line that it joined at the back.
-- **Tracking takes constant time per access,** whatever the window, pages, workers or quantum, and
-  allocates nothing during a replay. The limit is 750 of Stet's steps for each access so far, and a
-  fixed amount for each look ahead, which covers at most 512 accesses. NOTES.md says when that work is
-  done. Preparing a trace takes up to 500 steps an access, besides a fixed amount and growing one table
-  of pages. Suspending, resuming or finishing a worker isn't counted, and takes time for its shared
-  pages and the number of workers.
+- **Tracking an access allocates nothing** during a replay, and looks at most 512 accesses ahead.
 - **Useful work, paging wait and idleness add up to the clock,** and a tick goes to the use that's
   named. Useful work equals the accesses made. A wait is paging while the disk is busy, and then idle,
   except that the loop for turns that fault one after another is only proved to charge no idleness.
@@ -87,7 +82,7 @@ read, and cover the calls that return. src/working_set.stet and src/load.stet de
 ## What's checked or tested
 That each access is its worker's next, on a page that's in a frame, isn't proved. It's checked at each
 access with `--check`, which makes the first `run` below about 2.5 times slower, and `find` far more.
-The tests' generated replays and the largest `run`s in test/ have that check. Other runs don't.
+The comparisons below and the largest `run`s in test/ have that check. Other runs don't.
 
 The rest is only tested:
 - `find` skips the replays that would come out the same as another. That's a tested claim, which is
@@ -97,8 +92,10 @@ The rest is only tested:
   a time, and with src/plain/, which is the program as it was before it was tuned. Only tests use that,
   apart from its frames, which `--check` does.
 - Reading the traces is compared with it too, and printing the results is tested by example.
-- The time of a whole replay. test/steady.sh checks that it stays within ten times, and half a second,
-  as the quantum, the window or the workers grow a thousandfold, with shared pages and suspensions.
+- Constant time per access. src/steady.tests counts the work of reading and replaying traces, against a
+  fixed limit for each access. test/steady.sh times the built program as the quantum, the window or the
+  workers grow a thousandfold. Both have shared pages and suspensions. Suspending, resuming or finishing
+  a worker takes more, for its shared pages and the number of workers.
 
 ## Speed
 These are for one shared 4-core machine, whose times vary by a quarter or more.

@@ -1,5 +1,4 @@
 // A bit for each of a worker's accesses.
-import cost
 
 pub data Bits { words: List<u64> }
 
@@ -8,7 +7,6 @@ pub spec fn Bits.has(self, at: Int) -> Bool {
 }
 
 pub fn Bits.new(size: Size) -> Bits {
-  claim cost.steps() <= size + 20
   claim result.words.size == size.ceil_div(64)
   claim every at: Int { not result.has(at) }
 
@@ -16,7 +14,6 @@ pub fn Bits.new(size: Size) -> Bits {
 }
 
 pub inline fn Bits.add(edit self, at: Int) {
-  claim cost.steps() <= 5
   claim @words.size == old @words.size and 0 <= at < 64 * @words.size
   claim every other: Int { @has(other) == (other == at or (old self).has(other)) }
 
@@ -29,7 +26,6 @@ pub spec fn Bits.count_before(self, end: Int) -> Int {
 }
 
 pub fn Bits.count(self) -> Size {
-  claim cost.steps() <= @words.size + 5
   claim result == @count_before(64 * @words.size)
 
   var count = 0

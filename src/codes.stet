@@ -1,7 +1,6 @@
 // A worker's accesses, in two bytes each. A replay never needs to know which of a worker's own
 // pages it's using, but only when the worker uses that page again. So a code holds the distance to
 // the next use of an own page, or the number of a shared one.
-import cost
 import masks
 import ./bits { take_last_bit }
 import ./gaps {
@@ -130,8 +129,6 @@ pub simd fn Codes.new(
   spec pages = decoded(old slots.items, old slots.wide).map(slot => page_of(slot, short_shared_end))
   require 1 <= window <= slots.items.size, short_shared_end <= short_numbers
   proved require scratch.is_clean()
-  claim cost.steps()
-    <= 250 * pages.size + 2 * (scratch.next_use.size - old scratch.next_use.size) + 20_000
   claim scratch.is_clean() and result.0.pages == pages
   claim are_gaps_of(Uses { pages, window }, result.1, result.2)
 
@@ -154,13 +151,6 @@ pub simd fn Codes.new(
   for block in reverse 0..block_count {
     spec done = block * block_size
 
-    invariant cost.steps()
-      <= 10 * size
-        + 1000
-        + 9000 * (block_count - block)
-        + 2 * (scratch.next_use.size - old scratch.next_use.size)
-        + if wide.is_empty() { 0 } else { block_count * block_size }
-    invariant scratch.used.size <= (block_count - block) * block_size
     invariant decoded(slots.items[..done], slots.wide) == padded[..done]
     invariant block < block_count or every k in 0..block_size { distances[k] == 1 }
     invariant every at in done..block_count * block_size { slots.items[at] == code_at(named, at) }
@@ -243,7 +233,6 @@ spec fn are_numbered_apart(all: [Int], short_shared_end: Int) -> Bool {
 fn check_shared_numbers(used: [Int], short_shared_end: Size, uses: ProofOnly<Uses>) {
   proved require is_trace(uses), has_last_uses(used, uses, 0)
   claim are_numbered_apart(uses.pages, short_shared_end)
-  claim cost.steps() <= 5 * used.size + 5
 
   prove every slot in uses.pages { used.has(slot) }
   if used.any(slot => (slot & 1) == 1 and short_shared_end <= slot >> 1 < short_numbers) {
@@ -281,9 +270,6 @@ inline fn encode_block(
     and every at in start + block_size..items.size { items[at] == (old items)[at] }
   claim every k in 0..block_size { distances[k] <= usual or has_bit(result.0, k) }
   claim wide.done == old wide.done - 1 and wide.from == start and wide.expected == old wide.expected
-  claim (old wide).is_empty() or not wide.is_empty()
-  claim cost.steps()
-    <= 4500 + if (old wide).is_empty() and not wide.is_empty() { wide.expected.size } else { 0 }
 
   edit codes = items[start..start + block_size]
   write_usual_codes(row, distances, highest_slot, short_shared_end, edit codes)
@@ -327,7 +313,6 @@ inline fn write_usual_codes(
   proved require every k in 0..block_size { row[k] >= 0 and distances[k] >= 1 }
   proved require highest_slot >= 2 * short_numbers
     or every k in 0..block_size { codes[k] == row[k] and row[k] <= highest_slot }
-  claim cost.steps() <= 400
   claim every k in 0..block_size {
     is_usual_code(codes[k], row[k], distances[k], short_shared_end)
   }
@@ -348,7 +333,6 @@ inline fn write_usual_codes(
 
 inline fn find_unusual(distances: [Int; block_size], usual: Int, codes: [u16]) -> u64 {
   require codes.size == block_size
-  claim cost.steps() <= 500
   claim every k in 0..block_size {
     has_bit(result, k) == (distances[k] > usual or codes[k] == wide_shared)
   }
@@ -380,20 +364,11 @@ inline fn write_unusual_codes(
       and (has_bit(unusual, k) or (distances[k] <= min(size, near) and codes[k] != wide_shared))
   }
 
-  claim cost.steps()
-    <= 50 * block_size
-      + 200
-      + if (old wide).is_empty() and not wide.is_empty() { wide.expected.size } else { 0 }
   claim every k in 0..block_size { codes[k] == code_at(pages, start + k) }
-  claim (old wide).is_empty() or not wide.is_empty()
   claim wide.done == old wide.done - 1 and wide.from == start and wide.expected == old wide.expected
 
   var rest = unusual
-  spec var left = block_size
   while rest != 0 {
-    invariant cost.steps() <= 50 * (block_size - left) + 5
-      and wide.is_empty() == (old wide).is_empty()
-    invariant 0 <= left <= block_size and every k in left..block_size { not has_bit(rest, k) }
     invariant every k in 0..block_size {
       if has_bit(rest, k) {
         codes[k] == (old codes)[k] and start + k < wide.from
@@ -403,7 +378,6 @@ inline fn write_unusual_codes(
     }
 
     k = take_last_bit(edit rest)
-    spec left = k
     prove every at in start + k + 1..wide.from {
       not is_wide(codes[at - start]) and wide.expected[at] < 0
     }

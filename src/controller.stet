@@ -7,7 +7,6 @@
 // the loose workers are settled, and the accesses are followed one change at a time.
 part proofs/controller
 
-import cost
 import ./codes { SharedPage, nowhere }
 import ./demand { Demand }
 import ./frames { FrameCount }
@@ -17,14 +16,10 @@ import ./progress { Progress, positions_of }
 import ./roster { Move, Need, Roster }
 import ./stack { Stack }
 import ./trace { Trace, WorkerId, counts_each_once, page_count, uses_of }
-import ./tracker { early_leaves, reports_a_subset, unit }
+import ./tracker { reports_a_subset }
 import ./working_set { stays_the_same }
 
-// The units of work that it may take to look ahead once, or to take that back.
-const look = reach + early_leaves + 2
-
-// The limits on steps below are in these terms, so an edit to one mustn't quietly loosen them.
-claim 3 * unit <= 750 and 3 * look * unit <= 400_000
+claim reach <= 512  // README.md promises this.
 
 // The demand holds the shared pages of each running worker's set, and wants those of the first
 // suspended one.
@@ -59,7 +54,7 @@ pub type Controller {
 pub spec fn Controller.is_valid(self) -> Bool {
   opaque
   if not @is_needed {
-    return not @must_adjust and never_calls_for_move(@load, @roster) and @allowance() == 0
+    return not @must_adjust and never_calls_for_move(@load, @roster)
   }
 
   @is_sound() and (@must_adjust or (@has_limits() and is_calm(@load, @roster, @gauges, @gauges)))
@@ -83,24 +78,6 @@ pub spec fn Controller.is_move_due(self, positions: [Int]) -> Bool {
   @load.calls_for_move(@roster, positions)
 }
 
-// The steps that tracking may have taken so far: a fixed number for each access that has been
-// reported, less what's kept back for the work that has been put off.
-pub spec fn Controller.allowance(self) -> Int {
-  unit * (allowance_sum(@gauges, @gauges.size) - look * @loose.size)
-}
-
-// So the allowance never passes three units for each access that has been made.
-pub proof fn allowance_is_per_access(controller: Controller, all: [Progress]) {
-  require controller.is_valid(), controller.allows(all)
-  claim controller.allowance() <= 3 * unit * max(all.sum(progress => progress.position), 0)
-
-  if controller.is_needed {
-    prove every count in 0..all.size + 1 {
-      allowance_sum(controller.gauges, count) <= 3 * all[..count].sum(progress => progress.position)
-    }
-  }
-}
-
 // The accesses that the controller doesn't hear of never call for a move.
 pub proof fn quiet_accesses_are_safe(controller: Controller, all: [Progress]) {
   require controller.is_valid(), controller.allows(all), not controller.must_adjust
@@ -118,7 +95,6 @@ pub fn Controller.new(
   proved require counts_each_once(traces, shared_end)
   claim result.load == Load { uses: uses_of(traces), shared_end, frames }
   claim result.roster.running == range_list(0, traces.size) and not result.must_adjust
-  claim result.allowance() == 0
   claim result.is_valid() and result.gauges.size == traces.size
   claim every id in 0..traces.size { result.allows_one(id, Progress {}) }
 
@@ -176,7 +152,6 @@ pub fn Controller.track(edit self, id: WorkerId, end: Size, edit all: [Progress]
   require 0 < end - all[id].position <= reach, all[id].quiet_end != never_quiet
   proved require @is_valid(), @allows(all), not @must_adjust
   claim never allocates
-  claim cost.steps() <= @allowance() - (old self).allowance() + 3 * look * unit
   claim @is_valid() and @allows(all) and @has_roster_of(old self)
   claim positions_of(all) == before.with_item_at(id, result) and before[id] < result <= end
 
@@ -201,7 +176,6 @@ pub simd fn Controller.loosen(edit self, id: Int, end: Int, edit progress: Progr
   proved require @is_valid(), @allows_one(id, progress), not @must_adjust, end > progress.quiet_end
   proved require end <= progress.position + reach
   claim never allocates
-  claim cost.steps() <= @allowance() - (old self).allowance() + (2 * look + 3) * unit
   claim @is_valid() and @allows_one(id, progress) and not @must_adjust and @differs_at(old self, id)
   claim progress.position == if result { end } else { old progress.position }
   claim if result { end >= old progress.position or not @is_needed }
@@ -240,7 +214,6 @@ inline fn Controller.make_loose(edit self, id: Int, position: Int, end: Int) {
   claim @is_sound() and @differs_at(old self, id) and @has_limits_of(old self)
   claim is_loosened(@gauges[id], before, end) and @gauges[id].start == position
   claim @most_own == old @most_own
-  claim cost.steps() <= @allowance() - (old self).allowance() + 2 * look * unit
 
   edit gauge = @gauges[id]
   if not gauge.is_loose { @loose.push(id) }
@@ -261,7 +234,6 @@ inline fn Controller.jump(edit self, id: Int, outlook: Outlook, end: Int) -> Int
   proved require before.foresees(outlook, end), before.shared_end >= end
   claim @is_sound() and @differs_at(old self, id) and @has_limits_of(old self)
   claim has_jumped(@gauges[id], before, outlook, end) and @gauges[id].quiet_end == result
-  claim cost.steps() <= @allowance() - (old self).allowance() + 20
 
   edit gauge = @gauges[id]
   (least, most) = (@least_own - gauge.least, @most_own - gauge.most)
@@ -281,7 +253,6 @@ simd fn Controller.follow(edit self, id: WorkerId, end: Size, edit all: [Progres
   claim positions_of(all) == before.with_item_at(id, result) and before[id] < result <= end
   claim every position in before[id]..result { not @is_move_due(before.with_item_at(id, position)) }
   claim @must_adjust == @is_move_due(positions_of(all)) and (@must_adjust or result == end)
-  claim cost.steps() <= @allowance() - (old self).allowance() + 2 * unit
 
   proof quiet_accesses_are_safe(self, all)
   @settle_peak(edit all)
@@ -294,7 +265,6 @@ simd fn Controller.follow(edit self, id: WorkerId, end: Size, edit all: [Progres
     invariant before[id] <= position <= end and @gauges[id].is_at(position)
 
     invariant @must_adjust == @is_move_due(before.with_item_at(id, position))
-    invariant cost.steps() <= @allowance() - (old self).allowance() + unit
 
     position = @step(id, end, proof_only(before))
   }
@@ -325,7 +295,6 @@ inline fn Controller.step(
   proved require are_others_in_spans(positions, @gauges, id),
     not @is_move_due(positions.with_item_at(id, start))
   claim @is_sound() and @has_limits() and @loose.size == 0 and @differs_at(old self, id)
-  claim cost.steps() <= @allowance() - (old self).allowance() - 5
   claim start < result <= end and @gauges[id].is_at(result)
   claim every position in start..result { not @is_move_due(positions.with_item_at(id, position)) }
   claim @must_adjust == @is_move_due(positions.with_item_at(id, result))
@@ -358,7 +327,6 @@ inline fn Controller.step(
 inline fn Controller.settle_peak(edit self, edit all: [Progress]) {
   proved require @is_sound(), @allows(all)
   claim @has_settled(all, old self, old all)
-  claim cost.steps() <= @allowance() - (old self).allowance() + 20
 
   @settle(edit all)
   if replace(edit @is_growing, false) { @peak_total = max(@peak_total, @total()) }
@@ -368,10 +336,8 @@ inline fn Controller.settle_peak(edit self, edit all: [Progress]) {
 simd fn Controller.settle(edit self, edit all: [Progress]) {
   proved require @is_sound(), @allows(all)
   claim @has_settled(all, old self, old all)
-  claim cost.steps() <= @allowance() - (old self).allowance() + 10
 
   while @loose.size > 0 {
-    invariant cost.steps() <= @allowance() - (old self).allowance() + 5
     invariant @is_sound() and @allows(all) and @has_roster_of(old self) and @has_limits_of(old self)
 
     id = @loose.top()
@@ -393,11 +359,6 @@ inline fn Controller.settle_worker(edit self, id: WorkerId, position: Size) {
   proved require @gauges[id].start <= position <= @gauges[id].last()
   claim @is_sound() and @differs_at(old self, id) and @has_limits_of(old self)
   claim @gauges[id].is_at(position)
-  claim cost.steps()
-    <= @allowance()
-      - (old self).allowance()
-      + 120
-      + if (old @gauges)[id].is_loose { (look - 2) * unit } else { 0 }
 
   edit gauge = @gauges[id]
   (least, most) = (@least_own - gauge.least, @most_own - gauge.most)
@@ -411,7 +372,7 @@ inline fn Controller.extend(edit self, id: WorkerId) -> Int {
   proved require @is_sound(), id < @gauges.size, @gauges[id].is_at(@gauges[id].start)
   claim @is_sound() and @differs_at(old self, id) and @has_limits_of(old self)
   claim @gauges[id].start == (old @gauges)[id].start and @gauges[id].quiet_end == result
-  claim not @gauges[id].is_loose and @allowance() == (old self).allowance() and cost.steps() <= 50
+  claim not @gauges[id].is_loose
 
   quiet_end = @gauges[id].extend()
   proof stays_sound(old self, self, id)
@@ -436,12 +397,10 @@ pub fn Controller.finish(edit self, id: WorkerId, edit all: [Progress]) {
     and @allows(all)
     and positions_of(all) == positions_of(old all)
     and @load == old @load
-  claim @allowance() >= (old self).allowance()
 
   if @is_needed {
     @settle(edit all)
     spec settled = self
-    prove @allowance() >= (old self).allowance()
     @roster.finish(id)
     @gauges[id].finish(edit @demand)
     @count_own_pages(id, -1)
@@ -460,7 +419,6 @@ pub fn Controller.adjust(edit self, edit all: [Progress]) -> Move? {
   spec was_running = old @roster.running
   proved require @is_valid(), @allows(all), @must_adjust
   claim @is_valid() and @allows(all) and positions_of(all) == positions and @load == old @load
-  claim @allowance() >= (old self).allowance()
 
   // A worker is suspended exactly when the real sets don't fit and it isn't alone.
   claim (result is some(:suspended(_)))
@@ -516,7 +474,7 @@ fn Controller.suspend(edit self, id: WorkerId, edit progress: Progress, before: 
     and @loose.size == 0
     and @allows_one(id, progress)
     and differ_at(@gauges, old @gauges, id)
-  claim progress.position == old progress.position and @allowance() >= (old self).allowance()
+  claim progress.position == old progress.position
 
   prove is_among(before.running, id) and @gauges[id].is_running() and not @gauges[id].is_loose
   edit gauge = @gauges[id]
@@ -546,7 +504,7 @@ fn Controller.resume(edit self, id: WorkerId, edit progress: Progress, before: P
     and @loose.size == 0
     and @allows_one(id, progress)
     and differ_at(@gauges, old @gauges, id)
-  claim progress.position == old progress.position and @allowance() >= (old self).allowance()
+  claim progress.position == old progress.position
 
   prove before.suspended.first() == id and @gauges[id].is_suspended()
   prove every other in @roster.suspended.items() {

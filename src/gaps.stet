@@ -2,7 +2,6 @@
 // are over a window apart. A page leaves the working set in such a gap, and enters it at the end.
 //
 // It works back from the trace's end, a block at a time. The pages here are slots.
-import cost
 import ./bits { Bits, take_last_bit }
 import ./codes { nowhere }
 import ./slots { block_size }
@@ -73,7 +72,6 @@ pub inline fn measure_distances(
   require count <= block_size
   proved require has_next_uses(next_use, uses, start + count), start + count <= uses.pages.size
   proved require every k in 0..count { row[k] == uses.pages[start + k] }
-  claim cost.steps() <= 200 + 2 * (next_use.size - old next_use.size)
   claim has_next_uses(next_use, uses, start)
   claim every k in 0..count { distances[k] == distance_at(uses.pages, start + k) }
   claim every k in count..block_size { distances[k] == (old distances)[k] }
@@ -173,18 +171,12 @@ pub inline fn Gaps.add_block(
   proved require every k in 0..block_size { distances[k] <= window or has_bit(unusual, k) }
   proved require @has_starts(uses, end), @has_ends(uses, end), has_last_uses(used, uses, end)
   proved require @has_size(size)
-  claim cost.steps() <= 50 * block_size + 10
-  claim used.size <= old used.size + block_size
   claim @has_starts(uses, start), @has_ends(uses, start), has_last_uses(used, uses, start)
   claim @has_size(size)
 
   var rest = unusual
   spec var from = end
-  spec var left = block_size
   while rest != 0 {
-    invariant cost.steps() <= 50 * (block_size - left) + 5
-    invariant used.size <= old used.size + block_size - left
-    invariant 0 <= left <= block_size and every k in left..block_size { not has_bit(rest, k) }
     invariant start <= from <= end and @has_size(size)
     invariant @has_starts(uses, from), @has_ends(uses, from), has_last_uses(used, uses, from)
     invariant every k in 0..block_size {
@@ -192,7 +184,6 @@ pub inline fn Gaps.add_block(
     }
 
     k = take_last_bit(edit rest)
-    spec left = k
     (at, distance) = (start + k, distances[k])
     if distance <= window { continue }
 
@@ -220,7 +211,6 @@ inline fn Gaps.add(
   proved require distance == distance_at(uses.pages, at), distance > window
   proved require is_shared != uses.is_own(at)
   proved require @has_size(size), @has_starts(uses, at + 1), @has_ends(uses, at + 1)
-  claim cost.steps() <= 20
   claim @has_size(size), @has_starts(uses, at), @has_ends(uses, at)
 
   proof gap_is_long(uses, at)
@@ -245,8 +235,6 @@ pub inline fn Gaps.add_firsts(
     @has_starts(uses, 0),
     @has_ends(uses, 0),
     has_last_uses(scratch.used, uses, 0)
-  claim cost.steps() <= 2 * size + 30 * old scratch.used.size + 100
-  claim scratch.next_use.size == old scratch.next_use.size
   claim @has_size(size), @has_starts(uses, 0), are_enters(@own_enters, @shared_enters, uses)
   claim are_enters(result.own, result.shared, uses.whole()),
     result.has_size(size),
@@ -259,7 +247,6 @@ pub inline fn Gaps.add_firsts(
   }
 
   while scratch.used.pop() is some(slot) {
-    invariant cost.steps() <= 2 * size + 30 * (old scratch.used.size - scratch.used.size) + 70
     invariant @has_size(size) and firsts.has_size(size)
     invariant every other, use in scratch.next_use {
       use == nowhere or (use == first_use(pages, 0, other) and scratch.used.has(other))

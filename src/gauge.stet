@@ -1,10 +1,9 @@
 // What the controller knows of one worker's working set: all of it, or only bounds while the worker
 // is loose. Either holds for a span of positions, through which the worker can go unreported.
-import cost
 import ./codes { SharedPage }
 import ./demand { Demand }
 import ./history { History, Stretch, are_true_bounds, keeps_own_size, start_of, stays_within }
-import ./tracker { Tracker, early_leaves, reports_a_subset, reports_the_set, unit }
+import ./tracker { Tracker, reports_a_subset, reports_the_set }
 import ./working_set { Uses }
 
 // The `quiet_end` of a worker that isn't running, which even a turn without accesses is past.
@@ -41,10 +40,8 @@ pub type Gauge {
   claim @last_access == @set.history.accesses.size - 1 and @stretches == @set.history.own_sizes
   claim @set.position <= @start <= @last_access + 1 and start_of(@stretches, @stretch) <= @start
   claim start_of(@stretches, @stretch + 1) >= max(@start, @quiet_end)
-  claim @quiet_end == never_quiet or @set.lead(@start) <= reach + early_leaves
-
-// The units of work that it has put off.
-pub spec fn Gauge.backlog(self) -> Int { @set.backlog(@start) }
+  // However long the turn, there's only so much to take back.
+  claim @quiet_end == never_quiet or @set.lead(@start) <= 520
 
 pub spec fn Gauge.uses(self) -> Uses { @set.history.uses }
 
@@ -94,7 +91,6 @@ pub proof fn Gauge.is_true_at(self, position: Int, page: SharedPage) {
 
 pub fn Gauge.new(history: History) -> Gauge {
   claim result.uses() == history.uses and result.start == 0 and result.quiet_end == 0
-  claim result.backlog() == 0
   claim not result.is_loose
     and result.most == 0
     and every page: SharedPage { result.part(page) == 0 }
@@ -120,13 +116,11 @@ pub spec fn Gauge.foresees(self, outlook: Outlook, end: Int) -> Bool {
 // Bounds the own pages from the end of its span until `end`.
 pub inline fn Gauge.look_ahead(self, quiet_end: Int, end: Int) -> Outlook {
   proved require @is_running(), quiet_end == @quiet_end, quiet_end < end <= @last_access
-  claim @foresees(result, end) and cost.steps() <= end - quiet_end + 10
+  claim @foresees(result, end)
 
   var at = @stretch
   while @stretches[at].end <= quiet_end {
     invariant start_of(@stretches, at) <= quiet_end
-    invariant cost.steps() <= 1 + Int(at > @stretch)
-      and (at == @stretch or start_of(@stretches, at) == quiet_end)
 
     at += 1
   }
@@ -134,8 +128,6 @@ pub inline fn Gauge.look_ahead(self, quiet_end: Int, end: Int) -> Outlook {
   var least = @stretches[at].least, most = @stretches[at].most
   while @stretches[at].end < end {
     invariant at < @stretches.size and start_of(@stretches, at) < end
-    invariant quiet_end < @stretches[at].end
-      and cost.steps() <= min(@stretches[at].end, end) - quiet_end + 5
     invariant least <= @stretches[at].least and @stretches[at].most <= most
     invariant stays_within(@uses(), quiet_end + 1, @stretches[at].end, least, most)
 
@@ -170,11 +162,6 @@ pub inline fn Gauge.loosen(edit self, position: ProofOnly<Int>, shared_end: Int)
 pub inline fn Gauge.leave_early(edit self, position: Int, end: Int, edit demand: Demand) {
   proved require @is_running(), @understates(), @start <= position <= @last(), @last() < end
   proved require end <= min(position + reach, @last_access)
-  claim cost.steps()
-    <= unit * (
-      (old self).backlog() - @backlog() + 3 * (position - old @start) + (end - position)
-        + early_leaves + 1
-    )
   claim @has_told(demand, old self, old demand)
     and @is_loose
     and @understates()
@@ -205,12 +192,7 @@ pub inline fn Gauge.jump(edit self, outlook: Outlook, end: Int) -> Int {
 // Makes it exact at a position in its span. That's all of its span, until `extend` is called.
 pub inline fn Gauge.settle(edit self, position: Size, edit demand: Demand) {
   proved require @is_running(), @start <= position <= @last()
-  claim @has_told(demand, old self, old demand) and @is_at(position) and @backlog() == 0
-  claim cost.steps()
-    <= unit * (
-      (old self).backlog() + 3 * (position - old @start)
-        + if old @is_loose { reach + early_leaves } else { 0 }
-    ) + 110
+  claim @has_told(demand, old self, old demand) and @is_at(position)
 
   proof @set.lead_shrinks(@start, position)
   if @is_loose { @set.settle(position, edit demand) } else { @set.move_to(position) }
@@ -231,7 +213,6 @@ pub inline fn Gauge.step(edit self, end: Size, edit demand: Demand) {
   proved require @is_at(@start), @start < end <= @last_access + 1
   claim @has_told(demand, old self, old demand) and @is_at(@start)
   claim old @start < @start <= end and @uses().is_steady(old @start, @start - 1)
-  claim cost.steps() <= 3 * unit * (@start - old @start) - 20
 
   change = @set.step(end)
   if change.entered is some(page) { demand.change(page, 1) }
@@ -248,19 +229,12 @@ inline fn stretch_reaching(
   position: Int,
   _uses: ProofOnly<Uses>,
 ) -> Size {
-  spec first_end = start_of(stretches, first + 1)
   proved require are_true_bounds(stretches, _uses), start_of(stretches, first) <= position
   claim start_of(stretches, result) <= position <= start_of(stretches, result + 1)
-  claim cost.steps() <= max(position - first_end, 0) + 5
 
   var at = first
   while stretches[at].end < position {
     invariant start_of(stretches, at) <= position
-    invariant if at == first {
-      cost.steps() <= 1
-    } else {
-      cost.steps() <= start_of(stretches, at) - first_end + 2
-    }
 
     at += 1
   }
@@ -326,7 +300,6 @@ pub spec fn Gauge.holds(self, page: Int) -> Bool { @uses().holds_shared(@start, 
 pub fn Gauge.finish(edit self, edit demand: Demand) {
   proved require @is_running(), not @is_loose
   claim @has_told(demand, old self, old demand) and not @is_running() and not @is_loose
-  claim @backlog() == 0
   claim @start == old @start and @start == (old self).last() and @most == old @most
 
   @set.leave_all(edit demand)

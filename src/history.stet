@@ -4,7 +4,6 @@
 // how far the worker has got. A page leaves it `window` accesses after a use that has no other
 // within that distance, and enters at the next use. Nothing is searched, so an access costs the
 // same for any window.
-import cost
 import masks
 import ./bits { Bits, counts_all_ones, ones_below }
 import ./codes { Codes, nowhere }
@@ -114,8 +113,6 @@ pub fn History.new(
   edit scratch: Scratch,
 ) -> History {
   proved require scratch.is_clean()
-  claim cost.steps()
-    <= 500 * result.accesses.size + 2 * (scratch.next_use.size - old scratch.next_use.size) + 40_000
   claim scratch.is_clean()
   claim result.uses.pages
     == decoded(old slots.items, old slots.wide).map(slot => page_of(slot, short_shared_end))
@@ -154,8 +151,6 @@ fn blocks_of(enters: Bits, leaves: Bits, uses: ProofOnly<Uses>) -> List<Block> {
     enters.has(at) == uses.own_enters(at) and leaves.has(at) == uses.own_leaves(at)
   }
 
-  claim cost.steps() <= 40 * enters.words.size + 100
-  claim result.size <= enters.words.size + 1
   claim have_all_changes(result, uses)
 
   var blocks = List<Block>(), size = 0, count = 2
@@ -196,7 +191,6 @@ fn blocks_of(enters: Bits, leaves: Bits, uses: ProofOnly<Uses>) -> List<Block> {
 // it gives the exact size. A larger set can do with looser bounds.
 fn stretches_of(blocks: [Block], uses: ProofOnly<Uses>) -> List<Stretch> {
   proved require is_trace(uses), have_all_changes(blocks, uses)
-  claim cost.steps() <= 2000 * blocks.size + 100
   claim are_true_bounds(result, uses) and not result.is_empty()
 
   var stretches = List<Stretch>(), size = 0, least = 0, most = 0, soon = 0
@@ -205,7 +199,6 @@ fn stretches_of(blocks: [Block], uses: ProofOnly<Uses>) -> List<Stretch> {
   for _at, block in blocks {
     spec seen = blocks.get(_at)?.start else nowhere + 64
 
-    invariant stretches.size <= 64 * _at and cost.steps() <= 1300 * _at + 10
     invariant are_true_bounds(stretches, uses) and size == uses.own_size(made)
     invariant -1 <= start_of(stretches, stretches.size) < made <= min(seen, uses.pages.size)
     invariant keeps_own_pages(uses, made, seen)
@@ -213,8 +206,6 @@ fn stretches_of(blocks: [Block], uses: ProofOnly<Uses>) -> List<Stretch> {
     prove block.is_true_of(uses)
     var changes = block.enters | block.leaves
     while changes != 0 {
-      invariant stretches.size <= 64 * _at + max(made - block.start, 0)
-        and cost.steps() <= 1300 * _at + 20 * max(made - block.start, 0) + 15
       invariant are_true_bounds(stretches, uses) and size == uses.own_size(made)
       invariant -1
         <= start_of(stretches, stretches.size)

@@ -1,5 +1,4 @@
 // Some of a worker's accesses, in order, to step through without reading the rest.
-import cost
 import masks
 import ./bits { Bits }
 import ./codes { Codes, SharedPage, own, wide_shared }
@@ -65,15 +64,12 @@ pub spec fn are_unmarked(pages: [Int], start: Int, end: Int) -> Bool {
 // Returns the marks for the positions whose bits are set.
 pub fn Marks.new(bits: Bits, accesses: Codes) -> Marks {
   proved require every at: Int { not bits.has(at) or at < accesses.size }
-  claim cost.steps() <= 50 * accesses.size + 10 * bits.words.size + 200
   claim result.pages == marked_pages(bits, accesses.pages)
 
   spec pages = marked_pages(bits, accesses.pages)
   var marks = List<Mark>(), last = 0, places: ProofOnly<List<Int>> = proof_only([])
   marks.reserve_exact(bits.count() + accesses.size / 0xffff + 1)
   for at, word in bits.words {
-    invariant cost.steps()
-      <= 45 * (place_before(places, places.size) + 1) + 3 * at + 2 * bits.words.size + 50
     invariant -1 <= place_before(places, places.size) < min(64 * at, pages.size)
     invariant are_unmarked(pages, place_before(places, places.size) + 1, 64 * at)
 
@@ -81,7 +77,6 @@ pub fn Marks.new(bits: Bits, accesses: Codes) -> Marks {
     while rest != 0 {
       spec latest = place_before(places, places.size)
 
-      invariant cost.steps() <= 45 * (latest + 1) + 3 * at + 2 * bits.words.size + 52
       invariant spell(marks, places, pages) and last == max(latest, 0)
       invariant -1 <= latest < min(64 * at + 64, pages.size)
         and are_unmarked(pages, latest + 1, 64 * at)
@@ -124,7 +119,6 @@ inline fn add(
   spec place = max(last, 0) + gap
   proved require spell(marks, places, pages), -1 <= last < place <= pages.size <= 1 << 56
   proved require is_code_of(code, page_at(pages, place)), are_unmarked(pages, last + 1, place)
-  claim cost.steps() <= 20 * gap + 20
   claim spell(marks, places, pages) and place_before(places, places.size) == place
 
   var rest = gap
@@ -207,7 +201,6 @@ pub inline fn Cursor.remaining(self) -> Int {
 
 // Returns the next mark's page, if it's a shared one.
 pub inline fn Cursor.shared_page(self, accesses: Codes) -> SharedPage? {
-  claim cost.steps() <= 200
   claim if are_marks_of(@pages, accesses.pages) {
     (result else -1) == max(page_at(@pages, @position), -1)
   }

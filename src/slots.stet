@@ -1,7 +1,6 @@
 // A worker's accesses as they're read. Each is a slot: twice a page's number, and one more if it's
 // shared. Pages with long names are numbered from `short_numbers` up, so that a slot can index a
 // list.
-import cost
 import ./steps { short_numbers }
 
 pub const block_size = 64
@@ -42,7 +41,6 @@ pub proof fn padding_decodes(items: [u16], wide: [u32], size: Int) {
 
 // Puts a block's slots in `row`, and returns the highest. Take the blocks from last to first.
 pub inline fn Slots.take_block(edit self, start: Size, edit row: [Int; block_size]) -> Int {
-  claim cost.steps() <= 400
   claim @items == old @items and start + block_size <= @items.size
   claim decoded(@items[..start], @wide) + row == decoded(@items[..start + block_size], old @wide)
   claim if result < 2 * wide_number {

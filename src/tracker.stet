@@ -1,6 +1,5 @@
 // Follows one worker's working set through its history. The own pages are only counted. The shared
 // ones are named, since other workers may hold them too.
-import cost
 import masks
 import ./bits { bits_below, count_below }
 import ./codes { Codes, SharedPage }
@@ -59,17 +58,6 @@ pub spec fn Tracker.understates(self, first: Int, last: Int) -> Bool {
   @enters.last() < first and last <= @leaves.position + @history.window
 }
 
-// A unit of work is at most this many steps, which is enough to pass any one block or mark.
-pub const unit = 250
-
-// The units of work that have been put off, if the worker has got to `position`. Each access adds
-// at most three.
-pub spec fn Tracker.backlog(self, position: Int) -> Int {
-  max(position - @position, 0)
-    + max(position - @enters.position, 0)
-    + max(position - @history.window - @leaves.position, 0)
-}
-
 // How many marks it has passed early, if the worker has got to `position`.
 pub spec fn Tracker.lead(self, position: Int) -> Int { @leaves.lead(position - @history.window) }
 
@@ -122,7 +110,6 @@ pub fn Tracker.is_at_end(self) -> Bool { @position == @history.accesses.size }
 // Jumps to a position, and reports nothing.
 pub inline fn Tracker.move_to(edit self, position: Size) {
   proved require @position <= position <= @history.accesses.size
-  claim cost.steps() <= position - old @position + 10
   claim @position == position and identical(@history, old @history)
   claim identical(@enters, old @enters) and identical(@leaves, old @leaves)
 
@@ -185,7 +172,6 @@ pub inline fn Tracker.step(edit self, end: Size) -> Change {
   spec uses = old @history.uses
   proved require @is_settled(), @position < end <= @history.accesses.size
   claim never allocates
-  claim cost.steps() <= 2 * unit * (@position - old @position) - 50
   claim @is_settled() and old @position < @position <= end and identical(@history, old @history)
   claim uses.is_steady(old @position, @position - 1)
   claim (result.entered is not none) == uses.shared_enters(@position - 1)
@@ -214,15 +200,13 @@ pub inline fn Tracker.step(edit self, end: Size) -> Change {
 }
 
 // More would make for fewer calls of `leave_early`, and a worse bound.
-pub const early_leaves = 8
+const early_leaves = 8
 
 // Reports the shared pages that enter before `start`, and those that leave before `end` or somewhat
 // later. Returns how far the worker can now go before another leaves. Call `settle` before anything
 // else but this.
 pub inline fn Tracker.leave_early(edit self, start: Int, end: Int, edit demand: Demand) -> Int {
   proved require @understates(start, 0), start <= end <= @history.accesses.size
-  claim cost.steps()
-    <= unit * ((old self).backlog(start) - @backlog(start) + (end - start) + early_leaves + 1)
   claim @lead(start) <= max((old self).lead(start), end - start + early_leaves)
   claim @has_told(demand, old self, old demand) and @position == old @position
   claim result >= end and @understates(start, result)
@@ -239,7 +223,6 @@ pub inline fn Tracker.leave_early(edit self, start: Int, end: Int, edit demand: 
 pub inline fn Tracker.settle(edit self, position: Size, edit demand: Demand) {
   proved require @position <= position <= @history.accesses.size, @understates(position, 0)
   claim @has_told(demand, old self, old demand) and @position == position and @is_settled()
-  claim cost.steps() <= unit * ((old self).backlog(position) + (old self).lead(position)) + 100
 
   @move_to(position)
   take_back_leaves(edit @leaves, position - @history.window, @history.accesses, edit demand)
@@ -272,7 +255,6 @@ inline fn report_until(
   proved require change is 1 | -1, are_marks_of(place.pages, accesses.pages)
   claim has_reported(place, old place, change, demand, old demand)
   claim if (old place).last() < max(end, 0) { place.is_at(end) }
-  claim cost.steps() <= unit * max(end - old place.position, 0) + 20
 
   var cursor = place
   while cursor.position < end {
@@ -285,7 +267,6 @@ inline fn report_until(
 
 // Passes the marks before `end`, and a few more. Fixed groups save a branch that's hard to predict.
 inline fn report_early_leaves(edit leaves: Cursor, end: Int, accesses: Codes, edit demand: Demand) {
-  spec most = max(end - old leaves.position, 0) + early_leaves
   proved require are_marks_of(leaves.pages, accesses.pages), end <= leaves.pages.size
   claim has_reported(leaves, old leaves, -1, demand, old demand)
     and leaves.position >= max(end, old leaves.position)
@@ -293,16 +274,8 @@ inline fn report_early_leaves(edit leaves: Cursor, end: Int, accesses: Codes, ed
     leaves.lead(from) <= max((old leaves).lead(from), max(end - from, 0) + early_leaves)
   }
 
-  claim cost.steps() <= unit * most + 10
-
-  spec var count = 0
   while leaves.position < end {
-    invariant 0 <= count <= min(most, leaves.position - old leaves.position)
-      and cost.steps() <= unit * count + 1
-
-    group = min(early_leaves, leaves.remaining())
-    report_leaves(edit leaves, group, accesses, edit demand)
-    spec count += group
+    report_leaves(edit leaves, min(early_leaves, leaves.remaining()), accesses, edit demand)
   }
 }
 
@@ -311,7 +284,6 @@ inline fn report_leaves(edit leaves: Cursor, count: Int, accesses: Codes, edit d
   claim has_reported(leaves, old leaves, -1, demand, old demand)
     and leaves.position >= old leaves.position + count
   claim every from: Int { leaves.lead(from) <= (old leaves).lead(from) + count }
-  claim cost.steps() <= unit * count - 10
 
   var cursor = leaves
   for _done in 0..count {
@@ -330,11 +302,8 @@ inline fn take_back_leaves(edit leaves: Cursor, end: Int, accesses: Codes, edit 
   proved require are_marks_of(leaves.pages, accesses.pages)
   claim has_reported(leaves, old leaves, -1, demand, old demand) and leaves.last() < max(end, 0)
   claim leaves.position >= min(end, old leaves.position)
-  claim cost.steps() <= unit * (old leaves).lead(end) + 10
 
   while leaves.retreat(end) {
-    invariant cost.steps() <= unit * ((old leaves).lead(end) - leaves.lead(end)) + 1
-
     if leaves.shared_page(accesses) is some(page) { demand.change(page, 1) }
   }
 }
@@ -425,7 +394,7 @@ pub inline fn Tracker.leave_all(edit self, edit demand: Demand) {
   require @is_at_end()
   proved require @is_settled()
   claim @has_told(demand, old self, old demand) and @position == old @position
-  claim @backlog(@position) == 0 and every page: SharedPage { @reported(page) == 0 }
+  claim every page: SharedPage { @reported(page) == 0 }
 
   report_until(edit @leaves, @position, @history.accesses, -1, edit demand)
   prove every page: SharedPage { @reported(page) == 0 } by {

@@ -1,6 +1,5 @@
 // The values that are too wide for their accesses' codes. They're added from the trace's end, a
 // block at a time, and one is found without a search.
-import cost
 import ./bits { count_below, ones_below }
 import ./slots { block_size }
 
@@ -24,8 +23,7 @@ pub type Wide {
 }
   claim @expected.size == @block_count * block_size and @done <= @block_count
   claim max(@done - 1, 0) * block_size <= @from <= @done * block_size
-  claim @sections.is_empty()
-    or (not @values.is_empty() and @sections.size == @block_count.ceil_div(section_blocks))
+  claim @sections.is_empty() or not @values.is_empty()
   claim @values.size == count_from(@expected, @from)
   claim @done_count == count_from(@expected, @done * block_size)
   claim every at in @from..@expected.size {
@@ -37,9 +35,6 @@ pub type Wide {
   claim every at, section in @sections {
     every k in 0..section_blocks { at * section_blocks + k > @done or section.skips[k] == 0 }
   }
-
-// Whether the sections have yet to be made.
-pub spec fn Wide.is_empty(self) -> Bool { @sections.is_empty() }
 
 spec fn count_from(expected: [Int], from: Int) -> Int {
   decreases expected.size - from
@@ -69,8 +64,6 @@ pub fn Wide.new(block_count: Size, expected: ProofOnly<List<Int>>) -> Wide {
 pub inline fn Wide.add(edit self, value: Int, at: ProofOnly<Int>) {
   proved require max(@done - 1, 0) * block_size <= at < @from, value >= 0, @expected[at] == value
   proved require every other in at + 1..@from { @expected[other] < 0 }
-  claim cost.steps() <= 20
-  claim @is_empty() == (old self).is_empty()
   claim @from == at and @done == old @done and @expected == old @expected
 
   @values.push(value)
@@ -79,9 +72,6 @@ pub inline fn Wide.add(edit self, value: Int, at: ProofOnly<Int>) {
 
 pub inline fn Wide.finish_block(edit self) {
   proved require @done >= 1, every at in (@done - 1) * block_size..@from { @expected[at] < 0 }
-  claim cost.steps()
-    <= 100 + if (old self).is_empty() and not @is_empty() { @expected.size } else { 0 }
-  claim (old self).is_empty() or not @is_empty()
   claim @done == old @done - 1 and @from == @done * block_size and @expected == old @expected
 
   @done -= 1

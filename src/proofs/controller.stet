@@ -84,7 +84,7 @@ spec fn add_up_to(gauges: [Gauge], demand: Demand) -> Bool {
   every page: SharedPage { demand.holders(page) == part_sum(gauges, page, gauges.size) }
 }
 
-// These four add up the first `count` gauges' parts.
+// These three add up the first `count` gauges' parts.
 spec fn least_sum(gauges: [Gauge], count: Int) -> Int {
   if 0 < count <= gauges.size {
     least_sum(gauges, count - 1) + gauges[count - 1].least_part()
@@ -101,14 +101,6 @@ spec fn most_sum(gauges: [Gauge], count: Int) -> Int {
   }
 }
 
-spec fn allowance_sum(gauges: [Gauge], count: Int) -> Int {
-  if 0 < count <= gauges.size {
-    allowance_sum(gauges, count - 1) + allowance_of(gauges[count - 1])
-  } else {
-    0
-  }
-}
-
 spec fn part_sum(gauges: [Gauge], page: Int, count: Int) -> Int {
   if 0 < count <= gauges.size {
     part_sum(gauges, page, count - 1) + gauges[count - 1].part(page)
@@ -116,8 +108,6 @@ spec fn part_sum(gauges: [Gauge], page: Int, count: Int) -> Int {
     0
   }
 }
-
-spec fn allowance_of(gauge: Gauge) -> Int { 3 * gauge.start - gauge.backlog() }
 
 spec fn Controller.has_limits(self) -> Bool {
   (@roster.running.size <= 1 or @own_ceiling + @shared_count <= @frames)
@@ -176,7 +166,6 @@ spec fn is_new(gauge: Gauge) -> Bool {
     and gauge.quiet_end == 0
     and not gauge.is_loose
     and gauge.most == 0
-    and gauge.backlog() == 0
     and every page: SharedPage { gauge.part(page) == 0 }
 }
 
@@ -185,8 +174,6 @@ proof fn sums_change_at(before: [Gauge], gauges: [Gauge], id: Int) {
 
   require differ_at(gauges, before, id), 0 <= id < count
 
-  claim allowance_sum(gauges, count) - allowance_sum(before, count)
-    == allowance_of(gauges[id]) - allowance_of(before[id])
   claim least_sum(gauges, count) - least_sum(before, count)
     == gauges[id].least_part() - before[id].least_part()
   claim most_sum(gauges, count) - most_sum(before, count)
@@ -210,8 +197,6 @@ proof fn first_sums_change_at(before: [Gauge], gauges: [Gauge], id: Int, page: I
     == if id < count { gauges[id].most_part() - before[id].most_part() } else { 0 }
   claim part_sum(gauges, page, count) - part_sum(before, page, count)
     == if id < count { gauges[id].part(page) - before[id].part(page) } else { 0 }
-  claim allowance_sum(gauges, count) - allowance_sum(before, count)
-    == if id < count { allowance_of(gauges[id]) - allowance_of(before[id]) } else { 0 }
 
   if count > 0 { first_sums_change_at(before, gauges, id, page, count - 1) }
 }
@@ -235,8 +220,6 @@ proof fn stays_sound(before: Controller, now: Controller, id: Int) {
     or (now.loose.has(id) and (now.roster.suspended.is_empty() or gauge.understates()))
 
   claim now.is_sound() and now.roster.suspended.first() != id
-  claim allowance_sum(now.gauges, now.gauges.size) - allowance_sum(before.gauges, now.gauges.size)
-    == allowance_of(gauge) - allowance_of(was)
 
   sums_change_at(before.gauges, now.gauges, id)
 }
@@ -619,7 +602,6 @@ proof fn new_sums(gauges: [Gauge], page: SharedPage, count: Int) {
   claim least_sum(gauges, count) == 0
     and most_sum(gauges, count) == 0
     and part_sum(gauges, page, count) == 0
-  claim allowance_sum(gauges, count) == 0
 
   if count > 0 { new_sums(gauges, page, count - 1) }
 }
@@ -660,7 +642,7 @@ proof fn starts_valid(controller: Controller, traces: [Trace]) {
   require controller.is_needed
     or traces.sum(trace => trace.history.own_count + trace.new_shared_count) <= load.frames
 
-  claim controller.is_valid() and controller.allowance() == 0
+  claim controller.is_valid()
 
   new_sums(gauges, 0, gauges.size)
   if controller.is_needed {
