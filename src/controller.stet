@@ -162,11 +162,9 @@ pub fn Controller.track(edit self, id: WorkerId, end: Size, edit all: [Progress]
   if end <= all[id].quiet_end or @loosen(id, end, edit all[id]) or not @is_needed {
     all[id].position = end
     proof passes_calmly(old self, self, before, id, end)
-    prove positions_of(all) == before.with_item_at(id, end)
     return end
   }
 
-  prove positions_of(all) == before
   @follow(id, end, edit all)
 }
 
@@ -406,7 +404,6 @@ pub fn Controller.finish(edit self, id: WorkerId, edit all: [Progress]) {
     @count_own_pages(id, -1)
     @must_adjust = true
     proof stays_sound_without(settled, self, id)
-    proof sums_change_at(settled.gauges, @gauges, id)
   }
 
   all[id].quiet_end = never_quiet

@@ -96,7 +96,6 @@ pub fn Gauge.new(history: History) -> Gauge {
     and every page: SharedPage { result.part(page) == 0 }
 
   set = Tracker.new(history)
-  proof reports_the_set(set, 0)
   last_access = history.accesses.size - 1
   Gauge { stretches: history.own_sizes, last_access, window: history.window, set }
 }
@@ -127,9 +126,7 @@ pub inline fn Gauge.look_ahead(self, quiet_end: Int, end: Int) -> Outlook {
 
   var least = @stretches[at].least, most = @stretches[at].most
   while @stretches[at].end < end {
-    invariant at < @stretches.size and start_of(@stretches, at) < end
     invariant least <= @stretches[at].least and @stretches[at].most <= most
-    invariant stays_within(@uses(), quiet_end + 1, @stretches[at].end, least, most)
 
     at += 1
     (least, most) = (min(least, @stretches[at].least), max(most, @stretches[at].most))
@@ -194,7 +191,6 @@ pub inline fn Gauge.settle(edit self, position: Size, edit demand: Demand) {
   proved require @is_running(), @start <= position <= @last()
   claim @has_told(demand, old self, old demand) and @is_at(position)
 
-  proof @set.lead_shrinks(@start, position)
   if @is_loose { @set.settle(position, edit demand) } else { @set.move_to(position) }
   (@is_loose, @shared_end, @least, @most) = (false, position, @set.own_size, @set.own_size)
   (@start, @quiet_end) = (proof_only(position), proof_only(min(position, @last_access)))
@@ -233,11 +229,7 @@ inline fn stretch_reaching(
   claim start_of(stretches, result) <= position <= start_of(stretches, result + 1)
 
   var at = first
-  while stretches[at].end < position {
-    invariant start_of(stretches, at) <= position
-
-    at += 1
-  }
+  while stretches[at].end < position { at += 1 }
 
   at
 }

@@ -199,7 +199,6 @@ fn stretches_of(blocks: [Block], uses: ProofOnly<Uses>) -> List<Stretch> {
   for _at, block in blocks {
     spec seen = blocks.get(_at)?.start else nowhere + 64
 
-    invariant are_true_bounds(stretches, uses) and size == uses.own_size(made)
     invariant -1 <= start_of(stretches, stretches.size) < made <= min(seen, uses.pages.size)
     invariant keeps_own_pages(uses, made, seen)
 

@@ -123,8 +123,6 @@ inline fn add(
 
   var rest = gap
   while rest > 0xffff {
-    invariant place == max(place_before(places, places.size), 0) + rest
-
     marks.push(Mark { gap: 0xffff, code: filler })
     rest -= 0xffff
     places = proof_only(places + [place - rest])

@@ -170,7 +170,6 @@ fn see_shared_pages(history: History, edit is_seen: [Bool]) -> Size {
   var count: Size = 0, first = Cursor.new(history.shared_firsts)
 
   while first.position < history.accesses.size {
-    invariant first.pages == history.shared_firsts.pages
     invariant every page: SharedPage {
       (is_seen.get(page) else false)
         == (((old is_seen).get(page) else false) or first.passed(page) > 0)

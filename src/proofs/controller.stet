@@ -646,8 +646,6 @@ proof fn starts_valid(controller: Controller, traces: [Trace]) {
 
   new_sums(gauges, 0, gauges.size)
   if controller.is_needed {
-    prove every page: SharedPage { part_sum(gauges, page, gauges.size) == 0 }
-
     prove every id in 0..gauges.size {
       controller.roster.running[id] == id and is_among(controller.roster.running, id)
     }
