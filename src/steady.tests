@@ -31,7 +31,10 @@ test "an access takes no more work with a large window, a long quantum or many w
 
 // This is the worst case, since each access looks as far ahead as it may, and takes that back.
 test "nor does it grow with the quantum when every access calls for a move" {
-  pages = each(" s1 s1 s2 s2", " 1 1 2 2")
-  text = "a: ~1000{pages.repeat(accesses / 4)}\nb: 1 2 ~1000000000 1"
+  (first, second) = each(("s1", "s2"), ("1", "2"))
+  flips = " {first} {first} {second} {second}".repeat(accesses / 4)
+
+  // Bounds aren't tried on a run that takes in the last access, so a pause comes before that.
+  text = "a: ~1000{flips} ~1 {second}\nb: 1 2 ~1000000000 1"
   expect suspensions_within(10us, text, 3, 2, each(100, 100_000)) == accesses / 2 - 1
 }
