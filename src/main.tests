@@ -1,5 +1,6 @@
 // These tests run the real main on a simulated machine.
-import server/scenarios { CommandResult, run_command, start_command, write_file }
+import sim
+import server/scenarios { CommandResult, main_host, run_command, start_command, write_file }
 
 const two_workers = "ann: 1 2 s1 1 2 s1 ~4 1 2\nbob: s1 1 2 s1 1 2\n"
 
@@ -127,5 +128,31 @@ test "a reader that goes away ends the tool with 141" with scenarios {
     process = start_command("measure two")
     process.close_output()
     expect process.wait_for_exit(1m) == 141
+  })
+}
+
+// A file with this comment is too long to be read in one piece.
+fn long_comment() -> Text { "#{" ".repeat(300_000)}\n" }
+
+// Renames a new file over "traces", as an editor does.
+fn replace_traces(text: Str) {
+  main_host().edit_disk(disk => {
+    disk.write_file("new", text)
+    with Fs = edit disk { expect Fs.rename(:path("new"), :path("traces")) is :done }
+  })
+}
+
+test "a file that's replaced by a longer one isn't cut to the old one's size" with scenarios {
+  with_tool(() => {
+    write_file("traces", "{long_comment()}old: 1\n")
+    (result, _) = sim.pause_at_file_operation(
+      each(1..=8),
+      1m,
+      () => run_command("measure traces"),
+      _ => replace_traces("{long_comment()}new: 1\nmore: 1\n"),
+    )
+
+    names = result.stdout.lines()[1..].map(row => row.cut(' ').0).join(" ")
+    expect names is "old" | "new more"
   })
 }
