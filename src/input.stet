@@ -4,7 +4,7 @@ import cores
 import io
 import ./history { Window }
 import ./piece { Piece }
-import ./trace { Parser, Workload }
+import ./trace { Invalid, Parser, Workload }
 
 // A piece and what's read from it fit in a core's own cache.
 const piece_bytes = 256 << 10
@@ -15,12 +15,38 @@ pub fn load(file: cli.FileOrDash, window: Window) -> Workload {
   read(file.path(), piece_bytes).finish(window)
 }
 
-fn read(path: Path?, piece_size: Size) -> Parser {
-  var reader = io.reader_or_stdin(path)
-  if path is some(name) and reader.size() is some(size) and size > piece_size {
-    return read_file(io.open(name), size, piece_size)
-  }
+type Reading = parsed(Parser) | invalid(Invalid)
 
+// The file is opened once and mustn't change, so that all the lines come from one version of it.
+fn read(path: Path?, piece_size: Size) -> Parser {
+  opened = if path is some(name) { io.open(name) } else { io.open_stdin() }
+  file = opened else return read_in_order(io.stdin(), piece_size)
+  if file.stat().kind is not :file { return read_in_order(file.reader(), piece_size) }
+
+  // A change can break a line, so a bad line is only reported if there was no change.
+  reading = file.fail_if_changed(() => {
+    Reading.parsed(read_file(file, piece_size)) catch Invalid(invalid) { Reading.invalid(invalid) }
+  })
+
+  match take reading {
+    :parsed(parser) => parser
+    :invalid(invalid) => fail invalid
+  }
+}
+
+fn read_file(file: io.File, piece_size: Size) -> Parser {
+  size = file.size()
+  if size <= piece_size { return read_in_order(file.reader(), piece_size) }
+  cores.fold(
+    List.filled_by(size.ceil_div(piece_size), at => at * piece_size),
+    :in_order,
+    Parser.new(),
+    start => read_piece(file, start, min(start + piece_size, size), size),
+    (edit all, take piece) => all.add(piece),
+  )
+}
+
+fn read_in_order(take reader: io.Reader, piece_size: Size) -> Parser {
   // A small input isn't worth starting threads for.
   var parser = Parser.new()
   first = next_lines(edit reader, piece_size) else return parser
@@ -53,16 +79,6 @@ fn next_lines(edit reader: io.Reader, size: Size) -> List<u8>? {
   }
 
   if lines.is_empty() { none } else { lines }
-}
-
-fn read_file(file: io.File, size: Size, piece_size: Size) -> Parser {
-  cores.fold(
-    List.filled_by(size.ceil_div(piece_size), at => at * piece_size),
-    :in_order,
-    Parser.new(),
-    start => read_piece(file, start, min(start + piece_size, size), size),
-    (edit all, take piece) => all.add(piece),
-  )
 }
 
 // Reads the lines that begin at an offset from `start` up to `end`.
