@@ -185,3 +185,10 @@ test "a file that changes as it's read gives one version's answer, or is refused
     expect answers.has(result) or (not is_renamed and refusals.has(result))
   })
 }
+
+test "a worker carries on in a joined file that begins with a byte-order mark" with scenarios {
+  with_tool(() => {
+    expect run_command("measure -", input: "\u{feff}a: 1 2\n\u{feff}a: 3\n")
+      == run_command("measure -", input: "a: 1 2 3\n")
+  })
+}
