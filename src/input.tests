@@ -107,3 +107,24 @@ test "the first mistake is reported, even one that spans pieces" {
   expect plain_reading(text).starts_with("line 4: these pauses")
   expect_same_reading(text, each(4..60))
 }
+
+// A file may be empty, or end in blanks, and any kind of line may come first.
+test "files that are joined are read as their lines are, whichever have a mark" (seed: Int) {
+  var rng = random.new(seed), joined = "", lines = ""
+  for _ in 0..rng.between(2, 4) {
+    var file = one_of(edit rng, ["", "", "\n", "# note\n", " "])
+    if rng.below(4) > 0 {
+      file.add("{any_traces(edit rng).utf8_lossy().trim_prefix("\u{feff}")}\n")
+    }
+
+    joined.add(one_of(edit rng, ["", "\u{feff}"]) + file)
+    lines.add(file)
+  }
+
+  (expected, piece_size) = (plain_reading(lines), 4 << rng.below(12))
+  Fs.files["joined"] = joined.bytes
+  with Stdin = FakeStdin.new(joined) {
+    expect reading("joined", piece_size) == expected
+    expect reading(none, piece_size) == expected
+  }
+}
