@@ -42,6 +42,8 @@
 - A suspension doesn't cancel a read or stop a pause. Such a read can count as paging wait.
 - When a tick ends, workers whose page has come become ready first, in the order they asked. Next come
   those whose pauses ended, in the file's order, and then one whose turn is up. Then the controller acts.
+- A line ends at a line feed, and a carriage return alone is a blank. Byte-order marks at the start of
+  any line are skipped, so files can be joined. Names are otherwise compared byte for byte.
 - A file that's written to while it's read, even at its end, is refused with the exit code 2. One that's
   replaced by a rename is read as it was. To read a file that's still growing, pipe it in.
 - A replay that would reach tick 2^63 is refused.

@@ -9,8 +9,6 @@ import ./trace { Invalid, Parser, Workload }
 // A piece and what's read from it fit in a core's own cache.
 const piece_bytes = 256 << 10
 
-const byte_order_mark = "\u{feff}"
-
 pub fn load(file: cli.FileOrDash, window: Window) -> Workload {
   read(file.path(), piece_bytes).finish(window)
 }
@@ -50,7 +48,7 @@ fn read_in_order(take reader: io.Reader, piece_size: Size) -> Parser {
   // A small input isn't worth starting threads for.
   var parser = Parser.new()
   first = next_lines(edit reader, piece_size) else return parser
-  parser.add(Piece.new(first.strip_prefix(byte_order_mark) else first))
+  parser.add(Piece.new(first))
   if reader.fill(1) == 0 { return parser }
 
   cores.fold_stream(
@@ -87,12 +85,7 @@ fn read_piece(file: io.File, start: Size, end: Size, file_size: Size) -> Piece {
   from = max(start - 1, 0)
   margin = (end - start).ceil_div(32)
   var bytes = read_range(file, from, min(end + margin, file_size))
-  first = if start > 0 {
-    bytes.find_or_end('\n') + 1
-  } else {
-    if bytes.starts_with(byte_order_mark) { byte_order_mark.size } else { 0 }
-  }
-
+  first = if start > 0 { bytes.find_or_end('\n') + 1 } else { 0 }
   if from + first >= end { return Piece {} }
   var last = end - 1 - from
   loop {

@@ -51,8 +51,8 @@ pub fn Piece.new(text: [u8]) -> Piece {
 const line_or_comment_end = ascii_set("\n#")
 
 fn Piece.add_line(edit self, text: [u8], start: Size, end: Size, edit scanner: Scanner) {
-  content = text[start..end]
-  if content.trim().is_empty() { return }
+  content = skip_blanks_and_marks(text[start..end])
+  if content.is_empty() { return }
   (label, some(words)) = content.cut(':') else fail Problem.no_name
   if not (@passages.last() is some(passage) and passage.name.bytes == label.trim()) {
     @passages.push(Passage { name: worker_name(label) })
@@ -70,6 +70,15 @@ fn Piece.add_line(edit self, text: [u8], start: Size, end: Size, edit scanner: S
       @long_names.push(2 * u64(number) + u64(has_prefix))
     }
   })
+}
+
+const byte_order_mark = "\u{feff}"
+
+// Files may have been joined, so any line can begin with their marks.
+inline fn skip_blanks_and_marks(line: [u8]) -> [u8] {
+  var rest = line.trim_start()
+  while rest.strip_prefix(byte_order_mark) is some(after) { rest = after.trim_start() }
+  rest
 }
 
 fn worker_name(label: [u8]) -> Str {
