@@ -48,3 +48,7 @@ test "a long wait takes no time to simulate, and one that overflows the clock is
   expect outcome_of("a: 1 ~{last} 1", server_with(1)) fails ledger.ClockOverflow {}
   expect outcome_of("a: 1", server_with(1, last)) fails ledger.ClockOverflow {}
 }
+
+test "the peak total counts the page of a worker's last access" {
+  expect outcome_of("a: 1 2 3", server_with(5), each(Mode.all)).peak_total == 3
+}
