@@ -1,4 +1,6 @@
+import random
 import ./fixtures { workload_of }
+import ./tracker
 
 fn server_with(frames: FrameCount, read_ticks: ReadTicks = 10, window: Window = 100) -> Server {
   Server { frames, read_ticks, quantum: 2, window }
@@ -51,4 +53,30 @@ test "a long wait takes no time to simulate, and one that overflows the clock is
 
 test "the peak total counts the page of a worker's last access" {
   expect outcome_of("a: 1 2 3", server_with(5), each(Mode.all)).peak_total == 3
+}
+
+// This uses no model of the server, so it can't share a mistake with one.
+test "the peak total is from the largest measured set to the sum of them all" (seed: Int) {
+  var rng = random.new(seed), text = ""
+  for worker in 0..rng.between(1, 4) {
+    text.add("\nw{worker}: 0")
+    for _ in 0..rng.below(20) {
+      text.add(" {["", "", "s", "~"][rng.below(4)]}{rng.below(8)}")
+    }
+  }
+
+  server = server_with(rng.between(1, 20), rng.between(1, 5), rng.between(1, 20))
+  peaks =
+    workload_of(text, server.window).traces.map(trace => Int(tracker.measure(trace.history).peak))
+  largest = peaks.max() else panic("there's a worker")
+  for mode in Mode.all {
+    // Control holds several workers' total down to the frames.
+    least = if mode is :controlled and peaks.size > 1 {
+      min(largest, server.frames)
+    } else {
+      largest
+    }
+
+    expect least <= outcome_of(text, server, mode).peak_total <= peaks.sum()
+  }
 }
