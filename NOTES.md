@@ -42,6 +42,8 @@
 - A suspension doesn't cancel a read or stop a pause. Such a read can count as paging wait.
 - When a tick ends, workers whose page has come become ready first, in the order they asked. Next come
   those whose pauses ended, in the file's order, and then one whose turn is up. Then the controller acts.
+- The peak total includes the page of a worker's last access. With control, it leaves out any total
+  that calls for a suspension, so it only passes the frames when a worker runs alone.
 - A line ends at a line feed, and a carriage return alone is a blank. Byte-order marks at the start of
   any line are skipped, so files can be joined. Names are otherwise compared byte for byte.
 - A file that's written to while it's read, even at its end, is refused with the exit code 2. One that's

@@ -305,10 +305,8 @@ inline fn Controller.step(
   @must_adjust = (own + @demand.total > @frames and @roster.running.size > 1)
     or own + @demand.total_with_wanted <= @room_for_next
 
-  // A peak is taken after the moves, and without a worker that has just finished.
-  if not @must_adjust and not gauge.set.is_at_end() {
-    @peak_total = max(@peak_total, own + @demand.total)
-  }
+  // If a move is due, the peak is taken after it.
+  if not @must_adjust { @peak_total = max(@peak_total, own + @demand.total) }
 
   position = gauge.set.position
   proof {

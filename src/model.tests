@@ -100,6 +100,11 @@ fn Model.tick(edit self) {
     @offer(id)
   }
 
+  needed = @pages_needed(@running)
+  if @mode is not :controlled or needed <= @server.frames or @running.size == 1 {
+    @totals.peak_total = max(@totals.peak_total, needed)
+  }
+
   if chosen is some(id) {
     if @processes[id].steps.all(step => step is :pause(_)) { @running.retain(other => other != id) }
     if not @running.has(id) or @processes[id].turn == @server.quantum {

@@ -36,6 +36,11 @@ pub fn Controller.new(
 // Returns how many different pages are in the running workers' sets.
 pub fn Controller.total(self) -> Int { @demand.total }
 
+// Returns whether the total calls for a suspension.
+pub fn Controller.is_overloaded(self) -> Bool {
+  @demand.total > @frames and @roster.running.size > 1
+}
+
 // Returns how many accesses the worker has made.
 pub fn Controller.position(self, worker: WorkerId) -> Size { @sets[worker].position }
 

@@ -116,6 +116,7 @@ fn Machine.run(edit self, worker: WorkerId, time_left: Int) {
   done = @access(worker, trace.accesses[position..position + limit], trace.pages)
   @pass(done, :work)
   @workers[worker].turn_left -= done
+  if not @controller.is_overloaded() { @peak_total = max(@peak_total, @controller.total()) }
   if position + done == trace.accesses.size {
     @ready.pop_front()
     @controller.finish(worker)
