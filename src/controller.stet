@@ -394,6 +394,12 @@ pub fn Controller.finish(edit self, id: WorkerId, edit all: [Progress]) {
     and positions_of(all) == positions_of(old all)
     and @load == old @load
 
+  // It leaves the total, so its pages hold nobody up. Nobody else moves.
+  claim @roster.suspended == (old @roster).suspended and @is_needed == old @is_needed
+  claim if @is_needed {
+    @roster.running == (old @roster).running.filter(other => other != id)
+  }
+
   if @is_needed {
     @settle(edit all)
     spec settled = self
