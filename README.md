@@ -35,11 +35,15 @@ Row n replays the file's first n workers, for as long as they'd take with unlimi
 begins at the first row that leaves over 10% of their work undone without control (`--loss`). Control
 can cost work too, as in row 4, where the sets overflow by a little and a whole worker is suspended.
 
+Give `find` traces that last about as long as each other. One that lasts far longer gives the workers
+after it time to catch up, and hides their thrashing.
+
     tmp/main measure tmp/tour.txt --window 5000       # each worker's peak and mean working set
     tmp/main run tmp/tour.txt --frames 300 --events   # every worker to its end, and each suspension
 
 Each command has `--help`, and `-` reads the traces from standard input. The exit code is 1 for traces
-that can't be replayed, and 2 for a wrong option or a file that can't be read.
+that can't be replayed, and 2 for a wrong option, a file that can't be read or that changes as it's
+read, or output that can't be written.
 
 With `--check`, `run` and `find` check at each access that it's its worker's next, and that its page is
 in a frame. A breach would be a bug in this program, and stops it with the exit code 101.
@@ -68,12 +72,13 @@ read, and cover the calls that return. src/working_set.stet and src/load.stet de
   pages it has, and the peak and the sum of sizes that `measure` works from.
 - **A move is decided on the real total:** the running workers' own pages, and each shared page that
   any of them holds, once. Each page's count of holders is then exact. In between it may be too low,
-  even negative, and serves only as a lower bound.
+  even negative, and serves only as a lower bound. Finishing a worker takes it out of the total, but
+  that it's finished at its last access is only tested.
 - **No move is missed.** The controller's bounds are true, and no worker goes past an access that calls
   for a move until it's made. A suspended worker makes no access.
 - **A worker is suspended** exactly when the sets don't fit and it isn't alone. It resumes only if its
   set fits or nothing else is running, and only from the front of the line that it joined at the back.
-- **Tracking an access allocates nothing** during a replay, and looks at most 512 accesses ahead.
+- **Tracking an access allocates nothing** during a replay, and at most 512 are tracked at once.
 - **Useful work, paging wait and idleness add up to the clock,** and a tick goes to the use that's
   named. Useful work equals the accesses made. A wait is paging while the disk is busy, and then idle,
   except that the loop for turns that fault one after another is only proved to charge no idleness.
@@ -95,7 +100,8 @@ The rest is only tested:
 - Constant time per access. src/steady.tests counts the work of reading and replaying traces, against a
   fixed limit for each access. test/steady.sh times the built program as the quantum, the window or the
   workers grow a thousandfold. Both have shared pages and suspensions. Suspending, resuming or finishing
-  a worker takes more, for its shared pages and the number of workers.
+  a worker takes more, for its shared pages and the number of workers. So traces that call for a move at
+  nearly every access don't take constant time per access.
 
 ## Speed
 These are for one shared 4-core machine, whose times vary by a quarter or more.
