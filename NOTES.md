@@ -11,8 +11,8 @@
 - **Does suspending a worker count as tracking, which must take constant time?** Here it doesn't. A move
   takes time for each shared page in the set, and can fall due at every access if the total hovers at
   the frames. A million accesses made to do that take 14 s with a window of 2,001, and 114 s with 20,001.
-  Finishing and resuming also take time for each worker, so 200,000 short traces take 24 s. The
-  alternative is a least time for a suspension, which would change when workers resume.
+  The alternative is a least time for a suspension, which would change when workers resume.
+  Finishing and resuming also take time for each worker, so 200,000 short traces take 24 s.
 - **May the constant work for an access be done before or after it?** Here it may. Part is done as the
   traces are read, and part is put off until a total is needed. So one call can take long, catching up
   on many accesses, but the work so far never passes a constant for each access so far.
