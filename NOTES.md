@@ -8,24 +8,6 @@
   fit.** README.md's 12 workers thrash from the fifth. With `late: ~50000000 1` as the first line, it
   says "No thrashing, up to the 13 workers". The alternative is to judge each worker at the tick when
   it would itself have finished, which would change the figures for all traces.
-- **Does suspending a worker count as tracking, which must take constant time?** Here it doesn't. A move
-  takes time for each shared page in the set, and can fall due at every access if the total hovers at
-  the frames. A million accesses made to do that take 14 s with a window of 2,001, and 114 s with 20,001.
-  The alternative is a least time for a suspension, which would change when workers resume.
-  Finishing and resuming also take time for each worker, so 200,000 short traces take 24 s.
-- **May the constant work for an access be done before or after it?** Here it may. Part is done as the
-  traces are read, and part is put off until a total is needed. So one call can take long, catching up
-  on many accesses, but the work so far never passes a constant for each access so far.
-  A trial build that put nothing off made `find` 30% to 60% slower on README.md's two loads.
-- **What makes a tick idle?** Nothing in the spec would, so a trace may hold pauses, as when a worker
-  waits for a customer.
-- **Is a worker that pauses, or waits for the disk, "running"?** Here it is, since it still needs its
-  pages. "Nothing else is running" means that every other worker is suspended or finished. So one long
-  pause can keep the others suspended while the processor is idle.
-- **Who is suspended?** The running worker that started or resumed last, so that those who already
-  have their pages keep them. A suspended worker may therefore wait until others finish.
-- **Whose time is the window in?** The worker's own: it's a number of that worker's accesses. So a
-  working set doesn't shrink while its worker waits or is suspended.
 
 ## Rules that must always hold
 1. A worker's working set is exactly the pages in its last window of accesses, and keeping it up to
@@ -38,6 +20,15 @@
 7. Every access is replayed once and in order, on a page that's in a frame, and every run ends.
 
 ## Other rules
+- Suspending, resuming and finishing aren't tracking, and needn't take constant time. A suspension has
+  no least time.
+- An access's constant work may be done early, as the traces are read, or put off until a total is
+  needed. The work so far never passes a constant for each access so far.
+- Pauses are what make a tick idle. A worker that pauses or waits for the disk is running, so "nothing
+  else is running" means that every other worker is suspended or finished. One long pause can therefore
+  keep the others suspended while the processor is idle.
+- The newest worker is suspended first. That's the running one that started or resumed last.
+- The window is in the worker's own time, so a set doesn't shrink while its worker waits or is suspended.
 - Every worker starts at tick 0 with an empty set, and every frame starts empty. A pause at the start
   of a trace makes a worker arrive late.
 - A worker finishes with its last access, so a pause after that is ignored. One with no accesses is
