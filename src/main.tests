@@ -65,6 +65,26 @@ test "run compares the two servers, and lists the moves if it's asked to" with s
   })
 }
 
+test "run shows the rates of a server with a slow disk" with scenarios {
+  input = "a: 1 2 3 1 2 3\nb: 1 2 3 1 2 3\n"
+  expected = printed("""
+                          no control    control
+    ticks                  1,200,001  1,000,008
+      useful work                 12         12
+      paging wait          1,199,989    999,996
+      idle                         0          0
+    work per 1,000 ticks       0.010      0.012
+    pages read                    12         10
+    peak total of sets             6          3
+    suspensions                    0          1
+    longest suspension             0    300,003
+    """)
+
+  with_tool(() => {
+    expect run_command("run - --frames 3 --read-ticks 100000 --window 3", input: input) == expected
+  })
+}
+
 test "find says how many workers fit" with scenarios {
   loops = " 1 2 3 ~30".repeat(40)
   with_tool(() => {
