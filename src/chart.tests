@@ -1,10 +1,4 @@
-fn ledger_of(work: Int, paging: Int, idle: Int) -> Ledger {
-  var ticks = Ledger.new()
-  ticks.charge(work, :work)
-  ticks.charge(paging, :paging)
-  ticks.charge(idle, :idle)
-  ticks
-}
+import ./fixtures { ledger_of }
 
 test "a bar is divided as the ticks were" {
   expect bar(ledger_of(50, 30, 20)) == "██████████░░░░░░····"

@@ -1,6 +1,7 @@
 // Helpers that several modules' tests share.
 import ./gaps { Scratch }
 import ./history { History, Window }
+import ./ledger { Ledger }
 import ./piece { Piece }
 import ./slots { Slots }
 import ./steps { short_numbers }
@@ -11,6 +12,14 @@ pub fn workload_of(text: Str, window: Window = 1) -> Workload {
   var parser = Parser.new()
   parser.add(Piece.new(text))
   parser.finish(window)
+}
+
+pub fn ledger_of(work: Int, paging: Int, idle: Int) -> Ledger {
+  var ticks = Ledger.new()
+  ticks.charge(work, :work)
+  ticks.charge(paging, :paging)
+  ticks.charge(idle, :idle)
+  ticks
 }
 
 // An even slot is an own page, and an odd one is the shared page with half that number.
