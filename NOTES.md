@@ -18,6 +18,7 @@
 5. Suspended workers return in the order they left.
 6. Every tick is counted once, as useful work, paging wait or idleness.
 7. Every access is replayed once and in order, on a page that's in a frame, and every run ends.
+8. A rate shows as 0.0 only if no work was done.
 
 ## Other rules
 - Suspending, resuming and finishing aren't tracking, and needn't take constant time. A suspension has
@@ -44,6 +45,7 @@
   those whose pauses ended, in the file's order, and then one whose turn is up. Then the controller acts.
 - A row of `find` whose workers happen to finish sooner than with unlimited frames is rated over its
   own ticks, so its rate can be a little above the ideal.
+- A rate below 1 is rounded from its exact value, and a half goes up, so 0.145 shows as 0.15.
 - The peak total includes the page of a worker's last access. With control, it leaves out any total
   that calls for a suspension, so it only passes the frames when a worker runs alone.
 - A line ends at a line feed, and a carriage return alone is a blank. Byte-order marks at the start of

@@ -41,6 +41,8 @@ after it time to catch up, and hides their thrashing.
     tmp/main measure tmp/tour.txt --window 5000       # each worker's peak and mean working set
     tmp/main run tmp/tour.txt --frames 300 --events   # every worker to its end, and each suspension
 
+A rate below 1 has two significant digits, as in 0.20 or 0.00034, so 0.0 means that no work was done.
+
 Each command has `--help`, and `-` reads the traces from standard input. The exit code is 1 for traces
 that can't be replayed, and 2 for a wrong option, a file that can't be read or that changes as it's
 read, or output that can't be written.
@@ -96,7 +98,8 @@ The rest is only tested:
   makes every access and ends. Those are compared on generated traces with a model that steps a tick at
   a time, and with src/plain/, which is the program as it was before it was tuned. Only tests use that,
   apart from its frames, which `--check` does.
-- Reading the traces is compared with it too, and printing the results is tested by example.
+- Reading the traces is compared with it too, and printing the results is tested by example. Rates of
+  every size are also printed and read back.
 - Constant time per access. src/steady.tests counts the work of reading and replaying traces, against a
   fixed limit for each access. test/steady.sh times the built program as the quantum, the window or the
   workers grow a thousandfold. Both have shared pages and suspensions. Suspending, resuming or finishing

@@ -12,6 +12,9 @@ expect_line() {
 expect_line '^The server bears 4 workers\.'
 expect_line '12 workers: 24\.1 without control, 414\.5 with it'
 
+"$PROGRAM" run tour.txt --frames 100 --read-ticks 100000 > out
+expect_line '^work per 1,000 ticks +0\.014 +0\.12$'
+
 "$PROGRAM" measure - < tour.txt > out
 expect_line '^web-1 +100,000 +208 +88 +135 +119\.8$'
 
