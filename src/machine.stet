@@ -33,6 +33,7 @@ pub data Event { tick: Int, move: Move, set_size: Size, total: Int }
 
 pub data Outcome {
   ticks: Ledger,
+  finishes: List<Ledger>,  // The ticks as each worker finished, earliest first.
   reads: Int,
   peak_total: Int,  // The most pages that the running workers' sets held, once they were adjusted.
   suspensions: Int,
@@ -53,6 +54,7 @@ pub fn replay(
   machine.run_to(deadline, observe)
   Outcome {
     ticks: machine.ticks,
+    finishes: machine.finishes,
     reads: machine.disk.reads_done(machine.ticks.now),
     peak_total: machine.controller.peak(edit machine.progress),
     suspensions: machine.suspensions,
@@ -100,6 +102,7 @@ type Machine {
   turn: Turn? = none,
   unfinished: Size,
   ticks: Ledger = Ledger.new(),
+  finishes: List<Ledger> = [],
   suspensions: Int = 0,
   longest_suspension: Int = 0,
 }
@@ -309,6 +312,7 @@ simd fn Machine.continue_turn(edit self, turn: Turn, deadline: Int) -> Turn? {
     if end == @workers[id].size {
       @controller.finish(id, edit @progress)
       @unfinished -= 1
+      @finishes.push(@ticks)
       return none
     }
 

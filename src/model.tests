@@ -2,6 +2,7 @@
 // working set afresh whenever it's needed, and calls none of the program's code.
 import random
 import ./fixtures { workload_of }
+import ./ledger { Ledger }
 import ./machine { Mode, Server }
 
 // A page is named by text, with its owner's number in it unless it's shared.
@@ -16,10 +17,15 @@ data Process {
   left_at: Int = 0,
 }
 
+data Ticks { work: Int = 0, paging: Int = 0, idle: Int = 0 }
+
+fn ticks_of(real: Ledger) -> Ticks {
+  Ticks { work: real.work, paging: real.paging, idle: real.idle }
+}
+
 data Totals {
-  work: Int = 0,
-  paging: Int = 0,
-  idle: Int = 0,
+  ticks: Ticks = Ticks {},
+  finishes: List<Ticks> = [],
   reads: Int = 0,
   peak_total: Int = 0,
   suspensions: Int = 0,
@@ -85,11 +91,11 @@ fn Model.tick(edit self) {
     @memory = @memory.filter(other => other != page) + [page]
     @processes[id].used.push(page)
     @processes[id].turn += 1
-    @totals.work += 1
+    @totals.ticks.work += 1
   } else if @disk_queue.is_empty() {
-    @totals.idle += 1
+    @totals.ticks.idle += 1
   } else {
-    @totals.paging += 1
+    @totals.ticks.paging += 1
   }
 
   @now += 1
@@ -106,7 +112,11 @@ fn Model.tick(edit self) {
   }
 
   if chosen is some(id) {
-    if @processes[id].steps.all(step => step is :pause(_)) { @running.retain(other => other != id) }
+    if @processes[id].steps.all(step => step is :pause(_)) {
+      @running.retain(other => other != id)
+      @totals.finishes.push(@totals.ticks)
+    }
+
     if not @running.has(id) or @processes[id].turn == @server.quantum {
       _ = @ready.remove(0)
       @offer(id)
@@ -171,9 +181,8 @@ fn real_totals(text: Str, server: Server, mode: Mode, deadline: Int?) -> Totals 
   })
 
   Totals {
-    work: outcome.ticks.work,
-    paging: outcome.ticks.paging,
-    idle: outcome.ticks.idle,
+    ticks: ticks_of(outcome.ticks),
+    finishes: outcome.finishes.map(ticks_of),
     reads: outcome.reads,
     peak_total: outcome.peak_total,
     suspensions: outcome.suspensions,
@@ -216,7 +225,7 @@ fn compare(seed: Int, mode: Mode) -> Int {
   while not model.running.is_empty() { model.tick() }
   expect real_totals(text, server, mode, none) == model.totals
   expect model.suspended.is_empty()
-  expect model.totals.work == text.words().list().count(word => word[0] is not 'w' | '~')
+  expect model.totals.ticks.work == text.words().list().count(word => word[0] is not 'w' | '~')
   model.totals.suspensions
 }
 

@@ -37,6 +37,7 @@ pub fn replay(
 
   Outcome {
     ticks: machine.ticks,
+    finishes: machine.finishes,
     reads: machine.disk.read_count,
     peak_total: machine.peak_total,
     suspensions: machine.suspensions,
@@ -67,6 +68,7 @@ type Machine {
   alarms: Heap<Alarm> = Heap(),
   unfinished: Size,
   ticks: Ledger = Ledger.new(),
+  finishes: List<Ledger> = [],
   peak_total: Int = 0,
   suspensions: Int = 0,
   longest_suspension: Int = 0,
@@ -121,6 +123,7 @@ fn Machine.run(edit self, worker: WorkerId, time_left: Int) {
     @ready.pop_front()
     @controller.finish(worker)
     @unfinished -= 1
+    @finishes.push(@ticks)
   } else if @workers[worker].turn_left == 0 {
     @ready.pop_front()
     @enqueue(worker)
