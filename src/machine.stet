@@ -62,17 +62,28 @@ pub fn replay(
   }
 }
 
-// Returns the ticks and the suspensions of the same replay. It's quicker, since it seeks no peak.
+// Returns the same replay's ticks at each of the stops, which are in order, and its suspensions by
+// the last of them. The clock stands still once the traces end. It's quicker, since it seeks no
+// peak.
 pub fn replay_ticks(
   workload: Workload,
   worker_count: Size,
   server: Server,
   mode: Mode,
-  deadline: Int,
-) -> (Ledger, Int) {
+  stops: [Int],
+) -> (List<Ledger>, Int) {
+  require stops.is_sorted()
+
   var machine = Machine.new(workload, worker_count, server, mode, known_peak: endless)
-  machine.run_to(deadline, _ => {})
-  (machine.ticks, machine.suspensions)
+  var ticks = List<Ledger>()
+  for stop in stops {
+    invariant machine.may_run()
+
+    machine.run_to(stop, _ => {})
+    ticks.push(machine.ticks)
+  }
+
+  (ticks, machine.suspensions)
 }
 
 const endless = Int.max_value()
@@ -88,8 +99,9 @@ data Worker {
   suspended_at: Int? = none,
 }
 
-// A turn that has begun, and the position at which it's up.
-data Turn { worker: Int, end: Int }
+// A turn that has been given out, the tick at which its worker is ready, and the position at which
+// it's up.
+data Turn { worker: Int, ready_at: Int, end: Int }
 
 type Machine {
   quantum: Size,
@@ -180,6 +192,12 @@ fn Machine.run_to(edit self, deadline: Int?, observe: fn(Event)) {
     // Every move that's due is made before anybody runs again.
     invariant @may_run() and @controller.load == old @controller.load
 
+    // An earlier deadline may have cut short the wait for this turn.
+    if @turn is some(turn) and turn.ready_at > @ticks.now {
+      @wait_until(min(turn.ready_at, end))
+      continue
+    }
+
     @frames.prepare(@ticks.now, @disk, edit @progress)
     @turn = if @turn is some(turn) { @continue_turn(turn, end) } else { @run_plain_turns(end) }
     @obey_controller(observe)
@@ -211,7 +229,7 @@ simd fn Machine.run_plain_turns(edit self, deadline: Int) -> Turn? {
 
     id = entry.worker
     Progress { position: start, next_pause, quiet_end, .. } = copy @progress[id]
-    turn = Turn { worker: id, end: start + @quantum }
+    turn = Turn { worker: id, ready_at: Int(entry.tick), end: start + @quantum }
     end = @frames.hits_until(id, @progress[id], min(start + longest, next_pause))
     horizon = min(last_tick, @frames.full_at)
     if end - start >= min(horizon - @ticks.now, reach) { return turn }

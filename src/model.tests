@@ -48,6 +48,17 @@ data Model {
   totals: Totals = Totals {},
 }
 
+fn Model.new(processes: [Process], server: Server, mode: Mode) -> Model {
+  ids = List.filled_by(processes.size, id => Int(id))
+  Model { server, mode, processes, running: ids, ready: ids }
+}
+
+// Returns the ticks so far, once the clock is at `stop` or every process has finished.
+fn Model.run_to(edit self, stop: Int) -> Ticks {
+  while not @running.is_empty() and @now < stop { @tick() }
+  @totals.ticks
+}
+
 fn Model.pages_needed(self, ids: [Int]) -> Int {
   var pages = Set<Text>()
   for id in ids { pages.extend(@processes[id].used.last_items(@server.window)) }
@@ -191,9 +202,9 @@ fn real_totals(text: Str, server: Server, mode: Mode, deadline: Int?) -> Totals 
   }
 }
 
-// Makes up a few workers and a server from the seed, and returns how many suspensions they had.
-fn compare(seed: Int, mode: Mode) -> Int {
-  var rng = random.new(seed), text = "", processes = List<Process>()
+// Makes up a few workers, as traces and as processes, and a server.
+fn any_case(edit rng: random.Rng) -> (Text, List<Process>, Server) {
+  var text = "", processes = List<Process>()
   for id in 0..rng.between(1, 6) {
     var steps = List<Step>()
     page_count = rng.between(1, 6)
@@ -216,13 +227,19 @@ fn compare(seed: Int, mode: Mode) -> Int {
     window: rng.between(1, 10),
   }
 
-  ids = List.filled_by(processes.size, id => Int(id))
-  var model = Model { server, mode, processes, running: ids, ready: ids }
+  (text, processes, server)
+}
+
+// Compares a made-up case, and returns how many suspensions it had.
+fn compare(seed: Int, mode: Mode) -> Int {
+  var rng = random.new(seed)
+  (text, processes, server) = any_case(edit rng)
+  var model = Model.new(processes, server, mode)
   deadline = rng.between(1, 200)
-  while not model.running.is_empty() and model.now < deadline { model.tick() }
+  _ = model.run_to(deadline)
   expect real_totals(text, server, mode, deadline) == model.totals
 
-  while not model.running.is_empty() { model.tick() }
+  _ = model.run_to(Int.max_value())
   expect real_totals(text, server, mode, none) == model.totals
   expect model.suspended.is_empty()
   expect model.totals.ticks.work == text.words().list().count(word => word[0] is not 'w' | '~')
@@ -236,6 +253,21 @@ fn add_pause(ticks: Int, edit text: Text, edit steps: List<Step>) {
 
 test "the server agrees with the plain one on every count and every move" (seed: Int, mode: Mode) {
   _ = compare(seed, mode)
+}
+
+test "a replay that stops along the way agrees at every stop" (seed: Int, mode: Mode) {
+  var rng = random.new(seed), stops = List<Int>()
+  (text, processes, server) = any_case(edit rng)
+  spacing = rng.between(1, 10)
+  for tick in 1..500 {
+    if rng.below(spacing) == 0 { stops.push(tick) }
+  }
+
+  workload = workload_of(text, server.window)
+  (ticks, suspensions) = machine.replay_ticks(workload, processes.size, server, mode, stops)
+  var model = Model.new(processes, server, mode)
+  expect ticks.map(ticks_of) == stops.map(stop => model.run_to(stop))
+  expect suspensions == model.totals.suspensions
 }
 
 test "the made-up cases keep the controller busy" {

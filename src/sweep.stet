@@ -28,15 +28,15 @@ fn Trial.new(workload: Workload, workers: Size, server: Server) -> Trial {
   }
 
   // A controller that suspends nobody makes no difference.
-  deadline = unlimited.ticks.now
-  (controlled, suspensions) = machine.replay_ticks(workload, workers, server, :controlled, deadline)
+  stops = [unlimited.ticks.now]
+  (controlled, suspensions) = machine.replay_ticks(workload, workers, server, :controlled, stops)
   uncontrolled = if suspensions == 0 {
-    controlled
+    controlled[0]
   } else {
-    machine.replay_ticks(workload, workers, server, :uncontrolled, deadline).0
+    machine.replay_ticks(workload, workers, server, :uncontrolled, stops).0[0]
   }
 
-  Trial { workers, uncontrolled, controlled, unlimited }
+  Trial { workers, uncontrolled, controlled: controlled[0], unlimited }
 }
 
 // Makes all three replays, with nothing skipped. Only the claim above uses it.
