@@ -32,6 +32,11 @@ test "the first number that thrashes decides, even if a later worker hides it" {
   expect fit("a:{" 1 2".repeat(20)}\nb: ~90000 1", 1) == 0
 }
 
+test "a late or long trace doesn't hide the thrashing of the workers after it" {
+  expect fit("late: ~50000000 1\n{loopers("1 2 3")}", 6) == 3
+  expect fit("long:{" 1 2 3 ~30".repeat(2000)}\n{loopers("1 2 3")}", 6) == 2
+}
+
 // Every number of frames is tried, so each skip is tried on both sides of where it begins.
 test "a replay that's skipped would have come out the same" {
   var rng = random.new(each(0..4)), roomy = 0, unsuspended = 0, unskipped = 0
