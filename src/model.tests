@@ -4,6 +4,7 @@ import random
 import ./fixtures { workload_of }
 import ./ledger { Ledger }
 import ./machine { Mode, Server }
+import ./sweep
 
 // A page is named by text, with its owner's number in it unless it's shared.
 type Step = use(Text) | pause(Int)
@@ -274,4 +275,40 @@ test "the made-up cases keep the controller busy" {
   var suspensions = 0
   for seed in 0..1000 { suspensions += compare(seed, :controlled) }
   expect suspensions > 1000
+}
+
+// The three servers' ticks, as a process finishes with unlimited frames.
+data Snapshot { unlimited: Ticks, uncontrolled: Ticks, controlled: Ticks }
+
+// Runs the three side by side.
+fn snapshots(processes: [Process], server: Server) -> List<Snapshot> {
+  var unlimited = Model.new(processes, server, :unlimited)
+  var uncontrolled = Model.new(processes, server, :uncontrolled)
+  var controlled = Model.new(processes, server, :controlled)
+  var all = List<Snapshot>()
+  for unfinished in reverse 0..processes.size {
+    while unlimited.running.size > unfinished { unlimited.tick() }
+    all.push(Snapshot {
+      unlimited: unlimited.totals.ticks,
+      uncontrolled: uncontrolled.run_to(unlimited.now),
+      controlled: controlled.run_to(unlimited.now),
+    })
+  }
+
+  all
+}
+
+test "workers fit for as long as they keep up whenever one of them should finish" (seed: Int) {
+  var rng = random.new(seed)
+  (text, processes, server) = any_case(edit rng)
+  trials = sweep.trials(workload_of(text, server.window), server)
+  rows = List.filled_by(processes.size, at => snapshots(processes[..at + 1], server))
+  for allowed_loss in 0..100 {
+    first_behind = rows.find_where(row => row.any(snapshot => {
+      (ideal, real) = (snapshot.unlimited.work, snapshot.uncontrolled.work)
+      100 * (ideal - real) > allowed_loss * ideal
+    }))
+
+    expect sweep.workers_that_fit(trials, allowed_loss) == (first_behind else rows.size)
+  }
 }
