@@ -1,13 +1,7 @@
 # Notes
 
 ## Open questions about the spec
-- **When has paging "overwhelmed" the workers?** The spec gives no line. Here it's when over
-  10% of their work is still undone at the tick when they'd have finished with unlimited frames, so
-  first reads and pauses aren't mistaken for thrashing. `--loss` moves the line.
-  **One trace that lasts far longer than the rest lets them catch up, and `find` then says that too many
-  fit.** README.md's 12 workers thrash from the fifth. With `late: ~50000000 1` as the first line, it
-  says "No thrashing, up to the 13 workers". The alternative is to judge each worker at the tick when
-  it would itself have finished, which would change the figures for all traces.
+None.
 
 ## Rules that must always hold
 1. A worker's working set is exactly the pages in its last window of accesses, and keeping it up to
@@ -19,6 +13,9 @@
 6. Every tick is counted once, as useful work, paging wait or idleness.
 7. Every access is replayed once and in order, on a page that's in a frame, and every run ends.
 8. A rate shows as 0.0 only if no work was done.
+9. Every number of workers that `find` says the server bears loses no more than `--loss` at every one of
+   its checkpoints.
+10. `find` never says that more workers fit than it would by judging each row at its last checkpoint alone.
 
 ## Other rules
 - Suspending, resuming and finishing aren't tracking, and needn't take constant time. A suspension has
@@ -43,8 +40,8 @@
 - A suspension doesn't cancel a read or stop a pause. Such a read can count as paging wait.
 - When a tick ends, workers whose page has come become ready first, in the order they asked. Next come
   those whose pauses ended, in the file's order, and then one whose turn is up. Then the controller acts.
-- A row of `find` whose workers happen to finish sooner than with unlimited frames is rated over its
-  own ticks, so its rate can be a little above the ideal.
+- A replay that finishes before its row's judged tick is rated over its own ticks, so its rate can be a
+  little above the ideal.
 - A rate below 1 is rounded from its exact value, and a half goes up, so 0.145 shows as 0.15.
 - The peak total includes the page of a worker's last access. With control, it leaves out any total
   that calls for a suspension, so it only passes the frames when a worker runs alone.

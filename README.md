@@ -9,35 +9,42 @@ Build it with `stet build`, which writes tmp/main. Then try it on made-up traces
     tmp/main find tmp/tour.txt --frames 300
 
 ```text
-workers  sets  ideal  no control             rate  control                rate
-      1   135  133.5  ███·················  133.5  ███·················  133.5
-      2   204  261.9  █████░··············  261.9  █████░··············  261.9
-      3   259  381.9  ████████░···········  381.9  ████████░···········  381.9
-      4   321  493.6  ██████████░░░·······  475.9  ████████░···········  376.7
-── thrashing begins ──────────────────────────────────────────────────────────
-      5   394  591.0  ██████░░░░░░░░░░░░░░  284.0  ███████░░···········  372.0
-      6   472  675.2  ████░░░░░░░░░░░░░░░░  221.2  ███████░░░··········  374.6
-      7   516  753.6  ████░░░░░░░░░░░░░░░░  208.5  ████████░░··········  380.9
-      8   581  820.1  ████░░░░░░░░░░░░░░░░  175.5  ████████░░··········  383.2
-      9   653  856.7  ██░░░░░░░░░░░░░░░░░░  101.6  ████████░░··········  380.8
-     10   702  887.9  ██░░░░░░░░░░░░░░░░░░   86.9  ███████░░░░·········  374.6
-     11   764  911.5  █░░░░░░░░░░░░░░░░░░░   64.0  ███████░░░··········  373.6
-     12   811  924.2  ░░░░░░░░░░░░░░░░░░░░   24.1  ████████░░░·········  414.5
+workers  sets      until  ideal  no control             rate  control                rate
+      1   135    748,803  133.5  ███·················  133.5  ███·················  133.5
+      2   204    749,658  264.9  █████░··············  264.9  █████░··············  264.9
+      3   259    770,861  387.4  ████████░···········  387.4  ████████░···········  387.4
+      4   321    800,176  497.7  ██████████░░░·······  475.9  ████████░···········  380.4
+── thrashing begins ─────────────────────────────────────────────────────────────────────
+      5   394    826,423  598.4  ██████░░░░░░░░░░░░░░  282.9  ███████░░···········  374.0
+      6   472    874,218  681.7  ████░░░░░░░░░░░░░░░░  221.7  ████████░░··········  375.3
+      7   516    884,801  766.6  ████░░░░░░░░░░░░░░░░  207.7  ████████░░··········  380.1
+      8   581    924,584  832.8  ███░░░░░░░░░░░░░░░░░  173.8  ████████░░··········  382.8
+      9   653    988,790  871.0  ██░░░░░░░░░░░░░░░░░░  100.1  ████████░░··········  381.5
+     10   702  1,065,034  902.8  ██░░░░░░░░░░░░░░░░░░   85.0  ███████░░░░·········  374.6
+     11   764  1,152,114  923.5  █░░░░░░░░░░░░░░░░░░░   61.1  ███████░░░··········  373.2
+     12   811  1,225,442  936.9  ░░░░░░░░░░░░░░░░░░░░   24.1  ████████░░░·········  405.9
 Bars: █ useful work  ░ paging wait  · idle
 rate: the accesses completed per 1,000 ticks  ideal: that with unlimited frames
 sets: the peak total of the working sets, in pages
+until: the tick at which the row is judged
 
-The server bears 4 workers. With 5, paging costs 51.9% of the work.
-Work per 1,000 ticks with 12 workers: 24.1 without control, 414.5 with it.
+The server bears 4 workers. With 5, paging costs 52.7% of the work.
+Work per 1,000 ticks with 12 workers: 24.1 without control, 405.9 with it.
 ```
 
-Row n replays the file's first n workers, for as long as they'd take with unlimited frames. Thrashing
-begins at the first row that leaves over 10% of their work undone without control (`--loss`). Control
-can cost work too, as in row 4, where the sets overflow by a little and a whole worker is suspended.
+Row n replays the file's first n workers. Its checkpoints are the ticks at which each of them finishes
+with unlimited frames. The loss at a checkpoint is (U − R) / U, where U is the accesses that they've all
+completed by then with unlimited frames, and R those with the real frames and no control. The row is
+judged where the loss is greatest. A tie goes to the highest ideal rate, and then to the latest tick.
+Thrashing begins at the first row whose judged loss is over 10% (`--loss`).
 
-Give `find` traces that last about as long as each other. One that lasts far longer gives the workers
-after it time to catch up, and hides their thrashing.
+The rates and bars run from the start to the judged tick, and `sets` covers the whole replay with
+unlimited frames. Control can cost work too, as in row 4, where the sets overflow by a little and a whole
+worker is suspended.
 
+Loss counts from the start, so a long healthy stretch before a late rush waters it down, and `find` may
+then say that more workers fit than would in the rush. To size a server for a rush, give it traces of
+just the rush.
     tmp/main measure tmp/tour.txt --window 5000       # each worker's peak and mean working set
     tmp/main run tmp/tour.txt --frames 300 --events   # every worker to its end, and each suspension
 

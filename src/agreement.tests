@@ -33,12 +33,16 @@ fn expect_same_trials(text: Str, server: Server) {
   expect trials.size == plain.traces.size
   for at, trial in trials {
     unlimited = plain_machine.replay(plain, at + 1, server, :unlimited, none, _ => {})
-    deadline = unlimited.ticks.now
-    expect trial.workers == at + 1 and trial.unlimited == unlimited
-    expect trial.uncontrolled
-      == plain_machine.replay(plain, at + 1, server, :uncontrolled, deadline, _ => {}).ticks
-    expect trial.controlled
-      == plain_machine.replay(plain, at + 1, server, :controlled, deadline, _ => {}).ticks
+    uncontrolled = unlimited.finishes.map(finish => {
+      plain_machine.replay(plain, at + 1, server, :uncontrolled, finish.now, _ => {}).ticks
+    })
+
+    controlled = unlimited.finishes.map(finish => {
+      plain_machine.replay(plain, at + 1, server, :controlled, finish.now, _ => {}).ticks
+    })
+
+    expect trial.workers == at + 1 and trial.peak_total == unlimited.peak_total
+    expect trial == sweep.judge(unlimited, uncontrolled, controlled)
   }
 }
 

@@ -10,26 +10,29 @@ const legend = """
   Bars: █ useful work  ░ paging wait  · idle
   rate: the accesses completed per 1,000 ticks  ideal: that with unlimited frames
   sets: the peak total of the working sets, in pages
+  until: the tick at which the row is judged
   """
 
 // Draws a row for each trial, and a line below the first `fit` of them if there are more.
 pub fn draw(trials: [Trial], fit: Size) -> Text {
   var rows: List<List<Text>> = [
-    ["workers", "sets", "ideal", "no control", "rate", "control", "rate"],
+    ["workers", "sets", "until", "ideal", "no control", "rate", "control", "rate"],
   ]
   for trial in trials {
+    judged = trial.judged
     rows.push([
       trial.workers.with_commas(),
-      trial.unlimited.peak_total.with_commas(),
-      work_rate(trial.unlimited.ticks),
-      bar(trial.uncontrolled),
-      work_rate(trial.uncontrolled),
-      bar(trial.controlled),
-      work_rate(trial.controlled),
+      trial.peak_total.with_commas(),
+      judged.unlimited.now.with_commas(),
+      work_rate(judged.unlimited),
+      bar(judged.uncontrolled),
+      work_rate(judged.uncontrolled),
+      bar(judged.controlled),
+      work_rate(judged.controlled),
     ])
   }
 
-  table = unicode.format_table(rows, [:right, :right, :right, :left, :right, :left, :right])
+  table = unicode.format_table(rows, [:right, :right, :right, :right, :left, :right, :left, :right])
   var text = ""
   for at, line in table.lines() {
     if at == fit + 1 {

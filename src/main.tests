@@ -3,12 +3,23 @@ import sim
 import server/scenarios { CommandResult, main_host, run_command, start_command, write_file }
 
 const two_workers = "ann: 1 2 s1 1 2 s1 ~4 1 2\nbob: s1 1 2 s1 1 2\n"
+const four_loops = " 1 2 3 1 2 3 1 2 3 1 2 3"
+const legend = """
+  Bars: █ useful work  ░ paging wait  · idle
+  rate: the accesses completed per 1,000 ticks  ideal: that with unlimited frames
+  sets: the peak total of the working sets, in pages
+  until: the tick at which the row is judged
+  """
 
 fn with_tool(scene: fn()) {
   scenarios.run(main, autostart: false, files: [("two", two_workers)], scene)
 }
 
 fn printed(lines: Str) -> CommandResult { CommandResult { stdout: "{lines}\n" } }
+
+fn expect_printed(command: Str, input: Str, lines: Str) {
+  with_tool(() => { expect run_command(command, input: input) == printed(lines) })
+}
 
 fn refused(exit_code: u8, message: Str) -> CommandResult {
   CommandResult { exit_code, stderr: "thrash: {message}\n" }
@@ -105,20 +116,116 @@ test "find charts the trials, and marks where thrashing begins" with scenarios {
       input: "a:{loops}\nb:{loops}\nc:{loops}",
     )
       == printed("""
-        workers  sets  ideal  no control             rate  control                rate
-              1     3   90.9  ██··················   90.9  ██··················   90.9
-              2     6  178.0  ████················  178.0  ████················  178.0
-        ── thrashing begins ──────────────────────────────────────────────────────────
-              3     9  261.2  ███░░░░░░░░░░░░░░░··  141.5  ███░░···············  172.7
-        Bars: █ useful work  ░ paging wait  · idle
-        rate: the accesses completed per 1,000 ticks  ideal: that with unlimited frames
-        sets: the peak total of the working sets, in pages
+        workers  sets  until  ideal  no control             rate  control                rate
+              1     3  1,320   90.9  ██··················   90.9  ██··················   90.9
+              2     6  1,348  178.0  ████················  178.0  ████················  178.0
+        ── thrashing begins ─────────────────────────────────────────────────────────────────
+              3     9  1,378  261.2  ███░░░░░░░░░░░░░░░··  141.5  ███░░···············  172.7
+        {legend}
 
         The server bears 2 workers. With 3, paging costs 45.8% of the work.
         Work per 1,000 ticks with 3 workers: 141.5 without control, 172.7 with it.
         """)
     expect not run_command("find two --frames 9").stdout.contains("thrashing begins")
   })
+}
+
+test "find judges like workers when the last of them should finish" with scenarios {
+  input = "a:{four_loops}\nb:{four_loops}\n"
+  expected = """
+    workers  sets  until  ideal  no control             rate  control                rate
+          1     3     27  444.4  █████████░░░░░░░░░░░  444.4  █████████░░░░░░░░░░░  444.4
+    ── thrashing begins ─────────────────────────────────────────────────────────────────
+          2     6     45  533.3  ████░░░░░░░░░░░░░░░░  177.8  ████░░░░░░░░░░░░░░░░  222.2
+    {legend}
+
+    The server bears 1 worker. With 2, paging costs 66.7% of the work.
+    Work per 1,000 ticks with 2 workers: 177.8 without control, 222.2 with it.
+    """
+
+  expect_printed("find - --frames 4 --read-ticks 5 --quantum 2 --window 3", input, expected)
+}
+
+test "find sees thrashing that's over before a late worker comes" with scenarios {
+  input = "late: ~5000 1\na:{four_loops}\nb:{four_loops}\n"
+  expected = """
+    workers  sets  until  ideal  no control             rate  control                rate
+          1     1  5,006   0.20  ····················   0.20  ····················   0.20
+          2     3     27  444.4  █████████░░░░░░░░░░░  444.4  █████████░░░░░░░░░░░  444.4
+    ── thrashing begins ─────────────────────────────────────────────────────────────────
+          3     6     45  533.3  ████░░░░░░░░░░░░░░░░  177.8  ████░░░░░░░░░░░░░░░░  222.2
+    {legend}
+
+    The server bears 2 workers. With 3, paging costs 66.7% of the work.
+    Work per 1,000 ticks with 3 workers: 177.8 without control, 222.2 with it.
+    """
+
+  expect_printed("find - --frames 4 --read-ticks 5 --quantum 2 --window 3", input, expected)
+}
+
+test "find sees thrashing that a long trace would have made up for" with scenarios {
+  input = "a:{" 1 2 3".repeat(100)}\nb:{four_loops}\n"
+  expected = """
+    workers  sets  until  ideal  no control             rate  control                rate
+          1     3    315  952.4  ███████████████████░  952.4  ███████████████████░  952.4
+    ── thrashing begins ─────────────────────────────────────────────────────────────────
+          2     6     49  571.4  ████░░░░░░░░░░░░░░░░  183.7  ███████░░░░░░░░░░░░░  367.3
+    {legend}
+
+    The server bears 1 worker. With 2, paging costs 67.9% of the work.
+    Work per 1,000 ticks with 2 workers: 183.7 without control, 367.3 with it.
+    """
+
+  expect_printed(
+    "find - --frames 3 --read-ticks 5 --quantum 2 --window 3 --loss 40",
+    input,
+    expected,
+  )
+}
+
+test "find judges equal losses at the highest ideal rate" with scenarios {
+  input = "a: 1 1 1 1 1 1 1 1\nb: ~1000 1\n"
+  expected = """
+    workers  sets  until  ideal  no control             rate  control                rate
+          1     1     10  800.0  ████████████████░░░░  800.0  ████████████████░░░░  800.0
+          2     1     10  800.0  ████████████████░░░░  800.0  ████████████████░░░░  800.0
+    {legend}
+
+    No thrashing, up to the 2 workers in the traces.
+    Work per 1,000 ticks with 2 workers: 800.0 without control, 800.0 with it.
+    """
+
+  expect_printed("find - --frames 10 --read-ticks 2", input, expected)
+}
+
+test "find judges equal losses and ideal rates at the latest tick" with scenarios {
+  input = "a: 1\nb: ~3 1\n"
+  expected = """
+    workers  sets  until  ideal  no control             rate  control                rate
+          1     1      3  333.3  ███████░░░░░░░░░░░░░  333.3  ███████░░░░░░░░░░░░░  333.3
+          2     1      6  333.3  ███████░░░░░░░░░░░░░  333.3  ███████░░░░░░░░░░░░░  333.3
+    {legend}
+
+    No thrashing, up to the 2 workers in the traces.
+    Work per 1,000 ticks with 2 workers: 333.3 without control, 333.3 with it.
+    """
+
+  expect_printed("find - --frames 1 --read-ticks 2", input, expected)
+}
+
+test "find shows the rates of a server with a slow disk" with scenarios {
+  input = "a: 1 2 1 2 1\n"
+  expected = """
+    workers  sets    until  ideal  no control             rate  control                rate
+    ── thrashing begins ───────────────────────────────────────────────────────────────────
+          1     2  100,005  0.050  ░░░░░░░░░░░░░░░░░░░░  0.020  ░░░░░░░░░░░░░░░░░░░░  0.020
+    {legend}
+
+    No worker fits. With 1, paging costs 60.0% of the work.
+    Work per 1,000 ticks with 1 worker: 0.020 without control, 0.020 with it.
+    """
+
+  expect_printed("find - --frames 1 --read-ticks 50000", input, expected)
 }
 
 fn verdict(command: Str) -> Text { run_command(command).stdout.lines().last_items(2)[0] }

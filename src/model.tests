@@ -20,6 +20,8 @@ data Process {
 
 data Ticks { work: Int = 0, paging: Int = 0, idle: Int = 0 }
 
+fn Ticks.now(self) -> Int { @work + @paging + @idle }
+
 fn ticks_of(real: Ledger) -> Ticks {
   Ticks { work: real.work, paging: real.paging, idle: real.idle }
 }
@@ -310,5 +312,24 @@ test "workers fit for as long as they keep up whenever one of them should finish
     }))
 
     expect sweep.workers_that_fit(trials, allowed_loss) == (first_behind else rows.size)
+  }
+}
+
+test "a row is judged at its greatest loss, then highest ideal rate, then latest tick" (seed: Int) {
+  var rng = random.new(seed)
+  (text, processes, server) = any_case(edit rng)
+  for at, trial in sweep.trials(workload_of(text, server.window), server) {
+    // The counts are so small that floats keep the order and the ties of these fractions.
+    expected = snapshots(processes[..at + 1], server).max_by(snapshot => {
+      (ideal, real) = (F64(snapshot.unlimited.work), F64(snapshot.uncontrolled.work))
+      tick = snapshot.unlimited.now()
+      ((ideal - real) / ideal, ideal / F64(tick), tick)
+    })
+
+    expect expected == Snapshot {
+      unlimited: ticks_of(trial.judged.unlimited),
+      uncontrolled: ticks_of(trial.judged.uncontrolled),
+      controlled: ticks_of(trial.judged.controlled),
+    }
   }
 }

@@ -73,13 +73,14 @@ pub fn verdict(trials: [Trial], fit: Size) -> Text {
   var text = "No thrashing, up to the {workers(fit)} in the traces.\n"
   if trials.get(fit) is some(first) {
     text = if fit == 0 { "No worker fits." } else { "The server bears {workers(fit)}." }
-    text.add(" With {first.workers}, paging costs {first.loss().to_fixed(1)}% of the work.\n")
+    loss = first.judged.loss()
+    text.add(" With {first.workers}, paging costs {loss.to_fixed(1)}% of the work.\n")
   }
 
   last = trials[trials.size - 1]
   text.add("Work per 1,000 ticks with {workers(last.workers)}: ")
-  text.add("{work_rate(last.uncontrolled)} without control, ")
-  text.add("{work_rate(last.controlled)} with it.\n")
+  text.add("{work_rate(last.judged.uncontrolled)} without control, ")
+  text.add("{work_rate(last.judged.controlled)} with it.\n")
   text
 }
 

@@ -6,9 +6,14 @@ import ./trace { Workload, page_count }
 
 pub type Percent = Int where 0 <= it <= 99
 
-// The real server gets as long as one with unlimited frames takes to finish. Left to finish too, it
-// would be charged for the idle time around its last straggler, which a busy server never has.
-pub data Trial { workers: Int, uncontrolled: Ledger, controlled: Ledger, unlimited: Outcome }
+// The three replays' ticks, as one of the workers finishes with unlimited frames. The real server
+// gets no longer than that. Left to finish too, it would be charged for the idle time around its
+// last straggler, which a busy server never has.
+pub data Checkpoint { unlimited: Ledger, uncontrolled: Ledger, controlled: Ledger }
+  where unlimited.work > 0
+
+// `peak_total` covers the whole replay with unlimited frames.
+pub data Trial { workers: Int, peak_total: Int, judged: Checkpoint }
 
 // Every number of workers is tried, since unlike workers may thrash at one number and not at the
 // next.
@@ -24,50 +29,86 @@ fn Trial.new(workload: Workload, workers: Size, server: Server) -> Trial {
   // Frames that hold every page are as good as unlimited ones.
   unlimited = machine.replay(workload, workers, server, :unlimited, none, _ => {})
   if page_count(workload.traces[..workers]) <= server.frames {
-    return Trial { workers, uncontrolled: unlimited.ticks, controlled: unlimited.ticks, unlimited }
+    return judge(unlimited, unlimited.finishes, unlimited.finishes)
   }
 
   // A controller that suspends nobody makes no difference.
-  stops = [unlimited.ticks.now]
+  stops = unlimited.finishes.map(ticks => ticks.now)
   (controlled, suspensions) = machine.replay_ticks(workload, workers, server, :controlled, stops)
-  uncontrolled = if suspensions == 0 {
-    controlled[0]
-  } else {
-    machine.replay_ticks(workload, workers, server, :uncontrolled, stops).0[0]
-  }
+  if suspensions == 0 { return judge(unlimited, controlled, controlled) }
 
-  Trial { workers, uncontrolled, controlled: controlled[0], unlimited }
+  (uncontrolled, _) = machine.replay_ticks(workload, workers, server, :uncontrolled, stops)
+  judge(unlimited, uncontrolled, controlled)
 }
 
-// Makes all three replays, with nothing skipped. Only the claim above uses it.
+// Replays from the start to each checkpoint, with nothing skipped. Only the claim above uses it.
 fn Trial.in_full(workload: Workload, workers: Size, server: Server) -> Trial {
   unlimited = machine.replay(workload, workers, server, :unlimited, none, _ => {})
-  deadline = unlimited.ticks.now
-  uncontrolled = machine.replay(workload, workers, server, :uncontrolled, deadline, _ => {}).ticks
-  controlled = machine.replay(workload, workers, server, :controlled, deadline, _ => {}).ticks
-  Trial { workers, uncontrolled, controlled, unlimited }
+  uncontrolled = unlimited.finishes.map(finish => {
+    machine.replay(workload, workers, server, :uncontrolled, finish.now, _ => {}).ticks
+  })
+
+  controlled = unlimited.finishes.map(finish => {
+    machine.replay(workload, workers, server, :controlled, finish.now, _ => {}).ticks
+  })
+
+  judge(unlimited, uncontrolled, controlled)
 }
 
-fn Trial.is_overwhelmed(self, allowed_loss: Percent) -> Bool {
-  100 * i128(@uncontrolled.work) < (100 - i128(allowed_loss)) * i128(@unlimited.ticks.work)
+// Makes a trial from a whole replay with unlimited frames, and the others' ticks at its finishes.
+pub fn judge(unlimited: Outcome, uncontrolled: [Ledger], controlled: [Ledger]) -> Trial {
+  workers = unlimited.finishes.size
+  checkpoints = List.filled_by(workers, at => Checkpoint {
+    unlimited: unlimited.finishes[at],
+    uncontrolled: uncontrolled[at],
+    controlled: controlled[at],
+  })
+
+  Trial { workers, peak_total: unlimited.peak_total, judged: worst_of(checkpoints) }
+}
+
+fn worst_of(all: [Checkpoint]) -> Checkpoint {
+  require not all.is_empty()
+
+  var worst = all[0]
+  for checkpoint in all {
+    if checkpoint.is_worse_than(worst) { worst = checkpoint }
+  }
+
+  worst
+}
+
+// The greater loss is worse, then the higher ideal rate, and then the later tick.
+fn Checkpoint.is_worse_than(self, other: Checkpoint) -> Bool {
+  // Fractions are compared exactly, by multiplying across.
+  (ideal, other_ideal) = (i128(@unlimited.work), i128(other.unlimited.work))
+  extra_loss = ideal * other.uncontrolled.work - other_ideal * @uncontrolled.work
+  extra_rate = ideal * other.unlimited.now - other_ideal * @unlimited.now
+  if extra_loss != 0 { return extra_loss > 0 }
+  if extra_rate != 0 { return extra_rate > 0 }
+  @unlimited.now > other.unlimited.now
+}
+
+fn Checkpoint.is_overwhelmed(self, allowed_loss: Percent) -> Bool {
+  100 * i128(@uncontrolled.work) < (100 - i128(allowed_loss)) * i128(@unlimited.work)
 }
 
 // Returns the percentage of the work that's left undone for lack of frames.
-pub fn Trial.loss(self) -> F64 {
-  100.0 * (1.0 - F64(@uncontrolled.work) / F64(@unlimited.ticks.work))
+pub fn Checkpoint.loss(self) -> F64 {
+  100.0 * (1.0 - F64(@uncontrolled.work) / F64(@unlimited.work))
 }
 
 // Returns how many trials come before the first that paging overwhelms.
 pub fn workers_that_fit(all: [Trial], allowed_loss: Percent) -> Size {
   claim result <= all.size
-  claim every at in 0..result { keeps_up(all[at], allowed_loss) }
-  claim result == all.size or not keeps_up(all[result], allowed_loss)
+  claim every at in 0..result { keeps_up(all[at].judged, allowed_loss) }
+  claim result == all.size or not keeps_up(all[result].judged, allowed_loss)
 
-  all.find_where(trial => trial.is_overwhelmed(allowed_loss)) else all.size
+  all.find_where(trial => trial.judged.is_overwhelmed(allowed_loss)) else all.size
 }
 
 // The work that's left undone is at most the allowed share of it all.
-spec fn keeps_up(trial: Trial, allowed_loss: Int) -> Bool {
-  work = trial.unlimited.ticks.work
-  100 * (work - trial.uncontrolled.work) <= allowed_loss * work
+spec fn keeps_up(checkpoint: Checkpoint, allowed_loss: Int) -> Bool {
+  work = checkpoint.unlimited.work
+  100 * (work - checkpoint.uncontrolled.work) <= allowed_loss * work
 }

@@ -1,5 +1,5 @@
 import random
-import ./fixtures { workload_of }
+import ./fixtures { ledger_of, workload_of }
 
 fn fit(text: Str, frames: Int, allowed_loss: Percent = 25) -> Int {
   server = Server { frames, read_ticks: 10, quantum: 2, window: 20 }
@@ -30,11 +30,34 @@ test "a loss of exactly the allowed share still fits" {
 
 test "the first number that thrashes decides, even if a later worker hides it" {
   expect fit("a:{" 1 2".repeat(20)}\nb: ~90000 1", 1) == 0
+
+  // b keeps the processor busy while a waits for the disk, so the second row would fit.
+  server = Server { frames: 2, read_ticks: 10, quantum: 2, window: 20 }
+  all = trials(workload_of("a:{" 1 2 3".repeat(20)}\nb:{" 1".repeat(2000)}", 20), server)
+  expect workers_that_fit(all, 25) == 0 and workers_that_fit(all[1..], 25) == 1
 }
 
 test "a late or long trace doesn't hide the thrashing of the workers after it" {
   expect fit("late: ~50000000 1\n{loopers("1 2 3")}", 6) == 3
   expect fit("long:{" 1 2 3 ~30".repeat(2000)}\n{loopers("1 2 3")}", 6) == 2
+}
+
+fn checkpoint_at(tick: Int, ideal: Int, real: Int) -> Checkpoint {
+  ticks = ledger_of(real, tick - real, 0)
+  Checkpoint {
+    unlimited: ledger_of(ideal, 0, tick - ideal),
+    uncontrolled: ticks,
+    controlled: ticks,
+  }
+}
+
+test "losses and ideal rates that are too close for a float aren't ties" {
+  n = 1 << 60
+  first = checkpoint_at(2 * n, n, n - 1)
+  expect worst_of([first, checkpoint_at(2 * n + 1, n + 1, n)]) == first
+
+  faster = checkpoint_at(2 * n, 1, 1)
+  expect worst_of([faster, checkpoint_at(4 * n + 1, 2, 2)]) == faster
 }
 
 // Every number of frames is tried, so each skip is tried on both sides of where it begins.
@@ -57,8 +80,8 @@ test "a replay that's skipped would have come out the same" {
       trial = Trial.in_full(workload, workers, server)
       expect Trial.new(workload, workers, server) == trial
       roomy += Int(frames >= pages)
-      unsuspended += Int(trial.unlimited.peak_total <= frames < pages)
-      unskipped += Int(trial.controlled != trial.uncontrolled)
+      unsuspended += Int(trial.peak_total <= frames < pages)
+      unskipped += Int(trial.judged.controlled != trial.judged.uncontrolled)
     }
   }
 

@@ -23,5 +23,5 @@ awk 'BEGIN { for (i = 0; i < 3000000; i++) print "a:", i % 1500000 }' > wide.txt
 # A file is read in pieces on every core, and a pipe in order. Both give the chart that the plain
 # version printed.
 "$PROGRAM" sample --workers 100 --accesses 100000 > sale.txt
-[ "$("$PROGRAM" find sale.txt --frames 1500 | cksum)" = "997628957 16445" ]
-[ "$(cat sale.txt | "$PROGRAM" find - --frames 1500 | cksum)" = "997628957 16445" ]
+[ "$("$PROGRAM" find sale.txt --frames 1500 | cksum)" = "1334200612 17745" ]
+[ "$(cat sale.txt | "$PROGRAM" find - --frames 1500 | cksum)" = "1334200612 17745" ]

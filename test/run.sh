@@ -10,7 +10,14 @@ expect_line() {
 
 "$PROGRAM" find tour.txt --frames 300 > out
 expect_line '^The server bears 4 workers\.'
-expect_line '12 workers: 24\.1 without control, 414\.5 with it'
+expect_line '12 workers: 24\.1 without control, 405\.9 with it'
+
+# Neither a late worker nor a long trace hides the others' thrashing.
+(echo 'late: ~50000000 1'; cat tour.txt) | "$PROGRAM" find - --frames 300 > out
+expect_line '^The server bears 5 workers\.'
+("$PROGRAM" sample --workers 1 --accesses 3000000; grep -v '^web-1:' tour.txt) > long.txt
+"$PROGRAM" find long.txt --frames 300 > out
+expect_line '^The server bears 4 workers\.'
 
 "$PROGRAM" run tour.txt --frames 100 --read-ticks 100000 > out
 expect_line '^work per 1,000 ticks +0\.014 +0\.12$'
