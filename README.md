@@ -91,7 +91,9 @@ read, and cover the calls that return. src/working_set.stet and src/load.stet de
 - **Useful work, paging wait and idleness add up to the clock,** and a tick goes to the use that's
   named. Useful work equals the accesses made. A wait is paging while the disk is busy, and then idle,
   except that the loop for turns that fault one after another is only proved to charge no idleness.
-- Given the trials, the number that fit stops just before the first that loses too much work.
+- **A row that fits loses no more than `--loss` at any checkpoint,** given the replays' counts there. It's
+  judged at a checkpoint with the greatest loss, and the number that fit stops just before the first row
+  that loses too much. Finding the checkpoints and their counts, and breaking ties, are only tested.
 
 ## What's checked or tested
 That each access is its worker's next, on a page that's in a frame, isn't proved. It's checked at each
@@ -105,8 +107,10 @@ The rest is only tested:
   makes every access and ends. Those are compared on generated traces with a model that steps a tick at
   a time, and with src/plain/, which is the program as it was before it was tuned. Only tests use that,
   apart from its frames, which `--check` does.
-- Reading the traces is compared with it too, and printing the results is tested by example. Rates of
-  every size are also printed and read back.
+- The counts at each checkpoint are compared with both too, and the judged tick and the number that fit
+  with the model.
+- Reading the traces is compared with src/plain/, and printing the results is tested by example. Rates
+  of every size are also printed and read back.
 - Constant time per access. src/steady.tests counts the work of reading and replaying traces, against a
   fixed limit for each access. test/steady.sh times the built program as the quantum, the window or the
   workers grow a thousandfold. Both have shared pages and suspensions. Suspending, resuming or finishing

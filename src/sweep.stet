@@ -57,6 +57,15 @@ fn Trial.in_full(workload: Workload, workers: Size, server: Server) -> Trial {
 
 // Makes a trial from a whole replay with unlimited frames, and the others' ticks at its finishes.
 pub fn judge(unlimited: Outcome, uncontrolled: [Ledger], controlled: [Ledger]) -> Trial {
+  // Whatever loss is allowed, a row that's judged to keep up does so at every checkpoint.
+  claim every allowed_loss: Percent {
+    if keeps_up(result.judged, allowed_loss) {
+      every at, ideal in unlimited.finishes {
+        100 * (ideal.work - uncontrolled[at].work) <= allowed_loss * ideal.work
+      }
+    }
+  }
+
   workers = unlimited.finishes.size
   checkpoints = List.filled_by(workers, at => Checkpoint {
     unlimited: unlimited.finishes[at],
@@ -69,9 +78,18 @@ pub fn judge(unlimited: Outcome, uncontrolled: [Ledger], controlled: [Ledger]) -
 
 fn worst_of(all: [Checkpoint]) -> Checkpoint {
   require not all.is_empty()
+  claim all.has(result)
+  claim every checkpoint in all { loses_no_more(checkpoint, result) }
+  claim every allowed_loss: Percent {
+    if keeps_up(result, allowed_loss) {
+      every checkpoint in all { keeps_up(checkpoint, allowed_loss) }
+    }
+  }
 
   var worst = all[0]
-  for checkpoint in all {
+  for _at, checkpoint in all {
+    invariant all.has(worst) and every earlier in all[.._at] { loses_no_more(earlier, worst) }
+
     if checkpoint.is_worse_than(worst) { worst = checkpoint }
   }
 
@@ -111,4 +129,10 @@ pub fn workers_that_fit(all: [Trial], allowed_loss: Percent) -> Size {
 spec fn keeps_up(checkpoint: Checkpoint, allowed_loss: Int) -> Bool {
   work = checkpoint.unlimited.work
   100 * (work - checkpoint.uncontrolled.work) <= allowed_loss * work
+}
+
+// The share of the work that's left undone at `a` is at most that at `b`.
+spec fn loses_no_more(a: Checkpoint, b: Checkpoint) -> Bool {
+  (a.unlimited.work - a.uncontrolled.work) * b.unlimited.work
+    <= (b.unlimited.work - b.uncontrolled.work) * a.unlimited.work
 }
