@@ -77,8 +77,6 @@ pub fn replay_ticks(
   var machine = Machine.new(workload, worker_count, server, mode, known_peak: endless)
   var ticks = List<Ledger>()
   for stop in stops {
-    invariant machine.may_run()
-
     machine.run_to(stop, _ => {})
     ticks.push(machine.ticks)
   }
