@@ -130,7 +130,7 @@ test "find charts the trials, and marks where thrashing begins" with scenarios {
   })
 }
 
-test "find judges like workers when the last of them should finish" with scenarios {
+test "find gives the tick at which each row is judged" with scenarios {
   input = "a:{four_loops}\nb:{four_loops}\n"
   expected = """
     workers  sets  until  ideal  no control             rate  control                rate
