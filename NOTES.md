@@ -16,6 +16,11 @@ None.
 9. Every number of workers that `find` says the server bears loses no more than `--loss` at every one of
    its checkpoints.
 10. `find` never says that more workers fit than it would by judging each row at its last checkpoint alone.
+11. No waiting goes uncounted. A worker's five kinds of tick add up to its finish, and so do its request
+    times and pauses.
+12. At every number of workers up to the one that `find --within T` gives, each worker has at least P% of
+    its requests within T.
+13. Asking for request times never changes a replay, or any other figure.
 
 ## Other rules
 - Suspending, resuming and finishing aren't tracking, and needn't take constant time. A suspension has
@@ -49,6 +54,17 @@ None.
   any line are skipped, so files can be joined. Names are otherwise compared byte for byte.
 - A file that's written to while it's read, even at its end, is refused with the exit code 2. One that's
   replaced by a rename is read as it was. To read a file that's still growing, pipe it in.
-- A replay that would reach tick 2^63 is refused.
+- Pauses divide a worker's accesses into requests. Adjacent pauses are one, even on different lines, and
+  `~0` and line ends divide nothing.
+- A request's time runs from the end of its worker's previous request, or tick 0, to the end of its last
+  access, less the pause before it. So if a pause begins late, the delay counts.
+- A worker's percentile P is the least time that at least P% of its requests don't exceed. Its median is
+  percentile 50.
+- Each of a worker's ticks goes to the first of working, paused, suspended, disk and processor that
+  applies. A wait for a page that another worker asked for counts as disk.
+- `find --within` replays each row to its end, and a way's first miss ends that way, even if more workers
+  would be in time again. `--loss` has no effect on it.
+- A replay that would reach tick 2^63 is refused, and nothing is printed. With `--within`, that's never for
+  a cell that shows `-` or a row that isn't shown, but the first table's replays count as they do without it.
 - Traces with 2^32 different pages or more are refused. The line that's named may come after the one
   that reached that number.
