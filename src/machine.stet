@@ -13,6 +13,7 @@ import ./lineup { Lineup }
 import ./load { Load }
 import ./progress { Progress, positions_of }
 import ./roster { Move }
+import ./timesheet { Stopwatch, Timesheet }
 import ./trace { Pause, Trace, WorkerId, Workload, uses_of }
 
 pub type Quantum = Int where it >= 1
@@ -23,6 +24,7 @@ pub data Server {
   quantum: Quantum,
   window: Window,
   is_checked: Bool = true,  // Whether an Audit looks at each access.
+  is_timed: Bool = false,   // Whether each worker has a Stopwatch.
 }
 
 // `unlimited` has all the frames that it can use, so it shows what the others lose to paging.
@@ -37,7 +39,8 @@ pub data Outcome {
   reads: Int,
   peak_total: Int,  // The most pages that the running workers' sets held, once they were adjusted.
   suspensions: Int,
-  longest_suspension: Int,  // Of those that ended.
+  longest_suspension: Int,           // Of those that ended.
+  timesheets: List<Timesheet> = [],  // Each worker's, if the server is timed.
 }
 
 // Replays the first `worker_count` traces until they end or the deadline comes, and calls `observe`
@@ -50,8 +53,12 @@ pub fn replay(
   deadline: Int?,
   observe: fn(Event),
 ) -> Outcome {
+  require deadline is none or not server.is_timed
+
   var machine = Machine.new(workload, worker_count, server, mode, known_peak: 0)
   machine.run_to(deadline, observe)
+  var timesheets = List<Timesheet>()
+  for watch in take machine.stopwatches { timesheets.push(watch.stop()) }
   Outcome {
     ticks: machine.ticks,
     finishes: machine.finishes,
@@ -59,6 +66,7 @@ pub fn replay(
     peak_total: machine.controller.peak(edit machine.progress),
     suspensions: machine.suspensions,
     longest_suspension: machine.longest_suspension,
+    timesheets,
   }
 }
 
@@ -108,6 +116,7 @@ type Machine {
   disk: Disk,
   workers: List<Worker>,
   progress: List<Progress>,
+  stopwatches: List<Stopwatch>,  // This is empty unless the server is timed.
   lineup: Lineup,
   turn: Turn? = none,
   unfinished: Size,
@@ -170,6 +179,7 @@ fn Machine.new(
     disk: Disk.new(server.read_ticks),
     workers,
     progress,
+    stopwatches: List.filled(if server.is_timed { traces.size } else { 0 }, Stopwatch.new()),
     lineup: Lineup.new(traces.size),
     unfinished: traces.size,
   }
@@ -268,6 +278,7 @@ inline fn Machine.run_whole_turns(edit self, horizon: Int) {
     if end > progress.next_fault or @frames.first_suspect(id, start, end) < end { return none }
     progress.position = end
     @frames.touch(id, start, end, now)
+    if edit @stopwatches.get(id) is some(watch) { watch.work(now, now + quantum) }
     now += quantum
     now
   })
@@ -300,7 +311,13 @@ simd fn Machine.run_faulting_turns(edit self, last_tick: Int) {
     progress.position = end
     @frames.touch(id, start, end, begin)
     (now, work) = (begin + count, work + count)
-    @frames.request(id, end, now, edit @disk)
+    arrival = @frames.request(id, end, now, edit @disk)
+    if edit @stopwatches.get(id) is some(watch) {
+      watch.work(begin, now)
+      watch.fault(now, arrival)
+    }
+
+    arrival
   })
 
   @ticks.charge(work, :work)
@@ -366,13 +383,20 @@ inline fn Machine.work(edit self, worker: Int, start: Int, end: Int) {
   claim @ticks.paging == old @ticks.paging and @ticks.idle == old @ticks.idle
 
   @progress[worker].position = end
-  if end > start { @frames.touch(worker, start, end, @ticks.now) }
+  if end > start {
+    @frames.touch(worker, start, end, @ticks.now)
+    if edit @stopwatches.get(worker) is some(watch) {
+      watch.work(@ticks.now, @ticks.now + (end - start))
+    }
+  }
+
   @ticks.charge(end - start, :work)
 }
 
 inline fn Machine.pause(edit self, id: Int) {
   @workers[id].pause_end = @ticks.after(@workers[id].pause_ticks)
   @lineup.add_pauser(id, @workers[id].pause_end)
+  if edit @stopwatches.get(id) is some(watch) { watch.pause(@ticks.now, @workers[id].pause_end) }
   @progress[id].next_pause = @workers[id].take_pause()
 }
 
@@ -388,12 +412,19 @@ inline fn Worker.take_pause(edit self) -> Int {
 
 // Returns false if the worker's page is there after all.
 inline fn Machine.fault(edit self, id: Int) -> Bool {
-  match @frames.look_up(id, edit @progress[id], @ticks.now, edit @disk) {
+  arrival = match @frames.look_up(id, edit @progress[id], @ticks.now, edit @disk) {
     :present => return false
-    :requested(arrival) => @lineup.add_reader(id, arrival)
-    :coming(arrival) => @lineup.add_rider(id, arrival)
+    :requested(tick) => {
+      @lineup.add_reader(id, tick)
+      tick
+    }
+    :coming(tick) => {
+      @lineup.add_rider(id, tick)
+      tick
+    }
   }
 
+  if edit @stopwatches.get(id) is some(watch) { watch.fault(@ticks.now, arrival) }
   true
 }
 
@@ -421,12 +452,14 @@ fn Machine.obey_controller(edit self, observe: fn(Event)) {
 fn Machine.suspend(edit self, worker: WorkerId) {
   @workers[worker].suspended_at = @ticks.now
   @suspensions += 1
+  if edit @stopwatches.get(worker) is some(watch) { watch.set_suspended(@ticks.now, true) }
   if @turn?.worker == worker { (@turn, @workers[worker].is_parked) = (none, true) }
 }
 
 fn Machine.resume(edit self, worker: WorkerId) {
   since = @workers[worker].suspended_at.take() else panic("only a suspended worker resumes")
   @longest_suspension = max(@longest_suspension, @ticks.now - since)
+  if edit @stopwatches.get(worker) is some(watch) { watch.set_suspended(@ticks.now, false) }
 
   // It goes to the back, unless it's still waiting.
   if not replace(edit @workers[worker].is_parked, false) {

@@ -5,6 +5,7 @@ import ./fixtures { workload_of }
 import ./ledger { Ledger }
 import ./machine { Mode, Server }
 import ./sweep
+import ./timesheet { Timesheet }
 
 // A page is named by text, with its owner's number in it unless it's shared.
 type Step = use(Text) | pause(Int)
@@ -16,6 +17,8 @@ data Process {
   awaited: Text? = none,
   sleep: Int = 0,
   left_at: Int = 0,
+  last_pause: Int = 0,
+  sheet: Timesheet = Timesheet {},  // Its `finish` is the end of the previous request.
 }
 
 data Ticks { work: Int = 0, paging: Int = 0, idle: Int = 0 }
@@ -81,6 +84,7 @@ fn Model.dispatch(edit self) -> Int? {
       }
       :pause(ticks) => {
         @processes[id].sleep = ticks
+        @processes[id].last_pause = ticks
         _ = @processes[id].steps.remove(0)
       }
     }
@@ -98,13 +102,37 @@ fn Model.offer(edit self, id: Int) {
   }
 }
 
+// Gives this tick to one kind for each process that hasn't finished.
+fn Model.fill_in_sheets(edit self, chosen: Int?) {
+  for id, edit process in @processes {
+    if chosen == id {
+      process.sheet.working += 1
+    } else if process.sleep > 0 {
+      process.sheet.paused += 1
+    } else if @suspended.has(id) {
+      process.sheet.suspended += 1
+    } else if process.awaited is not none {
+      process.sheet.disk += 1
+    } else if @ready.has(id) {
+      process.sheet.processor += 1
+    }
+  }
+}
+
+fn Process.end_request(edit self, now: Int) {
+  @sheet.requests.push(now - @sheet.finish - @last_pause)
+  @sheet.finish = now
+}
+
 fn Model.tick(edit self) {
   chosen = @dispatch()
+  @fill_in_sheets(chosen)
   if chosen is some(id) {
     :use(page) = @processes[id].steps.remove(0) else panic("dispatch takes the pauses")
     @memory = @memory.filter(other => other != page) + [page]
     @processes[id].used.push(page)
     @processes[id].turn += 1
+    if @processes[id].steps.first() is not some(:use(_)) { @processes[id].end_request(@now + 1) }
     @totals.ticks.work += 1
   } else if @disk_queue.is_empty() {
     @totals.ticks.idle += 1
@@ -205,6 +233,11 @@ fn real_totals(text: Str, server: Server, mode: Mode, deadline: Int?) -> Totals 
   }
 }
 
+fn real_sheets(text: Str, server: Server, mode: Mode) -> List<Timesheet> {
+  (workload, timed) = (workload_of(text, server.window), Server { ..server, is_timed: true })
+  machine.replay(workload, workload.traces.size, timed, mode, none, _ => {}).timesheets
+}
+
 // Makes up a few workers, as traces and as processes, and a server.
 fn any_case(edit rng: random.Rng) -> (Text, List<Process>, Server) {
   var text = "", processes = List<Process>()
@@ -244,6 +277,8 @@ fn compare(seed: Int, mode: Mode) -> Int {
 
   _ = model.run_to(Int.max_value())
   expect real_totals(text, server, mode, none) == model.totals
+  expect real_totals(text, Server { ..server, is_timed: true }, mode, none) == model.totals
+  expect real_sheets(text, server, mode) == model.processes.map(process => process.sheet)
   expect model.suspended.is_empty()
   expect model.totals.ticks.work == text.words().list().count(word => word[0] is not 'w' | '~')
   model.totals.suspensions
