@@ -1,7 +1,7 @@
 // Compares the program with the plain version in plain/, on traces that are too long for the model.
 import random
 import ./fixtures { workload_of }
-import ./machine { Event, Mode, Server }
+import ./machine { Event, Mode, Outcome, Server }
 import ./plain/fixtures as plain_fixtures
 import ./plain/machine as plain_machine
 import ./plain/working_set as plain_working_set
@@ -11,11 +11,18 @@ import ./tracker
 
 fn expect_same_replays(text: Str, server: Server) {
   (workload, plain) = (workload_of(text, server.window), plain_fixtures.workload_of(text))
-  count = plain.traces.size
+  (count, timed) = (plain.traces.size, Server { ..server, is_timed: true })
   for mode in Mode.all {
     var events = List<Event>(), expected = List<Event>()
+    outcome = plain_machine.replay(plain, count, timed, mode, none, event => expected.push(event))
+    expect machine.replay(workload, count, timed, mode, none, event => events.push(event))
+      == outcome
+    expect events == expected
+
+    // Nothing else depends on whether it's timed.
+    events.clear()
     expect machine.replay(workload, count, server, mode, none, event => events.push(event))
-      == plain_machine.replay(plain, count, server, mode, none, event => expected.push(event))
+      == Outcome { ..outcome, timesheets: [] }
     expect events == expected
   }
 

@@ -1,5 +1,5 @@
-// This folder is the program as it was before it was tuned. Only tests use it, apart from its
-// frames.
+// This folder is the program as it was before it was tuned, with timesheets added. Only tests use
+// it, apart from its frames.
 //
 // Replays traces on a server with one processor, which takes the ready workers in turn.
 //
@@ -9,6 +9,7 @@ import ./controller { Controller }
 import ./disk { Disk }
 import ./frames { Frames }
 import ../ledger { Ledger, Use }
+import ../timesheet { Timesheet }
 import ./trace { Pause, Trace, WorkerId, Workload }
 import ../machine as fast { Event, Mode, Outcome, Quantum, Server }
 
@@ -42,14 +43,18 @@ pub fn replay(
     peak_total: machine.peak_total,
     suspensions: machine.suspensions,
     longest_suspension: machine.longest_suspension,
+    timesheets: machine.timesheets,
   }
 }
+
+type Wait = pause | read
 
 // A worker can be waiting and suspended at once, since a suspension doesn't stop a read or a pause.
 data Worker {
   turn_left: Int,
   pauses_taken: Size = 0,
-  is_waiting: Bool = false,
+  wait: Wait? = none,
+  is_finished: Bool = false,
   suspended_at: Int? = none,
 }
 
@@ -64,7 +69,8 @@ type Machine {
   frames: Frames,
   disk: Disk,
   workers: List<Worker>,
-  ready: Deque<WorkerId>,  // The one at the front has the processor.
+  timesheets: List<Timesheet>,  // This is empty unless the server is timed.
+  ready: Deque<WorkerId>,       // The one at the front has the processor.
   alarms: Heap<Alarm> = Heap(),
   unfinished: Size,
   ticks: Ledger = Ledger.new(),
@@ -90,6 +96,7 @@ fn Machine.new(traces: [Trace], page_count: u32, server: Server, mode: Mode) -> 
     frames: Frames.new(frames, page_count),
     disk: Disk.new(server.read_ticks, page_count, traces.size),
     workers: List.filled(traces.size, Worker { turn_left: server.quantum }),
+    timesheets: List.filled(if server.is_timed { traces.size } else { 0 }, Timesheet {}),
     ready: Deque.of(List.filled_by(traces.size, worker => worker)),
     unfinished: traces.size,
   }
@@ -103,13 +110,13 @@ fn Machine.run(edit self, worker: WorkerId, time_left: Int) {
   if pause is some(due) and due.position == position {
     @alarms.push(Alarm { tick: @ticks.after(due.ticks), worker }, is_sooner)
     @workers[worker].pauses_taken += 1
-    return @block(worker)
+    return @block(worker, :pause)
   }
 
   page = trace.pages[trace.accesses[position]]
   if not @frames.has(page) {
     @disk.request(page, worker)
-    return @block(worker)
+    return @block(worker, :read)
   }
 
   accesses_left = (pause?.position else trace.accesses.size) - position
@@ -118,10 +125,12 @@ fn Machine.run(edit self, worker: WorkerId, time_left: Int) {
   done = @access(worker, trace.accesses[position..position + limit], trace.pages)
   @pass(done, :work)
   @workers[worker].turn_left -= done
+  if done == accesses_left { @end_request(worker) }
   if not @controller.is_overloaded() { @peak_total = max(@peak_total, @controller.total()) }
   if position + done == trace.accesses.size {
     @ready.pop_front()
     @controller.finish(worker)
+    @workers[worker].is_finished = true
     @unfinished -= 1
     @finishes.push(@ticks)
   } else if @workers[worker].turn_left == 0 {
@@ -159,12 +168,38 @@ fn Machine.ticks_to_wake_up(self) -> Int? {
 // Lets time pass, at most until the next read or pause ends.
 fn Machine.pass(edit self, ticks: Int, use: Use) {
   @ticks.charge(ticks, use)
+  @fill_in_timesheets(ticks)
   if @disk.work(ticks) is some(page) { @frames.load(page) }
   while @disk.take_waiter() is some(worker) { @wake(worker) }
   while @alarms.peek() is some(alarm) and alarm.tick == @ticks.now {
     @alarms.pop(is_sooner)
     @wake(alarm.worker)
   }
+}
+
+fn Machine.fill_in_timesheets(edit self, ticks: Int) {
+  for id, edit sheet in @timesheets {
+    worker = @workers[id]
+    if worker.is_finished { continue }
+    if @ready.first() == id {
+      sheet.working += ticks
+    } else if worker.wait == :pause {
+      sheet.paused += ticks
+    } else if worker.suspended_at is not none {
+      sheet.suspended += ticks
+    } else if worker.wait == :read {
+      sheet.disk += ticks
+    } else {
+      sheet.processor += ticks
+    }
+  }
+}
+
+fn Machine.end_request(edit self, worker: WorkerId) {
+  edit sheet = @timesheets.get(worker) else return
+  pause = @traces[worker].pauses.get(@workers[worker].pauses_taken - 1)?.ticks else 0
+  sheet.requests.push(@ticks.now - sheet.finish - pause)
+  sheet.finish = @ticks.now
 }
 
 fn Machine.obey_controller(edit self, observe: fn(Event)) {
@@ -196,16 +231,16 @@ fn Machine.suspend(edit self, worker: WorkerId) {
 fn Machine.resume(edit self, worker: WorkerId) {
   since = @workers[worker].suspended_at.take() else panic("only a suspended worker resumes")
   @longest_suspension = max(@longest_suspension, @ticks.now - since)
-  if not @workers[worker].is_waiting { @enqueue(worker) }
+  if @workers[worker].wait is none { @enqueue(worker) }
 }
 
-fn Machine.block(edit self, worker: WorkerId) {
+fn Machine.block(edit self, worker: WorkerId, wait: Wait) {
   @ready.pop_front()
-  @workers[worker].is_waiting = true
+  @workers[worker].wait = wait
 }
 
 fn Machine.wake(edit self, worker: WorkerId) {
-  @workers[worker].is_waiting = false
+  @workers[worker].wait = none
   if @workers[worker].suspended_at is none { @enqueue(worker) }
 }
 
