@@ -10,12 +10,14 @@ import ./history { Window }
 import ./input { load }
 import ./ledger
 import ./machine { Event, Quantum, Server }
+import ./percentile { Percentile }
 import ./report
 import ./sample
 import ./sweep { Percent }
 import ./trace { Workload }
 
 const default_window = 2000
+const default_percentile = 99
 
 // Replays workers' memory traces, to find how many a server can bear.
 // A line of TRACES is like "web-1: 4 5 s9 ~200 4", where s9 is a shared page and ~200 is a pause.
@@ -42,8 +44,10 @@ data ServerOptions {
 }
 
 data RunOptions {
-  events: Bool,  // list each suspension and resumption first
-}
+  events: Bool,             // list each suspension and resumption first
+  requests: Bool,           // list each worker's request times, and where its ticks went
+  percentile: Percentile?,  // the percentile that --requests shows, which is 99 by default
+} where requests or percentile is none, "--percentile needs --requests"
 
 data FindOptions {
   loss: Percent = 10,  // it's thrashing if paging costs over N% of the work
@@ -57,13 +61,14 @@ data SampleOptions {
 
 Command is cli.Cli
 
-fn ServerOptions.server(self) -> Server {
+fn ServerOptions.server(self, is_timed: Bool = false) -> Server {
   Server {
     frames: @frames,
     read_ticks: @read_ticks,
     quantum: @quantum,
     window: @window,
     is_checked: @check,
+    is_timed,
   }
 }
 
@@ -71,7 +76,7 @@ fn execute(command: Command) {
   match command {
     :measure(traces, options) => print(report.working_sets(load(traces, options.window)))
     :run(traces, server, options) =>
-      print_run(load(traces, server.window), server.server(), options)
+      print_run(load(traces, server.window), server.server(is_timed: options.requests), options)
     :find(traces, server, options) =>
       print_sweep(load(traces, server.window), server.server(), options)
     :sample(options) => print_sample(options)
@@ -90,6 +95,11 @@ fn print_run(workload: Workload, server: Server, options: RunOptions) {
 
   if options.events { print("{report.events(workload, events)}\n") }
   print(report.comparison(uncontrolled, controlled))
+  if options.requests {
+    percent = options.percentile else default_percentile
+    print("\nWithout control:\n{report.timesheets(workload, uncontrolled.timesheets, percent)}")
+    print("\nWith control:\n{report.timesheets(workload, controlled.timesheets, percent)}")
+  }
 }
 
 fn print_sweep(workload: Workload, server: Server, options: FindOptions) {

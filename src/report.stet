@@ -3,7 +3,9 @@ import parallel
 import unicode
 import ./ledger { Ledger }
 import ./machine { Event, Outcome }
+import ./percentile { Percentile, SortedTimes }
 import ./sweep { Trial }
+import ./timesheet { Timesheet }
 import ./trace { Workload }
 import ./tracker
 
@@ -67,6 +69,32 @@ fn figures(outcome: Outcome) -> List<(Text, Text)> {
     ("suspensions", outcome.suspensions.with_commas()),
     ("longest suspension", outcome.longest_suspension.with_commas()),
   ]
+}
+
+pub fn timesheets(workload: Workload, sheets: [Timesheet], percent: Percentile) -> Text {
+  var rows: List<List<Text>> = [
+    ["worker", "requests", "median", "p{percent}", "slowest"]
+      + ["working", "paused", "suspended", "disk", "processor", "finish"],
+  ]
+  for at, sheet in sheets {
+    times = SortedTimes.new(sheet.requests)
+    numbers = [
+      sheet.requests.size,
+      times.percentile(50),
+      times.percentile(percent),
+      times.slowest(),
+      sheet.working,
+      sheet.paused,
+      sheet.suspended,
+      sheet.disk,
+      sheet.processor,
+      sheet.finish,
+    ]
+
+    rows.push([workload.traces[at].name] + numbers.map(number => number.with_commas()))
+  }
+
+  labeled_table(rows)
 }
 
 pub fn verdict(trials: [Trial], fit: Size) -> Text {
