@@ -11,6 +11,7 @@ import ./input { load }
 import ./ledger
 import ./machine { Event, Quantum, Server }
 import ./percentile { Percentile }
+import ./promise { Promise }
 import ./report
 import ./sample
 import ./sweep { Percent }
@@ -50,8 +51,10 @@ data RunOptions {
 } where requests or percentile is none, "--percentile needs --requests"
 
 data FindOptions {
-  loss: Percent = 10,  // it's thrashing if paging costs over N% of the work
-}
+  loss: Percent = 10,       // it's thrashing if paging costs over N% of the work
+  within: Count?,           // also find how many workers answer their requests within N ticks
+  percentile: Percentile?,  // the percentile that --within judges, which is 99 by default
+} where within is not none or percentile is none, "--percentile needs --within"
 
 data SampleOptions {
   workers: Count = 24,        // how many workers to make up
@@ -105,7 +108,16 @@ fn print_run(workload: Workload, server: Server, options: RunOptions) {
 fn print_sweep(workload: Workload, server: Server, options: FindOptions) {
   trials = sweep.trials(workload, server)
   fit = sweep.workers_that_fit(trials, options.loss)
-  print("{chart.draw(trials, fit)}\n{report.verdict(trials, fit)}")
+  var text = "{chart.draw(trials, fit)}\n{report.verdict(trials, fit)}"
+
+  // These replays may be refused too, so nothing is printed until they're done.
+  if options.within is some(within) {
+    goal = Promise { within, percent: options.percentile else default_percentile }
+    ways = goal.try_ways(workload, server)
+    text.add("\n{report.request_times(goal, ways)}\n{report.promise_verdict(goal, ways)}")
+  }
+
+  print(text)
 }
 
 fn print_sample(options: SampleOptions) {

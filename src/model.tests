@@ -4,6 +4,7 @@ import random
 import ./fixtures { workload_of }
 import ./ledger { Ledger }
 import ./machine { Mode, Server }
+import ./promise { Cell, Promise }
 import ./sweep
 import ./timesheet { Timesheet }
 
@@ -366,5 +367,46 @@ test "a row is judged at its greatest loss, then highest ideal rate, then latest
       uncontrolled: ticks_of(trial.judged.uncontrolled),
       controlled: ticks_of(trial.judged.controlled),
     }
+  }
+}
+
+// Returns each process's request times, once they've all finished.
+fn request_times(processes: [Process], server: Server, mode: Mode) -> List<List<Int>> {
+  var model = Model.new(processes, server, mode)
+  _ = model.run_to(Int.max_value())
+  model.processes.map(process => process.sheet.requests)
+}
+
+fn are_enough_within(times: [Int], percent: Int, limit: Int) -> Bool {
+  100 * times.count(time => time <= limit) >= percent * times.size
+}
+
+fn least_limit(row: [List<Int>], percent: Int) -> Int {
+  var limit = 0
+  while not row.all(times => are_enough_within(times, percent, limit)) { limit += 1 }
+  limit
+}
+
+test "a way goes on until some worker has too few requests in time" (seed: Int, mode: Mode) {
+  var rng = random.new(seed)
+  (text, processes, server) = any_case(edit rng)
+  percent = rng.between(1, 100)
+  rows = List.filled_by(processes.size, at => request_times(processes[..at + 1], server, mode))
+  cells =
+    rows.map(row => Cell { percentile: least_limit(row, percent), slowest: least_limit(row, 100) })
+
+  // Each row is tried on both sides of where it misses.
+  for within in cells.flat_map(cell => [cell.percentile - 1, cell.percentile]) {
+    goal = Promise { within, percent }
+    ways = goal.try_ways(workload_of(text, server.window), server)
+    way = match mode {
+      :unlimited => ways.unlimited
+      :uncontrolled => ways.uncontrolled
+      :controlled => ways.controlled
+    }
+
+    miss = rows.find_where(row => row.any(times => not are_enough_within(times, percent, within)))
+    expect goal.workers_before_miss(way) == miss
+    expect way == cells.first_items((miss else rows.size) + 1)
   }
 }

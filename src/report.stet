@@ -4,6 +4,7 @@ import unicode
 import ./ledger { Ledger }
 import ./machine { Event, Outcome }
 import ./percentile { Percentile, SortedTimes }
+import ./promise { Cell, Promise, Ways }
 import ./sweep { Trial }
 import ./timesheet { Timesheet }
 import ./trace { Workload }
@@ -110,6 +111,40 @@ pub fn verdict(trials: [Trial], fit: Size) -> Text {
   text.add("{work_rate(last.judged.uncontrolled)} without control, ")
   text.add("{work_rate(last.judged.controlled)} with it.\n")
   text
+}
+
+pub fn request_times(promise: Promise, ways: Ways) -> Text {
+  var rows: List<List<Text>> = [
+    ["workers", "ideal", "slowest", "no control", "slowest", "control", "slowest"],
+  ]
+  for at in 0..max(ways.unlimited.size, max(ways.uncontrolled.size, ways.controlled.size)) {
+    rows.push(
+      [(at + 1).with_commas()]
+        + columns(ways.unlimited.get(at))
+        + columns(ways.uncontrolled.get(at))
+        + columns(ways.controlled.get(at))
+    )
+  }
+
+  unicode.format_table(rows, List.filled(rows[0].size, unicode.Align.right))
+    + "ideal, no control, control: the worst worker's p{promise.percent} request time, in ticks\n"
+}
+
+fn columns(cell: Cell?) -> List<Text> {
+  shown = cell else return ["-", "-"]
+  [shown.percentile.with_commas(), shown.slowest.with_commas()]
+}
+
+pub fn promise_verdict(promise: Promise, ways: Ways) -> Text {
+  "Workers that keep p{promise.percent} within {promise.within.with_commas()}: "
+    + "{workers_in_time(promise, ways.unlimited)} with unlimited frames, "
+    + "{workers_in_time(promise, ways.uncontrolled)} without control, "
+    + "{workers_in_time(promise, ways.controlled)} with it.\n"
+}
+
+fn workers_in_time(promise: Promise, way: [Cell]) -> Text {
+  count = promise.workers_before_miss(way) else return "all {way.size.with_commas()}"
+  count.with_commas()
 }
 
 fn workers(count: Int) -> Text { count.with_noun("worker", "workers") }
