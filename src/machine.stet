@@ -54,6 +54,9 @@ pub fn replay(
   observe: fn(Event),
 ) -> Outcome {
   require deadline is none or not server.is_timed
+  claim if succeeds {
+    every sheet in result.timesheets { sheet.adds_up() }
+  }
 
   var machine = Machine.new(workload, worker_count, server, mode, known_peak: 0)
   machine.run_to(deadline, observe)

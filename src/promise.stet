@@ -3,7 +3,7 @@
 import parallel
 import ./ledger { ClockOverflow }
 import ./machine { Mode, Server }
-import ./percentile { Percentile, SortedTimes }
+import ./percentile { Percentile, SortedTimes, are_within }
 import ./timesheet { Timesheet }
 import ./trace { Workload }
 
@@ -59,6 +59,12 @@ fn Promise.try_row(self, workload: Workload, workers: Size, server: Server, mode
 }
 
 fn Cell.new(sheets: [Timesheet], percent: Percentile) -> Cell {
+  // The cell is within a limit exactly when each worker has enough of its own requests within it.
+  claim every limit: Size {
+    (result.percentile <= limit)
+      == every sheet in sheets { are_within(sheet.requests, percent, limit) }
+  }
+
   var cell = Cell { percentile: 0, slowest: 0 }
   for sheet in sheets {
     times = SortedTimes.new(sheet.requests)
@@ -73,5 +79,8 @@ fn Promise.is_missed_by(self, cell: Cell) -> Bool { cell.percentile > @within }
 
 // Returns a way's number of workers before its first miss, or none if it never misses.
 pub fn Promise.workers_before_miss(self, way: [Cell]) -> Size? {
+  claim every at in 0..(result else way.size) { way[at].percentile <= @within }
+  claim if result is some(miss) { way[miss].percentile > @within }
+
   way.find_where(cell => @is_missed_by(cell))
 }

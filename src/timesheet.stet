@@ -11,6 +11,13 @@ pub data Timesheet {
   finish: Int = 0,  // The end of its latest access.
 }
 
+spec fn Timesheet.tick_count(self) -> Int { @working + @paused + @suspended + @disk + @processor }
+
+// No waiting goes uncounted.
+pub spec fn Timesheet.adds_up(self) -> Bool {
+  @tick_count() == @finish and @requests.sum() + @paused == @finish
+}
+
 // Fills in a timesheet as it's told what happens to a worker, in order of time. The end of a pause
 // or a read is known from its start, so it needn't be told of those.
 pub type Stopwatch {
@@ -21,6 +28,9 @@ pub type Stopwatch {
   read_end: Int = 0,
   is_suspended: Bool = false,
 }
+  claim @sheet.tick_count() == @now
+  claim @request_start == @sheet.requests.sum() + @sheet.paused + max(@pause_end - @now, 0)
+  claim @sheet.finish <= @now and @request_start <= max(@now, @pause_end)
 
 pub fn Stopwatch.new() -> Stopwatch { Stopwatch {} }
 
@@ -55,6 +65,7 @@ pub fn Stopwatch.set_suspended(edit self, tick: Int, is_suspended: Bool) {
 // Returns the timesheet of a worker that has just made its last access.
 pub fn Stopwatch.stop(take self) -> Timesheet {
   require @pause_end <= @now, @now == @sheet.finish
+  claim result.adds_up()
 
   @end_request()
   take @sheet
@@ -69,7 +80,17 @@ fn Stopwatch.end_request(edit self) {
 
 // Counts ticks in which the worker makes no access, and isn't suspended or resumed.
 inline fn Stopwatch.wait_until(edit self, tick: Int) {
+  spec before = old @sheet
+  spec ticks = tick - old @now
+  spec pause_left = min(max(old @pause_end - old @now, 0), ticks)
+  spec read_left = min(max(old @read_end - old @now, 0), ticks)
   require @now <= tick
+
+  // A pause comes before a suspension, that before the disk, and that before the processor.
+  claim @sheet.paused == before.paused + pause_left
+  claim @sheet.suspended == before.suspended + if @is_suspended { ticks - pause_left } else { 0 }
+  claim @sheet.disk == before.disk + if @is_suspended { 0 } else { max(read_left - pause_left, 0) }
+  claim @sheet.working == before.working and @now == tick
 
   awake_at = @pause_end.clamp(@now, tick)
   @sheet.paused += awake_at - @now
