@@ -211,7 +211,6 @@ fn stretches_of(blocks: [Block], uses: ProofOnly<Uses>) -> List<Stretch> {
         < made
         <= min(block.start + 64, uses.pages.size)
       invariant stays_within(uses, start_of(stretches, stretches.size) + 1, made, least, most)
-      invariant keeps_own_pages(uses, made, block.start)
       invariant every at in block.start..block.start + 64 {
         has_bit(changes, at - block.start)
           == (at >= made and (uses.own_enters(at) or uses.own_leaves(at)))

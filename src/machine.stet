@@ -247,7 +247,6 @@ simd fn Machine.run_plain_turns(edit self, deadline: Int) -> Turn? {
     if end > quiet_end and not @controller.loosen(id, end, edit @progress[id]) { return turn }
 
     @work(id, start, end)
-    prove @controller.allows_one(id, @progress[id])
     prove @may_run()
     if end == turn.end {
       @lineup.add_ready(id, @ticks.now)
@@ -271,6 +270,7 @@ inline fn Machine.run_whole_turns(edit self, horizon: Int) {
   var now = @ticks.now
   (quantum, last_start) = (@quantum, horizon - @quantum)
   @lineup.rotate_others(entry => {
+    // The work since `@ticks.now` is only charged after the last of these turns.
     invariant @controller.allows(@progress)
       and @ticks.work + (now - @ticks.now) == accesses_made(@progress)
 

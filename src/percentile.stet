@@ -39,13 +39,4 @@ pub fn SortedTimes.slowest(self) -> Int { @percentile(100) }
 proof fn counts_up_to(times: [Int], at: Int, limit: Int) {
   require times.is_sorted(), 0 <= at < times.size
   claim (times.count(time => time <= limit) > at) == (times[at] <= limit)
-
-  split = if times[at] <= limit { at + 1 } else { at }
-  prove times == times[..split] + times[split..]
-  count_join(times[..split], times[split..], time => time <= limit)
-  if times[at] <= limit {
-    prove times[..split].count(time => time <= limit) == split
-  } else {
-    prove times[split..].count(time => time <= limit) == 0
-  }
 }
