@@ -25,3 +25,26 @@ awk 'BEGIN { for (i = 0; i < 3000000; i++) print "a:", i % 1500000 }' > wide.txt
 "$PROGRAM" sample --workers 100 --accesses 100000 > sale.txt
 [ "$("$PROGRAM" find sale.txt --frames 1500 | cksum)" = "1334200612 17745" ]
 [ "$(cat sale.txt | "$PROGRAM" find - --frames 1500 | cksum)" = "1334200612 17745" ]
+
+# Asking for request times only adds to the output, and each worker's ticks add up to its finish.
+"$PROGRAM" run sale.txt --frames 1500 --events > untimed
+"$PROGRAM" run sale.txt --frames 1500 --events --requests > timed
+head -n "$(wc -l < untimed)" timed | cmp - untimed
+tr -d , < timed | awk '
+  /^web-/ { rows++; if ($6 != 100000 || $6 + $7 + $8 + $9 + $10 != $11) failed = 1 }
+  END { exit failed || rows != 200 }
+'
+
+# Every way gets to the last row, whose cells are the highest figures that run shows.
+"$PROGRAM" find sale.txt --frames 1500 --within 1000000000 > ways
+[ "$(head -c 17745 ways | cksum)" = "1334200612 17745" ]
+highest=$(tr -d , < timed | awk '
+  /^With/ { way++ }
+  /^web-/ { if ($4 > p99[way]) p99[way] = $4; if ($5 > slowest[way]) slowest[way] = $5 }
+  END { print p99[1], slowest[1], p99[2], slowest[2] }
+')
+[ "$(tr -d , < ways | awk '$1 == 100 && NF == 7 { print $4, $5, $6, $7 }')" = "$highest" ]
+
+# README.md's first load.
+"$PROGRAM" sample --workers 100 --accesses 1000000 | "$PROGRAM" find - --frames 1500 --within 50000 > ways
+grep -q ': 87 with unlimited frames, 23 without control, 52 with it' ways

@@ -35,6 +35,17 @@ awk '
   END { exit failed || left == 0 || left != back }
 ' out
 
+"$PROGRAM" find tour.txt --frames 300 --within 10000 > out
+expect_line ' 10,000: all 12 with unlimited frames, 4 without control, 3 with it\.$'
+
+# A long suspension shows in the slowest request, and not in p99.
+"$PROGRAM" run tour.txt --frames 300 --requests > out
+expect_line '^web-6 +248 +456 +1,593 +2,385,295 +100,000 +627,902 +2,319,247 '
+
+"$PROGRAM" sample --workers 64 | "$PROGRAM" find - --frames 2000 --within 5000 --check > out
+expect_line '^No thrashing'
+expect_line ' 5,000: 12 with unlimited frames, 12 without control, 12 with it\.$'
+
 code=0
 "$PROGRAM" measure missing 2> out || code=$?
 [ "$code" = 2 ]
