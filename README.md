@@ -57,6 +57,49 @@ read, or output that can't be written.
 With `--check`, `run` and `find` check at each access that it's its worker's next, and that its page is
 in a frame. A breach would be a bug in this program, and stops it with the exit code 101.
 
+## How long customers wait
+Pauses divide a worker's accesses into requests. A request's time runs from the end of the one before
+to the end of its own last access, less the pause between them. `--requests` adds a table without
+control and one with it, which show each worker's times and where its ticks went:
+
+    tmp/main run tmp/tour.txt --frames 300 --requests
+
+```text
+With control:
+worker  requests  median      p99    slowest  working   paused  suspended     disk  processor     finish
+web-1        254     512    2,007     70,300  100,000  628,003          0   91,764     27,803    847,570
+…
+web-6        248     456    1,593  2,385,295  100,000  627,902  2,319,247   76,878     13,707  3,137,734
+```
+
+p99 is the least time that at least 99% of a worker's requests don't exceed. `--percentile` chooses
+another, from 1 to 100. **A percentile can hide a rare long suspension, so look at `slowest` too.** Here
+web-6's p99 is better than web-1's, yet one of its customers waited 2,385,295 ticks.
+
+`--within` adds a table to `find`, which says how many workers answer in time:
+
+    tmp/main find tmp/tour.txt --frames 300 --within 10000
+
+```text
+workers  ideal  slowest  no control  slowest  control  slowest
+      1  1,102   10,427       1,102   10,427    1,102   10,427
+      2  1,197   15,434       1,197   15,434    1,197   15,434
+      3  1,399   19,845       1,399   19,845    1,399   19,845
+      4  1,847   25,725       2,562   25,725   25,110  712,067
+      5  1,910   33,104      52,869   60,775        -        -
+      6  2,518   42,467           -        -        -        -
+…
+     12  4,997   79,232           -        -        -        -
+ideal, no control, control: the worst worker's p99 request time, in ticks
+
+Workers that keep p99 within 10,000: all 12 with unlimited frames, 4 without control, 3 with it.
+```
+
+Row n replays the first n workers to their ends, in each of the three ways. A way shows the highest of
+the workers' own percentiles, and the slowest request of all. It misses when that percentile is over
+the limit, and shows `-` after its first miss. Every frame starts empty, so a worker's first request is
+slow even with unlimited frames. With fewer than 100 requests, its p99 is its slowest.
+
 ## Traces
     # 4 and 5 are web-1's own pages, s9 is shared, and ~200 is a pause of 200 ticks.
     web-1: 4 5 s9 ~200 4
@@ -94,6 +137,13 @@ read, and cover the calls that return. src/working_set.stet and src/load.stet de
 - **A row that fits loses no more than `--loss` at any checkpoint,** given the replays' counts there. It's
   judged at a checkpoint with the greatest loss, and the number that fit stops just before the first row
   that loses too much. Finding the checkpoints and their counts, and breaking ties, are only tested.
+- **A worker's five kinds of tick add up to its finish, and so do its request times and paused ticks.**
+  That it's the real finish, and that each run, pause, fault and move is recorded at its real tick, are
+  only tested.
+- **A percentile is the least time that enough of a worker's requests don't exceed.** A cell of `--within`
+  is within a limit exactly when each worker that was timed for it has enough of its requests within
+  that limit, and a way's number stops just before its first cell that's over. That row n is a replay of
+  the first n workers in that way, and where the table ends, are only tested.
 
 ## What's checked or tested
 That each access is its worker's next, on a page that's in a frame, isn't proved. It's checked at each
@@ -105,10 +155,12 @@ The rest is only tested:
   compared with making them all, at every number of frames on small traces.
 - The frames, the disk, the order of turns, the peak total, the figures in an event, and that a replay
   makes every access and ends. Those are compared on generated traces with a model that steps a tick at
-  a time, and with src/plain/, which is the program as it was before it was tuned. Only tests use that,
-  apart from its frames, which `--check` does.
+  a time, and with src/plain/, which is the program as it was before it was tuned, with timesheets added.
+  Only tests use that, apart from its frames, which `--check` does.
 - The counts at each checkpoint are compared with both too, and the judged tick and the number that fit
   with the model.
+- Each request's time and each worker's kinds of tick are compared with both, and `--within`'s cells and
+  numbers with the model. The same cases show that timing a replay changes none of its other figures.
 - Reading the traces is compared with src/plain/, and printing the results is tested by example. Rates
   of every size are also printed and read back.
 - Constant time per access. src/steady.tests counts the work of reading and replaying traces, against a
@@ -124,6 +176,11 @@ These are for one shared 4-core machine, whose times vary by a quarter or more.
 |-|-|-|
 | `sample --workers 100 --accesses 1000000`, at 1,500 frames | 4.0 s, 225 MB | 4.3 s, 222 MB |
 | 48 workers with 500,000 accesses and sets of 9,400 pages, at 131,072 frames, a window of 50,000 and 20 ticks a read | 1.8 s, 96 MB | 0.75 s, 86 MB |
+
+`--within 50000` adds about 1.5 s to the first `find`, and little to the second. It takes longer if the
+way without control never misses, since it then replays all that thrashing: about 40 s for the first
+load, and 9 s for the second. `--requests` adds about 15% to a `run`. Both keep 8 bytes or so for each
+request of a replay.
 
 Reading works out once when each page is next used (src/codes.stet) and how each working set changes
 (src/history.stet). A replay then costs time for each turn and each fault, and seldom for an access
