@@ -1,14 +1,18 @@
 # Notes
 
 ## Open questions about the spec
-None.
+1. What should a swap do if the waiting worker's set doesn't fit in place of the one that has run longest?
+   The ticket for `--swap-after` trades one for one, but SPEC.md lets a worker resume only if it fits or is
+   alone (rule 4). That rule is kept: the swap suspends more workers, longest running first, until it
+   does. The other way to keep it is to put the swap off, but a large worker might then never get a turn.
 
 ## Rules that must always hold
 1. A worker's working set is exactly the pages in its last window of accesses, and keeping it up to
    date takes constant time per access.
 2. A page that several workers share counts once toward the total.
 3. While the running workers' sets don't fit, workers are suspended whole, down to the last one.
-4. A worker resumes only when its measured working set fits, or when nothing else is running.
+4. A worker resumes only when its measured working set fits, or when nothing else is running. That
+   includes one that's swapped in.
 5. Suspended workers return in the order they left.
 6. Every tick is counted once, as useful work, paging wait or idleness.
 7. Every access is replayed once and in order, on a page that's in a frame, and every run ends.
@@ -21,6 +25,9 @@ None.
 12. At every number of workers up to the one that `find --within T` gives, each worker has at least P% of
     its requests within T.
 13. Asking for request times never changes a replay, or any other figure.
+14. With `--swap-after N`, no worker is swapped in before it has waited N ticks.
+15. If no suspension in a replay lasts over N ticks without `--swap-after N`, the option changes nothing in it.
+16. The figures without control, and those with unlimited frames, never depend on `--swap-after`.
 
 ## Other rules
 - Suspending, resuming and finishing aren't tracking, and needn't take constant time. A suspension has
@@ -29,8 +36,16 @@ None.
   needed. The work so far never passes a constant for each access so far.
 - Pauses are what make a tick idle. A worker that pauses or waits for the disk is running, so "nothing
   else is running" means that every other worker is suspended or finished. One long pause can therefore
-  keep the others suspended while the processor is idle.
-- The newest worker is suspended first. That's the running one that started or resumed last.
+  keep the others suspended while the processor is idle, unless a swap ends that.
+- When the sets don't fit, the newest worker is suspended first. That's the running one that started or
+  resumed last.
+- A swap falls due once the first suspended worker's present suspension has lasted N ticks, even if every
+  running worker is paused or waiting for the disk. It suspends the worker that started or resumed first,
+  and resumes the waiting one at the same tick. Both moves count like any others.
+- A swap passes over workers that have made no access since they started or resumed. If they're all that's
+  running, or the waiting worker wouldn't fit beside them, it waits and suspends nobody.
+- A swap comes after the controller's other moves at that tick, and more moves or swaps may follow it. So
+  if it suspends several workers, the first of them may fit again at once.
 - The window is in the worker's own time, so a set doesn't shrink while its worker waits or is suspended.
 - Every worker starts at tick 0 with an empty set, and every frame starts empty. A pause at the start
   of a trace makes a worker arrive late.
