@@ -105,6 +105,11 @@ pub inline fn Lineup.add_ready(edit self, worker: Int, now: Int) {
   @others.push(Entry { tick: u64(now), worker })
 }
 
+// Returns when the first worker is ready.
+pub inline fn Lineup.next_tick(self) -> u64 {
+  min(@others.next_tick, min(min(@readers.next_tick, @next_rider), @pausers.next_tick))
+}
+
 // Removes the worker that's ready first, which may not be ready yet.
 pub inline fn Lineup.pop(edit self) -> Entry {
   read_end = min(@readers.next_tick, @next_rider)

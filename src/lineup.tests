@@ -14,6 +14,7 @@ test "workers come out by tick, and then as readers, riders, pausers and others"
     if at > 0 {
       lineup.remove(worker)
     } else {
+      expect lineup.next_tick() == u64(ready_at)
       expect lineup.pop() == Entry { tick: u64(ready_at), worker }
       now = max(now, ready_at) + rng.below(2)
     }

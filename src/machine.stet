@@ -108,9 +108,8 @@ data Worker {
   suspended_at: Int? = none,
 }
 
-// A turn that has been given out, the tick at which its worker is ready, and the position at which
-// it's up.
-data Turn { worker: Int, ready_at: Int, end: Int }
+// A turn that has been given to a ready worker, and the position at which it's up.
+data Turn { worker: Int, end: Int }
 
 type Machine {
   quantum: Size,
@@ -203,12 +202,6 @@ fn Machine.run_to(edit self, deadline: Int?, observe: fn(Event)) {
     // Every move that's due is made before anybody runs again.
     invariant @may_run() and @controller.load == old @controller.load
 
-    // An earlier deadline may have cut short the wait for this turn.
-    if @turn is some(turn) and turn.ready_at > @ticks.now {
-      @wait_until(min(turn.ready_at, end))
-      continue
-    }
-
     @frames.prepare(@ticks.now, @disk, edit @progress)
     @turn = if @turn is some(turn) { @continue_turn(turn, end) } else { @run_plain_turns(end) }
     @obey_controller(observe)
@@ -235,12 +228,9 @@ simd fn Machine.run_plain_turns(edit self, deadline: Int) -> Turn? {
   loop {
     invariant @may_run() and @controller.load == old @controller.load
 
-    entry = @lineup.pop()
-    if entry.tick > u64(@ticks.now) { @wait_until(min(Int(entry.tick), deadline)) }
-
-    id = entry.worker
+    id = try @wait_for_worker(deadline)
     Progress { position: start, next_pause, quiet_end, .. } = copy @progress[id]
-    turn = Turn { worker: id, ready_at: Int(entry.tick), end: start + @quantum }
+    turn = Turn { worker: id, end: start + @quantum }
     end = @frames.hits_until(id, @progress[id], min(start + longest, next_pause))
     horizon = min(last_tick, @frames.full_at)
     if end - start >= min(horizon - @ticks.now, reach) { return turn }
@@ -259,6 +249,18 @@ simd fn Machine.run_plain_turns(edit self, deadline: Int) -> Turn? {
       return turn
     }
   }
+}
+
+// Takes the first worker out of the line once it's ready. If the deadline comes first, it stays in
+// line, since one that resumes then goes ahead of it.
+inline fn Machine.wait_for_worker(edit self, deadline: Int) -> Int? {
+  ready_at = @lineup.next_tick()
+  if ready_at > u64(@ticks.now) {
+    @wait_until(min(Int(ready_at), deadline))
+    if ready_at > u64(deadline) { return none }
+  }
+
+  @lineup.pop().worker
 }
 
 // Runs turns that need nothing but the processor, for as long as they come one after another.
