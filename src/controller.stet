@@ -461,6 +461,39 @@ pub fn Controller.adjust(edit self, edit all: [Progress]) -> Move? {
   move
 }
 
+// Whether the first in line could resume if only these workers were running. None of them may have
+// made an access since it started or resumed, so their shared pages are still listed.
+pub fn Controller.has_room_beside(self, workers: [WorkerId]) -> Bool {
+  require not @roster.suspended.is_empty()
+
+  if workers.is_empty() { return true }
+  var own = 0, shared = Set<SharedPage>()
+  for id in workers + [@roster.suspended[0]] {
+    own += @gauges[id].most
+    shared.extend(@gauges[id].set.shared_pages())
+  }
+
+  own + shared.size <= @frames
+}
+
+// Suspends a running worker, to make room for the first in line. Call `adjust` next.
+pub fn Controller.swap_out(edit self, id: WorkerId, edit all: [Progress]) {
+  require @is_needed
+  proved require @is_valid(), @allows(all)
+  claim @is_valid() and @allows(all) and @must_adjust and @load == old @load
+  claim positions_of(all) == positions_of(old all)
+
+  // It joins the back of the line, and nobody else moves.
+  claim @roster.running == (old @roster).running.filter(other => other != id)
+  claim @roster.suspended.items() == (old @roster).suspended.items() + [id]
+
+  @settle(edit all)
+  spec settled = self
+  @roster.swap_out(id)
+  @suspend(id, edit all[id], proof_only(settled.roster))
+  @must_adjust = true
+}
+
 fn Controller.total_with_next(self) -> Int {
   own_size = @roster.suspended.first().map(id => @gauges[id].most) else 0
   @most_own + own_size + @demand.total_with_wanted

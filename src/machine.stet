@@ -17,14 +17,16 @@ import ./timesheet { Stopwatch, Timesheet }
 import ./trace { Pause, Trace, WorkerId, Workload, uses_of }
 
 pub type Quantum = Int where it >= 1
+pub type SwapTicks = Int where it >= 1
 
 pub data Server {
   frames: FrameCount,
   read_ticks: ReadTicks,
   quantum: Quantum,
   window: Window,
-  is_checked: Bool = true,  // Whether an Audit looks at each access.
-  is_timed: Bool = false,   // Whether each worker has a Stopwatch.
+  swap_after: SwapTicks? = none,  // How long a suspension lasts before its worker is swapped in.
+  is_checked: Bool = true,        // Whether an Audit looks at each access.
+  is_timed: Bool = false,         // Whether each worker has a Stopwatch.
 }
 
 // `unlimited` has all the frames that it can use, so it shows what the others lose to paging.
@@ -106,6 +108,7 @@ data Worker {
   size: Size,
   is_parked: Bool = false,  // It's suspended, and has left the line.
   suspended_at: Int? = none,
+  resumed_from: Int = 0,  // Its position when it started or last resumed.
 }
 
 // A turn that has been given to a ready worker, and the position at which it's up.
@@ -113,6 +116,7 @@ data Turn { worker: Int, end: Int }
 
 type Machine {
   quantum: Size,
+  swap_after: SwapTicks?,
   controller: Controller,
   frames: Frames,
   disk: Disk,
@@ -121,6 +125,9 @@ type Machine {
   stopwatches: List<Stopwatch>,  // This is empty unless the server is timed.
   lineup: Lineup,
   turn: Turn? = none,
+
+  // A swap is due, but can't be made before the next move or a passed-over worker's next access.
+  is_swap_waiting: Bool = false,
   unfinished: Size,
   ticks: Ledger = Ledger.new(),
   finishes: List<Ledger> = [],
@@ -176,6 +183,7 @@ fn Machine.new(
 
   Machine {
     quantum: min(server.quantum, nowhere),  // No trace is long enough to tell the difference.
+    swap_after: server.swap_after,
     controller: Controller.new(traces, shared_end, frames_believed, known_peak),
     frames: Frames.new(traces, shared_end, frames, server.is_checked),
     disk: Disk.new(server.read_ticks),
@@ -203,7 +211,13 @@ fn Machine.run_to(edit self, deadline: Int?, observe: fn(Event)) {
     invariant @may_run() and @controller.load == old @controller.load
 
     @frames.prepare(@ticks.now, @disk, edit @progress)
-    @turn = if @turn is some(turn) { @continue_turn(turn, end) } else { @run_plain_turns(end) }
+    @turn = if @is_swap_waiting {
+      @run_while_swap_waits(end)
+    } else {
+      stop = min(@swap_tick() else end, end)
+      if @turn is some(turn) { @continue_turn(turn, stop) } else { @run_plain_turns(stop) }
+    }
+
     @obey_controller(observe)
   }
 
@@ -228,9 +242,9 @@ simd fn Machine.run_plain_turns(edit self, deadline: Int) -> Turn? {
   loop {
     invariant @may_run() and @controller.load == old @controller.load
 
-    id = try @wait_for_worker(deadline)
+    turn = try @next_turn(deadline)
+    id = turn.worker
     Progress { position: start, next_pause, quiet_end, .. } = copy @progress[id]
-    turn = Turn { worker: id, end: start + @quantum }
     end = @frames.hits_until(id, @progress[id], min(start + longest, next_pause))
     horizon = min(last_tick, @frames.full_at)
     if end - start >= min(horizon - @ticks.now, reach) { return turn }
@@ -251,16 +265,17 @@ simd fn Machine.run_plain_turns(edit self, deadline: Int) -> Turn? {
   }
 }
 
-// Takes the first worker out of the line once it's ready. If the deadline comes first, it stays in
-// line, since one that resumes then goes ahead of it.
-inline fn Machine.wait_for_worker(edit self, deadline: Int) -> Int? {
+// Gives the first worker in line a turn once it's ready. Unless that's before the deadline, it
+// stays in line, since a swap may then resume it, or put another ahead of it.
+inline fn Machine.next_turn(edit self, deadline: Int) -> Turn? {
   ready_at = @lineup.next_tick()
   if ready_at > u64(@ticks.now) {
     @wait_until(min(Int(ready_at), deadline))
-    if ready_at > u64(deadline) { return none }
+    if ready_at >= u64(deadline) { return none }
   }
 
-  @lineup.pop().worker
+  worker = @lineup.pop().worker
+  Turn { worker, end: @progress[worker].position + @quantum }
 }
 
 // Runs turns that need nothing but the processor, for as long as they come one after another.
@@ -369,6 +384,18 @@ simd fn Machine.continue_turn(edit self, turn: Turn, deadline: Int) -> Turn? {
   none
 }
 
+// Takes turns one at a time, so as to stop just after a passed-over worker's access.
+fn Machine.run_while_swap_waits(edit self, deadline: Int) -> Turn? {
+  proved require @may_run()
+  claim if succeeds { @is_in_order() and @controller.load == old @controller.load }
+
+  turn = @turn else return @next_turn(deadline)
+  if @has_run(turn.worker) { return @continue_turn(turn, deadline) }
+  rest = @continue_turn(turn, @ticks.now + 1)
+  @is_swap_waiting = not @has_run(turn.worker)
+  rest
+}
+
 inline fn Machine.wait_until(edit self, tick: Int) {
   // A tick without an access is paging wait while the disk is busy, and idle after that.
   spec before = old @ticks
@@ -437,7 +464,9 @@ fn Machine.obey_controller(edit self, observe: fn(Event)) {
   proved require @is_in_order()
   claim @may_run() and @controller.load == old @controller.load
 
-  while @controller.must_adjust and @controller.adjust(edit @progress) is some(move) {
+  while @next_move() is some(move) {
+    invariant @is_in_order() and @controller.load == old @controller.load
+
     worker = match move {
       :suspended(worker) => {
         @suspend(worker)
@@ -454,6 +483,50 @@ fn Machine.obey_controller(edit self, observe: fn(Event)) {
   }
 }
 
+// Has the controller make its next move, and returns it. A swap only comes when there's no other,
+// and is just a suspension: the waiting worker then resumes by the usual rule, as soon as it fits.
+fn Machine.next_move(edit self) -> Move? {
+  proved require @is_in_order()
+  claim @is_in_order() and @controller.load == old @controller.load
+  claim result is not none or not @controller.must_adjust
+
+  if @controller.must_adjust and @controller.adjust(edit @progress) is some(move) {
+    @is_swap_waiting = false
+    return move
+  }
+
+  if @is_swap_waiting or @ticks.now < (try @swap_tick()) { return none }
+  worker = @worker_to_swap_out() else {
+    @is_swap_waiting = true
+    return none
+  }
+
+  @controller.swap_out(worker, edit @progress)
+  :suspended(worker)
+}
+
+// Returns when the first suspended worker is due to be swapped in, unless that's never.
+fn Machine.swap_tick(self) -> Int? {
+  limit = try @swap_after
+  first = try @controller.roster.suspended.first()
+  since = @workers[first].suspended_at else panic("a worker in the suspended line has left")
+  since.checked_add(limit)
+}
+
+// Returns the worker that has been running longest, of those that aren't passed over. It's none if
+// suspending all of those wouldn't let the waiting one resume.
+fn Machine.worker_to_swap_out(self) -> WorkerId? {
+  running = @controller.roster.running
+  longest = try running.first_where(worker => @has_run(worker))
+  passed_over = running.filter(worker => not @has_run(worker))
+  if @controller.has_room_beside(passed_over) { longest } else { none }
+}
+
+// Whether a worker has made an access since it started or last resumed.
+fn Machine.has_run(self, worker: Int) -> Bool {
+  @progress[worker].position > @workers[worker].resumed_from
+}
+
 fn Machine.suspend(edit self, worker: WorkerId) {
   @workers[worker].suspended_at = @ticks.now
   @suspensions += 1
@@ -464,6 +537,7 @@ fn Machine.suspend(edit self, worker: WorkerId) {
 fn Machine.resume(edit self, worker: WorkerId) {
   since = @workers[worker].suspended_at.take() else panic("only a suspended worker resumes")
   @longest_suspension = max(@longest_suspension, @ticks.now - since)
+  @workers[worker].resumed_from = @progress[worker].position
   if edit @stopwatches.get(worker) is some(watch) { watch.set_suspended(@ticks.now, false) }
 
   // It goes to the back, unless it's still waiting.

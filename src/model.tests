@@ -18,6 +18,7 @@ data Process {
   awaited: Text? = none,
   sleep: Int = 0,
   left_at: Int = 0,
+  has_run: Bool = false,  // Since it started or resumed.
   last_pause: Int = 0,
   sheet: Timesheet = Timesheet {},  // Its `finish` is the end of the previous request.
 }
@@ -53,6 +54,15 @@ data Model {
   faulted: List<Int> = [],
   now: Int = 0,
   totals: Totals = Totals {},
+  swaps: Swaps = Swaps {},
+}
+
+// How often each kind of swap has come up, and the ticks at which one had to wait.
+data Swaps {
+  one_for_one: Int = 0,
+  several_for_one: Int = 0,
+  all_passed_over: Int = 0,
+  no_room: Int = 0,
 }
 
 fn Model.new(processes: [Process], server: Server, mode: Mode) -> Model {
@@ -133,6 +143,7 @@ fn Model.tick(edit self) {
     @memory = @memory.filter(other => other != page) + [page]
     @processes[id].used.push(page)
     @processes[id].turn += 1
+    @processes[id].has_run = true
     if @processes[id].steps.first() is not some(:use(_)) { @processes[id].end_request(@now + 1) }
     @totals.ticks.work += 1
   } else if @disk_queue.is_empty() {
@@ -188,23 +199,56 @@ fn Model.turn_disk(edit self) {
 }
 
 fn Model.control(edit self) {
-  while @running.size > 1 and @pages_needed(@running) > @server.frames {
-    id = @running.remove(@running.size - 1)
-    @suspended.push(id)
-    @ready.retain(other => other != id)
-    @processes[id].left_at = @now
-    @totals.suspensions += 1
-    @note("suspended", id)
+  loop {
+    while @running.size > 1 and @pages_needed(@running) > @server.frames {
+      @suspend(@running[@running.size - 1])
+    }
+
+    while not @suspended.is_empty() and @may_resume_beside(@running) { @resume() }
+    @totals.peak_total = max(@totals.peak_total, @pages_needed(@running))
+    if not @swap() { return }
+  }
+}
+
+fn Model.may_resume_beside(self, ids: [Int]) -> Bool {
+  ids.is_empty() or @pages_needed(ids + [@suspended[0]]) <= @server.frames
+}
+
+// Makes a whole swap, or else no move at all.
+fn Model.swap(edit self) -> Bool {
+  limit = @server.swap_after else return false
+  if @suspended.is_empty() or @now - @processes[@suspended[0]].left_at < limit { return false }
+
+  candidates = @running.filter(id => @processes[id].has_run)
+  for count in 1..=candidates.size {
+    leaving = candidates[..count]
+    if not @may_resume_beside(@running.filter(id => not leaving.has(id))) { continue }
+    for id in leaving { @suspend(id) }
+    @resume()
+    if count == 1 { @swaps.one_for_one += 1 } else { @swaps.several_for_one += 1 }
+    return true
   }
 
-  while not @suspended.is_empty()
-      and (@running.is_empty() or @pages_needed(@running + [@suspended[0]]) <= @server.frames) {
-    id = @suspended.remove(0)
-    @running.push(id)
-    @offer(id)
-    @totals.longest_suspension = max(@totals.longest_suspension, @now - @processes[id].left_at)
-    @note("resumed", id)
-  }
+  if candidates.is_empty() { @swaps.all_passed_over += 1 } else { @swaps.no_room += 1 }
+  false
+}
+
+fn Model.suspend(edit self, id: Int) {
+  @running.retain(other => other != id)
+  @suspended.push(id)
+  @ready.retain(other => other != id)
+  @processes[id].left_at = @now
+  @totals.suspensions += 1
+  @note("suspended", id)
+}
+
+fn Model.resume(edit self) {
+  id = @suspended.remove(0)
+  @running.push(id)
+  @offer(id)
+  @processes[id].has_run = false
+  @totals.longest_suspension = max(@totals.longest_suspension, @now - @processes[id].left_at)
+  @note("resumed", id)
 }
 
 fn Model.note(edit self, verb: Str, id: Int) {
@@ -240,7 +284,7 @@ fn real_sheets(text: Str, server: Server, mode: Mode) -> List<Timesheet> {
 }
 
 // Makes up a few workers, as traces and as processes, and a server.
-fn any_case(edit rng: random.Rng) -> (Text, List<Process>, Server) {
+fn any_case(edit rng: random.Rng, has_swaps: Bool) -> (Text, List<Process>, Server) {
   var text = "", processes = List<Process>()
   for id in 0..rng.between(1, 6) {
     var steps = List<Step>()
@@ -262,15 +306,16 @@ fn any_case(edit rng: random.Rng) -> (Text, List<Process>, Server) {
     read_ticks: rng.between(1, 5),
     quantum: rng.between(1, 5),
     window: rng.between(1, 10),
+    swap_after: if has_swaps { rng.between(1, 1 << rng.between(1, 6)) } else { none },
   }
 
   (text, processes, server)
 }
 
-// Compares a made-up case, and returns how many suspensions it had.
-fn compare(seed: Int, mode: Mode) -> Int {
+// Compares a made-up case, and returns the finished model.
+fn compare(seed: Int, mode: Mode, has_swaps: Bool) -> Model {
   var rng = random.new(seed)
-  (text, processes, server) = any_case(edit rng)
+  (text, processes, server) = any_case(edit rng, has_swaps)
   var model = Model.new(processes, server, mode)
   deadline = rng.between(1, 200)
   _ = model.run_to(deadline)
@@ -282,7 +327,7 @@ fn compare(seed: Int, mode: Mode) -> Int {
   expect real_sheets(text, server, mode) == model.processes.map(process => process.sheet)
   expect model.suspended.is_empty()
   expect model.totals.ticks.work == text.words().list().count(word => word[0] is not 'w' | '~')
-  model.totals.suspensions
+  model
 }
 
 fn add_pause(ticks: Int, edit text: Text, edit steps: List<Step>) {
@@ -291,12 +336,12 @@ fn add_pause(ticks: Int, edit text: Text, edit steps: List<Step>) {
 }
 
 test "the server agrees with the plain one on every count and every move" (seed: Int, mode: Mode) {
-  _ = compare(seed, mode)
+  _ = compare(seed, mode, each(false, true))
 }
 
 test "a replay that stops along the way agrees at every stop" (seed: Int, mode: Mode) {
   var rng = random.new(seed), stops = List<Int>()
-  (text, processes, server) = any_case(edit rng)
+  (text, processes, server) = any_case(edit rng, each(false, true))
   spacing = rng.between(1, 10)
   for tick in 1..500 {
     if rng.below(spacing) == 0 { stops.push(tick) }
@@ -311,8 +356,19 @@ test "a replay that stops along the way agrees at every stop" (seed: Int, mode: 
 
 test "the made-up cases keep the controller busy" {
   var suspensions = 0
-  for seed in 0..1000 { suspensions += compare(seed, :controlled) }
+  for seed in 0..1000 {
+    suspensions += compare(seed, :controlled, false).totals.suspensions
+  }
+
   expect suspensions > 1000
+}
+
+test "and they have every kind of swap" {
+  all = List.filled_by(1000, seed => compare(seed, :controlled, true).swaps)
+  expect all.count(swaps => swaps.one_for_one > 0) > 100
+  expect all.count(swaps => swaps.several_for_one > 0) > 100
+  expect all.count(swaps => swaps.all_passed_over > 0) > 100
+  expect all.count(swaps => swaps.no_room > 0) > 100
 }
 
 // The three servers' ticks, as a process finishes with unlimited frames.
@@ -338,7 +394,7 @@ fn snapshots(processes: [Process], server: Server) -> List<Snapshot> {
 
 test "workers fit for as long as they keep up whenever one of them should finish" (seed: Int) {
   var rng = random.new(seed)
-  (text, processes, server) = any_case(edit rng)
+  (text, processes, server) = any_case(edit rng, each(false, true))
   trials = sweep.trials(workload_of(text, server.window), server)
   rows = List.filled_by(processes.size, at => snapshots(processes[..at + 1], server))
   for allowed_loss in 0..100 {
@@ -353,7 +409,7 @@ test "workers fit for as long as they keep up whenever one of them should finish
 
 test "a row is judged at its greatest loss, then highest ideal rate, then latest tick" (seed: Int) {
   var rng = random.new(seed)
-  (text, processes, server) = any_case(edit rng)
+  (text, processes, server) = any_case(edit rng, each(false, true))
   for at, trial in sweep.trials(workload_of(text, server.window), server) {
     // The counts are so small that floats keep the order and the ties of these fractions.
     expected = snapshots(processes[..at + 1], server).max_by(snapshot => {
@@ -389,7 +445,7 @@ fn least_limit(row: [List<Int>], percent: Int) -> Int {
 
 test "a way goes on until some worker has too few requests in time" (seed: Int, mode: Mode) {
   var rng = random.new(seed)
-  (text, processes, server) = any_case(edit rng)
+  (text, processes, server) = any_case(edit rng, each(false, true))
   percent = rng.between(1, 100)
   rows = List.filled_by(processes.size, at => request_times(processes[..at + 1], server, mode))
   cells =

@@ -61,6 +61,17 @@ pub fn Roster.adjust(edit self, need: Need, frames: Int) -> Move? {
   :resumed(worker)
 }
 
+// Suspends a running worker, to make room for the first in line. `adjust` then resumes that one as
+// it would any other.
+pub fn Roster.swap_out(edit self, worker: WorkerId) {
+  require @running.has(worker)
+  claim @running == (old @running).filter(other => other != worker)
+  claim @suspended.into_list() == (old @suspended).into_list() + [worker]
+
+  @running.retain(other => other != worker)
+  @suspended.push_back(worker)
+}
+
 pub fn Roster.finish(edit self, worker: WorkerId) {
   claim @running == (old @running).filter(other => other != worker)
   claim @suspended == old @suspended
