@@ -9,7 +9,7 @@ import ./frames { FrameCount }
 import ./history { Window }
 import ./input { load }
 import ./ledger
-import ./machine { Event, Quantum, Server }
+import ./machine { Event, Quantum, Server, SwapTicks }
 import ./percentile { Percentile }
 import ./promise { Promise }
 import ./report
@@ -41,6 +41,7 @@ data ServerOptions {
   read_ticks: ReadTicks = 100,  // how long the disk takes to read a page, where an access takes 1
   quantum: Quantum = 100,  // the most accesses that a worker makes in one turn
   window: Window = default_window,  // a working set covers a worker's last N accesses
+  swap_after: SwapTicks?,  // swap a worker in once it has been suspended for N ticks
   check: Bool,  // check at each access that its page is in a frame, which is slower
 }
 
@@ -70,6 +71,7 @@ fn ServerOptions.server(self, is_timed: Bool = false) -> Server {
     read_ticks: @read_ticks,
     quantum: @quantum,
     window: @window,
+    swap_after: @swap_after,
     is_checked: @check,
     is_timed,
   }
