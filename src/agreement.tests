@@ -102,6 +102,28 @@ test "every trial is the plain version's" (seed: Int) {
   expect_same_trials(text, server)
 }
 
+// The same, with swaps that come after anything from a tick to many reads.
+fn any_case_with_swaps(seed: Int, most_workers: Int, most_accesses: Int) -> (Text, Server) {
+  var rng = random.new(seed)
+  (text, server) = any_case(rng.below(1 << 60), most_workers, most_accesses)
+  (text, Server { ..server, swap_after: any_size(edit rng, 20_000) })
+}
+
+test "so are the swaps of a few workers with long traces" (seed: Int) {
+  (text, server) = any_case_with_swaps(seed, 8, 1000)
+  expect_same_replays(text, server)
+}
+
+test "and those of many workers with short traces" (seed: Int) {
+  (text, server) = any_case_with_swaps(seed, 100, 30)
+  expect_same_replays(text, server)
+}
+
+test "and every trial with swaps" (seed: Int) {
+  (text, server) = any_case_with_swaps(seed, 6, 300)
+  expect_same_trials(text, server)
+}
+
 test "a sale is replayed as the plain version does" {
   var text = ""
   for number in 1..=6 {
@@ -111,6 +133,7 @@ test "a sale is replayed as the plain version does" {
   server = Server { frames: each(100, 300), read_ticks: 100, quantum: 100, window: 2000 }
   expect_same_replays(text, server)
   expect_same_trials(text, server)
+  expect_same_replays(text, Server { ..server, swap_after: 20_000 })
 }
 
 test "pages that are used again after more accesses than a code or a mark can count" {
@@ -145,4 +168,11 @@ test "reads and pauses that bring the clock close to its end" {
   // With one frame, the third read would end after the deadline and the clock too.
   slow = Server { ..server, frames: 1, read_ticks: Int.max_value() / 2 - 9 }
   expect_same_trials("a: s1 s2 s1\nb: s2 s1 s2", slow)
+}
+
+test "swaps that are due close to the clock's end, or after it" {
+  late = Int.max_value() - 400
+  swap_after = each(late - 100, late + 200, Int.max_value())
+  server = Server { frames: 3, read_ticks: 2, quantum: 2, window: 4, swap_after }
+  expect_same_replays("a: 1 2 1 2 ~{late} 1 2\nb: 1 2 1 2 ~5 1", server)
 }

@@ -12,7 +12,7 @@ pub type Controller {
   frames: FrameCount,
   sets: List<WorkingSet>,
   demand: Demand,
-  roster: Roster,
+  pub readonly roster: Roster,
 }
 
 // Every worker starts out running, since nothing has been measured yet.
@@ -79,6 +79,21 @@ pub fn Controller.adjust(edit self) -> Move? {
   }
 
   move
+}
+
+// Whether the first in line could resume if only these workers were running.
+pub fn Controller.has_room_beside(self, workers: [WorkerId]) -> Bool {
+  var pages = Set<u32>()
+  for worker in workers + [@roster.suspended[0]] {
+    for page in @sets[worker].pages() { pages.add(@traces[worker].pages[page]) }
+  }
+
+  workers.is_empty() or pages.size <= @frames
+}
+
+pub fn Controller.swap_out(edit self, worker: WorkerId) {
+  @roster.swap_out(worker)
+  @release_set(worker)
 }
 
 fn Controller.hold_set(edit self, worker: WorkerId) {

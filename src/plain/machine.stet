@@ -1,5 +1,5 @@
-// This folder is the program as it was before it was tuned, with timesheets added. Only tests use
-// it, apart from its frames.
+// This folder is the program as it was before it was tuned, with timesheets and swaps added. Only
+// tests use it, apart from its frames.
 //
 // Replays traces on a server with one processor, which takes the ready workers in turn.
 //
@@ -25,8 +25,14 @@ pub fn replay(
 ) -> Outcome {
   var machine = Machine.new(workload.traces[..worker_count], workload.page_count, server, mode)
   while machine.unfinished > 0 {
-    time_left = deadline.map(tick => tick - machine.ticks.now) else Int.max_value()
+    var time_left = deadline.map(tick => tick - machine.ticks.now) else Int.max_value()
     if time_left <= 0 { break }
+
+    // A swap that's overdue is tried again after each access.
+    if machine.ticks_to_swap() is some(ticks) and (ticks > 0 or not machine.ready.is_empty()) {
+      time_left = min(time_left, max(ticks, 1))
+    }
+
     if machine.ready.first() is some(worker) {
       machine.run(worker, time_left)
     } else {
@@ -34,6 +40,7 @@ pub fn replay(
     }
 
     machine.obey_controller(observe)
+    while machine.swap_out(observe) { machine.obey_controller(observe) }
   }
 
   Outcome {
@@ -55,6 +62,7 @@ data Worker {
   pauses_taken: Size = 0,
   wait: Wait? = none,
   is_finished: Bool = false,
+  has_run: Bool = false,  // Since it started or resumed.
   suspended_at: Int? = none,
 }
 
@@ -65,6 +73,7 @@ fn is_sooner(a: Alarm, b: Alarm) -> Bool { (a.tick, a.worker) < (b.tick, b.worke
 type Machine {
   traces: [Trace],
   quantum: Quantum,
+  swap_after: Int?,
   controller: Controller,
   frames: Frames,
   disk: Disk,
@@ -92,6 +101,7 @@ fn Machine.new(traces: [Trace], page_count: u32, server: Server, mode: Mode) -> 
   Machine {
     traces,
     quantum: server.quantum,
+    swap_after: server.swap_after,
     controller: Controller.new(traces, page_count, server.window, frames_believed),
     frames: Frames.new(frames, page_count),
     disk: Disk.new(server.read_ticks, page_count, traces.size),
@@ -125,6 +135,7 @@ fn Machine.run(edit self, worker: WorkerId, time_left: Int) {
   done = @access(worker, trace.accesses[position..position + limit], trace.pages)
   @pass(done, :work)
   @workers[worker].turn_left -= done
+  @workers[worker].has_run = true
   if done == accesses_left { @end_request(worker) }
   if not @controller.is_overloaded() { @peak_total = max(@peak_total, @controller.total()) }
   if position + done == trace.accesses.size {
@@ -222,6 +233,34 @@ fn Machine.obey_controller(edit self, observe: fn(Event)) {
   @peak_total = max(@peak_total, @controller.total())
 }
 
+// Returns how much longer the first suspended worker has to wait for a swap.
+fn Machine.ticks_to_swap(self) -> Int? {
+  since = try @workers[try @controller.roster.suspended.first()].suspended_at
+  (try @swap_after) - (@ticks.now - since)
+}
+
+// Suspends the worker that has run longest, if a swap is due and can make enough room.
+fn Machine.swap_out(edit self, observe: fn(Event)) -> Bool {
+  if (@ticks_to_swap() else return false) > 0 { return false }
+  running = @controller.roster.running
+  worker = running.first_where(id => @workers[id].has_run) else return false
+  if not @controller.has_room_beside(running.filter(id => not @workers[id].has_run)) {
+    return false
+  }
+
+  @controller.swap_out(worker)
+  @suspend(worker)
+  set_size = @controller.set_size(worker)
+  observe(Event {
+    tick: @ticks.now,
+    move: :suspended(worker),
+    set_size,
+    total: @controller.total(),
+  })
+
+  true
+}
+
 fn Machine.suspend(edit self, worker: WorkerId) {
   @workers[worker].suspended_at = @ticks.now
   @suspensions += 1
@@ -231,6 +270,7 @@ fn Machine.suspend(edit self, worker: WorkerId) {
 fn Machine.resume(edit self, worker: WorkerId) {
   since = @workers[worker].suspended_at.take() else panic("only a suspended worker resumes")
   @longest_suspension = max(@longest_suspension, @ticks.now - since)
+  @workers[worker].has_run = false
   if @workers[worker].wait is none { @enqueue(worker) }
 }
 
