@@ -103,7 +103,7 @@ test "every trial is the plain version's" (seed: Int) {
 }
 
 // The same, with swaps that come after anything from a tick to many reads.
-fn any_case_with_swaps(seed: Int, most_workers: Int, most_accesses: Int) -> (Text, Server) {
+pub fn any_case_with_swaps(seed: Int, most_workers: Int, most_accesses: Int) -> (Text, Server) {
   var rng = random.new(seed)
   (text, server) = any_case(rng.below(1 << 60), most_workers, most_accesses)
   (text, Server { ..server, swap_after: any_size(edit rng, 20_000) })

@@ -7,8 +7,15 @@ import ./machine { Server }
 const accesses = 40_000
 
 // Reads and replays the traces, and stops the test if that takes over `limit` for each access.
-fn suspensions_within(limit: Duration, text: Str, frames: Int, window: Int, quantum: Int) -> Int {
-  server = Server { frames, read_ticks: 1, quantum, window, is_checked: false }
+fn suspensions_within(
+  limit: Duration,
+  text: Str,
+  frames: Int,
+  window: Int,
+  quantum: Int,
+  swap_after: Int? = none,
+) -> Int {
+  server = Server { frames, read_ticks: 1, quantum, window, swap_after, is_checked: false }
   tasks.isolated(limits: tasks.Limits { cpu: :total(limit * accesses) }, () => {
     workload = workload_of(text, window)
     machine.replay(workload, workload.traces.size, server, :controlled, none, _ => {}).suspensions
@@ -37,4 +44,17 @@ test "nor does it grow with the quantum when every access calls for a move" {
   // Bounds aren't tried on a run that takes in the last access, so a pause comes before that.
   text = "a: ~1000{flips} ~1 {second}\nb: 1 2 ~1000000000 1"
   expect suspensions_within(10us, text, 3, 2, each(100, 100_000)) == accesses / 2 - 1
+}
+
+// big is swapped in during its pause, and other can't join it. So while the small workers run, a
+// swap is overdue all the time.
+test "nor with the number of workers while a swap has to wait" {
+  workers = each(4, 1000)
+  var text = "first: ~100 1 ~1000000000 1"
+  for worker in 0..workers {
+    text.add("\nw{worker}: ~1000{" s1".repeat(accesses / workers)}")
+  }
+
+  text.add("\nother: ~50 1 2 ~1000000000 1\nbig: 1 2 ~1000000000 1")
+  expect suspensions_within(4us, text, 3, 2, each(1, 100), swap_after: 200) == 4
 }
