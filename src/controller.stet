@@ -466,13 +466,12 @@ pub fn Controller.adjust(edit self, edit all: [Progress]) -> Move? {
 pub fn Controller.has_room_beside(self, workers: [WorkerId]) -> Bool {
   require not @roster.suspended.is_empty()
 
-  if workers.is_empty() { return true }
-  var own = 0, shared = Set<SharedPage>()
-  for id in workers + [@roster.suspended[0]] {
-    own += @gauges[id].most
-    shared.extend(@gauges[id].set.shared_pages())
-  }
+  ids = workers + [@roster.suspended[0]]
+  own = ids.sum(id => @gauges[id].most)
+  if workers.is_empty() or own + @shared_count <= @frames { return true }
 
+  var shared = Set<SharedPage>()
+  for id in ids { shared.extend(@gauges[id].set.shared_pages()) }
   own + shared.size <= @frames
 }
 
