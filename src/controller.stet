@@ -478,7 +478,7 @@ pub fn Controller.has_room_beside(self, workers: [WorkerId]) -> Bool {
 // Suspends a running worker, to make room for the first in line. Call `adjust` next.
 pub fn Controller.swap_out(edit self, id: WorkerId, edit all: [Progress]) {
   require @is_needed
-  proved require @is_valid(), @allows(all)
+  proved require @is_valid(), @allows(all), @roster.running.has(id)
   claim @is_valid() and @allows(all) and @must_adjust and @load == old @load
   claim positions_of(all) == positions_of(old all)
 
@@ -501,8 +501,12 @@ fn Controller.total_with_next(self) -> Int {
 // These two catch up with a move that has been made from the roster `before`.
 fn Controller.suspend(edit self, id: WorkerId, edit progress: Progress, before: ProofOnly<Roster>) {
   proved require @is_sound_for(before), @loose.size == 0, @allows_one(id, progress)
-  proved require @roster.running + [id] == before.running,
-    @roster.suspended.items() == before.suspended.items() + [id]
+  proved require is_among(before.running, id),
+    every other: Int {
+      is_among(@roster.running, other) == (other != id and is_among(before.running, other))
+    }
+
+  proved require @roster.suspended.items() == before.suspended.items() + [id]
   claim @is_sound()
     and @loose.size == 0
     and @allows_one(id, progress)
@@ -517,10 +521,6 @@ fn Controller.suspend(edit self, id: WorkerId, edit progress: Progress, before: 
   @count_own_pages(id, -1)
   progress.quiet_end = never_quiet
   proof sums_change_at(old @gauges, @gauges, id)
-  prove every other: Int {
-    is_among(@roster.running, other) == (other != id and is_among(before.running, other))
-  }
-
   prove @gauges[id].most == (old @gauges)[id].most and @gauges[id].is_suspended()
   prove before.suspended.first() != id
   prove are_running(@gauges, @load, @roster.running)

@@ -268,6 +268,8 @@ simd fn Machine.run_plain_turns(edit self, deadline: Int) -> Turn? {
 // Gives the first worker in line a turn once it's ready. Unless that's before the deadline, it
 // stays in line, since a swap may then resume it, or put another ahead of it.
 inline fn Machine.next_turn(edit self, deadline: Int) -> Turn? {
+  claim succeeds and @ticks.work == old @ticks.work
+
   ready_at = @lineup.next_tick()
   if ready_at > u64(@ticks.now) {
     @wait_until(min(Int(ready_at), deadline))
@@ -486,10 +488,31 @@ fn Machine.obey_controller(edit self, observe: fn(Event)) {
 // Has the controller make its next move, and returns it. A swap only comes when there's no other,
 // and is just a suspension: the waiting worker then resumes by the usual rule, as soon as it fits.
 fn Machine.next_move(edit self) -> Move? {
+  spec before = old self
+  spec positions = positions_of(old @progress)
+  spec was_running = before.controller.roster.running
+  spec is_overloaded = was_running.size > 1
+    and before.controller.load.total(was_running, positions) > before.controller.load.frames
   proved require @is_in_order()
   claim @is_in_order() and @controller.load == old @controller.load
   claim result is not none or not @controller.must_adjust
 
+  // A worker is suspended whenever the sets don't fit and it isn't alone, and else only for a swap.
+  claim if is_overloaded { result is some(:suspended(_)) }
+  claim if result is some(:suspended(worker)) and not is_overloaded {
+    not before.controller.is_move_due(positions)
+      and before.has_waited_for_swap()
+      and before.has_run_longest(worker)
+  }
+
+  // Swap or no swap, one resumes only from the front of the line, and only if it fits or is alone.
+  claim if result is some(:resumed(worker)) {
+    before.controller.roster.suspended.first() == worker
+      and (was_running.is_empty()
+        or @controller.load.total(was_running + [worker], positions) <= @controller.load.frames)
+  }
+
+  proof if not @controller.must_adjust { quiet_accesses_are_safe(@controller, @progress) }
   if @controller.must_adjust and @controller.adjust(edit @progress) is some(move) {
     @is_swap_waiting = false
     return move
@@ -505,6 +528,30 @@ fn Machine.next_move(edit self) -> Move? {
   :suspended(worker)
 }
 
+// Whether there are swaps, and the first in line's present suspension has lasted long enough for
+// one.
+spec fn Machine.has_waited_for_swap(self) -> Bool {
+  @swap_after is some(limit)
+    and @controller.roster.suspended.first() is some(first)
+    and @workers.get(first)?.suspended_at is some(since)
+    and @ticks.now - since >= limit
+}
+
+// Whether a running worker has made an access since it started or resumed, and none that has been
+// running longer has.
+spec fn Machine.has_run_longest(self, worker: Int) -> Bool {
+  running = @controller.roster.running
+  any at, id in running {
+    id == worker and @has_moved_on(id) and every older in running[..at] { not @has_moved_on(older) }
+  }
+}
+
+spec fn Machine.has_moved_on(self, id: Int) -> Bool {
+  id < min(@progress.size, @workers.size)
+    and 0 <= id
+    and @progress[id].position > @workers[id].resumed_from
+}
+
 // Returns when the first suspended worker is due to be swapped in, unless that's never.
 fn Machine.swap_tick(self) -> Int? {
   limit = try @swap_after
@@ -516,6 +563,8 @@ fn Machine.swap_tick(self) -> Int? {
 // Returns the worker that has been running longest, of those that aren't passed over. It's none if
 // suspending all of those wouldn't let the waiting one resume.
 fn Machine.worker_to_swap_out(self) -> WorkerId? {
+  claim if result is some(worker) { @has_run_longest(worker) }
+
   running = @controller.roster.running
   longest = try running.first_where(worker => @has_run(worker))
   passed_over = running.filter(worker => not @has_run(worker))

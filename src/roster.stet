@@ -64,7 +64,7 @@ pub fn Roster.adjust(edit self, need: Need, frames: Int) -> Move? {
 // Suspends a running worker, to make room for the first in line. `adjust` then resumes that one as
 // it would any other.
 pub fn Roster.swap_out(edit self, worker: WorkerId) {
-  require @running.has(worker)
+  proved require @running.has(worker)
   claim @running == (old @running).filter(other => other != worker)
   claim @suspended.into_list() == (old @suspended).into_list() + [worker]
 
