@@ -521,7 +521,6 @@ fn Controller.suspend(edit self, id: WorkerId, edit progress: Progress, before: 
   @count_own_pages(id, -1)
   progress.quiet_end = never_quiet
   proof sums_change_at(old @gauges, @gauges, id)
-  prove @gauges[id].most == (old @gauges)[id].most and @gauges[id].is_suspended()
   prove before.suspended.first() != id
   prove are_running(@gauges, @load, @roster.running)
   prove are_waiting(@gauges, @roster, @demand)

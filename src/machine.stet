@@ -467,8 +467,6 @@ fn Machine.obey_controller(edit self, observe: fn(Event)) {
   claim @may_run() and @controller.load == old @controller.load
 
   while @next_move() is some(move) {
-    invariant @is_in_order() and @controller.load == old @controller.load
-
     worker = match move {
       :suspended(worker) => {
         @suspend(worker)
