@@ -15,6 +15,10 @@ expect_work() {
 "$PROGRAM" sample --workers 100 --accesses 200000 | "$PROGRAM" run - --frames 1500 --check | expect_work 20000000
 "$PROGRAM" sample --workers 10000 --accesses 100 | "$PROGRAM" run - --frames 5000 --check | expect_work 1000000
 
+# The same two with swaps. In the second, which is cut down, nearly every access brings one.
+"$PROGRAM" sample --workers 100 --accesses 200000 | "$PROGRAM" run - --frames 1500 --check --swap-after 100000 | expect_work 20000000
+"$PROGRAM" sample --workers 3000 --accesses 100 | "$PROGRAM" run - --frames 5000 --check --swap-after 1 | expect_work 300000
+
 # Searching a window of a million pages at each access would take hours.
 awk 'BEGIN { for (i = 0; i < 3000000; i++) print "a:", i % 1500000 }' > wide.txt
 "$PROGRAM" run wide.txt --frames 1000000 --window 1000000 --check | expect_work 3000000

@@ -27,13 +27,27 @@ expect_line '^web-1 +100,000 +208 +88 +135 +119\.8$'
 
 # Check the printed events against the rules: workers return in the order they left, and only when
 # they fit or are alone.
+for swaps in "" "--swap-after 1000" "--swap-after 100000"; do
+  "$PROGRAM" run tour.txt --frames 300 --events $swaps > out
+  awk '
+    $2 == "suspend" { line[left++] = $3 }
+    $2 == "resume" && line[back++] != $3 { print "out of turn: " $0; failed = 1 }
+    $2 == "resume" && $5 > 300 && $5 != $4 { print "does not fit: " $0; failed = 1 }
+    END { exit failed || left == 0 || left != back }
+  ' out
+done
+
+# Swaps shorten the longest suspension, and cost work.
+"$PROGRAM" run tour.txt --frames 300 --swap-after 100000 > out
+expect_line '^longest suspension +0 +100,000$'
+expect_line '^work per 1,000 ticks +106\.3 +293\.7$'
+"$PROGRAM" run tour.txt --frames 300 --swap-after 10000 > out
+expect_line '^work per 1,000 ticks +106\.3 +32\.1$'
+
+# They change nothing if no suspension would last longer.
 "$PROGRAM" run tour.txt --frames 300 --events > out
-awk '
-  $2 == "suspend" { line[left++] = $3 }
-  $2 == "resume" && line[back++] != $3 { print "out of turn: " $0; failed = 1 }
-  $2 == "resume" && $5 > 300 && $5 != $4 { print "does not fit: " $0; failed = 1 }
-  END { exit failed || left == 0 || left != back }
-' out
+expect_line '^longest suspension +0 +794,039$'
+"$PROGRAM" run tour.txt --frames 300 --events --swap-after 794039 | cmp - out
 
 "$PROGRAM" find tour.txt --frames 300 --within 10000 > out
 expect_line ' 10,000: all 12 with unlimited frames, 4 without control, 3 with it\.$'
