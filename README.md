@@ -100,6 +100,27 @@ the workers' own percentiles, and the slowest request of all. It misses when tha
 the limit, and shows `-` after its first miss. Every frame starts empty, so a worker's first request is
 slow even with unlimited frames. With fewer than 100 requests, its p99 is its slowest.
 
+## Taking turns
+Control can shut a worker out for a long time. With `--swap-after N`, for `run` or `find`, the first
+suspended worker is swapped in once it has waited N ticks. The one that has been running longest is
+suspended in its place, and joins the back of the line.
+
+    tmp/main run tmp/tour.txt --frames 300 --swap-after 100000
+
+**A small N costs work, since each swap brings more paging.** It can do worse than no control at all,
+whose rate here is 106.3:
+
+| `--swap-after` | longest suspension | pages read | work per 1,000 ticks |
+|-|-:|-:|-:|
+| none | 794,039 | 3,542 | 382.4 |
+| 300000 | 300,000 | 7,537 | 360.3 |
+| 100000 | 100,000 | 24,645 | 293.7 |
+| 10000 | 10,001 | 371,589 | 32.1 |
+
+A worker that's swapped in still has to fit, or run alone, so a swap may suspend several workers to make
+room. It passes over those that have made no access since they started or resumed, and waits if they're
+all that's running or they leave too little room. So a suspension can last longer than N.
+
 ## Traces
     # 4 and 5 are web-1's own pages, s9 is shared, and ~200 is a pause of 200 ticks.
     web-1: 4 5 s9 ~200 4
@@ -126,10 +147,15 @@ read, and cover the calls that return. src/working_set.stet and src/load.stet de
   any of them holds, once. Each page's count of holders is then exact. In between it may be too low,
   even negative, and serves only as a lower bound. Finishing a worker takes it out of the total, but
   that it's finished at its last access is only tested.
-- **No move is missed.** The controller's bounds are true, and no worker goes past an access that calls
-  for a move until it's made. A suspended worker makes no access.
-- **A worker is suspended** exactly when the sets don't fit and it isn't alone. It resumes only if its
-  set fits or nothing else is running, and only from the front of the line that it joined at the back.
+- **No move that the sets call for is missed.** The controller's bounds are true, and no worker goes past
+  an access that calls for a move until it's made. A suspended worker makes no access.
+- **A worker is suspended** whenever the sets don't fit and it isn't alone, and otherwise only for a swap.
+  Swap or no swap, it resumes only if its set fits or nothing else is running, and only from the front of
+  the line that it joined at the back.
+- **A swap is never early.** It needs `--swap-after`, no other move to be due, and the first in line to
+  have waited N ticks. It suspends the longest-running worker that has made an access since it started or
+  resumed. That goes by the tick and the position that were recorded at each worker's last move. Recording
+  those, that a swap is never late, and that the waiting worker resumes at the same tick are only tested.
 - **Tracking an access allocates nothing** during a replay, and at most 512 are tracked at once.
 - **Useful work, paging wait and idleness add up to the clock,** and a tick goes to the use that's
   named. Useful work equals the accesses made. A wait is paging while the disk is busy, and then idle,
@@ -155,8 +181,10 @@ The rest is only tested:
   compared with making them all, at every number of frames on small traces.
 - The frames, the disk, the order of turns, the peak total, the figures in an event, and that a replay
   makes every access and ends. Those are compared on generated traces with a model that steps a tick at
-  a time, and with src/plain/, which is the program as it was before it was tuned, with timesheets added.
-  Only tests use that, apart from its frames, which `--check` does.
+  a time, and with src/plain/, which is the program as it was before it was tuned, with timesheets and
+  swaps added. Only tests use that, apart from its frames, which `--check` does.
+- Swaps are compared with both too. src/swaps.tests checks that `--swap-after N` changes nothing in a replay
+  whose suspensions all end within N ticks, and no figure without control or with unlimited frames.
 - The counts at each checkpoint are compared with both too, and the judged tick and the number that fit
   with the model.
 - Each request's time and each worker's kinds of tick are compared with both, and `--within`'s cells and
@@ -181,6 +209,9 @@ These are for one shared 4-core machine, whose times vary by a quarter or more.
 way without control never misses, since it then replays all that thrashing: about 40 s for the first
 load, and 9 s for the second. `--requests` adds about 15% to a `run`. Both keep 8 bytes or so for each
 request of a replay.
+
+Each swap takes a few microseconds, or more with thousands of workers. `--swap-after 100000` adds little to
+the first `run`. With 1000, swaps come nearly as often as accesses, and it takes minutes.
 
 Reading works out once when each page is next used (src/codes.stet) and how each working set changes
 (src/history.stet). A replay then costs time for each turn and each fault, and seldom for an access

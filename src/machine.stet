@@ -198,7 +198,7 @@ fn Machine.new(
 fn Machine.run_to(edit self, deadline: Int?, observe: fn(Event)) {
   proved require @may_run()
 
-  // Whenever it stops, no suspension or resumption is overdue.
+  // Whenever it stops, no suspension or resumption that the sets call for is overdue.
   claim if succeeds {
     @may_run() and not @controller.is_move_due(positions_of(@progress))
   }
