@@ -139,37 +139,36 @@ all that's running or they leave too little room. So a suspension can last longe
 NOTES.md has the finer points, and the choices that the spec left open.
 
 ## What's proved
-These are proved of the code that runs. They start from each worker's pages and window as they've been
-read, and cover the calls that return. src/working_set.stet and src/load.stet define their terms.
-- **A working set is exactly its window's pages.** That covers the count of its own pages, which shared
-  pages it has, and the peak and the sum of sizes that `measure` works from.
-- **A move is decided on the real total:** the running workers' own pages, and each shared page that
-  any of them holds, once. Each page's count of holders is then exact. In between it may be too low,
-  even negative, and serves only as a lower bound. Finishing a worker takes it out of the total, but
-  that it's finished at its last access is only tested.
-- **No move that the sets call for is missed.** The controller's bounds are true, and no worker goes past
-  an access that calls for a move until it's made. A suspended worker makes no access.
-- **A worker is suspended** whenever the sets don't fit and it isn't alone, and otherwise only for a swap.
-  Swap or no swap, it resumes only if its set fits or nothing else is running, and only from the front of
-  the line that it joined at the back.
-- **A swap is never early.** It needs `--swap-after`, no other move to be due, and the first in line to
-  have waited N ticks. It suspends the longest-running worker that has made an access since it started or
-  resumed. That goes by the tick and the position that were recorded at each worker's last move. Recording
-  those, that a swap is never late, and that the waiting worker resumes at the same tick are only tested.
-- **Tracking an access allocates nothing** during a replay, and at most 512 are tracked at once.
-- **Useful work, paging wait and idleness add up to the clock,** and a tick goes to the use that's
-  named. Useful work equals the accesses made. A wait is paging while the disk is busy, and then idle,
-  except that the loop for turns that fault one after another is only proved to charge no idleness.
-- **A row that fits loses no more than `--loss` at any checkpoint,** given the replays' counts there. It's
-  judged at a checkpoint with the greatest loss, and the number that fit stops just before the first row
-  that loses too much. Finding the checkpoints and their counts, and breaking ties, are only tested.
+These are proved of the code that runs. Reading the traces, passing on the options, printing the results,
+and that a replay reaches its end are only tested. src/working_set.stet and src/load.stet define the terms.
+- **A working set is exactly the pages in its window.** That includes the peak that `measure` shows, and the
+  sum behind its mean.
+- **Whether the sets fit is decided on their real total:** the running workers' own pages, and each shared
+  page that any of them holds, once. A finished worker leaves the total. That a worker finishes at its last
+  access is only tested.
+- **Control suspends a worker whenever the sets don't fit and more than one is running,** and otherwise only
+  for a swap. A suspended worker makes no access.
+- **Workers return in the order they left,** and only if their set fits or nothing else is running. That
+  holds for swaps too.
+- **Control acts at once.** When the sets call for a suspension or a resumption, it comes before any other
+  access.
+- **A swap is never early.** It comes only when swaps are on, no other move is due, and the first in line has
+  waited N ticks. It suspends the longest-running worker that has made an access since it started or resumed.
+  This relies on a record of each worker's last move, which is only tested. So is the rest of a swap: whether
+  it can make enough room, that it's never late, and that the waiting worker resumes at the same tick.
+- **Tracking an access allocates no memory** during a replay. That it takes constant time is only tested.
+- **Useful work, paging wait and idleness add up to the clock,** and useful work equals the accesses made.
+  That each of the other ticks is paging wait just when the disk is busy is partly proved, and otherwise tested.
+- **A row that fits loses no more than `--loss` at any checkpoint.** A row is judged where its loss is
+  greatest, and the number that fit stops just before the first row that loses too much. Finding the
+  checkpoints, counting the work done by each, and breaking ties are only tested.
 - **A worker's five kinds of tick add up to its finish, and so do its request times and paused ticks.**
-  That it's the real finish, and that each run, pause, fault and move is recorded at its real tick, are
+  That it's the real finish, and that each access, pause, fault and move is recorded at its real tick, are
   only tested.
-- **A percentile is the least time that enough of a worker's requests don't exceed.** A cell of `--within`
-  is within a limit exactly when each worker that was timed for it has enough of its requests within
-  that limit, and a way's number stops just before its first cell that's over. That row n is a replay of
-  the first n workers in that way, and where the table ends, are only tested.
+- **A percentile is the least time that enough of a worker's requests don't exceed.** With `--within`, a row
+  is in time exactly when every worker has enough of its requests within the limit, and each way's number of
+  workers stops just before its first miss. That row n replays the first n workers in that way, and where
+  the table ends, are only tested.
 
 ## What's checked or tested
 That each access is its worker's next, on a page that's in a frame, isn't proved. It's checked at each
