@@ -52,3 +52,69 @@ README.md or NOTES.md names each of these, so they aren't counted as bugs.
 4. **A calm stretch before a rush hides the thrashing.** At 300 frames, `find` says that the server bears 4 of
    tour.txt's workers. Begin each trace with 2,500,000 accesses to its page 0, and it says "No thrashing, up to the
    12 workers", though the rush is the same. README.md warns of this, but the output doesn't.
+
+## 2027-01-08, at 8e8a22a (a second look, at the same code)
+No wrong figure, panic or lost input was found. There are three small bugs, all where the program costs more
+than README.md's "Speed" says, and four more gaps for the owner. tour.txt is as above.
+
+### What was tried
+- About 3,900 generated cases were compared with a new model, written apart from the first review's. All agreed on
+  `measure`, on `run`'s events, figures and request times, and on `find`'s rows where there were under 7 workers.
+  They had from thousands to millions of accesses, in phases of loops, sweeps, drift and random use. Page counts,
+  page numbers and windows lay around the limits of the 16-bit codes. Some had tabs, form feeds, leading zeros,
+  comments or interleaved lines. About 140 ran under valgrind, which offers no AVX-512.
+- 500 files with a line end, a comment, a byte-order mark or a bad line at the edge of a piece, also piped in.
+- Input from a terminal, a socket, a FIFO that stalls, a non-blocking pipe and a file that's partly read already.
+  Output to a slow non-blocking pipe. One core, extreme seeds, and sizes of 2^63 − 1.
+- Without `--swap-after`, README.md's first load prints what it did at f3af72a, before that ticket, and as fast.
+- Memory, `find` with thousands of workers, and frames right at the total of large shared sets. That last gave at
+  most 1,287 suspensions and 3.4 s for 16 million accesses.
+
+### Bugs
+1. **`--events` keeps about 320 bytes for each event, so a run that needs 55 MB takes 4.3 GB.**
+
+       tmp/main sample --workers 100 --accesses 200000 > tmp/sale.txt
+       tmp/main run tmp/sale.txt --frames 1500 --swap-after 10000 --events > /dev/null
+
+   README.md says that memory is "a little over two bytes an access", and its exceptions don't include events.
+   These 20 million accesses took 55 MB without `--events`, and 4,277 MB with it, for 13.3 million lines. At that
+   rate README.md's first load, which is five times as long, would need over 20 GB. That wasn't run.
+2. **A few thousand shared pages take several times the memory that README.md says.**
+
+       awk 'BEGIN { srand(1); for (i = 0; i < 20000000; i++)
+         print "w" int(i / 5000000) ": s" int(rand() * 50000) }' > tmp/spread.txt
+       tmp/main measure tmp/spread.txt
+
+   The window is the default, there are no pauses, and there aren't "hundreds of thousands of pages". So by
+   README.md this should take about 60 MB, as it does with 50 in place of 50000. It took 326 MB, or 16 bytes an
+   access, and 160 MB with 5000. `run` took the same.
+3. **With thousands of workers, `find` grows faster than "their square".**
+
+       tmp/main sample --workers 16000 --accesses 1 | tmp/main find - --frames 1000000
+
+   With 2,000 workers this took 0.45 s, so by README.md 16,000 should take about 30 s. It took 110 s, and each
+   doubling took 5 to 7 times as long. Few servers have so many workers, so a true estimate may be enough.
+
+### Gaps, for the owner to decide
+Each follows a rule in README.md or NOTES.md, so they aren't counted as bugs.
+1. **One busy worker with a small set hides the others' thrashing.**
+
+       (yes 'bg: 0 0 0 0 0 0 0 0 0 0' | head -n 1200000; cat tmp/tour.txt) | tmp/main find - --frames 300
+
+   It says "No thrashing, up to the 13 workers", where tour.txt alone bears 4. Yet by `run --requests`, web-1
+   finishes at tick 24,656,439 without control, against 1,485,429 with ample frames. bg takes the ticks that the
+   others spend waiting for the disk, so little work is lost in all. Unlike the first review's calm stretch, this
+   happens during the rush, so README.md's advice to trace just the rush doesn't help. Nor does `--within`: bg has
+   no pauses, so it's one long request, and with 10000 every way misses at row 1. Should each worker's loss count?
+2. **`find` can show control as free when it isn't,** since the judged tick is chosen without looking at control.
+
+       (yes 'boot: 0' | head -n 100000; cat tmp/tour.txt) > tmp/boot.txt
+       tmp/main find tmp/boot.txt --frames 1000 --window 100000
+
+   It says "999.6 without control, 999.6 with it", judged at tick 274,556 of over 1,300,000. With the same options,
+   `run` gives 979.7 without control and 804.1 with it, and a suspension of 209,969 ticks.
+3. **`--within`'s last line can recommend control that shuts workers out.** On tour.txt, `--frames 300 --within
+   10000 --percentile 90` ends "4 without control, all 12 with it", though one request then takes 2,385,295 ticks.
+   README.md warns of this, and the `slowest` column shows it, but that line doesn't.
+4. **If lines end in a carriage return alone, a comment silently drops the rest of the file.**
+   `printf 'a: 1 2 # first\rb: 1 2\rc: 1 2\r' | tmp/main measure -` lists only a. Such files are rare.
