@@ -678,6 +678,24 @@ test "bad traces exit with 1, and a missing file with 2" with scenarios {
   })
 }
 
+test "a comment that goes on after a carriage return is refused" with scenarios {
+  command = each("measure -", "run - --frames 9", "find - --frames 9")
+  with_tool(() => {
+    expect run_command(command, input: "a: 1 2 # first\rb: 1 2\rc: 1 2\r")
+      == refused(1, "line 1: a comment goes on after a carriage return, which doesn't end a line")
+  })
+}
+
+test "other carriage returns are blanks" with scenarios {
+  expected = """
+    worker  accesses  pages  shared  peak set  mean set
+    a              2      2       0         2       1.5
+    b              1      1       0         1       1.0
+    """
+
+  expect_printed("measure -", "a: 1\r2 # first\r \r\nb: 1 # last\r", expected)
+}
+
 test "a reader that goes away ends the tool with 141" with scenarios {
   with_tool(() => {
     process = start_command("measure two")
