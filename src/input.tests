@@ -77,7 +77,7 @@ fn any_traces(edit rng: random.Rng) -> List<u8> {
       text.add(one_of(edit rng, [" ", " ", " ", " ", " ", " ", "  ", "\t", "\r", "\u{c}"]))
     }
 
-    text.add(one_of(edit rng, ["\n", "7\n", "7\r\n", "7# 8 x\n", "\n\n", "\n # a: 1\n"]))
+    text.add(one_of(edit rng, ["\n", "7\n", "7\r\n", "7# 8 x\n", "\n\n", "\n # a: 1\n", "#\r \n"]))
   }
 
   text.truncate(text.size - rng.below(2))
@@ -127,4 +127,40 @@ test "files that are joined are read as their lines are, whichever have a mark" 
     expect reading("joined", piece_size) == expected
     expect reading(none, piece_size) == expected
   }
+}
+
+// This uses no model of a comment, so it can't share a mistake with one.
+test "whatever ends the lines, every worker is read or the traces are refused" (seed: Int) {
+  var rng = random.new(seed), text = "", lines = ""
+  for worker in 0..rng.between(1, 6) {
+    steps = one_of(edit rng, ["w{worker}: 1 s2", "w{worker}: ~3 1 ", "", " "])
+    line = steps + one_of(edit rng, ["", "#", "# note", "# a: 1 # b"])
+    text.add(line + one_of(edit rng, ["\n", "\r\n", "\r", "\r\r", "\r \t\u{c}\r\n"]))
+    lines.add("{line}\n")
+  }
+
+  Fs.files["mixed"] = text.bytes
+  result = reading("mixed", 4 << rng.below(6))
+  if result != plain_reading(lines) {
+    // Only a carriage return that really ends a line is a reason to refuse them.
+    number = result.trim_prefix("line ").cut(':').0.to_int()
+    expect number is some(line) and text.lines()[line - 1].trim().has('\r')
+  }
+}
+
+test "a comment is refused just when more than blanks follow a carriage return in it" {
+  (comment, is_refused) = each(
+    ("#\rb: 1", true),
+    ("# x\r \r\t#", true),
+    ("#\r\u{b}", true),
+    ("#\r\u{feff}", true),
+    ("# x\r", false),
+    ("# x\r \t\u{c}\r", false),
+  )
+
+  // It outranks another mistake in its line, which it may explain.
+  steps = each("", "a: 1\r2 ", "a: 1\rb: 2")
+  text = "a: 1 # x\r\n{steps}{comment}{each("", "\n", "\nc: 1\n")}"
+  expect plain_reading(text).starts_with("line 2: a comment goes on") == is_refused
+  expect_same_reading(text, each(4, 16, 1000))
 }

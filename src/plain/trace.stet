@@ -31,6 +31,7 @@ pub table Problem | message: Str {
   bad_step        | "expected a page (7), a shared page (s7) or a pause (~7), below 2^63"
   pause_too_long  | "these pauses add up to 2^63 ticks or more"
   too_many_pages  | "there are 2^32 different pages or more"
+  hidden_line     | "a comment goes on after a carriage return, which doesn't end a line"
 }
 
 pub type Invalid = line(number: Int, problem: Problem) | no_workers | no_accesses(name: Text)
@@ -60,7 +61,11 @@ pub fn Parser.new() -> Parser {
 
 pub fn Parser.add_line(edit self, line: [u8]) {
   @line_number += 1
-  (content, _comment) = line.cut('#')
+  (content, comment) = line.cut('#')
+  if comment?.cut('\r') is some((_, some(rest))) and not rest.all(byte => byte.is_space()) {
+    fail Invalid.line(@line_number, :hidden_line)
+  }
+
   if content.trim().is_empty() { return }
   @add_steps(content) catch problem { fail Invalid.line(@line_number, problem) }
 }
