@@ -65,8 +65,10 @@
 - A rate below 1 is rounded from its exact value, and a half goes up, so 0.145 shows as 0.15.
 - The peak total includes the page of a worker's last access. With control, it leaves out any total
   that calls for a suspension, so it only passes the frames when a worker runs alone.
-- A line ends at a line feed, and a carriage return alone is a blank. Byte-order marks at the start of
-  any line are skipped, so files can be joined. Names are otherwise compared byte for byte.
+- A line ends at a line feed, and a carriage return alone is a blank. But a comment is refused if
+  anything but blanks follows a carriage return in it. That's reported ahead of any other mistake in its line.
+- Byte-order marks at the start of any line are skipped, so files can be joined. Names are otherwise
+  compared byte for byte.
 - A file that's written to while it's read, even at its end, is refused with the exit code 2. One that's
   replaced by a rename is read as it was. To read a file that's still growing, pipe it in.
 - Pauses divide a worker's accesses into requests. Adjacent pauses are one, even on different lines, and

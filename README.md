@@ -127,6 +127,9 @@ all that's running or they leave too little room. So a suspension can last longe
     web-2: s9 4 4
     web-1: 5 6    # A worker's later lines carry on its trace.
 
+Lines end in LF or CR LF. A comment that goes on after a lone carriage return is refused, since it may
+hide other lines.
+
 ## The server
 - One processor takes the ready workers in turn, for up to `--quantum` accesses of one tick each.
 - A page that isn't in one of the `--frames` joins the disk's queue, takes `--read-ticks` to read, and

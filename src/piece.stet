@@ -7,6 +7,7 @@ pub table Problem | message: Str {
   bad_step        | "expected a page (7), a shared page (s7) or a pause (~7), below 2^63"
   pause_too_long  | "these pauses add up to 2^63 ticks or more"
   too_many_pages  | "there are 2^32 different pages or more"
+  hidden_line     | "a comment goes on after a carriage return, which doesn't end a line"
 }
 
 // A page as the file names it: twice its number, and one more if it's shared.
@@ -33,15 +34,23 @@ pub fn Piece.new(text: [u8]) -> Piece {
   piece.slots.reserve(text.size / 3)
   while start < text.size and piece.problem is none {
     content_end = start + text[start..].find_in_or_end(line_or_comment_end)
+    line_end = content_end + text[content_end..].find_or_end('\n')
     piece.line_count += 1
-    piece.add_line(text, start, content_end, edit scanner) catch problem { piece.problem = problem }
+    if hides_a_line(text[content_end..line_end]) {
+      piece.problem = :hidden_line
+    } else {
+      piece.add_line(text, start, content_end, edit scanner) catch problem {
+        piece.problem = problem
+      }
+    }
+
     if edit piece.passages.last() is some(passage) {
       passage.slots_end = piece.slots.size
       passage.long_names_end = piece.long_names.size
       passage.pauses_end = piece.pauses.size
     }
 
-    start = content_end + text[content_end..].find_or_end('\n') + 1
+    start = line_end + 1
   }
 
   piece.short_shared_end = short_shared_end(piece.slots)
@@ -49,6 +58,9 @@ pub fn Piece.new(text: [u8]) -> Piece {
 }
 
 const line_or_comment_end = ascii_set("\n#")
+
+// In a file whose lines end in carriage returns alone, a comment would take in all that follows.
+fn hides_a_line(comment: [u8]) -> Bool { comment.trim_end().has('\r') }
 
 fn Piece.add_line(edit self, text: [u8], start: Size, end: Size, edit scanner: Scanner) {
   content = skip_blanks_and_marks(text[start..end])
