@@ -324,6 +324,20 @@ test "find shows the rates of a server with a slow disk" with scenarios {
   expect_printed("find - --frames 1 --read-ticks 50000", input, expected)
 }
 
+test "find shows a loss with enough decimals to read as over the limit" with scenarios {
+  expected = """
+    workers  sets  until  ideal  no control             rate  control                rate
+    ── thrashing begins ─────────────────────────────────────────────────────────────────
+          1     2    251  832.7  ███████████████░░░░░  749.0  ███████████████░░░░░  749.0
+    {legend}
+
+    No worker fits. With 1, paging costs 10.05% of the work.
+    Work per 1,000 ticks with 1 worker: 749.0 without control, 749.0 with it.
+    """
+
+  expect_printed("find - --frames 1 --read-ticks 21", "a: 1 2{" 1".repeat(207)}\n", expected)
+}
+
 test "find shows each way's request times up to its first miss" with scenarios {
   input = ["a", "b", "c", "d", "e"]
     .map(name => "{name}: 1 2 3 1 2 3 ~4 1 2 3 1 2 3 ~4 1 2 3 1 2 3\n")

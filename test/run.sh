@@ -60,6 +60,10 @@ expect_line '^web-6 +248 +456 +1,593 +2,385,295 +100,000 +627,902 +2,319,247 '
 expect_line '^No thrashing'
 expect_line ' 5,000: 12 with unlimited frames, 12 without control, 12 with it\.$'
 
+# Even a tiny loss reads as over the limit.
+"$PROGRAM" sample --workers 64 --accesses 500000 | "$PROGRAM" find - --frames 2000 --loss 0 > out
+expect_line 'With 32, paging costs 0\.03% of the work'
+
 code=0
 "$PROGRAM" measure missing 2> out || code=$?
 [ "$code" = 2 ]
