@@ -1,5 +1,6 @@
 import random
 import ./fixtures { ledger_of }
+import ./sweep { Checkpoint }
 
 fn rate_of(work: Int, ticks: Int) -> Text { work_rate(ledger_of(work, ticks - work, 0)) }
 
@@ -33,5 +34,45 @@ test "a rate of any size reads back as the real one, to two significant digits" 
     real = 1000 * i128(work) * 10.pow(fraction.size)
     error = (i128(digits) * ticks - real).abs()
     expect (if real < 10 * i128(ticks) { 20 } else { 2 }) * error <= ticks
+  }
+}
+
+fn loss_shown(undone: Int, ideal: Int, _allowed_loss: Int) -> Text {
+  real = ledger_of(ideal - undone, undone, 0)
+  judged = Checkpoint { unlimited: ledger_of(ideal, 0, 0), uncontrolled: real, controlled: real }
+  text = verdict([Trial { workers: 1, peak_total: 1, judged }], 0)
+  text.trim_prefix("No worker fits. With 1, paging costs ").cut('%').0
+}
+
+test loss_shown {
+  2, 3, 10              => "66.7"
+  1, 1, 99              => "100.0"
+  201, 2000, 10         => "10.1"
+  21, 209, 10           => "10.05"
+  1, 2000, 0            => "0.1"
+  1, 2001, 0            => "0.05"
+  29, 2000, 0           => "1.5"
+  1, Int.max_value(), 0 => "0.00000000000000001"
+}
+
+test "a loss is rounded to the fewest decimals that read as over the limit" (seed: Int) {
+  var rng = random.new(seed)
+  for _ in 0..100 {
+    (ideal, allowed_loss) = (1 + rng.below(Int.max_value() >> rng.below(63)), rng.below(100))
+    borne = Int(i128(ideal) * allowed_loss / 100)
+    undone = borne + 1 + rng.below(max((ideal - borne) >> rng.below(63), 1))
+    (whole, some(fraction)) =
+      loss_shown(undone, ideal, allowed_loss).cut('.') else panic("a loss has a point")
+
+    // This is long division.
+    var digits = 100 * i128(undone) / ideal, rest = 100 * i128(undone) % ideal
+    var limit = i128(allowed_loss)
+    for places in 1..=fraction.size {
+      (digits, rest, limit) = (10 * digits + 10 * rest / ideal, 10 * rest % ideal, 10 * limit)
+      expect (digits + Int(2 * rest >= ideal) > limit) == (places == fraction.size)
+    }
+
+    expect i128.parse("{whole}{fraction}") == digits + Int(2 * rest >= ideal)
+    expect not fraction.is_empty()
   }
 }
