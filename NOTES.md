@@ -28,6 +28,7 @@
 14. With `--swap-after N`, no worker is swapped in before it has waited N ticks.
 15. If no suspension in a replay lasts over N ticks without `--swap-after N`, the option changes nothing in it.
 16. The figures without control, and those with unlimited frames, never depend on `--swap-after`.
+17. A printed loss always reads as over `--loss`.
 
 ## Other rules
 - Suspending, resuming and finishing aren't tracking, and needn't take constant time. A suspension has

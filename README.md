@@ -36,7 +36,8 @@ Row n replays the file's first n workers. Its checkpoints are the ticks at which
 with unlimited frames. The loss at a checkpoint is (U − R) / U, where U is the accesses that they've all
 completed by then with unlimited frames, and R those with the real frames and no control. The row is
 judged where the loss is greatest. A tie goes to the highest ideal rate, and then to the latest tick.
-Thrashing begins at the first row whose judged loss is over 10% (`--loss`).
+Thrashing begins at the first row whose judged loss is over 10% (`--loss`). A loss is shown with one decimal,
+or the fewest more that make it read as over that limit. It's rounded from its exact value, and a half goes up.
 
 The rates and bars run from the start to the judged tick, and `sets` covers the whole replay with
 unlimited frames. Control can cost work too, as in row 4, where the sets overflow by a little and a whole

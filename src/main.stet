@@ -9,12 +9,13 @@ import ./frames { FrameCount }
 import ./history { Window }
 import ./input { load }
 import ./ledger
+import ./loss { Percent }
 import ./machine { Event, Quantum, Server, SwapTicks }
 import ./percentile { Percentile }
 import ./promise { Promise }
 import ./report
 import ./sample
-import ./sweep { Percent }
+import ./sweep
 import ./trace { Workload }
 
 const default_window = 2000
@@ -110,7 +111,7 @@ fn print_run(workload: Workload, server: Server, options: RunOptions) {
 fn print_sweep(workload: Workload, server: Server, options: FindOptions) {
   trials = sweep.trials(workload, server)
   fit = sweep.workers_that_fit(trials, options.loss)
-  var text = "{chart.draw(trials, fit)}\n{report.verdict(trials, fit)}"
+  var text = "{chart.draw(trials, fit)}\n{report.verdict(trials, fit, options.loss)}"
 
   // These replays may be refused too, so nothing is printed until they're done.
   if options.within is some(within) {

@@ -2,6 +2,7 @@
 import parallel
 import unicode
 import ./ledger { Ledger }
+import ./loss { Percent }
 import ./machine { Event, Outcome }
 import ./percentile { Percentile, SortedTimes }
 import ./promise { Cell, Promise, Ways }
@@ -98,12 +99,12 @@ pub fn timesheets(workload: Workload, sheets: [Timesheet], percent: Percentile) 
   labeled_table(rows)
 }
 
-pub fn verdict(trials: [Trial], fit: Size) -> Text {
+pub fn verdict(trials: [Trial], fit: Size, allowed_loss: Percent) -> Text {
   var text = "No thrashing, up to the {workers(fit)} in the traces.\n"
   if trials.get(fit) is some(first) {
     text = if fit == 0 { "No worker fits." } else { "The server bears {workers(fit)}." }
-    loss = first.judged.loss()
-    text.add(" With {first.workers}, paging costs {loss.to_fixed(1)}% of the work.\n")
+    loss = first.judged.loss().rounded(allowed_loss)
+    text.add(" With {first.workers}, paging costs {loss.text()}% of the work.\n")
   }
 
   last = trials[trials.size - 1]

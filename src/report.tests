@@ -37,10 +37,10 @@ test "a rate of any size reads back as the real one, to two significant digits" 
   }
 }
 
-fn loss_shown(undone: Int, ideal: Int, _allowed_loss: Int) -> Text {
+fn loss_shown(undone: Int, ideal: Int, allowed_loss: Percent) -> Text {
   real = ledger_of(ideal - undone, undone, 0)
   judged = Checkpoint { unlimited: ledger_of(ideal, 0, 0), uncontrolled: real, controlled: real }
-  text = verdict([Trial { workers: 1, peak_total: 1, judged }], 0)
+  text = verdict([Trial { workers: 1, peak_total: 1, judged }], 0, allowed_loss)
   text.trim_prefix("No worker fits. With 1, paging costs ").cut('%').0
 }
 

@@ -1,10 +1,9 @@
 // Replays the first worker, then the first two, and so on, to find where thrashing begins.
 import parallel
 import ./ledger { Ledger }
+import ./loss { Loss, Percent }
 import ./machine { Outcome, Server }
 import ./trace { Workload, page_count }
-
-pub type Percent = Int where 0 <= it <= 99
 
 // The three replays' ticks, as one of the workers finishes with unlimited frames. The real server
 // gets no longer than that. Left to finish too, it would be charged for the idle time around its
@@ -107,14 +106,7 @@ fn Checkpoint.is_worse_than(self, other: Checkpoint) -> Bool {
   @unlimited.now > other.unlimited.now
 }
 
-fn Checkpoint.is_overwhelmed(self, allowed_loss: Percent) -> Bool {
-  100 * i128(@uncontrolled.work) < (100 - i128(allowed_loss)) * i128(@unlimited.work)
-}
-
-// Returns the percentage of the work that's left undone for lack of frames.
-pub fn Checkpoint.loss(self) -> F64 {
-  100.0 * (1.0 - F64(@uncontrolled.work) / F64(@unlimited.work))
-}
+pub fn Checkpoint.loss(self) -> Loss { Loss { real: @uncontrolled.work, ideal: @unlimited.work } }
 
 // Returns how many trials come before the first that paging overwhelms.
 pub fn workers_that_fit(all: [Trial], allowed_loss: Percent) -> Size {
@@ -122,7 +114,7 @@ pub fn workers_that_fit(all: [Trial], allowed_loss: Percent) -> Size {
   claim every at in 0..result { keeps_up(all[at].judged, allowed_loss) }
   claim result == all.size or not keeps_up(all[result].judged, allowed_loss)
 
-  all.find_where(trial => trial.judged.is_overwhelmed(allowed_loss)) else all.size
+  all.find_where(trial => trial.judged.loss().is_over(allowed_loss)) else all.size
 }
 
 // The work that's left undone is at most the allowed share of it all.

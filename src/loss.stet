@@ -1,0 +1,36 @@
+// The share of some work that's left undone for lack of frames. It's kept as a fraction, so that
+// it's compared and rounded exactly.
+
+pub type Percent = Int where 0 <= it <= 99
+
+// The accesses that were made with the real frames, and with unlimited ones.
+pub data Loss { real: Int, ideal: Int } where ideal > 0
+
+pub fn Loss.is_over(self, allowed: Percent) -> Bool {
+  100 * i128(@real) < (100 - i128(allowed)) * i128(@ideal)
+}
+
+// A percentage of `units / scale`, where the scale is a power of ten.
+pub data Rounded { units: i128, scale: i128 }
+
+// Rounds it to one decimal, or the fewest more that leave it over what's allowed. A half goes up.
+pub fn Loss.rounded(self, allowed: Percent) -> Rounded {
+  require @is_over(allowed)
+
+  // It reads as over what's allowed, and is within half a unit of the exact loss.
+  claim result.units > allowed * result.scale
+  claim -@ideal < 2 * (result.units * @ideal - 100 * (@ideal - @real) * result.scale) <= @ideal
+
+  undone = 100 * (i128(@ideal) - @real)
+  var scale = i128(10)
+  loop {
+    units = undone.mul_div(scale, @ideal, :half_up) else panic("19 decimals are enough")
+    if units > allowed * scale { return Rounded { units, scale } }
+    scale *= 10
+  }
+}
+
+pub fn Rounded.text(self) -> Text {
+  decimals = (@units % @scale).text().pad_start(@scale.text().size - 1, '0')
+  "{@units / @scale}.{decimals}"
+}
