@@ -324,6 +324,43 @@ test "find shows the rates of a server with a slow disk" with scenarios {
   expect_printed("find - --frames 1 --read-ticks 50000", input, expected)
 }
 
+test "find names a worker whose thrashing a busy one hides" with scenarios {
+  input = "bg:{" 0".repeat(200)}\na:{four_loops}\nb:{four_loops}\n"
+  expected = """
+    workers  sets  until  ideal  no control             rate  control                rate
+          1     1    205  975.6  ████████████████████  975.6  ████████████████████  975.6
+          2     4    217  977.0  ████████████████████  977.0  ████████████████████  977.0
+          3     7    229  978.2  ████████████████████  978.2  ████████████████████  978.2
+    {legend}
+
+    No thrashing, up to the 3 workers in the traces.
+    But with 3 workers, paging costs a 58.3% of its own work.
+    Work per 1,000 ticks with 3 workers: 978.2 without control, 978.2 with it.
+    """
+
+  expect_printed("find - --frames 5 --read-ticks 5 --quantum 2 --window 3", input, expected)
+}
+
+test "find names it after the verdict, even if a later row thrashes" with scenarios {
+  command = "find - --frames 4 --read-ticks 3 --quantum 2 --window 3 --loss 25"
+  input = "a: 2 1 3 1 1 3 2 3\nb: 2 3 3 3 2 3 3\nc: 2 2 2 3 3 3 1\nd: 3 2 3 1 1 3 1 1 2 2\n"
+  expected = """
+    workers  sets  until  ideal  no control             rate  control                rate
+          1     3     17  470.6  █████████░░░░░░░░░░░  470.6  █████████░░░░░░░░░░░  470.6
+          2     5     24  625.0  ███████████░░░░░░░░░  541.7  ███████████░░░░░░░░░  541.7
+          3     6     30  700.0  ████████████░░░░░░░░  600.0  ███████████░░░░░░░░░  533.3
+    ── thrashing begins ─────────────────────────────────────────────────────────────────
+          4     7     43  744.2  ██████████░░░░░░░░░░  488.4  █████████░░░░░░░░░░░  465.1
+    {legend}
+
+    The server bears 3 workers. With 4, paging costs 34.4% of the work.
+    But with 3 workers, paging costs b 42.9% of its own work.
+    Work per 1,000 ticks with 4 workers: 488.4 without control, 465.1 with it.
+    """
+
+  expect_printed(command, input, expected)
+}
+
 test "find shows a loss with enough decimals to read as over the limit" with scenarios {
   expected = """
     workers  sets  until  ideal  no control             rate  control                rate

@@ -19,6 +19,11 @@ expect_line '^The server bears 5 workers\.'
 "$PROGRAM" find long.txt --frames 300 > out
 expect_line '^The server bears 4 workers\.'
 
+# A busy worker hides it from the verdict, but not from the line after.
+(yes 'bg: 0 0 0 0 0 0 0 0 0 0' | head -n 1200000; cat tour.txt) | "$PROGRAM" find - --frames 300 > out
+expect_line '^No thrashing, up to the 13 workers'
+expect_line '^But with 6 workers, paging costs web-5 91\.1% of its own work\.$'
+
 "$PROGRAM" run tour.txt --frames 100 --read-ticks 100000 > out
 expect_line '^work per 1,000 ticks +0\.014 +0\.12$'
 
