@@ -1,6 +1,7 @@
 // These tests run the real main on a simulated machine.
 import sim
 import server/scenarios { CommandResult, main_host, run_command, start_command, write_file }
+import ./model { any_shortfalls }
 
 const two_workers = "ann: 1 2 s1 1 2 s1 ~4 1 2\nbob: s1 1 2 s1 1 2\n"
 const four_loops = " 1 2 3 1 2 3 1 2 3 1 2 3"
@@ -359,6 +360,50 @@ test "find names it after the verdict, even if a later row thrashes" with scenar
     """
 
   expect_printed(command, input, expected)
+}
+
+// Compares the line about a worker's own loss with the model's, at limits on both sides of each
+// row's greatest. Returns how often there was such a line.
+fn check_own_losses(seed: Int, has_swaps: Bool) -> Int {
+  (input, server, rows) = any_shortfalls(seed, has_swaps)
+  command = "find - --frames {server.frames} --read-ticks {server.read_ticks} "
+    + "--quantum {server.quantum} --window {server.window}"
+    + (server.swap_after.map(ticks => " --swap-after {ticks}") else "")
+
+  // The counts are so small that floats keep the order and the ties of these fractions.
+  losses = rows.map(row => row.map(own => F64(100 * own.unmade) / F64(own.accesses)))
+  edges = rows.map(row => row.map(own => (100 * own.unmade).ceil_div(own.accesses)).max() else 0)
+  var warnings = 0
+  for limit in Set.of(edges.flat_map(edge => [edge - 1, edge]).filter(limit => 0 <= limit <= 99)) {
+    lines =
+      run_command("{command} --loss {limit}", input: input).stdout.lines().map(line => "{line}")
+    fit = (lines.find_where(line => line.contains("thrashing begins")) else rows.size + 1) - 1
+    at = losses[..fit].find_where(row => row.any(loss => loss > F64(limit))) else {
+      expect not lines.any(line => line.starts_with("But with"))
+      continue
+    }
+
+    worker = losses[at].find_where(loss => losses[at].all(other => other <= loss))
+      else panic("a row has a worker")
+    shown = lines[lines.size - 2].strip_prefix("But with {at + 1} workers, paging costs w{worker} ")
+      ?.strip_suffix("% of its own work.")
+      ?.to_float()
+    expect shown is some(loss) and loss > F64(limit) and (loss - losses[at][worker]).abs() < 0.0501
+    warnings += 1
+  }
+
+  warnings
+}
+
+test "no worker in a row that's borne loses too much without a warning" (seed: Int) with scenarios {
+  has_swaps = each(false, true)
+  with_tool(() => { _ = check_own_losses(seed, has_swaps) })
+}
+
+test "those cases have many warnings" with scenarios {
+  with_tool(() => {
+    expect List.filled_by(40, seed => check_own_losses(seed, false)).count(count => count > 0) > 10
+  })
 }
 
 test "find shows a loss with enough decimals to read as over the limit" with scenarios {

@@ -466,3 +466,25 @@ test "a way goes on until some worker has too few requests in time" (seed: Int, 
     expect way == cells.first_items((miss else rows.size) + 1)
   }
 }
+
+// How many of a process's accesses are unmade without control, as it finishes with unlimited
+// frames.
+pub data Shortfall { unmade: Int, accesses: Int }
+
+fn shortfalls(processes: [Process], server: Server) -> List<Shortfall> {
+  var unlimited = Model.new(processes, server, :unlimited)
+  _ = unlimited.run_to(Int.max_value())
+  List.filled_by(processes.size, id => {
+    var real = Model.new(processes, server, :uncontrolled)
+    _ = real.run_to(unlimited.processes[id].sheet.finish)
+    accesses = unlimited.processes[id].used.size
+    Shortfall { unmade: accesses - real.processes[id].used.size, accesses }
+  })
+}
+
+// Makes up traces and a server, and returns them with each worker's shortfall in each row.
+pub fn any_shortfalls(seed: Int, has_swaps: Bool) -> (Text, Server, List<List<Shortfall>>) {
+  var rng = random.new(seed)
+  (text, processes, server) = any_case(edit rng, has_swaps)
+  (text, server, List.filled_by(processes.size, at => shortfalls(processes[..at + 1], server)))
+}
