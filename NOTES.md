@@ -29,6 +29,7 @@
 15. If no suspension in a replay lasts over N ticks without `--swap-after N`, the option changes nothing in it.
 16. The figures without control, and those with unlimited frames, never depend on `--swap-after`.
 17. A printed loss always reads as over `--loss`.
+18. If `find` prints no "But with" line, no worker's own loss is over `--loss` in any row that the server bears.
 
 ## Other rules
 - Suspending, resuming and finishing aren't tracking, and needn't take constant time. A suspension has

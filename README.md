@@ -46,6 +46,23 @@ worker is suspended.
 Loss counts from the start, so a long healthy stretch before a late rush waters it down, and `find` may
 then say that more workers fit than would in the rush. To size a server for a rush, give it traces of
 just the rush.
+
+A busy worker can also hide the others' thrashing, by taking the ticks that they spend waiting for the
+disk. So `find` looks at each worker's *own loss* too. That's the share of its accesses still unmade, with
+the real frames and no control, at the tick when it finishes with unlimited frames. If one is over `--loss`
+in a row that the server bears, a line follows the verdict:
+
+    (yes 'bg: 0' | head -n 12000000; cat tmp/tour.txt) | tmp/main find - --frames 300
+
+```text
+No thrashing, up to the 13 workers in the traces.
+But with 6 workers, paging costs web-5 91.1% of its own work.
+```
+
+It gives the first such row, and its worker with the greatest own loss. A tie goes to the file's order.
+**A brief delay can trigger the line for a very short trace:** a worker with one access loses 100% if that
+comes a tick late.
+
     tmp/main measure tmp/tour.txt --window 5000       # each worker's peak and mean working set
     tmp/main run tmp/tour.txt --frames 300 --events   # every worker to its end, and each suspension
 
@@ -166,6 +183,11 @@ and that a replay reaches its end are only tested. src/working_set.stet and src/
 - **A row that fits loses no more than `--loss` at any checkpoint.** A row is judged where its loss is
   greatest, and the number that fit stops just before the first row that loses too much. Finding the
   checkpoints, counting the work done by each, and breaking ties are only tested.
+- **If no worker is named, none in a row that fits loses more than `--loss` of its own work.** Otherwise the
+  row is the first in which one does, and the worker has its greatest own loss. Counting a worker's accesses at
+  its checkpoint, breaking ties, and that just the rows that fit are searched, are only tested.
+- **A loss is rounded to a number that's over `--loss`,** and within half a unit of its last decimal. That it
+  has the fewest such decimals, and writing it out, are only tested.
 - **A worker's five kinds of tick add up to its finish, and so do its request times and paused ticks.**
   That it's the real finish, and that each access, pause, fault and move is recorded at its real tick, are
   only tested.
@@ -188,12 +210,12 @@ The rest is only tested:
   swaps added. Only tests use that, apart from its frames, which `--check` does.
 - Swaps are compared with both too. src/swaps.tests checks that `--swap-after N` changes nothing in a replay
   whose suspensions all end within N ticks, and no figure without control or with unlimited frames.
-- The counts at each checkpoint are compared with both too, and the judged tick and the number that fit
-  with the model.
+- The counts at each checkpoint are compared with both too, and the judged tick, the number that fit and
+  the "But with" line with the model.
 - Each request's time and each worker's kinds of tick are compared with both, and `--within`'s cells and
   numbers with the model. The same cases show that timing a replay changes none of its other figures.
 - Reading the traces is compared with src/plain/, and printing the results is tested by example. Rates
-  of every size are also printed and read back.
+  and losses of every size are also printed and read back.
 - Constant time per access. src/steady.tests counts the work of reading and replaying traces, against a
   fixed limit for each access. test/steady.sh times the built program as the quantum, the window or the
   workers grow a thousandfold. Both have shared pages and suspensions. Suspending, resuming or finishing

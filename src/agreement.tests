@@ -41,11 +41,15 @@ fn expect_same_trials(text: Str, server: Server) {
   for at, trial in trials {
     unlimited = plain_machine.replay(plain, at + 1, server, :unlimited, none, _ => {})
     uncontrolled = unlimited.finishes.map(finish => {
-      plain_machine.replay(plain, at + 1, server, :uncontrolled, finish.now, _ => {}).ticks
+      plain_machine
+        .replay(plain, at + 1, server, :uncontrolled, finish.ticks.now, _ => {})
+        .snapshot(finish.worker)
     })
 
     controlled = unlimited.finishes.map(finish => {
-      plain_machine.replay(plain, at + 1, server, :controlled, finish.now, _ => {}).ticks
+      plain_machine
+        .replay(plain, at + 1, server, :controlled, finish.ticks.now, _ => {})
+        .snapshot(finish.worker)
     })
 
     expect trial.workers == at + 1 and trial.peak_total == unlimited.peak_total

@@ -6,6 +6,23 @@ pub type Percent = Int where 0 <= it <= 99
 // The accesses that were made with the real frames, and with unlimited ones.
 pub data Loss { real: Int, ideal: Int } where ideal > 0
 
+pub spec fn Loss.is_within(self, allowed: Int) -> Bool {
+  100 * (@ideal - @real) <= allowed * @ideal
+}
+
+pub spec fn Loss.is_at_most(self, other: Loss) -> Bool {
+  (@ideal - @real) * other.ideal <= (other.ideal - other.real) * @ideal
+}
+
+pub proof fn lesser_is_within(lesser: Loss, greater: Loss, allowed: Int) {
+  claim if lesser.is_at_most(greater) and greater.is_within(allowed) { lesser.is_within(allowed) }
+}
+
+// Returns a number that's positive if this loss is the greater, and 0 if they're equal.
+pub fn Loss.compare(self, other: Loss) -> i128 {
+  i128(@ideal) * other.real - i128(other.ideal) * @real
+}
+
 pub fn Loss.is_over(self, allowed: Percent) -> Bool {
   100 * i128(@real) < (100 - i128(allowed)) * i128(@ideal)
 }

@@ -35,14 +35,22 @@ pub type Mode = uncontrolled | controlled | unlimited
 // `total` is that of the running workers' sets, after the move.
 pub data Event { tick: Int, move: Move, set_size: Size, total: Int }
 
+// The ticks so far, and how many accesses one worker has made in them.
+pub data Snapshot { ticks: Ledger, worker: WorkerId, accesses: Int }
+
 pub data Outcome {
   ticks: Ledger,
-  finishes: List<Ledger>,  // The ticks as each worker finished, earliest first.
+  accesses: List<Int>,       // How many each worker made.
+  finishes: List<Snapshot>,  // Of each worker as it finished, earliest first.
   reads: Int,
   peak_total: Int,  // The most pages that the running workers' sets held, once they were adjusted.
   suspensions: Int,
   longest_suspension: Int,           // Of those that ended.
   timesheets: List<Timesheet> = [],  // Each worker's, if the server is timed.
+}
+
+pub fn Outcome.snapshot(self, worker: WorkerId) -> Snapshot {
+  Snapshot { ticks: @ticks, worker, accesses: @accesses[worker] }
 }
 
 // Replays the first `worker_count` traces until they end or the deadline comes, and calls `observe`
@@ -66,6 +74,7 @@ pub fn replay(
   for watch in take machine.stopwatches { timesheets.push(watch.stop()) }
   Outcome {
     ticks: machine.ticks,
+    accesses: machine.progress.map(progress => progress.position),
     finishes: machine.finishes,
     reads: machine.disk.reads_done(machine.ticks.now),
     peak_total: machine.controller.peak(edit machine.progress),
@@ -75,26 +84,29 @@ pub fn replay(
   }
 }
 
-// Returns the same replay's ticks at each of the stops, which are in order, and its suspensions by
-// the last of them. The clock stands still once the traces end. It's quicker, since it seeks no
+// When to take a snapshot, and of which worker.
+pub data Stop { tick: Int, worker: WorkerId }
+
+// Returns the same replay's snapshot at each of the stops, which are in order, and its suspensions
+// by the last of them. The clock stands still once the traces end. It's quicker, since it seeks no
 // peak.
-pub fn replay_ticks(
+pub fn snapshots(
   workload: Workload,
   worker_count: Size,
   server: Server,
   mode: Mode,
-  stops: [Int],
-) -> (List<Ledger>, Int) {
-  require stops.is_sorted()
+  stops: [Stop],
+) -> (List<Snapshot>, Int) {
+  require stops.map(stop => stop.tick).is_sorted()
 
   var machine = Machine.new(workload, worker_count, server, mode, known_peak: endless)
-  var ticks = List<Ledger>()
+  var taken = List<Snapshot>()
   for stop in stops {
-    machine.run_to(stop, _ => {})
-    ticks.push(machine.ticks)
+    machine.run_to(stop.tick, _ => {})
+    taken.push(machine.snapshot(stop.worker))
   }
 
-  (ticks, machine.suspensions)
+  (taken, machine.suspensions)
 }
 
 const endless = Int.max_value()
@@ -130,7 +142,7 @@ type Machine {
   is_swap_waiting: Bool = false,
   unfinished: Size,
   ticks: Ledger = Ledger.new(),
-  finishes: List<Ledger> = [],
+  finishes: List<Snapshot> = [],
   suspensions: Int = 0,
   longest_suspension: Int = 0,
 }
@@ -223,6 +235,10 @@ fn Machine.run_to(edit self, deadline: Int?, observe: fn(Event)) {
 
   if @unfinished > 0 and deadline is none { fail ClockOverflow {} }
   proof quiet_accesses_are_safe(@controller, @progress)
+}
+
+fn Machine.snapshot(self, worker: WorkerId) -> Snapshot {
+  Snapshot { ticks: @ticks, worker, accesses: @progress[worker].position }
 }
 
 // The frames' log is trimmed after at most this many ticks, and so at most this many runs.
@@ -367,7 +383,7 @@ simd fn Machine.continue_turn(edit self, turn: Turn, deadline: Int) -> Turn? {
     if end == @workers[id].size {
       @controller.finish(id, edit @progress)
       @unfinished -= 1
-      @finishes.push(@ticks)
+      @finishes.push(@snapshot(id))
       return none
     }
 

@@ -111,7 +111,7 @@ fn print_run(workload: Workload, server: Server, options: RunOptions) {
 fn print_sweep(workload: Workload, server: Server, options: FindOptions) {
   trials = sweep.trials(workload, server)
   fit = sweep.workers_that_fit(trials, options.loss)
-  var text = "{chart.draw(trials, fit)}\n{report.verdict(trials, fit, options.loss)}"
+  var text = "{chart.draw(trials, fit)}\n{report.verdict(workload, trials, fit, options.loss)}"
 
   // These replays may be refused too, so nothing is printed until they're done.
   if options.within is some(within) {

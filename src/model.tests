@@ -3,7 +3,7 @@
 import random
 import ./fixtures { workload_of }
 import ./ledger { Ledger }
-import ./machine { Mode, Server }
+import ./machine { Mode, Server, Stop }
 import ./promise { Cell, Promise }
 import ./sweep
 import ./timesheet { Timesheet }
@@ -269,7 +269,7 @@ fn real_totals(text: Str, server: Server, mode: Mode, deadline: Int?) -> Totals 
 
   Totals {
     ticks: ticks_of(outcome.ticks),
-    finishes: outcome.finishes.map(ticks_of),
+    finishes: outcome.finishes.map(finish => ticks_of(finish.ticks)),
     reads: outcome.reads,
     peak_total: outcome.peak_total,
     suspensions: outcome.suspensions,
@@ -340,17 +340,18 @@ test "the server agrees with the plain one on every count and every move" (seed:
 }
 
 test "a replay that stops along the way agrees at every stop" (seed: Int, mode: Mode) {
-  var rng = random.new(seed), stops = List<Int>()
+  var rng = random.new(seed), stops = List<Stop>()
   (text, processes, server) = any_case(edit rng, each(false, true))
   spacing = rng.between(1, 10)
   for tick in 1..500 {
-    if rng.below(spacing) == 0 { stops.push(tick) }
+    if rng.below(spacing) == 0 { stops.push(Stop { tick, worker: rng.below(processes.size) }) }
   }
 
   workload = workload_of(text, server.window)
-  (ticks, suspensions) = machine.replay_ticks(workload, processes.size, server, mode, stops)
+  (taken, suspensions) = machine.snapshots(workload, processes.size, server, mode, stops)
   var model = Model.new(processes, server, mode)
-  expect ticks.map(ticks_of) == stops.map(stop => model.run_to(stop))
+  expect taken.map(snapshot => (ticks_of(snapshot.ticks), snapshot.accesses))
+    == stops.map(stop => (model.run_to(stop.tick), Int(model.processes[stop.worker].used.size)))
   expect suspensions == model.totals.suspensions
 }
 

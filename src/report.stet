@@ -6,7 +6,7 @@ import ./loss { Percent }
 import ./machine { Event, Outcome }
 import ./percentile { Percentile, SortedTimes }
 import ./promise { Cell, Promise, Ways }
-import ./sweep { Trial }
+import ./sweep { OwnLoss, Trial }
 import ./timesheet { Timesheet }
 import ./trace { Workload }
 import ./tracker
@@ -99,12 +99,18 @@ pub fn timesheets(workload: Workload, sheets: [Timesheet], percent: Percentile) 
   labeled_table(rows)
 }
 
-pub fn verdict(trials: [Trial], fit: Size, allowed_loss: Percent) -> Text {
+pub fn verdict(workload: Workload, trials: [Trial], fit: Size, allowed_loss: Percent) -> Text {
   var text = "No thrashing, up to the {workers(fit)} in the traces.\n"
   if trials.get(fit) is some(first) {
     text = if fit == 0 { "No worker fits." } else { "The server bears {workers(fit)}." }
     loss = first.judged.loss().rounded(allowed_loss)
     text.add(" With {first.workers}, paging costs {loss.text()}% of the work.\n")
+  }
+
+  if sweep.first_with_own_loss(trials[..fit], allowed_loss) is some(at) {
+    OwnLoss { worker, loss } = trials[at].worst_off
+    text.add("But with {workers(trials[at].workers)}, paging costs {workload.traces[worker].name} ")
+    text.add("{loss.rounded(allowed_loss).text()}% of its own work.\n")
   }
 
   last = trials[trials.size - 1]

@@ -1,5 +1,5 @@
 import random
-import ./fixtures { ledger_of }
+import ./fixtures { ledger_of, workload_of }
 import ./sweep { Checkpoint }
 
 fn rate_of(work: Int, ticks: Int) -> Text { work_rate(ledger_of(work, ticks - work, 0)) }
@@ -40,7 +40,14 @@ test "a rate of any size reads back as the real one, to two significant digits" 
 fn loss_shown(undone: Int, ideal: Int, allowed_loss: Percent) -> Text {
   real = ledger_of(ideal - undone, undone, 0)
   judged = Checkpoint { unlimited: ledger_of(ideal, 0, 0), uncontrolled: real, controlled: real }
-  text = verdict([Trial { workers: 1, peak_total: 1, judged }], 0, allowed_loss)
+  trial = Trial {
+    workers: 1,
+    peak_total: 1,
+    judged,
+    worst_off: OwnLoss { worker: 0, loss: judged.loss() },
+  }
+
+  text = verdict(workload_of("a: 1"), [trial], 0, allowed_loss)
   text.trim_prefix("No worker fits. With 1, paging costs ").cut('%').0
 }
 

@@ -77,6 +77,7 @@ test "nor does it change a figure without control, or with unlimited frames" (se
   expected = sweep.trials(workload, without)
   for at, trial in sweep.trials(workload, server) {
     expect trial.peak_total == expected[at].peak_total
+    expect trial.worst_off == expected[at].worst_off
     expect trial.judged.unlimited == expected[at].judged.unlimited
     expect trial.judged.uncontrolled == expected[at].judged.uncontrolled
   }

@@ -1,9 +1,9 @@
 // Replays the first worker, then the first two, and so on, to find where thrashing begins.
 import parallel
 import ./ledger { Ledger }
-import ./loss { Loss, Percent }
-import ./machine { Outcome, Server }
-import ./trace { Workload, page_count }
+import ./loss { Loss, Percent, lesser_is_within }
+import ./machine { Outcome, Server, Snapshot, Stop }
+import ./trace { WorkerId, Workload, page_count }
 
 // The three replays' ticks, as one of the workers finishes with unlimited frames. The real server
 // gets no longer than that. Left to finish too, it would be charged for the idle time around its
@@ -11,8 +11,11 @@ import ./trace { Workload, page_count }
 pub data Checkpoint { unlimited: Ledger, uncontrolled: Ledger, controlled: Ledger }
   where unlimited.work > 0
 
+// A worker's share of its own accesses that's unmade without control, at its own checkpoint.
+pub data OwnLoss { worker: WorkerId, loss: Loss }
+
 // `peak_total` covers the whole replay with unlimited frames.
-pub data Trial { workers: Int, peak_total: Int, judged: Checkpoint }
+pub data Trial { workers: Int, peak_total: Int, judged: Checkpoint, worst_off: OwnLoss }
 
 // Every number of workers is tried, since unlike workers may thrash at one number and not at the
 // next.
@@ -32,11 +35,11 @@ fn Trial.new(workload: Workload, workers: Size, server: Server) -> Trial {
   }
 
   // A controller that suspends nobody makes no difference.
-  stops = unlimited.finishes.map(ticks => ticks.now)
-  (controlled, suspensions) = machine.replay_ticks(workload, workers, server, :controlled, stops)
+  stops = unlimited.finishes.map(finish => Stop { tick: finish.ticks.now, worker: finish.worker })
+  (controlled, suspensions) = machine.snapshots(workload, workers, server, :controlled, stops)
   if suspensions == 0 { return judge(unlimited, controlled, controlled) }
 
-  (uncontrolled, _) = machine.replay_ticks(workload, workers, server, :uncontrolled, stops)
+  (uncontrolled, _) = machine.snapshots(workload, workers, server, :uncontrolled, stops)
   judge(unlimited, uncontrolled, controlled)
 }
 
@@ -44,35 +47,90 @@ fn Trial.new(workload: Workload, workers: Size, server: Server) -> Trial {
 fn Trial.in_full(workload: Workload, workers: Size, server: Server) -> Trial {
   unlimited = machine.replay(workload, workers, server, :unlimited, none, _ => {})
   uncontrolled = unlimited.finishes.map(finish => {
-    machine.replay(workload, workers, server, :uncontrolled, finish.now, _ => {}).ticks
+    machine
+      .replay(workload, workers, server, :uncontrolled, finish.ticks.now, _ => {})
+      .snapshot(finish.worker)
   })
 
   controlled = unlimited.finishes.map(finish => {
-    machine.replay(workload, workers, server, :controlled, finish.now, _ => {}).ticks
+    machine
+      .replay(workload, workers, server, :controlled, finish.ticks.now, _ => {})
+      .snapshot(finish.worker)
   })
 
   judge(unlimited, uncontrolled, controlled)
 }
 
-// Makes a trial from a whole replay with unlimited frames, and the others' ticks at its finishes.
-pub fn judge(unlimited: Outcome, uncontrolled: [Ledger], controlled: [Ledger]) -> Trial {
+// Makes a trial from a whole replay with unlimited frames, and the others' snapshots at its
+// finishes.
+pub fn judge(unlimited: Outcome, uncontrolled: [Snapshot], controlled: [Snapshot]) -> Trial {
   // Whatever loss is allowed, a row that's judged to keep up does so at every checkpoint.
   claim every allowed_loss: Percent {
     if keeps_up(result.judged, allowed_loss) {
       every at, ideal in unlimited.finishes {
-        100 * (ideal.work - uncontrolled[at].work) <= allowed_loss * ideal.work
+        100 * (ideal.ticks.work - uncontrolled[at].ticks.work) <= allowed_loss * ideal.ticks.work
+      }
+    }
+  }
+
+  // And if its worst-off worker keeps up, so does every worker.
+  claim every allowed_loss: Percent {
+    if result.worst_off.loss.is_within(allowed_loss) {
+      every at, ideal in unlimited.finishes {
+        100 * (ideal.accesses - uncontrolled[at].accesses) <= allowed_loss * ideal.accesses
       }
     }
   }
 
   workers = unlimited.finishes.size
   checkpoints = List.filled_by(workers, at => Checkpoint {
-    unlimited: unlimited.finishes[at],
-    uncontrolled: uncontrolled[at],
-    controlled: controlled[at],
+    unlimited: unlimited.finishes[at].ticks,
+    uncontrolled: uncontrolled[at].ticks,
+    controlled: controlled[at].ticks,
   })
 
-  Trial { workers, peak_total: unlimited.peak_total, judged: worst_of(checkpoints) }
+  own_losses = List.filled_by(workers, at => OwnLoss {
+    worker: unlimited.finishes[at].worker,
+    loss: Loss { real: uncontrolled[at].accesses, ideal: unlimited.finishes[at].accesses },
+  })
+
+  Trial {
+    workers,
+    peak_total: unlimited.peak_total,
+    judged: worst_of(checkpoints),
+    worst_off: greatest_of(own_losses),
+  }
+}
+
+// A tie goes to the file's order.
+fn greatest_of(all: [OwnLoss]) -> OwnLoss {
+  require not all.is_empty()
+  claim all.has(result)
+  claim every own in all { own.loss.is_at_most(result.loss) }
+  claim every allowed_loss: Percent {
+    if result.loss.is_within(allowed_loss) {
+      every own in all { own.loss.is_within(allowed_loss) }
+    }
+  }
+
+  var worst = all[0]
+  for _at, own in all {
+    invariant all.has(worst) and every earlier in all[.._at] { earlier.loss.is_at_most(worst.loss) }
+
+    extra = own.loss.compare(worst.loss)
+    if extra > 0 or (extra == 0 and own.worker < worst.worker) { worst = own }
+  }
+
+  // The prover finds this by itself, but slowly.
+  prove every allowed_loss: Percent {
+    every own in all {
+      not worst.loss.is_within(allowed_loss) or own.loss.is_within(allowed_loss)
+    }
+  } by {
+    lesser_is_within(own.loss, worst.loss, allowed_loss)
+  }
+
+  worst
 }
 
 fn worst_of(all: [Checkpoint]) -> Checkpoint {
@@ -99,7 +157,7 @@ fn worst_of(all: [Checkpoint]) -> Checkpoint {
 fn Checkpoint.is_worse_than(self, other: Checkpoint) -> Bool {
   // Fractions are compared exactly, by multiplying across.
   (ideal, other_ideal) = (i128(@unlimited.work), i128(other.unlimited.work))
-  extra_loss = ideal * other.uncontrolled.work - other_ideal * @uncontrolled.work
+  extra_loss = @loss().compare(other.loss())
   extra_rate = ideal * other.unlimited.now - other_ideal * @unlimited.now
   if extra_loss != 0 { return extra_loss > 0 }
   if extra_rate != 0 { return extra_rate > 0 }
@@ -115,6 +173,14 @@ pub fn workers_that_fit(all: [Trial], allowed_loss: Percent) -> Size {
   claim result == all.size or not keeps_up(all[result].judged, allowed_loss)
 
   all.find_where(trial => trial.judged.loss().is_over(allowed_loss)) else all.size
+}
+
+// Returns the first trial in which some worker's own loss is over what's allowed.
+pub fn first_with_own_loss(all: [Trial], allowed_loss: Percent) -> Size? {
+  claim every at in 0..(result else all.size) { all[at].worst_off.loss.is_within(allowed_loss) }
+  claim if result is some(at) { not all[at].worst_off.loss.is_within(allowed_loss) }
+
+  all.find_where(trial => trial.worst_off.loss.is_over(allowed_loss))
 }
 
 // The work that's left undone is at most the allowed share of it all.

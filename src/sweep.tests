@@ -60,6 +60,20 @@ test "losses and ideal rates that are too close for a float aren't ties" {
   expect worst_of([faster, checkpoint_at(4 * n + 1, 2, 2)]) == faster
 }
 
+test "nor are own losses, and a real tie goes to the file's order" {
+  n = 1 << 60
+  (less, more) = (Loss { real: n, ideal: n + 1 }, Loss { real: n - 1, ideal: n })
+  expect greatest_of([OwnLoss { worker: 0, loss: less }, OwnLoss { worker: 1, loss: more }]).worker
+    == 1
+
+  tied = [2, 0, 1].map(worker => OwnLoss {
+    worker,
+    loss: Loss { real: worker + 1, ideal: 3 * (worker + 1) },
+  })
+
+  expect greatest_of(tied).worker == 0
+}
+
 // Every number of frames is tried, so each skip is tried on both sides of where it begins.
 test "a replay that's skipped would have come out the same" {
   var rng = random.new(each(0..4)), roomy = 0, unsuspended = 0, unskipped = 0

@@ -11,7 +11,7 @@ import ./frames { Frames }
 import ../ledger { Ledger, Use }
 import ../timesheet { Timesheet }
 import ./trace { Pause, Trace, WorkerId, Workload }
-import ../machine as fast { Event, Mode, Outcome, Quantum, Server }
+import ../machine as fast { Event, Mode, Outcome, Quantum, Server, Snapshot }
 
 // Replays the first `worker_count` traces until they end or the deadline comes, and calls `observe`
 // for each move.
@@ -45,6 +45,7 @@ pub fn replay(
 
   Outcome {
     ticks: machine.ticks,
+    accesses: List.filled_by(worker_count, worker => Int(machine.controller.position(worker))),
     finishes: machine.finishes,
     reads: machine.disk.read_count,
     peak_total: machine.peak_total,
@@ -83,7 +84,7 @@ type Machine {
   alarms: Heap<Alarm> = Heap(),
   unfinished: Size,
   ticks: Ledger = Ledger.new(),
-  finishes: List<Ledger> = [],
+  finishes: List<Snapshot> = [],
   peak_total: Int = 0,
   suspensions: Int = 0,
   longest_suspension: Int = 0,
@@ -143,7 +144,7 @@ fn Machine.run(edit self, worker: WorkerId, time_left: Int) {
     @controller.finish(worker)
     @workers[worker].is_finished = true
     @unfinished -= 1
-    @finishes.push(@ticks)
+    @finishes.push(Snapshot { ticks: @ticks, worker, accesses: trace.accesses.size })
   } else if @workers[worker].turn_left == 0 {
     @ready.pop_front()
     @enqueue(worker)
