@@ -648,6 +648,102 @@ test "a swap passes over a worker that hasn't begun" with scenarios {
   expect_printed(command, input, expected)
 }
 
+test "a swap takes a paused worker last, if the waiting one has to run alone" with scenarios {
+  command =
+    "run - --frames 2 --read-ticks 2 --quantum 2 --window 4 --events --check --swap-after 10"
+  input = "late: ~1000 1\na:{" 1".repeat(40)}\nb: 1 2 3 1 2\n"
+  expected = """
+    tick  event    worker  its set  total after
+       8  suspend  b             2            1
+      18  suspend  a             1            0
+      18  resume   b             2            2
+      21  suspend  b             3            0
+      21  resume   a             1            1
+      31  suspend  a             1            0
+      31  suspend  late          0            0
+      31  resume   b             3            3
+      37  resume   a             1            1
+      37  resume   late          0            1
+
+                          no control  control
+    ticks                      1,003    1,003
+      useful work                 46       46
+      paging wait                  4       12
+      idle                       953      945
+    work per 1,000 ticks        45.9     45.9
+    pages read                     7        8
+    peak total of sets             4        3
+    suspensions                    0        5
+    longest suspension             0       10
+    """
+
+  expect_printed(command, input, expected)
+}
+
+test "a worker that's swapped in during a pause leaves when another's ends" with scenarios {
+  command = "run - {small_server} --events --swap-after 50"
+  input = "a: 1 2 1 2 ~1000000 1 2\nb: 1 2 1 2 ~200 1\n"
+  expected = """
+    tick  event    worker  its set  total after
+       9  suspend  b             2            2
+      59  suspend  a             2            0
+      59  resume   b             2            2
+     109  suspend  b             2            0
+     109  resume   a             2            2
+     263  suspend  a             2            0
+     263  resume   b             2            2
+     264  resume   a             2            2
+
+                          no control    control
+    ticks                  1,000,016  1,000,016
+      useful work                 11         11
+      paging wait                  9         10
+      idle                   999,996    999,995
+    work per 1,000 ticks       0.011      0.011
+    pages read                     7          7
+    peak total of sets             4          3
+    suspensions                    0          4
+    longest suspension             0        154
+    """
+
+  expect_printed(command, input, expected)
+}
+
+test "a paused worker leaves for one that's further back in line, and isn't paused" with scenarios {
+  command = "run - {small_server} --events --swap-after 20"
+  input = "a: 1 2 1 2 ~1000 1\nb: 1 2 1 2 ~2000 1\nc: 1 2 1 2 1 2 1 2\n"
+  expected = """
+     tick  event    worker  its set  total after
+        9  suspend  c             1            3
+       11  suspend  b             2            2
+       11  resume   c             1            3
+       13  suspend  c             2            2
+       31  suspend  a             2            0
+       31  resume   b             2            2
+       34  suspend  b             2            0
+       34  resume   c             2            2
+       44  resume   a             2            2
+       54  suspend  a             2            0
+       54  resume   b             2            2
+       74  suspend  b             2            0
+       74  resume   a             2            2
+    1,021  resume   b             2            2
+
+                          no control  control
+    ticks                      2,026    2,060
+      useful work                 18       18
+      paging wait                 19       22
+      idle                     1,989    2,020
+    work per 1,000 ticks         8.9      8.7
+    pages read                    15       14
+    peak total of sets             6        3
+    suspensions                    0        7
+    longest suspension             0      947
+    """
+
+  expect_printed(command, input, expected)
+}
+
 test "find swaps in both of its tables" with scenarios {
   command = "find - {small_server} --within 80 --swap-after 14"
   input = "a: 1 2 1 2 1 2 1 2 ~100 1 2\nb: 1 2 1 2 ~30 1 2\n"
@@ -663,7 +759,7 @@ test "find swaps in both of its tables" with scenarios {
 
     workers  ideal  slowest  no control  slowest  control  slowest
           1     12       12          12       12       12       12
-          2     16       16          16       16       60       60
+          2     16       16          16       16       29       29
     ideal, no control, control: the worst worker's p99 request time, in ticks
 
     Workers that keep p99 within 80: all 2 with unlimited frames, all 2 without control, all 2 with it.

@@ -49,6 +49,10 @@ expect_line '^work per 1,000 ticks +106\.3 +293\.7$'
 "$PROGRAM" run tour.txt --frames 300 --swap-after 10000 > out
 expect_line '^work per 1,000 ticks +106\.3 +32\.1$'
 
+# A late worker doesn't turn them off.
+(echo 'late: ~50000000 1'; cat tour.txt) | "$PROGRAM" run - --frames 120 --swap-after 100000 > out
+expect_line '^longest suspension +0 +100,000$'
+
 # They change nothing if no suspension would last longer.
 "$PROGRAM" run tour.txt --frames 300 --events > out
 expect_line '^longest suspension +0 +794,039$'
