@@ -61,6 +61,7 @@ data Model {
 data Swaps {
   one_for_one: Int = 0,
   several_for_one: Int = 0,
+  took_paused: Int = 0,
   all_passed_over: Int = 0,
   no_room: Int = 0,
 }
@@ -219,10 +220,15 @@ fn Model.swap(edit self) -> Bool {
   limit = @server.swap_after else return false
   if @suspended.is_empty() or @now - @processes[@suspended[0]].left_at < limit { return false }
 
-  candidates = @running.filter(id => @processes[id].has_run)
+  var candidates = @running.filter(id => @processes[id].has_run)
+  if @suspended.any(id => @processes[id].sleep == 0) {
+    candidates += @running.filter(id => not @processes[id].has_run and @processes[id].sleep > 0)
+  }
+
   for count in 1..=candidates.size {
     leaving = candidates[..count]
     if not @may_resume_beside(@running.filter(id => not leaving.has(id))) { continue }
+    if leaving.any(id => not @processes[id].has_run) { @swaps.took_paused += 1 }
     for id in leaving { @suspend(id) }
     @resume()
     if count == 1 { @swaps.one_for_one += 1 } else { @swaps.several_for_one += 1 }
@@ -368,6 +374,7 @@ test "and they have every kind of swap" {
   all = List.filled_by(1000, seed => compare(seed, :controlled, true).swaps)
   expect all.count(swaps => swaps.one_for_one > 0) > 100
   expect all.count(swaps => swaps.several_for_one > 0) > 100
+  expect all.count(swaps => swaps.took_paused > 0) > 100
   expect all.count(swaps => swaps.all_passed_over > 0) > 100
   expect all.count(swaps => swaps.no_room > 0) > 100
 }

@@ -1,4 +1,5 @@
 // The rules that swaps must keep. These use no model, so they can't share a mistake with one.
+import random
 import ./agreement { any_case_with_swaps }
 import ./fixtures { workload_of }
 import ./machine { Event, Mode, Outcome, Server }
@@ -81,4 +82,38 @@ test "nor does it change a figure without control, or with unlimited frames" (se
     expect trial.judged.unlimited == expected[at].judged.unlimited
     expect trial.judged.uncontrolled == expected[at].judged.uncontrolled
   }
+}
+
+// No traces here have enough work, reads or swaps to fill this many ticks.
+const ages = 1 << 40
+
+// Adds a few pauses that last for ages. Some of them make a worker late.
+fn with_long_pauses(text: Str, seed: Int) -> Text {
+  var rng = random.new(seed), longer = ""
+  for line in text.lines() {
+    for word in line.words() {
+      longer.add("{word} ")
+      if rng.below(if word.ends_with(":") { 3 } else { 30 }) == 0 {
+        longer.add("~{ages * rng.between(1, 4)} ")
+      }
+    }
+
+    longer.add("\n")
+  }
+
+  longer
+}
+
+test "no worker is kept out by another's pause, and the moves are few however long it is" (
+  seed: Int,
+) {
+  (text, server) = any_case_with_swaps(seed, 8, 100)
+  (outcome, events) = replay(with_long_pauses(text, seed), server)
+
+  // A tick only counts as suspended if its worker isn't paused.
+  for sheet in outcome.timesheets { expect sheet.suspended < ages / 2 }
+
+  // For each access or pause, no worker leaves and returns more than twice.
+  steps = outcome.timesheets.sum(sheet => sheet.working + sheet.requests.size)
+  expect events.size <= 4 * outcome.timesheets.size * steps
 }
