@@ -1,10 +1,7 @@
 # Notes
 
 ## Open questions about the spec
-1. What should a swap do if the waiting worker's set doesn't fit in place of the one that has run longest?
-   The ticket for `--swap-after` trades one for one, but SPEC.md lets a worker resume only if it fits or is
-   alone (rule 4). That rule is kept: the swap suspends more workers, longest running first, until it
-   does. The other way to keep it is to put the swap off, but a large worker might then never get a turn.
+None.
 
 ## Rules that must always hold
 1. A worker's working set is exactly the pages in its last window of accesses, and keeping it up to
@@ -30,6 +27,8 @@
 16. The figures without control, and those with unlimited frames, never depend on `--swap-after`.
 17. A printed loss always reads as over `--loss`.
 18. If `find` prints no "But with" line, no worker's own loss is over `--loss` in any row that the server bears.
+19. A swap never waits for a paused worker while some suspended worker isn't paused, and every run ends
+    promptly, however long its pauses.
 
 ## Other rules
 - Suspending, resuming and finishing aren't tracking, and needn't take constant time. A suspension has
@@ -42,10 +41,16 @@
 - When the sets don't fit, the newest worker is suspended first. That's the running one that started or
   resumed last.
 - A swap falls due once the first suspended worker's present suspension has lasted N ticks, even if every
-  running worker is paused or waiting for the disk. It suspends the worker that started or resumed first,
-  and resumes the waiting one at the same tick. Both moves count like any others.
-- A swap passes over workers that have made no access since they started or resumed. If they're all that's
-  running, or the waiting worker wouldn't fit beside them, it waits and suspends nobody.
+  running worker is paused or waiting for the disk. It suspends as many workers as it takes, beginning with
+  the one that started or resumed first, and resumes the waiting one at the same tick. These moves count like
+  any others.
+- A swap passes over workers that have made no access since they started or resumed. But while any suspended
+  worker isn't paused, even one that's further back in line, it may take those of them that are paused. It takes
+  them last, longest running first, and stops as soon as there's room. It doesn't skip one whose set is empty.
+- If the workers that a swap can't take are all that's running, or the waiting one wouldn't fit beside them, it
+  suspends nobody. It then comes at the first tick that allows it.
+- The controller sees a pause from the end of its first tick, so it never sees one that lasts a single tick. A
+  worker that's suspended just before a pause isn't paused.
 - A swap comes after the controller's other moves at that tick, and more moves or swaps may follow it. So
   if it suspends several workers, the first of them may fit again at once.
 - The window is in the worker's own time, so a set doesn't shrink while its worker waits or is suspended.

@@ -137,7 +137,9 @@ whose rate here is 106.3:
 
 A worker that's swapped in still has to fit, or run alone, so a swap may suspend several workers to make
 room. It passes over those that have made no access since they started or resumed, and waits if they're
-all that's running or they leave too little room. So a suspension can last longer than N.
+all that's running or they leave too little room. So a suspension can last longer than N. But a pause
+doesn't keep out a worker that could run: while any suspended worker isn't paused, a swap may take the
+paused ones that it would pass over. It takes them last, and only as many as it needs.
 
 ## Traces
     # 4 and 5 are web-1's own pages, s9 is shared, and ~200 is a pause of 200 ticks.
@@ -175,8 +177,11 @@ and that a replay reaches its end are only tested. src/working_set.stet and src/
   access.
 - **A swap is never early.** It comes only when swaps are on, no other move is due, and the first in line has
   waited N ticks. It suspends the longest-running worker that has made an access since it started or resumed.
-  This relies on a record of each worker's last move, which is only tested. So is the rest of a swap: whether
-  it can make enough room, that it's never late, and that the waiting worker resumes at the same tick.
+  If there's none, it suspends the longest-running paused one, and only while some suspended worker isn't paused.
+- **While some suspended worker isn't paused, a swap is only put off if a running worker is neither paused nor
+  has made an access** since it started or resumed. These two rely on records of each worker's last move and
+  pause, which are only tested. So is the rest of a swap: whether it can make enough room, that it's tried again
+  at the first tick that allows it, and that the waiting worker resumes at the same tick.
 - **Tracking an access allocates no memory** during a replay. That it takes constant time is only tested.
 - **Useful work, paging wait and idleness add up to the clock,** and useful work equals the accesses made.
   That each of the other ticks is paging wait just when the disk is busy is partly proved, and otherwise tested.
@@ -209,7 +214,8 @@ The rest is only tested:
   a time, and with src/plain/, which is the program as it was before it was tuned, with timesheets and
   swaps added. Only tests use that, apart from its frames, which `--check` does.
 - Swaps are compared with both too. src/swaps.tests checks that `--swap-after N` changes nothing in a replay
-  whose suspensions all end within N ticks, and no figure without control or with unlimited frames.
+  whose suspensions all end within N ticks, and no figure without control or with unlimited frames. It also
+  checks that pauses of 2^40 ticks keep nobody out, and bring few moves.
 - The counts at each checkpoint are compared with both too, and the judged tick, the number that fit and
   the "But with" line with the model.
 - Each request's time and each worker's kinds of tick are compared with both, and `--within`'s cells and

@@ -138,8 +138,9 @@ type Machine {
   lineup: Lineup,
   turn: Turn? = none,
 
-  // A swap is due, but can't be made before the next move or a passed-over worker's next access.
-  is_swap_waiting: Bool = false,
+  // A swap is due, but can't be made before this tick. A move ends the wait, and so does a
+  // passed-over worker's next access or pause.
+  swap_waits_until: Int? = none,
   unfinished: Size,
   ticks: Ledger = Ledger.new(),
   finishes: List<Snapshot> = [],
@@ -223,8 +224,8 @@ fn Machine.run_to(edit self, deadline: Int?, observe: fn(Event)) {
     invariant @may_run() and @controller.load == old @controller.load
 
     @frames.prepare(@ticks.now, @disk, edit @progress)
-    @turn = if @is_swap_waiting {
-      @run_while_swap_waits(end)
+    @turn = if @swap_waits_until is some(tick) {
+      @run_while_swap_waits(min(tick, end))
     } else {
       stop = min(@swap_tick() else end, end)
       if @turn is some(turn) { @continue_turn(turn, stop) } else { @run_plain_turns(stop) }
@@ -402,15 +403,17 @@ simd fn Machine.continue_turn(edit self, turn: Turn, deadline: Int) -> Turn? {
   none
 }
 
-// Takes turns one at a time, so as to stop just after a passed-over worker's access.
+// Takes turns one at a time, so as to stop just after a passed-over worker's access, or the first
+// tick of its pause.
 fn Machine.run_while_swap_waits(edit self, deadline: Int) -> Turn? {
   proved require @may_run()
   claim if succeeds { @is_in_order() and @controller.load == old @controller.load }
 
   turn = @turn else return @next_turn(deadline)
   if @has_run(turn.worker) { return @continue_turn(turn, deadline) }
-  rest = @continue_turn(turn, @ticks.now + 1)
-  @is_swap_waiting = not @has_run(turn.worker)
+  next_tick = @ticks.now + 1
+  rest = @continue_turn(turn, next_tick)
+  if @has_run(turn.worker) or @is_paused(turn.worker) { @swap_waits_until = next_tick }
   rest
 }
 
@@ -516,7 +519,7 @@ fn Machine.next_move(edit self) -> Move? {
   claim if result is some(:suspended(worker)) and not is_overloaded {
     not before.controller.is_move_due(positions)
       and before.has_waited_for_swap()
-      and before.has_run_longest(worker)
+      and (before.has_run_longest(worker) or before.is_last_resort(worker))
   }
 
   // Swap or no swap, one resumes only from the front of the line, and only if it fits or is alone.
@@ -528,16 +531,18 @@ fn Machine.next_move(edit self) -> Move? {
 
   proof if not @controller.must_adjust { quiet_accesses_are_safe(@controller, @progress) }
   if @controller.must_adjust and @controller.adjust(edit @progress) is some(move) {
-    @is_swap_waiting = false
+    @swap_waits_until = none
     return move
   }
 
-  if @is_swap_waiting or @ticks.now < (try @swap_tick()) { return none }
+  // A swap is only tried as a tick ends, before any pause can begin in the next.
+  if @ticks.now < (try @swap_tick()) or @ticks.now < (@swap_waits_until else 0) { return none }
   worker = @worker_to_swap_out() else {
-    @is_swap_waiting = true
+    @swap_waits_until = if @is_line_paused() { @first_pause_end() } else { end_of_time }
     return none
   }
 
+  @swap_waits_until = none
   @controller.swap_out(worker, edit @progress)
   :suspended(worker)
 }
@@ -560,6 +565,25 @@ spec fn Machine.has_run_longest(self, worker: Int) -> Bool {
   }
 }
 
+// Whether a paused worker may be swapped out: a suspended one could run, no running one has made an
+// access since it started or resumed, and none that has been running longer is paused.
+spec fn Machine.is_last_resort(self, worker: Int) -> Bool {
+  running = @controller.roster.running
+  @keeps_a_worker_out()
+    and (every id in running { not @has_moved_on(id) })
+    and any at, id in running {
+      id == worker and @is_in_pause(id) and every older in running[..at] { not @is_in_pause(older) }
+    }
+}
+
+spec fn Machine.keeps_a_worker_out(self) -> Bool {
+  any id in @controller.roster.suspended.items() { not @is_in_pause(id) }
+}
+
+spec fn Machine.is_in_pause(self, id: Int) -> Bool {
+  0 <= id < @workers.size and @workers[id].pause_end > @ticks.now
+}
+
 spec fn Machine.has_moved_on(self, id: Int) -> Bool {
   id < min(@progress.size, @workers.size)
     and 0 <= id
@@ -574,15 +598,37 @@ fn Machine.swap_tick(self) -> Int? {
   since.checked_add(limit)
 }
 
-// Returns the worker that has been running longest, of those that aren't passed over. It's none if
-// suspending all of those wouldn't let the waiting one resume.
+// Returns the next worker that a swap suspends. It's none if suspending all that it may wouldn't
+// let the waiting one resume. Paused workers don't trade places among themselves, or they'd keep
+// doing so for as long as their pauses last.
 fn Machine.worker_to_swap_out(self) -> WorkerId? {
-  claim if result is some(worker) { @has_run_longest(worker) }
+  claim if result is some(worker) { @has_run_longest(worker) or @is_last_resort(worker) }
 
-  running = @controller.roster.running
-  longest = try running.first_where(worker => @has_run(worker))
-  passed_over = running.filter(worker => not @has_run(worker))
-  if @controller.has_room_beside(passed_over) { longest } else { none }
+  // While a suspended worker could run, paused workers alone never hold up a swap.
+  claim if result is none and @keeps_a_worker_out() and not @controller.roster.running.is_empty() {
+    any id in @controller.roster.running { not @has_moved_on(id) and not @is_in_pause(id) }
+  }
+
+  (running, takes_paused) = (@controller.roster.running, not @is_line_paused())
+  next = try (running.first_where(worker => @has_run(worker))
+    else running.first_where(worker => takes_paused and @is_paused(worker)))
+  passed_over =
+    running.filter(worker => not @has_run(worker) and not (takes_paused and @is_paused(worker)))
+  if @controller.has_room_beside(passed_over) { next } else { none }
+}
+
+fn Machine.is_paused(self, worker: Int) -> Bool { @workers[worker].pause_end > @ticks.now }
+
+// Whether every suspended worker is paused.
+fn Machine.is_line_paused(self) -> Bool {
+  @controller.roster.suspended.all(worker => @is_paused(worker))
+}
+
+// Returns when the first of the suspended workers' pauses ends.
+fn Machine.first_pause_end(self) -> Int {
+  var first = end_of_time
+  for worker in @controller.roster.suspended { first = min(first, @workers[worker].pause_end) }
+  first
 }
 
 // Whether a worker has made an access since it started or last resumed.
@@ -605,7 +651,7 @@ fn Machine.resume(edit self, worker: WorkerId) {
 
   // It goes to the back, unless it's still waiting.
   if not replace(edit @workers[worker].is_parked, false) {
-    if @workers[worker].pause_end > @ticks.now { return }
+    if @is_paused(worker) { return }
     if @lineup.read_end(worker) is some(tick) and tick > u64(@ticks.now) { return }
     @lineup.remove(worker)
   }

@@ -136,11 +136,13 @@ test "a swap suspends as many workers as it takes for the waiting one to fit" {
     == [(8, :suspended(3)), (108, :suspended(0)), (108, :suspended(1)), (108, :resumed(3))]
 }
 
-test "a swap waits, and suspends nobody, while a passed-over worker holds the room" {
-  // d is swapped in during its pause. c is due from tick 124, and would fit beside b but not d.
-  text = "a: ~20 1 2 ~5000 1\nb: ~30 1 ~5000 1\nc: ~10 1 2 ~20 2\nd: 1 2 ~1000 2 2"
+test "a paused worker only holds up a swap while every suspended one is paused" {
+  // d is swapped in during its pause, which ends at tick 1004. c is due from tick 124, and would
+  // fit beside b but not d. c's own pause begins at tick 14.
+  (pause, tick) = each((20, 124), (400, 414), (2000, 1006))
+  text = "a: ~20 1 2 ~5000 1\nb: ~30 1 ~5000 1\nc: ~10 1 2 ~{pause} 2\nd: 1 2 ~1000 2 2"
   moves = moves_of(text, Server { ..server_with(3, 1), swap_after: 100 })
   expect moves[..2] == [(14, :suspended(3)), (24, :suspended(2))]
   expect moves[2..4] == [(114, :suspended(0)), (114, :resumed(3))]
-  expect moves[4..7] == [(1006, :suspended(1)), (1006, :suspended(3)), (1006, :resumed(2))]
+  expect moves[4..7] == [(tick, :suspended(1)), (tick, :suspended(3)), (tick, :resumed(2))]
 }

@@ -28,8 +28,9 @@ pub fn replay(
     var time_left = deadline.map(tick => tick - machine.ticks.now) else Int.max_value()
     if time_left <= 0 { break }
 
-    // A swap that's overdue is tried again after each access.
-    if machine.ticks_to_swap() is some(ticks) and (ticks > 0 or not machine.ready.is_empty()) {
+    // A swap that's overdue is tried again after each access, and each pause's first tick.
+    is_active = not machine.ready.is_empty() or machine.last_pause_start == machine.ticks.now
+    if machine.ticks_to_swap() is some(ticks) and (ticks > 0 or is_active) {
       time_left = min(time_left, max(ticks, 1))
     }
 
@@ -62,6 +63,7 @@ data Worker {
   turn_left: Int,
   pauses_taken: Size = 0,
   wait: Wait? = none,
+  pause_start: Int = 0,
   is_finished: Bool = false,
   has_run: Bool = false,  // Since it started or resumed.
   suspended_at: Int? = none,
@@ -82,6 +84,7 @@ type Machine {
   timesheets: List<Timesheet>,  // This is empty unless the server is timed.
   ready: Deque<WorkerId>,       // The one at the front has the processor.
   alarms: Heap<Alarm> = Heap(),
+  last_pause_start: Int? = none,
   unfinished: Size,
   ticks: Ledger = Ledger.new(),
   finishes: List<Snapshot> = [],
@@ -121,6 +124,7 @@ fn Machine.run(edit self, worker: WorkerId, time_left: Int) {
   if pause is some(due) and due.position == position {
     @alarms.push(Alarm { tick: @ticks.after(due.ticks), worker }, is_sooner)
     @workers[worker].pauses_taken += 1
+    (@workers[worker].pause_start, @last_pause_start) = (@ticks.now, @ticks.now)
     return @block(worker, :pause)
   }
 
@@ -240,14 +244,22 @@ fn Machine.ticks_to_swap(self) -> Int? {
   (try @swap_after) - (@ticks.now - since)
 }
 
-// Suspends the worker that has run longest, if a swap is due and can make enough room.
+// The controller sees a pause once its first tick has ended.
+fn Machine.is_seen_paused(self, worker: WorkerId) -> Bool {
+  @workers[worker].wait == :pause and @workers[worker].pause_start < @ticks.now
+}
+
+// Suspends the first worker that a swap may take, if a swap is due and can make enough room.
 fn Machine.swap_out(edit self, observe: fn(Event)) -> Bool {
   if (@ticks_to_swap() else return false) > 0 { return false }
   running = @controller.roster.running
-  worker = running.first_where(id => @workers[id].has_run) else return false
-  if not @controller.has_room_beside(running.filter(id => not @workers[id].has_run)) {
-    return false
+  var candidates = running.filter(id => @workers[id].has_run)
+  if @controller.roster.suspended.any(id => not @is_seen_paused(id)) {
+    candidates += running.filter(id => not @workers[id].has_run and @is_seen_paused(id))
   }
+
+  worker = candidates.first() else return false
+  if not @controller.has_room_beside(running.filter(id => not candidates.has(id))) { return false }
 
   @controller.swap_out(worker)
   @suspend(worker)
