@@ -1,6 +1,8 @@
 // These tests run the real main on a simulated machine.
 import sim
+import tasks
 import server/scenarios { CommandResult, main_host, run_command, start_command, write_file }
+import ./fixtures { workload_of }
 import ./model { any_shortfalls }
 
 const two_workers = "ann: 1 2 s1 1 2 s1 ~4 1 2\nbob: s1 1 2 s1 1 2\n"
@@ -76,6 +78,39 @@ test "run compares the two servers, and lists the moves if it's asked to" with s
     expect run_command("run two --frames 9 --events").stdout.starts_with("Nobody was suspended.")
   })
 }
+
+// Keeps none of the output, so that it takes no memory.
+shared type LineCounter { lines: Int = 0 }
+
+LineCounter is Stdout {
+  fn write(edit self, data: [u8]) { @lines += data.count(byte => byte == '\n') }
+  fn flush(edit self) -> Stdout.flush { :done }
+
+  fn write_unbuffered(edit self, data: [u8], _more_ms: Int) -> Stdout.write_unbuffered {
+    @write(data)
+    :done
+  }
+}
+
+// Two workers swap at each access. This stops the test if `run --events` takes over `limit` bytes
+// for each event.
+fn list_events_within(limit: Int, events: Int, name: Str) {
+  steps = " 1".repeat(events / 4)
+  workload = workload_of("{name}1:{steps}\n{name}2:{steps}")
+  server = Server { frames: 1, read_ticks: 1, quantum: 1, window: 1, swap_after: 1 }
+  options = RunOptions { events: true, requests: false, percentile: none }
+  lines = tasks.isolated(limits: tasks.Limits { memory: limit * events }, () => {
+    with Stdout = LineCounter {} {
+      print_run(workload, server, options)
+      Stdout.lines
+    }
+  })
+
+  expect lines >= events
+}
+
+// 13 million of them fit in 1 GB.
+test "an event takes under 75 bytes" { list_events_within(75, 50_000, "web-") }
 
 test "run shows the rates of a server with a slow disk" with scenarios {
   input = "a: 1 2 3 1 2 3\nb: 1 2 3 1 2 3\n"
