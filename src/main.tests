@@ -1,6 +1,8 @@
 // These tests run the real main on a simulated machine.
+import random
 import sim
 import tasks
+import unicode
 import server/scenarios { CommandResult, main_host, run_command, start_command, write_file }
 import ./fixtures { workload_of }
 import ./model { any_shortfalls }
@@ -111,6 +113,50 @@ fn list_events_within(limit: Int, events: Int, name: Str) {
 
 // 13 million of them fit in 1 GB.
 test "an event takes under 75 bytes" { list_events_within(75, 50_000, "web-") }
+
+// Code that kept the output, in any form, would fail with the longer names.
+test "however many there are, and however long their lines" {
+  list_events_within(75, each(8200, 11_000, 16_000, 16_400), "w".repeat(each(1, 300)))
+}
+
+test "events are laid out as any other table is" (seed: Int) with scenarios {
+  var rng = random.new(seed), input = ""
+  names = ["a", "long-name", "日本語の名前", "e\u{301}", "👍🏽", "a-name-that's-longer-still"]
+  for name in names[..rng.between(2, names.size)] {
+    input.add("\n{name}: ~{rng.below(1 << rng.below(60))}")
+    for _ in 0..rng.between(1, 9) { input.add(" {rng.below(4)} ~{rng.below(9)}") }
+    input.add("\n{name}-2: 1 2 3")
+  }
+
+  server = Server { frames: rng.between(1, 4), read_ticks: 2, quantum: 2, window: 4, swap_after: 5 }
+  workload = workload_of(input, server.window)
+  var rows: List<List<Text>> = [["tick", "event", "worker", "its set", "total after"]]
+  _ = machine.replay(workload, workload.traces.size, server, :controlled, none, event => {
+    (verb, worker) = match event.move {
+      :suspended(id) => ("suspend", id)
+      :resumed(id) => ("resume", id)
+    }
+
+    name = workload.traces[worker].name
+    rows.push([event.tick.with_commas(), verb, name, "{event.set_size}", "{event.total}"])
+  })
+
+  var table = unicode.format_table(rows, [:right, :left, :left, :right, :right])
+  if rows.size == 1 { table = "Nobody was suspended.\n" }
+  command = "run - --frames {server.frames} --read-ticks 2 --quantum 2 --window 4 --swap-after 5"
+  with_tool(() => {
+    expect run_command("{command} --events", input: input).stdout
+      == "{table}\n{run_command(command, input: input).stdout}"
+  })
+}
+
+test "a replay that's refused lists none of its events" with scenarios {
+  input = "a: 1 2 1 2 ~{Int.max_value()} 1\nb: 1 2 1 2"
+  with_tool(() => {
+    expect run_command("run - {small_server} --events --swap-after 1", input: input)
+      == refused(1, "the replay would take 2^63 ticks or more")
+  })
+}
 
 test "run shows the rates of a server with a slow disk" with scenarios {
   input = "a: 1 2 3 1 2 3\nb: 1 2 3 1 2 3\n"
