@@ -222,6 +222,7 @@ The rest is only tested:
   numbers with the model. The same cases show that timing a replay changes none of its other figures.
 - Reading the traces is compared with src/plain/, and printing the results is tested by example. Rates
   and losses of every size are also printed and read back.
+- `--events` is compared with a table that's laid out whole, and is run under a limit on memory for each event.
 - Constant time per access. src/steady.tests counts the work of reading and replaying traces, against a
   fixed limit for each access. test/steady.sh times the built program as the quantum, the window or the
   workers grow a thousandfold. Both have shared pages and suspensions. Suspending, resuming or finishing
@@ -243,6 +244,10 @@ request of a replay.
 
 Each swap takes a few microseconds, or more with thousands of workers. `--swap-after 100000` adds little to
 the first `run`. With 1000, swaps come nearly as often as accesses, and it takes minutes.
+
+`--events` keeps 24 bytes for each event until the replay ends, and takes about a third of a microsecond to
+print it. On `sample --workers 100 --accesses 200000`, `run --frames 1500 --swap-after 10000` has 13 million
+events, and takes 380 MB with the option and 60 MB without.
 
 Reading works out once when each page is next used (src/codes.stet) and how each working set changes
 (src/history.stet). A replay then costs time for each turn and each fault, and seldom for an access

@@ -5,12 +5,13 @@ import parallel
 import system
 import ./chart
 import ./disk { ReadTicks }
+import ./event_log { EventLog }
 import ./frames { FrameCount }
 import ./history { Window }
 import ./input { load }
 import ./ledger
 import ./loss { Percent }
-import ./machine { Event, Quantum, Server, SwapTicks }
+import ./machine { Quantum, Server, SwapTicks }
 import ./percentile { Percentile }
 import ./promise { Promise }
 import ./report
@@ -91,15 +92,19 @@ fn execute(command: Command) {
 
 fn print_run(workload: Workload, server: Server, options: RunOptions) {
   count = workload.traces.size
-  var events = List<Event>()
+  var events = EventLog.new()
   (uncontrolled, controlled) = parallel.both_complete(
     () => machine.replay(workload, count, server, :uncontrolled, none, _ => {}),
     () => machine.replay(workload, count, server, :controlled, none, event => {
-      if options.events { events.push(event) }
+      if options.events { events.add(event) }
     }),
   )
 
-  if options.events { print("{report.events(workload, events)}\n") }
+  if options.events {
+    io.with_stdout(add => events.write(workload, add))
+    print("\n")
+  }
+
   print(report.comparison(uncontrolled, controlled))
   if options.requests {
     percent = options.percentile else default_percentile

@@ -3,7 +3,7 @@ import parallel
 import unicode
 import ./ledger { Ledger }
 import ./loss { Percent }
-import ./machine { Event, Outcome }
+import ./machine { Outcome }
 import ./percentile { Percentile, SortedTimes }
 import ./promise { Cell, Promise, Ways }
 import ./sweep { OwnLoss, Trial }
@@ -27,28 +27,6 @@ pub fn working_sets(workload: Workload) -> Text {
   }
 
   labeled_table(rows)
-}
-
-pub fn events(workload: Workload, log: [Event]) -> Text {
-  if log.is_empty() { return "Nobody was suspended.\n" }
-  var rows: List<List<Text>> = [["tick", "event", "worker", "its set", "total after"]]
-  for event in log {
-    (verb, worker) = match event.move {
-      :suspended(id) => ("suspend", id)
-      :resumed(id) => ("resume", id)
-    }
-
-    name = workload.traces[worker].name
-    rows.push([
-      event.tick.with_commas(),
-      verb,
-      name,
-      event.set_size.with_commas(),
-      event.total.with_commas(),
-    ])
-  }
-
-  unicode.format_table(rows, [:right, :left, :left, :right, :right])
 }
 
 pub fn comparison(uncontrolled: Outcome, controlled: Outcome) -> Text {
