@@ -25,10 +25,12 @@ awk 'BEGIN { for (i = 0; i < 3000000; i++) print "a:", i % 1500000 }' > wide.txt
 "$PROGRAM" measure wide.txt --window 1000000 | grep -Eq '^a +3,000,000 +1,500,000 +0 +1,000,000 '
 
 # A file is read in pieces on every core, and a pipe in order. Both give the chart that the plain
-# version printed.
+# version printed, with one more line.
 "$PROGRAM" sample --workers 100 --accesses 100000 > sale.txt
-[ "$("$PROGRAM" find sale.txt --frames 1500 | cksum)" = "1334200612 17745" ]
-[ "$(cat sale.txt | "$PROGRAM" find - --frames 1500 | cksum)" = "1334200612 17745" ]
+"$PROGRAM" find sale.txt --frames 1500 > chart
+[ "$(grep -vx 'But with 24 workers, paging costs web-5 75\.7% of its own work\.' chart | cksum)" = "1334200612 17745" ]
+grep -q '^But with' chart
+cat sale.txt | "$PROGRAM" find - --frames 1500 | cmp - chart
 
 # Asking for request times only adds to the output, and each worker's ticks add up to its finish.
 "$PROGRAM" run sale.txt --frames 1500 --events > untimed
@@ -41,7 +43,7 @@ tr -d , < timed | awk '
 
 # Every way gets to the last row, whose cells are the highest figures that run shows.
 "$PROGRAM" find sale.txt --frames 1500 --within 1000000000 > ways
-[ "$(head -c 17745 ways | cksum)" = "1334200612 17745" ]
+head -n "$(wc -l < chart)" ways | cmp - chart
 highest=$(tr -d , < timed | awk '
   /^With/ { way++ }
   /^web-/ { if ($4 > p99[way]) p99[way] = $4; if ($5 > slowest[way]) slowest[way] = $5 }
