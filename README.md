@@ -36,8 +36,9 @@ Row n replays the file's first n workers. Its checkpoints are the ticks at which
 with unlimited frames. The loss at a checkpoint is (U − R) / U, where U is the accesses that they've all
 completed by then with unlimited frames, and R those with the real frames and no control. The row is
 judged where the loss is greatest. A tie goes to the highest ideal rate, and then to the latest tick.
-Thrashing begins at the first row whose judged loss is over 10% (`--loss`). A loss is shown with one decimal,
-or the fewest more that make it read as over that limit. It's rounded from its exact value, and a half goes up.
+Thrashing begins at the first row whose judged loss is over 10% (`--loss`). A loss is shown with one
+decimal, or the fewest more that make it read as over that limit. It's rounded from its exact value, and
+a half goes up.
 
 The rates and bars run from the start to the judged tick, and `sets` covers the whole replay with
 unlimited frames. Control can cost work too, as in row 4, where the sets overflow by a little and a whole
@@ -62,6 +63,8 @@ But with 6 workers, paging costs web-5 91.1% of its own work.
 It gives the first such row, and its worker with the greatest own loss. A tie goes to the file's order.
 **A brief delay can trigger the line for a very short trace:** a worker with one access loses 100% if that
 comes a tick late.
+
+Two other commands look at the workers more closely:
 
     tmp/main measure tmp/tour.txt --window 5000       # each worker's peak and mean working set
     tmp/main run tmp/tour.txt --frames 300 --events   # every worker to its end, and each suspension
@@ -178,10 +181,11 @@ and that a replay reaches its end are only tested. src/working_set.stet and src/
 - **A swap is never early.** It comes only when swaps are on, no other move is due, and the first in line has
   waited N ticks. It suspends the longest-running worker that has made an access since it started or resumed.
   If there's none, it suspends the longest-running paused one, and only while some suspended worker isn't paused.
-- **While some suspended worker isn't paused, a swap is only put off if a running worker is neither paused nor
-  has made an access** since it started or resumed. These two rely on records of each worker's last move and
-  pause, which are only tested. So is the rest of a swap: whether it can make enough room, that it's tried again
-  at the first tick that allows it, and that the waiting worker resumes at the same tick.
+- **Paused workers alone never put off a swap while some suspended worker isn't paused.** If one is tried then
+  and put off, some running worker isn't paused, and has made no access since it started or resumed. This and
+  the last point rely on records of each worker's last move and pause, which are only tested. So is the rest of
+  a swap: whether it can make enough room, that it's tried at the first tick that allows it, and that the waiting
+  worker resumes at the same tick.
 - **Tracking an access allocates no memory** during a replay. That it takes constant time is only tested.
 - **Useful work, paging wait and idleness add up to the clock,** and useful work equals the accesses made.
   That each of the other ticks is paging wait just when the disk is busy is partly proved, and otherwise tested.
@@ -191,8 +195,9 @@ and that a replay reaches its end are only tested. src/working_set.stet and src/
 - **If no worker is named, none in a row that fits loses more than `--loss` of its own work.** Otherwise the
   row is the first in which one does, and the worker has its greatest own loss. Counting a worker's accesses at
   its checkpoint, breaking ties, and that just the rows that fit are searched, are only tested.
-- **A loss is rounded to a number that's over `--loss`,** and within half a unit of its last decimal. That it
-  has the fewest such decimals, and writing it out, are only tested.
+- **A loss is rounded to a number that's over `--loss`,** and within half a unit of its last decimal. Decimals are
+  added until it's over, so that's checked on every call. That this ends, at the fewest, and writing the number
+  out, are only tested.
 - **A worker's five kinds of tick add up to its finish, and so do its request times and paused ticks.**
   That it's the real finish, and that each access, pause, fault and move is recorded at its real tick, are
   only tested.

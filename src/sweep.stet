@@ -82,6 +82,13 @@ pub fn judge(unlimited: Outcome, uncontrolled: [Snapshot], controlled: [Snapshot
     }
   }
 
+  // That worker's loss is really its own.
+  claim any at, ideal in unlimited.finishes {
+    result.worst_off.worker == ideal.worker
+      and result.worst_off.loss.ideal == ideal.accesses
+      and result.worst_off.loss.real == uncontrolled[at].accesses
+  }
+
   workers = unlimited.finishes.size
   checkpoints = List.filled_by(workers, at => Checkpoint {
     unlimited: unlimited.finishes[at].ticks,
