@@ -79,9 +79,12 @@ With `--check`, `run` and `find` check at each access that it's its worker's nex
 in a frame. A breach would be a bug in this program, and stops it with the exit code 101.
 
 ## How long customers wait
-Pauses divide a worker's accesses into requests. A request's time runs from the end of the one before
-to the end of its own last access, less the pause between them. `--requests` adds a table without
-control and one with it, which show each worker's times and where its ticks went:
+Pauses divide a worker's accesses into requests. Adjacent pauses are one, even on different lines, and
+`~0` and line ends divide nothing. A request's time runs from the end of the one before, or from tick 0, to
+the end of its own last access, less the pause between them. So if a pause begins late, the delay counts.
+
+`--requests` adds a table without control and one with it, which show each worker's times and where its
+ticks went:
 
     tmp/main run tmp/tour.txt --frames 300 --requests
 
@@ -93,9 +96,9 @@ web-1        254     512    2,007     70,300  100,000  628,003          0   91,7
 web-6        248     456    1,593  2,385,295  100,000  627,902  2,319,247   76,878     13,707  3,137,734
 ```
 
-p99 is the least time that at least 99% of a worker's requests don't exceed. `--percentile` chooses
-another, from 1 to 100. **A percentile can hide a rare long suspension, so look at `slowest` too.** Here
-web-6's p99 is better than web-1's, yet one of its customers waited 2,385,295 ticks.
+p99 is the least time that at least 99% of a worker's requests don't exceed, and the median is p50.
+`--percentile` chooses another, from 1 to 100. **A percentile can hide a rare long suspension, so look at
+`slowest` too.** Here web-6's p99 is better than web-1's, yet one of its customers waited 2,385,295 ticks.
 
 `--within` adds a table to `find`, which says how many workers answer in time:
 
@@ -118,8 +121,9 @@ Workers that keep p99 within 10,000: all 12 with unlimited frames, 4 without con
 
 Row n replays the first n workers to their ends, in each of the three ways. A way shows the highest of
 the workers' own percentiles, and the slowest request of all. It misses when that percentile is over
-the limit, and shows `-` after its first miss. Every frame starts empty, so a worker's first request is
-slow even with unlimited frames. With fewer than 100 requests, its p99 is its slowest.
+the limit, and shows `-` after its first miss, even if more workers would be in time again. `--loss` has no
+effect on this table. Every frame starts empty, so a worker's first request is slow even with unlimited
+frames. With fewer than 100 requests, its p99 is its slowest.
 
 ## Taking turns
 Control can shut a worker out for a long time. With `--swap-after N`, for `run` or `find`, the first
