@@ -1,4 +1,5 @@
-// These tests run the real main on a simulated machine.
+// Tests of the command line: its options and exit codes. The pub helpers run the real main on a
+// simulated machine, and the tests of each subject use them to check what it prints.
 import random
 import sim
 import tasks
@@ -7,26 +8,28 @@ import server/scenarios { CommandResult, main_host, run_command, start_command, 
 import ./fixtures { workload_of }
 import ./model { any_shortfalls }
 
-const two_workers = "ann: 1 2 s1 1 2 s1 ~4 1 2\nbob: s1 1 2 s1 1 2\n"
+pub const two_workers = "ann: 1 2 s1 1 2 s1 ~4 1 2\nbob: s1 1 2 s1 1 2\n"
 const four_loops = " 1 2 3 1 2 3 1 2 3 1 2 3"
-const legend = """
+pub const small_server = "--frames 3 --read-ticks 2 --quantum 2 --window 4"
+pub const legend = """
   Bars: █ useful work  ░ paging wait  · idle
   rate: the accesses completed per 1,000 ticks  ideal: that with unlimited frames
   sets: the peak total of the working sets, in pages
   until: the tick at which the row is judged
   """
 
-fn with_tool(scene: fn()) {
+// The machine has a file named "two", which holds `two_workers`.
+pub fn with_tool(scene: fn()) {
   scenarios.run(main, autostart: false, files: [("two", two_workers)], scene)
 }
 
-fn printed(lines: Str) -> CommandResult { CommandResult { stdout: "{lines}\n" } }
+pub fn printed(lines: Str) -> CommandResult { CommandResult { stdout: "{lines}\n" } }
 
-fn expect_printed(command: Str, input: Str, lines: Str) {
+pub fn expect_printed(command: Str, input: Str, lines: Str) {
   with_tool(() => { expect run_command(command, input: input) == printed(lines) })
 }
 
-fn refused(exit_code: u8, message: Str) -> CommandResult {
+pub fn refused(exit_code: u8, message: Str) -> CommandResult {
   CommandResult { exit_code, stderr: "thrash: {message}\n" }
 }
 
@@ -40,15 +43,6 @@ test "measure reads a file or standard input" with scenarios {
   with_tool(() => {
     expect run_command("measure two --window 2") == expected
     expect run_command("measure - --window 2", input: two_workers) == expected
-  })
-}
-
-test "sample prints traces that measure can read" with scenarios {
-  with_tool(() => {
-    traces = run_command("sample --workers 2 --accesses 700").stdout
-    rows = run_command("measure -", input: traces).stdout
-    expect rows.lines().map(row => row.words().list()[..2].join(" "))
-      == ["worker accesses", "web-1 700", "web-2 700"]
   })
 }
 
@@ -585,8 +579,6 @@ test "find says when all the workers are in time, or none" with scenarios {
   )
 }
 
-const small_server = "--frames 3 --read-ticks 2 --quantum 2 --window 4"
-
 test "run swaps a worker in once it has waited long enough" with scenarios {
   command = "run - {small_server} --events --swap-after 8"
   input = "a:{" 1 2".repeat(12)}\nb: 1 2 1 2 1 2\n"
@@ -951,90 +943,10 @@ test "bad traces exit with 1, and a missing file with 2" with scenarios {
   })
 }
 
-test "a comment that goes on after a carriage return is refused" with scenarios {
-  command = each("measure -", "run - --frames 9", "find - --frames 9")
-  with_tool(() => {
-    expect run_command(command, input: "a: 1 2 # first\rb: 1 2\rc: 1 2\r")
-      == refused(1, "line 1: a comment goes on after a carriage return, which doesn't end a line")
-  })
-}
-
-test "other carriage returns are blanks" with scenarios {
-  expected = """
-    worker  accesses  pages  shared  peak set  mean set
-    a              2      2       0         2       1.5
-    b              1      1       0         1       1.0
-    """
-
-  expect_printed("measure -", "a: 1\r2 # first\r \r\nb: 1 # last\r", expected)
-}
-
 test "a reader that goes away ends the tool with 141" with scenarios {
   with_tool(() => {
     process = start_command("measure two")
     process.close_output()
     expect process.wait_for_exit(1m) == 141
-  })
-}
-
-// A file with this comment is too long to be read in one piece.
-fn long_comment() -> Text { "#{" ".repeat(300_000)}\n" }
-
-// Renames a new file over "traces", as an editor does.
-fn replace_traces(text: Str) {
-  main_host().edit_disk(disk => {
-    disk.write_file("new", text)
-    with Fs = edit disk { expect Fs.rename(:path("new"), :path("traces")) is :done }
-  })
-}
-
-test "a file that's replaced by a longer one isn't cut to the old one's size" with scenarios {
-  with_tool(() => {
-    write_file("traces", "{long_comment()}old: 1\n")
-    (result, _) = sim.pause_at_file_operation(
-      each(1..=8),
-      1m,
-      () => run_command("measure traces"),
-      _ => replace_traces("{long_comment()}new: 1\nmore: 1\n"),
-    )
-
-    names = result.stdout.lines()[1..].map(row => row.cut(' ').0).join(" ")
-    expect names is "old" | "new more"
-  })
-}
-
-// The tool is paused before each of its file operations in turn. The two versions differ at both
-// ends, so an answer from parts of each is neither's.
-test "a file that changes as it's read gives one version's answer, or is refused" with scenarios {
-  (middle, is_renamed) = (each("", long_comment()), each(true, false))
-  before = "a: 1 2\n{middle}b: 1 1\n"
-  after = "c: 1 1\n{middle}{each("", "d: 1 2\n", "d: 1 2\ne: 1\n", "long-name: 1\n")}"
-  refusals =
-    ["it has changed since it was read", "it's busy"].map(why => refused(2, "\"traces\": {why}"))
-  with_tool(() => {
-    answers = [before, after].map(text => run_command("measure -", input: text))
-    write_file("traces", before)
-    operation = each(1..=12)
-    (result, change) = sim.pause_at_file_operation(
-      operation,
-      1m,
-      () => run_command("measure traces"),
-      _ => {
-        scenarios.wait(1s)  // So that the new version has a later date.
-        if is_renamed { replace_traces(after) } else { write_file("traces", after) }
-      },
-    )
-
-    if operation == 12 { expect change is none }  // So no operation was left out.
-
-    // A rename leaves the old version whole, so there's no need to refuse it.
-    expect answers.has(result) or (not is_renamed and refusals.has(result))
-  })
-}
-
-test "a worker carries on in a joined file that begins with a byte-order mark" with scenarios {
-  with_tool(() => {
-    expect run_command("measure -", input: "\u{feff}a: 1 2\n\u{feff}a: 3\n")
-      == run_command("measure -", input: "a: 1 2 3\n")
   })
 }

@@ -1,3 +1,5 @@
+import server/scenarios { run_command }
+import ./main { with_tool }
 import ./fixtures { workload_of }
 
 type FewAccesses = Int where 1 <= it <= 1500
@@ -17,4 +19,13 @@ test "a sample can be read, and has the accesses asked for" (accesses: FewAccess
 test "a seed repeats its sample, and another seed doesn't" {
   expect text_of(1, 100, 5) == text_of(1, 100, 5)
   expect text_of(1, 100, 5) != text_of(1, 100, 6)
+}
+
+test "sample prints traces that measure can read" with scenarios {
+  with_tool(() => {
+    traces = run_command("sample --workers 2 --accesses 700").stdout
+    rows = run_command("measure -", input: traces).stdout
+    expect rows.lines().map(row => row.words().list()[..2].join(" "))
+      == ["worker accesses", "web-1 700", "web-2 700"]
+  })
 }

@@ -1,4 +1,6 @@
+import server/scenarios { run_command }
 import ./fixtures { accesses_of, workload_of }
+import ./main { expect_printed, refused, with_tool }
 import ./codes
 
 test "a shared page has one number, and each worker's own pages have theirs" {
@@ -48,4 +50,29 @@ test "a damaged line is read or refused, without a panic" (position: u8, byte: u
       expect code >= codes.own or accesses.shared_page(at) < workload.shared_end
     }
   }
+}
+
+test "a comment that goes on after a carriage return is refused" with scenarios {
+  command = each("measure -", "run - --frames 9", "find - --frames 9")
+  with_tool(() => {
+    expect run_command(command, input: "a: 1 2 # first\rb: 1 2\rc: 1 2\r")
+      == refused(1, "line 1: a comment goes on after a carriage return, which doesn't end a line")
+  })
+}
+
+test "other carriage returns are blanks" with scenarios {
+  expected = """
+    worker  accesses  pages  shared  peak set  mean set
+    a              2      2       0         2       1.5
+    b              1      1       0         1       1.0
+    """
+
+  expect_printed("measure -", "a: 1\r2 # first\r \r\nb: 1 # last\r", expected)
+}
+
+test "a worker carries on in a joined file that begins with a byte-order mark" with scenarios {
+  with_tool(() => {
+    expect run_command("measure -", input: "\u{feff}a: 1 2\n\u{feff}a: 3\n")
+      == run_command("measure -", input: "a: 1 2 3\n")
+  })
 }
