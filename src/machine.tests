@@ -2,11 +2,11 @@ import random
 import ./fixtures { workload_of }
 import ./tracker
 
-fn server_with(frames: FrameCount, read_ticks: ReadTicks = 10, window: Window = 100) -> Server {
+pub fn server_with(frames: FrameCount, read_ticks: ReadTicks = 10, window: Window = 100) -> Server {
   Server { frames, read_ticks, quantum: 2, window }
 }
 
-fn outcome_of(text: Str, server: Server, mode: Mode = :uncontrolled) -> Outcome {
+pub fn outcome_of(text: Str, server: Server, mode: Mode = :uncontrolled) -> Outcome {
   workload = workload_of(text, server.window)
   replay(workload, workload.traces.size, server, mode, none, _ => {})
 }
@@ -79,34 +79,6 @@ test "the peak total is from the largest measured set to the sum of them all" (s
 
     expect least <= outcome_of(text, server, mode).peak_total <= peaks.sum()
   }
-}
-
-fn timesheets_of(text: Str, server: Server, mode: Mode = :uncontrolled) -> List<Timesheet> {
-  outcome_of(text, Server { ..server, is_timed: true }, mode).timesheets
-}
-
-test "only a pause between two accesses divides requests" {
-  text = "a: ~7 1 ~0 1\na: 1 ~2\na: ~3 1 ~9"
-  expect timesheets_of(text, server_with(1))[0].requests == [13, 1]
-}
-
-test "a pause that begins late counts against the next request" {
-  // a's turn is up at tick 12, and its pause begins after b's turn, at 14.
-  expect timesheets_of("a: s1 s1 ~5 s1\nb: s1 s1", server_with(1))[0].requests == [12, 3]
-}
-
-test "a worker that's suspended while it pauses counts as paused" {
-  // b pauses from tick 11 to 43, and is suspended from 41 until a finishes at 45.
-  sheets = timesheets_of("a: ~30 1 1 1 1 1\nb: 1 ~32 1", server_with(1), :controlled)
-  expect sheets[1].paused == 32 and sheets[1].suspended == 2
-}
-
-test "a request may last until the clock's last tick" {
-  last = Int.max_value()
-  expect timesheets_of("a: 1", server_with(1, last - 1))[0].requests == [last]
-  expect timesheets_of("a: ~{last - 11} 1", server_with(1))[0].requests == [11]
-  expect timesheets_of("a: 1 2", server_with(1, last - 1)) fails ledger.ClockOverflow {}
-  expect timesheets_of("a: 1 ~{last} 1", server_with(1)) fails ledger.ClockOverflow {}
 }
 
 fn moves_of(text: Str, server: Server) -> List<(Int, Move)> {

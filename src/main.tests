@@ -1,11 +1,8 @@
 // Tests of the command line: its options and exit codes. The pub helpers run the real main on a
 // simulated machine, and the tests of each subject use them to check what it prints.
-import random
 import sim
 import tasks
-import unicode
 import server/scenarios { CommandResult, main_host, run_command, start_command, write_file }
-import ./fixtures { workload_of }
 import ./model { any_shortfalls }
 
 pub const two_workers = "ann: 1 2 s1 1 2 s1 ~4 1 2\nbob: s1 1 2 s1 1 2\n"
@@ -31,6 +28,11 @@ pub fn expect_printed(command: Str, input: Str, lines: Str) {
 
 pub fn refused(exit_code: u8, message: Str) -> CommandResult {
   CommandResult { exit_code, stderr: "thrash: {message}\n" }
+}
+
+// Does the work of `run --events` in the test itself, so that the test can limit its memory.
+pub fn print_run_with_events(workload: Workload, server: Server) {
+  print_run(workload, server, RunOptions { events: true, requests: false, percentile: none })
 }
 
 test "measure reads a file or standard input" with scenarios {
@@ -75,83 +77,6 @@ test "run compares the two servers, and lists the moves if it's asked to" with s
   })
 }
 
-// Keeps none of the output, so that it takes no memory.
-shared type LineCounter { lines: Int = 0 }
-
-LineCounter is Stdout {
-  fn write(edit self, data: [u8]) { @lines += data.count(byte => byte == '\n') }
-  fn flush(edit self) -> Stdout.flush { :done }
-
-  fn write_unbuffered(edit self, data: [u8], _more_ms: Int) -> Stdout.write_unbuffered {
-    @write(data)
-    :done
-  }
-}
-
-// Two workers swap at each access. This stops the test if `run --events` takes over `limit` bytes
-// for each event.
-fn list_events_within(limit: Int, events: Int, name: Str) {
-  steps = " 1".repeat(events / 4)
-  workload = workload_of("{name}1:{steps}\n{name}2:{steps}")
-  server = Server { frames: 1, read_ticks: 1, quantum: 1, window: 1, swap_after: 1 }
-  options = RunOptions { events: true, requests: false, percentile: none }
-  lines = tasks.isolated(limits: tasks.Limits { memory: limit * events }, () => {
-    with Stdout = LineCounter {} {
-      print_run(workload, server, options)
-      Stdout.lines
-    }
-  })
-
-  expect lines >= events
-}
-
-// 13 million of them fit in 1 GB.
-test "an event takes under 75 bytes" { list_events_within(75, 50_000, "web-") }
-
-// Code that kept the output, in any form, would fail with the longer names.
-test "however many there are, and however long their lines" {
-  list_events_within(75, each(8200, 11_000, 16_000, 16_400), "w".repeat(each(1, 300)))
-}
-
-test "events are laid out as any other table is" (seed: Int) with scenarios {
-  var rng = random.new(seed), input = ""
-  names = ["a", "long-name", "日本語の名前", "e\u{301}", "👍🏽", "a-name-that's-longer-still"]
-  for name in names[..rng.between(2, names.size)] {
-    input.add("\n{name}: ~{rng.below(1 << rng.below(60))}")
-    for _ in 0..rng.between(1, 9) { input.add(" {rng.below(4)} ~{rng.below(9)}") }
-    input.add("\n{name}-2: 1 2 3")
-  }
-
-  server = Server { frames: rng.between(1, 4), read_ticks: 2, quantum: 2, window: 4, swap_after: 5 }
-  workload = workload_of(input, server.window)
-  var rows: List<List<Text>> = [["tick", "event", "worker", "its set", "total after"]]
-  _ = machine.replay(workload, workload.traces.size, server, :controlled, none, event => {
-    (verb, worker) = match event.move {
-      :suspended(id) => ("suspend", id)
-      :resumed(id) => ("resume", id)
-    }
-
-    name = workload.traces[worker].name
-    rows.push([event.tick.with_commas(), verb, name, "{event.set_size}", "{event.total}"])
-  })
-
-  var table = unicode.format_table(rows, [:right, :left, :left, :right, :right])
-  if rows.size == 1 { table = "Nobody was suspended.\n" }
-  command = "run - --frames {server.frames} --read-ticks 2 --quantum 2 --window 4 --swap-after 5"
-  with_tool(() => {
-    expect run_command("{command} --events", input: input).stdout
-      == "{table}\n{run_command(command, input: input).stdout}"
-  })
-}
-
-test "a replay that's refused lists none of its events" with scenarios {
-  input = "a: 1 2 1 2 ~{Int.max_value()} 1\nb: 1 2 1 2"
-  with_tool(() => {
-    expect run_command("run - {small_server} --events --swap-after 1", input: input)
-      == refused(1, "the replay would take 2^63 ticks or more")
-  })
-}
-
 test "run shows the rates of a server with a slow disk" with scenarios {
   input = "a: 1 2 3 1 2 3\nb: 1 2 3 1 2 3\n"
   expected = printed("""
@@ -170,102 +95,6 @@ test "run shows the rates of a server with a slow disk" with scenarios {
   with_tool(() => {
     expect run_command("run - --frames 3 --read-ticks 100000 --window 3", input: input) == expected
   })
-}
-
-test "run lists a worker's requests, which only real pauses divide" with scenarios {
-  input = "a: ~1000 1 2 ~0 1 ~4 ~6 1\na: 2 ~3 3 ~5 1 ~9\n"
-  expected = """
-                          no control  control
-    ticks                      1,040    1,040
-      useful work                  7        7
-      paging wait                 15       15
-      idle                     1,018    1,018
-    work per 1,000 ticks         6.7      6.7
-    pages read                     3        3
-    peak total of sets             3        3
-    suspensions                    0        0
-    longest suspension             0        0
-
-    Without control:
-    worker  requests  median  p75  slowest  working  paused  suspended  disk  processor  finish
-    a              4       2    6       13        7   1,018          0    15          0   1,040
-
-    With control:
-    worker  requests  median  p75  slowest  working  paused  suspended  disk  processor  finish
-    a              4       2    6       13        7   1,018          0    15          0   1,040
-    """
-
-  expect_printed("run - --frames 10 --read-ticks 5 --requests --percentile 75", input, expected)
-}
-
-test "run counts a late pause, and a wait for another worker's read" with scenarios {
-  input = "a: s1 s1 ~10 s1\nb: s1 s1 s1 s1\n"
-  expected = """
-                          no control  control
-    ticks                         18       18
-      useful work                  7        7
-      paging wait                  3        3
-      idle                         8        8
-    work per 1,000 ticks       388.9    388.9
-    pages read                     1        1
-    peak total of sets             1        1
-    suspensions                    0        0
-    longest suspension             0        0
-
-    Without control:
-    worker  requests  median  p99  slowest  working  paused  suspended  disk  processor  finish
-    a              2       3    5        5        3      10          0     3          2      18
-    b              1       9    9        9        4       0          0     3          2       9
-
-    With control:
-    worker  requests  median  p99  slowest  working  paused  suspended  disk  processor  finish
-    a              2       3    5        5        3      10          0     3          2      18
-    b              1       9    9        9        4       0          0     3          2       9
-    """
-
-  expect_printed("run - --frames 4 --read-ticks 3 --quantum 2 --requests", input, expected)
-}
-
-test "run puts a pause before a suspension, and that before the disk" with scenarios {
-  input = "a: 3 2 1 3 1 1\nb: 2 1 ~10 2 1\nc: 2 3 ~20 1\n"
-  expected = """
-    tick  event    worker  its set  total after
-      16  suspend  c             1            4
-      22  suspend  b             2            3
-      22  resume   c             1            4
-      23  suspend  c             2            3
-      27  resume   b             2            4
-      28  resume   c             2            4
-
-                          no control  control
-    ticks                         43       52
-      useful work                 13       13
-      paging wait                 27       27
-      idle                         3       12
-    work per 1,000 ticks       302.3    250.0
-    pages read                    11       11
-    peak total of sets             7        4
-    suspensions                    0        3
-    longest suspension             0        6
-
-    Without control:
-    worker  requests  median  p99  slowest  working  paused  suspended  disk  processor  finish
-    a              1      28   28       28        6       0          0    22          0      28
-    b              2      10   16       16        4      10          0    20          2      36
-    c              2       4   19       19        3      20          0    20          0      43
-
-    With control:
-    worker  requests  median  p99  slowest  working  paused  suspended  disk  processor  finish
-    a              1      28   28       28        6       0          0    22          0      28
-    b              2      10   16       16        4      10          1    20          1      36
-    c              2       9   23       23        3      20         11    18          0      52
-    """
-
-  expect_printed(
-    "run - --frames 4 --read-ticks 3 --quantum 3 --window 3 --events --requests",
-    input,
-    expected,
-  )
 }
 
 test "find says how many workers fit" with scenarios {
