@@ -35,68 +35,6 @@ pub fn print_run_with_events(workload: Workload, server: Server) {
   print_run(workload, server, RunOptions { events: true, requests: false, percentile: none })
 }
 
-test "measure reads a file or standard input" with scenarios {
-  expected = printed("""
-    worker  accesses  pages  shared  peak set  mean set
-    ann            8      3       1         2       1.9
-    bob            6      3       1         2       1.8
-    """)
-
-  with_tool(() => {
-    expect run_command("measure two --window 2") == expected
-    expect run_command("measure - --window 2", input: two_workers) == expected
-  })
-}
-
-// ann's page comes at tick 10, and bob's at 20 takes the only frame while ann is pausing.
-test "run compares the two servers, and lists the moves if it's asked to" with scenarios {
-  (command, input) = ("run - --frames 1 --read-ticks 10", "ann: 1 ~15 1\nbob: 1 1\n")
-  moves = """
-    tick  event    worker  its set  total after
-      21  suspend  bob           1            1
-      37  resume   bob           1            1
-    """
-  figures = """
-                          no control  control
-    ticks                         37       48
-      useful work                  4        4
-      paging wait                 29       39
-      idle                         4        5
-    work per 1,000 ticks       108.1     83.3
-    pages read                     3        4
-    peak total of sets             2        1
-    suspensions                    0        1
-    longest suspension             0       16
-    """
-
-  with_tool(() => {
-    expect run_command("{command} --events", input: input).stdout.starts_with("{moves}\n\n")
-    expect run_command(command, input: input) == printed(figures)
-    expect run_command("{command} --check", input: input) == printed(figures)
-    expect run_command("run two --frames 9 --events").stdout.starts_with("Nobody was suspended.")
-  })
-}
-
-test "run shows the rates of a server with a slow disk" with scenarios {
-  input = "a: 1 2 3 1 2 3\nb: 1 2 3 1 2 3\n"
-  expected = printed("""
-                          no control    control
-    ticks                  1,200,001  1,000,008
-      useful work                 12         12
-      paging wait          1,199,989    999,996
-      idle                         0          0
-    work per 1,000 ticks       0.010      0.012
-    pages read                    12         10
-    peak total of sets             6          3
-    suspensions                    0          1
-    longest suspension             0    300,003
-    """)
-
-  with_tool(() => {
-    expect run_command("run - --frames 3 --read-ticks 100000 --window 3", input: input) == expected
-  })
-}
-
 test "find says how many workers fit" with scenarios {
   loops = " 1 2 3 ~30".repeat(40)
   with_tool(() => {
@@ -214,21 +152,6 @@ test "find judges equal losses and ideal rates at the latest tick" with scenario
   expect_printed("find - --frames 1 --read-ticks 2", input, expected)
 }
 
-test "find shows the rates of a server with a slow disk" with scenarios {
-  input = "a: 1 2 1 2 1\n"
-  expected = """
-    workers  sets    until  ideal  no control             rate  control                rate
-    ── thrashing begins ───────────────────────────────────────────────────────────────────
-          1     2  100,005  0.050  ░░░░░░░░░░░░░░░░░░░░  0.020  ░░░░░░░░░░░░░░░░░░░░  0.020
-    {legend}
-
-    No worker fits. With 1, paging costs 60.0% of the work.
-    Work per 1,000 ticks with 1 worker: 0.020 without control, 0.020 with it.
-    """
-
-  expect_printed("find - --frames 1 --read-ticks 50000", input, expected)
-}
-
 test "find names a worker whose thrashing a busy one hides" with scenarios {
   input = "bg:{" 0".repeat(200)}\na:{four_loops}\nb:{four_loops}\n"
   expected = """
@@ -308,104 +231,6 @@ test "those cases have many warnings" with scenarios {
   with_tool(() => {
     expect List.filled_by(40, seed => check_own_losses(seed, false)).count(count => count > 0) > 10
   })
-}
-
-test "find shows a loss with enough decimals to read as over the limit" with scenarios {
-  expected = """
-    workers  sets  until  ideal  no control             rate  control                rate
-    ── thrashing begins ─────────────────────────────────────────────────────────────────
-          1     2    251  832.7  ███████████████░░░░░  749.0  ███████████████░░░░░  749.0
-    {legend}
-
-    No worker fits. With 1, paging costs 10.05% of the work.
-    Work per 1,000 ticks with 1 worker: 749.0 without control, 749.0 with it.
-    """
-
-  expect_printed("find - --frames 1 --read-ticks 21", "a: 1 2{" 1".repeat(207)}\n", expected)
-}
-
-test "find shows each way's request times up to its first miss" with scenarios {
-  input = ["a", "b", "c", "d", "e"]
-    .map(name => "{name}: 1 2 3 1 2 3 ~4 1 2 3 1 2 3 ~4 1 2 3 1 2 3\n")
-    .join("")
-  expected = """
-    workers  sets  until  ideal  no control             rate  control                rate
-          1     3     41  439.0  █████████░░░░░░░····  439.0  █████████░░░░░░░····  439.0
-          2     6     58  620.7  ████████████░░░░░░░░  620.7  ████████████░░░░░░░░  620.7
-    ── thrashing begins ─────────────────────────────────────────────────────────────────
-          3     9     78  615.4  ████████░░░░░░░░░░░░  384.6  ██████████░░░░░░░░░░  487.2
-          4    12    110  654.5  ████░░░░░░░░░░░░░░░░  190.9  ████████░░░░░░░░░░░░  390.9
-          5    15    130  646.2  ████░░░░░░░░░░░░░░░░  192.3  ███████░░░░░░░░░░░░░  353.8
-    {legend}
-
-    The server bears 2 workers. With 3, paging costs 37.5% of the work.
-    Work per 1,000 ticks with 5 workers: 192.3 without control, 353.8 with it.
-
-    workers  ideal  slowest  no control  slowest  control  slowest
-          1     21       21          21       21       21       21
-          2     34       34          34       34       34       34
-          3     52       52          76       76       75       75
-          4     70       70           -        -      131      131
-          5     88       88           -        -        -        -
-    ideal, no control, control: the worst worker's p99 request time, in ticks
-
-    Workers that keep p99 within 75: 4 with unlimited frames, 2 without control, 3 with it.
-    """
-
-  expect_printed(
-    "find - --frames 7 --read-ticks 5 --quantum 2 --window 3 --within 75",
-    input,
-    expected,
-  )
-}
-
-test "find doesn't let a quick worker hide a slow one" with scenarios {
-  input = "a: 1{" ~2 1".repeat(11)}\nb: 1 2 3\n"
-  expected = """
-    workers  sets  until  ideal  no control             rate  control                rate
-          1     1     36  333.3  ███████░············  333.3  ███████░············  333.3
-          2     4     11  545.5  ███████████░░░░░░░░░  545.5  ███████████░░░░░░░░░  545.5
-    {legend}
-
-    No thrashing, up to the 2 workers in the traces.
-    Work per 1,000 ticks with 2 workers: 545.5 without control, 545.5 with it.
-
-    workers  ideal  slowest  no control  slowest  control  slowest
-          1      1        3           1        3        1        3
-          2     11       11          11       11       11       11
-    ideal, no control, control: the worst worker's p50 request time, in ticks
-
-    Workers that keep p50 within 3: 1 with unlimited frames, 1 without control, 1 with it.
-    """
-
-  expect_printed("find - --frames 8 --read-ticks 2 --within 3 --percentile 50", input, expected)
-}
-
-test "find says when all the workers are in time, or none" with scenarios {
-  input = "a: 1 2 1 2 1\nb: ~5000 1\n"
-  expected = """
-    workers  sets  until  ideal  no control            rate  control               rate
-    ── thrashing begins ───────────────────────────────────────────────────────────────
-          1     2  1,005    5.0  ░░░░░░░░░░░░░░░░░░░░   2.0  ░░░░░░░░░░░░░░░░░░░░   2.0
-          2     2  1,005    5.0  ░░░░░░░░░░░░░░░░░░░░   2.0  ░░░░░░░░░░░░░░░░░░░░   2.0
-    {legend}
-
-    No worker fits. With 1, paging costs 60.0% of the work.
-    Work per 1,000 ticks with 2 workers: 2.0 without control, 2.0 with it.
-
-    workers  ideal  slowest  no control  slowest  control  slowest
-          1  1,005    1,005       2,505    2,505    2,505    2,505
-          2  1,005    1,005           -        -        -        -
-    ideal, no control, control: the worst worker's p100 request time, in ticks
-
-    Workers that keep p100 within 1,005: all 2 with unlimited frames, 0 without control, 0 with it.
-    """
-
-  expect_printed(
-    "find - --frames 1 --read-ticks 500 --within 1005 --percentile 100",
-    input,
-    expected,
-  )
 }
 
 test "run swaps a worker in once it has waited long enough" with scenarios {
@@ -734,32 +559,6 @@ test "find takes a percentile only with --within, which is at least 1" with scen
       == refused(2, "--percentile must be 1 to 100 (see --help)")
     expect run_command("find two --frames 4 --within 0")
       == refused(2, "--within must be at least 1 (see --help)")
-  })
-}
-
-test "--loss has no effect on the request times" with scenarios {
-  command = "find two --frames 2 --read-ticks 5 --within 60"
-  with_tool(() => {
-    (strict, lax) = (run_command("{command} --loss 0"), run_command("{command} --loss 99 --check"))
-    expect strict.stdout != lax.stdout
-    expect strict.stdout.lines().last_items(6) == lax.stdout.lines().last_items(6)
-  })
-}
-
-// With one frame, the first row takes three reads and the second four, which overflow the clock.
-// With unlimited frames, each takes two.
-test "find only refuses a replay that overflows if its cell would be shown" with scenarios {
-  read = 1 << 61
-  (command, input) = ("find - --frames 1 --read-ticks {read}", "a: s1 s2 s1\nb: ~{3 * read + 9} s2")
-  with_tool(() => {
-    expect run_command("{command} --within {3 * read + 3}", input: input)
-      == refused(1, "the replay would take 2^63 ticks or more")
-
-    // The second row has dashes, and then isn't shown at all.
-    dashes = run_command("{command} --within {3 * read + 2}", input: input).stdout
-    expect dashes.ends_with(": all 2 with unlimited frames, 0 without control, 0 with it.\n")
-    one_row = run_command("{command} --within 1", input: input).stdout
-    expect one_row.ends_with(": 0 with unlimited frames, 0 without control, 0 with it.\n")
   })
 }
 

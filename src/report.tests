@@ -1,6 +1,50 @@
 import random
+import server/scenarios { run_command }
 import ./fixtures { ledger_of, workload_of }
+import ./main { expect_printed, legend, printed, two_workers, with_tool }
 import ./sweep { Checkpoint }
+
+test "measure reads a file or standard input" with scenarios {
+  expected = printed("""
+    worker  accesses  pages  shared  peak set  mean set
+    ann            8      3       1         2       1.9
+    bob            6      3       1         2       1.8
+    """)
+
+  with_tool(() => {
+    expect run_command("measure two --window 2") == expected
+    expect run_command("measure - --window 2", input: two_workers) == expected
+  })
+}
+
+// ann's page comes at tick 10, and bob's at 20 takes the only frame while ann is pausing.
+test "run compares the two servers, and lists the moves if it's asked to" with scenarios {
+  (command, input) = ("run - --frames 1 --read-ticks 10", "ann: 1 ~15 1\nbob: 1 1\n")
+  moves = """
+    tick  event    worker  its set  total after
+      21  suspend  bob           1            1
+      37  resume   bob           1            1
+    """
+  figures = """
+                          no control  control
+    ticks                         37       48
+      useful work                  4        4
+      paging wait                 29       39
+      idle                         4        5
+    work per 1,000 ticks       108.1     83.3
+    pages read                     3        4
+    peak total of sets             2        1
+    suspensions                    0        1
+    longest suspension             0       16
+    """
+
+  with_tool(() => {
+    expect run_command("{command} --events", input: input).stdout.starts_with("{moves}\n\n")
+    expect run_command(command, input: input) == printed(figures)
+    expect run_command("{command} --check", input: input) == printed(figures)
+    expect run_command("run two --frames 9 --events").stdout.starts_with("Nobody was suspended.")
+  })
+}
 
 fn rate_of(work: Int, ticks: Int) -> Text { work_rate(ledger_of(work, ticks - work, 0)) }
 
@@ -35,6 +79,41 @@ test "a rate of any size reads back as the real one, to two significant digits" 
     error = (i128(digits) * ticks - real).abs()
     expect (if real < 10 * i128(ticks) { 20 } else { 2 }) * error <= ticks
   }
+}
+
+test "run shows the rates of a server with a slow disk" with scenarios {
+  input = "a: 1 2 3 1 2 3\nb: 1 2 3 1 2 3\n"
+  expected = printed("""
+                          no control    control
+    ticks                  1,200,001  1,000,008
+      useful work                 12         12
+      paging wait          1,199,989    999,996
+      idle                         0          0
+    work per 1,000 ticks       0.010      0.012
+    pages read                    12         10
+    peak total of sets             6          3
+    suspensions                    0          1
+    longest suspension             0    300,003
+    """)
+
+  with_tool(() => {
+    expect run_command("run - --frames 3 --read-ticks 100000 --window 3", input: input) == expected
+  })
+}
+
+test "find shows the rates of a server with a slow disk" with scenarios {
+  input = "a: 1 2 1 2 1\n"
+  expected = """
+    workers  sets    until  ideal  no control             rate  control                rate
+    ── thrashing begins ───────────────────────────────────────────────────────────────────
+          1     2  100,005  0.050  ░░░░░░░░░░░░░░░░░░░░  0.020  ░░░░░░░░░░░░░░░░░░░░  0.020
+    {legend}
+
+    No worker fits. With 1, paging costs 60.0% of the work.
+    Work per 1,000 ticks with 1 worker: 0.020 without control, 0.020 with it.
+    """
+
+  expect_printed("find - --frames 1 --read-ticks 50000", input, expected)
 }
 
 fn loss_shown(undone: Int, ideal: Int, allowed_loss: Percent) -> Text {
@@ -82,4 +161,18 @@ test "a loss is rounded to the fewest decimals that read as over the limit" (see
     expect i128.parse("{whole}{fraction}") == digits + Int(2 * rest >= ideal)
     expect not fraction.is_empty()
   }
+}
+
+test "find shows a loss with enough decimals to read as over the limit" with scenarios {
+  expected = """
+    workers  sets  until  ideal  no control             rate  control                rate
+    ── thrashing begins ─────────────────────────────────────────────────────────────────
+          1     2    251  832.7  ███████████████░░░░░  749.0  ███████████████░░░░░  749.0
+    {legend}
+
+    No worker fits. With 1, paging costs 10.05% of the work.
+    Work per 1,000 ticks with 1 worker: 749.0 without control, 749.0 with it.
+    """
+
+  expect_printed("find - --frames 1 --read-ticks 21", "a: 1 2{" 1".repeat(207)}\n", expected)
 }
