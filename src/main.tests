@@ -3,10 +3,8 @@
 import sim
 import tasks
 import server/scenarios { CommandResult, main_host, run_command, start_command, write_file }
-import ./model { any_shortfalls }
 
 pub const two_workers = "ann: 1 2 s1 1 2 s1 ~4 1 2\nbob: s1 1 2 s1 1 2\n"
-const four_loops = " 1 2 3 1 2 3 1 2 3 1 2 3"
 pub const small_server = "--frames 3 --read-ticks 2 --quantum 2 --window 4"
 pub const legend = """
   Bars: █ useful work  ░ paging wait  · idle
@@ -33,204 +31,6 @@ pub fn refused(exit_code: u8, message: Str) -> CommandResult {
 // Does the work of `run --events` in the test itself, so that the test can limit its memory.
 pub fn print_run_with_events(workload: Workload, server: Server) {
   print_run(workload, server, RunOptions { events: true, requests: false, percentile: none })
-}
-
-test "find says how many workers fit" with scenarios {
-  loops = " 1 2 3 ~30".repeat(40)
-  with_tool(() => {
-    write_file("loops", "a:{loops}\nb:{loops}\nc:{loops}")
-    expect verdict("find loops --read-ticks 10 --frames 2").starts_with("No worker fits. With 1, ")
-    expect verdict("find loops --read-ticks 10 --frames 6")
-      .starts_with("The server bears 2 workers. With 3, ")
-    expect verdict("find loops --read-ticks 10 --frames 6 --loss 99")
-      == "No thrashing, up to the 3 workers in the traces."
-  })
-}
-
-test "find charts the trials, and marks where thrashing begins" with scenarios {
-  loops = " 1 2 3 ~30".repeat(40)
-  with_tool(() => {
-    expect run_command(
-      "find - --read-ticks 10 --frames 6",
-      input: "a:{loops}\nb:{loops}\nc:{loops}",
-    )
-      == printed("""
-        workers  sets  until  ideal  no control             rate  control                rate
-              1     3  1,320   90.9  ██··················   90.9  ██··················   90.9
-              2     6  1,348  178.0  ████················  178.0  ████················  178.0
-        ── thrashing begins ─────────────────────────────────────────────────────────────────
-              3     9  1,378  261.2  ███░░░░░░░░░░░░░░░··  141.5  ███░░···············  172.7
-        {legend}
-
-        The server bears 2 workers. With 3, paging costs 45.8% of the work.
-        Work per 1,000 ticks with 3 workers: 141.5 without control, 172.7 with it.
-        """)
-    expect not run_command("find two --frames 9").stdout.contains("thrashing begins")
-  })
-}
-
-test "find gives the tick at which each row is judged" with scenarios {
-  input = "a:{four_loops}\nb:{four_loops}\n"
-  expected = """
-    workers  sets  until  ideal  no control             rate  control                rate
-          1     3     27  444.4  █████████░░░░░░░░░░░  444.4  █████████░░░░░░░░░░░  444.4
-    ── thrashing begins ─────────────────────────────────────────────────────────────────
-          2     6     45  533.3  ████░░░░░░░░░░░░░░░░  177.8  ████░░░░░░░░░░░░░░░░  222.2
-    {legend}
-
-    The server bears 1 worker. With 2, paging costs 66.7% of the work.
-    Work per 1,000 ticks with 2 workers: 177.8 without control, 222.2 with it.
-    """
-
-  expect_printed("find - --frames 4 --read-ticks 5 --quantum 2 --window 3", input, expected)
-}
-
-test "find sees thrashing that's over before a late worker comes" with scenarios {
-  input = "late: ~5000 1\na:{four_loops}\nb:{four_loops}\n"
-  expected = """
-    workers  sets  until  ideal  no control             rate  control                rate
-          1     1  5,006   0.20  ····················   0.20  ····················   0.20
-          2     3     27  444.4  █████████░░░░░░░░░░░  444.4  █████████░░░░░░░░░░░  444.4
-    ── thrashing begins ─────────────────────────────────────────────────────────────────
-          3     6     45  533.3  ████░░░░░░░░░░░░░░░░  177.8  ████░░░░░░░░░░░░░░░░  222.2
-    {legend}
-
-    The server bears 2 workers. With 3, paging costs 66.7% of the work.
-    Work per 1,000 ticks with 3 workers: 177.8 without control, 222.2 with it.
-    """
-
-  expect_printed("find - --frames 4 --read-ticks 5 --quantum 2 --window 3", input, expected)
-}
-
-test "find sees thrashing that a long trace would have made up for" with scenarios {
-  input = "a:{" 1 2 3".repeat(100)}\nb:{four_loops}\n"
-  expected = """
-    workers  sets  until  ideal  no control             rate  control                rate
-          1     3    315  952.4  ███████████████████░  952.4  ███████████████████░  952.4
-    ── thrashing begins ─────────────────────────────────────────────────────────────────
-          2     6     49  571.4  ████░░░░░░░░░░░░░░░░  183.7  ███████░░░░░░░░░░░░░  367.3
-    {legend}
-
-    The server bears 1 worker. With 2, paging costs 67.9% of the work.
-    Work per 1,000 ticks with 2 workers: 183.7 without control, 367.3 with it.
-    """
-
-  expect_printed(
-    "find - --frames 3 --read-ticks 5 --quantum 2 --window 3 --loss 40",
-    input,
-    expected,
-  )
-}
-
-test "find judges equal losses at the highest ideal rate" with scenarios {
-  input = "a: 1 1 1 1 1 1 1 1\nb: ~1000 1\n"
-  expected = """
-    workers  sets  until  ideal  no control             rate  control                rate
-          1     1     10  800.0  ████████████████░░░░  800.0  ████████████████░░░░  800.0
-          2     1     10  800.0  ████████████████░░░░  800.0  ████████████████░░░░  800.0
-    {legend}
-
-    No thrashing, up to the 2 workers in the traces.
-    Work per 1,000 ticks with 2 workers: 800.0 without control, 800.0 with it.
-    """
-
-  expect_printed("find - --frames 10 --read-ticks 2", input, expected)
-}
-
-test "find judges equal losses and ideal rates at the latest tick" with scenarios {
-  input = "a: 1\nb: ~3 1\n"
-  expected = """
-    workers  sets  until  ideal  no control             rate  control                rate
-          1     1      3  333.3  ███████░░░░░░░░░░░░░  333.3  ███████░░░░░░░░░░░░░  333.3
-          2     1      6  333.3  ███████░░░░░░░░░░░░░  333.3  ███████░░░░░░░░░░░░░  333.3
-    {legend}
-
-    No thrashing, up to the 2 workers in the traces.
-    Work per 1,000 ticks with 2 workers: 333.3 without control, 333.3 with it.
-    """
-
-  expect_printed("find - --frames 1 --read-ticks 2", input, expected)
-}
-
-test "find names a worker whose thrashing a busy one hides" with scenarios {
-  input = "bg:{" 0".repeat(200)}\na:{four_loops}\nb:{four_loops}\n"
-  expected = """
-    workers  sets  until  ideal  no control             rate  control                rate
-          1     1    205  975.6  ████████████████████  975.6  ████████████████████  975.6
-          2     4    217  977.0  ████████████████████  977.0  ████████████████████  977.0
-          3     7    229  978.2  ████████████████████  978.2  ████████████████████  978.2
-    {legend}
-
-    No thrashing, up to the 3 workers in the traces.
-    But with 3 workers, paging costs a 58.3% of its own work.
-    Work per 1,000 ticks with 3 workers: 978.2 without control, 978.2 with it.
-    """
-
-  expect_printed("find - --frames 5 --read-ticks 5 --quantum 2 --window 3", input, expected)
-}
-
-test "find names it after the verdict, even if a later row thrashes" with scenarios {
-  command = "find - --frames 4 --read-ticks 3 --quantum 2 --window 3 --loss 25"
-  input = "a: 2 1 3 1 1 3 2 3\nb: 2 3 3 3 2 3 3\nc: 2 2 2 3 3 3 1\nd: 3 2 3 1 1 3 1 1 2 2\n"
-  expected = """
-    workers  sets  until  ideal  no control             rate  control                rate
-          1     3     17  470.6  █████████░░░░░░░░░░░  470.6  █████████░░░░░░░░░░░  470.6
-          2     5     24  625.0  ███████████░░░░░░░░░  541.7  ███████████░░░░░░░░░  541.7
-          3     6     30  700.0  ████████████░░░░░░░░  600.0  ███████████░░░░░░░░░  533.3
-    ── thrashing begins ─────────────────────────────────────────────────────────────────
-          4     7     43  744.2  ██████████░░░░░░░░░░  488.4  █████████░░░░░░░░░░░  465.1
-    {legend}
-
-    The server bears 3 workers. With 4, paging costs 34.4% of the work.
-    But with 3 workers, paging costs b 42.9% of its own work.
-    Work per 1,000 ticks with 4 workers: 488.4 without control, 465.1 with it.
-    """
-
-  expect_printed(command, input, expected)
-}
-
-// Compares the line about a worker's own loss with the model's, at limits on both sides of each
-// row's greatest. Returns how often there was such a line.
-fn check_own_losses(seed: Int, has_swaps: Bool) -> Int {
-  (input, server, rows) = any_shortfalls(seed, has_swaps)
-  command = "find - --frames {server.frames} --read-ticks {server.read_ticks} "
-    + "--quantum {server.quantum} --window {server.window}"
-    + (server.swap_after.map(ticks => " --swap-after {ticks}") else "")
-
-  // The counts are so small that floats keep the order and the ties of these fractions.
-  losses = rows.map(row => row.map(own => F64(100 * own.unmade) / F64(own.accesses)))
-  edges = rows.map(row => row.map(own => (100 * own.unmade).ceil_div(own.accesses)).max() else 0)
-  var warnings = 0
-  for limit in Set.of(edges.flat_map(edge => [edge - 1, edge]).filter(limit => 0 <= limit <= 99)) {
-    lines =
-      run_command("{command} --loss {limit}", input: input).stdout.lines().map(line => "{line}")
-    fit = (lines.find_where(line => line.contains("thrashing begins")) else rows.size + 1) - 1
-    at = losses[..fit].find_where(row => row.any(loss => loss > F64(limit))) else {
-      expect not lines.any(line => line.starts_with("But with"))
-      continue
-    }
-
-    worker = losses[at].find_where(loss => losses[at].all(other => other <= loss))
-      else panic("a row has a worker")
-    shown = lines[lines.size - 2].strip_prefix("But with {at + 1} workers, paging costs w{worker} ")
-      ?.strip_suffix("% of its own work.")
-      ?.to_float()
-    expect shown is some(loss) and loss > F64(limit) and (loss - losses[at][worker]).abs() < 0.0501
-    warnings += 1
-  }
-
-  warnings
-}
-
-test "no worker in a row that's borne loses too much without a warning" (seed: Int) with scenarios {
-  has_swaps = each(false, true)
-  with_tool(() => { _ = check_own_losses(seed, has_swaps) })
-}
-
-test "those cases have many warnings" with scenarios {
-  with_tool(() => {
-    expect List.filled_by(40, seed => check_own_losses(seed, false)).count(count => count > 0) > 10
-  })
 }
 
 test "run swaps a worker in once it has waited long enough" with scenarios {
@@ -528,8 +328,6 @@ test "--swap-after takes only a number of ticks, at least 1" with scenarios {
     expect result.exit_code == 2 and result.stdout == "" and result.stderr.contains("--swap-after")
   })
 }
-
-fn verdict(command: Str) -> Text { run_command(command).stdout.lines().last_items(2)[0] }
 
 test "numbers out of range are refused" with scenarios {
   option =

@@ -1,9 +1,11 @@
 // A slow, plain server to compare the real one with. It steps a tick at a time, works out each
 // working set afresh whenever it's needed, and calls none of the program's code.
 import random
+import server/scenarios { run_command }
 import ./fixtures { workload_of }
 import ./ledger { Ledger }
 import ./machine { Mode, Server, Stop }
+import ./main { with_tool }
 import ./promise { Cell, Promise }
 import ./sweep
 import ./timesheet { Timesheet }
@@ -434,6 +436,67 @@ test "a row is judged at its greatest loss, then highest ideal rate, then latest
   }
 }
 
+// How many of a process's accesses are unmade without control, as it finishes with unlimited
+// frames.
+data Shortfall { unmade: Int, accesses: Int }
+
+fn shortfalls(processes: [Process], server: Server) -> List<Shortfall> {
+  var unlimited = Model.new(processes, server, :unlimited)
+  _ = unlimited.run_to(Int.max_value())
+  List.filled_by(processes.size, id => {
+    var real = Model.new(processes, server, :uncontrolled)
+    _ = real.run_to(unlimited.processes[id].sheet.finish)
+    accesses = unlimited.processes[id].used.size
+    Shortfall { unmade: accesses - real.processes[id].used.size, accesses }
+  })
+}
+
+// Compares the line about a worker's own loss with the model's, at limits on both sides of each
+// row's greatest. Returns how often there was such a line.
+fn check_own_losses(seed: Int, has_swaps: Bool) -> Int {
+  var rng = random.new(seed)
+  (input, processes, server) = any_case(edit rng, has_swaps)
+  rows = List.filled_by(processes.size, at => shortfalls(processes[..at + 1], server))
+  command = "find - --frames {server.frames} --read-ticks {server.read_ticks} "
+    + "--quantum {server.quantum} --window {server.window}"
+    + (server.swap_after.map(ticks => " --swap-after {ticks}") else "")
+
+  // The counts are so small that floats keep the order and the ties of these fractions.
+  losses = rows.map(row => row.map(own => F64(100 * own.unmade) / F64(own.accesses)))
+  edges = rows.map(row => row.map(own => (100 * own.unmade).ceil_div(own.accesses)).max() else 0)
+  var warnings = 0
+  for limit in Set.of(edges.flat_map(edge => [edge - 1, edge]).filter(limit => 0 <= limit <= 99)) {
+    lines =
+      run_command("{command} --loss {limit}", input: input).stdout.lines().map(line => "{line}")
+    fit = (lines.find_where(line => line.contains("thrashing begins")) else rows.size + 1) - 1
+    at = losses[..fit].find_where(row => row.any(loss => loss > F64(limit))) else {
+      expect not lines.any(line => line.starts_with("But with"))
+      continue
+    }
+
+    worker = losses[at].find_where(loss => losses[at].all(other => other <= loss))
+      else panic("a row has a worker")
+    shown = lines[lines.size - 2].strip_prefix("But with {at + 1} workers, paging costs w{worker} ")
+      ?.strip_suffix("% of its own work.")
+      ?.to_float()
+    expect shown is some(loss) and loss > F64(limit) and (loss - losses[at][worker]).abs() < 0.0501
+    warnings += 1
+  }
+
+  warnings
+}
+
+test "no worker in a row that's borne loses too much without a warning" (seed: Int) with scenarios {
+  has_swaps = each(false, true)
+  with_tool(() => { _ = check_own_losses(seed, has_swaps) })
+}
+
+test "many of the model's cases bring a warning of a worker's own loss" with scenarios {
+  with_tool(() => {
+    expect List.filled_by(40, seed => check_own_losses(seed, false)).count(count => count > 0) > 10
+  })
+}
+
 // Returns each process's request times, once they've all finished.
 fn request_times(processes: [Process], server: Server, mode: Mode) -> List<List<Int>> {
   var model = Model.new(processes, server, mode)
@@ -473,26 +536,4 @@ test "a way goes on until some worker has too few requests in time" (seed: Int, 
     expect goal.workers_before_miss(way) == miss
     expect way == cells.first_items((miss else rows.size) + 1)
   }
-}
-
-// How many of a process's accesses are unmade without control, as it finishes with unlimited
-// frames.
-pub data Shortfall { unmade: Int, accesses: Int }
-
-fn shortfalls(processes: [Process], server: Server) -> List<Shortfall> {
-  var unlimited = Model.new(processes, server, :unlimited)
-  _ = unlimited.run_to(Int.max_value())
-  List.filled_by(processes.size, id => {
-    var real = Model.new(processes, server, :uncontrolled)
-    _ = real.run_to(unlimited.processes[id].sheet.finish)
-    accesses = unlimited.processes[id].used.size
-    Shortfall { unmade: accesses - real.processes[id].used.size, accesses }
-  })
-}
-
-// Makes up traces and a server, and returns them with each worker's shortfall in each row.
-pub fn any_shortfalls(seed: Int, has_swaps: Bool) -> (Text, Server, List<List<Shortfall>>) {
-  var rng = random.new(seed)
-  (text, processes, server) = any_case(edit rng, has_swaps)
-  (text, server, List.filled_by(processes.size, at => shortfalls(processes[..at + 1], server)))
 }
