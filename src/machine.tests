@@ -80,41 +80,3 @@ test "the peak total is from the largest measured set to the sum of them all" (s
     expect least <= outcome_of(text, server, mode).peak_total <= peaks.sum()
   }
 }
-
-fn moves_of(text: Str, server: Server) -> List<(Int, Move)> {
-  workload = workload_of(text, server.window)
-  var moves = List<(Int, Move)>()
-  _ = replay(workload, workload.traces.size, server, :controlled, none, event => {
-    moves.push((event.tick, event.move))
-  })
-
-  moves
-}
-
-test "a worker whose page comes just as it's swapped in joins the line once" {
-  // b's second page comes at tick 20.
-  text = "a: 2 3 3 3 0 ~4 s1 2 1 s3 1 2 3 s0\nb: s0 0 s0 0 ~3 s0 s0 s0 0 0 s0"
-  server = Server { frames: 2, read_ticks: 5, quantum: 4, window: 10, swap_after: 4 }
-  expect moves_of(text, server)[..3]
-    == [(16, :suspended(1)), (20, :suspended(0)), (20, :resumed(1))]
-  expect outcome_of(text, server, :controlled).ticks.work == 23
-}
-
-test "a swap suspends as many workers as it takes for the waiting one to fit" {
-  // c's third page is one too many. It needs the frames of both a and b, but not d's.
-  text = "a: 1 ~900 1\nb: 1 ~900 1\nd: ~50 1 ~900 1\nc: 1 2 3 3"
-  server = Server { ..server_with(4, 1), swap_after: 100 }
-  expect moves_of(text, server)[..4]
-    == [(8, :suspended(3)), (108, :suspended(0)), (108, :suspended(1)), (108, :resumed(3))]
-}
-
-test "a paused worker only holds up a swap while every suspended one is paused" {
-  // d is swapped in during its pause, which ends at tick 1004. c is due from tick 124, and would
-  // fit beside b but not d. c's own pause begins at tick 14.
-  (pause, tick) = each((20, 124), (400, 414), (2000, 1006))
-  text = "a: ~20 1 2 ~5000 1\nb: ~30 1 ~5000 1\nc: ~10 1 2 ~{pause} 2\nd: 1 2 ~1000 2 2"
-  moves = moves_of(text, Server { ..server_with(3, 1), swap_after: 100 })
-  expect moves[..2] == [(14, :suspended(3)), (24, :suspended(2))]
-  expect moves[2..4] == [(114, :suspended(0)), (114, :resumed(3))]
-  expect moves[4..7] == [(tick, :suspended(1)), (tick, :suspended(3)), (tick, :resumed(2))]
-}

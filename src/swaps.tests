@@ -1,9 +1,336 @@
-// The rules that swaps must keep. These use no model, so they can't share a mistake with one.
+// Examples of swaps, and then the rules that they must keep on made-up traces. These use no model,
+// so they can't share a mistake with one.
 import random
+import server/scenarios
 import ./agreement { any_case_with_swaps }
 import ./fixtures { workload_of }
-import ./machine { Event, Mode, Outcome, Server }
+import ./machine { Event, Mode, Outcome, Server, outcome_of, server_with }
+import ./main { expect_printed, legend, small_server }
+import ./roster { Move }
 import ./sweep
+
+test "run swaps a worker in once it has waited long enough" with scenarios {
+  command = "run - {small_server} --events --swap-after 8"
+  input = "a:{" 1 2".repeat(12)}\nb: 1 2 1 2 1 2\n"
+  expected = """
+    tick  event    worker  its set  total after
+       9  suspend  b             2            2
+      17  suspend  a             2            0
+      17  resume   b             2            2
+      25  resume   a             2            2
+
+                          no control  control
+    ticks                         34       42
+      useful work                 30       30
+      paging wait                  4       12
+      idle                         0        0
+    work per 1,000 ticks       882.4    714.3
+    pages read                     8        8
+    peak total of sets             4        3
+    suspensions                    0        2
+    longest suspension             0        8
+    """
+
+  expect_printed(command, input, expected)
+}
+
+test "a swap suspends the worker that has been running longest" with scenarios {
+  command =
+    "run - --frames 5 --read-ticks 1 --quantum 2 --window 4 --events --check --swap-after 10"
+  input = "a:{" 1 2".repeat(10)}\nb:{" 1 2".repeat(10)}\nc: 1 2 1 2 1 2\n"
+  expected = """
+    tick  event    worker  its set  total after
+       8  suspend  c             2            4
+      18  suspend  a             2            2
+      18  resume   c             2            4
+      28  suspend  b             2            2
+      28  resume   a             2            4
+      29  resume   b             2            4
+
+                          no control  control
+    ticks                         47       47
+      useful work                 46       46
+      paging wait                  1        1
+      idle                         0        0
+    work per 1,000 ticks       978.7    978.7
+    pages read                    19       11
+    peak total of sets             6        5
+    suspensions                    0        3
+    longest suspension             0       10
+    """
+
+  expect_printed(command, input, expected)
+}
+
+test "a swap is on time while the only running worker pauses" with scenarios {
+  command = "run - {small_server} --events --requests --swap-after 50"
+  input = "a: 1 2 1 2 ~1000 1 2\nb: 1 2 1 2 ~5 1\n"
+  expected = """
+    tick  event    worker  its set  total after
+       9  suspend  b             2            2
+      59  suspend  a             2            0
+      59  resume   b             2            2
+      69  resume   a             2            2
+
+                          no control  control
+    ticks                      1,016    1,016
+      useful work                 11       11
+      paging wait                  9       10
+      idle                       996      995
+    work per 1,000 ticks        10.8     10.8
+    pages read                     7        7
+    peak total of sets             4        3
+    suspensions                    0        2
+    longest suspension             0       50
+
+    Without control:
+    worker  requests  median  p99  slowest  working  paused  suspended  disk  processor  finish
+    a              2       6   10       10        6   1,000          0     9          1   1,016
+    b              2       1   13       13        5       5          0     9          0      19
+
+    With control:
+    worker  requests  median  p99  slowest  working  paused  suspended  disk  processor  finish
+    a              2       6   10       10        6   1,000          0     9          1   1,016
+    b              2       1   63       63        5       5         50     9          0      69
+    """
+
+  expect_printed(command, input, expected)
+}
+
+test "a swap waits until a running worker has made an access" with scenarios {
+  command = "run - {small_server} --events --swap-after 1"
+  input = "a: 1 2 1 2 1 2 1 2\nb: 1 2 1 2\n"
+  expected = """
+    tick  event    worker  its set  total after
+       9  suspend  b             2            2
+      10  suspend  a             2            0
+      10  resume   b             2            2
+      13  suspend  b             2            0
+      13  resume   a             2            2
+      16  suspend  a             2            0
+      16  resume   b             2            2
+      19  resume   a             2            2
+
+                          no control  control
+    ticks                         16       24
+      useful work                 12       12
+      paging wait                  4       12
+      idle                         0        0
+    work per 1,000 ticks       750.0    500.0
+    pages read                     6        8
+    peak total of sets             4        3
+    suspensions                    0        4
+    longest suspension             0        3
+    """
+
+  expect_printed(command, input, expected)
+}
+
+test "a swap passes over a worker that hasn't begun" with scenarios {
+  command = "run - {small_server} --events --swap-after 6"
+  input = "late: ~60 1\na:{" 1 2".repeat(9)}\nb: 1 2 1 2\n"
+  expected = """
+    tick  event    worker  its set  total after
+       9  suspend  b             2            2
+      15  suspend  a             2            0
+      15  resume   b             2            2
+      21  resume   a             2            2
+
+                          no control  control
+    ticks                         63       63
+      useful work                 23       23
+      paging wait                  6       14
+      idle                        34       26
+    work per 1,000 ticks       365.1    365.1
+    pages read                     7        9
+    peak total of sets             4        3
+    suspensions                    0        2
+    longest suspension             0        6
+    """
+
+  expect_printed(command, input, expected)
+}
+
+test "a swap takes a paused worker last, if the waiting one has to run alone" with scenarios {
+  command =
+    "run - --frames 2 --read-ticks 2 --quantum 2 --window 4 --events --check --swap-after 10"
+  input = "late: ~1000 1\na:{" 1".repeat(40)}\nb: 1 2 3 1 2\n"
+  expected = """
+    tick  event    worker  its set  total after
+       8  suspend  b             2            1
+      18  suspend  a             1            0
+      18  resume   b             2            2
+      21  suspend  b             3            0
+      21  resume   a             1            1
+      31  suspend  a             1            0
+      31  suspend  late          0            0
+      31  resume   b             3            3
+      37  resume   a             1            1
+      37  resume   late          0            1
+
+                          no control  control
+    ticks                      1,003    1,003
+      useful work                 46       46
+      paging wait                  4       12
+      idle                       953      945
+    work per 1,000 ticks        45.9     45.9
+    pages read                     7        8
+    peak total of sets             4        3
+    suspensions                    0        5
+    longest suspension             0       10
+    """
+
+  expect_printed(command, input, expected)
+}
+
+test "a worker that's swapped in during a pause leaves when another's ends" with scenarios {
+  command = "run - {small_server} --events --swap-after 50"
+  input = "a: 1 2 1 2 ~1000000 1 2\nb: 1 2 1 2 ~200 1\n"
+  expected = """
+    tick  event    worker  its set  total after
+       9  suspend  b             2            2
+      59  suspend  a             2            0
+      59  resume   b             2            2
+     109  suspend  b             2            0
+     109  resume   a             2            2
+     263  suspend  a             2            0
+     263  resume   b             2            2
+     264  resume   a             2            2
+
+                          no control    control
+    ticks                  1,000,016  1,000,016
+      useful work                 11         11
+      paging wait                  9         10
+      idle                   999,996    999,995
+    work per 1,000 ticks       0.011      0.011
+    pages read                     7          7
+    peak total of sets             4          3
+    suspensions                    0          4
+    longest suspension             0        154
+    """
+
+  expect_printed(command, input, expected)
+}
+
+test "a paused worker leaves for one that's further back in line, and isn't paused" with scenarios {
+  command = "run - {small_server} --events --swap-after 20"
+  input = "a: 1 2 1 2 ~1000 1\nb: 1 2 1 2 ~2000 1\nc: 1 2 1 2 1 2 1 2\n"
+  expected = """
+     tick  event    worker  its set  total after
+        9  suspend  c             1            3
+       11  suspend  b             2            2
+       11  resume   c             1            3
+       13  suspend  c             2            2
+       31  suspend  a             2            0
+       31  resume   b             2            2
+       34  suspend  b             2            0
+       34  resume   c             2            2
+       44  resume   a             2            2
+       54  suspend  a             2            0
+       54  resume   b             2            2
+       74  suspend  b             2            0
+       74  resume   a             2            2
+    1,021  resume   b             2            2
+
+                          no control  control
+    ticks                      2,026    2,060
+      useful work                 18       18
+      paging wait                 19       22
+      idle                     1,989    2,020
+    work per 1,000 ticks         8.9      8.7
+    pages read                    15       14
+    peak total of sets             6        3
+    suspensions                    0        7
+    longest suspension             0      947
+    """
+
+  expect_printed(command, input, expected)
+}
+
+test "find swaps in both of its tables" with scenarios {
+  command = "find - {small_server} --within 80 --swap-after 14"
+  input = "a: 1 2 1 2 1 2 1 2 ~100 1 2\nb: 1 2 1 2 ~30 1 2\n"
+  expected = """
+    workers  sets  until  ideal  no control             rate  control                rate
+          1     2    114   87.7  ██··················   87.7  ██··················   87.7
+    ── thrashing begins ─────────────────────────────────────────────────────────────────
+          2     4     45  311.1  █████░░·············  266.7  █████░░░░···········  266.7
+    {legend}
+
+    The server bears 1 worker. With 2, paging costs 14.3% of the work.
+    Work per 1,000 ticks with 2 workers: 266.7 without control, 266.7 with it.
+
+    workers  ideal  slowest  no control  slowest  control  slowest
+          1     12       12          12       12       12       12
+          2     16       16          16       16       29       29
+    ideal, no control, control: the worst worker's p99 request time, in ticks
+
+    Workers that keep p99 within 80: all 2 with unlimited frames, all 2 without control, all 2 with it.
+    """
+
+  expect_printed(command, input, expected)
+}
+
+test "a swap that would be due after the clock's end never comes" with scenarios {
+  command = "run - {small_server} --events --swap-after 9223372036854775807"
+  input = "a: 1 2 1 2 1 2 1 2\nb: 1 2 1 2\n"
+  expected = """
+    tick  event    worker  its set  total after
+       9  suspend  b             2            2
+      14  resume   b             2            2
+
+                          no control  control
+    ticks                         16       20
+      useful work                 12       12
+      paging wait                  4        8
+      idle                         0        0
+    work per 1,000 ticks       750.0    600.0
+    pages read                     6        6
+    peak total of sets             4        3
+    suspensions                    0        1
+    longest suspension             0        5
+    """
+
+  expect_printed(command, input, expected)
+}
+
+fn moves_of(text: Str, server: Server) -> List<(Int, Move)> {
+  workload = workload_of(text, server.window)
+  var moves = List<(Int, Move)>()
+  _ = machine.replay(workload, workload.traces.size, server, :controlled, none, event => {
+    moves.push((event.tick, event.move))
+  })
+
+  moves
+}
+
+test "a worker whose page comes just as it's swapped in joins the line once" {
+  // b's second page comes at tick 20.
+  text = "a: 2 3 3 3 0 ~4 s1 2 1 s3 1 2 3 s0\nb: s0 0 s0 0 ~3 s0 s0 s0 0 0 s0"
+  server = Server { frames: 2, read_ticks: 5, quantum: 4, window: 10, swap_after: 4 }
+  expect moves_of(text, server)[..3]
+    == [(16, :suspended(1)), (20, :suspended(0)), (20, :resumed(1))]
+  expect outcome_of(text, server, :controlled).ticks.work == 23
+}
+
+test "a swap suspends as many workers as it takes for the waiting one to fit" {
+  // c's third page is one too many. It needs the frames of both a and b, but not d's.
+  text = "a: 1 ~900 1\nb: 1 ~900 1\nd: ~50 1 ~900 1\nc: 1 2 3 3"
+  server = Server { ..server_with(4, 1), swap_after: 100 }
+  expect moves_of(text, server)[..4]
+    == [(8, :suspended(3)), (108, :suspended(0)), (108, :suspended(1)), (108, :resumed(3))]
+}
+
+test "a paused worker only holds up a swap while every suspended one is paused" {
+  // d is swapped in during its pause, which ends at tick 1004. c is due from tick 124, and would
+  // fit beside b but not d. c's own pause begins at tick 14.
+  (pause, tick) = each((20, 124), (400, 414), (2000, 1006))
+  text = "a: ~20 1 2 ~5000 1\nb: ~30 1 ~5000 1\nc: ~10 1 2 ~{pause} 2\nd: 1 2 ~1000 2 2"
+  moves = moves_of(text, Server { ..server_with(3, 1), swap_after: 100 })
+  expect moves[..2] == [(14, :suspended(3)), (24, :suspended(2))]
+  expect moves[2..4] == [(114, :suspended(0)), (114, :resumed(3))]
+  expect moves[4..7] == [(tick, :suspended(1)), (tick, :suspended(3)), (tick, :resumed(2))]
+}
 
 fn replay(text: Str, server: Server, mode: Mode = :controlled) -> (Outcome, List<Event>) {
   (workload, timed) = (workload_of(text, server.window), Server { ..server, is_timed: true })
