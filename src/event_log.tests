@@ -37,9 +37,10 @@ test "events are laid out as any other table is" (seed: Int) with scenarios {
 }
 
 test "a replay that's refused lists none of its events" with scenarios {
-  input = "a: 1 2 1 2 ~{Int.max_value()} 1\nb: 1 2 1 2"
+  input = "a: 1 2 1 2 ~{Int.max_value()} 1\nb: 1 2 1 2\n"
+  server = each(small_server, "--frames 3")
   with_tool(() => {
-    expect run_command("run - {small_server} --events --swap-after 1", input: input)
+    expect run_command("run - {server} --events --swap-after 1", input: input)
       == refused(1, "the replay would take 2^63 ticks or more")
   })
 }

@@ -1,8 +1,6 @@
 // Tests of the command line: its options and exit codes. The pub helpers run the real main on a
 // simulated machine, and the tests of each subject use them to check what it prints.
-import sim
-import tasks
-import server/scenarios { CommandResult, main_host, run_command, start_command, write_file }
+import server/scenarios { CommandResult, run_command, start_command }
 
 pub const two_workers = "ann: 1 2 s1 1 2 s1 ~4 1 2\nbob: s1 1 2 s1 1 2\n"
 pub const small_server = "--frames 3 --read-ticks 2 --quantum 2 --window 4"

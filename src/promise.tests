@@ -86,6 +86,34 @@ test "find says when all the workers are in time, or none" with scenarios {
   )
 }
 
+test "find names a worker that loses too much before it shows the request times" with scenarios {
+  command = "find - --frames 3 --read-ticks 3 --quantum 2 --window 3 --loss 20 --within 60"
+  input = "bg:{" 0".repeat(40)}\na: 1 3 s2 2\nb: s1 3 3 1\nc: s3 2 1 s3\n"
+  expected = """
+    workers  sets  until  ideal  no control             rate  control                rate
+          1     1     43  930.2  ███████████████████░  930.2  ███████████████████░  930.2
+          2     4     47  936.2  ███████████████████░  936.2  ██████████████████░░  914.9
+          3     6     51  941.2  ███████████████████░  941.2  ██████████████████░░  921.6
+          4     9     55  945.5  ███████████████████░  945.5  ██████████████████░░  890.9
+    {legend}
+
+    No thrashing, up to the 4 workers in the traces.
+    But with 4 workers, paging costs a 25.0% of its own work.
+    Work per 1,000 ticks with 4 workers: 945.5 without control, 890.9 with it.
+
+    workers  ideal  slowest  no control  slowest  control  slowest
+          1     43       43          43       43       43       43
+          2     47       47          47       47       50       50
+          3     51       51          51       51       54       54
+          4     55       55          55       55       67       67
+    ideal, no control, control: the worst worker's p99 request time, in ticks
+
+    Workers that keep p99 within 60: all 4 with unlimited frames, all 4 without control, 3 with it.
+    """
+
+  expect_printed(command, input, expected)
+}
+
 test "--loss has no effect on the request times" with scenarios {
   command = "find two --frames 2 --read-ticks 5 --within 60"
   with_tool(() => {

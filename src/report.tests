@@ -176,3 +176,21 @@ test "find shows a loss with enough decimals to read as over the limit" with sce
 
   expect_printed("find - --frames 1 --read-ticks 21", "a: 1 2{" 1".repeat(207)}\n", expected)
 }
+
+test "find shows a worker's own loss with enough decimals to read as over the limit"
+    with scenarios {
+  command = "find - --frames 2 --read-ticks 21"
+  input = "bg:{" 0".repeat(60)}\na: 1 2 3{" 1".repeat(206)}\n"
+  expected = """
+    workers  sets  until  ideal  no control             rate  control                rate
+          1     1     81  740.7  ███████████████░░░░░  740.7  ███████████████░░░░░  740.7
+          2     3    332  810.2  ███████████████░░░░░  747.0  ███████████████░░░░░  747.0
+    {legend}
+
+    No thrashing, up to the 2 workers in the traces.
+    But with 2 workers, paging costs a 10.05% of its own work.
+    Work per 1,000 ticks with 2 workers: 747.0 without control, 747.0 with it.
+    """
+
+  expect_printed(command, input, expected)
+}

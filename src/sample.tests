@@ -1,5 +1,5 @@
 import server/scenarios { run_command }
-import ./main { with_tool }
+import ./main { expect_printed, with_tool }
 import ./fixtures { workload_of }
 
 type FewAccesses = Int where 1 <= it <= 1500
@@ -28,4 +28,13 @@ test "sample prints traces that measure can read" with scenarios {
     expect rows.lines().map(row => row.words().list()[..2].join(" "))
       == ["worker accesses", "web-1 700", "web-2 700"]
   })
+}
+
+test "a seed gives the same sample in every release" with scenarios {
+  expected = """
+    web-1: ~1330 65 42 52 65 64 52 53 18 s66 s67 s4 34
+    web-2: ~3102 46 61 s53 s25 49 s16 s54 54 s3 44 28 23
+    """
+
+  expect_printed("sample --workers 2 --accesses 12 --seed 7", "", expected)
 }

@@ -62,6 +62,47 @@ test "a swap suspends the worker that has been running longest" with scenarios {
   expect_printed(command, input, expected)
 }
 
+test "run lists a swap of two workers for one, and lines up wide names" with scenarios {
+  command = "run - --frames 4 --read-ticks 1 --events --requests --swap-after 100"
+  input = "受付-1: 1 ~900 1\nb: 1 ~900 1\nbox-office: ~50 1 ~900 1\nc: 1 2 3 3\n"
+  expected = """
+    tick  event    worker  its set  total after
+       8  suspend  c             3            2
+     108  suspend  受付-1        1            2
+     108  suspend  b             1            1
+     108  resume   c             3            4
+     109  resume   受付-1        1            2
+     109  resume   b             1            3
+
+                          no control  control
+    ticks                        953      953
+      useful work                 10       10
+      paging wait                  6        6
+      idle                       937      937
+    work per 1,000 ticks        10.5     10.5
+    pages read                     8        8
+    peak total of sets             5        4
+    suspensions                    0        3
+    longest suspension             0      100
+
+    Without control:
+    worker      requests  median  p99  slowest  working  paused  suspended  disk  processor  finish
+    受付-1             2       2    2        2        2     900          0     2          0     904
+    b                  2       3    3        3        2     900          0     3          1     906
+    box-office         2       1    2        2        2     950          0     1          0     953
+    c                  1       9    9        9        4       0          0     5          0       9
+
+    With control:
+    worker      requests  median  p99  slowest  working  paused  suspended  disk  processor  finish
+    受付-1             2       2    2        2        2     900          0     2          0     904
+    b                  2       3    3        3        2     900          0     3          1     906
+    box-office         2       1    2        2        2     950          0     1          0     953
+    c                  1     109  109      109        4       0        100     5          0     109
+    """
+
+  expect_printed(command, input, expected)
+}
+
 test "a swap is on time while the only running worker pauses" with scenarios {
   command = "run - {small_server} --events --requests --swap-after 50"
   input = "a: 1 2 1 2 ~1000 1 2\nb: 1 2 1 2 ~5 1\n"

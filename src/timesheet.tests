@@ -126,3 +126,54 @@ test "run puts a pause before a suspension, and that before the disk" with scena
     expected,
   )
 }
+
+test "run times many workers that share one read, and whose pauses end together" with scenarios {
+  command = "run - --frames 1 --read-ticks 3 --events --requests"
+  input = List.filled_by(12, at => "w{at + 1}: s1 ~{39 - at} s1\n").join("")
+  expected = """
+    Nobody was suspended.
+
+                          no control  control
+    ticks                         55       55
+      useful work                 24       24
+      paging wait                  3        3
+      idle                        28       28
+    work per 1,000 ticks       436.4    436.4
+    pages read                     1        1
+    peak total of sets             1        1
+    suspensions                    0        0
+    longest suspension             0        0
+
+    Without control:
+    worker  requests  median  p99  slowest  working  paused  suspended  disk  processor  finish
+    w1             2       1    4        4        2      39          0     3          0      44
+    w2             2       2    5        5        2      38          0     3          2      45
+    w3             2       3    6        6        2      37          0     3          4      46
+    w4             2       4    7        7        2      36          0     3          6      47
+    w5             2       5    8        8        2      35          0     3          8      48
+    w6             2       6    9        9        2      34          0     3         10      49
+    w7             2       7   10       10        2      33          0     3         12      50
+    w8             2       8   11       11        2      32          0     3         14      51
+    w9             2       9   12       12        2      31          0     3         16      52
+    w10            2      10   13       13        2      30          0     3         18      53
+    w11            2      11   14       14        2      29          0     3         20      54
+    w12            2      12   15       15        2      28          0     3         22      55
+
+    With control:
+    worker  requests  median  p99  slowest  working  paused  suspended  disk  processor  finish
+    w1             2       1    4        4        2      39          0     3          0      44
+    w2             2       2    5        5        2      38          0     3          2      45
+    w3             2       3    6        6        2      37          0     3          4      46
+    w4             2       4    7        7        2      36          0     3          6      47
+    w5             2       5    8        8        2      35          0     3          8      48
+    w6             2       6    9        9        2      34          0     3         10      49
+    w7             2       7   10       10        2      33          0     3         12      50
+    w8             2       8   11       11        2      32          0     3         14      51
+    w9             2       9   12       12        2      31          0     3         16      52
+    w10            2      10   13       13        2      30          0     3         18      53
+    w11            2      11   14       14        2      29          0     3         20      54
+    w12            2      12   15       15        2      28          0     3         22      55
+    """
+
+  expect_printed(command, input, expected)
+}

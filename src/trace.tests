@@ -1,6 +1,6 @@
-import server/scenarios { run_command }
+import server/scenarios { run_command, write_file }
 import ./fixtures { accesses_of, workload_of }
-import ./main { expect_printed, refused, with_tool }
+import ./main { expect_printed, printed, refused, with_tool }
 import ./codes
 
 test "a shared page has one number, and each worker's own pages have theirs" {
@@ -74,5 +74,27 @@ test "a worker carries on in a joined file that begins with a byte-order mark" w
   with_tool(() => {
     expect run_command("measure -", input: "\u{feff}a: 1 2\n\u{feff}a: 3\n")
       == run_command("measure -", input: "a: 1 2 3\n")
+  })
+}
+
+test "a file may mix marks, CR LF, comments, leading zeros and huge page numbers" with scenarios {
+  traces = "\u{feff}# on sale\r\nweb-1: 4 s9 4 ~200 9223372036854775807\r\n"
+    + "web-2: s9 s70000 04 4\r\n\u{feff}web-1: 5 s9  # later\r\n"
+  expected = """
+    worker  accesses  pages  shared  peak set  mean set
+    web-1          6      4       1         3       2.3
+    web-2          4      3       2         3       2.0
+    """
+
+  with_tool(() => {
+    write_file("sale.txt", traces)
+    expect run_command("measure sale.txt --window 3") == printed(expected)
+  })
+}
+
+test "a mistake's line number counts comments and blank lines" with scenarios {
+  with_tool(() => {
+    expect run_command("find - --frames 3", input: "# addresses\na: 1 2\n\nb: 1 0x10\n")
+      == refused(1, "line 4: expected a page (7), a shared page (s7) or a pause (~7), below 2^63")
   })
 }
