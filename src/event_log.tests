@@ -1,7 +1,7 @@
 import random
 import tasks
 import server/scenarios { run_command }
-import ./fixtures { workload_of }
+import ./fixtures { replay_of, workload_of }
 import ./machine { Server }
 import ./main { print_run_with_events, refused, small_server, with_tool }
 
@@ -15,9 +15,9 @@ test "events are laid out as any other table is" (seed: Int) with scenarios {
   }
 
   server = Server { frames: rng.between(1, 4), read_ticks: 2, quantum: 2, window: 4, swap_after: 5 }
-  workload = workload_of(input, server.window)
+  (workload, (_, events)) = (workload_of(input), replay_of(input, server, :controlled))
   var rows: List<List<Text>> = [["tick", "event", "worker", "its set", "total after"]]
-  _ = machine.replay(workload, workload.traces.size, server, :controlled, none, event => {
+  for event in events {
     (verb, worker) = match event.move {
       :suspended(id) => ("suspend", id)
       :resumed(id) => ("resume", id)
@@ -25,7 +25,7 @@ test "events are laid out as any other table is" (seed: Int) with scenarios {
 
     name = workload.traces[worker].name
     rows.push([event.tick.with_commas(), verb, name, "{event.set_size}", "{event.total}"])
-  })
+  }
 
   var table = unicode.format_table(rows, [:right, :left, :left, :right, :right])
   if rows.size == 1 { table = "Nobody was suspended.\n" }

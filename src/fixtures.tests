@@ -2,9 +2,11 @@
 import ./gaps { Scratch }
 import ./history { History, Window }
 import ./ledger { Ledger }
+import ./machine { Event, Mode, Outcome, Server }
 import ./piece { Piece }
 import ./slots { Slots }
 import ./steps { short_numbers }
+import ./timesheet { Timesheet }
 import ./trace { Parser, Workload }
 import ./codes
 
@@ -12,6 +14,36 @@ pub fn workload_of(text: Str, window: Window = 1) -> Workload {
   var parser = Parser.new()
   parser.add(Piece.new(text))
   parser.finish(window)
+}
+
+pub fn server_with(frames: Int, read_ticks: Int = 10, window: Window = 100) -> Server {
+  Server { frames, read_ticks, quantum: 2, window }
+}
+
+pub fn timed(server: Server) -> Server { Server { ..server, is_timed: true } }
+
+// Replays every worker in the text, and returns the outcome and the events.
+pub fn replay_of(
+  text: Str,
+  server: Server,
+  mode: Mode,
+  deadline: Int? = none,
+) -> (Outcome, List<Event>) {
+  workload = workload_of(text, server.window)
+  var events = List<Event>()
+  outcome = machine.replay(workload, workload.traces.size, server, mode, deadline, event => {
+    events.push(event)
+  })
+
+  (outcome, events)
+}
+
+pub fn outcome_of(text: Str, server: Server, mode: Mode = :uncontrolled) -> Outcome {
+  replay_of(text, server, mode).0
+}
+
+pub fn timesheets_of(text: Str, server: Server, mode: Mode = :uncontrolled) -> List<Timesheet> {
+  outcome_of(text, timed(server), mode).timesheets
 }
 
 pub fn ledger_of(work: Int, paging: Int, idle: Int) -> Ledger {

@@ -1,15 +1,6 @@
 import random
-import ./fixtures { workload_of }
+import ./fixtures { outcome_of, server_with, workload_of }
 import ./tracker
-
-pub fn server_with(frames: FrameCount, read_ticks: ReadTicks = 10, window: Window = 100) -> Server {
-  Server { frames, read_ticks, quantum: 2, window }
-}
-
-pub fn outcome_of(text: Str, server: Server, mode: Mode = :uncontrolled) -> Outcome {
-  workload = workload_of(text, server.window)
-  replay(workload, workload.traces.size, server, mode, none, _ => {})
-}
 
 // Returns the ticks of work, paging wait and idleness.
 fn Outcome.split(self) -> (Int, Int, Int) { (@ticks.work, @ticks.paging, @ticks.idle) }

@@ -2,7 +2,7 @@
 // working set afresh whenever it's needed, and calls none of the program's code.
 import random
 import server/scenarios { run_command }
-import ./fixtures { workload_of }
+import ./fixtures { replay_of, timed, timesheets_of, workload_of }
 import ./ledger { Ledger }
 import ./machine { Mode, Server, Stop }
 import ./main { with_tool }
@@ -264,15 +264,14 @@ fn Model.note(edit self, verb: Str, id: Int) {
 }
 
 fn real_totals(text: Str, server: Server, mode: Mode, deadline: Int?) -> Totals {
-  workload = workload_of(text, server.window)
-  var log = List<Text>()
-  outcome = machine.replay(workload, workload.traces.size, server, mode, deadline, event => {
+  (outcome, events) = replay_of(text, server, mode, deadline)
+  log = events.map(event => {
     move = match event.move {
       :suspended(id) => "suspended {id}"
       :resumed(id) => "resumed {id}"
     }
 
-    log.push("{event.tick} {move} {event.set_size} {event.total}")
+    "{event.tick} {move} {event.set_size} {event.total}"
   })
 
   Totals {
@@ -284,11 +283,6 @@ fn real_totals(text: Str, server: Server, mode: Mode, deadline: Int?) -> Totals 
     longest_suspension: outcome.longest_suspension,
     log,
   }
-}
-
-fn real_sheets(text: Str, server: Server, mode: Mode) -> List<Timesheet> {
-  (workload, timed) = (workload_of(text, server.window), Server { ..server, is_timed: true })
-  machine.replay(workload, workload.traces.size, timed, mode, none, _ => {}).timesheets
 }
 
 // Makes up a few workers, as traces and as processes, and a server.
@@ -331,8 +325,8 @@ fn compare(seed: Int, mode: Mode, has_swaps: Bool) -> Model {
 
   _ = model.run_to(Int.max_value())
   expect real_totals(text, server, mode, none) == model.totals
-  expect real_totals(text, Server { ..server, is_timed: true }, mode, none) == model.totals
-  expect real_sheets(text, server, mode) == model.processes.map(process => process.sheet)
+  expect real_totals(text, timed(server), mode, none) == model.totals
+  expect timesheets_of(text, server, mode) == model.processes.map(process => process.sheet)
   expect model.suspended.is_empty()
   expect model.totals.ticks.work == text.words().list().count(word => word[0] is not 'w' | '~')
   model

@@ -3,8 +3,8 @@
 import random
 import server/scenarios
 import ./agreement { any_case_with_swaps }
-import ./fixtures { workload_of }
-import ./machine { Event, Mode, Outcome, Server, outcome_of, server_with }
+import ./fixtures { outcome_of, replay_of, server_with, timed, workload_of }
+import ./machine { Mode, Server }
 import ./main { expect_printed, legend, small_server }
 import ./roster { Move }
 import ./sweep
@@ -336,13 +336,8 @@ test "a swap that would be due after the clock's end never comes" with scenarios
 }
 
 fn moves_of(text: Str, server: Server) -> List<(Int, Move)> {
-  workload = workload_of(text, server.window)
-  var moves = List<(Int, Move)>()
-  _ = machine.replay(workload, workload.traces.size, server, :controlled, none, event => {
-    moves.push((event.tick, event.move))
-  })
-
-  moves
+  (_, events) = replay_of(text, server, :controlled)
+  events.map(event => (event.tick, event.move))
 }
 
 test "a worker whose page comes just as it's swapped in joins the line once" {
@@ -373,14 +368,6 @@ test "a paused worker only holds up a swap while every suspended one is paused" 
   expect moves[4..7] == [(tick, :suspended(1)), (tick, :suspended(3)), (tick, :resumed(2))]
 }
 
-fn replay(text: Str, server: Server, mode: Mode = :controlled) -> (Outcome, List<Event>) {
-  (workload, timed) = (workload_of(text, server.window), Server { ..server, is_timed: true })
-  var events = List<Event>()
-  outcome =
-    machine.replay(workload, workload.traces.size, timed, mode, none, event => events.push(event))
-  (outcome, events)
-}
-
 data Waiter { worker: Int, since: Int }
 
 // Follows a replay's events, and returns how many workers were swapped out. Only a swap suspends a
@@ -388,7 +375,7 @@ data Waiter { worker: Int, since: Int }
 fn check_events(seed: Int) -> Int {
   (text, server) = any_case_with_swaps(seed, 8, 300)
   limit = server.swap_after else panic("the case has swaps")
-  (outcome, events) = replay(text, server)
+  (outcome, events) = replay_of(text, timed(server), :controlled)
   var running = List.filled_by(outcome.timesheets.size, worker => Int(worker))
   var line = List<Waiter>(), swapped_out = 0
   for at, event in events {
@@ -429,16 +416,16 @@ test "those cases have many swaps" {
 
 test "the option changes nothing if no suspension would last longer" (seed: Int) {
   (text, server) = any_case_with_swaps(seed, 8, 300)
-  (outcome, events) = replay(text, Server { ..server, swap_after: none })
+  (outcome, events) = replay_of(text, timed(Server { ..server, swap_after: none }), :controlled)
   swap_after = max(outcome.longest_suspension, 1)
-  expect replay(text, Server { ..server, swap_after }) == (outcome, events)
+  expect replay_of(text, timed(Server { ..server, swap_after }), :controlled) == (outcome, events)
 }
 
 test "nor does it change a figure without control, or with unlimited frames" (seed: Int) {
   (text, server) = any_case_with_swaps(seed, 8, 300)
   without = Server { ..server, swap_after: none }
   for mode in [Mode.uncontrolled, Mode.unlimited] {
-    expect replay(text, server, mode) == replay(text, without, mode)
+    expect replay_of(text, timed(server), mode) == replay_of(text, timed(without), mode)
   }
 
   // find takes some of those figures from its replays with control.
@@ -476,7 +463,7 @@ test "no worker is kept out by another's pause, and the moves are few however lo
   seed: Int,
 ) {
   (text, server) = any_case_with_swaps(seed, 8, 100)
-  (outcome, events) = replay(with_long_pauses(text, seed), server)
+  (outcome, events) = replay_of(with_long_pauses(text, seed), timed(server), :controlled)
 
   // A tick only counts as suspended if its worker isn't paused.
   for sheet in outcome.timesheets { expect sheet.suspended < ages / 2 }

@@ -1,11 +1,7 @@
 import server/scenarios
-import ./machine { Mode, Server, outcome_of, server_with }
-import ./main { expect_printed }
+import ./fixtures { server_with, timesheets_of }
 import ./ledger
-
-fn timesheets_of(text: Str, server: Server, mode: Mode = :uncontrolled) -> List<Timesheet> {
-  outcome_of(text, Server { ..server, is_timed: true }, mode).timesheets
-}
+import ./main { expect_printed }
 
 test "only a pause between two accesses divides requests" {
   text = "a: ~7 1 ~0 1\na: 1 ~2\na: ~3 1 ~9"
