@@ -1,6 +1,7 @@
 // Compares the program with the plain version in plain/, on traces that are too long for the model.
 import random
 import ./fixtures { workload_of }
+import ./generators { any_drifting_case, any_drifting_case_with_swaps }
 import ./machine { Event, Mode, Outcome, Server }
 import ./plain/fixtures as plain_fixtures
 import ./plain/machine as plain_machine
@@ -57,74 +58,33 @@ fn expect_same_trials(text: Str, server: Server) {
   }
 }
 
-// Returns a number from 1 to `most`, which is as likely to have few digits as many.
-fn any_size(edit rng: random.Rng, most: Int) -> Int {
-  1 + rng.below(max(most >> rng.below(u64(most).bit_width()), 1))
-}
-
-// Makes up workers whose pages drift along, and a server whose frames they may or may not fit.
-fn any_case(seed: Int, most_workers: Int, most_accesses: Int) -> (Text, Server) {
-  var rng = random.new(seed), text = ""
-  workers = any_size(edit rng, most_workers)
-  (pages, shared_pages) = (any_size(edit rng, 200), any_size(edit rng, 100))
-  for worker in 0..workers {
-    (shared_tenths, drift) = (rng.below(11), any_size(edit rng, 1000))
-    (request, pause) = (any_size(edit rng, 1000), any_size(edit rng, 5000))
-    text.add("\nw{worker}:")
-    for at in 0..1 + rng.below(most_accesses) {
-      if rng.below(request) == 0 { text.add(" ~{rng.below(pause)}") }
-      if rng.below(10) < shared_tenths {
-        text.add(" s{any_size(edit rng, shared_pages)}")
-      } else {
-        text.add(" {at / drift + rng.below(pages)}")
-      }
-    }
-  }
-
-  server = Server {
-    frames: any_size(edit rng, 2 * (workers * pages + shared_pages)) + rng.below(2) * pages,
-    read_ticks: any_size(edit rng, 200),
-    quantum: any_size(edit rng, 2000),
-    window: any_size(edit rng, most_accesses),
-  }
-
-  (text, server)
-}
-
 test "a few workers with long traces are replayed as the plain version does" (seed: Int) {
-  (text, server) = any_case(seed, 8, 1500)
+  (text, server) = any_drifting_case(seed, 8, 1500)
   expect_same_replays(text, server)
 }
 
 test "many workers with short traces are too" (seed: Int) {
-  (text, server) = any_case(seed, 300, 30)
+  (text, server) = any_drifting_case(seed, 300, 30)
   expect_same_replays(text, server)
 }
 
 test "every trial is the plain version's" (seed: Int) {
-  (text, server) = any_case(seed, 8, 400)
+  (text, server) = any_drifting_case(seed, 8, 400)
   expect_same_trials(text, server)
 }
 
-// The same, with swaps that come after anything from a tick to many reads.
-pub fn any_case_with_swaps(seed: Int, most_workers: Int, most_accesses: Int) -> (Text, Server) {
-  var rng = random.new(seed)
-  (text, server) = any_case(rng.below(1 << 60), most_workers, most_accesses)
-  (text, Server { ..server, swap_after: any_size(edit rng, 20_000) })
-}
-
 test "so are the swaps of a few workers with long traces" (seed: Int) {
-  (text, server) = any_case_with_swaps(seed, 8, 1000)
+  (text, server) = any_drifting_case_with_swaps(seed, 8, 1000)
   expect_same_replays(text, server)
 }
 
 test "and those of many workers with short traces" (seed: Int) {
-  (text, server) = any_case_with_swaps(seed, 100, 30)
+  (text, server) = any_drifting_case_with_swaps(seed, 100, 30)
   expect_same_replays(text, server)
 }
 
 test "and every trial with swaps" (seed: Int) {
-  (text, server) = any_case_with_swaps(seed, 6, 300)
+  (text, server) = any_drifting_case_with_swaps(seed, 6, 300)
   expect_same_trials(text, server)
 }
 

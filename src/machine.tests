@@ -1,5 +1,6 @@
 import random
 import ./fixtures { outcome_of, server_with, workload_of }
+import ./generators { any_short_traces }
 import ./tracker
 
 // Returns the ticks of work, paging wait and idleness.
@@ -48,14 +49,8 @@ test "the peak total counts the page of a worker's last access" {
 
 // This uses no model of the server, so it can't share a mistake with one.
 test "the peak total is from the largest measured set to the sum of them all" (seed: Int) {
-  var rng = random.new(seed), text = ""
-  for worker in 0..rng.between(1, 4) {
-    text.add("\nw{worker}: 0")
-    for _ in 0..rng.below(20) {
-      text.add(" {["", "", "s", "~"][rng.below(4)]}{rng.below(8)}")
-    }
-  }
-
+  var rng = random.new(seed)
+  text = any_short_traces(edit rng, 20, 8)
   server = server_with(rng.between(1, 20), rng.between(1, 5), rng.between(1, 20))
   peaks =
     workload_of(text, server.window).traces.map(trace => Int(tracker.measure(trace.history).peak))

@@ -286,7 +286,7 @@ fn real_totals(text: Str, server: Server, mode: Mode, deadline: Int?) -> Totals 
 }
 
 // Makes up a few workers, as traces and as processes, and a server.
-fn any_case(edit rng: random.Rng, has_swaps: Bool) -> (Text, List<Process>, Server) {
+fn any_model_case(edit rng: random.Rng, has_swaps: Bool) -> (Text, List<Process>, Server) {
   var text = "", processes = List<Process>()
   for id in 0..rng.between(1, 6) {
     var steps = List<Step>()
@@ -317,7 +317,7 @@ fn any_case(edit rng: random.Rng, has_swaps: Bool) -> (Text, List<Process>, Serv
 // Compares a made-up case, and returns the finished model.
 fn compare(seed: Int, mode: Mode, has_swaps: Bool) -> Model {
   var rng = random.new(seed)
-  (text, processes, server) = any_case(edit rng, has_swaps)
+  (text, processes, server) = any_model_case(edit rng, has_swaps)
   var model = Model.new(processes, server, mode)
   deadline = rng.between(1, 200)
   _ = model.run_to(deadline)
@@ -343,7 +343,7 @@ test "the server agrees with the plain one on every count and every move" (seed:
 
 test "a replay that stops along the way agrees at every stop" (seed: Int, mode: Mode) {
   var rng = random.new(seed), stops = List<Stop>()
-  (text, processes, server) = any_case(edit rng, each(false, true))
+  (text, processes, server) = any_model_case(edit rng, each(false, true))
   spacing = rng.between(1, 10)
   for tick in 1..500 {
     if rng.below(spacing) == 0 { stops.push(Stop { tick, worker: rng.below(processes.size) }) }
@@ -375,18 +375,19 @@ test "and they have every kind of swap" {
   expect all.count(swaps => swaps.no_room > 0) > 100
 }
 
-// The three servers' ticks, as a process finishes with unlimited frames.
-data Snapshot { unlimited: Ticks, uncontrolled: Ticks, controlled: Ticks }
+// The model's `sweep.Checkpoint`: the three servers' ticks, as a process finishes with unlimited
+// frames.
+data ModelCheckpoint { unlimited: Ticks, uncontrolled: Ticks, controlled: Ticks }
 
 // Runs the three side by side.
-fn snapshots(processes: [Process], server: Server) -> List<Snapshot> {
+fn checkpoints(processes: [Process], server: Server) -> List<ModelCheckpoint> {
   var unlimited = Model.new(processes, server, :unlimited)
   var uncontrolled = Model.new(processes, server, :uncontrolled)
   var controlled = Model.new(processes, server, :controlled)
-  var all = List<Snapshot>()
+  var all = List<ModelCheckpoint>()
   for unfinished in reverse 0..processes.size {
     while unlimited.running.size > unfinished { unlimited.tick() }
-    all.push(Snapshot {
+    all.push(ModelCheckpoint {
       unlimited: unlimited.totals.ticks,
       uncontrolled: uncontrolled.run_to(unlimited.now),
       controlled: controlled.run_to(unlimited.now),
@@ -398,12 +399,12 @@ fn snapshots(processes: [Process], server: Server) -> List<Snapshot> {
 
 test "workers fit for as long as they keep up whenever one of them should finish" (seed: Int) {
   var rng = random.new(seed)
-  (text, processes, server) = any_case(edit rng, each(false, true))
+  (text, processes, server) = any_model_case(edit rng, each(false, true))
   trials = sweep.trials(workload_of(text, server.window), server)
-  rows = List.filled_by(processes.size, at => snapshots(processes[..at + 1], server))
+  rows = List.filled_by(processes.size, at => checkpoints(processes[..at + 1], server))
   for allowed_loss in 0..100 {
-    first_behind = rows.find_where(row => row.any(snapshot => {
-      (ideal, real) = (snapshot.unlimited.work, snapshot.uncontrolled.work)
+    first_behind = rows.find_where(row => row.any(checkpoint => {
+      (ideal, real) = (checkpoint.unlimited.work, checkpoint.uncontrolled.work)
       100 * (ideal - real) > allowed_loss * ideal
     }))
 
@@ -413,16 +414,16 @@ test "workers fit for as long as they keep up whenever one of them should finish
 
 test "a row is judged at its greatest loss, then highest ideal rate, then latest tick" (seed: Int) {
   var rng = random.new(seed)
-  (text, processes, server) = any_case(edit rng, each(false, true))
+  (text, processes, server) = any_model_case(edit rng, each(false, true))
   for at, trial in sweep.trials(workload_of(text, server.window), server) {
     // The counts are so small that floats keep the order and the ties of these fractions.
-    expected = snapshots(processes[..at + 1], server).max_by(snapshot => {
-      (ideal, real) = (F64(snapshot.unlimited.work), F64(snapshot.uncontrolled.work))
-      tick = snapshot.unlimited.now()
+    expected = checkpoints(processes[..at + 1], server).max_by(checkpoint => {
+      (ideal, real) = (F64(checkpoint.unlimited.work), F64(checkpoint.uncontrolled.work))
+      tick = checkpoint.unlimited.now()
       ((ideal - real) / ideal, ideal / F64(tick), tick)
     })
 
-    expect expected == Snapshot {
+    expect expected == ModelCheckpoint {
       unlimited: ticks_of(trial.judged.unlimited),
       uncontrolled: ticks_of(trial.judged.uncontrolled),
       controlled: ticks_of(trial.judged.controlled),
@@ -449,7 +450,7 @@ fn shortfalls(processes: [Process], server: Server) -> List<Shortfall> {
 // row's greatest. Returns how often there was such a line.
 fn check_own_losses(seed: Int, has_swaps: Bool) -> Int {
   var rng = random.new(seed)
-  (input, processes, server) = any_case(edit rng, has_swaps)
+  (input, processes, server) = any_model_case(edit rng, has_swaps)
   rows = List.filled_by(processes.size, at => shortfalls(processes[..at + 1], server))
   command = "find - --frames {server.frames} --read-ticks {server.read_ticks} "
     + "--quantum {server.quantum} --window {server.window}"
@@ -510,7 +511,7 @@ fn least_limit(row: [List<Int>], percent: Int) -> Int {
 
 test "a way goes on until some worker has too few requests in time" (seed: Int, mode: Mode) {
   var rng = random.new(seed)
-  (text, processes, server) = any_case(edit rng, each(false, true))
+  (text, processes, server) = any_model_case(edit rng, each(false, true))
   percent = rng.between(1, 100)
   rows = List.filled_by(processes.size, at => request_times(processes[..at + 1], server, mode))
   cells =

@@ -2,8 +2,8 @@
 // so they can't share a mistake with one.
 import random
 import server/scenarios
-import ./agreement { any_case_with_swaps }
 import ./fixtures { outcome_of, replay_of, server_with, timed, workload_of }
+import ./generators { any_drifting_case_with_swaps }
 import ./machine { Mode, Server }
 import ./main { expect_printed, legend, small_server }
 import ./roster { Move }
@@ -373,7 +373,7 @@ data Waiter { worker: Int, since: Int }
 // Follows a replay's events, and returns how many workers were swapped out. Only a swap suspends a
 // worker that's alone or isn't the newest.
 fn check_events(seed: Int) -> Int {
-  (text, server) = any_case_with_swaps(seed, 8, 300)
+  (text, server) = any_drifting_case_with_swaps(seed, 8, 300)
   limit = server.swap_after else panic("the case has swaps")
   (outcome, events) = replay_of(text, timed(server), :controlled)
   var running = List.filled_by(outcome.timesheets.size, worker => Int(worker))
@@ -415,14 +415,14 @@ test "those cases have many swaps" {
 }
 
 test "the option changes nothing if no suspension would last longer" (seed: Int) {
-  (text, server) = any_case_with_swaps(seed, 8, 300)
+  (text, server) = any_drifting_case_with_swaps(seed, 8, 300)
   (outcome, events) = replay_of(text, timed(Server { ..server, swap_after: none }), :controlled)
   swap_after = max(outcome.longest_suspension, 1)
   expect replay_of(text, timed(Server { ..server, swap_after }), :controlled) == (outcome, events)
 }
 
 test "nor does it change a figure without control, or with unlimited frames" (seed: Int) {
-  (text, server) = any_case_with_swaps(seed, 8, 300)
+  (text, server) = any_drifting_case_with_swaps(seed, 8, 300)
   without = Server { ..server, swap_after: none }
   for mode in [Mode.uncontrolled, Mode.unlimited] {
     expect replay_of(text, timed(server), mode) == replay_of(text, timed(without), mode)
@@ -462,7 +462,7 @@ fn with_long_pauses(text: Str, seed: Int) -> Text {
 test "no worker is kept out by another's pause, and the moves are few however long it is" (
   seed: Int,
 ) {
-  (text, server) = any_case_with_swaps(seed, 8, 100)
+  (text, server) = any_drifting_case_with_swaps(seed, 8, 100)
   (outcome, events) = replay_of(with_long_pauses(text, seed), timed(server), :controlled)
 
   // A tick only counts as suspended if its worker isn't paused.

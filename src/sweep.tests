@@ -1,6 +1,7 @@
 import random
 import server/scenarios { run_command, write_file }
 import ./fixtures { ledger_of, workload_of }
+import ./generators { any_short_traces }
 import ./main { expect_printed, legend, printed, with_tool }
 
 fn fit(text: Str, frames: Int, allowed_loss: Percent = 25) -> Int {
@@ -80,14 +81,7 @@ test "own losses are compared exactly, and a real tie goes to the file's order" 
 test "a replay that's skipped would have come out the same" {
   var rng = random.new(each(0..4)), roomy = 0, unsuspended = 0, unskipped = 0
   for _ in 0..40 {
-    var text = ""
-    for worker in 0..rng.between(1, 4) {
-      text.add("\nw{worker}: 0")
-      for _ in 0..rng.below(25) {
-        text.add(" {["", "", "s", "~"][rng.below(4)]}{rng.below(4)}")
-      }
-    }
-
+    text = any_short_traces(edit rng, 25, 4)
     (read_ticks, quantum, window) = (rng.between(1, 5), rng.between(1, 5), rng.between(1, 10))
     workload = workload_of(text, window)
     (workers, pages) = (workload.traces.size, page_count(workload.traces))
