@@ -63,7 +63,7 @@ test "a few workers with long traces are replayed as the plain version does" (se
   expect_same_replays(text, server)
 }
 
-test "many workers with short traces are too" (seed: Int) {
+test "many workers with short traces are replayed as the plain version does" (seed: Int) {
   (text, server) = any_drifting_case(seed, 300, 30)
   expect_same_replays(text, server)
 }
@@ -73,17 +73,17 @@ test "every trial is the plain version's" (seed: Int) {
   expect_same_trials(text, server)
 }
 
-test "so are the swaps of a few workers with long traces" (seed: Int) {
+test "a few workers with long traces are swapped as the plain version does" (seed: Int) {
   (text, server) = any_drifting_case_with_swaps(seed, 8, 1000)
   expect_same_replays(text, server)
 }
 
-test "and those of many workers with short traces" (seed: Int) {
+test "many workers with short traces are swapped as the plain version does" (seed: Int) {
   (text, server) = any_drifting_case_with_swaps(seed, 100, 30)
   expect_same_replays(text, server)
 }
 
-test "and every trial with swaps" (seed: Int) {
+test "every trial with swaps is the plain version's" (seed: Int) {
   (text, server) = any_drifting_case_with_swaps(seed, 6, 300)
   expect_same_trials(text, server)
 }
@@ -100,14 +100,14 @@ test "a sale is replayed as the plain version does" {
   expect_same_replays(text, Server { ..server, swap_after: 20_000 })
 }
 
-test "pages that are used again after more accesses than a code or a mark can count" {
+test "a page may be used again after more accesses than a code or a mark can count" {
   text = "a: 1 s1 2 3{" 4 5 s2".repeat(16_400)} 3 6{" 4".repeat(70_000)} 7 s3 2 s1 1 3\n"
     + "b: 1 ~30000 2 ~30000 3 s1 ~30000 4 ~30000 1"
   window = each(40_000, 100_000)
   expect_same_replays(text, Server { frames: each(7, 10), read_ticks: 3, quantum: 1 << 40, window })
 }
 
-test "more shared pages than codes can number, and own pages with long names" {
+test "a replay may have more shared pages than codes can number, and long page names" {
   var rng = random.new(1), text = ""
   for worker in 0..2 {
     text.add("\nw{worker}:")
@@ -124,7 +124,7 @@ test "more shared pages than codes can number, and own pages with long names" {
   })
 }
 
-test "reads and pauses that bring the clock close to its end" {
+test "reads and pauses near the clock's end are replayed as the plain version does" {
   late = Int.max_value() - 400
   server = Server { frames: 2, read_ticks: 10, quantum: Int.max_value(), window: Int.max_value() }
   expect_same_replays("a: ~{late} 1 s1 2 s2 1 s1\nb: s1 1 ~{late} s1 s2 1", server)
@@ -134,7 +134,7 @@ test "reads and pauses that bring the clock close to its end" {
   expect_same_trials("a: s1 s2 s1\nb: s2 s1 s2", slow)
 }
 
-test "swaps that are due close to the clock's end, or after it" {
+test "swaps that are due near the clock's end, or after it, are the plain version's" {
   late = Int.max_value() - 400
   swap_after = each(late - 100, late + 200, Int.max_value())
   server = Server { frames: 3, read_ticks: 2, quantum: 2, window: 4, swap_after }

@@ -89,7 +89,7 @@ test "traces are read as the plain version does, wherever they're cut" (seed: In
   expect_same_reading(any_traces(edit rng), 4 << rng.below(12))
 }
 
-test "damaged traces are too" (seed: Int) {
+test "damaged traces are read or refused as the plain version does" (seed: Int) {
   var rng = random.new(seed), text = any_traces(edit rng)
   damage = "s~:#\n\u{b}/9 ".bytes
   text[rng.below(text.size)] = damage.get(rng.below(12)) else u8(rng.below(256))

@@ -337,11 +337,14 @@ fn add_pause(ticks: Int, edit text: Text, edit steps: List<Step>) {
   steps.push(:pause(ticks))
 }
 
-test "the server agrees with the plain one on every count and every move" (seed: Int, mode: Mode) {
+test "the server agrees with the model on every count and every move" (seed: Int, mode: Mode) {
   _ = compare(seed, mode, each(false, true))
 }
 
-test "a replay that stops along the way agrees at every stop" (seed: Int, mode: Mode) {
+test "a replay that stops along the way agrees with the model at every stop" (
+  seed: Int,
+  mode: Mode,
+) {
   var rng = random.new(seed), stops = List<Stop>()
   (text, processes, server) = any_model_case(edit rng, each(false, true))
   spacing = rng.between(1, 10)
@@ -357,7 +360,7 @@ test "a replay that stops along the way agrees at every stop" (seed: Int, mode: 
   expect suspensions == model.totals.suspensions
 }
 
-test "the made-up cases keep the controller busy" {
+test "the model's cases keep the controller busy" {
   var suspensions = 0
   for seed in 0..1000 {
     suspensions += compare(seed, :controlled, false).totals.suspensions
@@ -366,7 +369,7 @@ test "the made-up cases keep the controller busy" {
   expect suspensions > 1000
 }
 
-test "and they have every kind of swap" {
+test "the model's cases have every kind of swap" {
   all = List.filled_by(1000, seed => compare(seed, :controlled, true).swaps)
   expect all.count(swaps => swaps.one_for_one > 0) > 100
   expect all.count(swaps => swaps.several_for_one > 0) > 100
@@ -509,7 +512,10 @@ fn least_limit(row: [List<Int>], percent: Int) -> Int {
   limit
 }
 
-test "a way goes on until some worker has too few requests in time" (seed: Int, mode: Mode) {
+test "a way of --within goes on until a worker has too few requests in time" (
+  seed: Int,
+  mode: Mode,
+) {
   var rng = random.new(seed)
   (text, processes, server) = any_model_case(edit rng, each(false, true))
   percent = rng.between(1, 100)

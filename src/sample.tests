@@ -30,7 +30,7 @@ test "sample prints traces that measure can read" with scenarios {
   })
 }
 
-test "a seed gives the same sample in every release" with scenarios {
+test "sample prints a line of pauses, own pages and shared pages for each worker" with scenarios {
   expected = """
     web-1: ~1330 65 42 52 65 64 52 53 18 s66 s67 s4 34
     web-2: ~3102 46 61 s53 s25 49 s16 s54 54 s3 44 28 23

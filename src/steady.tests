@@ -37,7 +37,7 @@ test "an access takes no more work with a large window, a long quantum or many w
 }
 
 // This is the worst case, since each access looks as far ahead as it may, and takes that back.
-test "nor does it grow with the quantum when every access calls for a move" {
+test "an access takes no more work with a long quantum when every access calls for a move" {
   (first, second) = each(("s1", "s2"), ("1", "2"))
   flips = " {first} {first} {second} {second}".repeat(accesses / 4)
 
@@ -48,7 +48,7 @@ test "nor does it grow with the quantum when every access calls for a move" {
 
 // big is swapped in during its pause, and other can't join it. So while the small workers run, a
 // swap is overdue all the time.
-test "nor with the number of workers while a swap has to wait" {
+test "an access takes no more work with many workers while a swap has to wait" {
   workers = each(4, 1000)
   var text = "first: ~100 1 ~1000000000 1"
   for worker in 0..workers {

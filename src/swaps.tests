@@ -410,18 +410,18 @@ test "a worker is only swapped in from the front, after its wait, and if it fits
   _ = check_events(seed)
 }
 
-test "those cases have many swaps" {
+test "the made-up cases whose events are checked have many swaps" {
   expect List.filled_by(100, seed => check_events(seed)).count(swaps => swaps > 0) > 20
 }
 
-test "the option changes nothing if no suspension would last longer" (seed: Int) {
+test "--swap-after changes nothing if no suspension would last longer" (seed: Int) {
   (text, server) = any_drifting_case_with_swaps(seed, 8, 300)
   (outcome, events) = replay_of(text, timed(Server { ..server, swap_after: none }), :controlled)
   swap_after = max(outcome.longest_suspension, 1)
   expect replay_of(text, timed(Server { ..server, swap_after }), :controlled) == (outcome, events)
 }
 
-test "nor does it change a figure without control, or with unlimited frames" (seed: Int) {
+test "--swap-after changes no figure without control, or with unlimited frames" (seed: Int) {
   (text, server) = any_drifting_case_with_swaps(seed, 8, 300)
   without = Server { ..server, swap_after: none }
   for mode in [Mode.uncontrolled, Mode.unlimited] {

@@ -28,7 +28,7 @@ test "a step is a number below 2^63, with at most one prefix" {
   expect page_count(workload_of("a: 9223372036854775807").traces) == 1
 }
 
-test "other mistakes are refused" {
+test "a bad name, too long a pause, or a lack of workers or accesses is refused" {
   expect workload_of("1 2 3") fails :line(1, :no_name)
   expect workload_of(" : 1") fails :line(1, :no_name)
   expect workload_of("a b: 1") fails :line(1, :bad_name)
@@ -60,7 +60,7 @@ test "a comment that goes on after a carriage return is refused" with scenarios 
   })
 }
 
-test "other carriage returns are blanks" with scenarios {
+test "a carriage return that hides nothing in a comment is a blank" with scenarios {
   expected = """
     worker  accesses  pages  shared  peak set  mean set
     a              2      2       0         2       1.5
