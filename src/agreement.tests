@@ -1,6 +1,6 @@
 // Compares the program with the plain version in plain/, on traces that are too long for the model.
 import random
-import ./fixtures { workload_of }
+import ./fixtures { checked_server, workload_of }
 import ./generators { any_drifting_case, any_drifting_case_with_swaps }
 import ./machine { Event, Mode, Outcome, Server }
 import ./plain/fixtures as plain_fixtures
@@ -94,7 +94,7 @@ test "a sale is replayed as the plain version does" {
     sample.write_worker(number, 8000, 1, line => text.add(line.utf8_lossy()))
   }
 
-  server = Server { frames: each(100, 300), read_ticks: 100, quantum: 100, window: 2000 }
+  server = checked_server(frames: each(100, 300), read_ticks: 100, quantum: 100, window: 2000)
   expect_same_replays(text, server)
   expect_same_trials(text, server)
   expect_same_replays(text, Server { ..server, swap_after: 20_000 })
@@ -104,7 +104,10 @@ test "a page may be used again after more accesses than a code or a mark can cou
   text = "a: 1 s1 2 3{" 4 5 s2".repeat(16_400)} 3 6{" 4".repeat(70_000)} 7 s3 2 s1 1 3\n"
     + "b: 1 ~30000 2 ~30000 3 s1 ~30000 4 ~30000 1"
   window = each(40_000, 100_000)
-  expect_same_replays(text, Server { frames: each(7, 10), read_ticks: 3, quantum: 1 << 40, window })
+  expect_same_replays(
+    text,
+    checked_server(frames: each(7, 10), read_ticks: 3, quantum: 1 << 40, window: window),
+  )
 }
 
 test "a replay may have more shared pages than codes can number, and long page names" {
@@ -116,17 +119,16 @@ test "a replay may have more shared pages than codes can number, and long page n
     }
   }
 
-  expect_same_replays(text, Server {
-    frames: each(40, 3000),
-    read_ticks: 2,
-    quantum: 9,
-    window: 2500,
-  })
+  expect_same_replays(
+    text,
+    checked_server(frames: each(40, 3000), read_ticks: 2, quantum: 9, window: 2500),
+  )
 }
 
 test "reads and pauses near the clock's end are replayed as the plain version does" {
   late = Int.max_value() - 400
-  server = Server { frames: 2, read_ticks: 10, quantum: Int.max_value(), window: Int.max_value() }
+  server =
+    checked_server(frames: 2, read_ticks: 10, quantum: Int.max_value(), window: Int.max_value())
   expect_same_replays("a: ~{late} 1 s1 2 s2 1 s1\nb: s1 1 ~{late} s1 s2 1", server)
 
   // With one frame, the third read would end after the deadline and the clock too.
@@ -137,6 +139,6 @@ test "reads and pauses near the clock's end are replayed as the plain version do
 test "swaps that are due near the clock's end, or after it, are the plain version's" {
   late = Int.max_value() - 400
   swap_after = each(late - 100, late + 200, Int.max_value())
-  server = Server { frames: 3, read_ticks: 2, quantum: 2, window: 4, swap_after }
+  server = checked_server(frames: 3, read_ticks: 2, quantum: 2, window: 4, swap_after: swap_after)
   expect_same_replays("a: 1 2 1 2 ~{late} 1 2\nb: 1 2 1 2 ~5 1", server)
 }

@@ -1,8 +1,7 @@
 import random
 import tasks
 import server/scenarios { run_command }
-import ./fixtures { replay_of, workload_of }
-import ./machine { Server }
+import ./fixtures { checked_server, replay_of, workload_of }
 import ./main { print_run_with_events, refused, small_server, with_tool }
 
 test "events are laid out as any other table is" (seed: Int) with scenarios {
@@ -14,7 +13,8 @@ test "events are laid out as any other table is" (seed: Int) with scenarios {
     input.add("\n{name}-2: 1 2 3")
   }
 
-  server = Server { frames: rng.between(1, 4), read_ticks: 2, quantum: 2, window: 4, swap_after: 5 }
+  server =
+    checked_server(frames: rng.between(1, 4), read_ticks: 2, quantum: 2, window: 4, swap_after: 5)
   (workload, (_, events)) = (workload_of(input), replay_of(input, server, :controlled))
   var rows: List<List<Text>> = [["tick", "event", "worker", "its set", "total after"]]
   for event in events {
@@ -63,7 +63,7 @@ LineCounter is Stdout {
 fn list_events_within(limit: Int, events: Int, name: Str) {
   steps = " 1".repeat(events / 4)
   workload = workload_of("{name}1:{steps}\n{name}2:{steps}")
-  server = Server { frames: 1, read_ticks: 1, quantum: 1, window: 1, swap_after: 1 }
+  server = checked_server(frames: 1, read_ticks: 1, quantum: 1, window: 1, swap_after: 1)
   lines = tasks.isolated(limits: tasks.Limits { memory: limit * events }, () => {
     with Stdout = LineCounter {} {
       print_run_with_events(workload, server)

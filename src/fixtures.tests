@@ -16,8 +16,15 @@ pub fn workload_of(text: Str, window: Window = 1) -> Workload {
   parser.finish(window)
 }
 
-pub fn server_with(frames: Int, read_ticks: Int = 10, window: Window = 100) -> Server {
-  Server { frames, read_ticks, quantum: 2, window }
+// Tests check each access, as the command does only with --check.
+pub fn checked_server(
+  frames: Int,
+  read_ticks: Int = 10,
+  quantum: Int = 2,
+  window: Window = 100,
+  swap_after: Int? = none,
+) -> Server {
+  Server { frames, read_ticks, quantum, window, swap_after, is_checked: true }
 }
 
 pub fn timed(server: Server) -> Server { Server { ..server, is_timed: true } }

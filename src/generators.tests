@@ -1,5 +1,6 @@
 // Made-up traces and servers that several modules' tests share.
 import random
+import ./fixtures { checked_server }
 import ./machine { Server }
 
 // Makes up as many as four workers. Each has one access, and then fewer than `step_limit` accesses
@@ -40,12 +41,12 @@ pub fn any_drifting_case(seed: Int, most_workers: Int, most_accesses: Int) -> (T
     }
   }
 
-  server = Server {
+  server = checked_server(
     frames: any_size(edit rng, 2 * (workers * pages + shared_pages)) + rng.below(2) * pages,
     read_ticks: any_size(edit rng, 200),
     quantum: any_size(edit rng, 2000),
     window: any_size(edit rng, most_accesses),
-  }
+  )
 
   (text, server)
 }

@@ -25,7 +25,7 @@ pub data Server {
   quantum: Quantum,
   window: Window,
   swap_after: SwapTicks? = none,  // How long a suspension lasts before its worker is swapped in.
-  is_checked: Bool = true,        // Whether an Audit looks at each access.
+  is_checked: Bool,               // Whether an Audit looks at each access, which is slower.
   is_timed: Bool = false,         // Whether each worker has a Stopwatch.
 }
 

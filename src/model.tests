@@ -2,7 +2,7 @@
 // working set afresh whenever it's needed, and calls none of the program's code.
 import random
 import server/scenarios { run_command }
-import ./fixtures { replay_of, timed, timesheets_of, workload_of }
+import ./fixtures { checked_server, replay_of, timed, timesheets_of, workload_of }
 import ./ledger { Ledger }
 import ./machine { Mode, Server, Stop }
 import ./main { with_tool }
@@ -303,13 +303,13 @@ fn any_model_case(edit rng: random.Rng, has_swaps: Bool) -> (Text, List<Process>
     processes.push(Process { steps })
   }
 
-  server = Server {
+  server = checked_server(
     frames: rng.between(1, 12),
     read_ticks: rng.between(1, 5),
     quantum: rng.between(1, 5),
     window: rng.between(1, 10),
     swap_after: if has_swaps { rng.between(1, 1 << rng.between(1, 6)) } else { none },
-  }
+  )
 
   (text, processes, server)
 }

@@ -2,7 +2,7 @@
 // so they can't share a mistake with one.
 import random
 import server/scenarios
-import ./fixtures { outcome_of, replay_of, server_with, timed, workload_of }
+import ./fixtures { checked_server, outcome_of, replay_of, timed, workload_of }
 import ./generators { any_drifting_case_with_swaps }
 import ./machine { Mode, Server }
 import ./main { expect_printed, legend, small_server }
@@ -343,7 +343,7 @@ fn moves_of(text: Str, server: Server) -> List<(Int, Move)> {
 test "a worker whose page comes just as it's swapped in joins the line once" {
   // b's second page comes at tick 20.
   text = "a: 2 3 3 3 0 ~4 s1 2 1 s3 1 2 3 s0\nb: s0 0 s0 0 ~3 s0 s0 s0 0 0 s0"
-  server = Server { frames: 2, read_ticks: 5, quantum: 4, window: 10, swap_after: 4 }
+  server = checked_server(frames: 2, read_ticks: 5, quantum: 4, window: 10, swap_after: 4)
   expect moves_of(text, server)[..3]
     == [(16, :suspended(1)), (20, :suspended(0)), (20, :resumed(1))]
   expect outcome_of(text, server, :controlled).ticks.work == 23
@@ -352,7 +352,7 @@ test "a worker whose page comes just as it's swapped in joins the line once" {
 test "a swap suspends as many workers as it takes for the waiting one to fit" {
   // c's third page is one too many. It needs the frames of both a and b, but not d's.
   text = "a: 1 ~900 1\nb: 1 ~900 1\nd: ~50 1 ~900 1\nc: 1 2 3 3"
-  server = Server { ..server_with(4, 1), swap_after: 100 }
+  server = checked_server(frames: 4, read_ticks: 1, swap_after: 100)
   expect moves_of(text, server)[..4]
     == [(8, :suspended(3)), (108, :suspended(0)), (108, :suspended(1)), (108, :resumed(3))]
 }
@@ -362,7 +362,7 @@ test "a paused worker only holds up a swap while every suspended one is paused" 
   // fit beside b but not d. c's own pause begins at tick 14.
   (pause, tick) = each((20, 124), (400, 414), (2000, 1006))
   text = "a: ~20 1 2 ~5000 1\nb: ~30 1 ~5000 1\nc: ~10 1 2 ~{pause} 2\nd: 1 2 ~1000 2 2"
-  moves = moves_of(text, Server { ..server_with(3, 1), swap_after: 100 })
+  moves = moves_of(text, checked_server(frames: 3, read_ticks: 1, swap_after: 100))
   expect moves[..2] == [(14, :suspended(3)), (24, :suspended(2))]
   expect moves[2..4] == [(114, :suspended(0)), (114, :resumed(3))]
   expect moves[4..7] == [(tick, :suspended(1)), (tick, :suspended(3)), (tick, :resumed(2))]

@@ -1,11 +1,11 @@
 import random
 import server/scenarios { run_command, write_file }
-import ./fixtures { ledger_of, workload_of }
+import ./fixtures { checked_server, ledger_of, workload_of }
 import ./generators { any_short_traces }
 import ./main { expect_printed, legend, printed, with_tool }
 
 fn fit(text: Str, frames: Int, allowed_loss: Percent = 25) -> Int {
-  server = Server { frames, read_ticks: 10, quantum: 2, window: 20 }
+  server = checked_server(frames, read_ticks: 10, quantum: 2, window: 20)
   workers_that_fit(trials(workload_of(text, server.window), server), allowed_loss)
 }
 
@@ -35,7 +35,7 @@ test "the first number that thrashes decides, even if a later worker hides it" {
   expect fit("a:{" 1 2".repeat(20)}\nb: ~90000 1", 1) == 0
 
   // b keeps the processor busy while a waits for the disk, so the second row would fit.
-  server = Server { frames: 2, read_ticks: 10, quantum: 2, window: 20 }
+  server = checked_server(frames: 2, read_ticks: 10, quantum: 2, window: 20)
   all = trials(workload_of("a:{" 1 2 3".repeat(20)}\nb:{" 1".repeat(2000)}", 20), server)
   expect workers_that_fit(all, 25) == 0 and workers_that_fit(all[1..], 25) == 1
 }
@@ -86,7 +86,7 @@ test "a replay that's skipped would have come out the same" {
     workload = workload_of(text, window)
     (workers, pages) = (workload.traces.size, page_count(workload.traces))
     for frames in 1..=pages + 1 {
-      server = Server { frames, read_ticks, quantum, window }
+      server = checked_server(frames, read_ticks, quantum, window)
       trial = Trial.in_full(workload, workers, server)
       expect Trial.new(workload, workers, server) == trial
       roomy += Int(frames >= pages)

@@ -1,30 +1,30 @@
 import server/scenarios
-import ./fixtures { server_with, timesheets_of }
+import ./fixtures { checked_server, timesheets_of }
 import ./ledger
 import ./main { expect_printed }
 
 test "only a pause between two accesses divides requests" {
   text = "a: ~7 1 ~0 1\na: 1 ~2\na: ~3 1 ~9"
-  expect timesheets_of(text, server_with(1))[0].requests == [13, 1]
+  expect timesheets_of(text, checked_server(1))[0].requests == [13, 1]
 }
 
 test "a pause that begins late counts against the next request" {
   // a's turn is up at tick 12, and its pause begins after b's turn, at 14.
-  expect timesheets_of("a: s1 s1 ~5 s1\nb: s1 s1", server_with(1))[0].requests == [12, 3]
+  expect timesheets_of("a: s1 s1 ~5 s1\nb: s1 s1", checked_server(1))[0].requests == [12, 3]
 }
 
 test "a worker that's suspended while it pauses counts as paused" {
   // b pauses from tick 11 to 43, and is suspended from 41 until a finishes at 45.
-  sheets = timesheets_of("a: ~30 1 1 1 1 1\nb: 1 ~32 1", server_with(1), :controlled)
+  sheets = timesheets_of("a: ~30 1 1 1 1 1\nb: 1 ~32 1", checked_server(1), :controlled)
   expect sheets[1].paused == 32 and sheets[1].suspended == 2
 }
 
 test "a request may last until the clock's last tick" {
   last = Int.max_value()
-  expect timesheets_of("a: 1", server_with(1, last - 1))[0].requests == [last]
-  expect timesheets_of("a: ~{last - 11} 1", server_with(1))[0].requests == [11]
-  expect timesheets_of("a: 1 2", server_with(1, last - 1)) fails ledger.ClockOverflow {}
-  expect timesheets_of("a: 1 ~{last} 1", server_with(1)) fails ledger.ClockOverflow {}
+  expect timesheets_of("a: 1", checked_server(1, last - 1))[0].requests == [last]
+  expect timesheets_of("a: ~{last - 11} 1", checked_server(1))[0].requests == [11]
+  expect timesheets_of("a: 1 2", checked_server(1, last - 1)) fails ledger.ClockOverflow {}
+  expect timesheets_of("a: 1 ~{last} 1", checked_server(1)) fails ledger.ClockOverflow {}
 }
 
 test "run lists a worker's requests, which only real pauses divide" with scenarios {
