@@ -2,6 +2,11 @@
 //
 // An access takes one tick. Nothing else takes the processor's time: a worker that faults or pauses
 // gives way at once. Time isn't stepped a tick at a time, but jumps to the next thing that happens.
+//
+// This file has the state, the outer loop and the controller's moves. turns.stet runs the workers
+// between moves, and swaps.stet says when a swap happens.
+part turns, swaps
+
 import ./codes { nowhere }
 import ./controller { Controller, quiet_accesses_are_safe }
 import ./disk { Disk, ReadTicks, end_of_time }
@@ -242,245 +247,6 @@ fn Machine.snapshot(self, worker: WorkerId) -> Snapshot {
   Snapshot { ticks: @ticks, worker, accesses: @progress[worker].position }
 }
 
-// The frames' log is trimmed after at most this many ticks, and so at most this many runs.
-const ticks_at_once = 1 << 16
-
-// After a fault that comes this soon, the next turn probably ends in one too.
-const short_run = 16
-
-// This is the hot loop. It runs turns that end in a fault, a pause or the quantum, and returns any
-// other as soon as it finds it.
-simd fn Machine.run_plain_turns(edit self, deadline: Int) -> Turn? {
-  proved require @may_run()
-  claim if succeeds { @may_run() and @controller.load == old @controller.load }
-
-  last_tick = @ticks.now + min(deadline - @ticks.now, ticks_at_once)
-  longest = min(@quantum, reach)
-  loop {
-    invariant @may_run() and @controller.load == old @controller.load
-
-    turn = try @next_turn(deadline)
-    id = turn.worker
-    Progress { position: start, next_pause, quiet_end, .. } = copy @progress[id]
-    end = @frames.hits_until(id, @progress[id], min(start + longest, next_pause))
-    horizon = min(last_tick, @frames.full_at)
-    if end - start >= min(horizon - @ticks.now, reach) { return turn }
-    if end > quiet_end and not @controller.loosen(id, end, edit @progress[id]) { return turn }
-
-    @work(id, start, end)
-    prove @may_run()
-    if end == turn.end {
-      @lineup.add_ready(id, @ticks.now)
-      @run_whole_turns(horizon)
-    } else if end == next_pause {
-      @pause(id)
-    } else if @fault(id) {
-      if end - start < short_run { @run_faulting_turns(last_tick) }
-    } else {
-      return turn
-    }
-  }
-}
-
-// Gives the first worker in line a turn once it's ready. Unless that's before the deadline, it
-// stays in line, since a swap may then resume it, or put another ahead of it.
-inline fn Machine.next_turn(edit self, deadline: Int) -> Turn? {
-  claim succeeds and @ticks.work == old @ticks.work
-
-  ready_at = @lineup.next_tick()
-  if ready_at > u64(@ticks.now) {
-    @wait_until(min(Int(ready_at), deadline))
-    if ready_at >= u64(deadline) { return none }
-  }
-
-  worker = @lineup.pop().worker
-  Turn { worker, end: @progress[worker].position + @quantum }
-}
-
-// Runs turns that need nothing but the processor, for as long as they come one after another.
-inline fn Machine.run_whole_turns(edit self, horizon: Int) {
-  proved require @may_run()
-  claim if succeeds { @may_run() }
-  claim @ticks.paging == old @ticks.paging and @ticks.idle == old @ticks.idle
-
-  var now = @ticks.now
-  (quantum, last_start) = (@quantum, horizon - @quantum)
-  @lineup.rotate_others(entry => {
-    // The work since `@ticks.now` is only charged after the last of these turns.
-    invariant @controller.allows(@progress)
-      and @ticks.work + (now - @ticks.now) == accesses_made(@progress)
-
-    id = entry.worker
-    edit progress = @progress[id]
-    (start, end) = (progress.position, progress.position + quantum)
-    if end > progress.next_pause or end > progress.quiet_end or now >= last_start { return none }
-    if end > progress.next_fault or @frames.first_suspect(id, start, end) < end { return none }
-    progress.position = end
-    @frames.touch(id, start, end, now)
-    if edit @stopwatches.get(id) is some(watch) { watch.work(now, now + quantum) }
-    now += quantum
-    now
-  })
-
-  @ticks.charge(now - @ticks.now, :work)
-}
-
-// The same for turns that begin with a read and end with a fault on an own page.
-simd fn Machine.run_faulting_turns(edit self, last_tick: Int) {
-  proved require @may_run()
-  claim if succeeds { @may_run() }
-  claim @ticks.idle == old @ticks.idle
-
-  var now = @ticks.now, work = 0
-  @lineup.rotate_readers(entry => {
-    id = entry.worker
-    edit progress = @progress[id]
-    (start, end, begin) = (progress.position, progress.next_fault, max(now, Int(entry.tick)))
-    count = end - start
-    if count <= 0 or count >= @quantum or count >= min(last_tick, @frames.full_at) - begin {
-      return none
-    }
-
-    if end >= progress.next_pause or end > progress.quiet_end { return none }
-    if @frames.first_suspect(id, start, end) < end
-        or not @frames.pass_sure_fault(id, edit progress) {
-      return none
-    }
-
-    progress.position = end
-    @frames.touch(id, start, end, begin)
-    (now, work) = (begin + count, work + count)
-    arrival = @frames.request(id, end, now, edit @disk)
-    if edit @stopwatches.get(id) is some(watch) {
-      watch.work(begin, now)
-      watch.fault(now, arrival)
-    }
-
-    arrival
-  })
-
-  @ticks.charge(work, :work)
-  @ticks.charge(now - @ticks.now, :paging)
-}
-
-// Takes any turn as far as the next thing that happens, and returns it unless it's over.
-simd fn Machine.continue_turn(edit self, turn: Turn, deadline: Int) -> Turn? {
-  proved require @may_run()
-  claim if succeeds { @is_in_order() and @controller.load == old @controller.load }
-
-  id = turn.worker
-  if @workers[id].suspended_at is not none {
-    @workers[id].is_parked = true
-    return none
-  }
-
-  start = @progress[id].position
-  last = start + min(min(deadline, @frames.full_at) - @ticks.now, reach)
-  hits_end =
-    @frames.hits_until(id, @progress[id], min(min(turn.end, @progress[id].next_pause), last))
-  if hits_end > start {
-    end = @controller.track(id, hits_end, edit @progress)
-    @work(id, start, end)
-    if end == @workers[id].size {
-      @controller.finish(id, edit @progress)
-      @unfinished -= 1
-      @finishes.push(@snapshot(id))
-      return none
-    }
-
-    // The controller and the frames act before the worker's next access is looked at.
-    if end < turn.end and (@controller.must_adjust or end == last) { return turn }
-  }
-
-  if @progress[id].position == turn.end {
-    @lineup.add_ready(id, @ticks.now)
-  } else if @progress[id].position == @progress[id].next_pause {
-    @pause(id)
-  } else if not @fault(id) {
-    return turn
-  }
-
-  none
-}
-
-// Takes turns one at a time, so as to stop just after a passed-over worker's access, or the first
-// tick of its pause.
-fn Machine.run_while_swap_waits(edit self, deadline: Int) -> Turn? {
-  proved require @may_run()
-  claim if succeeds { @is_in_order() and @controller.load == old @controller.load }
-
-  turn = @turn else return @next_turn(deadline)
-  if @has_run(turn.worker) { return @continue_turn(turn, deadline) }
-  next_tick = @ticks.now + 1
-  rest = @continue_turn(turn, next_tick)
-  if @has_run(turn.worker) or @is_paused(turn.worker) { @swap_waits_until = next_tick }
-  rest
-}
-
-inline fn Machine.wait_until(edit self, tick: Int) {
-  // A tick without an access is paging wait while the disk is busy, and idle after that.
-  spec before = old @ticks
-  spec free_at = min(max(old @disk.busy_until, before.now), tick)
-  claim succeeds and @ticks.now == tick and @ticks.work == before.work
-  claim @ticks.paging == before.paging + (free_at - before.now)
-  claim @ticks.idle == before.idle + (tick - free_at)
-
-  if tick <= @disk.busy_until { return @ticks.charge(tick - @ticks.now, :paging) }
-  @ticks.charge(max(@disk.busy_until - @ticks.now, 0), :paging)
-  @ticks.charge(tick - @ticks.now, :idle)
-}
-
-inline fn Machine.work(edit self, worker: Int, start: Int, end: Int) {
-  // Each access is one tick of useful work.
-  claim if succeeds { @ticks.work == old @ticks.work + (end - start) }
-  claim @ticks.paging == old @ticks.paging and @ticks.idle == old @ticks.idle
-
-  @progress[worker].position = end
-  if end > start {
-    @frames.touch(worker, start, end, @ticks.now)
-    if edit @stopwatches.get(worker) is some(watch) {
-      watch.work(@ticks.now, @ticks.now + (end - start))
-    }
-  }
-
-  @ticks.charge(end - start, :work)
-}
-
-inline fn Machine.pause(edit self, id: Int) {
-  @workers[id].pause_end = @ticks.after(@workers[id].pause_ticks)
-  @lineup.add_pauser(id, @workers[id].pause_end)
-  if edit @stopwatches.get(id) is some(watch) { watch.pause(@ticks.now, @workers[id].pause_end) }
-  @progress[id].next_pause = @workers[id].take_pause()
-}
-
-// Makes its next pause the current one, and returns its position.
-inline fn Worker.take_pause(edit self) -> Int {
-  [pause, ..] = @pauses else return nowhere
-  @pause_ticks = pause.ticks
-  @pauses = @pauses[1..]
-  @pauses.prefetch(0)
-  @pauses.prefetch(8)
-  pause.position
-}
-
-// Returns false if the worker's page is there after all.
-inline fn Machine.fault(edit self, id: Int) -> Bool {
-  arrival = match @frames.look_up(id, edit @progress[id], @ticks.now, edit @disk) {
-    :present => return false
-    :requested(tick) => {
-      @lineup.add_reader(id, tick)
-      tick
-    }
-    :coming(tick) => {
-      @lineup.add_rider(id, tick)
-      tick
-    }
-  }
-
-  if edit @stopwatches.get(id) is some(watch) { watch.fault(@ticks.now, arrival) }
-  true
-}
-
 fn Machine.obey_controller(edit self, observe: fn(Event)) {
   proved require @is_in_order()
   claim @may_run() and @controller.load == old @controller.load
@@ -545,95 +311,6 @@ fn Machine.next_move(edit self) -> Move? {
   @swap_waits_until = none
   @controller.swap_out(worker, edit @progress)
   :suspended(worker)
-}
-
-// Whether there are swaps, and the first in line's present suspension has lasted long enough for
-// one.
-spec fn Machine.has_waited_for_swap(self) -> Bool {
-  @swap_after is some(limit)
-    and @controller.roster.suspended.first() is some(first)
-    and @workers.get(first)?.suspended_at is some(since)
-    and @ticks.now - since >= limit
-}
-
-// Whether a running worker has made an access since it started or resumed, and none that has been
-// running longer has.
-spec fn Machine.has_run_longest(self, worker: Int) -> Bool {
-  running = @controller.roster.running
-  any at, id in running {
-    id == worker and @has_moved_on(id) and every older in running[..at] { not @has_moved_on(older) }
-  }
-}
-
-// Whether a paused worker may be swapped out: a suspended one could run, no running one has made an
-// access since it started or resumed, and none that has been running longer is paused.
-spec fn Machine.is_last_resort(self, worker: Int) -> Bool {
-  running = @controller.roster.running
-  @keeps_a_worker_out()
-    and (every id in running { not @has_moved_on(id) })
-    and any at, id in running {
-      id == worker and @is_in_pause(id) and every older in running[..at] { not @is_in_pause(older) }
-    }
-}
-
-spec fn Machine.keeps_a_worker_out(self) -> Bool {
-  any id in @controller.roster.suspended.items() { not @is_in_pause(id) }
-}
-
-spec fn Machine.is_in_pause(self, id: Int) -> Bool {
-  0 <= id < @workers.size and @workers[id].pause_end > @ticks.now
-}
-
-spec fn Machine.has_moved_on(self, id: Int) -> Bool {
-  id < min(@progress.size, @workers.size)
-    and 0 <= id
-    and @progress[id].position > @workers[id].resumed_from
-}
-
-// Returns when the first suspended worker is due to be swapped in, unless that's never.
-fn Machine.swap_tick(self) -> Int? {
-  limit = try @swap_after
-  first = try @controller.roster.suspended.first()
-  since = @workers[first].suspended_at else panic("a worker in the suspended line has left")
-  since.checked_add(limit)
-}
-
-// Returns the next worker that a swap suspends. It's none if suspending all that it may wouldn't
-// let the waiting one resume. Paused workers don't trade places among themselves, or they'd keep
-// doing so for as long as their pauses last.
-fn Machine.worker_to_swap_out(self) -> WorkerId? {
-  claim if result is some(worker) { @has_run_longest(worker) or @is_last_resort(worker) }
-
-  // While a suspended worker could run, paused workers alone never hold up a swap.
-  claim if result is none and @keeps_a_worker_out() and not @controller.roster.running.is_empty() {
-    any id in @controller.roster.running { not @has_moved_on(id) and not @is_in_pause(id) }
-  }
-
-  (running, takes_paused) = (@controller.roster.running, not @is_line_paused())
-  next = try (running.first_where(worker => @has_run(worker))
-    else running.first_where(worker => takes_paused and @is_paused(worker)))
-  passed_over =
-    running.filter(worker => not @has_run(worker) and not (takes_paused and @is_paused(worker)))
-  if @controller.has_room_beside(passed_over) { next } else { none }
-}
-
-fn Machine.is_paused(self, worker: Int) -> Bool { @workers[worker].pause_end > @ticks.now }
-
-// Whether every suspended worker is paused.
-fn Machine.is_line_paused(self) -> Bool {
-  @controller.roster.suspended.all(worker => @is_paused(worker))
-}
-
-// Returns when the first of the suspended workers' pauses ends.
-fn Machine.first_pause_end(self) -> Int {
-  var first = end_of_time
-  for worker in @controller.roster.suspended { first = min(first, @workers[worker].pause_end) }
-  first
-}
-
-// Whether a worker has made an access since it started or last resumed.
-fn Machine.has_run(self, worker: Int) -> Bool {
-  @progress[worker].position > @workers[worker].resumed_from
 }
 
 fn Machine.suspend(edit self, worker: WorkerId) {

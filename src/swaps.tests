@@ -4,9 +4,7 @@ import random
 import server/scenarios
 import ./fixtures { checked_server, outcome_of, replay_of, timed, workload_of }
 import ./generators { any_drifting_case_with_swaps }
-import ./machine { Mode, Server }
 import ./main { expect_printed, legend, small_server }
-import ./roster { Move }
 import ./sweep
 
 test "run swaps a worker in once it has waited long enough" with scenarios {
