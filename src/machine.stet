@@ -134,6 +134,7 @@ data Turn { worker: Int, end: Int }
 type Machine {
   quantum: Size,
   swap_after: SwapTicks?,
+  next_swap: NextSwap = :when_due,
   controller: Controller,
   frames: Frames,
   disk: Disk,
@@ -142,10 +143,6 @@ type Machine {
   stopwatches: List<Stopwatch>,  // This is empty unless the server is timed.
   lineup: Lineup,
   turn: Turn? = none,
-
-  // A swap is due, but can't be made before this tick. A move ends the wait, and so does a
-  // passed-over worker's next access or pause.
-  swap_waits_until: Int? = none,
   unfinished: Size,
   ticks: Ledger = Ledger.new(),
   finishes: List<Snapshot> = [],
@@ -229,11 +226,13 @@ fn Machine.run_to(edit self, deadline: Int?, observe: fn(Event)) {
     invariant @may_run() and @controller.load == old @controller.load
 
     @frames.prepare(@ticks.now, @disk, edit @progress)
-    @turn = if @swap_waits_until is some(tick) {
-      @run_while_swap_waits(min(tick, end))
+    stop = min(@next_swap_tick() else end, end)
+    @turn = if @is_swap_put_off() {
+      @run_while_swap_is_put_off(stop)
+    } else if @turn is some(turn) {
+      @continue_turn(turn, stop)
     } else {
-      stop = min(@swap_tick() else end, end)
-      if @turn is some(turn) { @continue_turn(turn, stop) } else { @run_plain_turns(stop) }
+      @run_plain_turns(stop)
     }
 
     @obey_controller(observe)
@@ -263,6 +262,7 @@ fn Machine.obey_controller(edit self, observe: fn(Event)) {
       }
     }
 
+    @reconsider_swap()
     set_size = @controller.set_size(worker)
     observe(Event { tick: @ticks.now, move, set_size, total: @controller.total() })
   }
@@ -296,21 +296,8 @@ fn Machine.next_move(edit self) -> Move? {
   }
 
   proof if not @controller.must_adjust { quiet_accesses_are_safe(@controller, @progress) }
-  if @controller.must_adjust and @controller.adjust(edit @progress) is some(move) {
-    @swap_waits_until = none
-    return move
-  }
-
-  // A swap is only tried as a tick ends, before any pause can begin in the next.
-  if @ticks.now < (try @swap_tick()) or @ticks.now < (@swap_waits_until else 0) { return none }
-  worker = @worker_to_swap_out() else {
-    @swap_waits_until = if @is_line_paused() { @first_pause_end() } else { end_of_time }
-    return none
-  }
-
-  @swap_waits_until = none
-  @controller.swap_out(worker, edit @progress)
-  :suspended(worker)
+  if @controller.must_adjust and @controller.adjust(edit @progress) is some(move) { return move }
+  :suspended(try @try_swap())
 }
 
 fn Machine.suspend(edit self, worker: WorkerId) {
