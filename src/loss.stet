@@ -14,13 +14,43 @@ pub spec fn Loss.is_at_most(self, other: Loss) -> Bool {
   (@ideal - @real) * other.ideal <= (other.ideal - other.real) * @ideal
 }
 
-pub proof fn lesser_is_within(lesser: Loss, greater: Loss, allowed: Int) {
+proof fn lesser_is_within(lesser: Loss, greater: Loss, allowed: Int) {
   claim if lesser.is_at_most(greater) and greater.is_within(allowed) { lesser.is_within(allowed) }
 }
 
 // Returns a number that's positive if this loss is the greater, and 0 if they're equal.
-pub fn Loss.compare(self, other: Loss) -> i128 {
-  i128(@ideal) * other.real - i128(other.ideal) * @real
+fn Loss.compare(self, other: Loss) -> i128 { i128(@ideal) * other.real - i128(other.ideal) * @real }
+
+// Returns the position of the greatest loss. `wins_tie` is given the positions of two equal ones,
+// and says whether the first is to be preferred.
+pub fn find_greatest(all: [Loss], wins_tie: fn(Size, Size) -> Bool) -> Size {
+  require not all.is_empty()
+  claim result < all.size and every loss in all { loss.is_at_most(all[result]) }
+  claim every allowed: Percent {
+    if all[result].is_within(allowed) {
+      every loss in all { loss.is_within(allowed) }
+    }
+  }
+
+  var greatest: Size = 0
+  for at, loss in all {
+    invariant greatest < all.size
+      and every earlier in all[..at] { earlier.is_at_most(all[greatest]) }
+
+    extra = loss.compare(all[greatest])
+    if extra > 0 or (extra == 0 and wins_tie(at, greatest)) { greatest = at }
+  }
+
+  // The prover finds this by itself, but slowly.
+  prove every allowed: Percent {
+    every loss in all {
+      not all[greatest].is_within(allowed) or loss.is_within(allowed)
+    }
+  } by {
+    lesser_is_within(loss, all[greatest], allowed)
+  }
+
+  greatest
 }
 
 pub fn Loss.is_over(self, allowed: Percent) -> Bool {

@@ -86,7 +86,7 @@ pub fn verdict(workload: Workload, trials: [Trial], fit: Size, allowed_loss: Per
   }
 
   if sweep.first_with_own_loss(trials[..fit], allowed_loss) is some(at) {
-    OwnLoss { worker, loss } = trials[at].worst_off
+    OwnLoss { worker, loss } = trials[at].greatest_own_loss
     text.add("But with {workers(trials[at].workers)}, paging costs {workload.traces[worker].name} ")
     text.add("{loss.rounded(allowed_loss).text()}% of its own work.\n")
   }

@@ -123,7 +123,7 @@ fn loss_shown(undone: Int, ideal: Int, allowed_loss: Percent) -> Text {
     workers: 1,
     peak_total: 1,
     judged,
-    worst_off: OwnLoss { worker: 0, loss: judged.loss() },
+    greatest_own_loss: OwnLoss { worker: 0, loss: judged.loss() },
   }
 
   text = verdict(workload_of("a: 1"), [trial], 0, allowed_loss)

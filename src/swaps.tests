@@ -431,7 +431,7 @@ test "--swap-after changes no figure without control, or with unlimited frames" 
   expected = sweep.trials(workload, without)
   for at, trial in sweep.trials(workload, server) {
     expect trial.peak_total == expected[at].peak_total
-    expect trial.worst_off == expected[at].worst_off
+    expect trial.greatest_own_loss == expected[at].greatest_own_loss
     expect trial.judged.unlimited == expected[at].judged.unlimited
     expect trial.judged.uncontrolled == expected[at].judged.uncontrolled
   }

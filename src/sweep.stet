@@ -1,7 +1,7 @@
 // Replays the first worker, then the first two, and so on, to find where thrashing begins.
 import parallel
 import ./ledger { Ledger }
-import ./loss { Loss, Percent, lesser_is_within }
+import ./loss { Loss, Percent, find_greatest }
 import ./machine { Outcome, Server, Snapshot, Stop }
 import ./trace { WorkerId, Workload, page_count }
 
@@ -11,11 +11,22 @@ import ./trace { WorkerId, Workload, page_count }
 pub data Checkpoint { unlimited: Ledger, uncontrolled: Ledger, controlled: Ledger }
   where unlimited.work > 0
 
+pub fn Checkpoint.loss(self) -> Loss {
+  claim result == @spec_loss()
+
+  Loss { real: @uncontrolled.work, ideal: @unlimited.work }
+}
+
+// The claims use this twin of `loss`, so that a slip in that can't change them too.
+spec fn Checkpoint.spec_loss(self) -> Loss {
+  Loss { real: @uncontrolled.work, ideal: @unlimited.work }
+}
+
 // A worker's share of its own accesses that's unmade without control, at its own checkpoint.
 pub data OwnLoss { worker: WorkerId, loss: Loss }
 
 // `peak_total` covers the whole replay with unlimited frames.
-pub data Trial { workers: Int, peak_total: Int, judged: Checkpoint, worst_off: OwnLoss }
+pub data Trial { workers: Int, peak_total: Int, judged: Checkpoint, greatest_own_loss: OwnLoss }
 
 // Every number of workers is tried, since unlike workers may thrash at one number and not at the
 // next.
@@ -66,16 +77,16 @@ fn Trial.in_full(workload: Workload, workers: Size, server: Server) -> Trial {
 pub fn judge(unlimited: Outcome, uncontrolled: [Snapshot], controlled: [Snapshot]) -> Trial {
   // Whatever loss is allowed, a row that's judged to keep up does so at every checkpoint.
   claim every allowed_loss: Percent {
-    if keeps_up(result.judged, allowed_loss) {
+    if result.judged.spec_loss().is_within(allowed_loss) {
       every at, ideal in unlimited.finishes {
         100 * (ideal.ticks.work - uncontrolled[at].ticks.work) <= allowed_loss * ideal.ticks.work
       }
     }
   }
 
-  // And if its worst-off worker keeps up, so does every worker.
+  // And if its greatest own loss is allowed, so is every worker's.
   claim every allowed_loss: Percent {
-    if result.worst_off.loss.is_within(allowed_loss) {
+    if result.greatest_own_loss.loss.is_within(allowed_loss) {
       every at, ideal in unlimited.finishes {
         100 * (ideal.accesses - uncontrolled[at].accesses) <= allowed_loss * ideal.accesses
       }
@@ -84,9 +95,9 @@ pub fn judge(unlimited: Outcome, uncontrolled: [Snapshot], controlled: [Snapshot
 
   // That worker's loss is really its own.
   claim any at, ideal in unlimited.finishes {
-    result.worst_off.worker == ideal.worker
-      and result.worst_off.loss.ideal == ideal.accesses
-      and result.worst_off.loss.real == uncontrolled[at].accesses
+    result.greatest_own_loss.worker == ideal.worker
+      and result.greatest_own_loss.loss.ideal == ideal.accesses
+      and result.greatest_own_loss.loss.real == uncontrolled[at].accesses
   }
 
   workers = unlimited.finishes.size
@@ -104,13 +115,36 @@ pub fn judge(unlimited: Outcome, uncontrolled: [Snapshot], controlled: [Snapshot
   Trial {
     workers,
     peak_total: unlimited.peak_total,
-    judged: worst_of(checkpoints),
-    worst_off: greatest_of(own_losses),
+    judged: checkpoint_to_judge(checkpoints),
+    greatest_own_loss: greatest_own_loss(own_losses),
   }
 }
 
+// Returns the checkpoint with the greatest loss.
+fn checkpoint_to_judge(all: [Checkpoint]) -> Checkpoint {
+  require not all.is_empty()
+  claim all.has(result)
+  claim every checkpoint in all { checkpoint.spec_loss().is_at_most(result.spec_loss()) }
+  claim every allowed_loss: Percent {
+    if result.spec_loss().is_within(allowed_loss) {
+      every checkpoint in all { checkpoint.spec_loss().is_within(allowed_loss) }
+    }
+  }
+
+  all[find_greatest(all.map(checkpoint => checkpoint.loss()), (a, b) => all[a].wins_tie(all[b]))]
+}
+
+// Of two equal losses, the one at the higher ideal rate is judged, and then the later one.
+fn Checkpoint.wins_tie(self, other: Checkpoint) -> Bool {
+  // Fractions are compared exactly, by multiplying across.
+  (ideal, other_ideal) = (i128(@unlimited.work), i128(other.unlimited.work))
+  extra_rate = ideal * other.unlimited.now - other_ideal * @unlimited.now
+  if extra_rate != 0 { return extra_rate > 0 }
+  @unlimited.now > other.unlimited.now
+}
+
 // A tie goes to the file's order.
-fn greatest_of(all: [OwnLoss]) -> OwnLoss {
+fn greatest_own_loss(all: [OwnLoss]) -> OwnLoss {
   require not all.is_empty()
   claim all.has(result)
   claim every own in all { own.loss.is_at_most(result.loss) }
@@ -120,84 +154,25 @@ fn greatest_of(all: [OwnLoss]) -> OwnLoss {
     }
   }
 
-  var worst = all[0]
-  for _at, own in all {
-    invariant all.has(worst) and every earlier in all[.._at] { earlier.loss.is_at_most(worst.loss) }
-
-    extra = own.loss.compare(worst.loss)
-    if extra > 0 or (extra == 0 and own.worker < worst.worker) { worst = own }
-  }
-
-  // The prover finds this by itself, but slowly.
-  prove every allowed_loss: Percent {
-    every own in all {
-      not worst.loss.is_within(allowed_loss) or own.loss.is_within(allowed_loss)
-    }
-  } by {
-    lesser_is_within(own.loss, worst.loss, allowed_loss)
-  }
-
-  worst
+  all[find_greatest(all.map(own => own.loss), (a, b) => all[a].worker < all[b].worker)]
 }
-
-fn worst_of(all: [Checkpoint]) -> Checkpoint {
-  require not all.is_empty()
-  claim all.has(result)
-  claim every checkpoint in all { loses_no_more(checkpoint, result) }
-  claim every allowed_loss: Percent {
-    if keeps_up(result, allowed_loss) {
-      every checkpoint in all { keeps_up(checkpoint, allowed_loss) }
-    }
-  }
-
-  var worst = all[0]
-  for _at, checkpoint in all {
-    invariant all.has(worst) and every earlier in all[.._at] { loses_no_more(earlier, worst) }
-
-    if checkpoint.is_worse_than(worst) { worst = checkpoint }
-  }
-
-  worst
-}
-
-// The greater loss is worse, then the higher ideal rate, and then the later tick.
-fn Checkpoint.is_worse_than(self, other: Checkpoint) -> Bool {
-  // Fractions are compared exactly, by multiplying across.
-  (ideal, other_ideal) = (i128(@unlimited.work), i128(other.unlimited.work))
-  extra_loss = @loss().compare(other.loss())
-  extra_rate = ideal * other.unlimited.now - other_ideal * @unlimited.now
-  if extra_loss != 0 { return extra_loss > 0 }
-  if extra_rate != 0 { return extra_rate > 0 }
-  @unlimited.now > other.unlimited.now
-}
-
-pub fn Checkpoint.loss(self) -> Loss { Loss { real: @uncontrolled.work, ideal: @unlimited.work } }
 
 // Returns how many trials come before the first that paging overwhelms.
 pub fn workers_that_fit(all: [Trial], allowed_loss: Percent) -> Size {
   claim result <= all.size
-  claim every at in 0..result { keeps_up(all[at].judged, allowed_loss) }
-  claim result == all.size or not keeps_up(all[result].judged, allowed_loss)
+  claim every at in 0..result { all[at].judged.spec_loss().is_within(allowed_loss) }
+  claim result == all.size or not all[result].judged.spec_loss().is_within(allowed_loss)
 
   all.find_where(trial => trial.judged.loss().is_over(allowed_loss)) else all.size
 }
 
 // Returns the first trial in which some worker's own loss is over what's allowed.
 pub fn first_with_own_loss(all: [Trial], allowed_loss: Percent) -> Size? {
-  claim every at in 0..(result else all.size) { all[at].worst_off.loss.is_within(allowed_loss) }
-  claim if result is some(at) { not all[at].worst_off.loss.is_within(allowed_loss) }
+  claim every at in 0..(result else all.size) {
+    all[at].greatest_own_loss.loss.is_within(allowed_loss)
+  }
 
-  all.find_where(trial => trial.worst_off.loss.is_over(allowed_loss))
-}
+  claim if result is some(at) { not all[at].greatest_own_loss.loss.is_within(allowed_loss) }
 
-// The work that's left undone is at most the allowed share of it all.
-spec fn keeps_up(checkpoint: Checkpoint, allowed_loss: Int) -> Bool {
-  work = checkpoint.unlimited.work
-  100 * (work - checkpoint.uncontrolled.work) <= allowed_loss * work
-}
-
-// The share of the work that's left undone at `a` is at most that at `b`.
-spec fn loses_no_more(a: Checkpoint, b: Checkpoint) -> Bool {
-  (a.unlimited.work - a.uncontrolled.work) * b.unlimited.work
-    <= (b.unlimited.work - b.uncontrolled.work) * a.unlimited.work
+  all.find_where(trial => trial.greatest_own_loss.loss.is_over(allowed_loss))
 }

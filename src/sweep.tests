@@ -57,24 +57,26 @@ fn checkpoint_at(tick: Int, ideal: Int, real: Int) -> Checkpoint {
 test "losses and ideal rates that are too close for a float aren't ties" {
   n = 1 << 60
   first = checkpoint_at(2 * n, n, n - 1)
-  expect worst_of([first, checkpoint_at(2 * n + 1, n + 1, n)]) == first
+  expect checkpoint_to_judge([first, checkpoint_at(2 * n + 1, n + 1, n)]) == first
 
   faster = checkpoint_at(2 * n, 1, 1)
-  expect worst_of([faster, checkpoint_at(4 * n + 1, 2, 2)]) == faster
+  expect checkpoint_to_judge([faster, checkpoint_at(4 * n + 1, 2, 2)]) == faster
 }
 
 test "own losses are compared exactly, and a real tie goes to the file's order" {
   n = 1 << 60
   (less, more) = (Loss { real: n, ideal: n + 1 }, Loss { real: n - 1, ideal: n })
-  expect greatest_of([OwnLoss { worker: 0, loss: less }, OwnLoss { worker: 1, loss: more }]).worker
-    == 1
+  expect greatest_own_loss([
+    OwnLoss { worker: 0, loss: less },
+    OwnLoss { worker: 1, loss: more },
+  ]).worker == 1
 
   tied = [2, 0, 1].map(worker => OwnLoss {
     worker,
     loss: Loss { real: worker + 1, ideal: 3 * (worker + 1) },
   })
 
-  expect greatest_of(tied).worker == 0
+  expect greatest_own_loss(tied).worker == 0
 }
 
 // Every number of frames is tried, so each skip is tried on both sides of where it begins.
