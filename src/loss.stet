@@ -1,5 +1,6 @@
 // The share of some work that's left undone for lack of frames. It's kept as a fraction, so that
 // it's compared and rounded exactly.
+import ./rounded { Rounded }
 
 pub type Percent = Int where 0 <= it <= 99
 
@@ -57,10 +58,8 @@ pub fn Loss.is_over(self, allowed: Percent) -> Bool {
   100 * i128(@real) < (100 - i128(allowed)) * i128(@ideal)
 }
 
-// A percentage of `units / scale`, where the scale is a power of ten.
-pub data Rounded { units: i128, scale: i128 }
-
-// Rounds it to one decimal, or the fewest more that leave it over what's allowed. A half goes up.
+// Returns it as a percentage with one decimal, or the fewest more that leave it over what's
+// allowed. A half goes up.
 pub fn Loss.rounded(self, allowed: Percent) -> Rounded {
   require @is_over(allowed)
 
@@ -75,9 +74,4 @@ pub fn Loss.rounded(self, allowed: Percent) -> Rounded {
     if units > allowed * scale { return Rounded { units, scale } }
     scale *= 10
   }
-}
-
-pub fn Rounded.text(self) -> Text {
-  decimals = (@units % @scale).text().pad_start(@scale.text().size - 1, '0')
-  "{@units / @scale}.{decimals}"
 }

@@ -6,6 +6,7 @@ import ./loss { Percent }
 import ./machine { Outcome }
 import ./percentile { Percentile, SortedTimes }
 import ./promise { Cell, Promise, Ways }
+import ./rounded { Rounded }
 import ./sweep { OwnLoss, Trial }
 import ./timesheet { Timesheet }
 import ./trace { Workload }
@@ -136,20 +137,11 @@ fn workers(count: Int) -> Text { count.with_noun("worker", "workers") }
 
 // Returns the accesses that were completed in an average 1,000 ticks.
 pub fn work_rate(ticks: Ledger) -> Text {
-  if 0 < 1000 * i128(ticks.work) < ticks.now { return two_digits(1000 * ticks.work, ticks.now) }
+  if 0 < 1000 * i128(ticks.work) < ticks.now {
+    return Rounded.to_two_digits(1000 * ticks.work, ticks.now).text()
+  }
+
   (1000.0 * F64(ticks.work) / F64(ticks.now)).to_fixed(1)
-}
-
-// Writes a fraction to two significant digits. A float would round some halves down, such as 0.145.
-fn two_digits(part: Int, whole: Int) -> Text {
-  require 0 < part < whole
-
-  var scaled = i128(part), places = 0
-  while scaled / whole < 10 { (scaled, places) = (10 * scaled, places + 1) }
-  var digits = Int(scaled.div_round(whole, :half_up) else never)
-  if digits == 100 { (digits, places) = (10, places - 1) }
-  padded = digits.zero_pad(places + 1)
-  "{padded[..1]}.{padded[1..]}"
 }
 
 // The first column has labels, and the others have numbers.
