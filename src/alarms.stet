@@ -38,27 +38,24 @@ pub inline fn Alarms.add(edit self, entry: Entry) {
 
   // Each place keeps its entry, or takes the new one, or takes the one before it.
   @ticks[back] = vacant.tick
-  for part in 0..row / 8 {
-    at = back - 8 * (part + 1)
-    var (ticks, workers) = ([u64(0); 8], [0; 8])
-    for k in 0..8 {
-      (tick, worker) = (@ticks[at + k], @workers[at + k])
-      is_after = (tick > entry.tick) | ((tick == entry.tick) & (worker > entry.worker))
-      ticks[k] = if is_after { tick } else { entry.tick }
-      workers[k] = if is_after { worker } else { entry.worker }
-    }
-
-    for k in 0..8 {
-      (tick, worker) = (@ticks[at + k + 1], @workers[at + k + 1])
-      is_after = (tick > entry.tick) | ((tick == entry.tick) & (worker > entry.worker))
-      ticks[k] = if is_after { ticks[k] } else { tick }
-      workers[k] = if is_after { workers[k] } else { worker }
-    }
-
-    for k in 0..8 { @ticks[at + k + 1] = ticks[k] }
-    for k in 0..8 { @workers[at + k + 1] = workers[k] }
+  at = back - row
+  var (ticks, workers) = ([u64(0); row], [0; row])
+  for k in 0..row {
+    (tick, worker) = (@ticks[at + k], @workers[at + k])
+    is_after = (tick > entry.tick) | ((tick == entry.tick) & (worker > entry.worker))
+    ticks[k] = if is_after { tick } else { entry.tick }
+    workers[k] = if is_after { worker } else { entry.worker }
   }
 
+  for k in 0..row {
+    (tick, worker) = (@ticks[at + k + 1], @workers[at + k + 1])
+    is_after = (tick > entry.tick) | ((tick == entry.tick) & (worker > entry.worker))
+    ticks[k] = if is_after { ticks[k] } else { tick }
+    workers[k] = if is_after { workers[k] } else { worker }
+  }
+
+  for k in 0..row { @ticks[at + k + 1] = ticks[k] }
+  for k in 0..row { @workers[at + k + 1] = workers[k] }
   @back = back + 1
   @next_tick = min(@next_tick, entry.tick)
 }

@@ -60,7 +60,7 @@ pub fn Recency.new(traces: [Trace], shared_end: Size, frames: Size) -> Recency {
 
   // At most one run matters for each frame, but long traces can spare the memory for more.
   run_limit = 2 * frames + traces.sum(trace => trace.history.accesses.size / 1024)
-  Recency { workers, run_limit, last_use: List.filled(shared_end + short_run, end_of_time) }
+  Recency { workers, run_limit, last_use: List.filled(shared_end + laid_width, end_of_time) }
 }
 
 pub inline fn Recency.add_run(edit self, worker: Int, start: Int, end: Int, now: Int) {
@@ -258,12 +258,23 @@ fn Recency.take_shared(edit self, page: SharedPage, edit victims: List<Victim>) 
   victims.push(Victim { worker: nobody, place: page })
 }
 
+// A search of `last_use` takes time for every shared page, so it waits until enough accesses have
+// been dated to pay for it. That keeps the time per access constant. These two prices only affect
+// speed.
+//
+// A search partway through makes up to three passes, and may not narrow what's sought at all. So it
+// waits for this many accesses for each page.
+const accesses_per_narrowing = 4
+
+// The one at the end is a single pass with vectors, so an access pays for this many pages.
+const pages_per_access = 8
+
 // Brings `last_use` up to date. It works back from the latest run, a few runs at a time, and looks
 // for fewer pages as it finds them.
 simd fn Recency.date_shared_pages(edit self, now: Int) {
   if @dated_until == now { return }
   since = replace(edit @dated_until, now)
-  shared_end = @last_use.size - short_run
+  shared_end = @last_use.size - laid_width
   var undated: [Run] = [], age: Size = 0, is_last_chunk = false, sought = CodeRange.all_shared()
   while not (is_last_chunk and undated.is_empty()) {
     if undated.is_empty() {
@@ -276,7 +287,7 @@ simd fn Recency.date_shared_pages(edit self, now: Int) {
     older = undated[..max(undated.size - runs_per_look, 0)]
     latest = undated[older.size..]
     count = latest.sum(run => Int(run.count))
-    if count <= short_run * runs_per_look and shared_end <= wide_shared {
+    if count <= laid_width * runs_per_look and shared_end <= wide_shared {
       date_short_runs(latest, @workers, edit @laid, edit @last_use)
     } else {
       for at in reverse older.size..undated.size {
@@ -287,7 +298,7 @@ simd fn Recency.date_shared_pages(edit self, now: Int) {
 
     undated = older
     @credit += count
-    if @credit < 4 * shared_end { continue }
+    if @credit < accesses_per_narrowing * shared_end { continue }
     (@oldest_use, @credit) = (earliest(@last_use[..shared_end], now), 0)
     lowest = @last_use[..shared_end].find_where(date => date <= latest[0].tick) else return
     sought = CodeRange.of(lowest).including(
@@ -295,7 +306,7 @@ simd fn Recency.date_shared_pages(edit self, now: Int) {
     )
   }
 
-  if 8 * @credit >= shared_end {
+  if pages_per_access * @credit >= shared_end {
     (@oldest_use, @credit) = (earliest(@last_use[..shared_end], now), 0)
   }
 }
@@ -312,36 +323,37 @@ inline fn Worker.prefetch(self, position: Int) {
   for line in 0..4 { @items.prefetch(position + 32 * line) }
 }
 
-// Runs that are this short on average are laid end to end, and dated without a branch.
-const short_run = 8
+// Short runs are laid end to end, this many accesses at a time, and dated without a branch. That
+// pays if they're no longer than this on average.
+const laid_width = 8
 
 simd fn date_short_runs(runs: [Run], workers: [Worker], edit laid: Laid, edit last_use: [Int]) {
-  spare = u16(last_use.size - short_run)
+  spare = u16(last_use.size - laid_width)
   var size = 0
   for run in runs {
     var rest = run
     loop {
-      row = workers[run.worker].items[rest.start..rest.start + short_run]
+      row = workers[run.worker].items[rest.start..rest.start + laid_width]
       row.prefetch(64)
-      var pages = [u16(0); short_run]
-      for k in 0..short_run { pages[k] = row[k] }
-      for k in 0..short_run { pages[k] = min(pages[k], spare +% u16(k)) }
-      edit pages_out = laid.pages[size..size + short_run]
-      edit dates_out = laid.dates[size..size + short_run]
-      for k in 0..short_run { pages_out[k] = pages[k] }
+      var pages = [u16(0); laid_width]
+      for k in 0..laid_width { pages[k] = row[k] }
+      for k in 0..laid_width { pages[k] = min(pages[k], spare +% u16(k)) }
+      edit pages_out = laid.pages[size..size + laid_width]
+      edit dates_out = laid.dates[size..size + laid_width]
+      for k in 0..laid_width { pages_out[k] = pages[k] }
 
       // Only lanes past the run's end can wrap, and they aren't used.
-      for k in 0..short_run { dates_out[k] = rest.tick +% (k + 1) }
-      size += min(Int(rest.count), short_run)
-      if rest.count <= short_run { break }
-      rest = rest.after(short_run)
+      for k in 0..laid_width { dates_out[k] = rest.tick +% (k + 1) }
+      size += min(Int(rest.count), laid_width)
+      if rest.count <= laid_width { break }
+      rest = rest.after(laid_width)
     }
   }
 
   for at, page in laid.pages[..size] { last_use[page] = max(last_use[page], laid.dates[at]) }
 }
 
-const laid_room = short_run * (runs_per_look + 1)
+const laid_room = laid_width * (runs_per_look + 1)
 
 data Laid { pages: [u16; laid_room] = [0; laid_room], dates: [Int; laid_room] = [0; laid_room] }
 

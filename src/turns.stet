@@ -4,8 +4,8 @@ part of machine
 // The frames' log is trimmed after at most this many ticks, and so at most this many runs.
 const ticks_at_once = 1 << 16
 
-// After a fault that comes this soon, the next turn probably ends in one too.
-const short_run = 16
+// If a turn faults within this many accesses, the next probably ends in a fault too.
+const quick_fault = 16
 
 // This is the hot loop. It runs turns that end in a fault, a pause or the quantum, and returns any
 // other as soon as it finds it.
@@ -34,7 +34,7 @@ simd fn Machine.run_plain_turns(edit self, deadline: Int) -> Turn? {
     } else if end == next_pause {
       @pause(id)
     } else if @fault(id) {
-      if end - start < short_run { @run_faulting_turns(last_tick) }
+      if end - start < quick_fault { @run_faulting_turns(last_tick) }
     } else {
       return turn
     }
