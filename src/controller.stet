@@ -19,7 +19,8 @@ import ./trace { Trace, WorkerId, counts_each_once, page_count, uses_of }
 import ./tracker { reports_a_subset }
 import ./working_set { stays_the_same }
 
-claim reach <= 512  // README.md promises this.
+// An access that calls for a move can waste a whole look ahead, so this limits the time per access.
+claim reach <= 512
 
 // The demand holds the shared pages of each running worker's set, and wants those of the first
 // suspended one.

@@ -298,7 +298,8 @@ fn Frames.reprieve(edit self, page: Victim, now: Int, disk: Disk) -> Bool {
   true
 }
 
-// Call this at `full_at`, and after every few thousand runs at most.
+// Call this at `full_at`, to choose more victims. Call it now and then besides, since nothing else
+// trims the log of runs. The machine does so after `ticks_at_once` runs at most.
 pub fn Frames.prepare(edit self, now: Int, disk: Disk, edit all: [Progress]) {
   claim differ_in_faults(all, old all)
 

@@ -40,7 +40,8 @@ pub type Gauge {
   claim @last_access == @set.history.accesses.size - 1 and @stretches == @set.history.own_sizes
   claim @set.position <= @start <= @last_access + 1 and start_of(@stretches, @stretch) <= @start
   claim start_of(@stretches, @stretch + 1) >= max(@start, @quiet_end)
-  // However long the turn, there's only so much to take back.
+  // However long the turn, there's only so much to take back: 512 marks for `reach`, and 8 for the
+  // tracker's `early_leaves`. The sum is written out so that raising either can't loosen this.
   claim @quiet_end == never_quiet or @set.lead(@start) <= 520
 
 pub spec fn Gauge.uses(self) -> Uses { @set.history.uses }

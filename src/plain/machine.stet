@@ -1,5 +1,7 @@
-// This folder is the program as it was before it was tuned, with timesheets and swaps added. Only
-// tests use it, apart from its frames.
+// This folder is a plain version of the program, which the tuned one is checked against. It looks
+// at every access, but is quick enough for traces that are too long for the model in model.tests.
+// agreement.tests and input.tests compare the two, and --check uses its frames. A change to a rule
+// has to be made in both, and they mustn't be merged, or one slip would change both.
 //
 // Replays traces on a server with one processor, which takes the ready workers in turn.
 //
