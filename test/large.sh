@@ -24,12 +24,11 @@ awk 'BEGIN { for (i = 0; i < 3000000; i++) print "a:", i % 1500000 }' > wide.txt
 "$PROGRAM" run wide.txt --frames 1000000 --window 1000000 --check | expect_work 3000000
 "$PROGRAM" measure wide.txt --window 1000000 | grep -Eq '^a +3,000,000 +1,500,000 +0 +1,000,000 '
 
-# A file is read in pieces on every core, and a pipe in order. Both give the chart that the plain
-# version printed, with one more line.
+# A file is read in pieces on every core, and a pipe in order, and both give the same chart. It's too
+# long to write out, so a checksum pins all of it.
 "$PROGRAM" sample --workers 100 --accesses 100000 > sale.txt
 "$PROGRAM" find sale.txt --frames 1500 > chart
-[ "$(grep -vx 'But with 24 workers, paging costs web-5 75\.7% of its own work\.' chart | cksum)" = "1334200612 17745" ]
-grep -q '^But with' chart
+[ "$(cksum < chart)" = "2420130515 17808" ]
 cat sale.txt | "$PROGRAM" find - --frames 1500 | cmp - chart
 
 # Asking for request times only adds to the output, and each worker's ticks add up to its finish.
