@@ -1,9 +1,12 @@
 # thrash
-Replays workers' memory traces against simulated frames and one queued paging disk. It measures their
-working sets, finds how many workers fit before paging overwhelms them, and tests a controller that
-suspends some to save the rest.
+This command tells you how many worker processes one server can bear before it *thrashes*, which is when
+the workers spend their time waiting for pages from the disk. You give it a trace of the pages that each
+worker uses, and it replays them on a simulated server. It also tests a controller, which suspends some
+workers when their pages no longer fit, to save the rest.
 
-Build it with `stet build`, which writes tmp/main. Then try it on made-up traces:
+## Try it
+Build it with `stet build`, which writes tmp/main. Then make up some traces, and find how many of their
+workers fit in 300 frames, each of which holds one page:
 
     tmp/main sample --workers 12 > tmp/tour.txt
     tmp/main find tmp/tour.txt --frames 300
@@ -32,23 +35,71 @@ The server bears 4 workers. With 5, paging costs 52.7% of the work.
 Work per 1,000 ticks with 12 workers: 24.1 without control, 405.9 with it.
 ```
 
-Row n replays the file's first n workers. Its checkpoints are the ticks at which each of them finishes
-with unlimited frames. The loss at a checkpoint is (U − R) / U, where U is the accesses that they've all
-completed by then with unlimited frames, and R those with the real frames and no control. The row is
-judged where the loss is greatest. A tie goes to the highest ideal rate, and then to the latest tick.
-Thrashing begins at the first row whose judged loss is over 10% (`--loss`). A loss is shown with one
-decimal, or the fewest more that make it read as over that limit. It's rounded from its exact value, and
-a half goes up.
+Row n replays the file's first n workers. Without control, this server does its most work with 4 of them,
+and each one after that makes it slower. With control, it keeps a steady rate. Control can cost work too,
+as in row 4, where the pages overflow by a little and a whole worker is suspended.
+
+## Writing traces
+Each line has a worker's name, a colon, and then the pages that it uses, in order:
+
+    # 4 and 5 are web-1's own pages, s9 is shared, and ~200 is a pause of 200 ticks.
+    web-1: 4 5 s9 ~200 4
+    web-2: s9 4 4
+    web-1: 5 6    # A worker's later lines carry on its trace.
+
+Each use of a page is an *access*. Lines end in LF or CR LF. A comment that goes on after a lone carriage
+return is refused, since it may hide other lines.
+
+## The simulated server
+- One processor takes the ready workers in turn, for up to `--quantum` accesses of one tick each.
+- A page that isn't in one of the `--frames` joins the disk's queue, takes `--read-ticks` to read, and
+  replaces the least recently used page.
+- A worker's *working set* is the pages in its last `--window` accesses.
+- While the running workers' sets total more than the frames, the controller suspends the newest worker,
+  unless it's the only one. The first one suspended resumes as soon as its set fits, or nothing else is
+  running. A suspension or a resumption is called a *move*.
+- A tick is useful work if an access is made, else paging wait if the disk is busy, and else idle.
+
+By default the quantum is 100, a read takes 100 ticks and the window is 2,000. NOTES.md has the finer
+points, and the choices that the spec left open.
+
+## Commands
+Besides `sample` and `find`, two commands look at the workers more closely. `measure` shows each worker's
+peak and mean working set. `run` replays all the workers to their ends, without control and with it, and
+`--events` lists each move.
+
+    tmp/main measure tmp/tour.txt --window 5000
+    tmp/main run tmp/tour.txt --frames 300 --events
+
+Each command has `--help`, and `-` reads the traces from standard input. The exit code is 1 for traces
+that can't be replayed, and 2 for a wrong option, a file that can't be read or that changes as it's
+read, or output that can't be written.
+
+## How `find` judges a row
+A row's *checkpoints* are the ticks at which each of its workers finishes with unlimited frames. The *loss*
+at a checkpoint is (U − R) / U, where U is the accesses that they've all completed by then with unlimited
+frames, and R those with the real frames and no control. The row is judged where the loss is greatest. A
+tie goes to the highest ideal rate, and then to the latest tick. Thrashing begins at the first row whose
+judged loss is over 10%, or the percentage that you give `--loss`.
 
 The rates and bars run from the start to the judged tick, and `sets` covers the whole replay with
-unlimited frames. Control can cost work too, as in row 4, where the sets overflow by a little and a whole
-worker is suspended.
+unlimited frames. A rate below 1 has two significant digits, as in 0.20 or 0.00034, so 0.0 means that no
+work was done. A loss is shown with one decimal, or the fewest more that make it read as over the limit.
+It's rounded from its exact value, and a half goes up.
 
-Loss counts from the start, so a long healthy stretch before a late rush waters it down, and `find` may
-then say that more workers fit than would in the rush. To size a server for a rush, give it traces of
-just the rush.
+**A long healthy stretch can hide a late rush.** Loss counts from the start, so the stretch waters it down,
+and `find` may then say that more workers fit than would in the rush. To size a server for a rush, give it
+traces of just the rush.
 
-A busy worker can also hide the others' thrashing, by taking the ticks that they spend waiting for the
+**`find` can show control as free when it isn't,** since the judged tick is chosen without looking at
+control. So try `run` too. Here `find` gives a rate of 999.6 both ways, but `run` gives 979.7 without
+control and 804.1 with it:
+
+    (yes 'boot: 0' | head -n 100000; cat tmp/tour.txt) > tmp/boot.txt
+    tmp/main find tmp/boot.txt --frames 1000 --window 100000
+    tmp/main run tmp/boot.txt --frames 1000 --window 100000
+
+**A busy worker can hide the others' thrashing,** by taking the ticks that they spend waiting for the
 disk. So `find` looks at each worker's *own loss* too. That's the share of its accesses still unmade, with
 the real frames and no control, at the tick when it finishes with unlimited frames. If one is over `--loss`
 in a row that the server bears, a line follows the verdict:
@@ -63,20 +114,6 @@ But with 6 workers, paging costs web-5 91.1% of its own work.
 It gives the first such row, and its worker with the greatest own loss. A tie goes to the file's order.
 **A brief delay can trigger the line for a very short trace:** a worker with one access loses 100% if that
 comes a tick late.
-
-Two other commands look at the workers more closely:
-
-    tmp/main measure tmp/tour.txt --window 5000       # each worker's peak and mean working set
-    tmp/main run tmp/tour.txt --frames 300 --events   # every worker to its end, and each suspension
-
-A rate below 1 has two significant digits, as in 0.20 or 0.00034, so 0.0 means that no work was done.
-
-Each command has `--help`, and `-` reads the traces from standard input. The exit code is 1 for traces
-that can't be replayed, and 2 for a wrong option, a file that can't be read or that changes as it's
-read, or output that can't be written.
-
-With `--check`, `run` and `find` check at each access that it's its worker's next, and that its page is
-in a frame. A breach would be a bug in this program, and stops it with the exit code 101.
 
 ## How long customers wait
 Pauses divide a worker's accesses into requests. Adjacent pauses are one, even on different lines, and
@@ -125,6 +162,9 @@ the limit, and shows `-` after its first miss, even if more workers would be in 
 effect on this table. Every frame starts empty, so a worker's first request is slow even with unlimited
 frames. With fewer than 100 requests, its p99 is its slowest.
 
+**The last line can favor control that shuts workers out.** With `--percentile 90`, this example says that
+all 12 are in time with control, though the slowest request takes 2,385,295 ticks.
+
 ## Taking turns
 Control can shut a worker out for a long time. With `--swap-after N`, for `run` or `find`, the first
 suspended worker is swapped in once it has waited N ticks. The one that has been running longest is
@@ -147,26 +187,6 @@ room. It passes over those that have made no access since they started or resume
 all that's running or they leave too little room. So a suspension can last longer than N. But a pause
 doesn't keep out a worker that could run: while any suspended worker isn't paused, a swap may take the
 paused ones that it would pass over. It takes them last, and only as many as it needs.
-
-## Traces
-    # 4 and 5 are web-1's own pages, s9 is shared, and ~200 is a pause of 200 ticks.
-    web-1: 4 5 s9 ~200 4
-    web-2: s9 4 4
-    web-1: 5 6    # A worker's later lines carry on its trace.
-
-Lines end in LF or CR LF. A comment that goes on after a lone carriage return is refused, since it may
-hide other lines.
-
-## The server
-- One processor takes the ready workers in turn, for up to `--quantum` accesses of one tick each.
-- A page that isn't in one of the `--frames` joins the disk's queue, takes `--read-ticks` to read, and
-  replaces the least recently used page.
-- A working set is the pages in a worker's last `--window` accesses. While the running workers' sets
-  total more than the frames, the controller suspends the newest worker, unless it's the only one.
-  The first one suspended resumes as soon as its set fits, or nothing else is running.
-- A tick is useful work if an access is made, else paging wait if the disk is busy, and else idle.
-
-NOTES.md has the finer points, and the choices that the spec left open.
 
 ## What's proved
 These are proved of the code that runs. Reading the traces, passing on the options, printing the results,
@@ -238,7 +258,7 @@ The rest is only tested:
   a worker takes more, for its shared pages and the number of workers. So traces that call for a move at
   nearly every access don't take constant time per access.
 
-## Speed
+## Speed and memory
 These are for one shared 4-core machine, whose times vary by a quarter or more.
 
 | Traces | `find` | `run` |
@@ -251,19 +271,24 @@ way without control never misses, since it then replays all that thrashing: abou
 load, and 9 s for the second. `--requests` adds about 15% to a `run`. Both keep 8 bytes or so for each
 request of a replay.
 
-Each swap takes a few microseconds, or more with thousands of workers. `--swap-after 100000` adds little to
-the first `run`. With 1000, swaps come nearly as often as accesses, and it takes minutes.
+On the first load a swap takes a few microseconds, so `--swap-after 100000` adds little to its `run`. With
+1000, swaps come nearly as often as accesses, and it takes minutes. A swap takes longer with thousands of
+workers, or with large shared sets. With 50,000 shared pages it takes hundreds of microseconds, or over a
+millisecond if they're used in random order.
 
 `--events` keeps 24 bytes for each event until the replay ends, and takes about a third of a microsecond to
 print it. On `sample --workers 100 --accesses 200000`, `run --frames 1500 --swap-after 10000` has 13 million
 events, and takes 380 MB with the option and 60 MB without.
 
+`find` replays every number of workers, on all the cores, so its time grows at least with their square.
+With thousands of workers it grows faster, and each doubling takes five to seven times as long. For example,
+2,000 workers with one access each take half a second, and 16,000 take nearly two minutes.
+
+Memory is usually a little over two bytes an access. Random use of 5,000 to 50,000 shared pages takes 8 to
+16 bytes an access. It's also more with a window of only a few accesses, a pause at every access, or
+hundreds of thousands of pages in use at once.
+
 Reading works out once when each page is next used (src/codes.stet) and how each working set changes
 (src/history.stet). A replay then costs time for each turn and each fault, and seldom for an access
-(src/frames.stet, src/controller.stet). `find` replays every number of workers, on all the cores, and
-so grows with their square. Nearly all of the first `run` is 43 million faults without control, on one
-core.
-
-Memory is a little over two bytes an access. It's more with a window of only a few accesses, a pause
-at every access, or hundreds of thousands of pages in use at once. A server with a single frame is the
-slowest kind, at about half a microsecond an access.
+(src/frames.stet, src/controller.stet). Nearly all of the first `run` is 43 million faults without control,
+on one core. A server with a single frame is the slowest kind, at about half a microsecond an access.

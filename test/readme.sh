@@ -15,6 +15,13 @@ expect_line '12 workers: 24\.1 without control, 405\.9 with it'
 "$PROGRAM" measure - < tour.txt > out
 expect_line '^web-1 +100,000 +208 +88 +135 +119\.8$'
 
+# find shows control as free, and run shows its cost.
+(yes 'boot: 0' | head -n 100000; cat tour.txt) > boot.txt
+"$PROGRAM" find boot.txt --frames 1000 --window 100000 > out
+expect_line ': 999\.6 without control, 999\.6 with it\.$'
+"$PROGRAM" run boot.txt --frames 1000 --window 100000 > out
+expect_line '^work per 1,000 ticks +979\.7 +804\.1$'
+
 # A busy worker hides thrashing from the verdict, but not from the line after.
 (yes 'bg: 0 0 0 0 0 0 0 0 0 0' | head -n 1200000; cat tour.txt) | "$PROGRAM" find - --frames 300 > out
 expect_line '^No thrashing, up to the 13 workers'
@@ -26,6 +33,8 @@ expect_line '^web-6 +248 +456 +1,593 +2,385,295 +100,000 +627,902 +2,319,247 '
 
 "$PROGRAM" find tour.txt --frames 300 --within 10000 > out
 expect_line ' 10,000: all 12 with unlimited frames, 4 without control, 3 with it\.$'
+"$PROGRAM" find tour.txt --frames 300 --within 10000 --percentile 90 > out
+expect_line ' 4 without control, all 12 with it\.$'
 
 # Swaps shorten the longest suspension, and cost work.
 "$PROGRAM" run tour.txt --frames 300 --events > out
