@@ -189,74 +189,84 @@ doesn't keep out a worker that could run: while any suspended worker isn't pause
 paused ones that it would pass over. It takes them last, and only as many as it needs.
 
 ## What's proved
-These are proved of the code that runs. Reading the traces, passing on the options, printing the results,
-and that a replay reaches its end are only tested. src/working_set.stet and src/load.stet define the terms.
-- **A working set is exactly the pages in its window.** That includes the peak that `measure` shows, and the
-  sum behind its mean.
-- **Whether the sets fit is decided on their real total:** the running workers' own pages, and each shared
-  page that any of them holds, once. A finished worker leaves the total. That a worker finishes at its last
-  access is only tested.
-- **Control suspends a worker whenever the sets don't fit and more than one is running,** and otherwise only
+The compiler proves each of these for every input, of the code that runs. src/working_set.stet and
+src/load.stet define the terms. The proofs start from traces that have been read and from the replay's own
+records, and end at figures that are yet to be printed. "What's only tested" lists the steps around them.
+
+Of working sets and control:
+- A working set is exactly the pages in its window. So are the sets behind the peak that `measure` shows,
+  and the sum behind its mean.
+- Whether the sets fit is decided on their real total, which has the running workers' own pages, and each
+  shared page that any of them holds, once. A finished worker leaves the total.
+- Control suspends a worker whenever the sets don't fit and more than one is running, and otherwise only
   for a swap. A suspended worker makes no access.
-- **Workers return in the order they left,** and only if their set fits or nothing else is running. That
-  holds for swaps too.
-- **Control acts at once.** When the sets call for a suspension or a resumption, it comes before any other
-  access.
-- **A swap is never early.** It comes only when swaps are on, no other move is due, and the first in line has
-  waited N ticks. It suspends the longest-running worker that has made an access since it started or resumed.
-  If there's none, it suspends the longest-running paused one, and only while some suspended worker isn't paused.
-- **Paused workers alone never put off a swap while some suspended worker isn't paused.** If one is tried then
-  and put off, some running worker isn't paused, and has made no access since it started or resumed. This and
-  the last point rely on records of each worker's last move and pause, which are only tested. So is the rest of
-  a swap: whether it can make enough room, that it's tried at the first tick that allows it, and that the waiting
-  worker resumes at the same tick.
-- **Tracking an access allocates no memory** during a replay. That it takes constant time is only tested.
-- **Useful work, paging wait and idleness add up to the clock,** and useful work equals the accesses made.
-  That each of the other ticks is paging wait just when the disk is busy is partly proved, and otherwise tested.
-- **A row that fits loses no more than `--loss` at any checkpoint.** A row is judged where its loss is
-  greatest, and the number that fit stops just before the first row that loses too much. Finding the
-  checkpoints, counting the work done by each, and breaking ties are only tested.
-- **If no worker is named, none in a row that fits loses more than `--loss` of its own work.** Otherwise the
-  row is the first in which one does, and the worker has its greatest own loss. Counting a worker's accesses at
-  its checkpoint, breaking ties, and that just the rows that fit are searched, are only tested.
-- **A loss is rounded to a number that's over `--loss`,** and within half a unit of its last decimal. Decimals are
-  added until it's over, so that's checked on every call. That this ends, at the fewest, and writing the number
-  out, are only tested.
-- **A worker's five kinds of tick add up to its finish, and so do its request times and paused ticks.**
-  That it's the real finish, and that each access, pause, fault and move is recorded at its real tick, are
-  only tested.
-- **A percentile is the least time that enough of a worker's requests don't exceed.** With `--within`, a row
-  is in time exactly when every worker has enough of its requests within the limit, and each way's number of
-  workers stops just before its first miss. That row n replays the first n workers in that way, and where
-  the table ends, are only tested.
+- Workers return in the order they left, and only if their set fits or nothing else is running. That holds
+  for swaps too.
+- When the sets call for a move, it comes before any other access.
+- Tracking an access allocates no memory during a replay.
 
-## What's checked or tested
-That each access is its worker's next, on a page that's in a frame, isn't proved. It's checked at each
-access with `--check`, which makes the first `run` below about 2.5 times slower, and `find` far more.
-The comparisons below and the largest `run`s in test/ have that check. Other runs don't.
+Of swaps, going by the records of each worker's last move and pause:
+- A swap comes only when swaps are on, no other move is due, and the first in line has waited N ticks.
+- It suspends the longest-running worker that has made an access since it started or resumed. If there's
+  none, it suspends the longest-running paused one, and only while some suspended worker isn't paused.
+- While some suspended worker isn't paused, paused workers alone never put off a swap that's tried.
 
-The rest is only tested:
-- `find` skips the replays that would come out the same as another. That's a tested claim, which is
-  compared with making them all, at every number of frames on small traces.
-- The frames, the disk, the order of turns, the peak total, the figures in an event, and that a replay
-  makes every access and ends. Those are compared on generated traces with a model that steps a tick at
-  a time, and with src/plain/, which is the program as it was before it was tuned, with timesheets and
-  swaps added. Only tests use that, apart from its frames, which `--check` does.
-- Swaps are compared with both too. src/swaps.tests checks that `--swap-after N` changes nothing in a replay
-  whose suspensions all end within N ticks, and no figure without control or with unlimited frames. It also
-  checks that pauses of 2^40 ticks keep nobody out, and bring few moves.
-- The counts at each checkpoint are compared with both too, and the judged tick, the number that fit and
-  the "But with" line with the model.
-- Each request's time and each worker's kinds of tick are compared with both, and `--within`'s cells and
-  numbers with the model. The same cases show that timing a replay changes none of its other figures.
-- Reading the traces is compared with src/plain/, and printing the results is tested by example. Rates
-  and losses of every size are also printed and read back.
+Of ticks and requests, going by the times that were recorded:
+- Useful work, paging wait and idleness add up to the clock, and useful work equals the accesses made.
+- A worker's five kinds of tick add up to its finish, and so do its request times and paused ticks.
+- A percentile is the least time that enough of a worker's requests don't exceed.
+- With `--within`, a row is in time exactly when every worker has enough of its requests within the limit.
+  Each way's number of workers stops just before its first miss.
+
+Of the verdict of `find`, going by the counts at the checkpoints:
+- A row is judged where its loss is greatest, so one that fits loses no more than `--loss` at any
+  checkpoint. The number that fit stops just before the first row that loses too much.
+- The search for a "But with" line finds the first of the rows that it's given in which a worker's own loss
+  is over `--loss`, and a worker with that row's greatest. If it finds none, they have no such worker.
+- A rounded loss is within half a unit of its last decimal.
+
+## What's checked as it runs
+A loss gains decimals until it reads as over `--loss`, so that's checked on every call.
+
+With `--check`, `run` and `find` check at each access that it's its worker's next, and that its page is
+in a frame. A breach would be a bug in this program, and stops it with the exit code 101. The check makes
+the first `run` below about 2.5 times slower, and `find` far more, so it's off by default. The comparisons
+below and the largest `run`s in test/ have it on.
+
+## What's only tested
+Many tests compare the program, on generated traces, with two simpler versions. The model in
+src/model.tests steps a tick at a time. The plain version in src/plain/ looks at every access, and is quick
+enough for longer traces.
+
+Comparisons with both of them test that:
+- The frames, the disk, the order of turns, the peak total and the figures in an event are right.
+- A replay makes every access and ends, and a worker finishes at its last access.
+- A tick without work is paging wait just when the disk is busy.
+- The records of each worker's last move and pause are right. A swap is made only if it can make enough
+  room, it's tried at the first tick that allows it, and the waiting worker resumes at the same tick.
+- Each access, pause, fault, move and finish is recorded at its real tick, and timing a replay changes none
+  of its other figures.
+- The checkpoints are right, and so are the counts of accesses at each.
+
+The rest is tested in other ways:
+- The judged tick, the number that fit and the "But with" line are compared with the model. That covers
+  breaking ties, and that just the rows that fit are searched for that line.
+- The table of `--within` is compared with the model. That covers which workers each cell replays, in which
+  way, and where the table ends.
+- `find` skips the replays that would come out the same as another. That's compared with making them all,
+  at every number of frames on small traces.
+- `--swap-after N` changes nothing in a replay whose suspensions all end within N ticks, and no figure
+  without control or with unlimited frames. Pauses of 2^40 ticks keep nobody out, and bring few moves.
+  src/swaps.tests checks those on generated traces.
+- Reading the traces is compared with the plain version.
+- Passing on the options and printing the results are tested by example. Rates and losses of every size
+  are also printed and read back, which tests that a loss has the fewest decimals that will do.
 - `--events` is compared with a table that's laid out whole, and is run under a limit on memory for each event.
-- Constant time per access. src/steady.tests counts the work of reading and replaying traces, against a
-  fixed limit for each access. test/steady.sh times the built program as the quantum, the window or the
-  workers grow a thousandfold. Both have shared pages and suspensions. Suspending, resuming or finishing
-  a worker takes more, for its shared pages and the number of workers. So traces that call for a move at
-  nearly every access don't take constant time per access.
+- Tracking takes constant time per access. src/steady.tests counts the work of reading and replaying traces,
+  against a fixed limit for each access. test/steady.sh times the built program as the quantum, the window
+  or the workers grow a thousandfold. Both have shared pages and suspensions.
+
+`stet prove --thorough` checks the proofs, and `stet test --thorough --scripts` runs all the tests.
 
 ## Speed and memory
 These are for one shared 4-core machine, whose times vary by a quarter or more.
@@ -270,6 +280,10 @@ These are for one shared 4-core machine, whose times vary by a quarter or more.
 way without control never misses, since it then replays all that thrashing: about 40 s for the first
 load, and 9 s for the second. `--requests` adds about 15% to a `run`. Both keep 8 bytes or so for each
 request of a replay.
+
+**Suspending, resuming or finishing a worker doesn't take constant time.** It takes time for that worker's
+shared pages, and for the number of workers. So traces that call for a move at nearly every access don't
+take constant time per access.
 
 On the first load a swap takes a few microseconds, so `--swap-after 100000` adds little to its `run`. With
 1000, swaps come nearly as often as accesses, and it takes minutes. A swap takes longer with thousands of
