@@ -249,10 +249,10 @@ Comparisons with both of them test that:
 - The checkpoints are right, and so are the counts of accesses at each.
 
 The rest is tested in other ways:
-- The judged tick, the number that fit and the "But with" line are compared with the model. That covers
-  breaking ties, and that just the rows that fit are searched for that line.
-- The table of `--within` is compared with the model. That covers which workers each cell replays, in which
-  way, and where the table ends.
+- `find` breaks ties as described above, and searches just the rows that fit for its "But with" line. Its
+  judged ticks, its verdict and that line are compared with the model.
+- Each cell of `--within` replays the right workers in the right way, and the table ends where it should.
+  Its cells and numbers are compared with the model.
 - `find` skips the replays that would come out the same as another. That's compared with making them all,
   at every number of frames on small traces.
 - `--swap-after N` changes nothing in a replay whose suspensions all end within N ticks, and no figure
